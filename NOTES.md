@@ -1,0 +1,28 @@
+# Notes
+
+## Open questions
+The brief doesn't settle these. Each has the answer that the app gives today.
+
+- **May a reviewer take back an acceptance?** No. The range and the months were agreed, so they stand until the explanation runs out.
+- **Does a new normal range apply to returns that are already in?** Head office chooses the month that it starts in. Earlier months keep the range that they had.
+- **Does the reviewer see an explanation that ran out when the figure went back to normal?** Only until the next return comes in. If that figure is normal, there's nothing to review.
+- **May head office review?** Yes, so that a small firm needs no separate reviewer. It can't file a return or write an explanation.
+- **How long may an explanation last?** Up to 24 months, so that nothing goes unreviewed for good. It can then be extended, by a new review.
+
+## Rules that must always hold
+1. A figure is flagged exactly when it's outside both the normal range and every accepted explanation for that branch, line and month. Both ends of a range count as inside, and so do an explanation's first and last months.
+2. Nobody files a flagged figure without a reason, a range that includes the figure, and the month that it will end.
+3. Nobody widens, extends, rewords or deletes an explanation once it's sent. Asking for other terms makes a new explanation, which covers nothing until it's accepted.
+4. Only a reviewer or head office accepts or returns an explanation, and never one that they wrote. A decision is final.
+5. A manager sees only their own branch, and only its managers file its returns and explain its figures.
+6. A correction never erases what was filed before.
+7. Only head office changes lines, normal ranges, branches and people.
+
+| Who | Sees | Does |
+|-|-|-|
+| A branch manager | Their own branch's returns and explanations, and the normal ranges | Files and corrects returns. Sends, revises and withdraws explanations |
+| A reviewer | Every branch | Accepts or returns explanations |
+| Head office | Every branch, and everyone's account | What a reviewer does. Sets up lines, ranges, branches and people |
+| Anyone else | The sign-in form | Nothing. People join by invitation |
+
+## Other rules
