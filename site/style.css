@@ -11,6 +11,12 @@
 .short-form { max-width: 26rem }
 .form-dialog { width: 32rem }
 .form-dialog > h2 { margin-bottom: 1rem }
+.bare { list-style: none; margin: 0; padding: 0 }
+
+/* Fields */
+.amount input { min-width: 0; text-align: end; font-variant-numeric: tabular-nums }
+.range-fields { display: grid; grid-template-columns: 1fr 1fr; gap: .25rem .75rem; align-items: start }
+.range-fields > .field-error { grid-column: 1 / -1 }
 
 /* Signing in */
 .porch { max-width: 28rem; padding-top: 10vh }

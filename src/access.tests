@@ -40,10 +40,10 @@ fn set_up_users(name: Str) -> Customer {
   Customer {
     people: [user],
     staff: [copy admin, copy reviewer],  // They may see every user's data.
-    staff_only: ["/_calls/people/*", "/_calls/branches/*"],
+    staff_only: ["/_calls/people/*", "/_calls/branches/*", "/_calls/lines/*"],
     refused: [
       (signed_out, "/_calls/account/me"),
-      (reviewer, "/_calls/people/* /_calls/branches/*"),
+      (reviewer, "/_calls/people/* /_calls/branches/* /_calls/lines/*"),
     ],
     leavers: [(leaver, admin.new_call(Server.people.set_disabled(leaver_id, true)))],
   }

@@ -2,14 +2,12 @@
 import calls { Edit }
 import unicode
 import server/backend { Staff, Tx }
-import ../share/months { Month, month_of }
+import ../share/months { Month }
+import ./inputs
 import ./state { Name, State }
 
 pub type Branch = state.Branch
 pub data ListedBranch { key id: Text, details: Branch }
-
-// This keeps a slip in the year from making centuries of returns due.
-const max_months_away = 120
 
 export query list(_: Staff, db: State) -> List<ListedBranch> {
   listed = db.branches.all().map(row => ListedBranch { id: row.key(), details: row.value() })
@@ -19,7 +17,7 @@ export query list(_: Staff, db: State) -> List<ListedBranch> {
 export mutation add(_: Staff, edit db: State, edit tx: Tx, name: Name, first_month: Month) -> Text {
   id = tx.new_id()
   branch = Branch { name, first_month }
-  check_details(db, id, branch, month_of(tx.now))
+  check_details(db, id, branch, tx.now)
   db.branches.insert(id, branch)
   id
 }
@@ -33,27 +31,21 @@ export mutation update(
   change: Edit<Branch>,
 ) -> Branch {
   branch = change.over(db.branches.get(id) else fail calls.not_found("There's no such branch."))
-  check_details(db, id, branch, month_of(tx.now))
+  check_details(db, id, branch, tx.now)
   db.branches.put(id, branch)
   branch
 }
 
-fn check_details(db: State, id: Str, branch: Branch, this_month: Month) {
+fn check_details(db: State, id: Str, branch: Branch, now: Moment) {
   for row in db.branches.all() {
-    if row.key() != id and unicode.name_key(row.value().name) == unicode.name_key(branch.name) {
+    if row.key() != id and inputs.is_same_name(row.value().name, branch.name) {
       fail calls.invalid("There's already a branch with that name.", field: "name")
     }
   }
 
   saved = db.branches.get(id)
-  if saved?.first_month != branch.first_month { check_is_near(branch.first_month, this_month) }
+  if saved?.first_month != branch.first_month { inputs.check_is_near(branch.first_month, now) }
   if branch.last_month is some(last) and saved?.last_month != last {
-    check_is_near(last, this_month)
-  }
-}
-
-fn check_is_near(month: Month, this_month: Month) {
-  if this_month.months_until(month).abs() > max_months_away {
-    fail calls.invalid("Choose a month within ten years of this one.")
+    inputs.check_is_near(last, now)
   }
 }

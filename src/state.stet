@@ -3,7 +3,9 @@ import json { Json }
 import server/members
 import server/saved_state
 import server/store
+import ../share/amounts { Unit }
 import ../share/months { Month }
+import ../share/normal { Normal }
 import ./roles { Role }
 
 // A form shows the message that follows each `where`.
@@ -16,10 +18,13 @@ pub data Branch { name: Name, first_month: Month, last_month: Month? = none }
 
 pub Branch is Json
 
+pub data Line { name: Name, unit: Unit, normal: Normal, is_retired: Bool = false }
+
 pub type State {
   // By user id. Others are shown these, and not email addresses.
   pub names: store.Table<Text, Name> = store.Table(),
   pub branches: store.Table<Text, Branch> = store.Table(),  // by id
+  pub lines: store.Table<Text, Line> = store.Table(),       // by id
 }
 
 pub State is store.Tables
@@ -44,10 +49,11 @@ pub State is saved_state.Stored {
   // This runs after every change, and nothing is saved if a rule is broken. Each `proved require`
   // also has `stet prove` show that no mutation ever breaks that rule.
   fn rules(before: State, after: State, edit tx: saved_state.Tx) {
-    State { names, branches } = after
+    State { names, branches, lines } = after
 
     is_set_up_unchanged = names.all_changes(before.names, (id, _, _) => id == tx.user_id)
       and branches.all_changes(before.branches, (_, _, _) => false)
+      and lines.all_changes(before.lines, (_, _, _) => false)
     kept_set_up = tx.keeps_rule(
       "only head office changes the set-up",
       is_set_up_unchanged or tx.role >= Role.head_office.rank(),

@@ -1,5 +1,6 @@
 // Pieces that several forms use.
 import widgets/dialog
+import ../../share/amounts { Range, Unit }
 import ../../share/months { Month }
 
 // Not every browser has a month picker, so a month is chosen from a select.
@@ -21,4 +22,26 @@ pub view FormButtons(submit: Str, on.cancel) {
     <button class="primary">{submit}</button>
     <button type="button" on.click={on.cancel()}>"Cancel"</button>
   </footer>
+}
+
+// A field for an amount, with its unit beside it. It has no `inputmode`, since some phones' number
+// pads have no minus sign.
+pub view AmountInput(unit: Unit, ...input) {
+  <span class="input amount">
+    if not unit.prefix.is_empty() { <span aria-hidden="true">{unit.prefix}</span> }
+    <input required autocomplete="off" .../>
+    if not unit.suffix.is_empty() { <span aria-hidden="true">{unit.suffix}</span> }
+  </span>
+}
+
+pub view RangeFields(legend: Str, name: HtmlName, unit: Unit, initial: Range? = none) {
+  <fieldset name={name} class="range-fields">
+    <legend>{legend}</legend>
+    <div>
+      <label>"Lowest" <AmountInput unit={unit} name="{name}.low" value={initial?.low}/></label>
+    </div>
+    <div>
+      <label>"Highest" <AmountInput unit={unit} name="{name}.high" value={initial?.high}/></label>
+    </div>
+  </fieldset>
 }

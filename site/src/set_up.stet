@@ -4,12 +4,13 @@ import widgets/tabs
 import ./layout { Shell }
 
 table Part | label: Str {
+  lines    | "Lines and ranges"
   branches | "Branches"
   people   | "People"
 }
 
 pub view SetUp(children: view()) in Shell {
-  live shown = Part.from_name(router.segments().get(1) else "") else Part.branches
+  live shown = Part.from_name(router.segments().get(1) else "") else Part.lines
 
   <header><h1>"Set-up"</h1></header>
   <tabs.Tabs

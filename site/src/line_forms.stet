@@ -1,0 +1,79 @@
+// The dialogs that add a line and change one.
+import calls
+import editing { Draft }
+import ../../share/amounts { Unit }
+import ../../share/months { Month }
+import ../../src/lines { Line }
+import ./form_parts { FormButtons, FormDialog, MonthOptions, RangeFields }
+import ./layout { Field }
+
+pub view NewLine(on.close) {
+  var unit = Unit.pounds
+
+  <FormDialog title="Add a line" on.close={on.close()}>
+    <form
+      on.submit={
+        _ = await Server.lines.add(form)
+        await on.close()
+      }
+    >
+      <Field label="Name" name="name" required autofocus autocomplete="off"/>
+      <label>
+        "Measured in"
+        <select name="unit" on.change={@unit = Unit.from_name(value) else @unit}>
+          for choice in Unit.all key choice { <option value={choice}>{choice.label}</option> }
+        </select>
+      </label>
+      <RangeFields legend="Normal range" name="range" unit={@unit}/>
+      <FormButtons submit="Add line" on.cancel={on.close()}/>
+    </form>
+  </FormDialog>
+}
+
+pub view RangeEditor(line: Line, this_month: Month, on.close) {
+  live decision = calls.deciding_on(line)
+
+  <FormDialog title="Change what's normal for {line.name}" on.close={on.close()}>
+    <form
+      on.submit={
+        await Server.lines.change_range(@decision.seen, form)
+        await on.close()
+      }
+    >
+      <RangeFields
+        legend="Normal range"
+        name="range"
+        unit={line.unit}
+        initial={line.normal.in_month(this_month)}
+      />
+      <label>
+        "Starting with the return for"
+        <select name="start" value="{this_month}">
+          <MonthOptions first={months.plus(this_month, -24)} last={months.plus(this_month, 12)}/>
+        </select>
+      </label>
+      <p class="muted">
+        "This replaces any later change. Returns that are already in for those months are judged again, and earlier ones keep their range."
+      </p>
+      <FormButtons submit="Change range" on.cancel={on.close()}/>
+    </form>
+  </FormDialog>
+}
+
+pub view Renamer(line: Line, on.close) {
+  var draft = Draft.of(line.name)
+
+  <FormDialog title="Rename {line.name}" on.close={on.close()}>
+    <form
+      edits={edit @draft}
+      key={line.id}
+      on.submit={
+        await Server.lines.rename(line.id, form)
+        await on.close()
+      }
+    >
+      <Field label="Name" value={edit @draft} required autofocus/>
+      <FormButtons submit="Save" on.cancel={on.close()}/>
+    </form>
+  </FormDialog>
+}

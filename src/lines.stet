@@ -1,0 +1,84 @@
+// The lines of the return, and their normal ranges, which head office sets.
+import calls { Edit, Seen }
+import server/backend { Staff, Tx }
+import ../share/amounts { Range, Unit }
+import ../share/months { Month }
+import ../share/normal { Normal }
+import ./inputs
+import ./state { Name, State }
+
+pub data Line { key id: Text, name: Name, unit: Unit, normal: Normal, is_retired: Bool }
+
+fn shown(id: Str, saved: state.Line) -> Line {
+  Line {
+    id,
+    name: saved.name,
+    unit: saved.unit,
+    normal: saved.normal,
+    is_retired: saved.is_retired,
+  }
+}
+
+// Gives the lines in the order that they were added, which is their order on a return.
+pub fn all(db: State) -> List<Line> { db.lines.all().map(row => shown(row.key(), row.value())) }
+
+export query list(_: Staff, db: State) -> List<Line> { all(db) }
+
+export mutation add(
+  _: Staff,
+  edit db: State,
+  edit tx: Tx,
+  name: Name,
+  unit: Unit,
+  range: Range,
+) -> Text {
+  id = tx.new_id()
+  check_name_is_free(db, id, name)
+  db.lines.insert(id, state.Line { name, unit, normal: Normal { first: range } })
+  id
+}
+
+export mutation rename(_: Staff, edit db: State, id: Text, name: Edit<Name>) -> Name {
+  var line = find(db, id)
+  line.name = name.over(line.name)
+  check_name_is_free(db, id, line.name)
+  db.lines.put(id, line)
+  line.name
+}
+
+export mutation change_range(
+  _: Staff,
+  edit db: State,
+  edit tx: Tx,
+  seen: Seen<Line>,
+  start: Month,
+  range: Range,
+) {
+  var line = unchanged(db, seen)
+  inputs.check_is_near(start, tx.now)
+  line.normal = line.normal.changed_from(start, range)
+  db.lines.put(seen.value.id, line)
+}
+
+// New returns leave out a retired line. Its figures stay on the returns that had it.
+export mutation set_retired(_: Staff, edit db: State, seen: Seen<Line>, is_retired: Bool) {
+  var line = unchanged(db, seen)
+  line.is_retired = is_retired
+  db.lines.put(seen.value.id, line)
+}
+
+fn find(db: State, id: Str) -> state.Line {
+  db.lines.get(id) else fail calls.not_found("There's no such line.")
+}
+
+fn unchanged(db: State, seen: Seen<Line>) -> state.Line {
+  line = find(db, seen.value.id)
+  seen.check_unchanged(shown(seen.value.id, line))
+  line
+}
+
+fn check_name_is_free(db: State, id: Str, name: Str) {
+  if all(db).any(line => line.id != id and inputs.is_same_name(line.name, name)) {
+    fail calls.invalid("There's already a line with that name.", field: "name")
+  }
+}
