@@ -21,3 +21,9 @@ pub fn Normal.changed_from(self, start: Month, range: Range) -> Normal {
   changes.insert(0, Change { start, range })
   Normal { first: @first, changes }
 }
+
+// A new range applies from its month on, and never changes what was normal before that.
+pub proof fn keeps_the_past(normal: Normal, start: Month, range: Range, month: Month) {
+  claim normal.changed_from(start, range).in_month(month)
+    == if month < start { normal.in_month(month) } else { range }
+}

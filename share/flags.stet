@@ -1,0 +1,91 @@
+// The rule that decides whether a figure is flagged. The server judges saved figures by it, and the
+// page uses it to warn a manager as they type.
+import ./amounts { Amount, Range }
+import ./months { Month }
+import ./terms { Status, Terms }
+
+pub data Figure { branch_id: Text, line_id: Text, month: Month, amount: Amount }
+
+// The part of an explanation that the rule goes by.
+pub data Cover { key id: Text, branch_id: Text, line_id: Text, terms: Terms, status: Status }
+
+pub type Standing =
+  | normal
+  | covered       // An accepted explanation includes it.
+  | in_review     // It's flagged, and an explanation that includes it is waiting for a reviewer.
+  | needs_reason  // It's flagged, and the branch owes an explanation.
+
+pub fn Standing.is_flagged(self) -> Bool { self is :in_review | :needs_reason }
+
+pub fn judge(figure: Figure, normal: Range, covers: [Cover]) -> Standing {
+  spec is_odd = figure.amount < normal.low or figure.amount > normal.high
+
+  // This is the brief's rule.
+  claim result.is_flagged()
+    == (is_odd and every cover in covers {
+      if cover.status == :accepted { misses(cover, figure) }
+    })
+
+  claim (result == :in_review)
+    == (result.is_flagged()
+      and any cover in covers { cover.status == :waiting and not misses(cover, figure) })
+  claim (result == :normal) == (not is_odd)
+
+  if normal.has(figure.amount) { return :normal }
+  if covers.any(cover => cover.status == :accepted and cover.includes(figure)) { return :covered }
+  if covers.any(cover => cover.status == :waiting and cover.includes(figure)) { return :in_review }
+  :needs_reason
+}
+
+pub fn Cover.includes(self, figure: Figure) -> Bool {
+  @is_about(figure) and @terms.include(figure.month, figure.amount)
+}
+
+fn Cover.is_about(self, figure: Figure) -> Bool {
+  @branch_id == figure.branch_id and @line_id == figure.line_id
+}
+
+// Why a flagged figure isn't covered.
+pub type Surprise =
+  | fresh
+  | beyond(agreed: Terms)   // An explanation is in force, but the figure is outside its range.
+  | ran_out(agreed: Terms)  // An explanation ended the month before.
+
+pub fn surprise(figure: Figure, covers: [Cover]) -> Surprise {
+  accepted = covers.filter(cover => cover.status == :accepted and cover.is_about(figure))
+  agreed = accepted.map(cover => cover.terms)
+  if agreed.last_where(it => it.include_month(figure.month)) is some(current) {
+    return :beyond(current)
+  }
+
+  if agreed.last_where(it => it.last_month.months_until(figure.month) == 1) is some(ended) {
+    return :ran_out(ended)
+  }
+
+  :fresh
+}
+
+// ## What's proved
+
+// This spells out every comparison, so that it shares no helper with the code that it checks.
+pub spec fn misses(cover: Cover, figure: Figure) -> Bool {
+  cover.branch_id != figure.branch_id
+    or cover.line_id != figure.line_id
+    or figure.month < cover.terms.first_month
+    or figure.month > cover.terms.last_month
+    or figure.amount < cover.terms.range.low
+    or figure.amount > cover.terms.range.high
+}
+
+// Whatever a manager asks for, it hides no flag unless a reviewer accepts it.
+pub proof fn only_acceptance_clears_a_flag(figure: Figure, normal: Range, covers: [Cover]) {
+  require covers.size > 0 and covers[0].status != :accepted
+  claim judge(figure, normal, covers).is_flagged()
+    == judge(figure, normal, covers[1..]).is_flagged()
+}
+
+// Nobody has to explain a figure twice: no later explanation makes one that had passed a flag.
+pub proof fn explained_once(figure: Figure, normal: Range, covers: [Cover], earlier: Size) {
+  require earlier <= covers.size and not judge(figure, normal, covers[..earlier]).is_flagged()
+  claim not judge(figure, normal, covers).is_flagged()
+}
