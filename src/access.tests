@@ -3,7 +3,7 @@ import server/scenarios { anonymous }
 import server/two_worlds
 import ./account { joined, signed_in }
 import ./main { play }
-import ./people { invited }
+import ./people { Job, invited }
 
 // This fails if a user can see or change what's another's, or use what's only for head office. It
 // finds each export by itself.
@@ -24,8 +24,8 @@ test "only head office can tell what someone's email address is" with scenarios 
     _ = worlds.secretly_either(
       owner: admin,
       outsiders: [bo, anonymous()],
-      () => admin.post_call(Server.people.invite("Ann", "ann@example.com", :manager)),
-      () => admin.post_call(Server.people.invite("Ann", "amy@example.com", :manager)),
+      () => admin.post_call(Server.people.invite("Ann", "ann@example.com", Job { role: :manager })),
+      () => admin.post_call(Server.people.invite("Ann", "amy@example.com", Job { role: :manager })),
     )
   })
 }

@@ -3,6 +3,7 @@
 //
 // Nothing here sets a password or an address, since whoever can do that can sign in as anyone, and
 // read what's private to them. People choose their own passwords, by a link that's mailed to them.
+import calls { Edit }
 import server/backend { After, Staff, Tx }
 import server/members
 import server/password_reset
@@ -25,11 +26,14 @@ pub fn add_first_admin() {
   )
 }
 
+// Only a manager has a branch.
+pub data Job { role: Role, branch_id: Text? = none }
+
 pub data Person {
   key id: Text,
   name: Text,
   email: Text,
-  role: Role,
+  job: Job,
   is_invited: Bool,
   is_disabled: Bool,
   may_change: Bool,
@@ -40,7 +44,7 @@ export query list(staff: Staff) -> List<Person> {
     id: member.id,
     name: account.name_of(database.state(), member.id),
     email: member.name,
-    role: roles.with_rank(member.role),
+    job: job_of(database.state(), member.id, member.role),
     is_invited: member.invited,
     is_disabled: member.disabled,
     may_change: member.id != staff.id,
@@ -50,17 +54,17 @@ export query list(staff: Staff) -> List<Person> {
 // Adds a member, and mails them a link. Until they've used it, inviting them again sends a new one.
 // Checking the mail settings needs a port, which a transaction can't use. So this returns `After`,
 // and Invitation's `save` is the transaction.
-export mutation invite(_: Staff, name: UserName, email: Text, role: Role) -> After<Invitation, ()> {
+export mutation invite(_: Staff, name: UserName, email: Text, job: Job) -> After<Invitation, ()> {
   account_mail.check_can_send()
-  After(Invitation { name, email, role })
+  After(Invitation { name, email, job })
 }
 
-data Invitation { name: UserName, email: Text, role: Role }
+data Invitation { name: UserName, email: Text, job: Job }
 
 Invitation is backend.Change {
   fn save(self, staff: Staff, edit db: State, edit tx: Tx) {
     member = password_reset.invite(edit tx, @email, members.as_staff(staff), database)
-    members.set_role(edit tx, member.id, @role.rank(), members.as_staff(staff), database)
+    give_job(staff, edit db, edit tx, member.id, @job)
     db.names.put(member.id, @name)
   }
 }
@@ -69,10 +73,37 @@ Invitation is backend.Change {
 export mutation withdraw(staff: Staff, edit db: State, edit tx: Tx, id: Text) {
   members.withdraw_invitation(edit tx, id, members.as_staff(staff), database)
   db.names.remove(id)
+  db.postings.remove(id)
 }
 
-export mutation set_role(staff: Staff, edit _db: State, edit tx: Tx, id: Text, role: Role) {
-  members.set_role(edit tx, id, role.rank(), members.as_staff(staff), database)
+export mutation set_job(
+  staff: Staff,
+  edit db: State,
+  edit tx: Tx,
+  id: Text,
+  change: Edit<Job>,
+) -> Job {
+  member = tx.members.get(id) else fail calls.not_found("There's no such person.")
+  job = change.over(job_of(db, id, member.role))
+  give_job(staff, edit db, edit tx, id, job)
+
+  // Otherwise, repeating an old request would show them their old branch's figures.
+  tx.withhold_stored_responses(id)
+  job_of(db, id, job.role.rank())
+}
+
+fn job_of(db: State, id: Str, rank: Int) -> Job {
+  Job { role: roles.with_rank(rank), branch_id: db.postings.get(id) }
+}
+
+fn give_job(staff: Staff, edit db: State, edit tx: Tx, id: Str, job: Job) {
+  members.set_role(edit tx, id, job.role.rank(), members.as_staff(staff), database)
+  if job.role is :manager and job.branch_id is some(branch_id) {
+    if not db.branches.has(branch_id) { fail calls.invalid("There's no such branch.") }
+    db.postings.put(id, branch_id)
+  } else {
+    db.postings.remove(id)
+  }
 }
 
 // For someone who has left. They're signed out and can't sign in, and their rows stay.

@@ -1,15 +1,17 @@
-import test_tabs { open_tab }
+import test_tabs { css, open_tab }
 import server/scenarios { TestClient, anonymous, checkpoint }
+import ../share/months { month }
 import ./account { mailed_code, signed_in }
 import ./main { play }
 import ./people
 import ./reset
 import ./roles { Role }
+import ./branches
 
 // Returns someone whom the admin has invited, and their account's id.
-pub fn invited(name: Str, role: Role = :manager) -> (TestClient, Text) {
+pub fn invited(name: Str, role: Role = :manager, branch_id: Text? = none) -> (TestClient, Text) {
   (admin, since) = (signed_in("admin"), checkpoint())
-  admin.send(Server.people.invite(name, "{name}@example.com", role))
+  admin.send(Server.people.invite(name, "{name}@example.com", Job { role, branch_id }))
   anonymous().send(Server.reset.set_password(mailed_code(name, since), "a-password"))
   (signed_in(name), id_of(admin, name))
 }
@@ -32,7 +34,9 @@ test "head office invites a colleague, demotes them, and disables them" with sce
     ann = signed_in("ann")
     expect ann.send(Server.people.list()).size == 2
     office.click("Change ann@example.com")
-    office.click("Make reviewer")
+    office.click("Change role or branch")
+    office.type("Their role", "Reviewer")
+    office.click("Save")
     expect ann.send(Server.people.list()) fails e and e.kind is :forbidden
     office.click("Change ann@example.com")
     office.click("Disable")
@@ -43,10 +47,11 @@ test "head office invites a colleague, demotes them, and disables them" with sce
 test "a reviewer can't invite anyone, or change an account" with scenarios {
   play(() => {
     ((rae, rae_id), (_, ann_id)) = (invited("rae", :reviewer), invited("ann"))
-    expect rae.send(Server.people.invite("cy", "cy@example.com", :manager)) fails e
+    expect rae.send(Server.people.invite("cy", "cy@example.com", Job { role: :manager })) fails e
       and e.kind is :forbidden
     expect rae.send(Server.people.set_disabled(ann_id, true)) fails e and e.kind is :forbidden
-    expect rae.send(Server.people.set_role(rae_id, :head_office)) fails e and e.kind is :forbidden
+    promotion = Edit.of(Job { role: :reviewer }, Job { role: :head_office })
+    expect rae.send(Server.people.set_job(rae_id, promotion)) fails e and e.kind is :forbidden
   })
 }
 
@@ -56,5 +61,33 @@ test "an admin can disable another, even the first, but not themselves" with sce
     ann.send(Server.people.set_disabled(id_of(ann, "admin"), true))
     expect first.send(Server.people.list()) fails e and e.kind is :signed_out
     expect ann.send(Server.people.set_disabled(ann_id, true)) fails e and e.kind is :forbidden
+  })
+}
+
+test "a manager is invited to a branch, is moved, and loses it on promotion"
+    with scenarios, test_tabs {
+  play(() => {
+    office = signed_in("admin")
+    for name in ["Leeds", "York"] { _ = office.send(Server.branches.add(name, month("2027-01"))) }
+    tab = office.open_tab("/set-up/people")
+    tab.click("Invite someone")
+    tab.type("Their name", "Ann")
+    tab.type("Their email", "ann@example.com")
+    tab.type("Their branch", "Leeds")
+    tab.click("Invite")
+    expect tab.texts(css("tbody td"))[..5]
+      == ["Ann", "ann@example.com", "Branch manager", "Leeds", "Invited"]
+
+    for (field, choice, branch) in [
+      ("Their branch", "York", "York"), ("Their role", "Reviewer", "All"),
+    ] {
+      tab.click("Change ann@example.com")
+      tab.click("Change role or branch")
+      tab.type(field, choice)
+      tab.click("Save")
+      expect tab.texts(css("tbody td"))[3] == branch
+    }
+
+    expect office.send(Server.people.list()).all(person => person.job.branch_id is none)
   })
 }

@@ -24,6 +24,7 @@ pub type State {
   // By user id. Others are shown these, and not email addresses.
   pub names: store.Table<Text, Name> = store.Table(),
   pub branches: store.Table<Text, Branch> = store.Table(),  // by id
+  pub postings: store.Table<Text, Text> = store.Table(),    // a manager's branch id, by user id
   pub lines: store.Table<Text, Line> = store.Table(),       // by id
 }
 
@@ -49,10 +50,11 @@ pub State is saved_state.Stored {
   // This runs after every change, and nothing is saved if a rule is broken. Each `proved require`
   // also has `stet prove` show that no mutation ever breaks that rule.
   fn rules(before: State, after: State, edit tx: saved_state.Tx) {
-    State { names, branches, lines } = after
+    State { names, branches, postings, lines } = after
 
     is_set_up_unchanged = names.all_changes(before.names, (id, _, _) => id == tx.user_id)
       and branches.all_changes(before.branches, (_, _, _) => false)
+      and postings.all_changes(before.postings, (_, _, _) => false)
       and lines.all_changes(before.lines, (_, _, _) => false)
     kept_set_up = tx.keeps_rule(
       "only head office changes the set-up",

@@ -13,6 +13,7 @@ fn starting_state() -> State {
   var db = State {}
   db.branches.insert("leeds", a_branch("Leeds"))
   db.lines.insert("wages", a_line("Wages"))
+  db.postings.insert("ann", "leeds")
   db
 }
 
@@ -31,6 +32,7 @@ test "only head office changes the set-up" {
     expect is_allowed("ann", role, db => db.names.put("bo", "Bo")) == may
     expect is_allowed("ann", role, db => db.branches.put("hull", a_branch("Hull"))) == may
     expect is_allowed("ann", role, db => db.branches.put("leeds", a_branch("Hull"))) == may
+    expect is_allowed("ann", role, db => db.postings.put("ann", "york")) == may
     expect is_allowed("ann", role, db => db.lines.put("wages", a_line("Pay"))) == may
   }
 }

@@ -63,6 +63,7 @@ view BranchesScreen() at "/set-up/branches" in SetUp {
 
 view NewBranch(this_month: Month, on.close) {
   <FormDialog title="Add a branch" on.close={on.close()}>
+    // allow(unchecked-edit): This adds a branch, and only suggests its first month.
     <form
       on.submit={
         _ = await Server.branches.add(form)

@@ -11,6 +11,7 @@ pub view NewLine(on.close) {
   var unit = Unit.pounds
 
   <FormDialog title="Add a line" on.close={on.close()}>
+    // allow(unchecked-edit): This adds a line, and its range starts blank.
     <form
       on.submit={
         _ = await Server.lines.add(form)

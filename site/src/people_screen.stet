@@ -4,17 +4,15 @@ import fields
 import icons { Icon }
 import extra/data_table { DataTable, column }
 import widgets/menus
-import widgets/toasts
+import ../../src/branches { ListedBranch }
 import ../../src/people { Person }
-import ../../src/roles { Role }
-import ./form_parts { FormButtons, FormDialog }
-import ./layout { Field }
+import ./people_forms { Invitation, JobEditor }
 import ./set_up { SetUp }
 
-data Row { id: Text, name: Text, email: Text, role: Text, status: Text }
+data Row { id: Text, name: Text, email: Text, role: Text, branch: Text, status: Text }
 Row is fields.Fields
 
-fn row_for(person: Person) -> Row {
+fn row_for(person: Person, choices: [ListedBranch]) -> Row {
   status = if person.is_disabled {
     "Disabled"
   } else if person.is_invited {
@@ -23,20 +21,25 @@ fn row_for(person: Person) -> Row {
     "Active"
   }
 
-  Row { id: person.id, name: person.name, email: person.email, role: person.role.label, status }
+  role = person.job.role
+  own_branch = choices.first_where(it => it.id == person.job.branch_id)
+  branch = if role is :manager { own_branch?.details.name else "None yet" } else { "All" }
+  Row { id: person.id, name: person.name, email: person.email, role: role.label, branch, status }
 }
 
 view PeopleScreen() at "/set-up/people" in SetUp {
   live everyone = await Server.people.list()
+  live choices = await Server.branches.list()
+  live rows = @everyone.map(person => row_for(person, @choices))
   live columns = [
     column("name", "Name"),
     column("email", "Email"),
     column("role", "Role", filter: true),
+    column("branch", "Branch"),
     column("status", "Status"),
     data_table.actions_column("Changes"),
   ]
-  live table =
-    data_table.table(@everyone.map(row_for), row => row.id, @columns, default_sort: "name")
+  live table = data_table.table(@rows, row => row.id, @columns, default_sort: "name")
   var is_inviting = false
 
   <title>"People"</title>
@@ -51,21 +54,21 @@ view PeopleScreen() at "/set-up/people" in SetUp {
       if field != "actions" {
         {@table.cell_text(row, field)}
       } else if @everyone.first_where(it => it.id == row.id and it.may_change) is some(person) {
-        <PersonMenu person={person}/>
+        <PersonMenu person={person} choices={@choices}/>
       }
     }
   </DataTable>
-  if @is_inviting { <Invitation on.close={@is_inviting = false}/> }
+  if @is_inviting {
+    <Invitation choices={@choices} on.close={@is_inviting = false}/>
+  }
 }
 
-view PersonMenu(person: Person) {
+view PersonMenu(person: Person, choices: [ListedBranch]) {
+  var is_editing = false
+
   <menus.Menu class="ghost icon small" aria-label="Change {person.email}">
     view label() { <Icon name={icons.ellipsis}/> }
-    for role in Role.all.filter(it => it != person.role) key role {
-      <menus.MenuItem on.click={await Server.people.set_role(person.id, role)}>
-        "Make {role.label.lower_ascii()}"
-      </menus.MenuItem>
-    }
+    <menus.MenuItem on.click={@is_editing = true}>"Change role or branch"</menus.MenuItem>
     <menus.MenuItem on.click={await Server.people.set_disabled(person.id, not person.is_disabled)}>
       if person.is_disabled { "Enable" } else { "Disable" }
     </menus.MenuItem>
@@ -75,29 +78,7 @@ view PersonMenu(person: Person) {
       </menus.MenuItem>
     }
   </menus.Menu>
-}
-
-view Invitation(on.close) {
-  <FormDialog title="Invite someone" on.close={on.close()}>
-    <form
-      on.submit={
-        await Server.people.invite(form)
-        toasts.show("They've been emailed a link to choose a password.", kind: :success)
-        await on.close()
-      }
-    >
-      <Field label="Their name" name="name" required autofocus autocomplete="off"/>
-      <Field label="Their email" name="email" type="email" required autocomplete="off"/>
-      <label>
-        "Their role"
-        <select name="role">
-          for role in Role.all key role { <option value={role}>{role.label}</option> }
-        </select>
-      </label>
-      <p class="muted">
-        "Anyone at head office can demote or disable anyone else there, including you."
-      </p>
-      <FormButtons submit="Invite" on.cancel={on.close()}/>
-    </form>
-  </FormDialog>
+  if @is_editing {
+    <JobEditor person={person} choices={choices} on.close={@is_editing = false}/>
+  }
 }
