@@ -7,7 +7,7 @@ import ./terms { Status, Terms }
 pub data Figure { branch_id: Text, line_id: Text, month: Month, amount: Amount }
 
 // The part of an explanation that the rule goes by.
-pub data Cover { key id: Text, branch_id: Text, line_id: Text, terms: Terms, status: Status }
+pub data Cover { key number: Int, branch_id: Text, line_id: Text, terms: Terms, status: Status }
 
 pub type Standing =
   | normal

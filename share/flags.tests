@@ -9,7 +9,7 @@ fn agreed() -> Cover {
     last_month: month("2027-01"),
   }
 
-  Cover { id: "1", branch_id: "leeds", line_id: "wages", terms: asked, status: :accepted }
+  Cover { number: 1, branch_id: "leeds", line_id: "wages", terms: asked, status: :accepted }
 }
 
 fn wages(in_month: Str, amount: Amount) -> Figure {

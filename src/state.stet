@@ -1,11 +1,14 @@
 // What the server saves, and the rules that every change has to follow.
 import json { Json }
 import server/members
+import server/private_rows { read_as }
 import server/saved_state
 import server/store
 import ../share/amounts { Unit }
+import ../share/flags
 import ../share/months { Month }
 import ../share/normal { Normal }
+import ./records { BranchTable, Explanation, Filing, open }
 import ./roles { Role }
 
 // A form shows the message that follows each `where`.
@@ -23,9 +26,11 @@ pub data Line { name: Name, unit: Unit, normal: Normal, is_retired: Bool = false
 pub type State {
   // By user id. Others are shown these, and not email addresses.
   pub names: store.Table<Text, Name> = store.Table(),
-  pub branches: store.Table<Text, Branch> = store.Table(),  // by id
-  pub postings: store.Table<Text, Text> = store.Table(),    // a manager's branch id, by user id
-  pub lines: store.Table<Text, Line> = store.Table(),       // by id
+  pub postings: store.Table<Text, Text> = store.Table(),  // a manager's branch id, by user id
+  pub branches: store.Table<Text, Branch> = store.Table(),
+  pub lines: store.Table<Text, Line> = store.Table(),
+  pub filings: BranchTable<Filing> = store.Table(),
+  pub explanations: BranchTable<Explanation> = store.Table(),
 }
 
 pub State is store.Tables
@@ -50,7 +55,7 @@ pub State is saved_state.Stored {
   // This runs after every change, and nothing is saved if a rule is broken. Each `proved require`
   // also has `stet prove` show that no mutation ever breaks that rule.
   fn rules(before: State, after: State, edit tx: saved_state.Tx) {
-    State { names, branches, postings, lines } = after
+    State { names, branches, postings, lines, filings, explanations } = after
 
     is_set_up_unchanged = names.all_changes(before.names, (id, _, _) => id == tx.user_id)
       and branches.all_changes(before.branches, (_, _, _) => false)
@@ -61,5 +66,81 @@ pub State is saved_state.Stored {
       is_set_up_unchanged or tx.role >= Role.head_office.rank(),
     )
     proved require kept_set_up
+
+    kept_history = tx.keeps_rule(
+      "a correction never erases what was filed before",
+      filings.all_old_rows(before.filings, _ => false),
+    )
+    proved require kept_history
+
+    own_branch = before.postings.get(tx.user_id)
+    files_for_own_branch = filings.all_changes(before.filings, (key, _, filing) => {
+      own_branch == key.0 and filing?.owner == key.0
+    })
+
+    kept_filers = tx.keeps_rule("only a branch's manager files its returns", files_for_own_branch)
+    proved require kept_filers
+
+    has_reasons = filings.all_changes(before.filings, (_, _, filing) => {
+      stored = filing else return true
+      reader = read_as(stored.owner)
+      after.gives_every_reason(open(stored, reader), records.all_of(explanations, reader))
+    })
+
+    tx.guard_rule("nobody files a flagged figure without a reason", has_reasons)
+
+    is_sent_properly = explanations.all_changes(before.explanations, (key, old_row, new_row) => {
+      (none, some(stored)) = (old_row, new_row) else return true
+      sent = open(stored, read_as(stored.owner))
+      own_branch == key.0
+        and stored.owner == key.0
+        and (sent.branch_id, sent.number) == key
+        and sent.author_id == tx.user_id
+        and sent.status == :waiting
+    })
+
+    kept_sending = tx.keeps_rule(
+      "an explanation comes from the branch's manager, and waits for review",
+      is_sent_properly,
+    )
+    proved require kept_sending
+
+    is_only_decided = explanations.all_changes(before.explanations, (key, old_row, new_row) => {
+      old_stored = old_row else return true
+      new_stored = new_row else return false
+      was = open(old_stored, read_as(old_stored.owner))
+      now = open(new_stored, read_as(new_stored.owner))
+      may_decide = if now.status == :withdrawn {
+        own_branch == key.0
+      } else {
+        tx.role >= Role.reviewer.rank() and tx.user_id != was.author_id
+      }
+
+      may_decide
+        and new_stored.owner == old_stored.owner
+        and is_first_decision(was, now, tx.user_id)
+    })
+
+    kept_terms = tx.keeps_rule(
+      "an explanation only changes once, when its branch withdraws it or someone else reviews it",
+      is_only_decided,
+    )
+    proved require kept_terms
   }
+}
+
+fn State.gives_every_reason(self, filing: Filing, explanations: [Explanation]) -> Bool {
+  covers = explanations.map(explanation => explanation.cover())
+  filing.figures().all(figure => {
+    line = @lines.get(figure.line_id) else return false
+    flags.judge(figure, line.normal.in_month(figure.month), covers) != :needs_reason
+  })
+}
+
+// Whether all that has changed is that this user has decided on an explanation that was waiting.
+fn is_first_decision(was: Explanation, now: Explanation, user_id: Str) -> Bool {
+  was.status == :waiting
+    and now.status != :waiting
+    and now.decision?.decider_id == user_id
+    and now == Explanation { ..was, status: now.status, decision: now.decision }
 }

@@ -1,7 +1,10 @@
 // These tests break each rule in `State.rules` on purpose. The mutations never do, so nothing else
 // would notice if a rule were weakened or removed.
-import ../share/amounts { range }
+import server/private_rows { Private }
+import ../share/amounts { Amount, range }
 import ../share/months { month }
+import ../share/terms { Status, Terms }
+import ./records { Decision, Entry }
 
 fn a_branch(name: Name) -> Branch { Branch { name, first_month: month("2026-01") } }
 
@@ -9,11 +12,59 @@ fn a_line(name: Name) -> Line {
   Line { name, unit: :pounds, normal: Normal { first: range(10, 20) } }
 }
 
+fn a_filing(branch_id: Str, wages: Amount) -> Private<Filing> {
+  entries = [Entry { line_id: "wages", amount: wages }]
+  Private(branch_id, Filing {
+    branch_id,
+    month: month("2027-01"),
+    entries,
+    filer_id: "ann",
+    filed_at: Moment.epoch(),
+  })
+}
+
+// Ann asks for wages of 30 to 40 at Leeds, in January and February.
+fn asked(number: Int) -> Explanation {
+  Explanation {
+    branch_id: "leeds",
+    number,
+    line_id: "wages",
+    terms: Terms {
+      range: range(30, 40),
+      first_month: month("2027-01"),
+      last_month: month("2027-02"),
+    },
+    reason: "A refit",
+    author_id: "ann",
+    sent_at: Moment.epoch(),
+  }
+}
+
+fn decided(number: Int, status: Status, decider_id: Str) -> Explanation {
+  Explanation {
+    ..asked(number),
+    status,
+    decision: Decision { decider_id, decided_at: Moment.epoch() },
+  }
+}
+
+fn save(edit db: State, explanation: Explanation) {
+  db.explanations.put(
+    (explanation.branch_id, explanation.number),
+    Private(explanation.branch_id, explanation),
+  )
+}
+
+// Ann manages Leeds, whose first explanation is waiting and whose second is accepted.
 fn starting_state() -> State {
   var db = State {}
   db.branches.insert("leeds", a_branch("Leeds"))
   db.lines.insert("wages", a_line("Wages"))
   db.postings.insert("ann", "leeds")
+  db.postings.insert("bo", "york")
+  db.filings.insert(("leeds", 1), a_filing("leeds", 15))
+  save(edit db, asked(1))
+  save(edit db, decided(2, :accepted, "rae"))
   db
 }
 
@@ -35,4 +86,58 @@ test "only head office changes the set-up" {
     expect is_allowed("ann", role, db => db.postings.put("ann", "york")) == may
     expect is_allowed("ann", role, db => db.lines.put("wages", a_line("Pay"))) == may
   }
+}
+
+fn may_save(user_id: Str, role: Role, explanation: Explanation) -> Bool {
+  is_allowed(user_id, role, db => save(edit db, explanation))
+}
+
+test "a correction never erases what was filed before" {
+  expect is_allowed("ann", :manager, db => db.filings.put(("leeds", 2), a_filing("leeds", 16)))
+  expect not is_allowed("ann", :manager, db => db.filings.put(("leeds", 1), a_filing("leeds", 16)))
+  expect not is_allowed("ann", :manager, db => db.filings.remove(("leeds", 1)))
+}
+
+test "only a branch's manager files its returns" {
+  (user_id, role) = each(("bo", Role.manager), ("hal", Role.head_office))
+  expect not is_allowed(user_id, role, db => db.filings.put(("leeds", 2), a_filing("leeds", 16)))
+  expect not is_allowed("ann", :manager, db => db.filings.put(("leeds", 2), a_filing("york", 16)))
+}
+
+test "nobody files a flagged figure without a reason" {
+  expect is_allowed("ann", :manager, db => db.filings.put(("leeds", 2), a_filing("leeds", 40)))
+  expect not is_allowed("ann", :manager, db => db.filings.put(("leeds", 2), a_filing("leeds", 41)))
+  expect not is_allowed("bo", :manager, db => db.filings.put(("york", 1), a_filing("york", 40)))
+}
+
+test "an explanation comes from the branch's manager, and waits for review" {
+  expect may_save("ann", :manager, asked(3))
+  expect not may_save("ann", :manager, Explanation { ..asked(3), status: :accepted })
+  expect not may_save(each("ann", "bo"), :manager, Explanation { ..asked(3), author_id: "bo" })
+}
+
+test "only a reviewer who didn't write it accepts or returns an explanation, in their own name" {
+  status: Status = each(:accepted, :returned)
+  expect may_save("rae", :reviewer, decided(1, status, "rae"))
+  expect not may_save("rae", :reviewer, decided(1, status, "hal"))
+  expect not may_save("bo", :manager, decided(1, status, "bo"))
+  expect not may_save("ann", each(:manager, :head_office), decided(1, status, "ann"))
+}
+
+test "only its branch withdraws an explanation, and a decision is final" {
+  expect may_save("ann", :manager, decided(1, :withdrawn, "ann"))
+  expect not may_save("bo", :manager, decided(1, :withdrawn, "bo"))
+  expect not may_save("ann", :manager, decided(2, :withdrawn, "ann"))
+  expect not may_save("rae", :reviewer, decided(2, :returned, "rae"))
+}
+
+test "nobody widens, extends, rewords or deletes an explanation" {
+  (user_id, role) = each(("ann", Role.manager), ("rae", Role.head_office))
+  original = decided(each(1, 2), :accepted, "rae")
+  wider = Terms { ..original.terms, range: range(30, 41) }
+  longer = Terms { ..original.terms, last_month: month("2027-03") }
+  expect not may_save(user_id, role, Explanation { ..original, terms: wider })
+  expect not may_save(user_id, role, Explanation { ..original, terms: longer })
+  expect not may_save(user_id, role, Explanation { ..original, reason: "A flood" })
+  expect not is_allowed(user_id, role, db => db.explanations.remove(("leeds", original.number)))
 }
