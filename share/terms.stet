@@ -18,5 +18,10 @@ pub fn Terms.include(self, month: Month, amount: Amount) -> Bool {
 
 pub fn Terms.include_month(self, month: Month) -> Bool { @first_month <= month <= @last_month }
 
+// Whether these include everything that `other` does.
+pub fn Terms.contain(self, other: Terms) -> Bool {
+  @include(other.first_month, other.range.low) and @include(other.last_month, other.range.high)
+}
+
 // Every explanation starts out waiting, and then takes one of the other statuses for good.
 pub type Status = waiting | accepted | returned | withdrawn

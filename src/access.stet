@@ -1,7 +1,65 @@
 // Who may see and do what. Queries and mutations get their rows from these functions, and don't
-// test the user themselves.
+// test the user themselves. Head office's own exports take `Staff` instead.
+import calls
+import unicode
 import server/backend { User }
+import server/private_rows { Reader }
+import ./book { Book }
+import ./records { Explanation }
 import ./roles { Role }
+import ./state { State }
 
 pub fn may_review(user: User) -> Bool { user.role >= Role.reviewer.rank() }
 pub fn may_set_up(user: User) -> Bool { user.role >= Role.head_office.rank() }
+pub fn own_branch(db: State, user: User) -> Text? { db.postings.get(user.id) }
+pub fn manages(db: State, user: User, branch_id: Str) -> Bool { own_branch(db, user) == branch_id }
+
+// ## Seeing
+
+// This is the only way into a branch's returns and explanations, as main.stet claims. A manager
+// gets the same answer for another's branch as for one that doesn't exist.
+pub fn reader(db: State, user: User, branch_id: Str) -> Reader {
+  claim succeeds
+    == (db.branches.row(branch_id) is not none
+      and (user.role >= Role.reviewer.rank() or db.postings.row(user.id) == branch_id))
+  claim if succeeds { result.owner == branch_id }
+
+  if not (db.branches.has(branch_id) and (may_review(user) or manages(db, user, branch_id))) {
+    fail calls.not_found("That branch isn't one that you can see.")
+  }
+
+  private_rows.read_as(branch_id)
+}
+
+pub fn book(db: State, user: User, branch_id: Str) -> Book {
+  Book.load(db, reader(db, user, branch_id))
+}
+
+// Gives the books that the user may see, in order of name.
+pub fn visible_books(db: State, user: User) -> List<Book> {
+  ids = db.branches.all().keys().filter(id => may_review(user) or manages(db, user, id))
+  var books = ids.map(id => book(db, user, id))
+  books.sort_by(it => unicode.name_key(it.branch.name))
+  books
+}
+
+pub fn explanation(db: State, user: User, branch_id: Str, number: Int) -> Explanation {
+  branch_reader = reader(db, user, branch_id)
+  stored = db.explanations.get((branch_id, number))
+    else fail calls.not_found("There's no such explanation.")
+  records.open(stored, branch_reader)
+}
+
+// ## Changing
+
+// Gives the book to someone who is about to file a return, or to send or withdraw an explanation.
+pub fn own_book(db: State, user: User, branch_id: Str) -> Book {
+  found = book(db, user, branch_id)
+  if not manages(db, user, branch_id) {
+    fail calls.forbidden(
+      "Only a branch's own manager can file its returns and explain its figures."
+    )
+  }
+
+  found
+}

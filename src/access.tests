@@ -1,15 +1,21 @@
 import server/access_test { Customer }
 import server/scenarios { anonymous }
 import server/two_worlds
-import ./account { joined, signed_in }
+import ../share/amounts { range }
+import ../share/months { month }
+import ./account { signed_in }
+import ./firm { proposal }
 import ./main { play }
 import ./people { Job, invited }
+import ./branches
+import ./lines
+import ./explanations
 
-// This fails if a user can see or change what's another's, or use what's only for head office. It
-// finds each export by itself.
-test "each route keeps users apart" with scenarios {
+// This fails if a manager can see or change another branch's data, or use what's only for head
+// office. It finds each export by itself.
+test "each route keeps branches apart" with scenarios {
   set_time_limit(5m)
-  access_test.run(play, set_up_users, [
+  access_test.run(play, set_up_branch, [
     :shared("/_calls/account/join"),
     :shared("/_calls/reset/*"),
   ])
@@ -30,21 +36,33 @@ test "only head office can tell what someone's email address is" with scenarios 
   })
 }
 
-// This is called for each of two users, on one server. If the test can't make an export work, it
-// prints a line to add here, and a release waits for that.
-fn set_up_users(name: Str) -> Customer {
-  (user, signed_out, admin) = (joined(name), joined("old-{name}"), signed_in("admin"))
+// This is called for each of two branches, on one server. If the test can't make an export work, it
+// prints a line to add here.
+fn set_up_branch(name: Str) -> Customer {
+  office = signed_in("admin")
+  branch_id = office.send(Server.branches.add("{name} branch", month("2027-01")))
+  line_id = office.send(Server.lines.add("Line {name.size}", :pounds, range(0, 100)))
+  (manager, _) = invited(name, :manager, branch_id)
+  (signed_out, _) = invited("old-{name}", :manager, branch_id)
   expect signed_out.post("/_calls/sign_out", "").status() == 204
-  ((reviewer, _), (leaver, leaver_id)) =
-    (invited("reviewer-{name}", :reviewer), invited("left-{name}", :head_office))
+  (reviewer, _) = invited("reviewer-{name}", :reviewer)
+  (leaver, leaver_id) = invited("left-{name}", :head_office)
+  (mover, mover_id) = invited("moved-{name}", :manager, branch_id)
+  move = calls.Edit.of(Job { role: :manager, branch_id }, Job { role: :manager })
+
+  asked = proposal(line_id, range(200, 300), "2027-01", "2027-02", "{name} had a refit")
+  _ = manager.send(Server.explanations.send(branch_id, none, asked))
+
   Customer {
-    people: [user],
-    staff: [copy admin, copy reviewer],  // They may see every user's data.
-    staff_only: ["/_calls/people/*", "/_calls/branches/*", "/_calls/lines/*"],
-    refused: [
-      (signed_out, "/_calls/account/me"),
-      (reviewer, "/_calls/people/* /_calls/branches/* /_calls/lines/*"),
+    people: [manager],
+    staff: [copy office, copy reviewer],  // They may see every branch's data.
+    staff_only: head_office_routes,
+    refused: [(signed_out, "/_calls/account/me"), (reviewer, head_office_routes.join(" "))],
+    leavers: [
+      (leaver, office.new_call(Server.people.set_disabled(leaver_id, true))),
+      (mover, office.new_call(Server.people.set_job(mover_id, move))),
     ],
-    leavers: [(leaver, admin.new_call(Server.people.set_disabled(leaver_id, true)))],
   }
 }
+
+const head_office_routes: List<Text> = ["/_calls/people/*", "/_calls/branches/*", "/_calls/lines/*"]

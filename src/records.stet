@@ -27,13 +27,14 @@ pub data Filing {
   filed_at: Moment,
 }
 
-pub fn Filing.figures(self) -> List<Figure> {
-  @entries.map(entry => Figure {
-    branch_id: @branch_id,
-    line_id: entry.line_id,
-    month: @month,
-    amount: entry.amount,
-  })
+pub fn Filing.figures(self) -> List<Figure> { @entries.map(entry => @figure_for(entry)) }
+
+pub fn Filing.figure_on(self, line_id: Str) -> Figure? {
+  @figure_for(try @entries.first_where(entry => entry.line_id == line_id))
+}
+
+fn Filing.figure_for(self, entry: Entry) -> Figure {
+  Figure { branch_id: @branch_id, line_id: entry.line_id, month: @month, amount: entry.amount }
 }
 
 // Who accepted, returned or withdrew an explanation.

@@ -4,6 +4,7 @@ import server/http
 import ./account
 import ./account_mail
 import ./branches
+import ./explanations
 import ./lines
 import ./people
 import ./reset
@@ -12,7 +13,7 @@ import ./state { database }
 // To keep one user from filling the server, add `calls_per_tenant` (`stet doc OVERLOAD`).
 pub fn config() -> http.Config {
   http.Config {
-    logged_params: ["id"],  // The log shows each mutation's id, so it mustn't be a secret.
+    logged_params: ["id", "branch_id"],  // The log shows each mutation's ids.
   }
 }
 
@@ -20,6 +21,7 @@ pub fn config() -> http.Config {
 pub fn add(edit router: backend.Router) {
   account.add_routes(edit router)
   branches.add_routes(edit router)
+  explanations.add_routes(edit router)
   lines.add_routes(edit router)
   people.add_routes(edit router)
   reset.add_routes(edit router)

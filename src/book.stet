@@ -1,0 +1,70 @@
+// A book is everything that one branch has sent in. Flags are worked out from it whenever they're
+// needed, and never saved, so they can't fall out of step with the ranges and explanations.
+import calls
+import server/private_rows { Reader }
+import ../share/flags { Cover, Figure, Standing }
+import ../share/months { Month }
+import ./lines { Line }
+import ./records { Explanation, Filing }
+import ./state { Branch, State }
+
+pub data Book {
+  branch_id: Text,
+  branch: Branch,
+  lines: Map<Text, Line>,       // by id
+  returns: Map<Month, Filing>,  // each month's latest filing, earliest month first
+  explanations: List<Explanation>,
+  covers: List<Cover>,
+}
+
+pub fn Book.load(db: State, reader: Reader) -> Book {
+  var filings = records.all_of(db.filings, reader), returns = Map<Month, Filing>()
+  filings.sort_by(filing => filing.month)  // The sort is stable, so a correction comes last.
+  for filing in take filings { returns[filing.month] = filing }
+
+  explanations = records.all_of(db.explanations, reader)
+  Book {
+    branch_id: reader.owner,
+    branch: db.branches.get(reader.owner) else panic("a reader is for a branch that exists"),
+    lines: Map.of(lines.all(db), line => (line.id, line)),
+    returns,
+    covers: explanations.map(explanation => explanation.cover()),
+    explanations,
+  }
+}
+
+pub fn Book.line(self, id: Str) -> read Line {
+  @lines.get(id) else panic("a line is never removed")
+}
+
+// This is for an id that came from a caller.
+pub fn Book.check_has_line(self, id: Str) {
+  if not @lines.has(id) { fail calls.not_found("There's no such line.") }
+}
+
+pub fn Book.standing(self, figure: Figure) -> Standing {
+  flags.judge(figure, @line(figure.line_id).normal.in_month(figure.month), @covers)
+}
+
+// Gives a line's figures, earliest first.
+pub fn Book.figures_on(self, line_id: Str) -> List<Figure> {
+  @returns.map((_, filing) => filing.figure_on(line_id)).filter_map(figure => figure)
+}
+
+// Gives the flagged figures that the branch still has to explain, earliest first.
+pub fn Book.unexplained(self) -> List<Figure> {
+  var found = List<Figure>()
+  for _, filing in @returns {
+    found.append(filing.figures().filter(figure => @standing(figure) is :needs_reason))
+  }
+
+  found
+}
+
+pub fn Book.is_open_in(self, month: Month) -> Bool {
+  @branch.first_month <= month <= (@branch.last_month else month)
+}
+
+pub fn Book.lacks_return(self, month: Month) -> Bool {
+  @is_open_in(month) and not @returns.has(month)
+}

@@ -1,0 +1,138 @@
+// A manager's explanations. There's no way to edit one: other terms make a new explanation, which
+// waits for a review of its own.
+import calls
+import server/backend { Now, Tx, User }
+import server/private_rows { Private }
+import ../share/months { month_of }
+import ../share/terms { Status, Terms }
+import ./access
+import ./account { name_of }
+import ./book { Book }
+import ./inputs
+import ./records { Decision, Explanation, Note, Reason }
+import ./state { State }
+import ./summaries { Summary, summarize }
+
+pub data Proposal { line_id: Text, reason: Reason, terms: Terms }
+
+// Gives all those that the user may see, newest first.
+export query list(user: User, db: State, now: Now) -> List<Summary> {
+  found = access.visible_books(db, user).flat_map(book => {
+    book.explanations.map(saved => summarize(db, book, saved, month_of(now)))
+  })
+
+  found.sorted_by(summary => summary.reason.made_at).reversed()
+}
+
+// Returns the new explanation's number. If it follows one that's still waiting, it takes that one's
+// place. One that was accepted stays in force as it was agreed.
+export mutation send(
+  user: User,
+  edit db: State,
+  edit tx: Tx,
+  branch_id: Text,
+  follows: Int?,
+  proposal: Proposal,
+) -> Int {
+  book = access.own_book(db, user, branch_id)
+  book.check_has_line(proposal.line_id)
+  check_is_new(book, proposal, follows)
+  if follows is some(earlier_number) {
+    earlier = access.explanation(db, user, branch_id, earlier_number)
+    if earlier.line_id != proposal.line_id {
+      fail calls.invalid("That explanation is about another line.")
+    }
+
+    // Closing one that's already withdrawn is refused, so two people can't both replace it.
+    if earlier.status is :waiting | :withdrawn {
+      close(user, edit db, tx.now, branch_id, earlier_number, :withdrawn)
+    }
+  }
+
+  number = add(user, edit db, tx.now, branch_id, follows, proposal)
+  check_reasons_remain(book, access.book(db, user, branch_id))
+  number
+}
+
+export mutation withdraw(user: User, edit db: State, edit tx: Tx, branch_id: Text, number: Int) {
+  book = access.own_book(db, user, branch_id)
+  close(user, edit db, tx.now, branch_id, number, :withdrawn)
+  check_reasons_remain(book, access.book(db, user, branch_id))
+}
+
+pub fn add(
+  user: User,
+  edit db: State,
+  now: Moment,
+  branch_id: Str,
+  follows: Int?,
+  proposal: Proposal,
+) -> Int {
+  inputs.check_is_near(proposal.terms.first_month, now)
+  number = db.explanations.count_under(branch_id) + 1
+  Proposal { line_id, reason, terms } = proposal
+  explanation = Explanation {
+    branch_id,
+    number,
+    line_id,
+    terms,
+    reason,
+    author_id: user.id,
+    sent_at: now,
+    follows,
+  }
+
+  db.explanations.insert((branch_id, number), Private(branch_id, explanation))
+  number
+}
+
+// Gives a waiting explanation its final status. Nothing else about one ever changes, so if it's
+// still waiting, it's just as the user saw it.
+pub fn close(
+  user: User,
+  edit db: State,
+  now: Moment,
+  branch_id: Str,
+  number: Int,
+  status: Status,
+  note: Note = "",
+) {
+  saved = access.explanation(db, user, branch_id, number)
+  if saved.status is not :waiting {
+    decider = name_of(db, saved.decision?.decider_id else "")
+    fail calls.invalid("{decider} has already {saved.status.name} that explanation.")
+  }
+
+  decision = Decision { decider_id: user.id, decided_at: now, note }
+  db.explanations.put((branch_id, number), Private(branch_id, Explanation {
+    ..saved,
+    status,
+    decision,
+  }))
+}
+
+// Saves a reviewer from being asked the same thing twice.
+fn check_is_new(book: Book, proposal: Proposal, follows: Int?) {
+  for cover in book.covers {
+    if cover.line_id != proposal.line_id or not cover.terms.contain(proposal.terms) { continue }
+    if cover.status is :accepted {
+      fail calls.invalid("An accepted explanation already covers that range for those months.")
+    }
+
+    if cover.status is :waiting and cover.number != follows {
+      fail calls.invalid(
+        "An explanation for that range and those months is already waiting for review."
+      )
+    }
+  }
+}
+
+// A manager can't give a reason in order to file a figure, and then take the reason away.
+fn check_reasons_remain(before: Book, after: Book) {
+  figure =
+    after.unexplained().first_where(it => before.standing(it) is not :needs_reason) else return
+  line = after.line(figure.line_id)
+  fail calls.invalid(
+    "That would leave {line.name} of {line.unit.show(figure.amount)} in {months.long(figure.month)} without a reason."
+  )
+}

@@ -1,0 +1,65 @@
+// A small firm for scenes to start from. A scene begins on March 1, 2027.
+import server/scenarios { TestClient }
+import ../share/amounts { Range, range }
+import ../share/months { month }
+import ../share/terms { Terms }
+import ./account { signed_in }
+import ./branches
+import ./explanations { Proposal }
+import ./lines
+import ./people { invited }
+import ./records { Reason }
+import ./summaries { Stage }
+
+pub data Firm {
+  office: TestClient,
+  rae: TestClient,  // a reviewer
+  ann: TestClient,  // the manager of Leeds
+  bo: TestClient,   // the manager of York
+  ann_id: Text,
+  leeds: Text,
+  york: Text,
+  wages: Text,    // normally from £18,000 to £22,000
+  refunds: Text,  // normally up to £500
+}
+
+// Both branches owe returns from November 2026.
+pub fn new_firm() -> Firm {
+  office = signed_in("admin")
+  leeds = office.send(Server.branches.add("Leeds", month("2026-11")))
+  york = office.send(Server.branches.add("York", month("2026-11")))
+  wages = office.send(Server.lines.add("Wages", :pounds, range(18_000, 22_000)))
+  refunds = office.send(Server.lines.add("Refunds", :pounds, range(0, 500)))
+  (ann, ann_id) = invited("ann", :manager, leeds)
+  (bo, rae) = (invited("bo", :manager, york).0, invited("rae", :reviewer).0)
+  Firm { office, rae, ann, bo, ann_id, leeds, york, wages, refunds }
+}
+
+pub fn proposal(
+  line_id: Str,
+  expected: Range,
+  first: Str,
+  last: Str,
+  reason: Reason = "Refit",
+) -> Proposal {
+  Proposal {
+    line_id,
+    reason,
+    terms: Terms { range: expected, first_month: month(first), last_month: month(last) },
+  }
+}
+
+// Wages will be from £24,000 to £26,000, from November to January.
+pub fn Firm.refit(self) -> Proposal {
+  proposal(@wages, range(24_000, 26_000), "2026-11", "2027-01")
+}
+
+// Ann sends an explanation for Leeds.
+pub fn Firm.explain(self, asked: Proposal, follows: Int? = none) {
+  _ = @ann.send(Server.explanations.send(@leeds, follows, asked))
+}
+
+// Gives the stages of Leeds's explanations, oldest first.
+pub fn Firm.stages(self) -> List<Stage> {
+  @ann.send(Server.explanations.list()).reversed().map(summary => summary.stage)
+}

@@ -1,0 +1,64 @@
+// An explanation, as the page is told of it.
+import ../share/amounts { Unit }
+import ../share/months { Month }
+import ../share/terms { Terms }
+import ./account { name_of }
+import ./book { Book }
+import ./records { Explanation }
+import ./state { State }
+
+// An explanation's status, with an accepted one placed in time.
+pub type Stage = waiting | returned | upcoming | in_force | run_out | withdrawn
+
+pub data Remark { person: Text, made_at: Moment, text: Text }
+
+pub data Summary {
+  branch_id: Text,
+  branch_name: Text,
+  number: Int,
+  line_id: Text,
+  line_name: Text,
+  unit: Unit,
+  terms: Terms,
+  stage: Stage,
+  reason: Remark,
+  decision: Remark?,
+}
+
+pub fn summarize(db: State, book: Book, saved: Explanation, this_month: Month) -> Summary {
+  line = book.line(saved.line_id)
+  Summary {
+    branch_id: saved.branch_id,
+    branch_name: book.branch.name,
+    number: saved.number,
+    line_id: line.id,
+    line_name: line.name,
+    unit: line.unit,
+    terms: saved.terms,
+    stage: stage_of(book, saved, this_month),
+    reason: Remark {
+      person: name_of(db, saved.author_id),
+      made_at: saved.sent_at,
+      text: saved.reason,
+    },
+    decision: saved.decision.map(it => Remark {
+      person: name_of(db, it.decider_id),
+      made_at: it.decided_at,
+      text: it.note,
+    }),
+  }
+}
+
+pub fn stage_of(book: Book, saved: Explanation, this_month: Month) -> Stage {
+  // A month's return comes in after it ends, so an explanation has work to do until then.
+  last_month = saved.terms.last_month
+  has_run_out = last_month < this_month and not book.lacks_return(last_month)
+  match saved.status {
+    :waiting => :waiting
+    :returned => :returned
+    :withdrawn => :withdrawn
+    :accepted if has_run_out => :run_out
+    :accepted if saved.terms.first_month > this_month => :upcoming
+    :accepted => :in_force
+  }
+}
