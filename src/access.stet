@@ -63,3 +63,21 @@ pub fn own_book(db: State, user: User, branch_id: Str) -> Book {
 
   found
 }
+
+pub fn check_may_review(user: User) {
+  if not may_review(user) {
+    fail calls.forbidden("That's for reviewers and head office.")
+  }
+}
+
+pub fn check_may_decide(db: State, user: User, branch_id: Str, number: Int) {
+  check_may_review(user)
+  if not may_decide(user, explanation(db, user, branch_id, number)) {
+    fail calls.forbidden("You wrote this explanation, so someone else has to review it.")
+  }
+}
+
+// A reviewer may have written one while they were still a manager.
+pub fn may_decide(user: User, saved: Explanation) -> Bool {
+  may_review(user) and saved.author_id != user.id
+}

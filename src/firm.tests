@@ -10,6 +10,7 @@ import ./lines
 import ./people { invited }
 import ./records { Reason }
 import ./summaries { Stage }
+import ./review
 
 pub data Firm {
   office: TestClient,
@@ -58,6 +59,8 @@ pub fn Firm.refit(self) -> Proposal {
 pub fn Firm.explain(self, asked: Proposal, follows: Int? = none) {
   _ = @ann.send(Server.explanations.send(@leeds, follows, asked))
 }
+
+pub fn Firm.accept(self, number: Int) { @rae.send(Server.review.accept(@leeds, number)) }
 
 // Gives the stages of Leeds's explanations, oldest first.
 pub fn Firm.stages(self) -> List<Stage> {
