@@ -48,21 +48,22 @@ fn Cover.is_about(self, figure: Figure) -> Bool {
 // Why a flagged figure isn't covered.
 pub type Surprise =
   | fresh
-  | beyond(agreed: Terms)   // An explanation is in force, but the figure is outside its range.
-  | ran_out(agreed: Terms)  // An explanation ended the month before.
+  | beyond(agreed: Cover)   // An explanation is in force, but the figure is outside its range.
+  | ran_out(agreed: Cover)  // An explanation ended the month before.
 
 pub fn surprise(figure: Figure, covers: [Cover]) -> Surprise {
   accepted = covers.filter(cover => cover.status == :accepted and cover.is_about(figure))
-  agreed = accepted.map(cover => cover.terms)
-  if agreed.last_where(it => it.include_month(figure.month)) is some(current) {
-    return :beyond(current)
-  }
+  in_force = accepted.last_where(cover => cover.terms.include_month(figure.month))
+  if in_force is some(agreed) { return :beyond(agreed) }
+  just_ended = accepted.last_where(cover => cover.terms.last_month.months_until(figure.month) == 1)
+  if just_ended is some(agreed) { :ran_out(agreed) } else { :fresh }
+}
 
-  if agreed.last_where(it => it.last_month.months_until(figure.month) == 1) is some(ended) {
-    return :ran_out(ended)
+pub fn Surprise.agreed(self) -> Cover? {
+  match self {
+    :fresh => none
+    :beyond(agreed) | :ran_out(agreed) => agreed
   }
-
-  :fresh
 }
 
 // ## What's proved

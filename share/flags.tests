@@ -44,8 +44,8 @@ test "an explanation covers only its own branch and line, once it's accepted" {
 }
 
 test "a surprise is beyond what was agreed, follows one that ran out, or is fresh" {
-  expect surprise(wages("2027-01", 50), [agreed()]) == :beyond(agreed().terms)
-  expect surprise(wages("2027-02", 35), [agreed()]) == :ran_out(agreed().terms)
+  expect surprise(wages("2027-01", 50), [agreed()]) == :beyond(agreed())
+  expect surprise(wages("2027-02", 35), [agreed()]) == :ran_out(agreed())
   expect surprise(wages(each("2026-10", "2027-03"), 35), [agreed()]) == :fresh
   expect surprise(wages("2027-02", 35), [Cover { ..agreed(), status: :returned }]) == :fresh
   expect surprise(wages("2027-02", 35), [Cover { ..agreed(), line_id: "rent" }]) == :fresh

@@ -5,7 +5,7 @@ import unicode
 import server/backend { User }
 import server/private_rows { Reader }
 import ./book { Book }
-import ./records { Explanation }
+import ./records { Explanation, Filing }
 import ./roles { Role }
 import ./state { State }
 
@@ -41,6 +41,11 @@ pub fn visible_books(db: State, user: User) -> List<Book> {
   var books = ids.map(id => book(db, user, id))
   books.sort_by(it => unicode.name_key(it.branch.name))
   books
+}
+
+// Gives every version of every return, oldest first.
+pub fn filings(db: State, user: User, branch_id: Str) -> List<Filing> {
+  records.all_of(db.filings, reader(db, user, branch_id))
 }
 
 pub fn explanation(db: State, user: User, branch_id: Str, number: Int) -> Explanation {

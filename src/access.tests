@@ -4,18 +4,20 @@ import server/two_worlds
 import ../share/amounts { range }
 import ../share/months { month }
 import ./account { signed_in }
-import ./firm { proposal }
+import ./filing { Sheet, SheetRow }
+import ./firm { file_as, proposal }
 import ./main { play }
 import ./people { Job, invited }
 import ./branches
 import ./lines
 import ./explanations
+import ./returns
 
 // This fails if a manager can see or change another branch's data, or use what's only for head
 // office. It finds each export by itself.
 test "each route keeps branches apart" with scenarios {
   set_time_limit(5m)
-  access_test.run(play, set_up_branch, [
+  access_test.run(play_with_a_line, set_up_branch, [
     :shared("/_calls/account/join"),
     :shared("/_calls/reset/*"),
   ])
@@ -36,12 +38,18 @@ test "only head office can tell what someone's email address is" with scenarios 
   })
 }
 
+fn play_with_a_line(scene: fn()) {
+  play(() => {
+    _ = signed_in("admin").send(Server.lines.add("Wages", :pounds, range(0, 100)))
+    scene()
+  })
+}
+
 // This is called for each of two branches, on one server. If the test can't make an export work, it
 // prints a line to add here.
 fn set_up_branch(name: Str) -> Customer {
   office = signed_in("admin")
   branch_id = office.send(Server.branches.add("{name} branch", month("2027-01")))
-  line_id = office.send(Server.lines.add("Line {name.size}", :pounds, range(0, 100)))
   (manager, _) = invited(name, :manager, branch_id)
   (signed_out, _) = invited("old-{name}", :manager, branch_id)
   expect signed_out.post("/_calls/sign_out", "").status() == 204
@@ -50,8 +58,20 @@ fn set_up_branch(name: Str) -> Customer {
   (mover, mover_id) = invited("moved-{name}", :manager, branch_id)
   move = calls.Edit.of(Job { role: :manager, branch_id }, Job { role: :manager })
 
+  // The test may have had head office change the lines by now.
+  prompts = manager.send(Server.returns.form_for(branch_id, month("2027-01"))).prompts
+  var sheet = Sheet {
+    rows: prompts.map(it => SheetRow { line_id: it.line_id, amount: it.normal.low }),
+  }
+
+  sheet.rows[0].amount = 250
+  line_id = prompts[0].line_id
   asked = proposal(line_id, range(200, 300), "2027-01", "2027-02", "{name} had a refit")
-  _ = manager.send(Server.explanations.send(branch_id, none, asked))
+  file_as(manager, branch_id, "2027-01", sheet, [asked])
+  planned = proposal(line_id, range(400, 500), "2027-05", "2027-06", "{name} will have a sale")
+  _ = manager.send(Server.explanations.send(branch_id, none, planned))
+  revised = proposal(line_id, range(400, 600), "2027-05", "2027-06", "{name} will have a big sale")
+  _ = manager.send(Server.explanations.send(branch_id, 2, revised))
 
   Customer {
     people: [manager],

@@ -46,6 +46,12 @@ pub fn Book.standing(self, figure: Figure) -> Standing {
   flags.judge(figure, @line(figure.line_id).normal.in_month(figure.month), @covers)
 }
 
+// Names a figure in a message, as in "Wages of £25,000 in May 2027".
+pub fn Book.describe(self, figure: Figure) -> Text {
+  line = @line(figure.line_id)
+  "{line.name} of {line.unit.show(figure.amount)} in {months.long(figure.month)}"
+}
+
 // Gives a line's figures, earliest first.
 pub fn Book.figures_on(self, line_id: Str) -> List<Figure> {
   @returns.map((_, filing) => filing.figure_on(line_id)).filter_map(figure => figure)

@@ -14,6 +14,7 @@ import ./state { State }
 import ./summaries { Summary, summarize }
 
 pub data Proposal { line_id: Text, reason: Reason, terms: Terms }
+pub data Request { proposal: Proposal, follows: Int? }
 
 // Gives all those that the user may see, newest first.
 export query list(user: User, db: State, now: Now) -> List<Summary> {
@@ -60,7 +61,30 @@ export mutation withdraw(user: User, edit db: State, edit tx: Tx, branch_id: Tex
   check_reasons_remain(book, access.book(db, user, branch_id))
 }
 
-pub fn add(
+pub fn add_all(user: User, edit db: State, now: Moment, branch_id: Str, requests: [Request]) {
+  spec before = db.explanations
+  for request in requests {
+    invariant every key: (Text, Int) {
+      identical(db.explanations.row(key), before.row(key))
+        or (before.row(key) is none
+          and key.0 == branch_id
+          and is_just_sent(db.explanations.row(key), key, user.id))
+    }
+
+    _ = add(user, edit db, now, branch_id, request.follows, request.proposal)
+  }
+}
+
+spec fn is_just_sent(row: Private<Explanation>?, key: (Text, Int), author_id: Str) -> Bool {
+  row is some(stored)
+    and stored.owner == key.0
+    and stored.read(private_rows.read_as(stored.owner)) is some(sent)
+    and (sent.branch_id, sent.number) == key
+    and sent.author_id == author_id
+    and sent.status == :waiting
+}
+
+fn add(
   user: User,
   edit db: State,
   now: Moment,
@@ -131,8 +155,5 @@ fn check_is_new(book: Book, proposal: Proposal, follows: Int?) {
 fn check_reasons_remain(before: Book, after: Book) {
   figure =
     after.unexplained().first_where(it => before.standing(it) is not :needs_reason) else return
-  line = after.line(figure.line_id)
-  fail calls.invalid(
-    "That would leave {line.name} of {line.unit.show(figure.amount)} in {months.long(figure.month)} without a reason."
-  )
+  fail calls.invalid("That would leave {after.describe(figure)} without a reason.")
 }

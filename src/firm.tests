@@ -1,16 +1,20 @@
 // A small firm for scenes to start from. A scene begins on March 1, 2027.
+import calls { Edit }
 import server/scenarios { TestClient }
-import ../share/amounts { Range, range }
+import ../share/amounts { Amount, Range, range }
+import ../share/flags { Standing }
 import ../share/months { month }
 import ../share/terms { Terms }
 import ./account { signed_in }
 import ./branches
 import ./explanations { Proposal }
+import ./filing { Sheet, SheetRow }
 import ./lines
 import ./people { invited }
 import ./records { Reason }
 import ./summaries { Stage }
 import ./review
+import ./returns
 
 pub data Firm {
   office: TestClient,
@@ -65,4 +69,50 @@ pub fn Firm.accept(self, number: Int) { @rae.send(Server.review.accept(@leeds, n
 // Gives the stages of Leeds's explanations, oldest first.
 pub fn Firm.stages(self) -> List<Stage> {
   @ann.send(Server.explanations.list()).reversed().map(summary => summary.stage)
+}
+
+pub fn Firm.sheet(self, wages: Amount?, refunds: Amount?) -> Sheet {
+  Sheet {
+    rows: [
+      SheetRow { line_id: @wages, amount: wages },
+      SheetRow { line_id: @refunds, amount: refunds },
+    ],
+  }
+}
+
+// Ann files or corrects a return for Leeds.
+pub fn Firm.file(
+  self,
+  in_month: Str,
+  wages: Amount,
+  refunds: Amount,
+  reasons: List<Proposal> = [],
+) {
+  file_as(@ann, @leeds, in_month, @sheet(wages, refunds), reasons)
+}
+
+pub fn Firm.file_york(
+  self,
+  in_month: Str,
+  wages: Amount,
+  refunds: Amount,
+  reasons: List<Proposal> = [],
+) {
+  file_as(@bo, @york, in_month, @sheet(wages, refunds), reasons)
+}
+
+pub fn file_as(
+  manager: TestClient,
+  branch_id: Str,
+  in_month: Str,
+  sheet: Sheet,
+  reasons: List<Proposal>,
+) {
+  saved = manager.send(Server.returns.form_for(branch_id, month(in_month))).sheet
+  _ = manager.send(Server.filing.file(branch_id, month(in_month), Edit.of(saved, sheet), reasons))
+}
+
+// Gives how Leeds's wages and refunds stand in a month.
+pub fn Firm.standings(self, in_month: Str) -> List<Standing> {
+  @rae.send(Server.returns.show(@leeds, month(in_month))).readings.map(it => it.standing)
 }

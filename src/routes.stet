@@ -5,9 +5,11 @@ import ./account
 import ./account_mail
 import ./branches
 import ./explanations
+import ./filing
 import ./lines
 import ./people
 import ./reset
+import ./returns
 import ./review
 import ./state { database }
 
@@ -23,9 +25,11 @@ pub fn add(edit router: backend.Router) {
   account.add_routes(edit router)
   branches.add_routes(edit router)
   explanations.add_routes(edit router)
+  filing.add_routes(edit router)
   lines.add_routes(edit router)
   people.add_routes(edit router)
   reset.add_routes(edit router)
+  returns.add_routes(edit router)
   review.add_routes(edit router)
   backend.add_sign_out(edit router, database)
   router.background(() => account_mail.send_codes(database))

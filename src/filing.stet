@@ -1,0 +1,110 @@
+// Filing a month's return, or correcting it.
+import calls { Edit }
+import server/backend { Tx, User }
+import server/private_rows { Private }
+import ../share/amounts { Amount }
+import ../share/flags { Figure }
+import ../share/months { Month, month_of }
+import ./access
+import ./book { Book }
+import ./explanations { Proposal, Request }
+import ./records { Entry, Filing }
+import ./state { State }
+
+// What a manager fills in. The amounts are blank until the return has been filed.
+pub data Sheet { rows: List<SheetRow> }
+pub data SheetRow { key line_id: Text, amount: Amount? }
+
+// A return keeps the lines that it was first filed with.
+pub fn sheet_for(book: Book, month: Month) -> Sheet {
+  if book.returns.get(month) is some(filed) {
+    return Sheet {
+      rows: filed.entries.map(it => SheetRow { line_id: it.line_id, amount: it.amount }),
+    }
+  }
+
+  in_use = book.lines.values().filter(line => not line.is_retired)
+  Sheet { rows: in_use.map(line => SheetRow { line_id: line.id, amount: none }) }
+}
+
+// Returns why a month's return can't be filed, or none if it can.
+pub fn obstacle(book: Book, month: Month, this_month: Month) -> Text? {
+  if book.returns.has(month) { return none }
+  if month > this_month { return "{months.long(month)} hasn't begun yet." }
+  if not book.is_open_in(month) {
+    return "{book.branch.name} has no return to file for {months.long(month)}."
+  }
+
+  if sheet_for(book, month).rows.is_empty() {
+    return "Head office hasn't set up the return's lines yet."
+  }
+
+  none
+}
+
+// The figures and their explanations are saved together, or not at all.
+export mutation file(
+  user: User,
+  edit db: State,
+  edit tx: Tx,
+  branch_id: Text,
+  month: Month,
+  change: Edit<Sheet>,
+  proposals: List<Proposal>,
+) -> Sheet {
+  book = access.own_book(db, user, branch_id)
+  if obstacle(book, month, month_of(tx.now)) is some(why) { fail calls.invalid(why) }
+
+  saved = sheet_for(book, month)
+  sheet = change.over(saved)
+  filing = Filing {
+    branch_id,
+    month,
+    entries: entries_of(sheet, saved),
+    filer_id: user.id,
+    filed_at: tx.now,
+  }
+
+  if sheet != saved {
+    db.filings.insert(
+      (branch_id, db.filings.count_under(branch_id) + 1),
+      Private(branch_id, filing),
+    )
+  }
+
+  explanations.add_all(user, edit db, tx.now, branch_id, reasons_for(book, filing, proposals))
+  sheet
+}
+
+fn entries_of(sheet: Sheet, expected: Sheet) -> List<Entry> {
+  if sheet.rows.map(row => row.line_id) != expected.rows.map(row => row.line_id) {
+    fail calls.invalid("Those aren't the lines of this return.")
+  }
+
+  sheet.rows.map(row => Entry {
+    line_id: row.line_id,
+    amount: row.amount else fail calls.invalid("Enter a figure on every line."),
+  })
+}
+
+// Picks out a proposal for each figure that needs one. Any other is left out, since its figure must
+// have been explained while the form was open.
+fn reasons_for(book: Book, filing: Filing, proposals: [Proposal]) -> List<Request> {
+  flagged = filing.figures().filter(figure => book.standing(figure) is :needs_reason)
+  flagged.map(figure => Request {
+    proposal: proposal_for(book, figure, proposals),
+    follows: flags.surprise(figure, book.covers).agreed()?.number,
+  })
+}
+
+fn proposal_for(book: Book, figure: Figure, proposals: [Proposal]) -> Proposal {
+  named = book.describe(figure)
+  proposal = proposals.first_where(it => it.line_id == figure.line_id)
+    else fail calls.invalid("Give a reason for {named}, which is outside the normal range.")
+
+  if not proposal.terms.include(figure.month, figure.amount) {
+    fail calls.invalid("The range and months to expect have to include {named}.")
+  }
+
+  copy proposal
+}

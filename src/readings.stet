@@ -1,0 +1,42 @@
+// A figure as the page is told of it, with how it's judged and why.
+import ../share/amounts { Range, Unit }
+import ../share/flags { Figure, Standing }
+import ../share/months { Month }
+import ../share/terms { Status }
+import ./book { Book }
+import ./state { State }
+import ./summaries { Summary, summarize }
+
+pub data Reading {
+  figure: Figure,
+  branch_name: Text,
+  line_name: Text,
+  unit: Unit,
+  normal: Range,
+  standing: Standing,
+  explanation: Summary?,  // the one that covers it, is waiting to, or was returned
+}
+
+pub fn reading_of(db: State, book: Book, figure: Figure, this_month: Month) -> Reading {
+  line = book.line(figure.line_id)
+  standing = book.standing(figure)
+  explanation = book.explanations.last_where(
+    it => it.status == status_behind(standing) and it.cover().includes(figure)
+  )
+  Reading {
+    figure,
+    branch_name: book.branch.name,
+    line_name: line.name,
+    unit: line.unit,
+    normal: line.normal.in_month(figure.month),
+    standing,
+    explanation: explanation.map(saved => summarize(db, book, saved, this_month)),
+  }
+}
+
+table status_behind(standing: Standing) -> Status? {
+  :normal       => none
+  :covered      => :accepted
+  :in_review    => :waiting
+  :needs_reason => :returned
+}
