@@ -18,6 +18,33 @@
 .range-fields { display: grid; grid-template-columns: 1fr 1fr; gap: .25rem .75rem; align-items: start }
 .range-fields > .field-error { grid-column: 1 / -1 }
 
+/* A standing or a stage has the same color wherever it's shown. Flags are amber or red. */
+.is-normal, .is-run_out, .is-withdrawn { --tone: var(--muted-foreground); --tone-soft: var(--secondary) }
+.is-covered, .is-accepted, .is-in_force, .is-upcoming { --tone: var(--success); --tone-soft: var(--success-soft) }
+.is-in_review, .is-waiting { --tone: var(--warning); --tone-soft: var(--warning-soft) }
+.is-needs_reason, .is-returned { --tone: var(--destructive); --tone-soft: var(--destructive-soft) }
+.tone { color: var(--tone); background: var(--tone-soft) }
+
+/* What people have written */
+.quote { margin: 0; padding-inline-start: .85rem; border-inline-start: 3px solid var(--border) }
+.quote blockquote { margin: 0 0 .2rem; padding: 0; border: 0; color: inherit; font: 1.1rem/1.45 var(--font-heading); white-space: pre-line; overflow-wrap: anywhere }
+.quote figcaption { margin: 0; font-size: .85em; color: var(--muted-foreground) }
+.excerpt { display: -webkit-box; -webkit-box-orient: vertical; -webkit-line-clamp: 2; overflow: hidden; overflow-wrap: anywhere }
+
+/* The form for a return */
+.sheet { max-width: 56rem }
+.sheet-line { display: grid; grid-template-columns: 1fr 10rem 12rem; gap: .75rem 1.25rem; align-items: center; padding-block: .85rem; border-bottom: 1px solid var(--border) }
+.sheet-line > :first-child small { display: block; color: var(--muted-foreground) }
+.sheet-line > :first-child .agreed { color: var(--success) }
+.reason-fields { grid-column: 1 / -1; display: grid; grid-template-columns: 3fr 2fr; gap: .85rem 1.25rem; align-items: end; padding: 1rem; border-radius: var(--radius); background: var(--muted); border: 1px solid var(--border) }
+.reason-fields > p, .reason-fields > .whole-row { grid-column: 1 / -1; max-width: none }
+
+@media (max-width: 48rem) {
+  .sheet-line { grid-template-columns: 9rem 1fr; gap: .5rem .75rem }
+  .sheet-line > :first-child { grid-column: 1 / -1 }
+  .reason-fields { grid-template-columns: 1fr }
+}
+
 /* Signing in */
 .porch { max-width: 28rem; padding-top: 10vh }
 .porch > .brand { display: flex; justify-content: center; align-items: center; gap: .5rem; font: 600 1.75rem var(--font-heading); text-decoration: none }

@@ -5,10 +5,12 @@ import site
 import ./layout { Porch }
 import ./account_screen
 import ./branches_screen
+import ./filing_screen
 import ./home_screen
 import ./lines_screen
 import ./people_screen
 import ./reset_screens
+import ./return_screen
 import ./sign_in { SignInForm }
 
 // The page's settings, which an ordinary app leaves as they are.

@@ -1,0 +1,77 @@
+// The words and colors that every screen uses for a figure's standing and an explanation's stage.
+import icons { Icon }
+import locale
+import ../../share/amounts { Unit }
+import ../../share/flags { Standing }
+import ../../share/months
+import ../../share/terms { Terms }
+import ../../src/summaries { Remark, Stage, Summary }
+
+pub table standing_label(standing: Standing) -> Str {
+  :normal       => "Normal"
+  :covered      => "Covered"
+  :in_review    => "Flagged, in review"
+  :needs_reason => "Flagged, needs a reason"
+}
+
+pub view StandingIcon(standing: Standing) {
+  match standing {
+    :normal => <Icon name={icons.check}/>
+    :covered => <Icon name={icons.shield_check}/>
+    :in_review => <Icon name={icons.hourglass}/>
+    :needs_reason => <Icon name={icons.flag}/>
+  }
+}
+
+pub view StandingBadge(standing: Standing) {
+  <span class="badge tone is-{standing.name}">
+    <StandingIcon standing={standing}/>{standing_label(standing)}
+  </span>
+}
+
+pub table stage_label(stage: Stage) -> Str {
+  :waiting   => "Waiting for review"
+  :returned  => "Returned"
+  :upcoming  => "Starts later"
+  :in_force  => "In force"
+  :run_out   => "Run out"
+  :withdrawn => "Withdrawn"
+}
+
+pub view StageBadge(stage: Stage) {
+  <span class="badge tone is-{stage.name}">{stage_label(stage)}</span>
+}
+
+pub fn period(terms: Terms) -> Text {
+  (first, last) = (months.short(terms.first_month), months.short(terms.last_month))
+  if first == last { "{first} only" } else { "{first} to {last}" }
+}
+
+pub fn terms_text(terms: Terms, unit: Unit) -> Text {
+  "{unit.show_range(terms.range)}, {period(terms)}"
+}
+
+pub fn explanation_link(summary: Summary) -> Href {
+  "/branches/{summary.branch_id}/explanations/{summary.number}"
+}
+
+// What the manager said, and then what was decided.
+pub view Conversation(summary: Summary) {
+  <Quote remark={summary.reason} verb="Sent"/>
+  if summary.decision is some(decision) {
+    <Quote remark={decision} verb={decision_verb(summary.stage)}/>
+  }
+}
+
+table decision_verb(stage: Stage) -> Str {
+  :returned  => "Returned"
+  :withdrawn => "Withdrawn"
+  else       => "Accepted"
+}
+
+view Quote(remark: Remark, verb: Str) {
+  <figure class="quote">
+    if not remark.text.is_blank() { <blockquote>{remark.text}</blockquote> }
+    <figcaption>"{verb} by {remark.person} on {locale.moment_date(remark.made_at)}"</figcaption>
+  </figure>
+}

@@ -1,0 +1,104 @@
+// The return's two screens.
+import test_tabs { css }
+import server/scenarios { wait }
+import ../share/amounts { range }
+import ./explanations
+import ./firm { new_firm, proposal }
+import ./main { play }
+
+test "a manager is asked about an odd figure, and files it once though the reply is lost"
+    with scenarios, test_tabs {
+  play(() => {
+    firm = new_firm()
+    tab = firm.ann.open_tab("/branches/{firm.leeds}/returns/2026-11/file")
+    tab.type("Wages", "25,000")
+    tab.type("Refunds", "499.5")
+    wait(1s)
+    expect tab.texts(css(".sheet .badge")) == ["Flagged, needs a reason", "Normal"]
+    tab.type("Reason", "Refit")
+    tab.type("Lowest", "24000")
+    tab.type("Highest", "24500")
+    tab.type("Last month that it applies", "January 2027")
+    tab.click("File return")
+    expect tab.has_text(css("form"), "have to include Wages of £25,000 in November 2026.")
+
+    tab.type("Highest", "26000")
+    tab.set_network(:lost_reply(1))
+    tab.click("File return")
+    wait(20s)
+    expect tab.texts(css("tbody td")) == [
+      "Wages", "£25,000", "£18,000 to £22,000", "Flagged, in review", "Refit",
+      "Refunds", "£499.50", "£0 to £500", "Normal", "",
+    ]
+    expect tab.is_visible("Leeds · 1 flagged · 0 covered")
+    expect firm.ann.send(Server.explanations.list()).map(it => it.terms) == [firm.refit().terms]
+
+    firm.accept(1)
+    wait(5s)
+    expect tab.is_visible("Leeds · 0 flagged · 1 covered")
+  })
+}
+
+test "the form lets a covered figure through, and says why another isn't covered"
+    with scenarios, test_tabs {
+  play(() => {
+    firm = new_firm()
+    firm.file("2026-12", 24_500, 0, [firm.refit()])
+    firm.accept(1)
+    tab = firm.ann.open_tab("/branches/{firm.leeds}/returns/2027-01/file")
+    expect tab.texts(css(".sheet small")) == [
+      "Normal: £18,000 to £22,000 · Month before: £24,500",
+      "Agreed: £24,000 to £26,000, Nov 2026 to Jan 2027",
+      "Normal: £0 to £500 · Month before: £0",
+    ]
+    tab.type("Wages", "27000")
+    wait(1s)
+    expect tab.has_text(css("form"), "outside the £24,000 to £26,000 that was agreed")
+    expect (tab.value("Lowest"), tab.value("Highest")) == ("24000.00", "27000.00")
+
+    tab.type("Wages", "26000")
+    tab.type("Refunds", "0")
+    wait(1s)
+    expect tab.texts(css(".sheet .badge")) == ["Covered", "Normal"]
+    tab.click("File return")
+    expect firm.standings("2027-01") == [:covered, :normal]
+
+    tab.visit("/branches/{firm.leeds}/returns/2027-02/file")
+    tab.type("Wages", "26000")
+    wait(1s)
+    expect tab.has_text(css("form"), "Your explanation ran out in January 2027")
+    expect tab.count(css(".agreed")) == 0
+  })
+}
+
+test "a form stops asking for a reason that's accepted while it's open" with scenarios, test_tabs {
+  play(() => {
+    firm = new_firm()
+    tab = firm.ann.open_tab("/branches/{firm.leeds}/returns/2026-11/file")
+    tab.type("Refunds", "700")
+    wait(1s)
+    expect tab.is_visible("Reason")
+    firm.explain(proposal(firm.refunds, range(500, 900), "2026-11", "2026-11"))
+    firm.accept(1)
+    wait(5s)
+    expect not tab.is_visible("Reason") and tab.is_visible("Covered")
+  })
+}
+
+test "a reviewer sees what a correction changed, but can't make one" with scenarios, test_tabs {
+  play(() => {
+    firm = new_firm()
+    firm.file("2026-11", 25_000, 10, [firm.refit()])
+    tab = firm.ann.open_tab("/branches/{firm.leeds}/returns/2026-11")
+    tab.click("Correct a figure")
+    tab.type("Wages", "20500")
+    tab.click("Correct return")
+
+    raes = firm.rae.open_tab("/branches/{firm.leeds}/returns/2026-11")
+    expect raes.texts(css(".history div"))
+      == ["ann filed it.", "ann corrected Wages from £25,000 to £20,500."]
+    expect not raes.is_visible("Correct a figure")
+    bos = firm.bo.open_tab("/branches/{firm.leeds}/returns/2026-11")
+    expect bos.is_visible("That branch isn't one that you can see.")
+  })
+}
