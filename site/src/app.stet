@@ -7,6 +7,7 @@ import ./account_screen
 import ./branches_screen
 import ./filing_screen
 import ./home_screen
+import ./line_screen
 import ./lines_screen
 import ./people_screen
 import ./reset_screens

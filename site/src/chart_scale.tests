@@ -1,0 +1,16 @@
+import ../../share/amounts { Amount, range }
+import ../../share/months { month }
+
+test "a scale has round ticks, and puts the highest at the top" {
+  scale = Scale.fitting(month("2026-11"), 4, [18_000, 25_500])
+  expect scale.ticks() == [18_000, 20_000, 22_000, 24_000, 26_000]
+  expect (scale.x(month("2026-12")), scale.y(24_000)) == (37.5, 25.0)
+  expect scale.area(range(20_000, 24_000), month("2026-01"), month("2027-01"))
+    == Area { x: 0.0, y: 25.0, width: 75.0, height: 50.0 }
+}
+
+test "every amount is on the chart" (amounts: List<Amount>) {
+  scale = Scale.fitting(month("2026-11"), 4, amounts.map(amount => Number(amount)))
+  expect amounts.all(amount => 0.0 <= scale.y(amount) <= 100.0)
+  expect 2 <= scale.ticks().size <= 6
+}

@@ -1,0 +1,70 @@
+// One line at one branch, over the months.
+import server/backend { Now, User }
+import ../share/amounts { Amount, Range, Unit }
+import ../share/flags { Cover, Standing }
+import ../share/months { Month, month_of, plus }
+import ./access
+import ./book { Book }
+import ./readings { Reading, reading_of }
+import ./state { State }
+import ./summaries { Summary, summarize }
+
+// What a chart draws. `covers` are the accepted and waiting explanations that reach into its
+// months.
+pub data Trend { line_name: Text, unit: Unit, points: List<Point>, covers: List<Cover> }
+pub data Point { month: Month, normal: Range, mark: Mark? }
+pub data Mark { amount: Amount, standing: Standing }
+
+pub fn trend_of(book: Book, line_id: Str, first: Month, last: Month) -> Trend {
+  line = book.line(line_id)
+  Trend {
+    line_name: line.name,
+    unit: line.unit,
+    points: first.through(last).map(month => Point {
+      month,
+      normal: line.normal.in_month(month),
+      mark: mark_at(book, line_id, month),
+    }),
+    covers: book.covers.filter(cover => {
+      cover.line_id == line_id
+        and cover.status is :accepted | :waiting
+        and cover.terms.first_month <= last
+        and first <= cover.terms.last_month
+    }),
+  }
+}
+
+pub fn mark_at(book: Book, line_id: Str, month: Month) -> Mark? {
+  figure = try book.returns.get(month)?.figure_on(line_id)
+  Mark { amount: figure.amount, standing: book.standing(figure) }
+}
+
+// Both lists are newest first.
+pub data LineHistory {
+  branch_name: Text,
+  normal: Range,
+  trend: Trend,
+  readings: List<Reading>,
+  explanations: List<Summary>,
+  may_explain: Bool,
+}
+
+export query history(
+  user: User,
+  db: State,
+  now: Now,
+  branch_id: Text,
+  line_id: Text,
+) -> LineHistory {
+  (book, this_month) = (access.book(db, user, branch_id), month_of(now))
+  book.check_has_line(line_id)
+  explanations = book.explanations.filter(saved => saved.line_id == line_id).reversed()
+  LineHistory {
+    branch_name: book.branch.name,
+    normal: book.line(line_id).normal.in_month(this_month),
+    trend: trend_of(book, line_id, plus(this_month, -13), plus(this_month, 6)),
+    readings: book.figures_on(line_id).reversed().map(it => reading_of(db, book, it, this_month)),
+    explanations: explanations.map(saved => summarize(db, book, saved, this_month)),
+    may_explain: access.manages(db, user, branch_id),
+  }
+}
