@@ -38,11 +38,9 @@ pub fn judge(figure: Figure, normal: Range, covers: [Cover]) -> Standing {
 }
 
 pub fn Cover.includes(self, figure: Figure) -> Bool {
-  @is_about(figure) and @terms.include(figure.month, figure.amount)
-}
-
-fn Cover.is_about(self, figure: Figure) -> Bool {
-  @branch_id == figure.branch_id and @line_id == figure.line_id
+  @branch_id == figure.branch_id
+    and @line_id == figure.line_id
+    and @terms.include(figure.month, figure.amount)
 }
 
 // Why a flagged figure isn't covered.
@@ -51,11 +49,12 @@ pub type Surprise =
   | beyond(agreed: Cover)   // An explanation is in force, but the figure is outside its range.
   | ran_out(agreed: Cover)  // An explanation ended the month before.
 
-pub fn surprise(figure: Figure, covers: [Cover]) -> Surprise {
-  accepted = covers.filter(cover => cover.status == :accepted and cover.is_about(figure))
-  in_force = accepted.last_where(cover => cover.terms.include_month(figure.month))
+// `covers` are those of one branch.
+pub fn surprise(line_id: Str, month: Month, covers: [Cover]) -> Surprise {
+  accepted = covers.filter(cover => cover.status == :accepted and cover.line_id == line_id)
+  in_force = accepted.last_where(cover => cover.terms.include_month(month))
   if in_force is some(agreed) { return :beyond(agreed) }
-  just_ended = accepted.last_where(cover => cover.terms.last_month.months_until(figure.month) == 1)
+  just_ended = accepted.last_where(cover => cover.terms.last_month.months_until(month) == 1)
   if just_ended is some(agreed) { :ran_out(agreed) } else { :fresh }
 }
 

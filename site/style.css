@@ -31,6 +31,12 @@
 .quote figcaption { margin: 0; font-size: .85em; color: var(--muted-foreground) }
 .excerpt { display: -webkit-box; -webkit-box-orient: vertical; -webkit-line-clamp: 2; overflow: hidden; overflow-wrap: anywhere }
 
+/* An explanation beside its chart */
+.case { display: grid; grid-template-columns: repeat(auto-fit, minmax(min(22rem, 100%), 1fr)); gap: 1.25rem 2rem; align-items: start }
+.facts { display: grid; grid-template-columns: auto 1fr; gap: .35rem 1rem; margin: 0; color: var(--muted-foreground) }
+.facts dt, .facts dd { margin: 0; font: inherit }
+.facts strong { color: var(--foreground) }
+
 /* The form for a return */
 .sheet { max-width: 56rem }
 .sheet-line { display: grid; grid-template-columns: 1fr 10rem 12rem; gap: .75rem 1.25rem; align-items: center; padding-block: .85rem; border-bottom: 1px solid var(--border) }

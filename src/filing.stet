@@ -93,7 +93,7 @@ fn reasons_for(book: Book, filing: Filing, proposals: [Proposal]) -> List<Reques
   flagged = filing.figures().filter(figure => book.standing(figure) is :needs_reason)
   flagged.map(figure => Request {
     proposal: proposal_for(book, figure, proposals),
-    follows: flags.surprise(figure, book.covers).agreed()?.number,
+    follows: flags.surprise(figure.line_id, figure.month, book.covers).agreed()?.number,
   })
 }
 

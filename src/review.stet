@@ -2,19 +2,12 @@
 import server/backend { Tx, User }
 import ./access
 import ./explanations
-import ./records { Note, Reason }
+import ./records { Reason }
 import ./state { State }
 
-export mutation accept(
-  user: User,
-  edit db: State,
-  edit tx: Tx,
-  branch_id: Text,
-  number: Int,
-  note: Note = "",
-) {
+export mutation accept(user: User, edit db: State, edit tx: Tx, branch_id: Text, number: Int) {
   access.check_may_decide(db, user, branch_id, number)
-  explanations.close(user, edit db, tx.now, branch_id, number, :accepted, note)
+  explanations.close(user, edit db, tx.now, branch_id, number, :accepted)
 }
 
 // Returns an explanation to its branch, which has to be told why.

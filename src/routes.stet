@@ -4,6 +4,7 @@ import server/http
 import ./account
 import ./account_mail
 import ./branches
+import ./cases
 import ./explanations
 import ./filing
 import ./lines
@@ -25,6 +26,7 @@ pub fn config() -> http.Config {
 pub fn add(edit router: backend.Router) {
   account.add_routes(edit router)
   branches.add_routes(edit router)
+  cases.add_routes(edit router)
   explanations.add_routes(edit router)
   filing.add_routes(edit router)
   lines.add_routes(edit router)

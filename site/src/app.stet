@@ -5,6 +5,8 @@ import site
 import ./layout { Porch }
 import ./account_screen
 import ./branches_screen
+import ./explain_screen
+import ./explanation_screen
 import ./filing_screen
 import ./home_screen
 import ./line_screen

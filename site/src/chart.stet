@@ -2,13 +2,15 @@
 // a figure is flagged when its dot is in neither the band nor a green box.
 import ../../share/amounts { Number, Unit }
 import ../../share/months { Month }
+import ../../share/terms { Status, Terms }
 import ../../src/trends { Mark, Point, Trend }
 import ./chart_scale { Area, Scale }
 import ./labels { standing_label, terms_text }
 
-pub view Chart(trend: Trend, is_small: Bool = false) {
+// `proposed` is what a manager is typing.
+pub view Chart(trend: Trend, proposed: Terms? = none, is_small: Bool = false) {
   first = trend.points.first() else return
-  scale = Scale.fitting(first.month, trend.points.size, amounts_in(trend))
+  scale = Scale.fitting(first.month, trend.points.size, amounts_in(trend, proposed))
 
   <div class="chart" class.compact={is_small}>
     <svg role="img" aria-label="{trend.line_name} by month">
@@ -18,12 +20,10 @@ pub view Chart(trend: Trend, is_small: Bool = false) {
         <MonthLabel scale={scale} month={point.month}/>
       }
       for cover in trend.covers {
-        terms = cover.terms
-        <Rectangle
-          class="cover is-{cover.status.name}"
-          area={scale.area(terms.range, terms.first_month, terms.last_month)}
-          data-tip={terms_text(terms, trend.unit)}
-        />
+        <TermsBox scale={scale} terms={cover.terms} status={cover.status} unit={trend.unit}/>
+      }
+      if proposed is some(terms) {
+        <TermsBox scale={scale} terms={terms} status={:waiting} unit={trend.unit}/>
       }
       for i in 1..trend.points.size {
         <Segment scale={scale} start={trend.points[i - 1]} end={trend.points[i]}/>
@@ -37,9 +37,12 @@ pub view Chart(trend: Trend, is_small: Bool = false) {
   </div>
 }
 
-fn amounts_in(trend: Trend) -> List<Number> {
+fn amounts_in(trend: Trend, proposed: Terms?) -> List<Number> {
+  var ranges = trend.points.map(it => it.normal) + trend.covers.map(it => it.terms.range)
+  if proposed is some(terms) { ranges.push(terms.range) }
+
   var amounts = List<Number>()
-  for range in trend.points.map(it => it.normal) + trend.covers.map(it => it.terms.range) {
+  for range in ranges {
     amounts.push(range.low)
     amounts.push(range.high)
   }
@@ -63,6 +66,12 @@ view MonthLabel(scale: Scale, month: Month) {
       <text x="{scale.x(month)}%" y="100%" dy="31">"{month.year}"</text>
     }
   </g>
+}
+
+view TermsBox(scale: Scale, terms: Terms, status: Status, unit: Unit) {
+  area = scale.area(terms.range, terms.first_month, terms.last_month)
+
+  <Rectangle class="cover is-{status.name}" area={area} data-tip={terms_text(terms, unit)}/>
 }
 
 view Rectangle(area: Area, ...rect) {

@@ -116,7 +116,7 @@ view SheetLine(
         name="proposals[{position}]"
         figure={figure}
         prompt={prompt}
-        surprise={flags.surprise(figure, covers)}
+        surprise={flags.surprise(figure.line_id, figure.month, covers)}
       />
     }
   </div>

@@ -55,6 +55,10 @@ pub fn explanation_link(summary: Summary) -> Href {
   "/branches/{summary.branch_id}/explanations/{summary.number}"
 }
 
+pub fn follow_up_link(summary: Summary) -> Href {
+  "/branches/{summary.branch_id}/lines/{summary.line_id}/explain?follows={summary.number}"
+}
+
 // What the manager said, and then what was decided.
 pub view Conversation(summary: Summary) {
   <Quote remark={summary.reason} verb="Sent"/>

@@ -22,6 +22,9 @@ view LineScreen(
         " · Normally {@trend.unit.show_range(@history.normal)}"
       </p>
     </hgroup>
+    if @history.may_explain {
+      <a class="button" href="/branches/{branch_id}/lines/{line_id}/explain">"Explain a figure"</a>
+    }
   </header>
   <div class="card stack"><Chart trend={@trend}/><Legend/></div>
   <section>

@@ -1,0 +1,116 @@
+// An explanation beside its chart. A reviewer decides on it here.
+import icons { Icon }
+import widgets/toasts
+import ../../src/cases { Case, Occasion }
+import ../../src/readings { Reading }
+import ../../src/review
+import ../../src/summaries { Summary }
+import ./chart { Chart }
+import ./form_parts { FormButtons, FormDialog }
+import ./labels { Conversation, explanation_link, period, terms_text }
+import ../../share/months
+
+pub table occasion_label(occasion: Occasion) -> Str {
+  :fresh      => "Fresh surprise"
+  :beyond     => "Beyond what was agreed"
+  :ran_out    => "Explanation ran out"
+  :new_terms  => "Asks to widen or extend"
+  :in_advance => "Explained in advance"
+}
+
+pub view CaseBody(case: Case) {
+  summary = case.summary
+
+  <div class="case">
+    <div class="stack">
+      <Facts case={case}/>
+      <Conversation summary={summary}/>
+      if case.may_decide { <Decision summary={summary}/> }
+    </div>
+    <Chart trend={case.trend}/>
+  </div>
+}
+
+view Facts(case: Case) {
+  Summary { terms, unit, .. } = case.summary
+  month_count = terms.first_month.months_until(terms.last_month) + 1
+
+  <dl class="facts">
+    if not case.readings.is_empty() {
+      <dt>"Filed"</dt>
+      <dd>
+        for reading in case.readings key "{reading.figure.month}" {
+          <FiledFigure reading={reading}/>
+        }
+      </dd>
+    }
+    <dt>"Expect"</dt>
+    <dd><strong>{unit.show_range(terms.range)}</strong></dd>
+    <dt>"For"</dt>
+    <dd><strong>{period(terms)}</strong>" ({month_count.with_noun("month", "months")})"</dd>
+    if case.earlier is some(earlier) {
+      <dt>
+        if earlier.stage is :returned | :withdrawn { "Revises" } else { "Agreed before" }
+      </dt>
+      <dd><a href={explanation_link(earlier)}>{terms_text(earlier.terms, unit)}</a></dd>
+    }
+  </dl>
+}
+
+view FiledFigure(reading: Reading) {
+  Reading { figure, normal, unit, .. } = reading
+  gap = if figure.amount > normal.high {
+    "{unit.show(figure.amount - normal.high)} above"
+  } else {
+    "{unit.show(normal.low - figure.amount)} below"
+  }
+
+  <div>
+    <strong>{unit.show(figure.amount)}</strong>" in {months.short(figure.month)}, {gap} normal"
+  </div>
+}
+
+// An explanation never changes, so its number is enough to say what the reviewer saw.
+view Decision(summary: Summary) {
+  live subject = "{summary.line_name} at {summary.branch_name}"
+  var is_returning = false
+
+  <div class="row">
+    <button
+      class="primary"
+      aria-label="Accept {@subject}"
+      on.click={
+        news = "{@subject} is covered until {months.long(summary.terms.last_month)}."
+        await Server.review.accept(summary.branch_id, summary.number)
+        toasts.show(news, kind: :success)
+      }
+    >
+      <Icon name={icons.check}/>"Accept"
+    </button>
+    <button aria-label="Return {@subject}" on.click={@is_returning = true}>
+      <Icon name={icons.undo_2}/>"Return…"
+    </button>
+  </div>
+  if @is_returning {
+    <ReturnDialog summary={summary} on.close={@is_returning = false}/>
+  }
+}
+
+view ReturnDialog(summary: Summary, on.close) {
+  <FormDialog title="Return this to {summary.branch_name}" on.close={on.close()}>
+    <form
+      on.submit={
+        await Server.review.send_back(summary.branch_id, summary.number, form)
+        toasts.show("The explanation has gone back to the branch.")
+        await on.close()
+      }
+    >
+      <div>
+        <label>
+          "What should they change?" <textarea name="note" required autofocus></textarea>
+        </label>
+      </div>
+      <FormButtons submit="Return explanation" on.cancel={on.close()}/>
+    </form>
+  </FormDialog>
+}

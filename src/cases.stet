@@ -1,0 +1,73 @@
+// An explanation, with all that someone needs in order to decide on it.
+import server/backend { Now, User }
+import ../share/flags { Figure, Surprise }
+import ../share/months { Month, month_of, plus }
+import ./access
+import ./book { Book }
+import ./readings { Reading, reading_of }
+import ./records { Explanation }
+import ./state { State }
+import ./summaries { Summary, summarize }
+import ./trends { Trend, trend_of }
+
+// Why an explanation is waiting. Only the first three have a flagged figure behind them.
+pub type Occasion = fresh | beyond | ran_out | new_terms | in_advance
+
+pub data Case {
+  summary: Summary,
+  occasion: Occasion?,      // none once it has been decided
+  readings: List<Reading>,  // the odd figures that its terms include
+  trend: Trend,
+  earlier: Summary?,  // what was agreed before, or else the one that it revises
+  later: List<Summary>,
+  may_decide: Bool,
+  may_change: Bool,
+}
+
+export query show(user: User, db: State, now: Now, branch_id: Text, number: Int) -> Case {
+  saved = access.explanation(db, user, branch_id, number)
+  case_for(db, user, access.book(db, user, branch_id), saved, month_of(now))
+}
+
+pub fn case_for(db: State, user: User, book: Book, saved: Explanation, this_month: Month) -> Case {
+  figures = book.figures_on(saved.line_id)
+    .filter(it => saved.cover().includes(it) and book.standing(it) is not :normal)
+  flagged = figures.first_where(figure => book.standing(figure).is_flagged())
+  surprise = flags.surprise(saved.line_id, flagged?.month else saved.terms.first_month, book.covers)
+  is_waiting = saved.status is :waiting
+  earlier = if is_waiting and surprise.agreed() is some(agreed) {
+    some(agreed.number)
+  } else {
+    saved.follows
+  }
+
+  Case {
+    summary: summarize(db, book, saved, this_month),
+    occasion: if is_waiting { occasion_of(surprise, has_flag: flagged is not none) } else { none },
+    readings: figures.map(figure => reading_of(db, book, figure, this_month)),
+    trend: trend_of(
+      book,
+      saved.line_id,
+      plus(saved.terms.first_month, -8),
+      plus(saved.terms.last_month, 1),
+    ),
+    earlier: book.explanations
+      .first_where(it => it.number == earlier)
+      .map(it => summarize(db, book, it, this_month)),
+    later: book.explanations
+      .filter(it => it.follows == saved.number)
+      .map(it => summarize(db, book, it, this_month)),
+    may_decide: is_waiting and access.may_decide(user, saved),
+    may_change: saved.status is not :withdrawn and access.manages(db, user, book.branch_id),
+  }
+}
+
+fn occasion_of(surprise: Surprise, has_flag: Bool) -> Occasion {
+  match (surprise, has_flag) {
+    (:fresh, true) => :fresh
+    (:beyond(_), true) => :beyond
+    (:ran_out(_), true) => :ran_out
+    (:fresh, false) => :in_advance
+    else => :new_terms
+  }
+}

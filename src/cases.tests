@@ -1,0 +1,63 @@
+// An explanation's own screen, and the form that sends one.
+import test_tabs { css }
+import server/scenarios { wait }
+import ../share/amounts { range }
+import ./firm { new_firm, proposal }
+import ./main { play }
+
+test "an explanation is returned, revised and accepted" with scenarios, test_tabs {
+  play(() => {
+    firm = new_firm()
+    firm.file("2026-11", 25_000, 0, [
+      proposal(firm.wages, range(10_000, 40_000), "2026-11", "2027-10"),
+    ])
+    firm.file("2026-12", 17_500, 0)
+    firm.file("2027-01", 20_000, 0)
+    rae = firm.rae.open_tab("/branches/{firm.leeds}/explanations/1")
+    expect rae.texts(css(".facts dd div"))
+      == ["£25,000 in Nov 2026, £3,000 above normal", "£17,500 in Dec 2026, £500 below normal"]
+    expect rae.texts(css(".facts dd"))[1..]
+      == ["£10,000 to £40,000", "Nov 2026 to Oct 2027 (12 months)"]
+    expect not rae.is_visible("Revise")
+    rae.click("Return Wages at Leeds")
+    rae.type("What should they change?", "That's too wide.")
+    rae.click("Return explanation")
+    expect firm.standings("2026-11") == [:needs_reason, :normal]
+
+    ann = firm.ann.open_tab("/branches/{firm.leeds}/explanations/1")
+    expect ann.is_visible("That's too wide.") and ann.is_visible("Returned by rae on Mar 1, 2027")
+    ann.click("Revise")
+    ann.type("Lowest", "24000")
+    ann.type("Highest", "2600")
+    ann.type("Last month", "January 2027")
+    ann.click("Send for review")
+    expect ann.is_visible("The lowest figure can't be above the highest.")
+    ann.type("Highest", "26000")
+    ann.click("Send for review")
+    expect ann.is_visible("Waiting for review") and not ann.is_visible("Accept Wages at Leeds")
+
+    wait(5s)
+    rae.click("£24,000 to £26,000, Nov 2026 to Jan 2027")
+    rae.click("Accept Wages at Leeds")
+    expect firm.standings("2026-11") == [:covered, :normal]
+    expect firm.standings("2026-12") == [:needs_reason, :normal]
+  })
+}
+
+test "a manager explains a figure in advance, and then withdraws that" with scenarios, test_tabs {
+  play(() => {
+    firm = new_firm()
+    tab = firm.ann.open_tab("/branches/{firm.leeds}/lines/{firm.refunds}")
+    tab.click("Explain a figure")
+    tab.type("Reason", "A recall")
+    tab.type("Lowest", "500")
+    tab.type("Highest", "900")
+    tab.type("First month", "May 2027")
+    expect tab.attribute(css(".cover"), "data-tip") == "£500 to £900, May 2027 only"
+    tab.click("Send for review")
+    expect tab.texts(css(".facts dd")) == ["£500 to £900", "May 2027 only (1 month)"]
+    tab.click("Withdraw")
+    tab.click("Withdraw it")
+    expect firm.stages() == [:withdrawn]
+  })
+}
