@@ -34,6 +34,10 @@ pub fn reading_of(db: State, book: Book, figure: Figure, this_month: Month) -> R
   }
 }
 
+pub fn unexplained(db: State, book: Book, this_month: Month) -> List<Reading> {
+  book.unexplained().map(figure => reading_of(db, book, figure, this_month))
+}
+
 table status_behind(standing: Standing) -> Status? {
   :normal       => none
   :covered      => :accepted

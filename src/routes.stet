@@ -7,6 +7,7 @@ import ./branches
 import ./cases
 import ./explanations
 import ./filing
+import ./home
 import ./lines
 import ./people
 import ./reset
@@ -29,6 +30,7 @@ pub fn add(edit router: backend.Router) {
   cases.add_routes(edit router)
   explanations.add_routes(edit router)
   filing.add_routes(edit router)
+  home.add_routes(edit router)
   lines.add_routes(edit router)
   people.add_routes(edit router)
   reset.add_routes(edit router)

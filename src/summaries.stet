@@ -49,7 +49,7 @@ pub fn summarize(db: State, book: Book, saved: Explanation, this_month: Month) -
   }
 }
 
-pub fn stage_of(book: Book, saved: Explanation, this_month: Month) -> Stage {
+fn stage_of(book: Book, saved: Explanation, this_month: Month) -> Stage {
   // A month's return comes in after it ends, so an explanation has work to do until then.
   last_month = saved.terms.last_month
   has_run_out = last_month < this_month and not book.lacks_return(last_month)
@@ -61,4 +61,23 @@ pub fn stage_of(book: Book, saved: Explanation, this_month: Month) -> Stage {
     :accepted if saved.terms.first_month > this_month => :upcoming
     :accepted => :in_force
   }
+}
+
+// Gives those that have run out, and that neither a return nor another explanation has followed.
+pub fn just_run_out(db: State, book: Book, this_month: Month) -> List<Summary> {
+  ended = book.explanations.filter(
+    saved => stage_of(book, saved, this_month) is :run_out and is_unresolved(book, saved)
+  )
+  ended.map(saved => summarize(db, book, saved, this_month))
+}
+
+fn is_unresolved(book: Book, ended: Explanation) -> Bool {
+  next = months.plus(ended.terms.last_month, 1)
+  is_renewed = book.covers.any(cover => {
+    cover.line_id == ended.line_id
+      and cover.status is :accepted | :waiting
+      and cover.terms.include_month(next)
+  })
+
+  book.lacks_return(next) and not is_renewed and not book.line(ended.line_id).is_retired
 }
