@@ -31,15 +31,34 @@
 .quote figcaption { margin: 0; font-size: .85em; color: var(--muted-foreground) }
 .excerpt { display: -webkit-box; -webkit-box-orient: vertical; -webkit-line-clamp: 2; overflow: hidden; overflow-wrap: anywhere }
 
+/* A branch */
+.to-do { padding-block: .25rem }
+.to-do > li { align-items: center }
+.to-do > li:last-child { border-bottom: 0 }
+.to-do .button { min-width: 5.5rem }
+.emblem { display: grid; place-items: center; flex: none; width: 2.25rem; height: 2.25rem; border-radius: 50%; color: var(--tone, var(--primary-text)); background: var(--tone-soft, var(--selected)) }
+.tiles { display: grid; grid-template-columns: repeat(auto-fill, minmax(min(19rem, 100%), 1fr)); gap: 1rem }
+.tiles > .card { display: grid; gap: .25rem; align-content: space-between }
+.tiles p { color: var(--muted-foreground) }
+.tiles p strong { font-size: 1.3rem; color: var(--foreground) }
+h3 { font-size: 1.05rem }
+h3 > a { color: inherit; text-decoration: none }
+h3 > a:hover { text-decoration: underline }
+.return-links { display: grid; grid-template-columns: repeat(auto-fill, minmax(9.5rem, 1fr)); gap: .9rem }
+.return-links li { margin: 0 }
+.return-links a { display: block }
+.return-links small { margin-inline-end: .5rem }
+
 /* An explanation beside its chart */
 .case { display: grid; grid-template-columns: repeat(auto-fit, minmax(min(22rem, 100%), 1fr)); gap: 1.25rem 2rem; align-items: start }
-.facts { display: grid; grid-template-columns: auto 1fr; gap: .35rem 1rem; margin: 0; color: var(--muted-foreground) }
+.facts { display: grid; grid-template-columns: 6.5rem 1fr; gap: .35rem 1rem; margin: 0; color: var(--muted-foreground) }
 .facts dt, .facts dd { margin: 0; font: inherit }
 .facts strong { color: var(--foreground) }
 
 /* The form for a return */
 .sheet { max-width: 56rem }
 .sheet-line { display: grid; grid-template-columns: 1fr 10rem 12rem; gap: .75rem 1.25rem; align-items: center; padding-block: .85rem; border-bottom: 1px solid var(--border) }
+.sheet-line:last-child { border-bottom: 0; padding-bottom: 0 }
 .sheet-line > :first-child small { display: block; color: var(--muted-foreground) }
 .sheet-line > :first-child .agreed { color: var(--success) }
 .reason-fields { grid-column: 1 / -1; display: grid; grid-template-columns: 3fr 2fr; gap: .85rem 1.25rem; align-items: end; padding: 1rem; border-radius: var(--radius); background: var(--muted); border: 1px solid var(--border) }

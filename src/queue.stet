@@ -2,11 +2,11 @@
 import server/backend { User }
 import ../share/months { Month, plus }
 import ./access
-import ./book { Book }
 import ./cases { Case, case_for }
 import ./readings { Reading }
 import ./state { State }
 import ./summaries { Summary }
+import ./tallies { Tally }
 
 pub data Queue {
   waiting: List<Case>,  // oldest first
@@ -14,9 +14,6 @@ pub data Queue {
   with_branches: List<Reading>,  // flagged figures that a branch has yet to explain
   latest: Tally,
 }
-
-// How one month has gone, across the branches.
-pub data Tally { month: Month, filed: Int, expected: Int, normal: Int, covered: Int, flagged: Int }
 
 pub fn queue_for(db: State, user: User, this_month: Month) -> Queue {
   books = access.visible_books(db, user)
@@ -30,21 +27,6 @@ pub fn queue_for(db: State, user: User, this_month: Month) -> Queue {
     waiting,
     run_out: books.flat_map(book => summaries.just_run_out(db, book, this_month)),
     with_branches: books.flat_map(book => readings.unexplained(db, book, this_month)),
-    latest: tally(books, plus(this_month, -1)),
-  }
-}
-
-pub fn tally(books: [Book], month: Month) -> Tally {
-  standings = books.flat_map(
-    book => (book.returns.get(month)?.figures() else []).map(figure => book.standing(figure))
-  )
-  filed = books.count(book => book.returns.has(month))
-  Tally {
-    month,
-    filed,
-    expected: filed + books.count(book => book.lacks_return(month)),
-    normal: standings.count(standing => standing is :normal),
-    covered: standings.count(standing => standing is :covered),
-    flagged: standings.count(standing => standing.is_flagged()),
+    latest: tallies.across(books, plus(this_month, -1)),
   }
 }

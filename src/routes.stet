@@ -9,6 +9,7 @@ import ./explanations
 import ./filing
 import ./home
 import ./lines
+import ./overview
 import ./people
 import ./reset
 import ./returns
@@ -32,6 +33,7 @@ pub fn add(edit router: backend.Router) {
   filing.add_routes(edit router)
   home.add_routes(edit router)
   lines.add_routes(edit router)
+  overview.add_routes(edit router)
   people.add_routes(edit router)
   reset.add_routes(edit router)
   returns.add_routes(edit router)

@@ -11,13 +11,21 @@ import ./summaries { Summary, summarize }
 
 // What a chart draws. `covers` are the accepted and waiting explanations that reach into its
 // months.
-pub data Trend { line_name: Text, unit: Unit, points: List<Point>, covers: List<Cover> }
+pub data Trend {
+  line_id: Text,
+  line_name: Text,
+  unit: Unit,
+  points: List<Point>,
+  covers: List<Cover>,
+}
+
 pub data Point { month: Month, normal: Range, mark: Mark? }
 pub data Mark { amount: Amount, standing: Standing }
 
 pub fn trend_of(book: Book, line_id: Str, first: Month, last: Month) -> Trend {
   line = book.line(line_id)
   Trend {
+    line_id,
     line_name: line.name,
     unit: line.unit,
     points: first.through(last).map(month => Point {

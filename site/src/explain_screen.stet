@@ -8,6 +8,7 @@ import ../../share/months { Month }
 import ../../share/terms { Terms, max_months }
 import ../../src/account
 import ../../src/explanations { Proposal }
+import ../../src/summaries { Summary }
 import ../../src/trends
 import ./chart { Chart, Legend }
 import ./form_parts { AmountInput, FormButtons, MonthOptions }
@@ -25,12 +26,12 @@ view ExplainScreen(
   live earlier = @history.explanations.first_where(it => it.number == follows)
   var draft = Draft<Proposal>.blank().preset((edit new) => {
     new.line_id.set(line_id)
+    (first, last) = suggested_months(@earlier, month else @me.this_month)
+    new.terms.first_month.set(first)
+    new.terms.last_month.set(last)
     if @earlier is some(earlier) {
       new.reason.set(earlier.reason.text)
-      new.terms.set(earlier.terms)
-    } else {
-      new.terms.first_month.set(month else @me.this_month)
-      new.terms.last_month.set(month else @me.this_month)
+      new.terms.range.set(earlier.terms.range)
     }
   })
 
@@ -72,6 +73,13 @@ view ExplainScreen(
       if @earlier is some(earlier) { <Conversation summary={earlier}/> }
     </div>
   </div>
+}
+
+// An explanation that has run out is picked up where it left off.
+fn suggested_months(earlier: Summary?, otherwise: Month) -> (Month, Month) {
+  Summary { terms, stage, .. } = earlier else return (otherwise, otherwise)
+  next = months.plus(terms.last_month, 1)
+  if stage is :run_out { (next, next) } else { (terms.first_month, terms.last_month) }
 }
 
 view TermsFields(edit terms: Draft<Terms>, unit: Unit, this_month: Month) {

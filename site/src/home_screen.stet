@@ -1,6 +1,7 @@
 // The first screen.
 import icons { Icon }
 import ../../src/home { Progress }
+import ./branch_screen { BranchView }
 import ./layout { Shell }
 import ./queue_view { QueueView }
 
@@ -10,6 +11,7 @@ view HomeScreen() at "/" in Shell {
   match @shown {
     :setting_up(progress) => <FirstSteps progress={progress}/>
     :review(queue) => <QueueView queue={queue}/>
+    :branch(branch) => <BranchView branch={branch}/>
     :no_branch => {
       <h1>"Welcome"</h1>
       <p class="empty">

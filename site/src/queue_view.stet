@@ -2,9 +2,10 @@
 import icons { Icon }
 import ../../share/months
 import ../../src/cases { Case }
-import ../../src/queue { Queue, Tally }
+import ../../src/queue { Queue }
 import ../../src/readings { Reading }
 import ../../src/summaries { Summary }
+import ../../src/tallies { Tally }
 import ./case_card { CaseBody, occasion_label }
 import ./chart { Legend }
 import ./labels { explanation_link, terms_text }
