@@ -9,11 +9,14 @@ pub data Figure { branch_id: Text, line_id: Text, month: Month, amount: Amount }
 // The part of an explanation that the rule goes by.
 pub data Cover { key number: Int, branch_id: Text, line_id: Text, terms: Terms, status: Status }
 
-pub type Standing =
-  | normal
-  | covered       // An accepted explanation includes it.
-  | in_review     // It's flagged, and an explanation that includes it is waiting for a reviewer.
-  | needs_reason  // It's flagged, and the branch owes an explanation.
+// An odd figure is covered if an accepted explanation includes it, and in review if a waiting one
+// does.
+pub table Standing | label: Str {
+  normal           | "Normal"
+  covered          | "Covered"
+  in_review        | "Flagged, in review"
+  needs_reason     | "Flagged, needs a reason"
+}
 
 pub fn Standing.is_flagged(self) -> Bool { self is :in_review | :needs_reason }
 

@@ -23,6 +23,7 @@
 .is-covered, .is-accepted, .is-in_force, .is-upcoming { --tone: var(--success); --tone-soft: var(--success-soft) }
 .is-in_review, .is-waiting { --tone: var(--warning); --tone-soft: var(--warning-soft) }
 .is-needs_reason, .is-returned { --tone: var(--destructive); --tone-soft: var(--destructive-soft) }
+a.tone { font-size: inherit; text-decoration: none }
 .tone { color: var(--tone); background: var(--tone-soft) }
 
 /* What people have written */

@@ -1,8 +1,10 @@
 // The server's routes.
 import server/backend
 import server/http
+import server/verbs { Verbs }
 import ./account
 import ./account_mail
+import ./board
 import ./branches
 import ./cases
 import ./explanations
@@ -27,6 +29,7 @@ pub fn config() -> http.Config {
 // A file's add_routes serves its queries and mutations.
 pub fn add(edit router: backend.Router) {
   account.add_routes(edit router)
+  board.add_routes(edit router)
   branches.add_routes(edit router)
   cases.add_routes(edit router)
   explanations.add_routes(edit router)
@@ -39,6 +42,7 @@ pub fn add(edit router: backend.Router) {
   returns.add_routes(edit router)
   review.add_routes(edit router)
   trends.add_routes(edit router)
+  router.read("GET /downloads/:month", board.download)
   backend.add_sign_out(edit router, database)
   router.background(() => account_mail.send_codes(database))
   router.background(() => account_mail.send_links(database))

@@ -4,6 +4,7 @@ import calls { CallError }
 import site
 import ./layout { Porch }
 import ./account_screen
+import ./board_screen
 import ./branch_screen
 import ./branches_screen
 import ./explain_screen

@@ -5,7 +5,7 @@ import ../../share/months { Month }
 import ../../share/terms { Status, Terms }
 import ../../src/trends { Mark, Point, Trend }
 import ./chart_scale { Area, Scale }
-import ./labels { standing_label, terms_text }
+import ./labels { terms_text }
 
 // `proposed` is what a manager is typing.
 pub view Chart(trend: Trend, proposed: Terms? = none, is_small: Bool = false) {
@@ -96,7 +96,7 @@ view Dot(scale: Scale, month: Month, mark: Mark, unit: Unit) {
     cx="{scale.x(month)}%"
     cy="{scale.y(mark.amount)}%"
     r={if mark.standing.is_flagged() { 6 } else { 4 }}
-    data-tip="{months.short(month)}: {unit.show(mark.amount)}. {standing_label(mark.standing)}"
+    data-tip="{months.short(month)}: {unit.show(mark.amount)}. {mark.standing.label}"
   />
 }
 

@@ -7,13 +7,6 @@ import ../../share/months
 import ../../share/terms { Terms }
 import ../../src/summaries { Remark, Stage, Summary }
 
-pub table standing_label(standing: Standing) -> Str {
-  :normal       => "Normal"
-  :covered      => "Covered"
-  :in_review    => "Flagged, in review"
-  :needs_reason => "Flagged, needs a reason"
-}
-
 pub view StandingIcon(standing: Standing) {
   match standing {
     :normal => <Icon name={icons.check}/>
@@ -25,7 +18,7 @@ pub view StandingIcon(standing: Standing) {
 
 pub view StandingBadge(standing: Standing) {
   <span class="badge tone is-{standing.name}">
-    <StandingIcon standing={standing}/>{standing_label(standing)}
+    <StandingIcon standing={standing}/>{standing.label}
   </span>
 }
 

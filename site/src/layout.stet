@@ -38,9 +38,18 @@ pub view Shell(children: view()) in Layout {
     <header>
       <Brand/>
       <nav>
-        <a href="/" aria-current={current("")}><Icon name={icons.house}/>"Home"</a>
+        if @me.may_review {
+          <a href="/" aria-current={current([""])}><Icon name={icons.inbox}/>"To review"</a>
+          <a href="/branches" aria-current={current(["branches"])}>
+            <Icon name={icons.store}/>"Branches"
+          </a>
+        } else {
+          <a href="/" aria-current={current(["", "branches"])}>
+            <Icon name={icons.store}/>"My branch"
+          </a>
+        }
         if @me.may_set_up {
-          <a href="/set-up/branches" aria-current={current("set-up")}>
+          <a href="/set-up/lines" aria-current={current(["set-up"])}>
             <Icon name={icons.settings_2}/>"Set-up"
           </a>
         }
@@ -66,9 +75,9 @@ view Brand() {
   <a class="brand" href="/"><Icon name={icons.message_square_quote}/>"Explain It Once"</a>
 }
 
-// Gives `aria-current` for the link to a part of the app.
-fn current(part: Str) -> Literal? {
-  if (router.segments().first() else "") == part { "page" } else { none }
+// Gives `aria-current` for a link, if the address begins with one of these parts.
+fn current(parts: [Str]) -> Literal? {
+  if parts.has(router.segments().first() else "") { "page" } else { none }
 }
 
 // An input and its label. If what's typed is refused, Stet puts the reason after the label, inside

@@ -1,0 +1,91 @@
+// Every branch's figures for one month, side by side.
+import csv
+import error
+import server/backend { Now, User }
+import server/http { Request }
+import server/sheets
+import ../share/amounts { Range, Unit }
+import ../share/months { Month, month_of }
+import ./access
+import ./inputs
+import ./state { State, database }
+import ./tallies { Tally }
+import ./trends { Mark, mark_at }
+import ./lines
+
+pub data Board { tally: Tally, columns: List<BoardColumn>, rows: List<BoardRow> }
+pub data BoardColumn { line_id: Text, name: Text, unit: Unit, normal: Range }
+
+// `marks` has an item for each column.
+pub data BoardRow { branch_id: Text, name: Text, progress: Progress, marks: List<Mark?> }
+pub type Progress = filed | due | not_due | not_open
+
+// The month is the one that has just ended, unless another is asked for.
+export query show(user: User, db: State, now: Now, month: Month?) -> Board {
+  this_month = month_of(now)
+  if month is some(chosen) { inputs.check_is_near(chosen, now) }
+  board_for(db, user, month else months.plus(this_month, -1), this_month)
+}
+
+fn board_for(db: State, user: User, month: Month, this_month: Month) -> Board {
+  access.check_may_review(user)
+  books = access.visible_books(db, user)
+  shown = lines.all(db).filter(line => {
+    not line.is_retired or books.any(book => mark_at(book, line.id, month) is not none)
+  })
+
+  Board {
+    tally: tallies.across(books, month),
+    columns: shown.map(line => BoardColumn {
+      line_id: line.id,
+      name: line.name,
+      unit: line.unit,
+      normal: line.normal.in_month(month),
+    }),
+    rows: books.map(book => BoardRow {
+      branch_id: book.branch_id,
+      name: book.branch.name,
+      progress: progress(
+        book.returns.has(month),
+        book.is_open_in(month),
+        has_ended: month < this_month,
+      ),
+      marks: shown.map(line => mark_at(book, line.id, month)),
+    }),
+  }
+}
+
+table progress(is_filed: Bool, is_open: Bool, has_ended: Bool) -> Progress {
+  true | _     | _     => :filed
+  _    | false | _     => :not_open
+  _    | _     | true  => :due
+  _    | _     | false => :not_due
+}
+
+// Gives the month as a spreadsheet, with a row for each figure.
+pub fn download(user: User, request: Request, now: Now, month: Month) -> http.Response {
+  board = database.read(request, db => {
+    board_for(db, user, month, month_of(now)) catch _ {
+      fail error.forbidden(code: "only_for_reviewers")
+    }
+  })
+
+  var sheet = csv.Writer.for_people(',', [:words, :words, :general, :general, :general, :words])
+  sheet.write_row(["Branch", "Line", "Figure", "Normal from", "Normal to", "Status"])
+  for row in board.rows {
+    for i, column in board.columns {
+      mark = row.marks[i] else continue
+      Range { low, high } = column.normal
+      sheet.write_row([
+        row.name,
+        column.name,
+        "{mark.amount}",
+        "{low}",
+        "{high}",
+        mark.standing.label,
+      ])
+    }
+  }
+
+  sheets.download("returns-{month}.csv", sheet)
+}
