@@ -1,4 +1,5 @@
-import server/scenarios { anonymous, kill, start }
+import test_tabs { css }
+import server/scenarios { anonymous, kill, start, wait }
 import ../share/amounts { range }
 import ./firm { new_firm, proposal }
 import ./main { play }
@@ -60,5 +61,26 @@ test "an explanation needs a real line and a likely month" with scenarios {
       and e.message == "There's no such line."
     expect firm.explain(proposal(firm.wages, range(1, 2), "9999-12", "9999-12")) fails e
       and e.message == "Choose a month within ten years of this one."
+  })
+}
+
+test "the list has a manager's own explanations, and all of them for a reviewer"
+    with scenarios, test_tabs {
+  play(() => {
+    firm = new_firm()
+    firm.explain(proposal(firm.refunds, range(500, 900), "2027-04", "2027-06", "A recall"))
+    firm.accept(1)
+    wait(1m)
+    firm.file_york("2026-11", 25_000, 0, [firm.refit()])
+
+    expect firm.ann.open_tab("/explanations").texts(css("tbody td"))
+      == ["Refunds", "A recall", "£500 to £900", "Apr 2027 to Jun 2027", "Starts later"]
+    tab = firm.rae.open_tab("/explanations")
+    expect tab.texts(css("tbody td")) == [
+      "Wages", "York", "Refit", "£24,000 to £26,000", "Nov 2026 to Jan 2027", "Waiting for review",
+      "Refunds", "Leeds", "A recall", "£500 to £900", "Apr 2027 to Jun 2027", "Starts later",
+    ]
+    tab.click("Wages")
+    expect tab.is_visible("Accept Wages at York")
   })
 }

@@ -9,6 +9,7 @@ import ./branch_screen
 import ./branches_screen
 import ./explain_screen
 import ./explanation_screen
+import ./explanations_screen
 import ./filing_screen
 import ./home_screen
 import ./line_screen

@@ -48,6 +48,9 @@ pub view Shell(children: view()) in Layout {
             <Icon name={icons.store}/>"My branch"
           </a>
         }
+        <a href="/explanations" aria-current={current(["explanations"])}>
+          <Icon name={icons.messages_square}/>"Explanations"
+        </a>
         if @me.may_set_up {
           <a href="/set-up/lines" aria-current={current(["set-up"])}>
             <Icon name={icons.settings_2}/>"Set-up"
