@@ -2,6 +2,7 @@
 import server/backend { Tx, User }
 import ./access
 import ./explanations
+import ./notices
 import ./records { Reason }
 import ./state { State }
 
@@ -21,4 +22,5 @@ export mutation send_back(
 ) {
   access.check_may_decide(db, user, branch_id, number)
   explanations.close(user, edit db, tx.now, branch_id, number, :returned, note)
+  notices.tell_managers(db, edit tx, branch_id, number)
 }

@@ -11,6 +11,7 @@ import ./explanations
 import ./filing
 import ./home
 import ./lines
+import ./notices
 import ./overview
 import ./people
 import ./reset
@@ -46,6 +47,7 @@ pub fn add(edit router: backend.Router) {
   backend.add_sign_out(edit router, database)
   router.background(() => account_mail.send_codes(database))
   router.background(() => account_mail.send_links(database))
+  router.background(() => notices.send_queued())
 }
 
 // Says who sent each request.
