@@ -1,6 +1,7 @@
 // An explanation, with all that someone needs in order to decide on it.
 import server/backend { Now, User }
-import ../share/flags { Figure, Surprise }
+import ../share/amounts { Range }
+import ../share/flags { Surprise }
 import ../share/months { Month, month_of, plus }
 import ./access
 import ./book { Book }
@@ -17,6 +18,7 @@ pub data Case {
   summary: Summary,
   occasion: Occasion?,      // none once it has been decided
   readings: List<Reading>,  // the odd figures that its terms include
+  normal: Range,            // in its first month
   trend: Trend,
   earlier: Summary?,  // what was agreed before, or else the one that it revises
   later: List<Summary>,
@@ -45,6 +47,7 @@ pub fn case_for(db: State, user: User, book: Book, saved: Explanation, this_mont
     summary: summarize(db, book, saved, this_month),
     occasion: if is_waiting { occasion_of(surprise, has_flag: flagged is not none) } else { none },
     readings: figures.map(figure => reading_of(db, book, figure, this_month)),
+    normal: book.line(saved.line_id).normal.in_month(saved.terms.first_month),
     trend: trend_of(
       book,
       saved.line_id,

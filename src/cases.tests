@@ -17,7 +17,7 @@ test "an explanation is returned, revised and accepted" with scenarios, test_tab
     expect rae.texts(css(".facts dd div"))
       == ["£25,000 in Nov 2026, £3,000 above normal", "£17,500 in Dec 2026, £500 below normal"]
     expect rae.texts(css(".facts dd"))[1..]
-      == ["£10,000 to £40,000", "Nov 2026 to Oct 2027 (12 months)"]
+      == ["£18,000 to £22,000", "£10,000 to £40,000", "Nov 2026 to Oct 2027 (12 months)"]
     expect not rae.is_visible("Revise")
     rae.click("Return Wages at Leeds")
     rae.type("What should they change?", "That's too wide.")
@@ -39,6 +39,7 @@ test "an explanation is returned, revised and accepted" with scenarios, test_tab
     wait(5s)
     rae.click("£24,000 to £26,000, Nov 2026 to Jan 2027")
     rae.click("Accept Wages at Leeds")
+    rae.click("Accept explanation")
     expect firm.standings("2026-11") == [:covered, :normal]
     expect firm.standings("2026-12") == [:needs_reason, :normal]
   })
@@ -55,7 +56,7 @@ test "a manager explains a figure in advance, and then withdraws that" with scen
     tab.type("First month", "May 2027")
     expect tab.attribute(css(".cover"), "data-tip") == "£500 to £900, May 2027 only"
     tab.click("Send for review")
-    expect tab.texts(css(".facts dd")) == ["£500 to £900", "May 2027 only (1 month)"]
+    expect tab.texts(css(".facts dd")) == ["£0 to £500", "£500 to £900", "May 2027 only (1 month)"]
     tab.click("Withdraw")
     tab.click("Withdraw it")
     expect firm.stages() == [:withdrawn]

@@ -15,6 +15,8 @@ test "a reviewer sees a surprise once, and not again until its explanation runs 
     tab = firm.rae.open_tab("/")
     expect tab.texts(css("article .badge")) == ["Fresh surprise"]
     tab.click("Accept Wages at Leeds")
+    expect tab.has_text(css("dialog"), "£24,000 to £26,000, Nov 2026 to Jan 2027")
+    tab.click("Accept explanation")
     expect tab.is_visible("Wages at Leeds is covered until January 2027.")
 
     firm.file("2026-12", 24_000, 0)
@@ -32,6 +34,7 @@ test "a reviewer sees a surprise once, and not again until its explanation runs 
     expect tab.texts(css("article .badge")) == ["Explanation ran out"]
     expect tab.texts(css(".facts dd")) == [
       "£25,000 in Feb 2027, £3,000 above normal",
+      "£18,000 to £22,000",
       "£24,000 to £25,500",
       "Feb 2027 to Mar 2027 (2 months)",
       "£24,000 to £26,000, Nov 2026 to Jan 2027",
@@ -88,6 +91,26 @@ test "the queue is oldest first, says why each is there, and tallies last month"
     ]
     expect tab.texts(css(".with-branches small")) == ["£600 in February 2027"]
     expect tab.texts(css(".stats dd")) == ["1 of 2", "0", "1", "1"]
+  })
+}
+
+test "an acceptance doesn't carry over to a revision that overtakes it" with scenarios, test_tabs {
+  play(() => {
+    firm = new_firm()
+    firm.explain(firm.refit())
+    tab = firm.rae.open_tab("/")
+    tab.click("Accept Wages at Leeds")
+    firm.explain(proposal(firm.wages, range(0, 99_000), "2026-11", "2027-01"), follows: 1)
+    wait(5s)
+    expect not tab.is_visible("Accept explanation") and tab.is_visible("£0 to £99,000")
+
+    tab.click("Accept Wages at Leeds")
+    tab.set_network(:late_request(5s))
+    tab.click("Accept explanation")
+    firm.explain(firm.refit(), follows: 2)
+    wait(7s)
+    expect tab.has_text(css("body"), "ann has already withdrawn that explanation.")
+    expect firm.stages() == [:withdrawn, :withdrawn, :waiting]
   })
 }
 

@@ -1,12 +1,9 @@
 // An explanation beside its chart. A reviewer decides on it here.
-import icons { Icon }
-import widgets/toasts
 import ../../src/cases { Case, Occasion }
 import ../../src/readings { Reading }
-import ../../src/review
 import ../../src/summaries { Summary }
 import ./chart { Chart }
-import ./form_parts { FormButtons, FormDialog }
+import ./decision_buttons { DecisionButtons }
 import ./labels { Conversation, explanation_link, period, terms_text }
 import ../../share/months
 
@@ -25,7 +22,7 @@ pub view CaseBody(case: Case) {
     <div class="stack">
       <Facts case={case}/>
       <Conversation summary={summary}/>
-      if case.may_decide { <Decision summary={summary}/> }
+      if case.may_decide { <DecisionButtons summary={summary}/> }
     </div>
     <Chart trend={case.trend}/>
   </div>
@@ -44,6 +41,8 @@ view Facts(case: Case) {
         }
       </dd>
     }
+    <dt>"Normal"</dt>
+    <dd>{unit.show_range(case.normal)}</dd>
     <dt>"Expect"</dt>
     <dd><strong>{unit.show_range(terms.range)}</strong></dd>
     <dt>"For"</dt>
@@ -68,49 +67,4 @@ view FiledFigure(reading: Reading) {
   <div>
     <strong>{unit.show(figure.amount)}</strong>" in {months.short(figure.month)}, {gap} normal"
   </div>
-}
-
-// An explanation never changes, so its number is enough to say what the reviewer saw.
-view Decision(summary: Summary) {
-  live subject = "{summary.line_name} at {summary.branch_name}"
-  var is_returning = false
-
-  <div class="row">
-    <button
-      class="primary"
-      aria-label="Accept {@subject}"
-      on.click={
-        news = "{@subject} is covered until {months.long(summary.terms.last_month)}."
-        await Server.review.accept(summary.branch_id, summary.number)
-        toasts.show(news, kind: :success)
-      }
-    >
-      <Icon name={icons.check}/>"Accept"
-    </button>
-    <button aria-label="Return {@subject}" on.click={@is_returning = true}>
-      <Icon name={icons.undo_2}/>"Return…"
-    </button>
-  </div>
-  if @is_returning {
-    <ReturnDialog summary={summary} on.close={@is_returning = false}/>
-  }
-}
-
-view ReturnDialog(summary: Summary, on.close) {
-  <FormDialog title="Return this to {summary.branch_name}" on.close={on.close()}>
-    <form
-      on.submit={
-        await Server.review.send_back(summary.branch_id, summary.number, form)
-        toasts.show("The explanation has gone back to the branch.")
-        await on.close()
-      }
-    >
-      <div>
-        <label>
-          "What should they change?" <textarea name="note" required autofocus></textarea>
-        </label>
-      </div>
-      <FormButtons submit="Return explanation" on.cancel={on.close()}/>
-    </form>
-  </FormDialog>
 }
