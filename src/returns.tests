@@ -71,6 +71,29 @@ test "the form lets a covered figure through, and says why another isn't covered
   })
 }
 
+test "each odd figure gets its own reason, which outlasts retyping the figure"
+    with scenarios, test_tabs {
+  play(() => {
+    firm = new_firm()
+    tab = firm.ann.open_tab("/branches/{firm.leeds}/returns/2026-11/file")
+    for (line, figure, reason) in [("Refunds", "700", "Recall"), ("Wages", "25000", "Refit")] {
+      group = "[aria-label='Explain {line}']"
+      tab.type(line, "99999")
+      wait(1s)
+      tab.type(css("{group} textarea"), reason)
+      for typed in ["", figure] {
+        tab.type(line, typed)
+        wait(1s)
+      }
+
+      for end in ["low", "high"] { tab.type(css("{group} [name$={end}]"), figure) }
+    }
+
+    tab.click("File return")
+    expect tab.texts(css(".excerpt")) == ["Refit", "Recall"]
+  })
+}
+
 test "a form stops asking for a reason that's accepted while it's open" with scenarios, test_tabs {
   play(() => {
     firm = new_firm()
