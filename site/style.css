@@ -9,7 +9,8 @@
 .account > a { display: flex; align-items: center; gap: .6rem; min-width: 0; color: inherit; text-decoration: none; line-height: 1.25 }
 .account small { display: block; color: var(--muted-foreground) }
 .short-form { max-width: 26rem }
-.form-dialog { width: 32rem }
+.form-dialog { width: 32rem; text-align: start; white-space: normal }
+.stats { margin-bottom: .75rem }
 .form-dialog > h2 { margin-bottom: 1rem }
 .bare { list-style: none; margin: 0; padding: 0 }
 
@@ -36,6 +37,7 @@ a.tone { font-size: inherit; text-decoration: none }
 .to-do { padding-block: .25rem }
 .to-do > li { align-items: center }
 .to-do > li:last-child { border-bottom: 0 }
+.to-do small { white-space: normal; overflow-wrap: anywhere }
 .to-do .button { min-width: 5.5rem }
 .emblem { display: grid; place-items: center; flex: none; width: 2.25rem; height: 2.25rem; border-radius: 50%; color: var(--tone, var(--primary-text)); background: var(--tone-soft, var(--selected)) }
 .tiles { display: grid; grid-template-columns: repeat(auto-fill, minmax(min(19rem, 100%), 1fr)); gap: 1rem }
@@ -73,7 +75,9 @@ h3 > a:hover { text-decoration: underline }
 
 /* Signing in */
 .porch { max-width: 28rem; padding-top: 10vh }
-.porch > .brand { display: flex; justify-content: center; align-items: center; gap: .5rem; font: 600 1.75rem var(--font-heading); text-decoration: none }
+.porch > hgroup { text-align: center }
+.porch h1 { font-size: 1.35rem }
+.porch .brand { display: flex; justify-content: center; align-items: center; gap: .5rem; font: 600 1.75rem var(--font-heading); text-decoration: none }
 .sign-in { width: 100%; max-width: 24rem; margin-inline: auto }
 .signed-out { visibility: hidden }
 .sign-in-again { width: 26rem; border: 0; background: none; box-shadow: none }

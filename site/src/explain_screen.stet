@@ -26,7 +26,8 @@ view ExplainScreen(
   live earlier = @history.explanations.first_where(it => it.number == follows)
   var draft = Draft<Proposal>.blank().preset((edit new) => {
     new.line_id.set(line_id)
-    (first, last) = suggested_months(@earlier, month else @me.this_month)
+    filed = @history.readings.first_where(it => it.figure.month == month)
+    (first, last) = suggested_months(@earlier, filed?.figure.month else @me.this_month)
     new.terms.first_month.set(first)
     new.terms.last_month.set(last)
     if @earlier is some(earlier) {

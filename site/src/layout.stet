@@ -21,9 +21,14 @@ pub view Layout(children: view()) {
 }
 
 // Goes around the screens that need no account.
-pub view Porch(children: view()) in Layout {
+pub view Porch(children: view()) in Layout { <Centered>children()</Centered> }
+
+pub view Centered(children: view()) {
   <main class="flow narrow porch">
-    <Brand/>
+    <hgroup>
+      <Brand/>
+      <p>"Monthly branch returns, where an odd figure only needs explaining once."</p>
+    </hgroup>
     children()
   </main>
 }
