@@ -1,17 +1,20 @@
+import calls { Edit }
 import server/access_test { Customer }
+import server/request_search
 import server/scenarios { anonymous }
 import server/two_worlds
 import ../share/amounts { range }
 import ../share/months { month }
 import ./account { signed_in }
 import ./filing { Sheet, SheetRow }
-import ./firm { file_as, proposal }
+import ./firm { file_as, new_firm, proposal }
 import ./main { play }
 import ./people { Job, invited }
 import ./branches
 import ./lines
 import ./explanations
 import ./returns
+import ./trends
 
 // This fails if a manager can see or change another branch's data, or use what's only for head
 // office. It finds each export by itself.
@@ -38,6 +41,35 @@ test "only head office can tell what someone's email address is" with scenarios 
   })
 }
 
+test "a manager can't tell what another branch has filed or explained" with scenarios {
+  set_time_limit(10m)
+  two_worlds.run(play, worlds => {
+    firm = new_firm()
+    firm.file_york("2026-11", 25_000, 0, [firm.refit()])
+    change = Edit.of(firm.sheet(none, none), firm.sheet(25_000, 0))
+    _ = worlds.secretly(
+      owner: firm.ann,
+      outsiders: [firm.bo, anonymous()],
+      () => firm.ann.post_call(Server.filing.file(firm.leeds, month("2026-11"), change, [
+        firm.refit(),
+      ])),
+    )
+
+    // These need several arguments to agree, so the test wouldn't make them up by itself.
+    _ = firm.bo.post_call(Server.returns.show(firm.leeds, month("2026-11")))
+    _ = firm.bo.post_call(Server.returns.form_for(firm.leeds, month("2026-11")))
+    _ = firm.bo.post_call(Server.trends.history(firm.leeds, firm.wages))
+    _ = firm.bo.post_call(Server.filing.file(firm.leeds, month("2026-11"), change, []))
+    _ = firm.bo.post_call(Server.explanations.send(firm.leeds, 1, firm.refit()))
+    _ = firm.bo.post_call(Server.explanations.withdraw(firm.leeds, 1))
+  })
+}
+
+test "no request breaks a rule or panics" (seed: request_search.Seed) with scenarios {
+  set_time_limit(10m)
+  request_search.run(play_with_a_line, seed, set_up_branch)
+}
+
 fn play_with_a_line(scene: fn()) {
   play(() => {
     _ = signed_in("admin").send(Server.lines.add("Wages", :pounds, range(0, 100)))
@@ -56,7 +88,7 @@ fn set_up_branch(name: Str) -> Customer {
   (reviewer, _) = invited("reviewer-{name}", :reviewer)
   (leaver, leaver_id) = invited("left-{name}", :head_office)
   (mover, mover_id) = invited("moved-{name}", :manager, branch_id)
-  move = calls.Edit.of(Job { role: :manager, branch_id }, Job { role: :manager })
+  move = Edit.of(Job { role: :manager, branch_id }, Job { role: :manager })
 
   // The test may have had head office change the lines by now.
   prompts = manager.send(Server.returns.form_for(branch_id, month("2027-01"))).prompts
