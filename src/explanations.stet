@@ -62,6 +62,7 @@ export mutation withdraw(user: User, edit db: State, edit tx: Tx, branch_id: Tex
 }
 
 pub fn add_all(user: User, edit db: State, now: Moment, branch_id: Str, requests: [Request]) {
+  // The invariant shows the prover that every row this adds keeps the store's rules.
   spec before = db.explanations
   for request in requests {
     invariant every key: (Text, Int) {

@@ -84,3 +84,14 @@ test "the list has a manager's own explanations, and all of them for a reviewer"
     expect tab.is_visible("Accept Wages at York")
   })
 }
+
+test "an explanation is in force from its first month until its last has ended" with scenarios {
+  play(() => {
+    firm = new_firm()
+    firm.file("2027-03", 20_000, 700, [proposal(firm.refunds, range(0, 700), "2027-03", "2027-03")])
+    firm.accept(1)
+    expect firm.stages() == [:in_force]
+    scenarios.move_clock(24h * 31)
+    expect account.signed_in("ann").send(Server.explanations.list())[0].stage == :run_out
+  })
+}

@@ -3,7 +3,9 @@ import server/scenarios
 import ../share/amounts { range }
 import ../share/months { month }
 import ./account { signed_in }
+import ./firm { new_firm, proposal }
 import ./main { play }
+import ./trends { position }
 
 test "head office adds a line, plans a new range, renames it and retires it"
     with scenarios, test_tabs {
@@ -59,5 +61,33 @@ test "two lines can't share a name" with scenarios {
       and e.message == taken
     expect office.send(Server.lines.rename(id, Edit.of("Rent", "Wages"))) fails e
       and e.message == taken
+  })
+}
+
+test "every screen shows the range that's normal in the month that it's about"
+    with scenarios, test_tabs {
+  play(() => {
+    firm = new_firm()
+    for (start, normal) in [("2027-01", range(0, 600)), ("2027-02", range(0, 800))] {
+      refunds = Seen.of(firm.office.send(Server.lines.list())[1])
+      firm.office.send(Server.lines.change_range(refunds, month(start), normal))
+    }
+
+    firm.file("2027-01", 20_000, 700, [proposal(firm.refunds, range(0, 700), "2027-01", "2027-02")])
+    for screen in ["returns/2027-01", "returns/2027-01/file", "explanations/1"] {
+      expect firm.ann.open_tab("/branches/{firm.leeds}/{screen}")
+        .has_text(css("main"), "£0 to £600")
+    }
+
+    board = firm.rae.open_tab("/branches?month=2027-01")
+    expect board.attribute(css(".is-in_review"), "data-tip")
+      == "Flagged, in review. Normally £0 to £600"
+
+    // The chart goes up to £800. December, January and February start 50%, 55% and 60% across.
+    chart = firm.rae.open_tab("/branches/{firm.leeds}/lines/{firm.refunds}")
+    expect chart.has_text(css("main"), "Normally £0 to £800")
+    for (x, height) in [(50, 62.5), (55, 75.0), (60, 100.0)] {
+      expect position(chart, "rect.band[x^='{x}']", ["height"]) == [height]
+    }
   })
 }

@@ -57,6 +57,7 @@ pub State is saved_state.Stored {
   fn rules(before: State, after: State, edit tx: saved_state.Tx) {
     State { names, branches, postings, lines, filings, explanations } = after
 
+    // The set-up. A new account saves its own name.
     is_set_up_unchanged = names.all_changes(before.names, (id, _, _) => id == tx.user_id)
       and branches.all_changes(before.branches, (_, _, _) => false)
       and postings.all_changes(before.postings, (_, _, _) => false)
@@ -67,6 +68,7 @@ pub State is saved_state.Stored {
     )
     proved require kept_set_up
 
+    // Returns.
     kept_history = tx.keeps_rule(
       "a correction never erases what was filed before",
       filings.all_old_rows(before.filings, _ => false),
@@ -89,6 +91,7 @@ pub State is saved_state.Stored {
 
     tx.guard_rule("nobody files a flagged figure without a reason", has_reasons)
 
+    // Explanations.
     is_sent_properly = explanations.all_changes(before.explanations, (key, old_row, new_row) => {
       (none, some(stored)) = (old_row, new_row) else return true
       sent = open(stored, read_as(stored.owner))

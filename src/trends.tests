@@ -6,7 +6,7 @@ import ./main { play }
 import ./review
 
 // Reads a shape's attributes as percentages.
-fn position(tab: BrowserTab, selector: Str, attributes: [Str]) -> List<F64?> {
+pub fn position(tab: BrowserTab, selector: Str, attributes: [Str]) -> List<F64?> {
   attributes.map(name => tab.attribute(css(selector), name)?.strip_suffix("%")?.to_float())
 }
 
@@ -20,6 +20,7 @@ test "a line's chart and table show each figure against what was agreed" with sc
       proposal(firm.wages, range(0, 99_000), "2027-02", "2027-02", "Busy"),
     ])
     firm.rae.send(Server.review.send_back(firm.leeds, 2, "Too wide"))
+    firm.explain(proposal(firm.refunds, range(0, 900), "2027-01", "2027-01"))
 
     tab = firm.ann.open_tab("/branches/{firm.leeds}/lines/{firm.wages}")
     expect tab.texts(css("tbody td")) == [
