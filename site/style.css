@@ -8,6 +8,10 @@
 .account { flex-wrap: nowrap }
 .account > a { display: flex; align-items: center; gap: .6rem; min-width: 0; color: inherit; text-decoration: none; line-height: 1.25 }
 .account small { display: block; color: var(--muted-foreground) }
+.refusal { margin-top: 10vh }
+.refusal h1 { font-size: 1.35rem }
+.steps { max-width: 40rem; counter-reset: step }
+.steps .emblem::before { counter-increment: step; content: counter(step); font-weight: 600 }
 .short-form { max-width: 26rem }
 .form-dialog { width: 32rem; text-align: start; white-space: normal }
 .stats { margin-bottom: .75rem }

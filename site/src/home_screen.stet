@@ -26,7 +26,7 @@ view FirstSteps(progress: Progress) {
     <h1>"Three steps to your first return"</h1>
     <p>"Managers explain an odd figure once. After that, you only hear about what's new."</p>
   </hgroup>
-  <ol class="list steps">
+  <ol class="list card to-do steps">
     <Step is_done={progress.has_lines} link="/set-up/lines" title="Choose the return's lines">
       "Wages or refunds, for instance, each with its normal range."
     </Step>
@@ -41,6 +41,7 @@ view FirstSteps(progress: Progress) {
 
 view Step(is_done: Bool, link: Href, title: Str, children: view()) {
   <li>
+    <span class="emblem" aria-hidden="true"></span>
     <div><a href={link}>{title}</a><small>children()</small></div>
     if is_done {
       <span class="badge success"><Icon name={icons.check}/>"Done"</span>
