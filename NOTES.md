@@ -26,3 +26,17 @@ The brief doesn't settle these. Each has the answer that the app gives today.
 | Anyone else | The sign-in form | Nothing. People join by invitation |
 
 ## Other rules
+- A return falls due when its month ends, at midnight UTC. It can be filed from the start of that month, and months can be filed in any order.
+- A branch owes a return for every month from its first to its last. Branches and lines are closed or retired, and never deleted.
+- A return needs a figure on every line that's in use when it's first filed, and keeps those lines when it's corrected.
+- A filed return can be corrected at any time. Its history shows who changed what.
+- Figures have up to two decimal places and may be negative. A line's unit can't be changed, and its normal range is the same for every branch.
+- A new normal range replaces any change that was set for a later month. If it flags a figure that's already filed, the branch owes a reason for that.
+- An explanation can be sent in advance, or for months that have passed.
+- A figure that a waiting explanation includes can be filed with no second reason. It stays flagged until that's accepted.
+- Revising a waiting explanation withdraws it. One can't be withdrawn or narrowed if that would leave a filed figure with no reason.
+- An explanation is refused if one that's accepted or waiting already includes all of its range and months.
+- Returning an explanation takes a note, and the branch's managers are emailed a link to it.
+- A flagged figure counts as "ran out" in the month after an explanation ends, and as a fresh surprise after that.
+- A manager has one branch, and a branch may have several managers. Someone who is moved loses sight of their old branch at once.
+- No two branches or lines share a name, and a month that someone chooses has to be within ten years of today.
