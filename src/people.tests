@@ -1,5 +1,6 @@
 import test_tabs { css, open_tab }
 import server/scenarios { TestClient, anonymous, checkpoint }
+import ../share/amounts { range }
 import ../share/months { month }
 import ./account { mailed_code, signed_in }
 import ./main { play }
@@ -7,6 +8,8 @@ import ./people
 import ./reset
 import ./roles { Role }
 import ./branches
+import ./home
+import ./lines
 
 // Returns someone whom the admin has invited, and their account's id.
 pub fn invited(name: Str, role: Role = :manager, branch_id: Text? = none) -> (TestClient, Text) {
@@ -89,5 +92,44 @@ test "a manager is invited to a branch, is moved, and loses it on promotion"
     }
 
     expect office.send(Server.people.list()).all(person => person.job.branch_id is none)
+  })
+}
+
+test "withdrawing an invitation ends its link, and frees its address and its post"
+    with scenarios, test_tabs {
+  play(() => {
+    (office, since) = (signed_in("admin"), checkpoint())
+    _ = office.send(Server.lines.add("Wages", :pounds, range(1, 2)))
+    branch_id = office.send(Server.branches.add("Leeds", month("2027-01")))
+    office.send(Server.people.invite("Ann", "ann@example.com", Job { role: :manager, branch_id }))
+    code = mailed_code("ann", since)
+    expect office.send(Server.home.show()) is :review(_)
+
+    tab = office.open_tab("/set-up/people")
+    tab.click("Change ann@example.com")
+    tab.click("Withdraw the invitation")
+    expect office.send(Server.people.list()).map(person => person.email) == ["admin@example.com"]
+    expect office.send(Server.home.show()) is :setting_up(progress) and not progress.has_managers
+    expect anonymous().send(Server.reset.set_password(code, "a-password")) fails e
+      and e.kind is :invalid
+
+    // A new invitation brings back neither the old link nor the old branch.
+    (ann, _) = invited("ann")
+    expect anonymous().send(Server.reset.set_password(code, "another-password")) fails e
+      and e.kind is :invalid
+    expect ann.send(Server.home.show()) is :no_branch
+  })
+}
+
+test "only head office withdraws an invitation, and only until it's accepted" with scenarios {
+  play(() => {
+    (office, (rae, rae_id)) = (signed_in("admin"), invited("rae", :reviewer))
+    office.send(Server.people.invite("cy", "cy@example.com", Job { role: :manager }))
+    everyone = office.send(Server.people.list())
+    expect rae.send(Server.people.withdraw(id_of(office, "cy"))) fails e and e.kind is :forbidden
+    expect office.send(Server.people.withdraw(rae_id)) fails e
+      and e.message == "That account may be in use, so it can't be withdrawn."
+    expect office.send(Server.people.list()) == everyone
+    expect rae.send(Server.account.me()).name == "rae"
   })
 }
