@@ -77,10 +77,19 @@ pub State is saved_state.Stored {
 
     own_branch = before.postings.get(tx.user_id)
     files_for_own_branch = filings.all_changes(before.filings, (key, _, filing) => {
-      own_branch == key.0 and filing?.owner == key.0
+      stored = filing else return false
+      filed = open(stored, read_as(stored.owner))
+      own_branch == key.0
+        and stored.owner == key.0
+        and filed.branch_id == key.0
+        and filed.filer_id == tx.user_id
+        and filed.filed_at == tx.now
     })
 
-    kept_filers = tx.keeps_rule("only a branch's manager files its returns", files_for_own_branch)
+    kept_filers = tx.keeps_rule(
+      "only a branch's manager files its returns, and in their own name",
+      files_for_own_branch,
+    )
     proved require kept_filers
 
     has_reasons = filings.all_changes(before.filings, (_, _, filing) => {

@@ -12,15 +12,19 @@ fn a_line(name: Name) -> Line {
   Line { name, unit: :pounds, normal: Normal { first: range(10, 20) } }
 }
 
-fn a_filing(branch_id: Str, wages: Amount) -> Private<Filing> {
-  entries = [Entry { line_id: "wages", amount: wages }]
-  Private(branch_id, Filing {
+// January's return, as the branch's manager would file it.
+fn january(branch_id: Str, wages: Amount) -> Filing {
+  Filing {
     branch_id,
     month: month("2027-01"),
-    entries,
-    filer_id: "ann",
+    entries: [Entry { line_id: "wages", amount: wages }],
+    filer_id: if branch_id == "leeds" { "ann" } else { "bo" },
     filed_at: Moment.epoch(),
-  })
+  }
+}
+
+fn a_filing(branch_id: Str, wages: Amount) -> Private<Filing> {
+  Private(branch_id, january(branch_id, wages))
 }
 
 // Ann asks for wages of 30 to 40 at Leeds, in January and February.
@@ -92,6 +96,10 @@ fn may_save(user_id: Str, role: Role, explanation: Explanation) -> Bool {
   is_allowed(user_id, role, db => save(edit db, explanation))
 }
 
+fn may_file(user_id: Str, role: Role, filing: Filing) -> Bool {
+  is_allowed(user_id, role, db => db.filings.put(("leeds", 2), Private("leeds", filing)))
+}
+
 test "a correction never erases what was filed before" {
   expect is_allowed("ann", :manager, db => db.filings.put(("leeds", 2), a_filing("leeds", 16)))
   expect not is_allowed("ann", :manager, db => db.filings.put(("leeds", 1), a_filing("leeds", 16)))
@@ -100,13 +108,31 @@ test "a correction never erases what was filed before" {
 
 test "only a branch's manager files its returns" {
   (user_id, role) = each(("bo", Role.manager), ("hal", Role.head_office))
-  expect not is_allowed(user_id, role, db => db.filings.put(("leeds", 2), a_filing("leeds", 16)))
+  expect not may_file(user_id, role, Filing {
+    ..january("leeds", 16),
+    filer_id: each(user_id, "ann"),
+  })
+
   expect not is_allowed("ann", :manager, db => db.filings.put(("leeds", 2), a_filing("york", 16)))
+}
+
+test "a filing says truly whose it is, who filed it and when" {
+  honest = january("leeds", 16)
+  expect may_file("ann", :manager, honest)
+  expect not may_file("ann", :manager, Filing { ..honest, branch_id: "york" })
+  expect not may_file("ann", :manager, Filing { ..honest, filer_id: "bo" })
+  expect not may_file("ann", :manager, Filing { ..honest, filed_at: Moment.epoch() + 1s })
+  expect not is_allowed(
+    "ann",
+    :manager,
+    db => db.filings.put(("leeds", 2), Private("york", honest)),
+  )
 }
 
 test "nobody files a flagged figure without a reason" {
   expect is_allowed("ann", :manager, db => db.filings.put(("leeds", 2), a_filing("leeds", 40)))
   expect not is_allowed("ann", :manager, db => db.filings.put(("leeds", 2), a_filing("leeds", 41)))
+  expect is_allowed("bo", :manager, db => db.filings.put(("york", 1), a_filing("york", 20)))
   expect not is_allowed("bo", :manager, db => db.filings.put(("york", 1), a_filing("york", 40)))
 }
 
