@@ -68,6 +68,20 @@ pub State is saved_state.Stored {
     )
     proved require kept_set_up
 
+    // Returns and explanations refer to these by id, and a figure is saved without its unit.
+    kept_branches = tx.keeps_rule(
+      "a branch is never deleted",
+      branches.all_changes(before.branches, (_, _, branch) => branch is not none),
+    )
+    proved require kept_branches
+
+    lines_last = lines.all_changes(before.lines, (_, old_line, new_line) => {
+      old_line is none or new_line?.unit == old_line?.unit
+    })
+
+    kept_lines = tx.keeps_rule("a line is never deleted, and keeps its unit", lines_last)
+    proved require kept_lines
+
     // Returns.
     kept_history = tx.keeps_rule(
       "a correction never erases what was filed before",

@@ -92,6 +92,21 @@ test "only head office changes the set-up" {
   }
 }
 
+test "a branch may be closed and a line retired, but neither is deleted" {
+  closed = Branch { ..a_branch("Leeds"), last_month: month("2027-01") }
+  retired = Line { ..a_line("Wages"), is_retired: true }
+  expect is_allowed("hal", :head_office, db => db.branches.put("leeds", closed))
+  expect is_allowed("hal", :head_office, db => db.lines.put("wages", retired))
+  expect not is_allowed("hal", :head_office, db => db.branches.remove("leeds"))
+  expect not is_allowed("hal", :head_office, db => db.lines.remove("wages"))
+}
+
+test "a line keeps its unit" {
+  in_euros = Line { ..a_line("Pay"), unit: :euros }
+  expect is_allowed("hal", :head_office, db => db.lines.put("pay", in_euros))
+  expect not is_allowed("hal", :head_office, db => db.lines.put("wages", in_euros))
+}
+
 fn may_save(user_id: Str, role: Role, explanation: Explanation) -> Bool {
   is_allowed(user_id, role, db => save(edit db, explanation))
 }
