@@ -32,6 +32,8 @@ pub fn reader(db: State, user: User, branch_id: Str) -> Reader {
 }
 
 pub fn book(db: State, user: User, branch_id: Str) -> Book {
+  claim if succeeds { result.branch_id == branch_id and result.matches(db) }
+
   Book.load(db, reader(db, user, branch_id))
 }
 

@@ -4,8 +4,9 @@ import calls
 import server/private_rows { Reader }
 import ../share/flags { Cover, Figure, Standing }
 import ../share/months { Month }
+import ./facts
 import ./lines { Line }
-import ./records { Explanation, Filing }
+import ./records { Explanation, Filing, are_all, are_latest }
 import ./state { Branch, State }
 
 pub data Book {
@@ -18,19 +19,26 @@ pub data Book {
 }
 
 pub fn Book.load(db: State, reader: Reader) -> Book {
-  var filings = records.all_of(db.filings, reader), returns = Map<Month, Filing>()
-  filings.sort_by(filing => filing.month)  // The sort is stable, so a correction comes last.
-  for filing in take filings { returns[filing.month] = filing }
+  claim result.branch_id == reader.owner and result.matches(db)
 
   explanations = records.all_of(db.explanations, reader)
   Book {
     branch_id: reader.owner,
     branch: db.branches.get(reader.owner) else panic("a reader is for a branch that exists"),
     lines: Map.of(lines.all(db), line => (line.id, line)),
-    returns,
+    returns: records.latest_filings(db.filings, reader),
     covers: explanations.map(explanation => explanation.cover()),
     explanations,
   }
+}
+
+// Whether this has just what's saved: every line's ranges, and the branch's latest filings and
+// explanations.
+pub spec fn Book.matches(self, db: State) -> Bool {
+  (every id: Text { identical(@lines.get(id)?.normal, db.lines.row(id)?.normal) })
+    and are_latest(db.filings, @branch_id, @returns)
+    and are_all(db.explanations, @branch_id, @explanations)
+    and identical(@covers, @explanations.map(explanation => explanation.cover()))
 }
 
 pub fn Book.line(self, id: Str) -> read Line {
@@ -43,6 +51,10 @@ pub fn Book.check_has_line(self, id: Str) {
 }
 
 pub fn Book.standing(self, figure: Figure) -> Standing {
+  claim every db: State {
+    if @matches(db) { result == facts.standing(db, @branch_id, figure) }
+  }
+
   flags.judge(figure, @line(figure.line_id).normal.in_month(figure.month), @covers)
 }
 

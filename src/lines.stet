@@ -20,7 +20,14 @@ fn shown(id: Str, saved: state.Line) -> Line {
 }
 
 // Gives the lines in the order that they were added, which is their order on a return.
-pub fn all(db: State) -> List<Line> { db.lines.all().map(row => shown(row.key(), row.value())) }
+pub fn all(db: State) -> List<Line> {
+  claim every line in result { identical(db.lines.row(line.id)?.normal, some(line.normal)) }
+  claim every id: Text {
+    db.lines.row(id) is none or any line in result { line.id == id }
+  }
+
+  db.lines.all().to_list().map(((id, line)) => shown(id, line))
+}
 
 export query list(_: Staff, db: State) -> List<Line> { all(db) }
 

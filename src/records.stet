@@ -67,7 +67,98 @@ pub fn open<T: Copy + Owned>(stored: Private<T>, reader: Reader) -> T {
   copy (stored.read(reader) else panic("a row is saved under its own branch"))
 }
 
-// Returns all the rows of the reader's branch, oldest first.
+// Returns all the rows of the reader's branch with their numbers, oldest first.
+pub fn numbered<T: Copy + Owned>(table: BranchTable<T>, reader: Reader) -> List<(Int, T)> {
+  claim every (number, row) in result { identical(saved(table, reader.owner, number), some(row)) }
+  claim every number: Int {
+    saved(table, reader.owner, number) is none or any item in result { item.0 == number }
+  }
+
+  claim every j in 0..result.size {
+    every i in 0..j { result[i].0 < result[j].0 }
+  }
+
+  table.all().under(reader.owner).to_list().map(((key, stored)) => (key.1, open(stored, reader)))
+}
+
+// The same, without the numbers.
 pub fn all_of<T: Copy + Owned>(table: BranchTable<T>, reader: Reader) -> List<T> {
-  table.all().under(reader.owner).map(row => open(row.value(), reader))
+  claim are_all(table, reader.owner, result)
+
+  numbered(table, reader).map(((_, row)) => row)
+}
+
+// Gives each month's latest filing, earliest month first.
+pub fn latest_filings(table: BranchTable<Filing>, reader: Reader) -> Map<Month, Filing> {
+  claim are_latest(table, reader.owner, result)
+
+  var filings = numbered(table, reader), latest = Map<Month, Filing>()
+  filings.sort_by(((_, filing)) => filing.month)  // The sort is stable, so a correction comes last.
+  spec sorted = filings
+  prove every j in 0..sorted.size {
+    every i in 0..j {
+      if sorted[i].1.month == sorted[j].1.month { sorted[i].0 < sorted[j].0 }
+    }
+  }
+
+  prove every (number, row) in sorted { identical(saved(table, reader.owner, number), some(row)) }
+  prove every number: Int {
+    saved(table, reader.owner, number) is none or any item in sorted { item.0 == number }
+  }
+
+  for done, (_, filing) in take filings {
+    invariant every i in 0..done { latest.has(sorted[i].1.month) }
+    invariant every month, kept in latest {
+      kept.month == month and any i in 0..done {
+        identical(sorted[i].1, kept) and every j in i + 1..done { sorted[j].1.month != month }
+      }
+    }
+
+    latest[filing.month] = filing
+  }
+
+  latest
+}
+
+// ## What claims say about the tables
+
+// What a branch has saved under a number.
+pub spec fn saved<T: Copy + Owned>(table: BranchTable<T>, branch_id: Text, number: Int) -> T? {
+  stored = try table.row((branch_id, number))
+  stored.read(private_rows.read_as(stored.owner))
+}
+
+// Whether these are the branch's rows, with none left out.
+pub spec fn are_all<T: Copy + Owned>(table: BranchTable<T>, branch_id: Text, rows: [T]) -> Bool {
+  (every row in rows {
+    any number: Int { identical(saved(table, branch_id, number), some(row)) }
+  })
+    and every number: Int {
+      if saved(table, branch_id, number) is some(stored) {
+        any row in rows { identical(row, stored) }
+      }
+    }
+}
+
+// Whether these are the latest filings of all the months that the branch has filed.
+pub spec fn are_latest(
+  table: BranchTable<Filing>,
+  branch_id: Text,
+  latest: Map<Month, Filing>,
+) -> Bool {
+  (every month, filing in latest {
+    filing.month == month and is_latest(table, branch_id, filing)
+  })
+    and every number: Int {
+      if saved(table, branch_id, number) is some(filing) { latest.has(filing.month) }
+    }
+}
+
+// Whether the branch has saved this filing, and no later one for its month.
+pub spec fn is_latest(table: BranchTable<Filing>, branch_id: Text, filing: Filing) -> Bool {
+  any number: Int {
+    identical(saved(table, branch_id, number), some(filing)) and every later: Int {
+      later <= number or saved(table, branch_id, later)?.month != filing.month
+    }
+  }
 }

@@ -1,0 +1,50 @@
+// The brief's words, defined on the saved rows. Only claims use these, and they spell out each
+// comparison, so that a slip in the code isn't in its claim too.
+import ../share/flags { Figure, Standing }
+import ../share/terms { Status }
+import ./records { Explanation, Filing, is_latest, saved }
+import ./state { State }
+
+// Whether the figure is on the latest filing of one of the branch's returns.
+pub spec fn is_filed(db: State, branch_id: Text, figure: Figure) -> Bool {
+  any filing: Filing {
+    is_latest(db.filings, branch_id, filing) and is_on(filing, figure)
+  }
+}
+
+pub spec fn is_on(filing: Filing, figure: Figure) -> Bool {
+  figure.branch_id == filing.branch_id
+    and figure.month == filing.month
+    and any entry in filing.entries {
+      entry.line_id == figure.line_id and entry.amount == figure.amount
+    }
+}
+
+pub spec fn standing(db: State, branch_id: Text, figure: Figure) -> Standing {
+  if is_normal(db, figure) { return :normal }
+  if is_explained(db, branch_id, figure, :accepted) { return :covered }
+  if is_explained(db, branch_id, figure, :waiting) { :in_review } else { :needs_reason }
+}
+
+pub spec fn is_normal(db: State, figure: Figure) -> Bool {
+  line = db.lines.row(figure.line_id) else return false
+  range = line.normal.in_month(figure.month)
+  range.low <= figure.amount <= range.high
+}
+
+// Whether the branch has an explanation with this status that includes the figure.
+pub spec fn is_explained(db: State, branch_id: Text, figure: Figure, status: Status) -> Bool {
+  any number: Int {
+    saved(db.explanations, branch_id, number) is some(explanation)
+      and explanation.status == status
+      and includes(explanation, figure)
+  }
+}
+
+pub spec fn includes(explanation: Explanation, figure: Figure) -> Bool {
+  terms = explanation.terms
+  explanation.branch_id == figure.branch_id
+    and explanation.line_id == figure.line_id
+    and terms.first_month <= figure.month <= terms.last_month
+    and terms.range.low <= figure.amount <= terms.range.high
+}
