@@ -106,6 +106,17 @@ pub State is saved_state.Stored {
     )
     proved require kept_filers
 
+    has_same_lines = filings.all_changes(before.filings, (_, _, filing) => {
+      stored = filing else return true
+      reader = read_as(stored.owner)
+      (filed, returns) = (open(stored, reader), records.latest_filings(before.filings, reader))
+      corrected = returns.get(filed.month) else return true
+      filed.entries.map(it => it.line_id) == corrected.entries.map(it => it.line_id)
+    })
+
+    kept_same_lines = tx.keeps_rule("a correction keeps its return's lines", has_same_lines)
+    proved require kept_same_lines
+
     has_reasons = filings.all_changes(before.filings, (_, _, filing) => {
       stored = filing else return true
       reader = read_as(stored.owner)

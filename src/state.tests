@@ -64,6 +64,7 @@ fn starting_state() -> State {
   var db = State {}
   db.branches.insert("leeds", a_branch("Leeds"))
   db.lines.insert("wages", a_line("Wages"))
+  db.lines.insert("rent", a_line("Rent"))
   db.postings.insert("ann", "leeds")
   db.postings.insert("bo", "york")
   db.filings.insert(("leeds", 1), a_filing("leeds", 15))
@@ -119,6 +120,14 @@ test "a correction never erases what was filed before" {
   expect is_allowed("ann", :manager, db => db.filings.put(("leeds", 2), a_filing("leeds", 16)))
   expect not is_allowed("ann", :manager, db => db.filings.put(("leeds", 1), a_filing("leeds", 16)))
   expect not is_allowed("ann", :manager, db => db.filings.remove(("leeds", 1)))
+}
+
+test "a correction keeps its return's lines, though another month may have others" {
+  (wages, rent) = (Entry { line_id: "wages", amount: 16 }, Entry { line_id: "rent", amount: 16 })
+  entries: List<Entry> = each([], [rent], [wages, rent])
+  changed = Filing { ..january("leeds", 16), entries }
+  expect not may_file("ann", :manager, changed)
+  expect may_file("ann", :manager, Filing { ..changed, month: month("2027-02") })
 }
 
 test "only a branch's manager files its returns" {
