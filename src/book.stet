@@ -35,6 +35,8 @@ pub fn Book.load(db: State, reader: Reader) -> Book {
 // Whether this has just what's saved: every line's ranges, and the branch's latest filings and
 // explanations.
 pub spec fn Book.matches(self, db: State) -> Bool {
+  opaque
+
   (every id: Text { identical(@lines.get(id)?.normal, db.lines.row(id)?.normal) })
     and are_latest(db.filings, @branch_id, @returns)
     and are_all(db.explanations, @branch_id, @explanations)
@@ -71,8 +73,20 @@ pub fn Book.figures_on(self, line_id: Str) -> List<Figure> {
 
 // Gives the flagged figures that the branch still has to explain, earliest first.
 pub fn Book.unexplained(self) -> List<Figure> {
+  claim every db: State {
+    if @matches(db) {
+      every figure: Figure { result.has(figure) == facts.is_unexplained(db, @branch_id, figure) }
+    }
+  }
+
   var found = List<Figure>()
   for _, filing in @returns {
+    invariant every figure: Figure {
+      found.has(figure)
+        == (@standing(figure) == :needs_reason
+          and any month, done in @returns { not _rest.has(month) and facts.is_on(done, figure) })
+    }
+
     found.append(filing.figures().filter(figure => @standing(figure) is :needs_reason))
   }
 

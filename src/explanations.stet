@@ -8,6 +8,7 @@ import ../share/terms { Status, Terms }
 import ./access
 import ./account { name_of }
 import ./book { Book }
+import ./facts
 import ./inputs
 import ./records { Decision, Explanation, Note, Reason }
 import ./state { State }
@@ -154,6 +155,14 @@ fn check_is_new(book: Book, proposal: Proposal, follows: Int?) {
 
 // A manager can't give a reason in order to file a figure, and then take the reason away.
 fn check_reasons_remain(before: Book, after: Book) {
+  claim every was: State {
+    every now: State {
+      if before.matches(was) and after.matches(now) and before.branch_id == after.branch_id {
+        succeeds == facts.keeps_reasons(was, now, after.branch_id)
+      }
+    }
+  }
+
   figure =
     after.unexplained().first_where(it => before.standing(it) is not :needs_reason) else return
   fail calls.invalid("That would leave {after.describe(figure)} without a reason.")

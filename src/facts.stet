@@ -48,3 +48,19 @@ pub spec fn includes(explanation: Explanation, figure: Figure) -> Bool {
     and terms.first_month <= figure.month <= terms.last_month
     and terms.range.low <= figure.amount <= terms.range.high
 }
+
+// Whether the branch has filed this figure, and owes a reason for it.
+pub spec fn is_unexplained(db: State, branch_id: Text, figure: Figure) -> Bool {
+  is_filed(db, branch_id, figure) and standing(db, branch_id, figure) == :needs_reason
+}
+
+// Whether every filed figure that lacks a reason after a change already lacked one before it.
+pub spec fn keeps_reasons(before: State, after: State, branch_id: Text) -> Bool {
+  opaque
+
+  every figure: Figure {
+    if is_unexplained(after, branch_id, figure) {
+      standing(before, branch_id, figure) == :needs_reason
+    }
+  }
+}

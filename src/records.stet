@@ -6,6 +6,7 @@ import ../share/amounts { Amount }
 import ../share/flags { Cover, Figure }
 import ../share/months { Month }
 import ../share/terms { Status, Terms }
+import ./facts { is_on }
 
 // The key is the branch's id, and a number that counts that branch's rows from 1. An id that all
 // the branches drew from would show a manager how busy the others are.
@@ -27,7 +28,11 @@ pub data Filing {
   filed_at: Moment,
 }
 
-pub fn Filing.figures(self) -> List<Figure> { @entries.map(entry => @figure_for(entry)) }
+pub fn Filing.figures(self) -> List<Figure> {
+  claim every figure: Figure { result.has(figure) == is_on(self, figure) }
+
+  @entries.map(entry => @figure_for(entry))
+}
 
 pub fn Filing.figure_on(self, line_id: Str) -> Figure? {
   @figure_for(try @entries.first_where(entry => entry.line_id == line_id))

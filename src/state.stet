@@ -1,13 +1,15 @@
 // What the server saves, and the rules that every change has to follow.
 import json { Json }
 import server/members
-import server/private_rows { read_as }
+import server/private_rows { Reader, read_as }
 import server/saved_state
 import server/store
 import ../share/amounts { Unit }
 import ../share/flags
 import ../share/months { Month }
 import ../share/normal { Normal }
+import ./book { Book }
+import ./facts
 import ./records { BranchTable, Explanation, Filing, open }
 import ./roles { Role }
 
@@ -163,6 +165,16 @@ pub State is saved_state.Stored {
       is_only_decided,
     )
     proved require kept_terms
+
+    // A revision withdraws the one that it replaces, so this covers that too.
+    reasons_remain = explanations.all_changes(before.explanations, (_, _, new_row) => {
+      stored = new_row else return true
+      reader = read_as(stored.owner)
+      open(stored, reader).status != :withdrawn or loses_no_reason(before, after, reader)
+    })
+
+    kept_reasons = tx.keeps_rule("a withdrawal never takes a figure's reason away", reasons_remain)
+    proved require kept_reasons
   }
 }
 
@@ -172,6 +184,13 @@ fn State.gives_every_reason(self, filing: Filing, explanations: [Explanation]) -
     line = @lines.get(figure.line_id) else return false
     flags.judge(figure, line.normal.in_month(figure.month), covers) != :needs_reason
   })
+}
+
+fn loses_no_reason(before: State, after: State, reader: Reader) -> Bool {
+  claim result == facts.keeps_reasons(before, after, reader.owner)
+
+  (was, now) = (Book.load(before, reader), Book.load(after, reader))
+  now.unexplained().all(figure => was.standing(figure) is :needs_reason)
 }
 
 // Whether all that has changed is that this user has decided on an explanation that was waiting.

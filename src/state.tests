@@ -75,7 +75,10 @@ fn starting_state() -> State {
 
 // Returns whether the rules let someone make this edit to the starting state.
 fn is_allowed(user_id: Str, role: Role, make_edit: fn(edit State)) -> Bool {
-  before = starting_state()
+  is_allowed_from(starting_state(), user_id, role, make_edit)
+}
+
+fn is_allowed_from(before: State, user_id: Str, role: Role, make_edit: fn(edit State)) -> Bool {
   var after = copy before, tx = saved_state.fake_tx(user_id, Moment.epoch(), role.rank())
   make_edit(edit after)
   saved_state.run_rules(before, after, edit tx)
@@ -179,6 +182,33 @@ test "only its branch withdraws an explanation, and a decision is final" {
   expect not may_save("bo", :manager, decided(1, :withdrawn, "bo"))
   expect not may_save("ann", :manager, decided(2, :withdrawn, "ann"))
   expect not may_save("rae", :reviewer, decided(2, :returned, "rae"))
+}
+
+test "a withdrawal never takes a figure's reason away, though a reviewer may return it" {
+  // Only the third explanation includes January's wages, as they've been corrected.
+  var before = starting_state()
+  wider = Terms { ..asked(3).terms, range: range(30, 50) }
+  save(edit before, Explanation { ..asked(3), terms: wider })
+  before.filings.insert(("leeds", 2), a_filing("leeds", 50))
+  withdrawn = Explanation { ..decided(3, :withdrawn, "ann"), terms: wider }
+  returned = Explanation { ..decided(3, :returned, "rae"), terms: wider }
+  expect not is_allowed_from(before, "ann", :manager, db => save(edit db, withdrawn))
+  expect is_allowed_from(before, "rae", :reviewer, db => save(edit db, returned))
+
+  for (revised, includes_it) in [
+    (Terms { ..wider, range: range(50, 50), last_month: month("2027-01") }, true),
+    (Terms { ..wider, range: range(30, 49.99) }, false),
+    (Terms { ..wider, first_month: month("2027-02") }, false),
+  ] {
+    expect includes_it == is_allowed_from(before, "ann", :manager, db => {
+      save(edit db, withdrawn)
+      save(edit db, Explanation { ..asked(4), terms: revised, follows: 3 })
+    })
+  }
+
+  // It may go once the figure is normal, is covered, or is one that it never included.
+  before.filings.insert(("leeds", 3), a_filing("leeds", each(20, 40, 51)))
+  expect is_allowed_from(before, "ann", :manager, db => save(edit db, withdrawn))
 }
 
 test "nobody widens, extends, rewords or deletes an explanation" {
