@@ -75,7 +75,9 @@ pub fn Book.figures_on(self, line_id: Str) -> List<Figure> {
 pub fn Book.unexplained(self) -> List<Figure> {
   claim every db: State {
     if @matches(db) {
-      every figure: Figure { result.has(figure) == facts.is_unexplained(db, @branch_id, figure) }
+      every figure: Figure {
+        result.has(figure) == facts.is_unexplained(db, @branch_id, figure)
+      }
     }
   }
 

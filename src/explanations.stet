@@ -63,17 +63,38 @@ export mutation withdraw(user: User, edit db: State, edit tx: Tx, branch_id: Tex
 }
 
 pub fn add_all(user: User, edit db: State, now: Moment, branch_id: Str, requests: [Request]) {
-  // The invariant shows the prover that every row this adds keeps the store's rules.
-  spec before = db.explanations
-  for request in requests {
-    invariant every key: (Text, Int) {
-      identical(db.explanations.row(key), before.row(key))
-        or (before.row(key) is none
-          and key.0 == branch_id
-          and is_just_sent(db.explanations.row(key), key, user.id))
-    }
+  claim identical(db, State { ..old db, explanations: db.explanations })
+  claim if succeeds { only_sends(old db, db, branch_id, user.id) }
+  claim if succeeds {
+    every request in requests { is_waiting(db, branch_id, request.proposal) }
+  }
+
+  for done, request in requests {
+    invariant only_sends(old db, db, branch_id, user.id)
+    invariant every sent in requests[..done] { is_waiting(db, branch_id, sent.proposal) }
 
     _ = add(user, edit db, now, branch_id, request.follows, request.proposal)
+  }
+}
+
+// Whether the branch has an explanation that's waiting with the proposal's line and terms.
+pub spec fn is_waiting(db: State, branch_id: Text, proposal: Proposal) -> Bool {
+  any number: Int {
+    records.saved(db.explanations, branch_id, number) is some(sent)
+      and sent.status == :waiting
+      and sent.branch_id == branch_id
+      and sent.line_id == proposal.line_id
+      and sent.terms == proposal.terms
+  }
+}
+
+// Whether the only change to the explanations is that this author has sent some for this branch.
+pub spec fn only_sends(before: State, after: State, branch_id: Text, author_id: Text) -> Bool {
+  every key: (Text, Int) {
+    identical(after.explanations.row(key), before.explanations.row(key))
+      or (before.explanations.row(key) is none
+        and key.0 == branch_id
+        and is_just_sent(after.explanations.row(key), key, author_id))
   }
 }
 

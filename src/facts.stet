@@ -54,6 +54,28 @@ pub spec fn is_unexplained(db: State, branch_id: Text, figure: Figure) -> Bool {
   is_filed(db, branch_id, figure) and standing(db, branch_id, figure) == :needs_reason
 }
 
+// Whether a filing has the same lines as the one that it corrects, if there is one.
+pub spec fn keeps_lines(before: State, branch_id: Text, filing: Filing) -> Bool {
+  opaque
+
+  every corrected: Filing {
+    if is_latest(before.filings, branch_id, corrected) and corrected.month == filing.month {
+      filing.entries.map(it => it.line_id) == corrected.entries.map(it => it.line_id)
+    }
+  }
+}
+
+// Whether each of a filing's figures is on a real line, and is normal, covered or in review.
+pub spec fn has_reasons(db: State, branch_id: Text, filing: Filing) -> Bool {
+  opaque
+
+  every figure: Figure {
+    if is_on(filing, figure) {
+      db.lines.row(figure.line_id) is not none and standing(db, branch_id, figure) != :needs_reason
+    }
+  }
+}
+
 // Whether every filed figure that lacks a reason after a change already lacked one before it.
 pub spec fn keeps_reasons(before: State, after: State, branch_id: Text) -> Bool {
   opaque

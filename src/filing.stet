@@ -8,6 +8,7 @@ import ../share/months { Month, month_of }
 import ./access
 import ./book { Book }
 import ./explanations { Proposal, Request }
+import ./facts
 import ./records { Entry, Filing }
 import ./state { State }
 
@@ -17,6 +18,10 @@ pub data SheetRow { key line_id: Text, amount: Amount? }
 
 // A return keeps the lines that it was first filed with.
 pub fn sheet_for(book: Book, month: Month) -> Sheet {
+  claim if book.returns.get(month) is some(filed) {
+    result.rows.map(it => it.line_id) == filed.entries.map(it => it.line_id)
+  }
+
   if book.returns.get(month) is some(filed) {
     return Sheet {
       rows: filed.entries.map(it => SheetRow { line_id: it.line_id, amount: it.amount }),
@@ -65,6 +70,7 @@ export mutation file(
     filed_at: tx.now,
   }
 
+  prove facts.keeps_lines(db, branch_id, filing)
   if sheet != saved {
     db.filings.insert(
       (branch_id, db.filings.count_under(branch_id) + 1),
@@ -72,11 +78,17 @@ export mutation file(
     )
   }
 
-  explanations.add_all(user, edit db, tx.now, branch_id, reasons_for(book, filing, proposals))
+  requests = reasons_for(book, filing, proposals)
+  explanations.add_all(user, edit db, tx.now, branch_id, requests)
+  proof sending_gives_reasons(old db, db, user.id, filing, requests)
   sheet
 }
 
 fn entries_of(sheet: Sheet, expected: Sheet) -> List<Entry> {
+  claim if succeeds {
+    result.map(it => it.line_id) == expected.rows.map(it => it.line_id)
+  }
+
   if sheet.rows.map(row => row.line_id) != expected.rows.map(row => row.line_id) {
     fail calls.invalid("Those aren't the lines of this return.")
   }
@@ -90,14 +102,23 @@ fn entries_of(sheet: Sheet, expected: Sheet) -> List<Entry> {
 // Picks out a proposal for each figure that needs one. Any other is left out, since its figure must
 // have been explained while the form was open.
 fn reasons_for(book: Book, filing: Filing, proposals: [Proposal]) -> List<Request> {
+  claim every db: State {
+    if succeeds and book.matches(db) { explain(result, db, book.branch_id, filing) }
+  }
+
   flagged = filing.figures().filter(figure => book.standing(figure) is :needs_reason)
-  flagged.map(figure => Request {
+  requests = flagged.map(figure => Request {
     proposal: proposal_for(book, figure, proposals),
     follows: flags.surprise(figure.line_id, figure.month, book.covers).agreed()?.number,
   })
+
+  prove every i, figure in flagged { asks_for(requests[i].proposal, figure) }
+  requests
 }
 
 fn proposal_for(book: Book, figure: Figure, proposals: [Proposal]) -> Proposal {
+  claim if succeeds { asks_for(result, figure) }
+
   named = book.describe(figure)
   proposal = proposals.first_where(it => it.line_id == figure.line_id)
     else fail calls.invalid("Give a reason for {named}, which is outside the normal range.")
@@ -107,4 +128,40 @@ fn proposal_for(book: Book, figure: Figure, proposals: [Proposal]) -> Proposal {
   }
 
   copy proposal
+}
+
+// ## Why a filing has all its reasons
+
+spec fn asks_for(proposal: Proposal, figure: Figure) -> Bool {
+  proposal.line_id == figure.line_id and proposal.terms.include(figure.month, figure.amount)
+}
+
+// Whether the requests have a reason for each of the filing's figures that needs one.
+spec fn explain(requests: [Request], db: State, branch_id: Text, filing: Filing) -> Bool {
+  opaque
+
+  every figure: Figure {
+    if facts.is_on(filing, figure) {
+      db.lines.row(figure.line_id) is not none
+        and (facts.standing(db, branch_id, figure) != :needs_reason
+          or any request in requests { asks_for(request.proposal, figure) })
+    }
+  }
+}
+
+proof fn sending_gives_reasons(
+  before: State,
+  after: State,
+  author_id: Text,
+  filing: Filing,
+  requests: [Request],
+) {
+  require explain(requests, before, filing.branch_id, filing)
+  require identical(after.lines, before.lines)
+  require explanations.only_sends(before, after, filing.branch_id, author_id)
+  require every it in requests {
+    explanations.is_waiting(after, filing.branch_id, it.proposal)
+  }
+
+  claim facts.has_reasons(after, filing.branch_id, filing)
 }

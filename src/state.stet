@@ -111,9 +111,7 @@ pub State is saved_state.Stored {
     has_same_lines = filings.all_changes(before.filings, (_, _, filing) => {
       stored = filing else return true
       reader = read_as(stored.owner)
-      (filed, returns) = (open(stored, reader), records.latest_filings(before.filings, reader))
-      corrected = returns.get(filed.month) else return true
-      filed.entries.map(it => it.line_id) == corrected.entries.map(it => it.line_id)
+      keeps_its_lines(before, open(stored, reader), reader)
     })
 
     kept_same_lines = tx.keeps_rule("a correction keeps its return's lines", has_same_lines)
@@ -122,10 +120,11 @@ pub State is saved_state.Stored {
     has_reasons = filings.all_changes(before.filings, (_, _, filing) => {
       stored = filing else return true
       reader = read_as(stored.owner)
-      after.gives_every_reason(open(stored, reader), records.all_of(explanations, reader))
+      gives_every_reason(after, open(stored, reader), reader)
     })
 
-    tx.guard_rule("nobody files a flagged figure without a reason", has_reasons)
+    kept_explained = tx.keeps_rule("nobody files a flagged figure without a reason", has_reasons)
+    proved require kept_explained
 
     // Explanations.
     is_sent_properly = explanations.all_changes(before.explanations, (key, old_row, new_row) => {
@@ -178,10 +177,20 @@ pub State is saved_state.Stored {
   }
 }
 
-fn State.gives_every_reason(self, filing: Filing, explanations: [Explanation]) -> Bool {
-  covers = explanations.map(explanation => explanation.cover())
+fn keeps_its_lines(before: State, filing: Filing, reader: Reader) -> Bool {
+  claim result == facts.keeps_lines(before, reader.owner, filing)
+
+  latest = records.latest_filings(before.filings, reader)
+  corrected = latest.get(filing.month) else return true
+  filing.entries.map(it => it.line_id) == corrected.entries.map(it => it.line_id)
+}
+
+fn gives_every_reason(db: State, filing: Filing, reader: Reader) -> Bool {
+  claim result == facts.has_reasons(db, reader.owner, filing)
+
+  covers = records.all_of(db.explanations, reader).map(explanation => explanation.cover())
   filing.figures().all(figure => {
-    line = @lines.get(figure.line_id) else return false
+    line = db.lines.get(figure.line_id) else return false
     flags.judge(figure, line.normal.in_month(figure.month), covers) != :needs_reason
   })
 }
