@@ -49,6 +49,10 @@ pub fn Book.line(self, id: Str) -> read Line {
 
 // This is for an id that came from a caller.
 pub fn Book.check_has_line(self, id: Str) {
+  claim every db: State {
+    if @matches(db) { succeeds == (db.lines.row(id) is not none) }
+  }
+
   if not @lines.has(id) { fail calls.not_found("There's no such line.") }
 }
 

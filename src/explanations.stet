@@ -63,6 +63,7 @@ export mutation withdraw(user: User, edit db: State, edit tx: Tx, branch_id: Tex
 }
 
 pub fn add_all(user: User, edit db: State, now: Moment, branch_id: Str, requests: [Request]) {
+  proved require every it in requests { db.lines.row(it.proposal.line_id) is not none }
   claim identical(db, State { ..old db, explanations: db.explanations })
   claim if succeeds { only_sends(old db, db, branch_id, user.id) }
   claim if succeeds {
@@ -94,17 +95,19 @@ pub spec fn only_sends(before: State, after: State, branch_id: Text, author_id: 
     identical(after.explanations.row(key), before.explanations.row(key))
       or (before.explanations.row(key) is none
         and key.0 == branch_id
-        and is_just_sent(after.explanations.row(key), key, author_id))
+        and is_just_sent(after, key, author_id))
   }
 }
 
-spec fn is_just_sent(row: Private<Explanation>?, key: (Text, Int), author_id: Str) -> Bool {
-  row is some(stored)
+spec fn is_just_sent(db: State, key: (Text, Int), author_id: Str) -> Bool {
+  db.explanations.row(key) is some(stored)
     and stored.owner == key.0
     and stored.read(private_rows.read_as(stored.owner)) is some(sent)
     and (sent.branch_id, sent.number) == key
+    and db.lines.row(sent.line_id) is not none
     and sent.author_id == author_id
     and sent.status == :waiting
+    and sent.decision is none
 }
 
 fn add(

@@ -57,6 +57,17 @@ export mutation file(
   change: Edit<Sheet>,
   proposals: List<Proposal>,
 ) -> Sheet {
+  // Any filing that this saves has the month and the figures that were sent, and their reasons.
+  claim every number: Int {
+    if succeeds
+        and records.saved((old db).filings, branch_id, number) is none
+        and records.saved(db.filings, branch_id, number) is some(filed) {
+      filed.month == month
+        and are_typed(filed.entries, result)
+        and facts.has_reasons(db, branch_id, filed)
+    }
+  }
+
   book = access.own_book(db, user, branch_id)
   if obstacle(book, month, month_of(tx.now)) is some(why) { fail calls.invalid(why) }
 
@@ -85,6 +96,7 @@ export mutation file(
 }
 
 fn entries_of(sheet: Sheet, expected: Sheet) -> List<Entry> {
+  claim if succeeds { are_typed(result, sheet) }
   claim if succeeds {
     result.map(it => it.line_id) == expected.rows.map(it => it.line_id)
   }
@@ -103,7 +115,10 @@ fn entries_of(sheet: Sheet, expected: Sheet) -> List<Entry> {
 // have been explained while the form was open.
 fn reasons_for(book: Book, filing: Filing, proposals: [Proposal]) -> List<Request> {
   claim every db: State {
-    if succeeds and book.matches(db) { explain(result, db, book.branch_id, filing) }
+    if succeeds and book.matches(db) {
+      explain(result, db, book.branch_id, filing)
+        and every it in result { db.lines.row(it.proposal.line_id) is not none }
+    }
   }
 
   flagged = filing.figures().filter(figure => book.standing(figure) is :needs_reason)
@@ -130,7 +145,13 @@ fn proposal_for(book: Book, figure: Figure, proposals: [Proposal]) -> Proposal {
   copy proposal
 }
 
-// ## Why a filing has all its reasons
+// ## For the proofs
+
+pub spec fn are_typed(entries: [Entry], sheet: Sheet) -> Bool {
+  entries.size == sheet.rows.size and every i, row in sheet.rows {
+    row.line_id == entries[i].line_id and row.amount == entries[i].amount
+  }
+}
 
 spec fn asks_for(proposal: Proposal, figure: Figure) -> Bool {
   proposal.line_id == figure.line_id and proposal.terms.include(figure.month, figure.amount)

@@ -84,12 +84,26 @@ pub State is saved_state.Stored {
     kept_lines = tx.keeps_rule("a line is never deleted, and keeps its unit", lines_last)
     proved require kept_lines
 
+    kept_postings = tx.keeps_rule(
+      "a manager is posted to a real branch",
+      postings.all_new_values(before.postings, id => id, id => branches.has(id)),
+    )
+    proved require kept_postings
+
     // Returns.
     kept_history = tx.keeps_rule(
       "a correction never erases what was filed before",
       filings.all_old_rows(before.filings, _ => false),
     )
     proved require kept_history
+
+    // The filing with the highest number is the one that counts.
+    comes_last = filings.all_changes(before.filings, (key, _, _) => {
+      key.1 == before.filings.count_under(key.0) + 1
+    })
+
+    kept_order = tx.keeps_rule("a branch's filings are numbered as they're filed", comes_last)
+    proved require kept_order
 
     own_branch = before.postings.get(tx.user_id)
     files_for_own_branch = filings.all_changes(before.filings, (key, _, filing) => {
@@ -133,8 +147,10 @@ pub State is saved_state.Stored {
       own_branch == key.0
         and stored.owner == key.0
         and (sent.branch_id, sent.number) == key
+        and lines.has(sent.line_id)
         and sent.author_id == tx.user_id
         and sent.status == :waiting
+        and sent.decision is none
     })
 
     kept_sending = tx.keeps_rule(

@@ -63,6 +63,7 @@ fn save(edit db: State, explanation: Explanation) {
 fn starting_state() -> State {
   var db = State {}
   db.branches.insert("leeds", a_branch("Leeds"))
+  db.branches.insert("york", a_branch("York"))
   db.lines.insert("wages", a_line("Wages"))
   db.lines.insert("rent", a_line("Rent"))
   db.postings.insert("ann", "leeds")
@@ -111,6 +112,10 @@ test "a line keeps its unit" {
   expect not is_allowed("hal", :head_office, db => db.lines.put("wages", in_euros))
 }
 
+test "a manager is posted to a real branch" {
+  expect not is_allowed("hal", :head_office, db => db.postings.put("ann", "hull"))
+}
+
 fn may_save(user_id: Str, role: Role, explanation: Explanation) -> Bool {
   is_allowed(user_id, role, db => save(edit db, explanation))
 }
@@ -123,6 +128,11 @@ test "a correction never erases what was filed before" {
   expect is_allowed("ann", :manager, db => db.filings.put(("leeds", 2), a_filing("leeds", 16)))
   expect not is_allowed("ann", :manager, db => db.filings.put(("leeds", 1), a_filing("leeds", 16)))
   expect not is_allowed("ann", :manager, db => db.filings.remove(("leeds", 1)))
+}
+
+test "a new filing takes its branch's next number, so that it's the latest" {
+  key = ("leeds", each(-1, 0, 3))
+  expect not is_allowed("ann", :manager, db => db.filings.put(key, a_filing("leeds", 16)))
 }
 
 test "a correction keeps its return's lines, though another month may have others" {
@@ -159,6 +169,13 @@ test "a filing says truly whose it is, who filed it and when" {
 test "nobody files a flagged figure without a reason" {
   expect is_allowed("ann", :manager, db => db.filings.put(("leeds", 2), a_filing("leeds", 40)))
   expect not is_allowed("ann", :manager, db => db.filings.put(("leeds", 2), a_filing("leeds", 41)))
+  on_no_line = [Entry { line_id: "tips", amount: 15 }]
+  expect not may_file("ann", :manager, Filing {
+    ..january("leeds", 15),
+    month: month("2027-02"),
+    entries: on_no_line,
+  })
+
   expect is_allowed("bo", :manager, db => db.filings.put(("york", 1), a_filing("york", 20)))
   expect not is_allowed("bo", :manager, db => db.filings.put(("york", 1), a_filing("york", 40)))
 }
@@ -166,6 +183,8 @@ test "nobody files a flagged figure without a reason" {
 test "an explanation comes from the branch's manager, and waits for review" {
   expect may_save("ann", :manager, asked(3))
   expect not may_save("ann", :manager, Explanation { ..asked(3), status: :accepted })
+  expect not may_save("ann", :manager, decided(3, :waiting, "rae"))
+  expect not may_save("ann", :manager, Explanation { ..asked(3), line_id: "tips" })
   expect not may_save(each("ann", "bo"), :manager, Explanation { ..asked(3), author_id: "bo" })
 }
 
