@@ -16,12 +16,15 @@ pub fn manages(db: State, user: User, branch_id: Str) -> Bool { own_branch(db, u
 
 // ## Seeing
 
+pub spec fn may_see(db: State, user: User, branch_id: Text) -> Bool {
+  db.branches.row(branch_id) is not none
+    and (user.role >= Role.reviewer.rank() or db.postings.row(user.id) == branch_id)
+}
+
 // This is the only way into a branch's returns and explanations, as main.stet claims. A manager
 // gets the same answer for another's branch as for one that doesn't exist.
 pub fn reader(db: State, user: User, branch_id: Str) -> Reader {
-  claim succeeds
-    == (db.branches.row(branch_id) is not none
-      and (user.role >= Role.reviewer.rank() or db.postings.row(user.id) == branch_id))
+  claim succeeds == may_see(db, user, branch_id)
   claim if succeeds { result.owner == branch_id }
 
   if not (db.branches.has(branch_id) and (may_review(user) or manages(db, user, branch_id))) {
@@ -32,6 +35,7 @@ pub fn reader(db: State, user: User, branch_id: Str) -> Reader {
 }
 
 pub fn book(db: State, user: User, branch_id: Str) -> Book {
+  claim succeeds == may_see(db, user, branch_id)
   claim if succeeds { result.branch_id == branch_id and result.matches(db) }
 
   Book.load(db, reader(db, user, branch_id))
@@ -39,6 +43,13 @@ pub fn book(db: State, user: User, branch_id: Str) -> Book {
 
 // Gives the books that the user may see, in order of name.
 pub fn visible_books(db: State, user: User) -> List<Book> {
+  claim succeeds and every it in result { it.matches(db) and may_see(db, user, it.branch_id) }
+  claim every id: Text {
+    if succeeds and may_see(db, user, id) {
+      any it in result { it.branch_id == id }
+    }
+  }
+
   ids = db.branches.all().keys().filter(id => may_review(user) or manages(db, user, id))
   var books = ids.map(id => book(db, user, id))
   books.sort_by(it => unicode.name_key(it.branch.name))

@@ -8,9 +8,10 @@ import ../share/amounts { Range, Unit }
 import ../share/months { Month, month_of }
 import ./access
 import ./inputs
+import ./roles { Role }
 import ./state { State, database }
 import ./tallies { Tally }
-import ./trends { Mark, mark_at }
+import ./trends { Mark, is_true_mark, mark_at }
 import ./lines
 
 pub data Board { tally: Tally, columns: List<BoardColumn>, rows: List<BoardRow> }
@@ -28,6 +29,22 @@ export query show(user: User, db: State, now: Now, month: Month?) -> Board {
 }
 
 fn board_for(db: State, user: User, month: Month, this_month: Month) -> Board {
+  claim succeeds == (user.role >= Role.reviewer.rank())
+  claim every id: Text {
+    if succeeds and db.branches.row(id) is not none {
+      any row in result.rows { row.branch_id == id }
+    }
+  }
+
+  claim if succeeds {
+    every row in result.rows {
+      every i, column in result.columns {
+        row.marks.get(i) is some(mark)
+          and is_true_mark(mark, db, row.branch_id, column.line_id, month)
+      }
+    }
+  }
+
   access.check_may_review(user)
   books = access.visible_books(db, user)
   shown = lines.all(db).filter(line => {

@@ -39,6 +39,10 @@ export mutation add(
   unit: Unit,
   range: Range,
 ) -> Text {
+  claim every month: Month {
+    if succeeds { db.lines.row(result)?.normal.in_month(month) == range }
+  }
+
   id = tx.new_id()
   check_name_is_free(db, id, name)
   db.lines.insert(id, state.Line { name, unit, normal: Normal { first: range } })
@@ -61,6 +65,16 @@ export mutation change_range(
   start: Month,
   range: Range,
 ) {
+  spec id = seen.value.id
+  claim every month: Month {
+    if succeeds {
+      db.lines.row(id)?.normal.in_month(month)
+        == if month < start { (old db).lines.row(id)?.normal.in_month(month) } else { some(range) }
+    }
+  }
+
+  claim if succeeds { db.lines.differs_only_at((old db).lines, id) }
+
   var line = unchanged(db, seen)
   inputs.check_is_near(start, tx.now)
   line.normal = line.normal.changed_from(start, range)

@@ -21,10 +21,14 @@ pub data Overview {
 }
 
 export query show(user: User, db: State, now: Now, branch_id: Text) -> Overview {
+  claim if succeeds { readings.are_unexplained(result.unexplained, db, branch_id) }
+
   overview_for(db, user, branch_id, month_of(now))
 }
 
 pub fn overview_for(db: State, user: User, branch_id: Str, this_month: Month) -> Overview {
+  claim if succeeds { readings.are_unexplained(result.unexplained, db, branch_id) }
+
   book = access.book(db, user, branch_id)
   in_use = book.lines.values().filter(line => not line.is_retired)
   Overview {

@@ -4,6 +4,7 @@ import ../share/flags { Figure, Standing }
 import ../share/months { Month }
 import ../share/terms { Status }
 import ./book { Book }
+import ./facts
 import ./state { State }
 import ./summaries { Summary, summarize }
 
@@ -18,6 +19,11 @@ pub data Reading {
 }
 
 pub fn reading_of(db: State, book: Book, figure: Figure, this_month: Month) -> Reading {
+  claim result.figure == figure
+  claim if book.matches(db) {
+    result.standing == facts.standing(db, book.branch_id, figure)
+  }
+
   line = book.line(figure.line_id)
   standing = book.standing(figure)
   explanation = book.explanations.last_where(
@@ -35,6 +41,8 @@ pub fn reading_of(db: State, book: Book, figure: Figure, this_month: Month) -> R
 }
 
 pub fn unexplained(db: State, book: Book, this_month: Month) -> List<Reading> {
+  claim if book.matches(db) { are_unexplained(result, db, book.branch_id) }
+
   book.unexplained().map(figure => reading_of(db, book, figure, this_month))
 }
 
@@ -43,4 +51,15 @@ table status_behind(standing: Standing) -> Status? {
   :covered      => :accepted
   :in_review    => :waiting
   :needs_reason => :returned
+}
+
+pub spec fn is_listed(figure: Figure, readings: [Reading]) -> Bool {
+  any reading in readings { reading.figure == figure }
+}
+
+// Whether these are just the figures that the branch owes a reason for.
+pub spec fn are_unexplained(readings: [Reading], db: State, branch_id: Text) -> Bool {
+  every figure: Figure {
+    is_listed(figure, readings) == facts.is_unexplained(db, branch_id, figure)
+  }
 }

@@ -2,13 +2,14 @@
 import calls
 import server/backend { Now, User }
 import ../share/amounts { Amount, Range, Unit }
-import ../share/flags { Cover }
+import ../share/flags { Cover, Figure }
 import ../share/months { Month, month_of }
 import ./access
 import ./account { name_of }
 import ./book { Book }
+import ./facts
 import ./filing { Sheet }
-import ./readings { Reading, reading_of }
+import ./readings { Reading, is_listed, reading_of }
 import ./records { Filing }
 import ./state { State }
 
@@ -23,6 +24,17 @@ pub data FiledReturn {
 pub data Version { filer: Text, filed_at: Moment, changes: List<Text> }
 
 export query show(user: User, db: State, now: Now, branch_id: Text, month: Month) -> FiledReturn {
+  claim every figure: Figure {
+    if succeeds {
+      is_listed(figure, result.readings)
+        == (figure.month == month and facts.is_filed(db, branch_id, figure))
+    }
+  }
+
+  claim if succeeds {
+    every it in result.readings { it.standing == facts.standing(db, branch_id, it.figure) }
+  }
+
   book = access.book(db, user, branch_id)
   latest = book.returns.get(month)
     else fail calls.not_found("{book.branch.name} hasn't filed a return for {months.long(month)}.")

@@ -1,10 +1,11 @@
 // One line at one branch, over the months.
 import server/backend { Now, User }
 import ../share/amounts { Amount, Range, Unit }
-import ../share/flags { Cover, Standing }
+import ../share/flags { Cover, Figure, Standing }
 import ../share/months { Month, month_of, plus }
 import ./access
 import ./book { Book }
+import ./facts
 import ./readings { Reading, reading_of }
 import ./state { State }
 import ./summaries { Summary, summarize }
@@ -43,8 +44,35 @@ pub fn trend_of(book: Book, line_id: Str, first: Month, last: Month) -> Trend {
 }
 
 pub fn mark_at(book: Book, line_id: Str, month: Month) -> Mark? {
+  claim every db: State {
+    if book.matches(db) { is_true_mark(result, db, book.branch_id, line_id, month) }
+  }
+
   figure = try book.returns.get(month)?.figure_on(line_id)
   Mark { amount: figure.amount, standing: book.standing(figure) }
+}
+
+// Whether this has the filed figure and its standing, or is none just when there's no such figure.
+pub spec fn is_true_mark(
+  mark: Mark?,
+  db: State,
+  branch_id: Text,
+  line_id: Text,
+  month: Month,
+) -> Bool {
+  opaque
+
+  if mark is some(shown) {
+    any it: Figure {
+      facts.is_filed(db, branch_id, it)
+        and (it.line_id, it.month, it.amount) == (line_id, month, shown.amount)
+        and shown.standing == facts.standing(db, branch_id, it)
+    }
+  } else {
+    every it: Figure {
+      if facts.is_filed(db, branch_id, it) { (it.line_id, it.month) != (line_id, month) }
+    }
+  }
 }
 
 // Both lists are newest first.
