@@ -72,7 +72,26 @@ pub fn Book.describe(self, figure: Figure) -> Text {
 
 // Gives a line's figures, earliest first.
 pub fn Book.figures_on(self, line_id: Str) -> List<Figure> {
-  @returns.map((_, filing) => filing.figure_on(line_id)).filter_map(figure => figure)
+  claim every db: State {
+    if @matches(db) {
+      every figure: Figure {
+        result.has(figure) == (figure.line_id == line_id and facts.is_filed(db, @branch_id, figure))
+      }
+    }
+  }
+
+  var found = List<Figure>()
+  for _, filing in @returns {
+    invariant every figure: Figure {
+      found.has(figure)
+        == (figure.line_id == line_id
+          and any month, done in @returns { not _rest.has(month) and facts.is_on(done, figure) })
+    }
+
+    found.append(filing.figures_on(line_id))
+  }
+
+  found
 }
 
 // Gives the flagged figures that the branch still has to explain, earliest first.

@@ -1,11 +1,12 @@
 // An explanation, with all that someone needs in order to decide on it.
 import server/backend { Now, User }
 import ../share/amounts { Range }
-import ../share/flags { Surprise }
+import ../share/flags { Figure, Surprise }
 import ../share/months { Month, month_of, plus }
 import ./access
 import ./book { Book }
-import ./readings { Reading, reading_of }
+import ./facts
+import ./readings { Reading, is_listed, reading_of }
 import ./records { Explanation }
 import ./state { State }
 import ./summaries { Summary, summarize }
@@ -32,6 +33,8 @@ export query show(user: User, db: State, now: Now, branch_id: Text, number: Int)
 }
 
 pub fn case_for(db: State, user: User, book: Book, saved: Explanation, this_month: Month) -> Case {
+  claim if book.matches(db) { result.presents(db, book.branch_id, saved) }
+
   figures = book.figures_on(saved.line_id)
     .filter(it => saved.cover().includes(it) and book.standing(it) is not :normal)
   flagged = figures.first_where(figure => book.standing(figure).is_flagged())
@@ -62,6 +65,18 @@ pub fn case_for(db: State, user: User, book: Book, saved: Explanation, this_mont
       .map(it => summarize(db, book, it, this_month)),
     may_decide: is_waiting and access.may_decide(user, saved),
     may_change: saved.status is not :withdrawn and access.manages(db, user, book.branch_id),
+  }
+}
+
+// Whether this is about that explanation, and lists just the odd figures that its terms include.
+pub spec fn Case.presents(self, db: State, branch_id: Text, saved: Explanation) -> Bool {
+  opaque
+
+  @summary.is_of(saved) and every figure: Figure {
+    is_listed(figure, @readings)
+      == (facts.is_filed(db, branch_id, figure)
+        and facts.includes(saved, figure)
+        and not facts.is_normal(db, figure))
   }
 }
 

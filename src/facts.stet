@@ -20,9 +20,14 @@ pub spec fn is_on(filing: Filing, figure: Figure) -> Bool {
     }
 }
 
+// This is the brief's rule.
+pub spec fn is_flagged(db: State, branch_id: Text, figure: Figure) -> Bool {
+  not is_normal(db, figure) and not is_explained(db, branch_id, figure, :accepted)
+}
+
 pub spec fn standing(db: State, branch_id: Text, figure: Figure) -> Standing {
   if is_normal(db, figure) { return :normal }
-  if is_explained(db, branch_id, figure, :accepted) { return :covered }
+  if not is_flagged(db, branch_id, figure) { return :covered }
   if is_explained(db, branch_id, figure, :waiting) { :in_review } else { :needs_reason }
 }
 

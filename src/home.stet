@@ -4,12 +4,27 @@ import ../share/months { month_of }
 import ./access
 import ./overview { Overview, overview_for }
 import ./queue { Queue, queue_for }
+import ./readings
+import ./roles { Role }
 import ./state { State }
 
 pub data Progress { has_lines: Bool, has_branches: Bool, has_managers: Bool }
 pub type Home = setting_up(Progress) | review(Queue) | branch(Overview) | no_branch
 
 export query show(user: User, db: State, now: Now) -> Home {
+  // Once anything has been sent in, every reviewer gets the queue, and nobody else ever does.
+  spec has_rows = db.filings.size() > 0 or db.explanations.size() > 0
+  claim if user.role >= Role.reviewer.rank() and has_rows { succeeds and result is :review(_) }
+  claim if succeeds and result is :review(shown) {
+    user.role >= Role.reviewer.rank()
+      and shown.misses_no_flag(db, user)
+      and shown.has_nothing_needless(db, user, month_of(now))
+  }
+
+  claim if succeeds and result is :branch(shown) {
+    db.postings.row(user.id) is some(id) and readings.are_unexplained(shown.unexplained, db, id)
+  }
+
   progress = Progress {
     has_lines: db.lines.size() > 0,
     has_branches: db.branches.size() > 0,

@@ -1,9 +1,13 @@
-// What a reviewer has to look at. A figure that's normal or covered is never listed here.
+// What a reviewer has to look at. A figure that's normal or covered never puts anything here.
 import server/backend { User }
+import ../share/flags { Figure }
 import ../share/months { Month, plus }
 import ./access
+import ./book { Book }
 import ./cases { Case, case_for }
-import ./readings { Reading }
+import ./facts
+import ./readings { Reading, is_listed }
+import ./records
 import ./state { State }
 import ./summaries { Summary }
 import ./tallies { Tally }
@@ -16,17 +20,116 @@ pub data Queue {
 }
 
 pub fn queue_for(db: State, user: User, this_month: Month) -> Queue {
-  books = access.visible_books(db, user)
-  var waiting = books.flat_map(book => {
-    undecided = book.explanations.filter(saved => saved.status is :waiting)
-    undecided.map(saved => case_for(db, user, book, saved, this_month))
-  })
+  claim succeeds and result.misses_no_flag(db, user)
+  claim if succeeds { result.has_nothing_needless(db, user, this_month) }
 
-  waiting.sort_by(case => case.summary.reason.made_at)
-  Queue {
-    waiting,
+  books = access.visible_books(db, user)
+  queue = Queue {
+    waiting: all_waiting(db, user, books, this_month),
     run_out: books.flat_map(book => summaries.just_run_out(db, book, this_month)),
-    with_branches: books.flat_map(book => readings.unexplained(db, book, this_month)),
+    with_branches: all_unexplained(db, books, this_month),
     latest: tallies.across(books, plus(this_month, -1)),
   }
+
+  proof lists_miss_no_flag(queue, db, user)
+  queue
+}
+
+fn all_waiting(db: State, user: User, books: [Book], this_month: Month) -> List<Case> {
+  proved require every book in books { book.matches(db) }
+  claim every book in books { have_all_waiting(result, db, book.branch_id) }
+  claim every case in result {
+    any book in books { is_waiting(case, db, book.branch_id) }
+  }
+
+  var waiting = books.flat_map(book => waiting_cases(db, user, book, this_month))
+  waiting.sort_by(case => case.summary.reason.made_at)
+  waiting
+}
+
+fn waiting_cases(db: State, user: User, book: Book, this_month: Month) -> List<Case> {
+  claim if book.matches(db) {
+    have_all_waiting(result, db, book.branch_id)
+      and every case in result { is_waiting(case, db, book.branch_id) }
+  }
+
+  undecided = book.explanations.filter(saved => saved.status is :waiting)
+  undecided.map(saved => case_for(db, user, book, saved, this_month))
+}
+
+fn all_unexplained(db: State, books: [Book], this_month: Month) -> List<Reading> {
+  proved require every book in books { book.matches(db) }
+  claim every book in books { have_all_unexplained(result, db, book.branch_id) }
+  claim every it in result {
+    any book in books { facts.is_unexplained(db, book.branch_id, it.figure) }
+  }
+
+  books.flat_map(book => readings.unexplained(db, book, this_month))
+}
+
+// ## What's proved
+
+// Every waiting explanation is here. So is every flagged figure, beside one of those or by itself.
+pub spec fn Queue.misses_no_flag(self, db: State, user: User) -> Bool {
+  every branch_id: Text {
+    if access.may_see(db, user, branch_id) {
+      have_all_waiting(@waiting, db, branch_id) and every figure: Figure {
+        if facts.is_filed(db, branch_id, figure) and facts.is_flagged(db, branch_id, figure) {
+          is_listed(figure, @with_branches)
+            or any case in @waiting { is_listed(figure, case.readings) }
+        }
+      }
+    }
+  }
+}
+
+// Each item is an explanation that's waiting or has run out, or a flagged figure with no reason.
+pub spec fn Queue.has_nothing_needless(self, db: State, user: User, this_month: Month) -> Bool {
+  (every case in @waiting {
+    any id: Text { access.may_see(db, user, id) and is_waiting(case, db, id) }
+  })
+    and (every it in @run_out {
+      any id: Text {
+        access.may_see(db, user, id) and it.has_run_out(db, id, this_month)
+      }
+    })
+    and every it in @with_branches {
+      any id: Text {
+        access.may_see(db, user, id) and facts.is_unexplained(db, id, it.figure)
+      }
+    }
+}
+
+pub spec fn have_all_waiting(listed: [Case], db: State, branch_id: Text) -> Bool {
+  every number: Int {
+    if records.saved(db.explanations, branch_id, number) is some(saved)
+        and saved.status == :waiting {
+      any case in listed { case.presents(db, branch_id, saved) }
+    }
+  }
+}
+
+pub spec fn is_waiting(case: Case, db: State, branch_id: Text) -> Bool {
+  any number: Int {
+    records.saved(db.explanations, branch_id, number) is some(saved)
+      and saved.status == :waiting
+      and case.presents(db, branch_id, saved)
+  }
+}
+
+spec fn have_all_unexplained(listed: [Reading], db: State, branch_id: Text) -> Bool {
+  every figure: Figure {
+    if facts.is_unexplained(db, branch_id, figure) { is_listed(figure, listed) }
+  }
+}
+
+// A flagged figure either has no reason, or has one that's waiting.
+proof fn lists_miss_no_flag(queue: Queue, db: State, user: User) {
+  require every id: Text {
+    if access.may_see(db, user, id) {
+      have_all_waiting(queue.waiting, db, id) and have_all_unexplained(queue.with_branches, db, id)
+    }
+  }
+
+  claim queue.misses_no_flag(db, user)
 }

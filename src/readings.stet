@@ -59,7 +59,8 @@ pub spec fn is_listed(figure: Figure, readings: [Reading]) -> Bool {
 
 // Whether these are just the figures that the branch owes a reason for.
 pub spec fn are_unexplained(readings: [Reading], db: State, branch_id: Text) -> Bool {
-  every figure: Figure {
-    is_listed(figure, readings) == facts.is_unexplained(db, branch_id, figure)
-  }
+  (every reading in readings { facts.is_unexplained(db, branch_id, reading.figure) })
+    and every figure: Figure {
+      if facts.is_unexplained(db, branch_id, figure) { is_listed(figure, readings) }
+    }
 }

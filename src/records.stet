@@ -38,6 +38,15 @@ pub fn Filing.figure_on(self, line_id: Str) -> Figure? {
   @figure_for(try @entries.first_where(entry => entry.line_id == line_id))
 }
 
+// A form has each line once, but nothing that lists flags has to rely on that.
+pub fn Filing.figures_on(self, line_id: Str) -> List<Figure> {
+  claim every figure: Figure {
+    result.has(figure) == (figure.line_id == line_id and is_on(self, figure))
+  }
+
+  @entries.filter(entry => entry.line_id == line_id).map(entry => @figure_for(entry))
+}
+
 fn Filing.figure_for(self, entry: Entry) -> Figure {
   Figure { branch_id: @branch_id, line_id: entry.line_id, month: @month, amount: entry.amount }
 }

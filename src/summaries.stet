@@ -25,7 +25,14 @@ pub data Summary {
   decision: Remark?,
 }
 
+// Whether this names that explanation, and has the terms that a decision would apply to.
+pub spec fn Summary.is_of(self, saved: Explanation) -> Bool {
+  @branch_id == saved.branch_id and @number == saved.number and @terms == saved.terms
+}
+
 pub fn summarize(db: State, book: Book, saved: Explanation, this_month: Month) -> Summary {
+  claim result.is_of(saved)
+
   line = book.line(saved.line_id)
   Summary {
     branch_id: saved.branch_id,
@@ -65,10 +72,23 @@ fn stage_of(book: Book, saved: Explanation, this_month: Month) -> Stage {
 
 // Gives those that have run out, and that neither a return nor another explanation has followed.
 pub fn just_run_out(db: State, book: Book, this_month: Month) -> List<Summary> {
+  claim if book.matches(db) {
+    every it in result { it.has_run_out(db, book.branch_id, this_month) }
+  }
+
   ended = book.explanations.filter(
     saved => stage_of(book, saved, this_month) is :run_out and is_unresolved(book, saved)
   )
   ended.map(saved => summarize(db, book, saved, this_month))
+}
+
+pub spec fn Summary.has_run_out(self, db: State, branch_id: Text, this_month: Month) -> Bool {
+  any number: Int {
+    records.saved(db.explanations, branch_id, number) is some(ended)
+      and @is_of(ended)
+      and ended.status == :accepted
+      and ended.terms.last_month < this_month
+  }
 }
 
 fn is_unresolved(book: Book, ended: Explanation) -> Bool {
