@@ -1,155 +1,228 @@
-// Compares the running server with a plain model of the brief. This covers what the proof of
-// `flags.judge` doesn't: finding the right figure, normal range and explanations to give it.
-import server/scenarios
-import ../share/amounts { Number, Range, range }
+// Takes random steps on the running server and on the model in model.tests, and compares them. This
+// covers what the proofs don't, such as that every proper call gets through.
+import calls { Edit, Seen }
+import server/scenarios { Reply, TestClient, wait }
+import ../share/amounts { Amount, Number, Range, range }
 import ../share/months { month }
-import ./explanations
-import ./firm { Firm, new_firm, proposal }
+import ../share/terms { Terms }
+import ./branches
+import ./explanations { Proposal }
+import ./filing { Sheet, SheetRow }
+import ./firm { Firm, new_firm }
 import ./main { play }
+import ./model { Asked, Item, Level, Model, Place, Span, Spot, When, between, this_month }
+import ./readings { Reading }
 import ./returns
 import ./review
 
-// The world is tiny, so that random steps often meet.
-type Place = leeds | york
-type When = november | december | january
-type Level = Int where 0 <= it <= 3
+// Picks an explanation by counting back from the newest.
+type Pick = Int where 0 <= it <= 3
 
 type Step =
-  | file(Place, When, Level)
-  | explain(Place, When, When, Level, Level)
-  | decide(Place, is_accepted: Bool)
-  | set_normal(When, Level)
+  | file(Place, When, wages: Level, refunds: Level, explained_until: When)
+  | file_with_no_reason(Place, When, wages: Level, refunds: Level)
+  | explain(Place, Item, When, When, Level, Level)
+  | revise(Pick, When, When, Level, Level)
+  | withdraw(Pick)
+  | accept(Pick)
+  | send_back(Pick)
+  | set_normal(Item, When, Level, Level)
+  | retire_or_restore(Item)
+  | close(Place, last_month: When)
 
-data Asked {
-  place: Place,
-  number: Int,
-  first: Int,
-  last: Int,
-  low: Int,
-  high: Int,
-  is_accepted: Bool? = none,
+// A short run seldom gets as far as an explanation that has run out.
+type Steps = List<Step> where 25 <= it.size <= 40
+
+test "whatever people do, the server agrees with the model" (steps: Steps) with scenarios {
+  set_time_limit(10m)
+  play_both(steps)
 }
 
-data Model {
-  highest_normal: List<Int> = [1, 1, 1],  // by month
-  refunds: Map<(Place, When), Int> = Map(),
-  asked: List<Asked> = [],
-}
-
-fn Model.has(self, is_accepted: Bool?, place: Place, when: When, level: Int) -> Bool {
-  @asked.any(it => {
-    it.is_accepted == is_accepted
-      and it.place == place
-      and it.first <= Int(when) <= it.last
-      and it.low <= level <= it.high
-  })
-}
-
-fn Model.standing(self, place: Place, when: When, level: Int) -> Standing {
-  if level <= @highest_normal[Int(when)] { return :normal }
-  if @has(true, place, when, level) { return :covered }
-  if @has(none, place, when, level) { :in_review } else { :needs_reason }
-}
-
-fn Model.ask(edit self, place: Place, first: Int, last: Int, low: Int, high: Int) {
-  number = @asked.count(it => it.place == place) + 1
-  @asked.push(Asked { place, number, first, last, low, high })
-}
-
-const month_texts: List<Text> = ["2026-11", "2026-12", "2027-01"]
-
-fn pounds(low: Int, high: Int) -> Range { range(Number(500 * low), Number(500 * high)) }
-
-fn id_of(firm: Firm, place: Place) -> Text {
-  if place is :leeds { firm.leeds } else { firm.york }
-}
-
-fn file(edit model: Model, firm: Firm, place: Place, when: When, level: Int) {
-  (text, exactly) = (month_texts[Int(when)], pounds(level, level))
-  reasons: List<explanations.Proposal> = [proposal(firm.refunds, exactly, text, text)]
-  if place is :leeds {
-    firm.file(text, 20_000, exactly.low, reasons)
-  } else {
-    firm.file_york(text, 20_000, exactly.low, reasons)
-  }
-
-  model.refunds[(place, when)] = level
-  if model.standing(place, when, level) is :needs_reason {
-    model.ask(place, Int(when), Int(when), level, level)
-  }
-}
-
-fn explain(
-  edit model: Model,
-  firm: Firm,
-  place: Place,
-  first: Int,
-  last: Int,
-  low: Int,
-  high: Int,
-) {
-  manager = if place is :leeds { firm.ann } else { firm.bo }
-  asked = proposal(firm.refunds, pounds(low, high), month_texts[first], month_texts[last])
-  reply = manager.post_call(Server.explanations.send(id_of(firm, place), none, asked))
-  is_repeat = model.asked.any(it => {
-    it.place == place
-      and it.is_accepted != false
-      and it.first <= first
-      and last <= it.last
-      and it.low <= low
-      and high <= it.high
-  })
-
-  expect reply.status() == if is_repeat { 400 } else { 200 }
-  if not is_repeat { model.ask(place, first, last, low, high) }
-}
-
-fn decide(edit model: Model, firm: Firm, place: Place, is_accepted: Bool) {
-  oldest = model.asked.find_where(it => it.place == place and it.is_accepted is none) else return
-  (branch_id, number) = (id_of(firm, place), model.asked[oldest].number)
-  model.asked[oldest].is_accepted = is_accepted
-  if is_accepted {
-    firm.rae.send(Server.review.accept(branch_id, number))
-  } else {
-    firm.rae.send(Server.review.send_back(branch_id, number, "No"))
-  }
-}
-
-fn set_normal(edit model: Model, firm: Firm, when: When, level: Int) {
-  refunds = calls.Seen.of(firm.office.send(Server.lines.list())[1])
-  firm.office.send(
-    Server.lines.change_range(refunds, month(month_texts[Int(when)]), pounds(0, level))
-  )
-  for later in Int(when)..3 { model.highest_normal[later] = level }
-}
-
-test "whatever people do, each figure stands as the model says" (steps: List<Step>) with scenarios {
-  set_time_limit(5m)
+fn play_both(steps: [Step]) {
   play(() => {
-    firm = new_firm()
-    var model = Model {}
+    var both = Both { firm: new_firm() }
     for step in steps {
-      match step {
-        :file(place, when, level) => file(edit model, firm, place, when, level)
-        :explain(place, a, b, x, y) => explain(
-          edit model,
-          firm,
-          place,
-          min(Int(a), Int(b)),
-          max(Int(a), Int(b)),
-          min(x, y),
-          max(x, y),
-        )
-        :decide(place, is_accepted) => decide(edit model, firm, place, is_accepted)
-        :set_normal(when, level) => set_normal(edit model, firm, when, level)
-      }
-
-      for (place, when), level in model.refunds {
-        shown =
-          firm.rae.send(Server.returns.show(id_of(firm, place), month(month_texts[Int(when)])))
-        expect shown.readings.map(it => it.standing)
-          == [:normal, model.standing(place, when, level)]
-      }
+      both.take_step(step)
+      both.compare_returns()
+      wait(1s)
     }
   })
+}
+
+data Both { firm: Firm, model: Model = Model {} }
+
+// ## The model's words in the server's
+
+fn month_at(when: Int) -> Month { months.plus(month("2026-11"), when) }
+
+fn amount_of(item: Item, level: Int) -> Amount {
+  Number(if item is :wages { 14_000 + 4_000 * level } else { 500 * level - 500 })
+}
+
+fn range_of(item: Item, levels: Span) -> Range {
+  range(amount_of(item, levels.from), amount_of(item, levels.to))
+}
+
+fn Both.manager(self, place: Place) -> TestClient {
+  if place is :leeds { @firm.ann } else { @firm.bo }
+}
+
+fn Both.branch_id(self, place: Place) -> Text {
+  if place is :leeds { @firm.leeds } else { @firm.york }
+}
+
+fn Both.line_id(self, item: Item) -> Text {
+  if item is :wages { @firm.wages } else { @firm.refunds }
+}
+
+fn Both.figure(self, spot: Spot) -> Figure {
+  Figure {
+    branch_id: @branch_id(spot.place),
+    line_id: @line_id(spot.item),
+    month: month_at(spot.when),
+    amount: amount_of(spot.item, @model.figures[spot]),
+  }
+}
+
+fn Both.proposal(self, asked: Asked) -> Proposal {
+  Proposal {
+    line_id: @line_id(asked.item),
+    reason: "Refit",
+    terms: Terms {
+      range: range_of(asked.item, asked.levels),
+      first_month: month_at(asked.months.from),
+      last_month: month_at(asked.months.to),
+    },
+  }
+}
+
+fn Both.seen_line(self, item: Item) -> Seen<Line> {
+  Seen.of(@firm.office.send(Server.lines.list())[Int(item)])
+}
+
+// ## Steps
+
+fn Both.take_step(edit self, step: Step) {
+  match step {
+    :file(place, when, wages, refunds, until) => @file(place, when, [wages, refunds], until)
+    :file_with_no_reason(place, when, wages, refunds) => @file(place, when, [wages, refunds], none)
+    :explain(place, item, a, b, x, y) =>
+      @explain(Asked { place, item, months: between(a, b), levels: between(x, y) })
+    :revise(pick, a, b, x, y) => @revise(pick, between(a, b), between(x, y))
+    :withdraw(pick) => @withdraw(pick)
+    :accept(pick) => @review(pick, is_accepted: true)
+    :send_back(pick) => @review(pick, is_accepted: false)
+    :set_normal(item, when, x, y) => @set_normal(item, when, between(x, y))
+    :retire_or_restore(item) => @retire_or_restore(item)
+    :close(place, when) => @close(place, when)
+  }
+}
+
+// The server has to refuse a call exactly when the model does.
+fn Both.follow(edit self, reply: Reply, next: Model?) {
+  expect if next is none { reply.status() == 400 } else { reply.status() == 200 }
+  if next is some(changed) { @model = changed }
+}
+
+fn Both.picked(self, pick: Pick) -> Int? {
+  count = @model.asked.size
+  if count == 0 { none } else { count - 1 - pick % count }
+}
+
+fn Both.file(edit self, place: Place, when: Int, levels: [Int], explained_until: Int?) {
+  var was = Sheet { rows: [] }, typed = Sheet { rows: [] }
+  var figures = List<(Spot, Int)>(), reasons = List<Asked>()
+  for item in @model.items_to_file(place, when) {
+    (spot, level, line_id) = (Spot { place, when, item }, levels[Int(item)], @line_id(item))
+    was.rows.push(SheetRow {
+      line_id,
+      amount: @model.figures.get(spot).map(it => amount_of(item, it)),
+    })
+
+    typed.rows.push(SheetRow { line_id, amount: amount_of(item, level) })
+    figures.push((spot, level))
+    if explained_until is some(until) {
+      reasons.push(Asked {
+        place,
+        item,
+        months: between(when, until),
+        levels: between(level, level),
+      })
+    }
+  }
+
+  proposals = reasons.map(it => @proposal(it))
+  call = Server.filing.file(@branch_id(place), month_at(when), Edit.of(was, typed), proposals)
+  @follow(@manager(place).post_call(call), @model.file(figures, reasons))
+}
+
+fn Both.explain(edit self, asked: Asked) {
+  call = Server.explanations.send(@branch_id(asked.place), none, @proposal(asked))
+  @follow(@manager(asked.place).post_call(call), @model.explain(asked))
+}
+
+fn Both.revise(edit self, pick: Pick, new_months: Span, levels: Span) {
+  at = @picked(pick) else return
+  asked = Asked { ..@model.asked[at], months: new_months, levels, status: :waiting }
+  call = Server.explanations.send(@branch_id(asked.place), @model.number(at), @proposal(asked))
+  @follow(@manager(asked.place).post_call(call), @model.revise(at, asked))
+}
+
+fn Both.withdraw(edit self, pick: Pick) {
+  at = @picked(pick) else return
+  place = @model.asked[at].place
+  call = Server.explanations.withdraw(@branch_id(place), @model.number(at))
+  @follow(@manager(place).post_call(call), @model.withdraw(at))
+}
+
+fn Both.review(edit self, pick: Pick, is_accepted: Bool) {
+  at = @picked(pick) else return
+  (branch_id, number) = (@branch_id(@model.asked[at].place), @model.number(at))
+  reply = if is_accepted {
+    @firm.rae.post_call(Server.review.accept(branch_id, number))
+  } else {
+    @firm.rae.post_call(Server.review.send_back(branch_id, number, "No"))
+  }
+
+  @follow(reply, @model.decide(at, if is_accepted { :accepted } else { :returned }))
+}
+
+fn Both.set_normal(edit self, item: Item, start: Int, levels: Span) {
+  @firm.office.send(
+    Server.lines.change_range(@seen_line(item), month_at(start), range_of(item, levels))
+  )
+  for when in start..=this_month { @model.ranges[(item, when)] = levels }
+}
+
+fn Both.retire_or_restore(edit self, item: Item) {
+  is_retired = not @model.retired.has(item)
+  @firm.office.send(Server.lines.set_retired(@seen_line(item), is_retired))
+  if is_retired { @model.retired.add(item) } else { @model.retired.swap_remove(item) }
+}
+
+fn Both.close(edit self, place: Place, last: Int) {
+  was = @firm.office.send(Server.branches.list())[Int(place)].details
+  change = Edit.of(was, Branch { ..was, last_month: month_at(last) })
+  _ = @firm.office.send(Server.branches.update(@branch_id(place), change))
+  @model.last_months[place] = last
+}
+
+// ## Comparisons
+
+fn Both.compare_returns(self) {
+  for place in Place.all {
+    for when in 0..=this_month {
+      spots = @model.filed(place, when)
+      if spots.is_empty() { continue }
+      shown = @firm.rae.send(Server.returns.show(@branch_id(place), month_at(when)))
+      @compare_readings(shown.readings, spots)
+    }
+  }
+}
+
+fn Both.compare_readings(self, shown: [Reading], spots: [Spot]) {
+  expect shown.map(it => it.figure) == spots.map(it => @figure(it))
+  expect shown.map(it => it.standing) == spots.map(it => @model.standing(it))
+  expect shown.map(it => it.normal)
+    == spots.map(it => range_of(it.item, @model.normal(it.item, it.when)))
 }

@@ -1,0 +1,124 @@
+// A plain model of SPEC.md and NOTES.md, which book.tests compares with the running server. It
+// calls none of the server's code. Its world is tiny, so that random steps often meet.
+import ../share/flags { Standing }
+import ../share/terms { Status }
+
+// Months count from November, and this one is March.
+pub const this_month = 4
+
+pub type Place = leeds | york
+pub type Item = wages | refunds           // a line of the return
+pub type When = Int where 0 <= it <= this_month
+pub type Level = Int where 0 <= it <= 4   // an amount, of which 1 and 2 start out normal
+
+// Both ends are included.
+pub data Span { from: Int, to: Int }
+
+pub fn between(a: Int, b: Int) -> Span { Span { from: min(a, b), to: max(a, b) } }
+pub fn Span.has(self, n: Int) -> Bool { @from <= n <= @to }
+fn Span.contains(self, other: Span) -> Bool { @from <= other.from and other.to <= @to }
+
+pub data Spot { place: Place, when: Int, item: Item }
+pub data Asked { place: Place, item: Item, months: Span, levels: Span, status: Status = :waiting }
+
+pub fn Asked.includes(self, spot: Spot, level: Int) -> Bool {
+  @place == spot.place and @item == spot.item and @months.has(spot.when) and @levels.has(level)
+}
+
+pub data Model {
+  ranges: Map<(Item, Int), Span> = Map(),  // by month, where head office has changed them
+  retired: Set<Item> = Set(),
+  last_months: Map<Place, Int> = Map(),
+  figures: Map<Spot, Int> = Map(),
+  asked: List<Asked> = [],  // oldest first
+}
+
+// ## How things stand
+
+pub fn Model.normal(self, item: Item, when: Int) -> Span {
+  @ranges.get((item, when)) else between(1, 2)
+}
+
+pub fn Model.is_open(self, place: Place, when: Int) -> Bool {
+  when <= (@last_months.get(place) else when)
+}
+
+// Gives the figures on a return, which are none until it's filed.
+pub fn Model.filed(self, place: Place, when: Int) -> List<Spot> {
+  Item.all.map(item => Spot { place, when, item }).filter(spot => @figures.has(spot))
+}
+
+pub fn Model.standing(self, spot: Spot) -> Standing {
+  level = @figures[spot]
+  statuses = @asked.filter(it => it.includes(spot, level)).map(it => it.status)
+  if @normal(spot.item, spot.when).has(level) { return :normal }
+  if statuses.has(:accepted) { return :covered }
+  if statuses.has(:waiting) { :in_review } else { :needs_reason }
+}
+
+// Each branch numbers its own explanations.
+pub fn Model.number(self, at: Int) -> Int {
+  @asked[..at + 1].count(it => it.place == @asked[at].place)
+}
+
+pub fn Model.items_to_file(self, place: Place, when: Int) -> List<Item> {
+  filed = @filed(place, when).map(spot => spot.item)
+  if filed.is_empty() { Item.all.filter(item => not @retired.has(item)) } else { filed }
+}
+
+// ## Changes
+// Each gives the model as it would then be, or none if the change has to be refused.
+
+// `reasons` has what the manager offers, which is only kept for a figure that needs it.
+pub fn Model.file(self, figures: [(Spot, Int)], reasons: [Asked]) -> Model? {
+  Spot { place, when, .. } = (try figures.first()).0
+  if @filed(place, when).is_empty() and not @is_open(place, when) { return none }
+
+  var next = copy self
+  for (spot, level) in figures {
+    next.figures[spot] = level
+    if next.standing(spot) is :needs_reason {
+      next.asked.push(try reasons.first_where(it => it.includes(spot, level)))
+    }
+  }
+
+  next
+}
+
+pub fn Model.explain(self, new: Asked) -> Model? {
+  is_repeat = @asked.any(it => {
+    (it.place, it.item) == (new.place, new.item)
+      and it.status is :accepted | :waiting
+      and it.months.contains(new.months)
+      and it.levels.contains(new.levels)
+  })
+
+  if is_repeat { none } else { Model { ..self, asked: @asked + [new] } }
+}
+
+pub fn Model.revise(self, at: Int, new: Asked) -> Model? {
+  match @asked[at].status {
+    :accepted | :returned => @explain(new)
+    :waiting => @unless_a_reason_is_lost(try (try @decide(at, :withdrawn)).explain(new))
+    :withdrawn => none
+  }
+}
+
+pub fn Model.withdraw(self, at: Int) -> Model? {
+  @unless_a_reason_is_lost(try @decide(at, :withdrawn))
+}
+
+pub fn Model.decide(self, at: Int, status: Status) -> Model? {
+  if @asked[at].status is not :waiting { return none }
+  var next = copy self
+  next.asked[at].status = status
+  next
+}
+
+fn Model.unless_a_reason_is_lost(self, next: Model) -> Model? {
+  is_lost = @figures.any((spot, _) => {
+    @standing(spot) is :in_review and next.standing(spot) is :needs_reason
+  })
+
+  if is_lost { none } else { next }
+}
