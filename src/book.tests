@@ -5,15 +5,22 @@ import server/scenarios { Reply, TestClient, wait }
 import ../share/amounts { Amount, Number, Range, range }
 import ../share/months { month }
 import ../share/terms { Terms }
+import ./board
 import ./branches
 import ./explanations { Proposal }
 import ./filing { Sheet, SheetRow }
 import ./firm { Firm, new_firm }
+import ./home
 import ./main { play }
-import ./model { Asked, Item, Level, Model, Place, Span, Spot, When, between, this_month }
+import ./model {
+  Asked, Item, Level, Model, Place, Span, Spot, When, all_months, between, this_month,
+}
 import ./readings { Reading }
 import ./returns
 import ./review
+import ./summaries { Summary }
+import ./tallies { Tally }
+import ./trends { Mark }
 
 // Picks an explanation by counting back from the newest.
 type Pick = Int where 0 <= it <= 3
@@ -44,6 +51,13 @@ fn play_both(steps: [Step]) {
     for step in steps {
       both.take_step(step)
       both.compare_returns()
+      both.compare_queue()
+      for place in Place.all { both.compare_to_do_list(place) }
+      for when in all_months() {
+        both.compare_board(when)
+        both.compare_download(when)
+      }
+
       wait(1s)
     }
   })
@@ -225,4 +239,94 @@ fn Both.compare_readings(self, shown: [Reading], spots: [Spot]) {
   expect shown.map(it => it.standing) == spots.map(it => @model.standing(it))
   expect shown.map(it => it.normal)
     == spots.map(it => range_of(it.item, @model.normal(it.item, it.when)))
+}
+
+fn Both.compare_queue(self) {
+  :review(queue) = @firm.rae.send(Server.home.show()) else panic("a reviewer gets the queue")
+  waiting = @model.with_status(:waiting)
+  @compare_summaries(queue.waiting.map(case => case.summary), waiting)
+  for i, case in queue.waiting {
+    asked = @model.asked[waiting[i]]
+    @compare_readings(case.readings, @model.odd_figures_in(asked))
+    expect case.occasion == @model.occasion(asked) and case.may_decide
+  }
+
+  @compare_summaries(queue.run_out, Place.all.flat_map(place => @model.run_out(place)))
+  @compare_readings(queue.with_branches, Place.all.flat_map(place => @model.unexplained(place)))
+  expect queue.latest == @tally(Place.all, this_month - 1)
+}
+
+fn Both.compare_to_do_list(self, place: Place) {
+  :branch(shown) =
+    @manager(place).send(Server.home.show()) else panic("a manager gets their branch")
+  owed = all_months().filter(when => @model.owes_return(place, when))
+  expect shown.due == owed.filter(when => when < this_month).map(month_at)
+  expect (shown.may_file_early is not none) == owed.has(this_month)
+  @compare_readings(shown.unexplained, @model.unexplained(place))
+  @compare_summaries(shown.run_out, @model.run_out(place))
+
+  filed = all_months().filter(when => not @model.filed(place, when).is_empty())
+  expect shown.returns == filed.reversed().map(when => @tally([place], when))
+  in_use = Item.all.filter(item => not @model.retired.has(item))
+  expect shown.trends.map(trend => trend.points.filter_map(point => point.mark))
+    == in_use.map(item => all_months().filter_map(when => @mark(Spot { place, when, item })))
+}
+
+fn Both.compare_board(self, when: Int) {
+  shown = @firm.rae.send(Server.board.show(month_at(when)))
+  items = Item.all.filter(item => {
+    not @model.retired.has(item)
+      or Place.all.any(place => @model.figures.has(Spot { place, when, item }))
+  })
+
+  expect shown.tally == @tally(Place.all, when)
+  expect shown.columns.map(it => (it.line_id, it.normal))
+    == items.map(item => (@line_id(item), range_of(item, @model.normal(item, when))))
+  expect shown.rows.map(row => row.branch_id) == Place.all.map(place => @branch_id(place))
+  for i, place in Place.all {
+    row = shown.rows[i]
+    expect row.marks == items.map(item => @mark(Spot { place, when, item }))
+    expect (row.progress is :filed) == (not @model.filed(place, when).is_empty())
+    expect (row.progress is :due) == (@model.owes_return(place, when) and when < this_month)
+    expect (row.progress is :not_due) == (@model.owes_return(place, when) and when == this_month)
+  }
+}
+
+fn Both.compare_download(self, when: Int) {
+  rows = Place.all.flat_map(place => @model.filed(place, when)).map(spot => {
+    Range { low, high } = range_of(spot.item, @model.normal(spot.item, when))
+    status = @model.standing(spot).label.lower_ascii()
+    "{spot.place.name},{spot.item.name},{@figure(spot).amount},{low},{high},{status}"
+  })
+
+  // board.tests has the exact text, with its quotes and capitals.
+  sheet = @firm.rae.get("/downloads/{month_at(when)}").body.replace("\"", "").lower_ascii()
+  expect sheet.lines()[1..].map(line => Text(line)) == rows
+}
+
+fn Both.compare_summaries(self, shown: [Summary], positions: [Int]) {
+  expect shown.map(it => (it.branch_id, it.number, it.line_id, it.terms)) == positions.map(at => {
+    asked = @model.asked[at]
+    (@branch_id(asked.place), @model.number(at), @line_id(asked.item), @proposal(asked).terms)
+  })
+}
+
+fn Both.mark(self, spot: Spot) -> Mark? {
+  Mark {
+    amount: amount_of(spot.item, try @model.figures.get(spot)),
+    standing: @model.standing(spot),
+  }
+}
+
+fn Both.tally(self, places: [Place], when: Int) -> Tally {
+  standings = places.flat_map(place => @model.filed(place, when)).map(it => @model.standing(it))
+  filed = places.count(place => not @model.filed(place, when).is_empty())
+  Tally {
+    month: month_at(when),
+    filed,
+    expected: filed + places.count(place => @model.owes_return(place, when)),
+    normal: standings.count(it => it is :normal),
+    covered: standings.count(it => it is :covered),
+    flagged: standings.count(it => it is :in_review | :needs_reason),
+  }
 }

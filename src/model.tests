@@ -2,9 +2,12 @@
 // calls none of the server's code. Its world is tiny, so that random steps often meet.
 import ../share/flags { Standing }
 import ../share/terms { Status }
+import ./cases { Occasion }
 
 // Months count from November, and this one is March.
 pub const this_month = 4
+
+pub fn all_months() -> List<Int> { List.filled_by(this_month + 1, when => Int(when)) }
 
 pub type Place = leeds | york
 pub type Item = wages | refunds           // a line of the return
@@ -64,6 +67,61 @@ pub fn Model.number(self, at: Int) -> Int {
 pub fn Model.items_to_file(self, place: Place, when: Int) -> List<Item> {
   filed = @filed(place, when).map(spot => spot.item)
   if filed.is_empty() { Item.all.filter(item => not @retired.has(item)) } else { filed }
+}
+
+// Gives a branch's figures, earliest first.
+pub fn Model.spots(self, place: Place) -> List<Spot> {
+  all_months().flat_map(when => @filed(place, when))
+}
+
+pub fn Model.owes_return(self, place: Place, when: Int) -> Bool {
+  @is_open(place, when) and @filed(place, when).is_empty()
+}
+
+// ## What people are shown
+// An explanation is given by its position in `asked`.
+
+pub fn Model.unexplained(self, place: Place) -> List<Spot> {
+  @spots(place).filter(spot => @standing(spot) is :needs_reason)
+}
+
+pub fn Model.with_status(self, status: Status) -> List<Int> {
+  List.filled_by(@asked.size, at => Int(at)).filter(at => @asked[at].status == status)
+}
+
+// One has just run out if its last return is in, the next isn't, and nothing has taken its place.
+pub fn Model.run_out(self, place: Place) -> List<Int> {
+  @with_status(:accepted).filter(at => {
+    (ended, next) = (@asked[at], @asked[at].months.to + 1)
+    is_renewed = @asked.any(it => {
+      (it.place, it.item) == (place, ended.item) and it.status is :accepted | :waiting and it.months.has(next)
+    })
+
+    ended.place == place
+      and next <= this_month
+      and not @owes_return(place, ended.months.to)
+      and @owes_return(place, next)
+      and not (is_renewed or @retired.has(ended.item))
+  })
+}
+
+pub fn Model.odd_figures_in(self, asked: Asked) -> List<Spot> {
+  @spots(asked.place).filter(it => asked.includes(it, @figures[it]) and @standing(it) is not :normal)
+}
+
+pub fn Model.occasion(self, asked: Asked) -> Occasion {
+  flagged = @odd_figures_in(asked).first_where(spot => @standing(spot) is :in_review)
+  when = flagged?.when else asked.months.from
+  agreed = @asked.filter(it => (it.place, it.item) == (asked.place, asked.item) and it.status is :accepted)
+  occasion_for(flagged is not none, agreed.any(it => it.months.has(when)), agreed.any(it => it.months.to == when - 1))
+}
+
+table occasion_for(has_flag: Bool, is_one_in_force: Bool, has_one_just_ended: Bool) -> Occasion {
+  true  | true  | _     => :beyond
+  true  | false | true  => :ran_out
+  true  | false | false => :fresh
+  false | false | false => :in_advance
+  false | _     | _     => :new_terms
 }
 
 // ## Changes
