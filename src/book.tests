@@ -45,6 +45,12 @@ test "whatever people do, the server agrees with the model" (steps: Steps) with 
   play_both(steps)
 }
 
+// Random steps seldom get this far.
+test "one that has run out comes back if its renewal is returned or withdrawn" with scenarios {
+  ending: Step = each(:send_back(0), :withdraw(0))
+  play_both([:file(:leeds, 0, 3, 1, 0), :accept(0), :revise(0, 0, 1, 3, 3), ending])
+}
+
 fn play_both(steps: [Step]) {
   play(() => {
     var both = Both { firm: new_firm() }

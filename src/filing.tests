@@ -4,6 +4,7 @@ import ../share/amounts { range }
 import ../share/months { month }
 import ./firm { new_firm, proposal }
 import ./main { play }
+import ./people { invited }
 import ./returns
 import ./lines
 
@@ -127,5 +128,24 @@ test "if a return is filed twice at once, neither overwrites the other unseen" w
 
     expect replies.count(reply => reply.contains("changed since you saw it")) == 1
     expect firm.ann.send(Server.returns.show(firm.leeds, month("2027-01"))).versions.size == 1
+  }))
+}
+
+test "a figure isn't filed on a reason that a colleague is withdrawing" with scenarios {
+  simulate(only: [], () => play(() => {
+    firm = new_firm()
+    (cy, _) = invited("cy", :manager, firm.leeds)
+    firm.explain(firm.refit())
+    change = Edit.of(firm.sheet(none, none), firm.sheet(25_000, 0))
+    attempts = [
+      firm.ann.new_call(Server.filing.file(firm.leeds, month("2027-01"), change, [])),
+      cy.new_call(Server.explanations.withdraw(firm.leeds, 1)),
+    ]
+
+    replies = tasks.map_index(attempts.size, i => attempts[i].send())
+    is_filed = replies[0].status() == 200
+    expect replies[0].contains("Give a reason") == (not is_filed)
+    expect replies[1].contains("without a reason") == is_filed
+    expect firm.stages() == [if is_filed { :waiting } else { :withdrawn }]
   }))
 }
