@@ -39,4 +39,4 @@ The brief doesn't settle these. Each has the answer that the app gives today.
 - Returning an explanation takes a note, and the branch's managers are emailed a link to it.
 - A flagged figure counts as "ran out" in the month after an explanation ends, and as a fresh surprise after that.
 - A manager has one branch, and a branch may have several managers. Someone who is moved loses sight of their old branch at once.
-- No two branches or lines share a name, and a month that someone chooses has to be within ten years of today.
+- No two branches or lines share a name, and a month that someone chooses has to be within ten years of today. A return that has grown older than that can still be filed, corrected and explained.

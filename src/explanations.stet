@@ -38,6 +38,10 @@ export mutation send(
 ) -> Int {
   book = access.own_book(db, user, branch_id)
   book.check_has_line(proposal.line_id)
+
+  // A return may come to need a reason, however old it is.
+  first_month = proposal.terms.first_month
+  if not book.returns.has(first_month) { inputs.check_is_near(first_month, tx.now) }
   check_is_new(book, proposal, follows)
   if follows is some(earlier_number) {
     earlier = access.explanation(db, user, branch_id, earlier_number)
@@ -118,7 +122,6 @@ fn add(
   follows: Int?,
   proposal: Proposal,
 ) -> Int {
-  inputs.check_is_near(proposal.terms.first_month, now)
   number = db.explanations.count_under(branch_id) + 1
   Proposal { line_id, reason, terms } = proposal
   explanation = Explanation {

@@ -1,8 +1,9 @@
 import tasks
-import server/scenarios { anonymous, power_loss, start }
+import server/scenarios { anonymous, move_clock, power_loss, start }
 import ../share/amounts { range }
 import ../share/months { month }
-import ./firm { new_firm, proposal }
+import ./branches
+import ./firm { file_as, new_firm, proposal }
 import ./main { play }
 import ./people { invited }
 import ./returns
@@ -148,4 +149,22 @@ test "a figure isn't filed on a reason that a colleague is withdrawing" with sce
     expect replies[1].contains("without a reason") == is_filed
     expect firm.stages() == [if is_filed { :waiting } else { :withdrawn }]
   }))
+}
+
+test "a return that's over ten years old can still be filed and explained" with scenarios {
+  play(() => {
+    firm = new_firm()
+    hull = firm.office.send(Server.branches.add("Hull", month("2017-03")))
+    move_clock(24h * 31)
+    (cy, _) = invited("cy", :manager, hull)
+    file_as(cy, hull, "2017-03", firm.sheet(25_000, 0), [
+      proposal(firm.wages, range(0, 99_000), "2017-03", "2017-03"),
+    ])
+    revised = proposal(firm.wages, range(0, 25_000), "2017-03", "2017-03")
+    expect cy.send(Server.explanations.send(hull, 1, revised)) == 2
+
+    too_early = proposal(firm.wages, range(0, 25_000), "2017-02", "2017-02")
+    expect cy.send(Server.explanations.send(hull, none, too_early)) fails e
+      and e.message == "Choose a month within ten years of this one."
+  })
 }
