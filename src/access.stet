@@ -50,7 +50,12 @@ pub fn visible_books(db: State, user: User) -> List<Book> {
     }
   }
 
+  claim if succeeds and user.role < Role.reviewer.rank() {
+    result.size <= 1 and every it in result { identical(it, book(db, user, it.branch_id)) }
+  }
+
   ids = db.branches.all().keys().filter(id => may_review(user) or manages(db, user, id))
+  prove if ids.size > 1 { ids[0] != ids[1] }
   var books = ids.map(id => book(db, user, id))
   books.sort_by(it => unicode.name_key(it.branch.name))
   books

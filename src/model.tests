@@ -10,9 +10,9 @@ pub const this_month = 4
 pub fn all_months() -> List<Int> { List.filled_by(this_month + 1, when => Int(when)) }
 
 pub type Place = leeds | york
-pub type Item = wages | refunds           // a line of the return
+pub type Item = wages | refunds  // a line of the return
 pub type When = Int where 0 <= it <= this_month
-pub type Level = Int where 0 <= it <= 4   // an amount, of which 1 and 2 start out normal
+pub type Level = Int where 0 <= it <= 4  // an amount, of which 1 and 2 start out normal
 
 // Both ends are included.
 pub data Span { from: Int, to: Int }
@@ -94,7 +94,9 @@ pub fn Model.run_out(self, place: Place) -> List<Int> {
   @with_status(:accepted).filter(at => {
     (ended, next) = (@asked[at], @asked[at].months.to + 1)
     is_renewed = @asked.any(it => {
-      (it.place, it.item) == (place, ended.item) and it.status is :accepted | :waiting and it.months.has(next)
+      (it.place, it.item) == (place, ended.item)
+        and it.status is :accepted | :waiting
+        and it.months.has(next)
     })
 
     ended.place == place
@@ -106,14 +108,20 @@ pub fn Model.run_out(self, place: Place) -> List<Int> {
 }
 
 pub fn Model.odd_figures_in(self, asked: Asked) -> List<Spot> {
-  @spots(asked.place).filter(it => asked.includes(it, @figures[it]) and @standing(it) is not :normal)
+  @spots(asked.place)
+    .filter(it => asked.includes(it, @figures[it]) and @standing(it) is not :normal)
 }
 
 pub fn Model.occasion(self, asked: Asked) -> Occasion {
   flagged = @odd_figures_in(asked).first_where(spot => @standing(spot) is :in_review)
   when = flagged?.when else asked.months.from
-  agreed = @asked.filter(it => (it.place, it.item) == (asked.place, asked.item) and it.status is :accepted)
-  occasion_for(flagged is not none, agreed.any(it => it.months.has(when)), agreed.any(it => it.months.to == when - 1))
+  agreed =
+    @asked.filter(it => (it.place, it.item) == (asked.place, asked.item) and it.status is :accepted)
+  occasion_for(
+    flagged is not none,
+    agreed.any(it => it.months.has(when)),
+    agreed.any(it => it.months.to == when - 1),
+  )
 }
 
 table occasion_for(has_flag: Bool, is_one_in_force: Bool, has_one_just_ended: Bool) -> Occasion {

@@ -106,18 +106,28 @@ pub fn all_of<T: Copy + Owned>(table: BranchTable<T>, reader: Reader) -> List<T>
 pub fn latest_filings(table: BranchTable<Filing>, reader: Reader) -> Map<Month, Filing> {
   claim are_latest(table, reader.owner, result)
 
-  var filings = numbered(table, reader), latest = Map<Month, Filing>()
+  latest_of(numbered(table, reader))
+}
+
+fn latest_of(take filings: List<(Int, Filing)>) -> Map<Month, Filing> {
+  proved require every j in 0..filings.size {
+    every i in 0..j { filings[i].0 < filings[j].0 }
+  }
+
+  claim every (_, filing) in old filings { result.has(filing.month) }
+  claim every month, kept in result {
+    kept.month == month and any (number, filing) in old filings {
+      identical(filing, kept) and every it in old filings { it.0 <= number or it.1.month != month }
+    }
+  }
+
+  var latest = Map<Month, Filing>()
   filings.sort_by(((_, filing)) => filing.month)  // The sort is stable, so a correction comes last.
   spec sorted = filings
   prove every j in 0..sorted.size {
     every i in 0..j {
       if sorted[i].1.month == sorted[j].1.month { sorted[i].0 < sorted[j].0 }
     }
-  }
-
-  prove every (number, row) in sorted { identical(saved(table, reader.owner, number), some(row)) }
-  prove every number: Int {
-    saved(table, reader.owner, number) is none or any item in sorted { item.0 == number }
   }
 
   for done, (_, filing) in take filings {
