@@ -11,12 +11,13 @@ The brief doesn't settle these. Each has the answer that the app gives today.
 
 ## Rules that must always hold
 1. A figure is flagged exactly when it's outside both the normal range and every accepted explanation for that branch, line and month. Both ends of a range count as inside, and so do an explanation's first and last months.
-2. Nobody files a flagged figure without a reason, a range that includes the figure, and the month that it will end.
+2. Nobody files a flagged figure without a reason, a range that includes the figure, and the month that it will end. No withdrawal or revision leaves a filed figure with no reason.
 3. Nobody widens, extends, rewords or deletes an explanation once it's sent. Asking for other terms makes a new explanation, which covers nothing until it's accepted.
 4. Only a reviewer or head office accepts or returns an explanation, and never one that they wrote. A decision is final.
-5. A manager sees only their own branch, and only its managers file its returns and explain its figures.
-6. A correction never erases what was filed before.
+5. A manager sees only their own branch, and only its managers file its returns and explain its figures, each in their own name.
+6. A correction never erases what was filed before, and keeps its return's lines.
 7. Only head office changes lines, normal ranges, branches and people.
+8. No line or branch is ever deleted, and a line keeps its unit.
 
 | Who | Sees | Does |
 |-|-|-|
@@ -27,16 +28,17 @@ The brief doesn't settle these. Each has the answer that the app gives today.
 
 ## Other rules
 - A return falls due when its month ends, at midnight UTC. It can be filed from the start of that month, and months can be filed in any order.
-- A branch owes a return for every month from its first to its last. Branches and lines are closed or retired, and never deleted.
-- A return needs a figure on every line that's in use when it's first filed, and keeps those lines when it's corrected.
+- A branch owes a return for every month from its first to its last. A branch that's no longer needed is closed, and a line is retired.
+- A return needs a figure on every line that's in use when it's first filed.
 - A filed return can be corrected at any time. Its history shows who changed what.
-- Figures have up to two decimal places and may be negative. A line's unit can't be changed, and its normal range is the same for every branch.
+- Figures have up to two decimal places and may be negative. A line's normal range is the same for every branch.
 - A new normal range replaces any change that was set for a later month. If it flags a figure that's already filed, the branch owes a reason for that.
 - An explanation can be sent in advance, or for months that have passed.
 - A figure that a waiting explanation includes can be filed with no second reason. It stays flagged until that's accepted.
-- Revising a waiting explanation withdraws it. One can't be withdrawn or narrowed if that would leave a filed figure with no reason.
+- Revising a waiting explanation withdraws it.
 - An explanation is refused if one that's accepted or waiting already includes all of its range and months.
 - Returning an explanation takes a note, and the branch's managers are emailed a link to it.
+- An accepted explanation has run out once its last month has ended, unless that month's return is still owed. It's then in the queue and on the branch's to-do list, until the next month's return is in or isn't owed, its line is retired, or another accepted or waiting explanation on that line includes the next month, whatever its range.
 - A flagged figure counts as "ran out" in the month after an explanation ends, and as a fresh surprise after that.
 - A manager has one branch, and a branch may have several managers. Someone who is moved loses sight of their old branch at once.
 - No two branches or lines share a name, and a month that someone chooses has to be within ten years of today. A return that has grown older than that can still be filed, corrected and explained.

@@ -7,25 +7,41 @@ Monthly branch returns, in which an accepted explanation keeps covering an odd f
 Open http://127.0.0.1:8081 and sign in with those, as head office. The first screen leads you through adding lines, branches and people. Everyone else joins by an emailed link, which `stet run` prints. That command and `stet test` need Node 22.15 or later.
 
 ## What's proved, and what's tested
-| Rule | How we know |
-|-|-|
-| A figure is flagged exactly when it's outside both the normal range and every accepted explanation for its branch, line and month | Proved of the function that judges a figure. Finding the figure, range and explanations to give it is only tested, against a plain model |
-| An explanation that isn't accepted hides no flag, and adding one never flags a figure that had passed | Proved of the same function |
-| A new normal range applies from its month on, and leaves earlier months alone | Proved of the function that changes a range. Saving its result is only tested |
-| An explanation starts out waiting, is decided at most once, and is never widened, extended, reworded or deleted | Proved for every mutation |
-| Only a reviewer or head office accepts or returns one, and never from the account that wrote it | Proved for every mutation |
-| Only someone who has been given a branch files its returns, or sends or withdraws its explanations | Proved for every mutation. That only managers have a branch is tested |
-| A correction never erases what was filed before | Proved for every mutation |
-| Only head office changes lines, ranges, branches, and who manages which | Proved for every mutation. The same for roles and accounts is only tested |
-| Nobody files a flagged figure without a reason that includes it | Checked on every change, and tested |
-| A manager sees only their own branch | It's proved that a branch's saved returns and explanations can be opened for its managers, reviewers and head office, and nobody else. That no count or refusal gives them away is only tested |
+### What's saved
+These are proved for every mutation, and the store also checks each change against them as it runs.
+- Nobody files a flagged figure without a reason whose range and months include it, and no withdrawal or revision takes a filed figure's reason away. A figure can still come to need one, when a reviewer returns its explanation or head office changes its range.
+- Only someone who has been given a branch files its returns, or sends or withdraws its explanations. Each is saved as that branch's, in that person's name. That only managers have a branch is tested.
+- A correction never erases what was filed before. It's saved after the filing that it corrects, and has the same lines.
+- An explanation is about a real line, starts out waiting, is decided at most once, and is never widened, extended, reworded or deleted.
+- Only a reviewer or head office accepts or returns one, and never from the account that wrote it.
+- Only head office changes lines, ranges, branches, and who manages which. The same for roles and accounts is only tested.
+- No line or branch is deleted, a line keeps its unit, and a manager is only given a branch that exists.
 
-Everything else is only tested, including the screens, the charts, the reviewer's queue, the download and the mail. So is that a proper call gets through, since a server that refused them all would keep the rules about changes too. The proofs trust Stet's store and sign-in.
+It's also proved that a saved filing has the month that was asked for and the figures that the server answers with, and that a new normal range is saved from its month on, leaving earlier months and other lines alone. Merging two people's corrections is only tested.
+
+### What's shown
+These are proved of the server's answers, from the saved rows on. A branch's figures are those on its latest filing for each month.
+
+| Proved | Only tested |
+|-|-|
+| A return lists just its figures. Each is flagged exactly when it's outside both that month's normal range and every accepted explanation for its branch, line and month | The range and the explanation that are shown beside a figure, the history of corrections, and the form's warnings as someone types |
+| An explanation that isn't accepted hides no flag, and adding one never flags a figure that had passed | |
+| Once anything has been sent in, every reviewer gets the queue, and a manager never does. It has every waiting explanation and every flagged figure | That it has every explanation that has just run out. Also its order, its counts, and labels such as "fresh surprise" |
+| Each item in the queue is a waiting explanation, an accepted one whose last month has passed, or a flagged figure with no reason | When one that has run out leaves the queue |
+| The figures that a branch is asked to explain are just its flagged ones that have no reason | The rest of its to-do list: the returns that are due, and the explanations that have run out |
+| The board is for just reviewers and head office, and has a row for every branch. Each cell has the filed figure and its flag, and is empty only if there's no such figure | Which lines get a column, the month that it opens on, its counts, who has filed, and the download |
+| A branch's returns and explanations can be opened for its managers, reviewers and head office, and nobody else | |
+| No answer or refusal on a manager's screens depends on what other branches have filed or explained. This is for the seven queries that src/privacy.stet lists | The same for mutations, and for any query that isn't listed there. Nothing checks how long an answer takes |
+
+### Where the proofs stop
+Everything else is only tested, including the page, the charts and the mail. So is that a proper call gets through, apart from those for the queue and the board, since a server that refused them all would keep the other rules too. Random runs of filing, explaining, revising, withdrawing, deciding, retiring, closing and changing ranges are compared with a plain model. After each step, it has to agree on what's refused, and on the returns, the queue, the to-do lists, the board and the download. Its clock stays in one month, so only fixed scenes test time passing.
+
+The proofs trust Stet's store and sign-in, and don't rule out a panic. The rules about what's saved cover this code's changes, so they say nothing of rows that another release saved.
 
 Anyone at head office can demote or disable anyone else there. They could also invite a second address of their own as a manager, and then review what it sends.
 
 ## The code
-Start with share/flags.stet, which has the rule that flags a figure. Then read src/records.stet and src/state.stet for what's saved and how it may change, and src/access.stet for who may see it. The other files in src/ serve the screens in site/src/. Each .tests file tests its namesake, and src/firm.tests is the firm that most of them use.
+Start with share/flags.stet, which has the rule that flags a figure. Then read src/records.stet and src/state.stet for what's saved and how it may change, and src/access.stet for who may see it. src/facts.stet defines the brief's words for the claims, and src/privacy.stet is only a proof. The other files in src/ serve the screens in site/src/. Each .tests file tests its namesake, apart from src/firm.tests, the firm that most of them use, and src/model.tests, the model that src/book.tests compares the server with.
 
 The page uses Stet's look, data tables, dialogs, menus, tabs, toasts, tooltips and icons. It leaves out:
 - The data table's editable grid, since a return is sent whole, and a flagged figure opens a form under its line.

@@ -57,7 +57,7 @@ export mutation file(
   change: Edit<Sheet>,
   proposals: List<Proposal>,
 ) -> Sheet {
-  // Any filing that this saves has the month and the figures that were sent, and their reasons.
+  // Any filing that this saves has that month, the result's figures, and their reasons.
   claim every number: Int {
     if succeeds
         and records.saved((old db).filings, branch_id, number) is none
