@@ -3,6 +3,7 @@ import server/scenarios { wait }
 import ../share/amounts { range }
 import ./account { signed_in }
 import ./firm { new_firm, proposal }
+import ./home
 import ./lines
 import ./main { play }
 import ./review
@@ -58,6 +59,22 @@ test "one that has run out is dropped when the figure is normal, or it's renewed
     }
 
     expect not firm.rae.open_tab("/").is_visible("Just run out")
+  })
+}
+
+test "one that has run out isn't hidden by another that goes on beside it" with scenarios {
+  // The other is about low wages, or else is the narrower one that the refit widened for a while.
+  other = each(range(15_000, 17_000), range(24_000, 24_500))
+  play(() => {
+    firm = new_firm()
+    firm.explain(proposal(firm.wages, other, "2026-11", "2027-06"))
+    firm.file("2027-01", 25_000, 0, [firm.refit()])
+    for number in 1..=2 { firm.accept(number) }
+
+    expect firm.rae.send(Server.home.show()) is :review(queue)
+      and queue.run_out.map(it => it.terms) == [firm.refit().terms]
+    expect firm.ann.send(Server.home.show()) is :branch(branch)
+      and branch.run_out.map(it => it.terms) == [firm.refit().terms]
   })
 }
 
