@@ -32,12 +32,14 @@ pub fn Book.load(db: State, reader: Reader) -> Book {
   }
 }
 
-// Whether this has just what's saved: every line's ranges, and the branch's latest filings and
+// Whether this has just what's saved: the lines, the branch, and its latest filings and
 // explanations.
 pub spec fn Book.matches(self, db: State) -> Bool {
   opaque
 
   (every id: Text { identical(@lines.get(id)?.normal, db.lines.row(id)?.normal) })
+    and (every id: Text { @lines.get(id)?.is_retired == db.lines.row(id)?.is_retired })
+    and identical(db.branches.row(@branch_id), some(@branch))
     and are_latest(db.filings, @branch_id, @returns)
     and are_all(db.explanations, @branch_id, @explanations)
     and identical(@covers, @explanations.map(explanation => explanation.cover()))
@@ -123,5 +125,9 @@ pub fn Book.is_open_in(self, month: Month) -> Bool {
 }
 
 pub fn Book.lacks_return(self, month: Month) -> Bool {
+  claim every db: State {
+    if @matches(db) { result == facts.owes_return(db, @branch_id, month) }
+  }
+
   @is_open_in(month) and not @returns.has(month)
 }

@@ -1,6 +1,7 @@
 // The brief's words, defined on the saved rows. Only claims use these, and they spell out each
 // comparison, so that a slip in the code isn't in its claim too.
 import ../share/flags { Figure, Standing }
+import ../share/months { Month }
 import ../share/terms { Status }
 import ./records { Explanation, Filing, is_latest, saved }
 import ./state { State }
@@ -57,6 +58,46 @@ pub spec fn includes(explanation: Explanation, figure: Figure) -> Bool {
 // Whether the branch has filed this figure, and owes a reason for it.
 pub spec fn is_unexplained(db: State, branch_id: Text, figure: Figure) -> Bool {
   is_filed(db, branch_id, figure) and standing(db, branch_id, figure) == :needs_reason
+}
+
+// Whether the branch is open in this month, and hasn't filed its return.
+pub spec fn owes_return(db: State, branch_id: Text, month: Month) -> Bool {
+  db.branches.row(branch_id) is some(branch)
+    and branch.first_month <= month <= (branch.last_month else month)
+    and every number: Int { saved(db.filings, branch_id, number)?.month != month }
+}
+
+// Whether an accepted explanation has ended, and nothing yet says what has become of its figure.
+pub spec fn has_just_run_out(
+  db: State,
+  branch_id: Text,
+  ended: Explanation,
+  this_month: Month,
+) -> Bool {
+  next = ended.terms.last_month.plus_months(1) else return false
+  ended.status == :accepted
+    and ended.terms.last_month < this_month
+    and not owes_return(db, branch_id, ended.terms.last_month)
+    and owes_return(db, branch_id, next)
+    and db.lines.row(ended.line_id)?.is_retired == false
+    and every number: Int {
+      if saved(db.explanations, branch_id, number) is some(other) {
+        not takes_over(other, ended, next)
+      }
+    }
+}
+
+// An earlier explanation has to have all of the ended one's range, and a later one just some of it.
+pub spec fn takes_over(other: Explanation, ended: Explanation, month: Month) -> Bool {
+  (range, agreed) = (other.terms.range, ended.terms.range)
+  other.line_id == ended.line_id
+    and other.status is :accepted | :waiting
+    and other.terms.first_month <= month <= other.terms.last_month
+    and if other.number > ended.number {
+      range.low <= agreed.high and agreed.low <= range.high
+    } else {
+      range.low <= agreed.low and agreed.high <= range.high
+    }
 }
 
 // Whether a filing has the same lines as the one that it corrects, if there is one.

@@ -7,6 +7,7 @@ import ./queue { Queue, queue_for }
 import ./readings
 import ./roles { Role }
 import ./state { State }
+import ./summaries
 
 pub data Progress { has_lines: Bool, has_branches: Bool, has_managers: Bool }
 pub type Home = setting_up(Progress) | review(Queue) | branch(Overview) | no_branch
@@ -18,11 +19,14 @@ export query show(user: User, db: State, now: Now) -> Home {
   claim if succeeds and result is :review(shown) {
     user.role >= Role.reviewer.rank()
       and shown.misses_no_flag(db, user)
+      and shown.misses_no_ending(db, user, month_of(now))
       and shown.has_nothing_needless(db, user, month_of(now))
   }
 
   claim if succeeds and result is :branch(shown) {
-    db.postings.row(user.id) is some(id) and readings.are_unexplained(shown.unexplained, db, id)
+    db.postings.row(user.id) is some(id)
+      and readings.are_unexplained(shown.unexplained, db, id)
+      and summaries.are_run_out(shown.run_out, db, id, month_of(now))
   }
 
   progress = Progress {

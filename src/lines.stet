@@ -22,6 +22,7 @@ fn shown(id: Str, saved: state.Line) -> Line {
 // Gives the lines in the order that they were added, which is their order on a return.
 pub fn all(db: State) -> List<Line> {
   claim every line in result { identical(db.lines.row(line.id)?.normal, some(line.normal)) }
+  claim every line in result { db.lines.row(line.id)?.is_retired == line.is_retired }
   claim every id: Text {
     db.lines.row(id) is none or any line in result { line.id == id }
   }

@@ -20,12 +20,19 @@ pub data Span { from: Int, to: Int }
 pub fn between(a: Int, b: Int) -> Span { Span { from: min(a, b), to: max(a, b) } }
 pub fn Span.has(self, n: Int) -> Bool { @from <= n <= @to }
 fn Span.contains(self, other: Span) -> Bool { @from <= other.from and other.to <= @to }
+fn Span.meets(self, other: Span) -> Bool { @has(other.from) or other.has(@from) }
 
 pub data Spot { place: Place, when: Int, item: Item }
 pub data Asked { place: Place, item: Item, months: Span, levels: Span, status: Status = :waiting }
 
 pub fn Asked.includes(self, spot: Spot, level: Int) -> Bool {
   @place == spot.place and @item == spot.item and @months.has(spot.when) and @levels.has(level)
+}
+
+fn Asked.outlasts(self, ended: Asked) -> Bool {
+  (@place, @item) == (ended.place, ended.item)
+    and @status is :accepted | :waiting
+    and @months.has(ended.months.to + 1)
 }
 
 pub data Model {
@@ -93,11 +100,8 @@ pub fn Model.with_status(self, status: Status) -> List<Int> {
 pub fn Model.run_out(self, place: Place) -> List<Int> {
   @with_status(:accepted).filter(at => {
     (ended, next) = (@asked[at], @asked[at].months.to + 1)
-    is_renewed = @asked.any(it => {
-      (it.place, it.item) == (place, ended.item)
-        and it.status is :accepted | :waiting
-        and it.months.has(next)
-    })
+    is_renewed = @asked.any(it => it.outlasts(ended) and it.levels.contains(ended.levels))
+      or @asked[at..].any(it => it.outlasts(ended) and it.levels.meets(ended.levels))
 
     ended.place == place
       and next <= this_month

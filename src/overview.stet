@@ -22,12 +22,18 @@ pub data Overview {
 
 export query show(user: User, db: State, now: Now, branch_id: Text) -> Overview {
   claim if succeeds { readings.are_unexplained(result.unexplained, db, branch_id) }
+  claim if succeeds {
+    summaries.are_run_out(result.run_out, db, branch_id, month_of(now))
+  }
 
   overview_for(db, user, branch_id, month_of(now))
 }
 
 pub fn overview_for(db: State, user: User, branch_id: Str, this_month: Month) -> Overview {
   claim if succeeds { readings.are_unexplained(result.unexplained, db, branch_id) }
+  claim if succeeds {
+    summaries.are_run_out(result.run_out, db, branch_id, this_month)
+  }
 
   book = access.book(db, user, branch_id)
   in_use = book.lines.values().filter(line => not line.is_retired)

@@ -21,12 +21,13 @@ pub data Queue {
 
 pub fn queue_for(db: State, user: User, this_month: Month) -> Queue {
   claim succeeds and result.misses_no_flag(db, user)
+  claim if succeeds { result.misses_no_ending(db, user, this_month) }
   claim if succeeds { result.has_nothing_needless(db, user, this_month) }
 
   books = access.visible_books(db, user)
   queue = Queue {
     waiting: all_waiting(db, user, books, this_month),
-    run_out: books.flat_map(book => summaries.just_run_out(db, book, this_month)),
+    run_out: all_run_out(db, books, this_month),
     with_branches: all_unexplained(db, books, this_month),
     latest: tallies.across(books, plus(this_month, -1)),
   }
@@ -57,6 +58,19 @@ fn waiting_cases(db: State, user: User, book: Book, this_month: Month) -> List<C
   undecided.map(saved => case_for(db, user, book, saved, this_month))
 }
 
+fn all_run_out(db: State, books: [Book], this_month: Month) -> List<Summary> {
+  proved require every book in books { book.matches(db) }
+  claim every book in books {
+    summaries.have_all_run_out(result, db, book.branch_id, this_month)
+  }
+
+  claim every it in result {
+    any book in books { it.has_run_out(db, book.branch_id, this_month) }
+  }
+
+  books.flat_map(book => summaries.just_run_out(db, book, this_month))
+}
+
 fn all_unexplained(db: State, books: [Book], this_month: Month) -> List<Reading> {
   proved require every book in books { book.matches(db) }
   claim every book in books { have_all_unexplained(result, db, book.branch_id) }
@@ -83,7 +97,15 @@ pub spec fn Queue.misses_no_flag(self, db: State, user: User) -> Bool {
   }
 }
 
-// Each item is an explanation that's waiting or has run out, or a flagged figure with no reason.
+// Every explanation that has just run out is here.
+pub spec fn Queue.misses_no_ending(self, db: State, user: User, this_month: Month) -> Bool {
+  every id: Text {
+    if access.may_see(db, user, id) { summaries.have_all_run_out(@run_out, db, id, this_month) }
+  }
+}
+
+// Each item is an explanation that's waiting or has just run out, or a flagged figure with no
+// reason.
 pub spec fn Queue.has_nothing_needless(self, db: State, user: User, this_month: Month) -> Bool {
   (every case in @waiting {
     any id: Text { access.may_see(db, user, id) and is_waiting(case, db, id) }

@@ -4,6 +4,7 @@ import ../share/months { Month }
 import ../share/terms { Terms }
 import ./account { name_of }
 import ./book { Book }
+import ./facts
 import ./records { Explanation }
 import ./state { State }
 
@@ -72,26 +73,48 @@ fn stage_of(book: Book, saved: Explanation, this_month: Month) -> Stage {
 
 // Gives those that have run out, and that neither a return nor another explanation has followed.
 pub fn just_run_out(db: State, book: Book, this_month: Month) -> List<Summary> {
-  claim if book.matches(db) {
-    every it in result { it.has_run_out(db, book.branch_id, this_month) }
-  }
+  claim if book.matches(db) { are_run_out(result, db, book.branch_id, this_month) }
 
-  ended = book.explanations.filter(
-    saved => stage_of(book, saved, this_month) is :run_out and is_unresolved(book, saved)
-  )
+  ended = book.explanations.filter(saved => has_just_run_out(book, saved, this_month))
   ended.map(saved => summarize(db, book, saved, this_month))
+}
+
+// Whether these are just the branch's explanations that have just run out.
+pub spec fn are_run_out(listed: [Summary], db: State, branch_id: Text, this_month: Month) -> Bool {
+  have_all_run_out(listed, db, branch_id, this_month)
+    and every it in listed { it.has_run_out(db, branch_id, this_month) }
+}
+
+pub spec fn have_all_run_out(
+  listed: [Summary],
+  db: State,
+  branch_id: Text,
+  this_month: Month,
+) -> Bool {
+  every number: Int {
+    if records.saved(db.explanations, branch_id, number) is some(ended)
+        and facts.has_just_run_out(db, branch_id, ended, this_month) {
+      any it in listed { it.is_of(ended) }
+    }
+  }
 }
 
 pub spec fn Summary.has_run_out(self, db: State, branch_id: Text, this_month: Month) -> Bool {
   any number: Int {
     records.saved(db.explanations, branch_id, number) is some(ended)
       and @is_of(ended)
-      and ended.status == :accepted
-      and ended.terms.last_month < this_month
+      and facts.has_just_run_out(db, branch_id, ended, this_month)
   }
 }
 
-fn is_unresolved(book: Book, ended: Explanation) -> Bool {
+fn has_just_run_out(book: Book, ended: Explanation, this_month: Month) -> Bool {
+  claim every db: State {
+    if book.matches(db) {
+      result == facts.has_just_run_out(db, book.branch_id, ended, this_month)
+    }
+  }
+
+  if stage_of(book, ended, this_month) is not :run_out { return false }
   next = months.plus(ended.terms.last_month, 1)
   is_renewed = book.covers.any(cover => {
     cover.line_id == ended.line_id
