@@ -14,6 +14,8 @@ pub data Range { low: Amount, high: Amount }
 pub Range is Json
 
 pub fn Range.has(self, amount: Amount) -> Bool { @low <= amount <= @high }
+pub fn Range.contains(self, other: Range) -> Bool { @has(other.low) and @has(other.high) }
+pub fn Range.overlaps(self, other: Range) -> Bool { @has(other.low) or other.has(@low) }
 
 pub table Unit | label: Str       | prefix: Str | suffix: Str {
   pounds       | "Pounds (£)"     | "£"         | ""

@@ -1,5 +1,6 @@
 // An explanation, as the page is told of it.
 import ../share/amounts { Unit }
+import ../share/flags { Cover }
 import ../share/months { Month }
 import ../share/terms { Terms }
 import ./account { name_of }
@@ -120,7 +121,15 @@ fn has_just_run_out(book: Book, ended: Explanation, this_month: Month) -> Bool {
     cover.line_id == ended.line_id
       and cover.status is :accepted | :waiting
       and cover.terms.include_month(next)
+      and carries_on_range(cover, ended)
   })
 
   book.lacks_return(next) and not is_renewed and not book.line(ended.line_id).is_retired
+}
+
+// A renewal may expect a somewhat different range. An earlier explanation isn't a renewal, so it
+// only counts if nothing has been lost.
+fn carries_on_range(cover: Cover, ended: Explanation) -> Bool {
+  (range, agreed) = (cover.terms.range, ended.terms.range)
+  if cover.number > ended.number { range.overlaps(agreed) } else { range.contains(agreed) }
 }
