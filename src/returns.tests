@@ -71,6 +71,29 @@ test "the form lets a covered figure through, and says why another isn't covered
   })
 }
 
+test "a figure is compared with the explanation that used to cover it, and not with another"
+    with scenarios, test_tabs {
+  play(() => {
+    firm = new_firm()
+    firm.explain(firm.refit())
+    firm.explain(proposal(firm.wages, range(15_000, 17_000), "2026-11", "2027-06", "A vacancy"))
+    for number in 1..=2 { firm.accept(number) }
+
+    tab = firm.ann.open_tab("/branches/{firm.leeds}/returns/2027-02/file")
+    tab.type("Wages", "25000")
+    tab.type("Refunds", "0")
+    wait(1s)
+    expect tab.has_text(css("form"), "Your explanation ran out in January 2027")
+    expect (tab.value("Lowest"), tab.value("Highest")) == ("24000.00", "26000.00")
+    tab.type("Reason", "The refit is late")
+    tab.click("File return")
+
+    raes = firm.rae.open_tab("/")
+    expect raes.texts(css("article .badge")) == ["Explanation ran out"]
+    expect raes.texts(css(".facts a")) == ["£24,000 to £26,000, Nov 2026 to Jan 2027"]
+  })
+}
+
 test "each odd figure gets its own reason, which outlasts retyping the figure"
     with scenarios, test_tabs {
   play(() => {
