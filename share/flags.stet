@@ -52,8 +52,25 @@ pub type Surprise =
   | beyond(agreed: Cover)   // An explanation is in force, but the figure is outside its range.
   | ran_out(agreed: Cover)  // An explanation ended the month before.
 
-// `covers` are those of one branch.
-pub fn surprise(line_id: Str, month: Month, covers: [Cover]) -> Surprise {
+pub fn Figure.surprise(self, covers: [Cover]) -> Surprise {
+  surprise(@line_id, @month, Range { low: @amount, high: @amount }, covers)
+}
+
+// Finds what was agreed before, for amounts in a range. `covers` are those of one branch.
+pub fn surprise(line_id: Str, month: Month, range: Range, covers: [Cover]) -> Surprise {
+  claim match result {
+    :fresh => every it in covers { not is_current(it, line_id, month) }
+    :beyond(it) =>
+      covers.has(it) and is_current(it, line_id, month) and month <= it.terms.last_month
+    :ran_out(it) =>
+      covers.has(it) and is_current(it, line_id, month) and month > it.terms.last_month
+  }
+
+  // It never names one that's about other amounts, if there's one about these.
+  claim if any it in covers { is_current(it, line_id, month) and shares_amounts(it, range) } {
+    result.agreed() is some(named) and shares_amounts(named, range)
+  }
+
   accepted = covers.filter(cover => cover.status == :accepted and cover.line_id == line_id)
   in_force = accepted.last_where(cover => cover.terms.include_month(month))
   if in_force is some(agreed) { return :beyond(agreed) }
@@ -78,6 +95,18 @@ pub spec fn misses(cover: Cover, figure: Figure) -> Bool {
     or figure.month > cover.terms.last_month
     or figure.amount < cover.terms.range.low
     or figure.amount > cover.terms.range.high
+}
+
+// Whether it was accepted for this line, and is in force in this month or ended just before it.
+pub spec fn is_current(cover: Cover, line_id: Str, month: Month) -> Bool {
+  cover.status == :accepted
+    and cover.line_id == line_id
+    and cover.terms.first_month <= month
+    and cover.terms.last_month.months_until(month) <= 1
+}
+
+pub spec fn shares_amounts(cover: Cover, range: Range) -> Bool {
+  cover.terms.range.low <= range.high and range.low <= cover.terms.range.high
 }
 
 // Whatever a manager asks for, it hides no flag unless a reviewer accepts it.

@@ -44,9 +44,9 @@ test "an explanation covers only its own branch and line, once it's accepted" {
 }
 
 test "a surprise is beyond what was agreed, follows one that ran out, or is fresh" {
-  expect surprise("wages", month("2027-01"), [agreed()]) == :beyond(agreed())
-  expect surprise("wages", month("2027-02"), [agreed()]) == :ran_out(agreed())
-  expect surprise("wages", month(each("2026-10", "2027-03")), [agreed()]) == :fresh
-  expect surprise("wages", month("2027-02"), [Cover { ..agreed(), status: :returned }]) == :fresh
-  expect surprise("wages", month("2027-02"), [Cover { ..agreed(), line_id: "rent" }]) == :fresh
+  expect wages("2027-01", 45).surprise([agreed()]) == :beyond(agreed())
+  expect wages("2027-02", 45).surprise([agreed()]) == :ran_out(agreed())
+  expect wages(each("2026-10", "2027-03"), 45).surprise([agreed()]) == :fresh
+  expect wages("2027-02", 45).surprise([Cover { ..agreed(), status: :returned }]) == :fresh
+  expect wages("2027-02", 45).surprise([Cover { ..agreed(), line_id: "rent" }]) == :fresh
 }

@@ -38,7 +38,8 @@ pub fn case_for(db: State, user: User, book: Book, saved: Explanation, this_mont
   figures = book.figures_on(saved.line_id)
     .filter(it => saved.cover().includes(it) and book.standing(it) is not :normal)
   flagged = figures.first_where(figure => book.standing(figure).is_flagged())
-  surprise = flags.surprise(saved.line_id, flagged?.month else saved.terms.first_month, book.covers)
+  surprise = flagged?.surprise(book.covers)
+    else flags.surprise(saved.line_id, saved.terms.first_month, saved.terms.range, book.covers)
   is_waiting = saved.status is :waiting
   earlier = if is_waiting and surprise.agreed() is some(agreed) {
     some(agreed.number)

@@ -124,7 +124,7 @@ fn reasons_for(book: Book, filing: Filing, proposals: [Proposal]) -> List<Reques
   flagged = filing.figures().filter(figure => book.standing(figure) is :needs_reason)
   requests = flagged.map(figure => Request {
     proposal: proposal_for(book, figure, proposals),
-    follows: flags.surprise(figure.line_id, figure.month, book.covers).agreed()?.number,
+    follows: figure.surprise(book.covers).agreed()?.number,
   })
 
   prove every i, figure in flagged { asks_for(requests[i].proposal, figure) }

@@ -119,8 +119,17 @@ pub fn Model.odd_figures_in(self, asked: Asked) -> List<Spot> {
 pub fn Model.occasion(self, asked: Asked) -> Occasion {
   flagged = @odd_figures_in(asked).first_where(spot => @standing(spot) is :in_review)
   when = flagged?.when else asked.months.from
-  agreed =
-    @asked.filter(it => (it.place, it.item) == (asked.place, asked.item) and it.status is :accepted)
+  levels = flagged.map(spot => between(@figures[spot], @figures[spot])) else asked.levels
+  current = @asked.filter(it => {
+    (it.place, it.item) == (asked.place, asked.item)
+      and it.status is :accepted
+      and (it.months.has(when) or it.months.has(when - 1))
+  })
+
+  // One that's about other amounts only counts if they all are.
+  agreed = current.filter(
+    it => it.levels.meets(levels) or not current.any(other => other.levels.meets(levels))
+  )
   occasion_for(
     flagged is not none,
     agreed.any(it => it.months.has(when)),

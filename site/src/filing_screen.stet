@@ -118,7 +118,7 @@ view SheetLine(
         reason={edit @reason}
         figure={figure}
         prompt={prompt}
-        surprise={flags.surprise(figure.line_id, figure.month, covers)}
+        surprise={figure.surprise(covers)}
       />
     }
   </div>
