@@ -39,6 +39,6 @@ The brief doesn't settle these. Each has the answer that the app gives today.
 - An explanation is refused if one that's accepted or waiting already includes all of its range and months.
 - Returning an explanation takes a note, and the branch's managers are emailed a link to it.
 - An accepted explanation has run out once its last month has ended, unless that month's return is still owed. It's then in the queue and on the branch's to-do list, until the next month's return is in or isn't owed, its line is retired, or another explanation takes over. That one has to be accepted or waiting, be on the same line, include the next month, and have all of its range, or some of it if it was sent later.
-- A flagged figure counts as "ran out" in the month after an explanation ends, and as a fresh surprise after that.
+- A flagged figure counts as "ran out" in the month after an explanation ends, and as a fresh surprise after that. If a line has several explanations, a figure or a request is compared with one whose range it meets, where there is one.
 - A manager has one branch, and a branch may have several managers. Someone who is moved loses sight of their old branch at once.
 - No two branches or lines share a name, and a month that someone chooses has to be within ten years of today. A return that has grown older than that can still be filed, corrected and explained.

@@ -71,11 +71,17 @@ pub fn surprise(line_id: Str, month: Month, range: Range, covers: [Cover]) -> Su
     result.agreed() is some(named) and shares_amounts(named, range)
   }
 
-  accepted = covers.filter(cover => cover.status == :accepted and cover.line_id == line_id)
-  in_force = accepted.last_where(cover => cover.terms.include_month(month))
+  current = covers.filter(cover => {
+    cover.status == :accepted
+      and cover.line_id == line_id
+      and (cover.terms.include_month(month) or cover.terms.last_month.months_until(month) == 1)
+  })
+
+  related = current.filter(cover => cover.terms.range.overlaps(range))
+  nearest = if related.is_empty() { current } else { related }
+  in_force = nearest.last_where(cover => cover.terms.include_month(month))
   if in_force is some(agreed) { return :beyond(agreed) }
-  just_ended = accepted.last_where(cover => cover.terms.last_month.months_until(month) == 1)
-  if just_ended is some(agreed) { :ran_out(agreed) } else { :fresh }
+  if nearest.last() is some(agreed) { :ran_out(agreed) } else { :fresh }
 }
 
 pub fn Surprise.agreed(self) -> Cover? {
