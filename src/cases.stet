@@ -35,6 +35,11 @@ export query show(user: User, db: State, now: Now, branch_id: Text, number: Int)
 pub fn case_for(db: State, user: User, book: Book, saved: Explanation, this_month: Month) -> Case {
   claim if book.matches(db) { result.presents(db, book.branch_id, saved) }
 
+  // The queue has a case for each waiting explanation. So a case mustn't grow with the others that
+  // a manager sends, or repeat a reason for each figure.
+  claim every it in result.trend.covers { it.status == :accepted or it.number == saved.number }
+  claim every it in result.readings { it.explanation is none }
+
   figures = book.figures_on(saved.line_id)
     .filter(it => saved.cover().includes(it) and book.standing(it) is not :normal)
   flagged = figures.first_where(figure => book.standing(figure).is_flagged())

@@ -240,3 +240,66 @@ test "nobody widens, extends, rewords or deletes an explanation" {
   expect not may_save(user_id, role, Explanation { ..original, reason: "A flood" })
   expect not is_allowed(user_id, role, db => db.explanations.remove(("leeds", original.number)))
 }
+
+// A branch's earlier rows are made by repeating a few of these.
+data Sent { status: Status, is_recent: Bool }
+type History = List<Sent> where 1 <= it.size <= 4
+
+fn a_month_ago(is_recent: Bool) -> Moment {
+  Moment.epoch() - if is_recent { 720h - 1s } else { 720h }
+}
+
+test "a branch has up to 500 explanations that are waiting, or were sent lately and withdrawn" (
+  history: History,
+) {
+  var db = starting_state(), unreviewed = 1
+  pattern = history + [Sent { status: :withdrawn, is_recent: true }]
+  while unreviewed < 499 {
+    number = db.explanations.size() + 1
+    sent = pattern[number % pattern.size]
+    save(edit db, Explanation {
+      ..asked(number),
+      status: sent.status,
+      sent_at: a_month_ago(sent.is_recent),
+    })
+
+    if sent.status is :waiting or (sent.status is :withdrawn and sent.is_recent) { unreviewed += 1 }
+  }
+
+  for has_room in [true, false] {
+    next = asked(db.explanations.size() + 1)
+    expect is_allowed_from(db, "ann", :manager, after => save(edit after, next)) == has_room
+    save(edit db, next)
+  }
+
+  yorks = Explanation { ..asked(1), branch_id: "york", author_id: "bo" }
+  expect is_allowed_from(db, "bo", :manager, after => save(edit after, yorks))
+  expect is_allowed_from(
+    db,
+    "rae",
+    :reviewer,
+    after => save(edit after, decided(1, :returned, "rae")),
+  )
+}
+
+test "a branch files up to 500 times in 30 days" {
+  var db = starting_state()
+  for number in 2..=509 {
+    filing = Filing { ..january("leeds", 15), filed_at: a_month_ago(is_recent: number > 11) }
+    db.filings.insert(("leeds", number), Private("leeds", filing))
+  }
+
+  for has_room in [true, false] {
+    (number, next) = (db.filings.size() + 1, a_filing("leeds", 16))
+    expect is_allowed_from(db, "ann", :manager, after => after.filings.put(("leeds", number), next))
+      == has_room
+    db.filings.put(("leeds", number), next)
+  }
+
+  expect is_allowed_from(
+    db,
+    "bo",
+    :manager,
+    after => after.filings.put(("york", 1), a_filing("york", 15)),
+  )
+}
