@@ -37,6 +37,8 @@ The brief doesn't settle these. Each has the answer that the app gives today.
 - A figure that a waiting explanation includes can be filed with no second reason. It stays flagged until that's accepted.
 - Revising a waiting explanation withdraws it.
 - An explanation is refused if one that's accepted or waiting already includes all of its range and months.
+- A branch can have up to 500 explanations that are waiting, or were sent in the past 30 days and withdrawn. It can file or correct a return up to 500 times in 30 days.
+- An explanation's chart shows it beside those that are accepted. A line's chart shows every waiting one too.
 - Returning an explanation takes a note, and the branch's managers are emailed a link to it.
 - An accepted explanation has run out once its last month has ended, unless that month's return is still owed. It's then in the queue and on the branch's to-do list, until the next month's return is in or isn't owed, its line is retired, or another explanation takes over. That one has to be accepted or waiting, be on the same line, include the next month, and have all of its range, or some of it if it was sent later.
 - A flagged figure counts as "ran out" in the month after an explanation ends, and as a fresh surprise after that. If a line has several explanations, a figure or a request is compared with one whose range it meets, where there is one.

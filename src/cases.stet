@@ -6,7 +6,7 @@ import ../share/months { Month, month_of, plus }
 import ./access
 import ./book { Book }
 import ./facts
-import ./readings { Reading, is_listed, reading_of }
+import ./readings { Reading, bare_reading, is_listed }
 import ./records { Explanation }
 import ./state { State }
 import ./summaries { Summary, summarize }
@@ -55,14 +55,9 @@ pub fn case_for(db: State, user: User, book: Book, saved: Explanation, this_mont
   Case {
     summary: summarize(db, book, saved, this_month),
     occasion: if is_waiting { occasion_of(surprise, has_flag: flagged is not none) } else { none },
-    readings: figures.map(figure => reading_of(db, book, figure, this_month)),
+    readings: figures.map(figure => bare_reading(book, figure)),
     normal: book.line(saved.line_id).normal.in_month(saved.terms.first_month),
-    trend: trend_of(
-      book,
-      saved.line_id,
-      plus(saved.terms.first_month, -8),
-      plus(saved.terms.last_month, 1),
-    ),
+    trend: trend_around(book, saved),
     earlier: book.explanations
       .first_where(it => it.number == earlier)
       .map(it => summarize(db, book, it, this_month)),
@@ -72,6 +67,13 @@ pub fn case_for(db: State, user: User, book: Book, saved: Explanation, this_mont
     may_decide: is_waiting and access.may_decide(user, saved),
     may_change: saved.status is not :withdrawn and access.manages(db, user, book.branch_id),
   }
+}
+
+fn trend_around(book: Book, saved: Explanation) -> Trend {
+  (first, last) = (plus(saved.terms.first_month, -8), plus(saved.terms.last_month, 1))
+  trend = trend_of(book, saved.line_id, first, last)
+  covers = trend.covers.filter(it => it.status is :accepted or it.number == saved.number)
+  Trend { ..trend, covers }
 }
 
 // Whether this is about that explanation, and lists just the odd figures that its terms include.

@@ -24,19 +24,24 @@ pub fn reading_of(db: State, book: Book, figure: Figure, this_month: Month) -> R
     result.standing == facts.standing(db, book.branch_id, figure)
   }
 
-  line = book.line(figure.line_id)
-  standing = book.standing(figure)
+  reading = bare_reading(book, figure)
   explanation = book.explanations.last_where(
-    it => it.status == status_behind(standing) and it.cover().includes(figure)
+    it => it.status == status_behind(reading.standing) and it.cover().includes(figure)
   )
+  Reading { ..reading, explanation: explanation.map(it => summarize(db, book, it, this_month)) }
+}
+
+// The same, without its explanation.
+pub fn bare_reading(book: Book, figure: Figure) -> Reading {
+  line = book.line(figure.line_id)
   Reading {
     figure,
     branch_name: book.branch.name,
     line_name: line.name,
     unit: line.unit,
     normal: line.normal.in_month(figure.month),
-    standing,
-    explanation: explanation.map(saved => summarize(db, book, saved, this_month)),
+    standing: book.standing(figure),
+    explanation: none,
   }
 }
 

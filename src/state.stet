@@ -10,6 +10,7 @@ import ../share/months { Month }
 import ../share/normal { Normal }
 import ./book { Book }
 import ./facts
+import ./quotas
 import ./records { BranchTable, Explanation, Filing, open }
 import ./roles { Role }
 
@@ -190,6 +191,27 @@ pub State is saved_state.Stored {
 
     kept_reasons = tx.keeps_rule("a withdrawal never takes a figure's reason away", reasons_remain)
     proved require kept_reasons
+
+    // Quotas. No mutation tests these, so a manager who reaches one is shown its message.
+    tx.guard_rule(
+      "a branch can't pile up filings",
+      filings.all_new_values(
+        before.filings,
+        it => it.owner,
+        id => quotas.filings_fit(filings, read_as(id), tx.now),
+      ),
+      message: "A branch can file and correct its returns up to 500 times in 30 days.",
+    )
+
+    tx.guard_rule(
+      "a branch can't pile up explanations",
+      explanations.all_new_values(
+        before.explanations,
+        it => it.owner,
+        id => quotas.explanations_fit(explanations, read_as(id), tx.now),
+      ),
+      message: "A branch can have up to 500 explanations that are waiting or were lately withdrawn.",
+    )
   }
 }
 

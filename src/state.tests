@@ -266,12 +266,13 @@ test "a branch has up to 500 explanations that are waiting, or were sent lately 
     if sent.status is :waiting or (sent.status is :withdrawn and sent.is_recent) { unreviewed += 1 }
   }
 
-  for has_room in [true, false] {
+  for has_room in [true, false, false] {
     next = asked(db.explanations.size() + 1)
     expect is_allowed_from(db, "ann", :manager, after => save(edit after, next)) == has_room
     save(edit db, next)
   }
 
+  // Leeds is now over its limit, which stops neither another branch nor a review.
   yorks = Explanation { ..asked(1), branch_id: "york", author_id: "bo" }
   expect is_allowed_from(db, "bo", :manager, after => save(edit after, yorks))
   expect is_allowed_from(
