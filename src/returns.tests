@@ -117,6 +117,41 @@ test "each odd figure gets its own reason, which outlasts retyping the figure"
   })
 }
 
+test "an explanation's range and last month outlast retyping its figure" with scenarios, test_tabs {
+  play(() => {
+    firm = new_firm()
+    tab = firm.ann.open_tab("/branches/{firm.leeds}/returns/2026-11/file")
+    for (label, text) in [
+      ("Refunds", "0"),
+      ("Wages", "2500"),
+      ("Reason", "Refit"),
+      ("Lowest", "24000"),
+      ("Highest", "26000"),
+      ("Last month that it applies", "January 2027"),
+      ("Wages", ""),
+      ("Wages", "25000"),
+    ] {
+      tab.type(label, text)
+      wait(1s)
+    }
+
+    tab.click("File return")
+    expect firm.ann.send(Server.explanations.list()).map(it => it.terms) == [firm.refit().terms]
+  })
+}
+
+test "a return's figures outlast a reload" with scenarios, test_tabs {
+  play(() => {
+    firm = new_firm()
+    tab = firm.ann.open_tab("/branches/{firm.leeds}/returns/2026-11/file")
+    tab.type("Wages", "20000")
+    wait(1s)
+    tab.reload()
+    wait(1s)
+    expect tab.value("Wages") == "20000"
+  })
+}
+
 test "a form stops asking for a reason that's accepted while it's open" with scenarios, test_tabs {
   play(() => {
     firm = new_firm()
