@@ -30,6 +30,7 @@ The brief doesn't settle these. Each has the answer that the app gives today.
 - A return falls due when its month ends, at midnight UTC. It can be filed from the start of that month, and months can be filed in any order.
 - A branch owes a return for every month from its first to its last. A branch that's no longer needed is closed, and a line is retired.
 - A return needs a figure on every line that's in use when it's first filed.
+- A return or an explanation that hasn't been sent is kept on that device, until its manager cancels it or signs out.
 - A filed return can be corrected at any time. Its history shows who changed what.
 - Figures have up to two decimal places and may be negative. A line's normal range is the same for every branch.
 - A new normal range replaces any change that was set for a later month. If it flags a figure that's already filed, the branch owes a reason for that.

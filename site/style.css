@@ -69,6 +69,8 @@ h3 > a:hover { text-decoration: underline }
 .sheet-line > :first-child small { display: block; color: var(--muted-foreground) }
 .sheet-line > :first-child .agreed { color: var(--success) }
 .reason-fields { grid-column: 1 / -1; display: grid; grid-template-columns: 3fr 2fr; gap: .85rem 1.25rem; align-items: end; padding: 1rem; border-radius: var(--radius); background: var(--muted); border: 1px solid var(--border) }
+.reason-fields > * { margin-block: 0 }
+.reason-fields[hidden] { display: none }
 .reason-fields > p, .reason-fields > .whole-row { grid-column: 1 / -1; max-width: none }
 
 @media (max-width: 48rem) {

@@ -152,6 +152,19 @@ test "a return's figures outlast a reload" with scenarios, test_tabs {
   })
 }
 
+test "Enter files a figure that has only just been put back to normal" with scenarios, test_tabs {
+  play(() => {
+    firm = new_firm()
+    tab = firm.ann.open_tab("/branches/{firm.leeds}/returns/2026-11/file")
+    tab.type("Refunds", "0")
+    tab.type("Wages", "2000")
+    wait(1s)
+    tab.type("Wages", "20000")
+    tab.press("enter")
+    expect firm.standings("2026-11") == [:normal, :normal]
+  })
+}
+
 test "a form stops asking for a reason that's accepted while it's open" with scenarios, test_tabs {
   play(() => {
     firm = new_firm()

@@ -1,5 +1,6 @@
 // The form for an explanation that's sent apart from a return. It can start from an earlier
 // explanation, which it `follows`, or from the `month` of a flagged figure.
+import drafts
 import editing { Draft }
 import router
 import widgets/toasts
@@ -11,7 +12,7 @@ import ../../src/explanations { Proposal }
 import ../../src/summaries { Summary }
 import ../../src/trends
 import ./chart { Chart, Legend }
-import ./form_parts { AmountInput, FormButtons, MonthOptions }
+import ./form_parts { AmountInput, MonthOptions }
 import ./labels { Conversation }
 import ./layout { Shell }
 
@@ -63,10 +64,19 @@ view ExplainScreen(
         unit={@history.trend.unit}
         this_month={@me.this_month}
       />
-      <FormButtons
-        submit="Send for review"
-        on.cancel={router.push("/branches/{branch_id}/lines/{line_id}")}
-      />
+      <drafts.Autosave name="explanation after {follows else 0}"/>
+      <footer>
+        <button class="primary">"Send for review"</button>
+        <button
+          type="button"
+          on.click={
+            form.reset()
+            router.push("/branches/{branch_id}/lines/{line_id}")
+          }
+        >
+          "Cancel"
+        </button>
+      </footer>
     </form>
     <div class="stack">
       <Chart trend={@history.trend} proposed={@draft.terms.value()}/>

@@ -1,4 +1,5 @@
 // The form for a month's return. It asks for a reason as soon as a figure needs one.
+import drafts
 import editing { Draft }
 import router
 import widgets/toasts
@@ -57,9 +58,18 @@ view FilingScreen(
         />
       }
     </div>
+    <drafts.Autosave name="return"/>
     <footer>
       <button class="primary">"{@verb} return"</button>
-      <button type="button" on.click={router.push("/")}>"Cancel"</button>
+      <button
+        type="button"
+        on.click={
+          form.reset()
+          router.push("/")
+        }
+      >
+        "Cancel"
+      </button>
     </footer>
   </form>
 }
@@ -73,8 +83,8 @@ view SheetLine(
   edit amount: Draft<Amount?>,
 ) {
   // The figure is judged once the typing pauses, or the first digit of 20,000 would be flagged.
+  // Judging it in `on.change` too would stop the page from bringing reasons back after a reload.
   var settled: Amount? = @amount.value()
-  var reason = ""  // This is kept here so that it outlasts retyping the figure.
   live figure = @settled.map(it => Figure { branch_id, line_id: prompt.line_id, month, amount: it })
   live standing = @figure.map(it => flags.judge(it, prompt.normal, covers))
   live in_force = covers.filter(cover => {
@@ -106,20 +116,18 @@ view SheetLine(
         unit={prompt.unit}
         aria-label={prompt.name}
         value={edit @amount}
-        on.change={@settled = @amount.value()}
+        on.keydown.enter={@settled = @amount.value()}
       />
     </div>
     <div role="status">
       if @standing is some(standing) { <StandingBadge standing={standing}/> }
     </div>
-    if @figure is some(figure) and @standing == :needs_reason {
-      <ReasonFields
-        name="proposals[{position}]"
-        reason={edit @reason}
-        figure={figure}
-        prompt={prompt}
-        surprise={figure.surprise(covers)}
-      />
-    }
+    <ReasonFields
+      name="proposals[{position}]"
+      month={month}
+      prompt={prompt}
+      flagged={if @standing == :needs_reason { @figure } else { none }}
+      covers={covers}
+    />
   </div>
 }

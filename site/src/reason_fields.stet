@@ -1,43 +1,49 @@
 // What a return's form asks about a flagged figure. The fields' names spell out a Proposal.
 import ../../share/amounts { Amount, Range, Unit }
-import ../../share/flags { Figure, Surprise }
-import ../../share/months
+import ../../share/flags { Cover, Figure, Surprise }
+import ../../share/months { Month }
 import ../../share/terms { max_months }
 import ../../src/returns { Prompt }
 import ./form_parts { MonthOptions, RangeFields }
 
+// With no flagged figure, the fields are hidden and aren't sent. They stay in the form, so that
+// what's in them outlasts retyping the figure.
 pub view ReasonFields(
   name: HtmlName,
-  edit reason: Text,
-  figure: Figure,
+  month: Month,
   prompt: Prompt,
-  surprise: Surprise,
+  flagged: Figure?,
+  covers: [Cover],
 ) {
-  live agreed = surprise.agreed()?.terms
-  live last_month = max(figure.month, @agreed?.last_month else figure.month)
+  live surprise = flagged?.surprise(covers)
+  live agreed = @surprise?.agreed()?.terms
+  live last_month = max(month, @agreed?.last_month else month)
 
-  <div class="reason-fields" role="group" aria-label="Explain {prompt.name}">
-    <p>{why_it_is_flagged(surprise, prompt.unit)}</p>
-    <input type="hidden" name="{name}.line_id" value={figure.line_id}/>
-    <input type="hidden" name="{name}.terms.first_month" value="{figure.month}"/>
+  <fieldset
+    class="reason-fields"
+    aria-label="Explain {prompt.name}"
+    hidden={flagged is none}
+    disabled={flagged is none}
+  >
+    if @surprise is some(surprise) { <p>{why_it_is_flagged(surprise, prompt.unit)}</p> }
+    <input type="hidden" name="{name}.line_id" value={prompt.line_id}/>
+    <input type="hidden" name="{name}.terms.first_month" value="{month}"/>
     <div class="whole-row">
-      <label>
-        "Reason" <textarea name="{name}.reason" value={edit @reason} required></textarea>
-      </label>
+      <label>"Reason" <textarea name="{name}.reason" required></textarea></label>
     </div>
     <RangeFields
       legend="Range to expect"
       name="{name}.terms.range"
       unit={prompt.unit}
-      initial={@agreed.map(it => stretched(it.range, figure.amount))}
+      initial={stretched(@agreed?.range, flagged?.amount)}
     />
     <label>
       "Last month that it applies"
       <select name="{name}.terms.last_month" value="{@last_month}">
-        <MonthOptions first={figure.month} last={months.plus(figure.month, max_months - 1)}/>
+        <MonthOptions first={month} last={months.plus(month, max_months - 1)}/>
       </select>
     </label>
-  </div>
+  </fieldset>
 }
 
 fn why_it_is_flagged(surprise: Surprise, unit: Unit) -> Text {
@@ -48,6 +54,7 @@ fn why_it_is_flagged(surprise: Surprise, unit: Unit) -> Text {
   }
 }
 
-fn stretched(range: Range, amount: Amount) -> Range {
+fn stretched(agreed: Range?, typed: Amount?) -> Range? {
+  (range, amount) = (try agreed, try typed)
   Range { low: min(range.low, amount), high: max(range.high, amount) }
 }
