@@ -1,8 +1,11 @@
 // An explanation's own screen, and the form that sends one.
+import calls { Seen }
 import test_tabs { css }
 import server/scenarios { wait }
 import ../share/amounts { range }
+import ../share/months { month }
 import ./firm { new_firm, proposal }
+import ./lines
 import ./main { play }
 
 test "an explanation is returned, revised and accepted" with scenarios, test_tabs {
@@ -60,5 +63,15 @@ test "a manager explains a figure in advance, and then withdraws that" with scen
     tab.click("Withdraw")
     tab.click("Withdraw it")
     expect firm.stages() == [:withdrawn]
+  })
+}
+
+test "a reviewer is shown the range that flagged the figure" with scenarios, test_tabs {
+  play(() => {
+    firm = new_firm()
+    refunds = Seen.of(firm.office.send(Server.lines.list())[1])
+    firm.office.send(Server.lines.change_range(refunds, month("2027-01"), range(0, 300)))
+    firm.file("2027-01", 20_000, 400, [proposal(firm.refunds, range(0, 600), "2026-11", "2027-02")])
+    expect firm.rae.open_tab("/").has_text(css(".facts"), "£0 to £300")
   })
 }
