@@ -2,7 +2,7 @@
 import calls { Seen }
 import test_tabs { css }
 import server/scenarios { wait }
-import ../share/amounts { range }
+import ../share/amounts { Number, range }
 import ../share/months { month }
 import ./firm { new_firm, proposal }
 import ./lines
@@ -73,5 +73,34 @@ test "a reviewer is shown the range that flagged the figure" with scenarios, tes
     firm.office.send(Server.lines.change_range(refunds, month("2027-01"), range(0, 300)))
     firm.file("2027-01", 20_000, 400, [proposal(firm.refunds, range(0, 600), "2026-11", "2027-02")])
     expect firm.rae.open_tab("/").has_text(css(".facts"), "£0 to £300")
+  })
+}
+
+// From this many months after October, refunds are normally up to this many hundreds.
+data NewRange { after: MonthsAfter, hundreds: Hundreds }
+type MonthsAfter = Int where 0 <= it <= 5
+type Hundreds = Int where 3 <= it <= 5
+type NewRanges = List<NewRange> where 1 <= it.size <= 4
+
+test "a case gives the normal range for each of its months" (changes: NewRanges)
+    with scenarios, test_tabs {
+  set_time_limit(5m)
+  play(() => {
+    firm = new_firm()
+    var highs = List.filled(6, 500)
+    for change in changes {
+      (start, high) = (plus(month("2026-10"), change.after), change.hundreds * 100)
+      refunds = Seen.of(firm.office.send(Server.lines.list())[1])
+      firm.office.send(Server.lines.change_range(refunds, start, range(0, Number(high))))
+      highs[change.after..].fill(high)
+    }
+
+    var expected: List<Text> = ["£0 to £{highs[1]}"]
+    for (at, name) in [(2, "Dec 2026"), (3, "Jan 2027"), (4, "Feb 2027")] {
+      if highs[at] != highs[at - 1] { expected.push("£0 to £{highs[at]} from {name}") }
+    }
+
+    firm.explain(proposal(firm.refunds, range(0, 600), "2026-11", "2027-02"))
+    expect firm.rae.open_tab("/").texts(css(".facts dd"))[0] == expected.join(", then ")
   })
 }
