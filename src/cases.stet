@@ -1,6 +1,5 @@
 // An explanation, with all that someone needs in order to decide on it.
 import server/backend { Now, User }
-import ../share/amounts { Range }
 import ../share/flags { Figure, Surprise }
 import ../share/months { Month, month_of, plus }
 import ./access
@@ -19,7 +18,6 @@ pub data Case {
   summary: Summary,
   occasion: Occasion?,      // none once it has been decided
   readings: List<Reading>,  // the odd figures that its terms include
-  normal: Range,            // in its first month
   trend: Trend,
   earlier: Summary?,  // what was agreed before, or else the one that it revises
   later: List<Summary>,
@@ -56,7 +54,6 @@ pub fn case_for(db: State, user: User, book: Book, saved: Explanation, this_mont
     summary: summarize(db, book, saved, this_month),
     occasion: if is_waiting { occasion_of(surprise, has_flag: flagged is not none) } else { none },
     readings: figures.map(figure => bare_reading(book, figure)),
-    normal: book.line(saved.line_id).normal.in_month(saved.terms.first_month),
     trend: trend_around(book, saved),
     earlier: book.explanations
       .first_where(it => it.number == earlier)

@@ -42,7 +42,7 @@ view Facts(case: Case) {
       </dd>
     }
     <dt>"Normal"</dt>
-    <dd>{unit.show_range(case.normal)}</dd>
+    <dd>{normal_text(case)}</dd>
     <dt>"Expect"</dt>
     <dd><strong>{unit.show_range(terms.range)}</strong></dd>
     <dt>"For"</dt>
@@ -54,6 +54,20 @@ view Facts(case: Case) {
       <dd><a href={explanation_link(earlier)}>{terms_text(earlier.terms, unit)}</a></dd>
     }
   </dl>
+}
+
+// Head office may change the normal range partway through an explanation's months.
+fn normal_text(case: Case) -> Text {
+  Summary { terms, unit, .. } = case.summary
+  points = case.trend.points.filter(point => terms.include_month(point.month))
+  var text = unit.show_range(points[0].normal)
+  for i in 1..points.size {
+    if points[i].normal != points[i - 1].normal {
+      text.add(", then {unit.show_range(points[i].normal)} from {months.short(points[i].month)}")
+    }
+  }
+
+  text
 }
 
 view FiledFigure(reading: Reading) {
