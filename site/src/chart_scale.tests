@@ -14,3 +14,8 @@ test "every amount is on the chart" (amounts: List<Amount>) {
   expect amounts.all(amount => 0.0 <= scale.y(amount) <= 100.0)
   expect 2 <= scale.ticks().size <= 6
 }
+
+test "a box for months after the chart's last has no width" {
+  scale = Scale.fitting(month("2026-11"), 4, [0, 100])
+  expect scale.area(range(0, 100), month("2027-06"), month("2027-06")).width == 0.0
+}
