@@ -19,3 +19,12 @@ test "a box for months after the chart's last has no width" {
   scale = Scale.fitting(month("2026-11"), 4, [0, 100])
   expect scale.area(range(0, 100), month("2027-06"), month("2027-06")).width == 0.0
 }
+
+test "a box is as wide as those of its months that are on the chart" {
+  (start, length) = (each(-6..=8), each(1..=8))
+  scale = Scale.fitting(month("2026-11"), 4, [0, 100])
+  first = months.plus(scale.first_month, start)
+  area = scale.area(range(0, 100), first, months.plus(first, length - 1))
+  expect area.width == 25.0 * F64([0, 1, 2, 3].count(column => start <= column < start + length))
+  expect 0.0 <= area.x and area.x + area.width <= 100.0
+}
