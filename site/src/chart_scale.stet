@@ -39,8 +39,8 @@ pub fn Scale.y(self, amount: Number) -> F64 { 100.0 * F64(@top - amount) / F64(@
 
 // Gives a range's box over some months, cut off at the chart's sides.
 pub fn Scale.area(self, range: Range, first: Month, last: Month) -> Area {
-  left = @across(F64(max(0, @first_month.months_until(first))))
-  right = @across(F64(min(@month_count, @first_month.months_until(last) + 1)))
+  left = @across(F64(@first_month.months_until(first).clamp(0, @month_count)))
+  right = @across(F64((@first_month.months_until(last) + 1).clamp(0, @month_count)))
 
   // A range of a single amount still has to be seen.
   height = max(0.5, @y(range.low) - @y(range.high))
