@@ -36,6 +36,12 @@ export mutation send(
   follows: Int?,
   proposal: Proposal,
 ) -> Int {
+  claim if succeeds {
+    records.saved(db.explanations, branch_id, result) is some(sent)
+      and (sent.line_id, sent.terms, sent.reason)
+        == (proposal.line_id, proposal.terms, proposal.reason)
+  }
+
   book = access.own_book(db, user, branch_id)
   book.check_has_line(proposal.line_id)
 

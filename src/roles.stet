@@ -14,6 +14,9 @@ pub table Role.rank(self) -> Int {
   :head_office => 5
 }
 
+// The claims about who may see and do what compare ranks, so they rely on this.
+claim Role.manager.rank() < Role.reviewer.rank() < Role.head_office.rank()
+
 pub fn with_rank(rank: Int) -> Role {
   if rank >= Role.head_office.rank() { return :head_office }
   if rank >= Role.reviewer.rank() { :reviewer } else { :manager }

@@ -27,9 +27,13 @@ pub data Summary {
   decision: Remark?,
 }
 
-// Whether this names that explanation, and has the terms that a decision would apply to.
+// Whether this names that explanation, and has the line, terms and reason that it was sent with.
 pub spec fn Summary.is_of(self, saved: Explanation) -> Bool {
-  @branch_id == saved.branch_id and @number == saved.number and @terms == saved.terms
+  @branch_id == saved.branch_id
+    and @number == saved.number
+    and @line_id == saved.line_id
+    and @terms == saved.terms
+    and @reason.text == saved.reason
 }
 
 pub fn summarize(db: State, book: Book, saved: Explanation, this_month: Month) -> Summary {
@@ -40,7 +44,7 @@ pub fn summarize(db: State, book: Book, saved: Explanation, this_month: Month) -
     branch_id: saved.branch_id,
     branch_name: book.branch.name,
     number: saved.number,
-    line_id: line.id,
+    line_id: saved.line_id,
     line_name: line.name,
     unit: line.unit,
     terms: saved.terms,
