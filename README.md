@@ -17,7 +17,7 @@ These are proved for every mutation, and the store also checks each change again
 - Only head office changes lines, ranges, branches, and who manages which. The same for roles and accounts is only tested.
 - No line or branch is deleted, a line keeps its unit, and a manager is only given a branch that exists.
 
-It's also proved that a saved filing has the month that was asked for and the figures that the server answers with, and that a new normal range is saved from its month on, leaving earlier months and other lines alone. Merging two people's corrections is only tested.
+It's also proved that a saved filing has the month that was asked for and the figures that the server answers with, and that a new normal range is saved from its month on, leaving earlier months and other lines alone. An explanation that's sent by itself is saved with the line, terms and reason that were given, and accepting or returning one does just that, to just that one. Merging two people's corrections is only tested. The limits on how much a branch can send in are checked on every change.
 
 ### What's shown
 These are proved of the server's answers, from the saved rows on. A branch's figures are those on its latest filing for each month.
@@ -26,9 +26,10 @@ These are proved of the server's answers, from the saved rows on. A branch's fig
 |-|-|
 | A return lists just its figures. Each is flagged exactly when it's outside both that month's normal range and every accepted explanation for its branch, line and month | The range and the explanation that are shown beside a figure, the history of corrections, and the form's warnings as someone types |
 | An explanation that isn't accepted hides no flag, and adding one never flags a figure that had passed | |
-| Once anything has been sent in, every reviewer gets the queue, and a manager never does. It has every waiting explanation and every flagged figure | That it has every explanation that has just run out. Also its order, its counts, and labels such as "fresh surprise" |
-| Each item in the queue is a waiting explanation, an accepted one whose last month has passed, or a flagged figure with no reason | When one that has run out leaves the queue |
-| The figures that a branch is asked to explain are just its flagged ones that have no reason | The rest of its to-do list: the returns that are due, and the explanations that have run out |
+| Once anything has been sent in, every reviewer gets the queue, and a manager never does. It has every waiting explanation, every one that has just run out, and every flagged figure | Its order, its counts, and labels such as "fresh surprise" |
+| Each item in the queue is a waiting explanation, one that has just run out, or a flagged figure with no reason. An explanation there has the terms and reason that were sent | The names, the normal range and the chart beside it |
+| Of the explanations that are in force or have just ended, the rule that picks what was agreed before takes one whose range meets the figure or request, if any does | That the form and the queue show the one that it picked |
+| The figures that a branch is asked to explain are just its flagged ones that have no reason, and it's told of just the explanations that have just run out | The returns that are due |
 | The board is for just reviewers and head office, and has a row for every branch. Each cell has the filed figure and its flag, and is empty only if there's no such figure | Which lines get a column, the month that it opens on, its counts, who has filed, and the download |
 | A branch's returns and explanations can be opened for its managers, reviewers and head office, and nobody else | |
 | No answer or refusal on a manager's screens depends on what other branches have filed or explained. This is for the seven queries that src/privacy.stet lists | The same for mutations, and for any query that isn't listed there. Nothing checks how long an answer takes |
@@ -38,10 +39,12 @@ Everything else is only tested, including the page, the charts and the mail. So 
 
 The proofs trust Stet's store and sign-in, and don't rule out a panic. The rules about what's saved cover this code's changes, so they say nothing of rows that another release saved.
 
-Anyone at head office can demote or disable anyone else there. They could also invite a second address of their own as a manager, and then review what it sends.
+The rules go by accounts, and not by people. NOTES.md's open questions say what that allows. Anyone at head office can also demote or disable anyone else there.
+
+A reviewer's screens read every branch's whole history. With 400 branches, 30 lines and ten years of returns, each query took under 0.3 s. The list of all explanations is sent whole: it loaded with 48,000, and ran out of memory with 72,000. test/flood.py checks that one manager who sends in all that they can doesn't stop those screens.
 
 ## The code
-Start with share/flags.stet, which has the rule that flags a figure. Then read src/records.stet and src/state.stet for what's saved and how it may change, and src/access.stet for who may see it. src/facts.stet defines the brief's words for the claims, and src/privacy.stet is only a proof. The other files in src/ serve the screens in site/src/. Each .tests file tests its namesake, apart from src/firm.tests, the firm that most of them use, and src/model.tests, the model that src/book.tests compares the server with.
+Start with share/flags.stet, which has the rule that flags a figure. Then read src/records.stet and src/state.stet for what's saved and how it may change, and src/access.stet for who may see it. src/facts.stet defines the brief's words for the claims, and src/privacy.stet is only a proof. The other files in src/ serve the screens in site/src/. Each .tests file tests its namesake, apart from src/firm.tests, the firm that most of them use, src/typing.tests, which interrupts the forms, and src/model.tests, the model that src/book.tests compares the server with.
 
 The page uses Stet's look, data tables, dialogs, menus, tabs, toasts, tooltips and icons. It leaves out:
 - The data table's editable grid, since a return is sent whole, and a flagged figure opens a form under its line.
