@@ -42,6 +42,14 @@ export mutation send(
         == (proposal.line_id, proposal.terms, proposal.reason)
   }
 
+  // The only one that this can change is the one that it follows, by withdrawing it.
+  claim every key: (Text, Int) {
+    if succeeds and (old db).explanations.row(key) is not none {
+      identical(db.explanations.row(key), (old db).explanations.row(key))
+        or (key.0 == branch_id and follows == key.1 and is_just_withdrawn(old db, db, key, user.id))
+    }
+  }
+
   book = access.own_book(db, user, branch_id)
   book.check_has_line(proposal.line_id)
 
@@ -118,6 +126,20 @@ spec fn is_just_sent(db: State, key: (Text, Int), author_id: Str) -> Bool {
     and sent.author_id == author_id
     and sent.status == :waiting
     and sent.decision is none
+}
+
+pub spec fn is_just_withdrawn(
+  before: State,
+  after: State,
+  key: (Text, Int),
+  user_id: Text,
+) -> Bool {
+  records.saved(before.explanations, key.0, key.1) is some(was)
+    and records.saved(after.explanations, key.0, key.1) is some(now)
+    and after.explanations.row(key)?.owner == before.explanations.row(key)?.owner
+    and was.status == :waiting
+    and now.decision?.decider_id == user_id
+    and identical(now, Explanation { ..was, status: :withdrawn, decision: now.decision })
 }
 
 fn add(
