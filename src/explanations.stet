@@ -66,6 +66,7 @@ export mutation send(
     // Closing one that's already withdrawn is refused, so two people can't both replace it.
     if earlier.status is :waiting | :withdrawn {
       close(user, edit db, tx.now, branch_id, earlier_number, :withdrawn)
+      prove is_just_withdrawn(old db, db, (branch_id, earlier_number), user.id)
     }
   }
 
