@@ -1,19 +1,11 @@
 # Notes
 
 ## Open questions
-The brief doesn't settle these. Each has the answer that the app gives today. The first three can let an odd figure pass with no independent review, so they need an answer before a release.
+Each has the answer that the app gives today. They can let an odd figure pass with no independent review, and TICKET.md says what's to change.
 
 - **Should a correction that clears a flag be reviewed?** It isn't. A manager whose explanation is returned can correct the figure to a normal one. It then leaves the queue, and only the return's history shows it. The queue could list such corrections.
 - **May someone review a figure that they had a hand in?** Yes, unless their own account wrote the explanation. So a promoted manager can accept a colleague's revision of their own, and head office can invite a second address of theirs as a manager. Barring a branch's former managers would stop the first, and barring head office from reviewing would make the second harder.
 - **Should disabling someone end the invitations that they sent?** It doesn't. Someone who is leaving head office could invite another address of theirs and come back by it, so whoever disables them has to check the list of people.
-- **Has an explanation run out if its last month's return never comes in?** No. It covers no later month, but it's shown as in force and never reaches the queue. It could run out by the calendar instead.
-- **Does the reviewer see a waiting explanation that has no flagged figure?** Yes, so that it can be agreed in advance. That includes one whose figure has been corrected to normal, until its manager withdraws it.
-- **How much may a branch send in with no review?** It can have 500 explanations that are waiting, or were sent in the past 30 days and withdrawn, and can file or correct 500 times in 30 days. With no limit, one manager could stop every reviewer's screens from loading.
-- **May a reviewer take back an acceptance?** No. The range and the months were agreed, so they stand until the explanation runs out.
-- **Does a new normal range apply to returns that are already in?** Head office chooses the month that it starts in. Earlier months keep the range that they had.
-- **Does the reviewer see an explanation that ran out when the figure went back to normal?** Only until the next return comes in. If that figure is normal, there's nothing to review.
-- **May head office review?** Yes, so that a small firm needs no separate reviewer. It can't file a return or write an explanation.
-- **How long may an explanation last?** Up to 24 months, so that nothing goes unreviewed for good. It can then be extended, by a new review.
 
 ## Rules that must always hold
 1. A figure is flagged exactly when it's outside both the normal range and every accepted explanation for that branch, line and month. Both ends of a range count as inside, and so do an explanation's first and last months.
@@ -39,14 +31,17 @@ The brief doesn't settle these. Each has the answer that the app gives today. Th
 - A return or an explanation that hasn't been sent is kept on that device, until its manager cancels it or signs out.
 - A filed return can be corrected at any time. Its history shows who changed what.
 - Figures have up to two decimal places and may be negative. A line's normal range is the same for every branch.
-- A new normal range replaces any change that was set for a later month. If it flags a figure that's already filed, the branch owes a reason for that.
-- An explanation can be sent in advance, or for months that have passed.
+- Head office chooses the month that a new normal range starts in, and earlier months keep the range that they had. It replaces any change that was set for a later month. If it flags a figure that's already filed, the branch owes a reason for that.
+- An explanation can be sent in advance, or for months that have passed. It's in the queue while it waits, even if it has no flagged figure.
+- An explanation lasts up to 24 months, and can then be extended by a new review. A reviewer can't take back an acceptance.
+- Head office may review, so that a small firm needs no separate reviewer. It can't file a return or write an explanation.
+- A branch can have 500 explanations that are waiting, or were sent in the past 30 days and withdrawn. It can file or correct 500 times in 30 days.
 - A figure that a waiting explanation includes can be filed with no second reason. It stays flagged until that's accepted.
 - Revising a waiting explanation withdraws it.
 - An explanation is refused if one that's accepted or waiting already includes all of its range and months.
 - An explanation's chart shows it beside those that are accepted. A line's chart shows every waiting one too.
 - Returning an explanation takes a note, and the branch's managers are emailed a link to it.
-- An accepted explanation has run out once its last month has ended, unless that month's return is still owed. It's then in the queue and on the branch's to-do list, until the next month's return is in or isn't owed, its line is retired, or another explanation takes over. That one has to be accepted or waiting, be on the same line, include the next month, and have all of its range, or some of it if it was sent later.
+- An accepted explanation has run out once its last month has ended, unless that month's return is still owed. Until that comes in it's shown as in force, though it covers no later month. Once it has run out, it's in the queue and on the branch's to-do list, until the next month's return is in or isn't owed, its line is retired, or another explanation takes over. That one has to be accepted or waiting, be on the same line, include the next month, and have all of its range, or some of it if it was sent later.
 - A flagged figure counts as "ran out" in the month after an explanation ends, and as a fresh surprise after that. If a line has several explanations, a figure or a request is compared with one whose range it meets, where there is one.
 - A manager has one branch, and a branch may have several managers. Someone who is moved loses sight of their old branch at once.
 - No two branches or lines share a name, and a month that someone chooses has to be within ten years of today. A return that has grown older than that can still be filed, corrected and explained.
