@@ -1,0 +1,1 @@
+// Corrections of flagged figures, which a reviewer has to see.
