@@ -3,7 +3,7 @@
 import ../share/flags { Figure, Standing }
 import ../share/months { Month }
 import ../share/terms { Status }
-import ./records { Explanation, Filing, is_latest, saved }
+import ./records { CorrectedFlag, Explanation, Filing, is_latest, saved }
 import ./state { State }
 
 // Whether the figure is on the latest filing of one of the branch's returns.
@@ -120,6 +120,47 @@ pub spec fn has_reasons(db: State, branch_id: Text, filing: Filing) -> Bool {
       db.lines.row(figure.line_id) is not none and standing(db, branch_id, figure) != :needs_reason
     }
   }
+}
+
+// Whether a new filing records each flagged figure that it changes, and nothing else.
+pub spec fn records_its_flags(before: State, branch_id: Text, filing: Filing) -> Bool {
+  opaque
+
+  filing.corrected_flags is some(recorded) and every flag: CorrectedFlag {
+    recorded.has(flag) == corrects_flag(before, branch_id, filing, flag)
+  }
+}
+
+pub spec fn corrects_flag(
+  before: State,
+  branch_id: Text,
+  filing: Filing,
+  flag: CorrectedFlag,
+) -> Bool {
+  any was: Figure {
+    was.month == filing.month
+      and is_filed(before, branch_id, was)
+      and is_flagged(before, branch_id, was)
+      and is_change_to(before, branch_id, was, filing, flag)
+  }
+}
+
+// Whether the filing changes a figure as `flag` says, and whether to one that's normal or covered.
+pub spec fn is_change_to(
+  before: State,
+  branch_id: Text,
+  was: Figure,
+  filing: Filing,
+  flag: CorrectedFlag,
+) -> Bool {
+  opaque
+
+  CorrectedFlag { line_id, now: amount, .. } = flag
+  now = Figure { branch_id: filing.branch_id, line_id, month: filing.month, amount }
+  (was.line_id, was.amount) == (line_id, flag.was)
+    and is_on(filing, now)
+    and now.amount != was.amount
+    and flag.is_cleared == (not is_flagged(before, branch_id, now))
 }
 
 // Whether every filed figure that lacks a reason after a change already lacked one before it.

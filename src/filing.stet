@@ -79,6 +79,7 @@ export mutation file(
     entries: entries_of(sheet, saved),
     filer_id: user.id,
     filed_at: tx.now,
+    corrected_flags: [],
   }
 
   prove facts.keeps_lines(db, branch_id, filing)

@@ -19,6 +19,10 @@ pub type Note = Text where it.char_count() <= 2_000, "Keep the note to 2,000 cha
 
 pub data Entry { line_id: Text, amount: Amount }
 
+// A figure that was flagged just before a correction changed it. The flag is cleared if the new
+// amount was then normal or covered.
+pub data CorrectedFlag { line_id: Text, was: Amount, now: Amount, is_cleared: Bool }
+
 // One version of a month's return. A correction is another filing, and the latest one counts.
 pub data Filing {
   branch_id: Text,
@@ -26,6 +30,7 @@ pub data Filing {
   entries: List<Entry>,
   filer_id: Text,
   filed_at: Moment,
+  corrected_flags: List<CorrectedFlag>? = none,  // none if it's from before these were recorded
 }
 
 pub fn Filing.figures(self) -> List<Figure> {

@@ -9,6 +9,7 @@ import ../share/flags
 import ../share/months { Month }
 import ../share/normal { Normal }
 import ./book { Book }
+import ./corrections
 import ./facts
 import ./quotas
 import ./records { BranchTable, Explanation, Filing, open }
@@ -141,6 +142,16 @@ pub State is saved_state.Stored {
     kept_explained = tx.keeps_rule("nobody files a flagged figure without a reason", has_reasons)
     proved require kept_explained
 
+    records_flags = filings.all_changes(before.filings, (_, _, filing) => {
+      stored = filing else return true
+      reader = read_as(stored.owner)
+      records_its_flags(before, open(stored, reader), reader)
+    })
+
+    kept_flags =
+      tx.keeps_rule("a correction records just the flagged figures that it changes", records_flags)
+    proved require kept_flags
+
     // Explanations.
     is_sent_properly = explanations.all_changes(before.explanations, (key, old_row, new_row) => {
       (none, some(stored)) = (old_row, new_row) else return true
@@ -231,6 +242,14 @@ fn gives_every_reason(db: State, filing: Filing, reader: Reader) -> Bool {
     line = db.lines.get(figure.line_id) else return false
     flags.judge(figure, line.normal.in_month(figure.month), covers) != :needs_reason
   })
+}
+
+fn records_its_flags(before: State, filing: Filing, reader: Reader) -> Bool {
+  claim result == facts.records_its_flags(before, reader.owner, filing)
+
+  recorded = filing.corrected_flags else return false
+  changed = corrections.flags_corrected_by(Book.load(before, reader), filing)
+  recorded.all(it => changed.has(it)) and changed.all(it => recorded.has(it))
 }
 
 fn loses_no_reason(before: State, after: State, reader: Reader) -> Bool {

@@ -4,7 +4,7 @@ import server/private_rows { Private }
 import ../share/amounts { Amount, range }
 import ../share/months { month }
 import ../share/terms { Status, Terms }
-import ./records { Decision, Entry }
+import ./records { CorrectedFlag, Decision, Entry }
 
 fn a_branch(name: Name) -> Branch { Branch { name, first_month: month("2026-01") } }
 
@@ -20,6 +20,7 @@ fn january(branch_id: Str, wages: Amount) -> Filing {
     entries: [Entry { line_id: "wages", amount: wages }],
     filer_id: if branch_id == "leeds" { "ann" } else { "bo" },
     filed_at: Moment.epoch(),
+    corrected_flags: [],
   }
 }
 
@@ -178,6 +179,37 @@ test "nobody files a flagged figure without a reason" {
 
   expect is_allowed("bo", :manager, db => db.filings.put(("york", 1), a_filing("york", 20)))
   expect not is_allowed("bo", :manager, db => db.filings.put(("york", 1), a_filing("york", 40)))
+}
+
+fn wages_flag(was: Amount, now: Amount, is_cleared: Bool) -> CorrectedFlag {
+  CorrectedFlag { line_id: "wages", was, now, is_cleared }
+}
+
+test "a correction records just the flagged figures that it changes" {
+  // Wages of 10 to 20 are normal, 30 to 40 are covered, and 41 to 50 are in review.
+  amounts: List<Amount> = [10, 20, 30, 40, 41, 50]
+  (was, now) = (amounts[each(0..6)], amounts[each(0..6)])
+  var before = starting_state()
+  wider = Terms { ..asked(3).terms, range: range(30, 50) }
+  save(edit before, Explanation { ..asked(3), terms: wider })
+  before.filings.insert(("leeds", 2), a_filing("leeds", was))
+
+  flag = wages_flag(was, now, is_cleared: now <= 40)
+  true_record: List<CorrectedFlag> = if was > 40 and now != was { [flag] } else { [] }
+  choices: List<List<CorrectedFlag>?> = [
+    none,
+    some([]),
+    some([flag]),
+    some([wages_flag(was, now, is_cleared: now > 40)]),
+    some([wages_flag(was + 1, now, flag.is_cleared)]),
+    some([flag, wages_flag(was, now + 1, flag.is_cleared)]),
+  ]
+
+  for corrected_flags in choices {
+    filing = Private("leeds", Filing { ..january("leeds", now), corrected_flags })
+    expect is_allowed_from(before, "ann", :manager, db => db.filings.put(("leeds", 3), filing))
+      == (corrected_flags == true_record)
+  }
 }
 
 test "an explanation comes from the branch's manager, and waits for review" {
