@@ -3,7 +3,6 @@
 ## Open questions
 Each has the answer that the app gives today. They can let an odd figure pass with no independent review, and TICKET.md says what's to change.
 
-- **Should a correction that clears a flag be reviewed?** It isn't. A manager whose explanation is returned can correct the figure to a normal one. It then leaves the queue, and only the return's history shows it. The queue could list such corrections.
 - **May someone review a figure that they had a hand in?** Yes, unless their own account wrote the explanation. So a promoted manager can accept a colleague's revision of their own, and head office can invite a second address of theirs as a manager. Barring a branch's former managers would stop the first, and barring head office from reviewing would make the second harder.
 - **Should disabling someone end the invitations that they sent?** It doesn't. Someone who is leaving head office could invite another address of theirs and come back by it, so whoever disables them has to check the list of people.
 
@@ -16,6 +15,7 @@ Each has the answer that the app gives today. They can let an odd figure pass wi
 6. A correction never erases what was filed before, and keeps its return's lines.
 7. Only head office changes lines, normal ranges, branches and people.
 8. No line or branch is ever deleted, and a line keeps its unit.
+9. Every correction that clears a flag is in the queue until someone marks it as seen, and no other correction is.
 
 | Who | Sees | Does |
 |-|-|-|
@@ -30,6 +30,8 @@ Each has the answer that the app gives today. They can let an odd figure pass wi
 - A return needs a figure on every line that's in use when it's first filed.
 - A return or an explanation that hasn't been sent is kept on that device, until its manager cancels it or signs out.
 - A filed return can be corrected at any time. Its history shows who changed what.
+- A correction *clears a flag* when it changes a figure that was flagged just before it into one that's normal or covered. That's judged once, as it's saved, so corrections from before the app recorded this aren't listed. The corrected figure isn't flagged, and needs no reason.
+- Each cleared flag is an item under "Corrected after a flag", oldest first, whatever happens later to the figure, its ranges, its line or its branch.
 - Figures have up to two decimal places and may be negative. A line's normal range is the same for every branch.
 - Head office chooses the month that a new normal range starts in, and earlier months keep the range that they had. It replaces any change that was set for a later month. If it flags a figure that's already filed, the branch owes a reason for that.
 - An explanation can be sent in advance, or for months that have passed. It's in the queue while it waits, even if it has no flagged figure.

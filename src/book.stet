@@ -6,7 +6,7 @@ import ../share/flags { Cover, Figure, Standing }
 import ../share/months { Month }
 import ./facts
 import ./lines { Line }
-import ./records { Explanation, Filing, are_all, are_latest }
+import ./records { Explanation, Filing, are_all, are_latest, have_all_clearing }
 import ./state { Branch, State }
 
 pub data Book {
@@ -14,6 +14,7 @@ pub data Book {
   branch: Branch,
   lines: Map<Text, Line>,       // by id
   returns: Map<Month, Filing>,  // each month's latest filing, earliest month first
+  clearing: List<(Int, Filing)>,  // the corrections that cleared a flag, with their numbers
   explanations: List<Explanation>,
   covers: List<Cover>,
 }
@@ -21,19 +22,20 @@ pub data Book {
 pub fn Book.load(db: State, reader: Reader) -> Book {
   claim result.branch_id == reader.owner and result.matches(db)
 
+  filings = records.numbered(db.filings, reader)
   explanations = records.all_of(db.explanations, reader)
   Book {
     branch_id: reader.owner,
     branch: db.branches.get(reader.owner) else panic("a reader is for a branch that exists"),
     lines: Map.of(lines.all(db), line => (line.id, line)),
-    returns: records.latest_filings(db.filings, reader),
+    clearing: filings.filter(((_, filing)) => not filing.cleared_flags().is_empty()),
+    returns: records.latest_of(filings),
     covers: explanations.map(explanation => explanation.cover()),
     explanations,
   }
 }
 
-// Whether this has just what's saved: the lines, the branch, and its latest filings and
-// explanations.
+// Whether this has just what's saved: the lines, the branch, and its filings and explanations.
 pub spec fn Book.matches(self, db: State) -> Bool {
   opaque
 
@@ -41,6 +43,7 @@ pub spec fn Book.matches(self, db: State) -> Bool {
     and (every id: Text { @lines.get(id)?.is_retired == db.lines.row(id)?.is_retired })
     and identical(db.branches.row(@branch_id), some(@branch))
     and are_latest(db.filings, @branch_id, @returns)
+    and have_all_clearing(db.filings, @branch_id, @clearing)
     and are_all(db.explanations, @branch_id, @explanations)
     and identical(@covers, @explanations.map(explanation => explanation.cover()))
 }

@@ -1,9 +1,47 @@
 // Corrections of flagged figures, which a reviewer has to see.
+import ../share/amounts { Unit }
 import ../share/flags { Figure }
+import ../share/months { Month }
+import ./account { name_of }
 import ./book { Book }
 import ./facts
 import ./records { CorrectedFlag, Filing }
 import ./state { State }
+
+// One flag that a correction cleared, as the page is told of it.
+pub data Correction {
+  branch_id: Text,
+  branch_name: Text,
+  filing_number: Int,
+  month: Month,
+  flag: CorrectedFlag,
+  line_name: Text,
+  unit: Unit,
+  corrector: Text,
+  corrected_at: Moment,
+}
+
+// Gives those that nobody has marked as seen, oldest first.
+pub fn unseen(db: State, book: Book) -> List<Correction> {
+  claim if book.matches(db) { have_all_unseen(result, db, book.branch_id) }
+  claim if book.matches(db) {
+    every it in result { it.branch_id == book.branch_id and it.is_unseen(db) }
+  }
+
+  book.clearing.flat_map(((filing_number, filing)) => {
+    filing.cleared_flags().map(flag => Correction {
+      branch_id: book.branch_id,
+      branch_name: book.branch.name,
+      filing_number,
+      month: filing.month,
+      line_name: book.line(flag.line_id).name,
+      unit: book.line(flag.line_id).unit,
+      flag,
+      corrector: name_of(db, filing.filer_id),
+      corrected_at: filing.filed_at,
+    })
+  })
+}
 
 // Judges a filing that's about to be saved. The answer is saved with it, so that nothing that
 // happens later can change it.
@@ -69,4 +107,25 @@ fn changes_to(book: Book, was: Figure, later: Filing) -> List<CorrectedFlag> {
     now: now.amount,
     is_cleared: not book.standing(now).is_flagged(),
   })
+}
+
+// ## What's proved
+
+pub spec fn have_all_unseen(listed: [Correction], db: State, branch_id: Text) -> Bool {
+  every number: Int {
+    every flag: CorrectedFlag {
+      if facts.is_unseen(db, branch_id, number, flag) {
+        any it in listed {
+          (it.branch_id, it.filing_number, it.flag) == (branch_id, number, flag)
+        }
+      }
+    }
+  }
+}
+
+// Whether this is waiting to be seen, and has its filing's month and time.
+pub spec fn Correction.is_unseen(self, db: State) -> Bool {
+  facts.is_unseen(db, @branch_id, @filing_number, @flag)
+    and records.saved(db.filings, @branch_id, @filing_number) is some(filing)
+    and (filing.month, filing.filed_at) == (@month, @corrected_at)
 }

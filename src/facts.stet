@@ -163,6 +163,16 @@ pub spec fn is_change_to(
     and flag.is_cleared == (not is_flagged(before, branch_id, now))
 }
 
+// Whether a filing was judged to have cleared this flag, as it was saved.
+pub spec fn clears(filing: Filing, flag: CorrectedFlag) -> Bool {
+  flag.is_cleared and filing.corrected_flags is some(recorded) and recorded.has(flag)
+}
+
+// Whether the branch's filing with this number cleared the flag.
+pub spec fn is_unseen(db: State, branch_id: Text, number: Int, flag: CorrectedFlag) -> Bool {
+  saved(db.filings, branch_id, number) is some(filing) and clears(filing, flag)
+}
+
 // Whether every filed figure that lacks a reason after a change already lacked one before it.
 pub spec fn keeps_reasons(before: State, after: State, branch_id: Text) -> Bool {
   opaque

@@ -7,6 +7,7 @@ import ../share/flags { Figure }
 import ../share/months { Month, month_of }
 import ./access
 import ./book { Book }
+import ./corrections
 import ./explanations { Proposal, Request }
 import ./facts
 import ./records { Entry, Filing }
@@ -73,16 +74,17 @@ export mutation file(
 
   saved = sheet_for(book, month)
   sheet = change.over(saved)
-  filing = Filing {
+  var filing = Filing {
     branch_id,
     month,
     entries: entries_of(sheet, saved),
     filer_id: user.id,
     filed_at: tx.now,
-    corrected_flags: [],
   }
 
+  filing.corrected_flags = corrections.flags_corrected_by(book, filing)
   prove facts.keeps_lines(db, branch_id, filing)
+  prove facts.records_its_flags(db, branch_id, filing)
   if sheet != saved {
     db.filings.insert(
       (branch_id, db.filings.count_under(branch_id) + 1),

@@ -1,5 +1,5 @@
 // A small firm for scenes to start from. A scene begins on March 1, 2027.
-import calls { Edit }
+import calls { Edit, Seen }
 import server/scenarios { TestClient }
 import ../share/amounts { Amount, Range, range }
 import ../share/flags { Standing }
@@ -9,7 +9,7 @@ import ./account { signed_in }
 import ./branches
 import ./explanations { Proposal }
 import ./filing { Sheet, SheetRow }
-import ./lines
+import ./lines { Line }
 import ./people { invited }
 import ./records { Reason }
 import ./summaries { Stage }
@@ -65,6 +65,12 @@ pub fn Firm.explain(self, asked: Proposal, follows: Int? = none) {
 }
 
 pub fn Firm.accept(self, number: Int) { @rae.send(Server.review.accept(@leeds, number)) }
+
+pub fn Firm.seen_refunds(self) -> Seen<Line> { Seen.of(@office.send(Server.lines.list())[1]) }
+
+pub fn Firm.set_normal_refunds(self, start: Str, normal: Range) {
+  @office.send(Server.lines.change_range(@seen_refunds(), month(start), normal))
+}
 
 // Gives the stages of Leeds's explanations, oldest first.
 pub fn Firm.stages(self) -> List<Stage> {

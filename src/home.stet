@@ -3,7 +3,7 @@ import server/backend { Now, User }
 import ../share/months { month_of }
 import ./access
 import ./overview { Overview, overview_for }
-import ./queue { Queue, queue_for }
+import ./queue { Queue, are_unseen, queue_for }
 import ./readings
 import ./roles { Role }
 import ./state { State }
@@ -21,6 +21,7 @@ export query show(user: User, db: State, now: Now) -> Home {
       and shown.misses_no_flag(db, user)
       and shown.misses_no_ending(db, user, month_of(now))
       and shown.has_nothing_needless(db, user, month_of(now))
+      and are_unseen(shown.corrected, db, user)
   }
 
   claim if succeeds and result is :branch(shown) {

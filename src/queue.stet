@@ -1,10 +1,12 @@
-// What a reviewer has to look at. A figure that's normal or covered never puts anything here.
+// What a reviewer has to look at. A figure that's normal or covered puts nothing here, unless it
+// was corrected from one that was flagged.
 import server/backend { User }
 import ../share/flags { Figure }
 import ../share/months { Month, plus }
 import ./access
 import ./book { Book }
 import ./cases { Case, case_for }
+import ./corrections { Correction }
 import ./facts
 import ./readings { Reading, is_listed }
 import ./records
@@ -13,7 +15,8 @@ import ./summaries { Summary }
 import ./tallies { Tally }
 
 pub data Queue {
-  waiting: List<Case>,  // oldest first
+  waiting: List<Case>,          // oldest first
+  corrected: List<Correction>,  // oldest first
   run_out: List<Summary>,
   with_branches: List<Reading>,  // flagged figures that a branch has yet to explain
   latest: Tally,
@@ -23,10 +26,12 @@ pub fn queue_for(db: State, user: User, this_month: Month) -> Queue {
   claim succeeds and result.misses_no_flag(db, user)
   claim if succeeds { result.misses_no_ending(db, user, this_month) }
   claim if succeeds { result.has_nothing_needless(db, user, this_month) }
+  claim if succeeds { are_unseen(result.corrected, db, user) }
 
   books = access.visible_books(db, user)
   queue = Queue {
     waiting: all_waiting(db, user, books, this_month),
+    corrected: all_corrected(db, books),
     run_out: all_run_out(db, books, this_month),
     with_branches: all_unexplained(db, books, this_month),
     latest: tallies.across(books, plus(this_month, -1)),
@@ -56,6 +61,20 @@ fn waiting_cases(db: State, user: User, book: Book, this_month: Month) -> List<C
 
   undecided = book.explanations.filter(saved => saved.status is :waiting)
   undecided.map(saved => case_for(db, user, book, saved, this_month))
+}
+
+fn all_corrected(db: State, books: [Book]) -> List<Correction> {
+  proved require every book in books { book.matches(db) }
+  claim every book in books { corrections.have_all_unseen(result, db, book.branch_id) }
+  claim every it in result {
+    it.is_unseen(db) and any book in books { book.branch_id == it.branch_id }
+  }
+
+  claim every i in 1..result.size { result[i - 1].corrected_at <= result[i].corrected_at }
+
+  var corrected = books.flat_map(book => corrections.unseen(db, book))
+  corrected.sort_by(it => it.corrected_at)
+  corrected
 }
 
 fn all_run_out(db: State, books: [Book], this_month: Month) -> List<Summary> {
@@ -104,8 +123,8 @@ pub spec fn Queue.misses_no_ending(self, db: State, user: User, this_month: Mont
   }
 }
 
-// Each item is an explanation that's waiting or has just run out, or a flagged figure with no
-// reason.
+// Apart from the corrections, each item is an explanation that's waiting or has just run out, or a
+// flagged figure with no reason.
 pub spec fn Queue.has_nothing_needless(self, db: State, user: User, this_month: Month) -> Bool {
   (every case in @waiting {
     any id: Text { access.may_see(db, user, id) and is_waiting(case, db, id) }
@@ -120,6 +139,15 @@ pub spec fn Queue.has_nothing_needless(self, db: State, user: User, this_month: 
         access.may_see(db, user, id) and facts.is_unexplained(db, id, it.figure)
       }
     }
+}
+
+// Whether these are just the corrections that cleared a flag and haven't been seen, oldest first.
+pub spec fn are_unseen(listed: [Correction], db: State, user: User) -> Bool {
+  (every id: Text {
+    if access.may_see(db, user, id) { corrections.have_all_unseen(listed, db, id) }
+  })
+    and (every it in listed { access.may_see(db, user, it.branch_id) and it.is_unseen(db) })
+    and every i in 1..listed.size { listed[i - 1].corrected_at <= listed[i].corrected_at }
 }
 
 pub spec fn have_all_waiting(listed: [Case], db: State, branch_id: Text) -> Bool {

@@ -6,7 +6,7 @@ import ../share/amounts { Amount }
 import ../share/flags { Cover, Figure }
 import ../share/months { Month }
 import ../share/terms { Status, Terms }
-import ./facts { is_on }
+import ./facts { clears, is_on }
 
 // The key is the branch's id, and a number that counts that branch's rows from 1. An id that all
 // the branches drew from would show a manager how busy the others are.
@@ -50,6 +50,12 @@ pub fn Filing.figures_on(self, line_id: Str) -> List<Figure> {
   }
 
   @entries.filter(entry => entry.line_id == line_id).map(entry => @figure_for(entry))
+}
+
+pub fn Filing.cleared_flags(self) -> List<CorrectedFlag> {
+  claim every flag: CorrectedFlag { result.has(flag) == clears(self, flag) }
+
+  @corrected_flags?.filter(flag => flag.is_cleared) else []
 }
 
 fn Filing.figure_for(self, entry: Entry) -> Figure {
@@ -114,7 +120,7 @@ pub fn latest_filings(table: BranchTable<Filing>, reader: Reader) -> Map<Month, 
   latest_of(numbered(table, reader))
 }
 
-fn latest_of(take filings: List<(Int, Filing)>) -> Map<Month, Filing> {
+pub fn latest_of(take filings: List<(Int, Filing)>) -> Map<Month, Filing> {
   proved require every j in 0..filings.size {
     every i in 0..j { filings[i].0 < filings[j].0 }
   }
@@ -190,4 +196,20 @@ pub spec fn is_latest(table: BranchTable<Filing>, branch_id: Text, filing: Filin
       later <= number or saved(table, branch_id, later)?.month != filing.month
     }
   }
+}
+
+// Whether these are filings of the branch's, and include each one that cleared a flag.
+pub spec fn have_all_clearing(
+  table: BranchTable<Filing>,
+  branch_id: Text,
+  filings: [(Int, Filing)],
+) -> Bool {
+  (every (number, filing) in filings { identical(saved(table, branch_id, number), some(filing)) })
+    and every number: Int {
+      every flag: CorrectedFlag {
+        if saved(table, branch_id, number) is some(filing) and clears(filing, flag) {
+          any it in filings { it.0 == number }
+        }
+      }
+    }
 }

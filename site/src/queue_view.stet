@@ -1,4 +1,5 @@
-// A reviewer's first screen has only fresh surprises, and explanations that have run out.
+// A reviewer's first screen has only fresh surprises, corrections that cleared a flag, and
+// explanations that have run out.
 import icons { Icon }
 import ../../share/months
 import ../../src/cases { Case }
@@ -8,18 +9,22 @@ import ../../src/summaries { Summary }
 import ../../src/tallies { Tally }
 import ./case_card { CaseBody, occasion_label }
 import ./chart { Legend }
+import ./corrected_list { CorrectedList }
 import ./labels { explanation_link, terms_text }
 
 pub view QueueView(queue: Queue) {
-  <title>"To review ({queue.waiting.size})"</title>
+  live count = queue.waiting.size + queue.corrected.size
+
+  <title>"To review ({@count})"</title>
   <hgroup>
     <h1>"To review"</h1>
     <p>"Figures that are normal, or already explained, pass without you."</p>
   </hgroup>
   <TallyStats tally={queue.latest}/>
-  if queue.waiting.is_empty() {
+  if @count == 0 {
     <div class="empty"><Icon name={icons.circle_check}/><p>"Nothing is waiting for you."</p></div>
-  } else {
+  }
+  if not queue.waiting.is_empty() {
     <section>
       <header><h2>"Waiting for a decision ({queue.waiting.size})"</h2><Legend/></header>
       for case in queue.waiting key "{case.summary.branch_id} {case.summary.number}" {
@@ -27,6 +32,7 @@ pub view QueueView(queue: Queue) {
       }
     </section>
   }
+  if not queue.corrected.is_empty() { <CorrectedList corrected={queue.corrected}/> }
   <div class="columns">
     if not queue.run_out.is_empty() { <RunOut summaries={queue.run_out}/> }
     if not queue.with_branches.is_empty() { <WithBranches readings={queue.with_branches}/> }
