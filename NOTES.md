@@ -20,7 +20,7 @@ Each has the answer that the app gives today. They can let an odd figure pass wi
 | Who | Sees | Does |
 |-|-|-|
 | A branch manager | Their own branch's returns and explanations, and the normal ranges | Files and corrects returns. Sends, revises and withdraws explanations |
-| A reviewer | Every branch | Accepts or returns explanations |
+| A reviewer | Every branch | Accepts or returns explanations. Marks corrections as seen |
 | Head office | Every branch, and everyone's account | What a reviewer does. Sets up lines, ranges, branches and people |
 | Anyone else | The sign-in form | Nothing. People join by invitation |
 
@@ -31,7 +31,7 @@ Each has the answer that the app gives today. They can let an odd figure pass wi
 - A return or an explanation that hasn't been sent is kept on that device, until its manager cancels it or signs out.
 - A filed return can be corrected at any time. Its history shows who changed what.
 - A correction *clears a flag* when it changes a figure that was flagged just before it into one that's normal or covered. That's judged once, as it's saved, so corrections from before the app recorded this aren't listed. The corrected figure isn't flagged, and needs no reason.
-- Each cleared flag is an item under "Corrected after a flag", oldest first, whatever happens later to the figure, its ranges, its line or its branch.
+- Each cleared flag is an item under "Corrected after a flag", oldest first, whatever happens later to the figure, its ranges, its line or its branch. Marking one as seen is final, and applies to that item alone. The return's history then shows who saw it and when.
 - Figures have up to two decimal places and may be negative. A line's normal range is the same for every branch.
 - Head office chooses the month that a new normal range starts in, and earlier months keep the range that they had. It replaces any change that was set for a later month. If it flags a figure that's already filed, the branch owes a reason for that.
 - An explanation can be sent in advance, or for months that have passed. It's in the queue while it waits, even if it has no flagged figure.

@@ -62,6 +62,12 @@ h3 > a:hover { text-decoration: underline }
 .facts dt, .facts dd { margin: 0; font: inherit }
 .facts strong { color: var(--foreground) }
 
+/* Corrections that cleared a flag */
+.corrected li { flex-wrap: wrap; align-items: center }
+.corrected li > div { flex: 1 1 18rem }
+.corrected small, .history small { white-space: normal; overflow-wrap: anywhere }
+.corrected strong { color: var(--foreground) }
+
 /* The form for a return */
 .sheet { max-width: 56rem }
 .sheet-line { display: grid; grid-template-columns: 1fr 10rem 12rem; gap: .75rem 1.25rem; align-items: center; padding-block: .85rem; border-bottom: 1px solid var(--border) }

@@ -61,9 +61,9 @@ pub fn visible_books(db: State, user: User) -> List<Book> {
   books
 }
 
-// Gives every version of every return, oldest first.
-pub fn filings(db: State, user: User, branch_id: Str) -> List<Filing> {
-  records.all_of(db.filings, reader(db, user, branch_id))
+// Gives every version of every return with its number, oldest first.
+pub fn filings(db: State, user: User, branch_id: Str) -> List<(Int, Filing)> {
+  records.numbered(db.filings, reader(db, user, branch_id))
 }
 
 pub fn explanation(db: State, user: User, branch_id: Str, number: Int) -> Explanation {

@@ -100,6 +100,10 @@ fn set_up_branch(name: Str) -> Customer {
   line_id = prompts[0].line_id
   asked = proposal(line_id, range(200, 300), "2027-01", "2027-02", "{name} had a refit")
   file_as(manager, branch_id, "2027-01", sheet, [asked])
+  sheet.rows[0].amount = prompts[0].normal.low  // This clears a flag.
+  file_as(manager, branch_id, "2027-01", sheet, [])
+  sheet.rows[0].amount = 260
+  file_as(manager, branch_id, "2027-01", sheet, [])
   planned = proposal(line_id, range(400, 500), "2027-05", "2027-06", "{name} will have a sale")
   _ = manager.send(Server.explanations.send(branch_id, none, planned))
   revised = proposal(line_id, range(400, 600), "2027-05", "2027-06", "{name} will have a big sale")

@@ -6,7 +6,7 @@ import ../share/flags { Cover, Figure, Standing }
 import ../share/months { Month }
 import ./facts
 import ./lines { Line }
-import ./records { Explanation, Filing, are_all, are_latest, have_all_clearing }
+import ./records { Explanation, Filing, Sighting, are_all, are_latest, have_all_clearing }
 import ./state { Branch, State }
 
 pub data Book {
@@ -15,6 +15,7 @@ pub data Book {
   lines: Map<Text, Line>,       // by id
   returns: Map<Month, Filing>,  // each month's latest filing, earliest month first
   clearing: List<(Int, Filing)>,  // the corrections that cleared a flag, with their numbers
+  sightings: Map<(Int, Text), Sighting>,  // by filing number and line id
   explanations: List<Explanation>,
   covers: List<Cover>,
 }
@@ -30,12 +31,23 @@ pub fn Book.load(db: State, reader: Reader) -> Book {
     lines: Map.of(lines.all(db), line => (line.id, line)),
     clearing: filings.filter(((_, filing)) => not filing.cleared_flags().is_empty()),
     returns: records.latest_of(filings),
+    sightings: load_sightings(db, reader),
     covers: explanations.map(explanation => explanation.cover()),
     explanations,
   }
 }
 
-// Whether this has just what's saved: the lines, the branch, and its filings and explanations.
+fn load_sightings(db: State, reader: Reader) -> Map<(Int, Text), Sighting> {
+  claim are_seen(result, db, reader.owner)
+
+  Map.of(records.all_of(db.sightings, reader), it => ((it.filing_number, it.line_id), it))
+}
+
+spec fn are_seen(sightings: Map<(Int, Text), Sighting>, db: State, branch_id: Text) -> Bool {
+  every key: (Int, Text) { sightings.has(key) == facts.is_seen(db, branch_id, key.0, key.1) }
+}
+
+// Whether this has just what's saved: the lines, the branch, and the branch's rows.
 pub spec fn Book.matches(self, db: State) -> Bool {
   opaque
 
@@ -44,6 +56,7 @@ pub spec fn Book.matches(self, db: State) -> Bool {
     and identical(db.branches.row(@branch_id), some(@branch))
     and are_latest(db.filings, @branch_id, @returns)
     and have_all_clearing(db.filings, @branch_id, @clearing)
+    and are_seen(@sightings, db, @branch_id)
     and are_all(db.explanations, @branch_id, @explanations)
     and identical(@covers, @explanations.map(explanation => explanation.cover()))
 }
@@ -121,6 +134,17 @@ pub fn Book.unexplained(self) -> List<Figure> {
   }
 
   found
+}
+
+// Whether that filing cleared a flag on that line, and nobody has marked it as seen.
+pub fn Book.awaits_sighting(self, filing_number: Int, line_id: Str) -> Bool {
+  claim every db: State {
+    if @matches(db) { result == facts.awaits_sighting(db, @branch_id, filing_number, line_id) }
+  }
+
+  not @sightings.has((filing_number, line_id)) and @clearing.any(((number, filing)) => {
+    number == filing_number and filing.cleared_flags().any(flag => flag.line_id == line_id)
+  })
 }
 
 pub fn Book.is_open_in(self, month: Month) -> Bool {

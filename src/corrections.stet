@@ -29,7 +29,8 @@ pub fn unseen(db: State, book: Book) -> List<Correction> {
   }
 
   book.clearing.flat_map(((filing_number, filing)) => {
-    filing.cleared_flags().map(flag => Correction {
+    flags = filing.cleared_flags().filter(it => not book.sightings.has((filing_number, it.line_id)))
+    flags.map(flag => Correction {
       branch_id: book.branch_id,
       branch_name: book.branch.name,
       filing_number,

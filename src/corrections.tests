@@ -1,13 +1,17 @@
 import calls { Edit }
+import tasks
 import test_tabs { css }
-import server/scenarios { kill, start, wait }
+import server/scenarios { anonymous, kill, start, wait }
 import ../share/amounts { Number, range }
+import ../share/months { month }
 import ./branches
 import ./explanations
+import ./filing
 import ./firm { Firm, new_firm, proposal }
 import ./home
 import ./lines
 import ./main { play }
+import ./returns
 import ./review
 import ./state { Branch }
 
@@ -96,5 +100,74 @@ test "each correction stays listed, whatever happens to its figure, range, line 
     kill()
     start([])
     expect changes_listed(firm) == ["£900 to £400", "£900 to £450"]
+    firm.office.send(Server.review.mark_seen(firm.leeds, 2, firm.refunds))
+    expect changes_listed(firm) == ["£900 to £450"]
   })
+}
+
+test "a reviewer marks one line's correction as seen, and the return's history says so"
+    with scenarios, test_tabs {
+  play(() => {
+    firm = new_firm()
+    recall = proposal(firm.refunds, range(800, 1_000), "2026-11", "2026-11")
+    firm.file("2026-11", 25_000, 900, [firm.refit(), recall])
+    firm.file("2026-11", 20_000, 499)
+    wait(1h)
+    tab = firm.rae.open_tab("/")
+    tab.click("Mark as seen: Refunds at Leeds, November 2026, £900 to £499")
+    tab.click(css("dialog button", text: "Mark as seen"))
+    expect tab.texts(css(".corrected a")) == ["Wages at Leeds, November 2026"]
+
+    for reader in [firm.rae, firm.ann] {
+      expect reader.open_tab("/branches/{firm.leeds}/returns/2026-11").texts(css(".history small"))
+        == ["rae marked the change to Refunds as seen on Mar 1, 2027, 10:00 AM"]
+    }
+  })
+}
+
+test "only a reviewer or head office marks a correction, and only one that's listed"
+    with scenarios {
+  play(() => {
+    firm = new_firm()
+    file_900(firm)
+    for refunds in [950, 499] { firm.file("2026-11", 20_000, Number(refunds)) }
+    for (caller, branch_id, number, line_id, status) in [
+      (anonymous(), firm.leeds, 3, firm.refunds, 401),
+      (firm.ann, firm.leeds, 3, firm.refunds, 403),
+      (firm.bo, firm.leeds, 3, firm.refunds, 403),
+      (firm.rae, firm.york, 3, firm.refunds, 404),
+      (firm.rae, firm.leeds, 3, firm.wages, 404),
+      (firm.rae, firm.leeds, 2, firm.refunds, 404),
+      (firm.rae, firm.leeds, 4, firm.refunds, 404),
+    ] {
+      expect caller.post_call(Server.review.mark_seen(branch_id, number, line_id)).status()
+        == status
+    }
+
+    expect changes_listed(firm) == ["£950 to £499"]
+  })
+}
+
+test "when two people mark a correction at once, one mark stands, and a newer correction stays"
+    with scenarios {
+  simulate(only: [], () => play(() => {
+    firm = new_firm()
+    file_900(firm)
+    for refunds in [400, 900] { firm.file("2026-11", 20_000, Number(refunds)) }
+    marking = Server.review.mark_seen(firm.leeds, 2, firm.refunds)
+    change = Edit.of(firm.sheet(20_000, 900), firm.sheet(20_000, 450))
+    attempts = [
+      firm.rae.new_call(marking),
+      firm.office.new_call(marking),
+      firm.ann.new_call(Server.filing.file(firm.leeds, month("2026-11"), change, [])),
+    ]
+
+    replies = tasks.map_index(attempts.size, i => attempts[i].send())
+    expect replies.count(reply => reply.contains("has already marked that as seen")) == 1
+    expect changes_listed(firm) == ["£900 to £450"]
+    versions = firm.ann.send(Server.returns.show(firm.leeds, month("2026-11"))).versions
+    expect versions.map(it => it.seen.size) == [0, 1, 0, 0]
+    expect versions[1].seen[0].reviewer
+      == if replies[0].status() == 200 { "rae" } else { "Head office" }
+  }))
 }

@@ -18,7 +18,7 @@ import ./privacy
 import ./routes
 import ./state { database }
 
-// Nothing can look inside a saved return or explanation without asking `access.reader`, apart from
+// Nothing can look inside a branch's saved rows without asking `access.reader`, apart from
 // the store's rules, which show nobody anything.
 claim never uses private_rows.read_as except [access.reader, state.State.rules]
 

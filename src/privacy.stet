@@ -14,13 +14,14 @@ import ./roles { Role }
 import ./state { State }
 import ./trends
 
-// Whether the user is a manager, and all that differs is other branches' returns and explanations.
+// Whether the user is a manager, and all that differs is other branches' rows.
 pub spec fn differ_elsewhere(one: State, other: State, user: User) -> Bool {
   user.role < Role.reviewer.rank()
-    and identical(other, State { ..one, filings: other.filings, explanations: other.explanations })
+    and identical(other, State { ..one, filings: other.filings, explanations: other.explanations, sightings: other.sightings })
     and if one.postings.row(user.id) is some(own) {
       agree_on(one.filings, other.filings, own)
         and agree_on(one.explanations, other.explanations, own)
+        and agree_on(one.sightings, other.sightings, own)
     }
 }
 
@@ -182,6 +183,7 @@ proof fn same_book(one: State, other: State, user: User, branch_id: Text) {
   if one.postings.row(user.id) == branch_id {
     same_rows(one.filings, other.filings, read_as(branch_id))
     same_rows(one.explanations, other.explanations, read_as(branch_id))
+    same_rows(one.sightings, other.sightings, read_as(branch_id))
   }
 }
 

@@ -1,4 +1,4 @@
-// What a branch sends in: its returns and its explanations. Each is saved as a private row, whose
+// What a branch sends in, and what reviewers make of it. Each is saved as a private row, whose
 // owner is the branch.
 import server/private_rows { Private, Reader }
 import server/store
@@ -61,6 +61,9 @@ pub fn Filing.cleared_flags(self) -> List<CorrectedFlag> {
 fn Filing.figure_for(self, entry: Entry) -> Figure {
   Figure { branch_id: @branch_id, line_id: entry.line_id, month: @month, amount: entry.amount }
 }
+
+// Says who marked a correction as seen. It's for the flag that one filing cleared on one line.
+pub data Sighting { filing_number: Int, line_id: Text, reviewer_id: Text, seen_at: Moment }
 
 // Who accepted, returned or withdrew an explanation.
 pub data Decision { decider_id: Text, decided_at: Moment, note: Note = "" }

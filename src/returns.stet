@@ -21,7 +21,10 @@ pub data FiledReturn {
 }
 
 // One filing of a return. `changes` describes how it differs from the one before.
-pub data Version { filer: Text, filed_at: Moment, changes: List<Text> }
+pub data Version { filer: Text, filed_at: Moment, changes: List<Text>, seen: List<SeenFlag> }
+
+// A flag that the filing cleared, and who has marked that as seen.
+pub data SeenFlag { line_name: Text, reviewer: Text, seen_at: Moment }
 
 export query show(user: User, db: State, now: Now, branch_id: Text, month: Month) -> FiledReturn {
   claim every figure: Figure {
@@ -39,14 +42,18 @@ export query show(user: User, db: State, now: Now, branch_id: Text, month: Month
   latest = book.returns.get(month)
     else fail calls.not_found("{book.branch.name} hasn't filed a return for {months.long(month)}.")
 
-  filings = access.filings(db, user, branch_id).filter(it => it.month == month)
+  filings = access.filings(db, user, branch_id).filter(((_, it)) => it.month == month)
   FiledReturn {
     branch_name: book.branch.name,
     readings: latest.figures().map(figure => reading_of(db, book, figure, month_of(now))),
-    versions: List.filled_by(filings.size, i => Version {
-      filer: name_of(db, filings[i].filer_id),
-      filed_at: filings[i].filed_at,
-      changes: if i == 0 { [] } else { changes_between(book, filings[i - 1], filings[i]) },
+    versions: List.filled_by(filings.size, i => {
+      (number, version) = filings[i]
+      Version {
+        filer: name_of(db, version.filer_id),
+        filed_at: version.filed_at,
+        changes: if i == 0 { [] } else { changes_between(book, filings[i - 1].1, version) },
+        seen: seen_flags(db, book, number, version),
+      }
     }),
     may_file: access.manages(db, user, branch_id),
   }
@@ -58,6 +65,17 @@ fn changes_between(book: Book, earlier: Filing, later: Filing) -> List<Text> {
     if was == entry.amount { return none }
     line = book.line(entry.line_id)
     some("{line.name} from {line.unit.show(was)} to {line.unit.show(entry.amount)}")
+  })
+}
+
+fn seen_flags(db: State, book: Book, number: Int, version: Filing) -> List<SeenFlag> {
+  version.cleared_flags().filter_map(flag => {
+    sighting = try book.sightings.get((number, flag.line_id))
+    some(SeenFlag {
+      line_name: book.line(flag.line_id).name,
+      reviewer: name_of(db, sighting.reviewer_id),
+      seen_at: sighting.seen_at,
+    })
   })
 }
 

@@ -1,10 +1,14 @@
 // A reviewer's work.
+import calls
 import server/backend { Tx, User }
+import server/private_rows { Private }
 import ../share/terms { Status }
 import ./access
+import ./account { name_of }
 import ./explanations
+import ./facts
 import ./notices
-import ./records { Reason }
+import ./records { Reason, Sighting }
 import ./state { State }
 
 export mutation accept(user: User, edit db: State, edit tx: Tx, branch_id: Text, number: Int) {
@@ -28,6 +32,36 @@ export mutation send_back(
   access.check_may_decide(db, user, branch_id, number)
   explanations.close(user, edit db, tx.now, branch_id, number, :returned, note)
   notices.tell_managers(db, edit tx, branch_id, number)
+}
+
+// Takes a correction off the queue. A filing never changes, so its number and the line are enough to
+// say what the reviewer saw.
+export mutation mark_seen(
+  user: User,
+  edit db: State,
+  edit tx: Tx,
+  branch_id: Text,
+  filing_number: Int,
+  line_id: Text,
+) {
+  // That one has now been seen, and no other has.
+  claim every it: (Text, Int, Text) {
+    if succeeds {
+      facts.is_seen(db, it.0, it.1, it.2)
+        == (facts.is_seen(old db, it.0, it.1, it.2) or it == (branch_id, filing_number, line_id))
+    }
+  }
+
+  access.check_may_review(user)
+  book = access.book(db, user, branch_id)
+  if not book.awaits_sighting(filing_number, line_id) {
+    earlier = book.sightings.get((filing_number, line_id))
+      else fail calls.not_found("There's no such correction.")
+    fail calls.invalid("{name_of(db, earlier.reviewer_id)} has already marked that as seen.")
+  }
+
+  sighting = Sighting { filing_number, line_id, reviewer_id: user.id, seen_at: tx.now }
+  db.sightings.insert((branch_id, db.sightings.count_under(branch_id) + 1), Private(branch_id, sighting))
 }
 
 // Whether that explanation now has this status, and no other has changed.

@@ -12,7 +12,7 @@ import ./book { Book }
 import ./corrections
 import ./facts
 import ./quotas
-import ./records { BranchTable, Explanation, Filing, open }
+import ./records { BranchTable, Explanation, Filing, Sighting, open }
 import ./roles { Role }
 
 // A form shows the message that follows each `where`.
@@ -35,6 +35,7 @@ pub type State {
   pub lines: store.Table<Text, Line> = store.Table(),
   pub filings: BranchTable<Filing> = store.Table(),
   pub explanations: BranchTable<Explanation> = store.Table(),
+  pub sightings: BranchTable<Sighting> = store.Table(),
 }
 
 pub State is store.Tables
@@ -59,7 +60,7 @@ pub State is saved_state.Stored {
   // This runs after every change, and nothing is saved if a rule is broken. Each `proved require`
   // also has `stet prove` show that no mutation ever breaks that rule.
   fn rules(before: State, after: State, edit tx: saved_state.Tx) {
-    State { names, branches, postings, lines, filings, explanations } = after
+    State { names, branches, postings, lines, filings, explanations, sightings } = after
 
     // The set-up. A new account saves its own name.
     is_set_up_unchanged = names.all_changes(before.names, (id, _, _) => id == tx.user_id)
@@ -203,6 +204,29 @@ pub State is saved_state.Stored {
     kept_reasons = tx.keeps_rule("a withdrawal never takes a figure's reason away", reasons_remain)
     proved require kept_reasons
 
+    // Corrections that have been seen.
+    kept_sightings = tx.keeps_rule(
+      "marking a correction as seen is final",
+      sightings.all_old_rows(before.sightings, _ => false),
+    )
+    proved require kept_sightings
+
+    is_seen_properly = sightings.all_changes(before.sightings, (key, _, new_row) => {
+      stored = new_row else return false
+      reader = read_as(stored.owner)
+      sighting = open(stored, reader)
+      tx.role >= Role.reviewer.rank()
+        and stored.owner == key.0
+        and (sighting.reviewer_id, sighting.seen_at) == (tx.user_id, tx.now)
+        and awaits_sighting(before, sighting, reader)
+    })
+
+    kept_marking = tx.keeps_rule(
+      "only a reviewer marks a correction as seen, in their own name, and only one that's listed",
+      is_seen_properly,
+    )
+    proved require kept_marking
+
     // Quotas. No mutation tests these, so a manager who reaches one is shown its message.
     tx.guard_rule(
       "a branch can't pile up filings",
@@ -257,6 +281,12 @@ fn loses_no_reason(before: State, after: State, reader: Reader) -> Bool {
 
   (was, now) = (Book.load(before, reader), Book.load(after, reader))
   now.unexplained().all(figure => was.standing(figure) is :needs_reason)
+}
+
+fn awaits_sighting(db: State, sighting: Sighting, reader: Reader) -> Bool {
+  claim result == facts.awaits_sighting(db, reader.owner, sighting.filing_number, sighting.line_id)
+
+  Book.load(db, reader).awaits_sighting(sighting.filing_number, sighting.line_id)
 }
 
 // Whether all that has changed is that this user has decided on an explanation that was waiting.

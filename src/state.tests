@@ -273,6 +273,49 @@ test "nobody widens, extends, rewords or deletes an explanation" {
   expect not is_allowed(user_id, role, db => db.explanations.remove(("leeds", original.number)))
 }
 
+// The third filing for Leeds has cleared a flag on its wages.
+fn with_a_cleared_flag() -> State {
+  var db = starting_state()
+  corrected = Filing { ..january("leeds", 15), corrected_flags: [wages_flag(50, 15, true)] }
+  db.filings.insert(("leeds", 2), a_filing("leeds", 50))
+  db.filings.insert(("leeds", 3), Private("leeds", corrected))
+  db
+}
+
+fn seen_by(reviewer_id: Str) -> Sighting {
+  Sighting { filing_number: 3, line_id: "wages", reviewer_id, seen_at: Moment.epoch() }
+}
+
+fn may_mark(before: State, user_id: Str, role: Role, sighting: Sighting) -> Bool {
+  key = ("leeds", before.sightings.size() + 1)
+  is_allowed_from(before, user_id, role, db => db.sightings.put(key, Private("leeds", sighting)))
+}
+
+test "only a reviewer marks a correction as seen, in their own name, and only one that's listed" {
+  (db, honest) = (with_a_cleared_flag(), seen_by("rae"))
+  for role in Role.all {
+    expect may_mark(db, "rae", role, honest) == (role is not :manager)
+  }
+
+  expect not may_mark(db, "rae", :reviewer, seen_by("hal"))
+  expect not may_mark(db, "rae", :reviewer, Sighting { ..honest, seen_at: Moment.epoch() + 1s })
+  expect not may_mark(db, "rae", :reviewer, Sighting { ..honest, filing_number: each(2, 4) })
+  expect not may_mark(db, "rae", :reviewer, Sighting { ..honest, line_id: "rent" })
+  expect not is_allowed_from(db, "rae", :reviewer, after => {
+    after.sightings.put(("york", 1), Private("leeds", honest))
+  })
+}
+
+test "marking a correction as seen is final" {
+  var db = with_a_cleared_flag()
+  db.sightings.insert(("leeds", 1), Private("leeds", seen_by("rae")))
+  expect not may_mark(db, "hal", :head_office, seen_by("hal"))
+  expect not is_allowed_from(db, "hal", :head_office, after => after.sightings.remove(("leeds", 1)))
+  expect not is_allowed_from(db, "hal", :head_office, after => {
+    after.sightings.put(("leeds", 1), Private("leeds", seen_by("hal")))
+  })
+}
+
 // A branch's earlier rows are made by repeating a few of these.
 data Sent { status: Status, is_recent: Bool }
 type History = List<Sent> where 1 <= it.size <= 4

@@ -42,6 +42,12 @@ view History(versions: [Version]) {
             } else {
               "{version.filer} corrected {version.changes.join(", and ")}."
             }
+            for j, seen in version.seen key j {
+              <small>
+                "{seen.reviewer} marked the change to {seen.line_name} as seen on "
+                {locale.date_time(seen.seen_at)}
+              </small>
+            }
           </div>
           <span class="muted">{locale.date_time(version.filed_at)}</span>
         </li>
