@@ -12,9 +12,9 @@ import ./state { Branch, State }
 pub data Book {
   branch_id: Text,
   branch: Branch,
-  lines: Map<Text, Line>,       // by id
-  returns: Map<Month, Filing>,  // each month's latest filing, earliest month first
-  clearing: List<(Int, Filing)>,  // the corrections that cleared a flag, with their numbers
+  lines: Map<Text, Line>,                 // by id
+  returns: Map<Month, Filing>,            // each month's latest filing, earliest month first
+  clearing: List<(Int, Filing)>,          // the corrections that cleared a flag, with their numbers
   sightings: Map<(Int, Text), Sighting>,  // by filing number and line id
   explanations: List<Explanation>,
   covers: List<Cover>,
@@ -44,7 +44,9 @@ fn load_sightings(db: State, reader: Reader) -> Map<(Int, Text), Sighting> {
 }
 
 spec fn are_seen(sightings: Map<(Int, Text), Sighting>, db: State, branch_id: Text) -> Bool {
-  every key: (Int, Text) { sightings.has(key) == facts.is_seen(db, branch_id, key.0, key.1) }
+  every key: (Int, Text) {
+    sightings.has(key) == facts.is_seen(db, branch_id, key.0, key.1)
+  }
 }
 
 // Whether this has just what's saved: the lines, the branch, and the branch's rows.
@@ -139,7 +141,9 @@ pub fn Book.unexplained(self) -> List<Figure> {
 // Whether that filing cleared a flag on that line, and nobody has marked it as seen.
 pub fn Book.awaits_sighting(self, filing_number: Int, line_id: Str) -> Bool {
   claim every db: State {
-    if @matches(db) { result == facts.awaits_sighting(db, @branch_id, filing_number, line_id) }
+    if @matches(db) {
+      result == facts.awaits_sighting(db, @branch_id, filing_number, line_id)
+    }
   }
 
   not @sightings.has((filing_number, line_id)) and @clearing.any(((number, filing)) => {

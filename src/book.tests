@@ -7,13 +7,14 @@ import ../share/months { month }
 import ../share/terms { Terms }
 import ./board
 import ./branches
+import ./corrections { Correction }
 import ./explanations { Proposal }
 import ./filing { Sheet, SheetRow }
 import ./firm { Firm, new_firm }
 import ./home
 import ./main { play }
 import ./model {
-  Asked, Item, Level, Model, Place, Span, Spot, When, all_months, between, this_month,
+  Amended, Asked, Item, Level, Model, Place, Span, Spot, When, all_months, between, this_month,
 }
 import ./readings { Reading }
 import ./returns
@@ -22,12 +23,14 @@ import ./summaries { Summary }
 import ./tallies { Tally }
 import ./trends { Mark }
 
-// Picks an explanation by counting back from the newest.
+// Picks an explanation, a filing or a correction by counting back from the newest.
 type Pick = Int where 0 <= it <= 3
 
 type Step =
   | file(Place, When, wages: Level, refunds: Level, explained_until: When)
   | file_with_no_reason(Place, When, wages: Level, refunds: Level)
+  | correct(Pick, wages: Level, refunds: Level)
+  | mark_seen(Pick)
   | explain(Place, Item, When, When, Level, Level)
   | revise(Pick, When, When, Level, Level)
   | withdraw(Pick)
@@ -126,6 +129,8 @@ fn Both.take_step(edit self, step: Step) {
   match step {
     :file(place, when, wages, refunds, until) => @file(place, when, [wages, refunds], until)
     :file_with_no_reason(place, when, wages, refunds) => @file(place, when, [wages, refunds], none)
+    :correct(pick, wages, refunds) => @correct(pick, [wages, refunds])
+    :mark_seen(pick) => @mark_seen(pick)
     :explain(place, item, a, b, x, y) =>
       @explain(Asked { place, item, months: between(a, b), levels: between(x, y) })
     :revise(pick, a, b, x, y) => @revise(pick, between(a, b), between(x, y))
@@ -144,8 +149,7 @@ fn Both.follow(edit self, reply: Reply, next: Model?) {
   if next is some(changed) { @model = changed }
 }
 
-fn Both.picked(self, pick: Pick) -> Int? {
-  count = @model.asked.size
+fn picked(pick: Pick, count: Size) -> Int? {
   if count == 0 { none } else { count - 1 - pick % count }
 }
 
@@ -176,27 +180,41 @@ fn Both.file(edit self, place: Place, when: Int, levels: [Int], explained_until:
   @follow(@manager(place).post_call(call), @model.file(figures, reasons))
 }
 
+fn Both.correct(edit self, pick: Pick, levels: [Int]) {
+  at = picked(pick, @model.filings.size) else return
+  (place, when) = @model.filings[at]
+  @file(place, when, levels, when)
+}
+
+fn Both.mark_seen(edit self, pick: Pick) {
+  at = picked(pick, @model.amended.size) else return
+  Amended { spot, filing_number, is_cleared, .. } = @model.amended[at]
+  call = Server.review.mark_seen(@branch_id(spot.place), filing_number, @line_id(spot.item))
+  reply = @firm.rae.post_call(call)
+  if is_cleared { @follow(reply, @model.mark_seen(at)) } else { expect reply.status() == 404 }
+}
+
 fn Both.explain(edit self, asked: Asked) {
   call = Server.explanations.send(@branch_id(asked.place), none, @proposal(asked))
   @follow(@manager(asked.place).post_call(call), @model.explain(asked))
 }
 
 fn Both.revise(edit self, pick: Pick, new_months: Span, levels: Span) {
-  at = @picked(pick) else return
+  at = picked(pick, @model.asked.size) else return
   asked = Asked { ..@model.asked[at], months: new_months, levels, status: :waiting }
   call = Server.explanations.send(@branch_id(asked.place), @model.number(at), @proposal(asked))
   @follow(@manager(asked.place).post_call(call), @model.revise(at, asked))
 }
 
 fn Both.withdraw(edit self, pick: Pick) {
-  at = @picked(pick) else return
+  at = picked(pick, @model.asked.size) else return
   place = @model.asked[at].place
   call = Server.explanations.withdraw(@branch_id(place), @model.number(at))
   @follow(@manager(place).post_call(call), @model.withdraw(at))
 }
 
 fn Both.review(edit self, pick: Pick, is_accepted: Bool) {
-  at = @picked(pick) else return
+  at = picked(pick, @model.asked.size) else return
   (branch_id, number) = (@branch_id(@model.asked[at].place), @model.number(at))
   reply = if is_accepted {
     @firm.rae.post_call(Server.review.accept(branch_id, number))
@@ -236,6 +254,8 @@ fn Both.compare_returns(self) {
       if spots.is_empty() { continue }
       shown = @firm.rae.send(Server.returns.show(@branch_id(place), month_at(when)))
       @compare_readings(shown.readings, spots)
+      expect shown.versions.sum(it => it.seen.size)
+        == @model.amended.count(it => it.is_seen and spots.has(it.spot))
     }
   }
 }
@@ -257,9 +277,20 @@ fn Both.compare_queue(self) {
     expect case.occasion == @model.occasion(asked) and case.may_decide
   }
 
+  @compare_corrections(queue.corrected, @model.corrected_after_a_flag())
   @compare_summaries(queue.run_out, Place.all.flat_map(place => @model.run_out(place)))
   @compare_readings(queue.with_branches, Place.all.flat_map(place => @model.unexplained(place)))
   expect queue.latest == @tally(Place.all, this_month - 1)
+}
+
+fn Both.compare_corrections(self, shown: [Correction], amended: [Amended]) {
+  expect shown.size == amended.size
+  for i, it in shown {
+    Amended { spot, filing_number, was, now, .. } = amended[i]
+    expect (it.branch_id, it.filing_number) == (@branch_id(spot.place), filing_number)
+    expect (it.flag.line_id, it.month) == (@line_id(spot.item), month_at(spot.when))
+    expect (it.flag.was, it.flag.now) == (amount_of(spot.item, was), amount_of(spot.item, now))
+  }
 }
 
 fn Both.compare_to_do_list(self, place: Place) {

@@ -168,7 +168,8 @@ pub spec fn clears(filing: Filing, flag: CorrectedFlag) -> Bool {
   flag.is_cleared and filing.corrected_flags is some(recorded) and recorded.has(flag)
 }
 
-// Whether the branch's filing with this number cleared the flag, and nobody has marked that as seen.
+// Whether the branch's filing with this number cleared the flag, and nobody has marked that as
+// seen.
 pub spec fn is_unseen(db: State, branch_id: Text, number: Int, flag: CorrectedFlag) -> Bool {
   saved(db.filings, branch_id, number) is some(filing)
     and clears(filing, flag)
@@ -186,7 +187,9 @@ pub spec fn is_seen(db: State, branch_id: Text, filing_number: Int, line_id: Str
 pub spec fn awaits_sighting(db: State, branch_id: Text, filing_number: Int, line_id: Str) -> Bool {
   opaque
 
-  any flag: CorrectedFlag { flag.line_id == line_id and is_unseen(db, branch_id, filing_number, flag) }
+  any flag: CorrectedFlag {
+    flag.line_id == line_id and is_unseen(db, branch_id, filing_number, flag)
+  }
 }
 
 // Whether every filed figure that lacks a reason after a change already lacked one before it.

@@ -35,12 +35,24 @@ fn Asked.outlasts(self, ended: Asked) -> Bool {
     and @months.has(ended.months.to + 1)
 }
 
+// A correction of a figure that was flagged.
+pub data Amended {
+  spot: Spot,
+  filing_number: Int,
+  was: Int,
+  now: Int,
+  is_cleared: Bool,
+  is_seen: Bool = false,
+}
+
 pub data Model {
   ranges: Map<(Item, Int), Span> = Map(),  // by month, where head office has changed them
   retired: Set<Item> = Set(),
   last_months: Map<Place, Int> = Map(),
   figures: Map<Spot, Int> = Map(),
-  asked: List<Asked> = [],  // oldest first
+  asked: List<Asked> = [],           // oldest first
+  filings: List<(Place, Int)> = [],  // the place and month of each, oldest first
+  amended: List<Amended> = [],       // oldest first
 }
 
 // ## How things stand
@@ -94,6 +106,10 @@ pub fn Model.unexplained(self, place: Place) -> List<Spot> {
 
 pub fn Model.with_status(self, status: Status) -> List<Int> {
   List.filled_by(@asked.size, at => Int(at)).filter(at => @asked[at].status == status)
+}
+
+pub fn Model.corrected_after_a_flag(self) -> List<Amended> {
+  @amended.filter(it => it.is_cleared and not it.is_seen)
 }
 
 // One has just run out if its last return is in, the next isn't, and nothing has taken its place.
@@ -154,8 +170,24 @@ pub fn Model.file(self, figures: [(Spot, Int)], reasons: [Asked]) -> Model? {
   if @filed(place, when).is_empty() and not @is_open(place, when) { return none }
 
   var next = copy self
+  if figures.any(((spot, level)) => @figures.get(spot) != level) {
+    next.filings.push((place, when))
+  }
+
   for (spot, level) in figures {
     next.figures[spot] = level
+    if @figures.get(spot) is some(was)
+        and was != level
+        and @standing(spot) is :in_review | :needs_reason {
+      next.amended.push(Amended {
+        spot,
+        filing_number: next.filings.count(it => it.0 == place),
+        was,
+        now: level,
+        is_cleared: next.standing(spot) is :normal | :covered,
+      })
+    }
+
     if next.standing(spot) is :needs_reason {
       next.asked.push(try reasons.first_where(it => it.includes(spot, level)))
     }
@@ -191,6 +223,13 @@ pub fn Model.decide(self, at: Int, status: Status) -> Model? {
   if @asked[at].status is not :waiting { return none }
   var next = copy self
   next.asked[at].status = status
+  next
+}
+
+pub fn Model.mark_seen(self, at: Int) -> Model? {
+  if @amended[at].is_seen { return none }
+  var next = copy self
+  next.amended[at].is_seen = true
   next
 }
 

@@ -17,7 +17,12 @@ import ./trends
 // Whether the user is a manager, and all that differs is other branches' rows.
 pub spec fn differ_elsewhere(one: State, other: State, user: User) -> Bool {
   user.role < Role.reviewer.rank()
-    and identical(other, State { ..one, filings: other.filings, explanations: other.explanations, sightings: other.sightings })
+    and identical(other, State {
+      ..one,
+      filings: other.filings,
+      explanations: other.explanations,
+      sightings: other.sightings,
+    })
     and if one.postings.row(user.id) is some(own) {
       agree_on(one.filings, other.filings, own)
         and agree_on(one.explanations, other.explanations, own)

@@ -34,8 +34,8 @@ export mutation send_back(
   notices.tell_managers(db, edit tx, branch_id, number)
 }
 
-// Takes a correction off the queue. A filing never changes, so its number and the line are enough to
-// say what the reviewer saw.
+// Takes a correction off the queue. A filing never changes, so its number and the line are enough
+// to say what the reviewer saw.
 export mutation mark_seen(
   user: User,
   edit db: State,
@@ -61,7 +61,10 @@ export mutation mark_seen(
   }
 
   sighting = Sighting { filing_number, line_id, reviewer_id: user.id, seen_at: tx.now }
-  db.sightings.insert((branch_id, db.sightings.count_under(branch_id) + 1), Private(branch_id, sighting))
+  db.sightings.insert(
+    (branch_id, db.sightings.count_under(branch_id) + 1),
+    Private(branch_id, sighting),
+  )
 }
 
 // Whether that explanation now has this status, and no other has changed.

@@ -42,7 +42,9 @@ view SeenButton(correction: Correction) {
   fn mark_seen() {
     detail = "{@named}, will leave the queue. This can't be undone."
     if await dialog.confirm("Mark this correction as seen?", detail, accept: "Mark as seen") {
-      await Server.review.mark_seen(correction.branch_id, correction.filing_number, correction.flag.line_id)
+      await Server.review.mark_seen(
+        correction.branch_id, correction.filing_number, correction.flag.line_id,
+      )
     }
   }
 
