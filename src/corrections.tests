@@ -171,3 +171,25 @@ test "when two people mark a correction at once, one mark stands, and a newer co
       == if replies[0].status() == 200 { "rae" } else { "Head office" }
   }))
 }
+
+fn labels(firm: Firm) -> List<Text> { firm.rae.open_tab("/").texts(css("article .badge")) }
+
+test "a waiting explanation whose figure has been corrected away says so"
+    with scenarios, test_tabs {
+  // The new figure is normal, is covered, or is flagged and has a reason of its own.
+  corrected = each(400, 700, 1_200)
+  play(() => {
+    firm = new_firm()
+    if corrected == 700 {
+      firm.explain(proposal(firm.refunds, range(600, 700), "2026-11", "2026-11"))
+      firm.accept(1)
+    }
+
+    file_900(firm)
+    higher = proposal(firm.refunds, range(1_100, 1_300), "2026-11", "2026-11")
+    firm.file("2026-11", 20_000, Number(corrected), [higher])
+    expect labels(firm)[0] == "Figure corrected"
+    firm.set_normal_refunds("2026-11", range(0, 1_000))
+    expect labels(firm)[0] == "Figure corrected"
+  })
+}
