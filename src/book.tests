@@ -54,6 +54,21 @@ test "one that has run out comes back if its renewal is returned or withdrawn" w
   play_both([:file(:leeds, 0, 3, 1, 0), :accept(0), :revise(0, 0, 1, 3, 3), ending])
 }
 
+test "an explanation is labelled rightly after any correction, and whatever follows that"
+    with scenarios {
+  set_time_limit(10m)
+  corrected: Step = :correct(0, each(2, 3, 4), 1)
+  next: Step = each(
+    :correct(0, 3, 1),
+    :revise(0, 0, 0, 3, 4),
+    :revise(0, 1, 1, 3, 4),
+    :explain(:leeds, :wages, 0, 1, 3, 4),
+    :set_normal(:wages, 0, 0, 4),
+  )
+
+  play_both([:file(:leeds, 0, 3, 1, 0), corrected, next])
+}
+
 fn play_both(steps: [Step]) {
   play(() => {
     var both = Both { firm: new_firm() }

@@ -12,7 +12,7 @@ import ./summaries { Summary, summarize }
 import ./trends { Trend, trend_of }
 
 // Why an explanation is waiting. Only the first three have a flagged figure behind them.
-pub type Occasion = fresh | beyond | ran_out | new_terms | in_advance
+pub type Occasion = fresh | beyond | ran_out | new_terms | in_advance | figure_corrected
 
 pub data Case {
   summary: Summary,

@@ -23,7 +23,15 @@ fn Span.contains(self, other: Span) -> Bool { @from <= other.from and other.to <
 fn Span.meets(self, other: Span) -> Bool { @has(other.from) or other.has(@from) }
 
 pub data Spot { place: Place, when: Int, item: Item }
-pub data Asked { place: Place, item: Item, months: Span, levels: Span, status: Status = :waiting }
+
+pub data Asked {
+  place: Place,
+  item: Item,
+  months: Span,
+  levels: Span,
+  status: Status = :waiting,
+  since: Size = 0,  // how many flagged figures had been corrected when it was first asked
+}
 
 pub fn Asked.includes(self, spot: Spot, level: Int) -> Bool {
   @place == spot.place and @item == spot.item and @months.has(spot.when) and @levels.has(level)
@@ -134,6 +142,11 @@ pub fn Model.odd_figures_in(self, asked: Asked) -> List<Spot> {
 
 pub fn Model.occasion(self, asked: Asked) -> Occasion {
   flagged = @odd_figures_in(asked).first_where(spot => @standing(spot) is :in_review)
+  has_lost_a_figure = @amended[asked.since..].any(it => {
+    asked.includes(it.spot, it.was) and (it.is_cleared or not asked.includes(it.spot, it.now))
+  })
+
+  if flagged is none and has_lost_a_figure { return :figure_corrected }
   when = flagged?.when else asked.months.from
   levels = flagged.map(spot => between(@figures[spot], @figures[spot])) else asked.levels
   current = @asked.filter(it => {
@@ -189,14 +202,17 @@ pub fn Model.file(self, figures: [(Spot, Int)], reasons: [Asked]) -> Model? {
     }
 
     if next.standing(spot) is :needs_reason {
-      next.asked.push(try reasons.first_where(it => it.includes(spot, level)))
+      reason = try reasons.first_where(it => it.includes(spot, level))
+      next.asked.push(Asked { ..reason, since: next.amended.size })
     }
   }
 
   next
 }
 
-pub fn Model.explain(self, new: Asked) -> Model? {
+pub fn Model.explain(self, new: Asked) -> Model? { @ask(Asked { ..new, since: @amended.size }) }
+
+fn Model.ask(self, new: Asked) -> Model? {
   is_repeat = @asked.any(it => {
     (it.place, it.item) == (new.place, new.item)
       and it.status is :accepted | :waiting
@@ -208,9 +224,11 @@ pub fn Model.explain(self, new: Asked) -> Model? {
 }
 
 pub fn Model.revise(self, at: Int, new: Asked) -> Model? {
+  revision = Asked { ..new, since: @asked[at].since }
   match @asked[at].status {
-    :accepted | :returned => @explain(new)
-    :waiting => @unless_a_reason_is_lost(try (try @decide(at, :withdrawn)).explain(new))
+    :accepted => @explain(new)
+    :returned => @ask(revision)
+    :waiting => @unless_a_reason_is_lost(try (try @decide(at, :withdrawn)).ask(revision))
     :withdrawn => none
   }
 }

@@ -8,11 +8,12 @@ import ./labels { Conversation, explanation_link, period, terms_text }
 import ../../share/months
 
 pub table occasion_label(occasion: Occasion) -> Str {
-  :fresh      => "Fresh surprise"
-  :beyond     => "Beyond what was agreed"
-  :ran_out    => "Explanation ran out"
-  :new_terms  => "Asks to widen or extend"
-  :in_advance => "Explained in advance"
+  :fresh            => "Fresh surprise"
+  :beyond           => "Beyond what was agreed"
+  :ran_out          => "Explanation ran out"
+  :new_terms        => "Asks to widen or extend"
+  :in_advance       => "Explained in advance"
+  :figure_corrected => "Figure corrected"
 }
 
 pub view CaseBody(case: Case) {
