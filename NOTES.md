@@ -39,6 +39,7 @@ Each has the answer that the app gives today. They can let an odd figure pass wi
 - Head office may review, so that a small firm needs no separate reviewer. It can't file a return or write an explanation.
 - A branch can have 500 explanations that are waiting, or were sent in the past 30 days and withdrawn. It can file or correct 500 times in 30 days.
 - A figure that a waiting explanation includes can be filed with no second reason. It stays flagged until that's accepted.
+- A waiting explanation is labelled "Figure corrected" if it has no flagged figure, and a correction has taken one from it or from one that it revises. That includes a correction to another flagged figure, outside its range. A correction from before the app recorded these is judged by today's ranges and explanations.
 - Revising a waiting explanation withdraws it.
 - An explanation is refused if one that's accepted or waiting already includes all of its range and months.
 - An explanation's chart shows it beside those that are accepted. A line's chart shows every waiting one too.

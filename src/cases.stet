@@ -4,6 +4,7 @@ import ../share/flags { Figure, Surprise }
 import ../share/months { Month, month_of, plus }
 import ./access
 import ./book { Book }
+import ./corrections
 import ./facts
 import ./readings { Reading, bare_reading, is_listed }
 import ./records { Explanation }
@@ -27,10 +28,18 @@ pub data Case {
 
 export query show(user: User, db: State, now: Now, branch_id: Text, number: Int) -> Case {
   saved = access.explanation(db, user, branch_id, number)
-  case_for(db, user, access.book(db, user, branch_id), saved, month_of(now))
+  book = access.book(db, user, branch_id)
+  case_for(db, user, book, corrections.corrected_away(db, user, book), saved, month_of(now))
 }
 
-pub fn case_for(db: State, user: User, book: Book, saved: Explanation, this_month: Month) -> Case {
+pub fn case_for(
+  db: State,
+  user: User,
+  book: Book,
+  corrected_away: Set<Int>,
+  saved: Explanation,
+  this_month: Month,
+) -> Case {
   claim if book.matches(db) { result.presents(db, book.branch_id, saved) }
 
   // The queue has a case for each waiting explanation. So a case mustn't grow with the others that
@@ -50,9 +59,15 @@ pub fn case_for(db: State, user: User, book: Book, saved: Explanation, this_mont
     saved.follows
   }
 
+  occasion: Occasion = if corrected_away.has(saved.number) {
+    :figure_corrected
+  } else {
+    occasion_of(surprise, has_flag: flagged is not none)
+  }
+
   Case {
     summary: summarize(db, book, saved, this_month),
-    occasion: if is_waiting { occasion_of(surprise, has_flag: flagged is not none) } else { none },
+    occasion: if is_waiting { occasion } else { none },
     readings: figures.map(figure => bare_reading(book, figure)),
     trend: trend_around(book, saved),
     earlier: book.explanations

@@ -1,11 +1,13 @@
 // Corrections of flagged figures, which a reviewer has to see.
+import server/backend { User }
 import ../share/amounts { Unit }
 import ../share/flags { Figure }
 import ../share/months { Month }
+import ./access
 import ./account { name_of }
 import ./book { Book }
 import ./facts
-import ./records { CorrectedFlag, Filing }
+import ./records { CorrectedFlag, Explanation, Filing }
 import ./state { State }
 
 // One flag that a correction cleared, as the page is told of it.
@@ -108,6 +110,73 @@ fn changes_to(book: Book, was: Figure, later: Filing) -> List<CorrectedFlag> {
     now: now.amount,
     is_cleared: not book.standing(now).is_flagged(),
   })
+}
+
+// ## Explanations that a correction has left behind
+
+// Gives the numbers of the waiting explanations whose flagged figures have been corrected away.
+pub fn corrected_away(db: State, user: User, book: Book) -> Set<Int> {
+  claim if access.may_see(db, user, book.branch_id) { succeeds }
+
+  // Few branches have any of these, so the queue seldom has to read their filings a second time.
+  flagless = book.explanations.filter(it => it.status is :waiting and not has_flag(book, it))
+  if flagless.is_empty() { return Set() }
+
+  (past, asked_at) = (past_flags(book, access.filings(db, user, book.branch_id)), first_asked(book))
+  left_behind = flagless.filter(saved => {
+    since = asked_at[saved.number]
+    past.any(it => it.corrected_at >= since and it.has_left(saved))
+  })
+
+  Set.of(left_behind.map(saved => saved.number))
+}
+
+fn has_flag(book: Book, saved: Explanation) -> Bool {
+  book.figures_on(saved.line_id)
+    .any(it => saved.cover().includes(it) and book.standing(it).is_flagged())
+}
+
+data PastFlag { flag: CorrectedFlag, month: Month, corrected_at: Moment }
+
+// Whether the explanation included the flagged figure, and doesn't have the new one to explain.
+fn PastFlag.has_left(self, saved: Explanation) -> Bool {
+  saved.terms.include(@month, @flag.was)
+    and saved.line_id == @flag.line_id
+    and (@flag.is_cleared or not saved.terms.include(@month, @flag.now))
+}
+
+// A correction from before these were recorded can only be judged by how things stand today.
+fn past_flags(book: Book, filings: [(Int, Filing)]) -> List<PastFlag> {
+  var found = List<PastFlag>(), latest = Map<Month, Size>()
+  for at, (_, filing) in filings {
+    if latest.get(filing.month) is some(earlier) {
+      flags = filing.corrected_flags else flags_changed(book, filings[earlier].1, filing)
+      for flag in flags {
+        found.push(PastFlag { flag, month: filing.month, corrected_at: filing.filed_at })
+      }
+    }
+
+    latest[filing.month] = at
+  }
+
+  found
+}
+
+// Gives when each explanation was sent, by its number. A revision counts from the one that it
+// revises.
+fn first_asked(book: Book) -> Map<Int, Moment> {
+  var times = Map<Int, Moment>(), revisable = Set<Int>()
+  for saved in book.explanations {
+    times[saved.number] = if saved.follows is some(earlier) and revisable.has(earlier) {
+      times[earlier]
+    } else {
+      saved.sent_at
+    }
+
+    if saved.status is :returned | :withdrawn { revisable.add(saved.number) }
+  }
+
+  times
 }
 
 // ## What's proved

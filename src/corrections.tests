@@ -1,9 +1,12 @@
 import calls { Edit }
 import tasks
 import test_tabs { css }
+import server/backend
+import server/private_rows { Private }
 import server/scenarios { anonymous, kill, start, wait }
 import ../share/amounts { Number, range }
 import ../share/months { month }
+import ../share/terms { Terms }
 import ./branches
 import ./explanations
 import ./filing
@@ -192,4 +195,30 @@ test "a waiting explanation whose figure has been corrected away says so"
     firm.set_normal_refunds("2026-11", range(0, 1_000))
     expect labels(firm)[0] == "Figure corrected"
   })
+}
+
+test "one that never had a flagged figure is still explained in advance" with scenarios, test_tabs {
+  play(() => {
+    firm = new_firm()
+    firm.explain(proposal(firm.refunds, range(400, 900), "2026-12", "2026-12"))
+    for refunds in [450, 300] { firm.file("2026-12", 20_000, Number(refunds)) }
+    file_900(firm)
+    firm.file("2026-11", 20_000, 400)
+    firm.explain(proposal(firm.refunds, range(800, 2_000), "2026-11", "2026-11"))
+    expect labels(firm) == ["Explained in advance", "Figure corrected", "Explained in advance"]
+  })
+}
+
+test "a correction from before they were recorded isn't listed, but its explanation is labelled" {
+  var db = state.starting_state()
+  wider = Terms { ..state.asked(3).terms, range: range(30, 50) }
+  state.save(edit db, Explanation { ..state.asked(3), terms: wider })
+  for (number, wages) in [(2, 50), (3, 15)] {
+    filing = Filing { ..state.january("leeds", Number(wages)), corrected_flags: none }
+    db.filings.insert(("leeds", number), Private("leeds", filing))
+  }
+
+  ann = backend.fake_user("ann")
+  book = access.book(db, ann, "leeds")
+  expect unseen(db, book).is_empty() and corrected_away(db, ann, book) == Set.of([3])
 }

@@ -43,9 +43,12 @@ pub fn queue_for(db: State, user: User, this_month: Month) -> Queue {
 
 fn all_waiting(db: State, user: User, books: [Book], this_month: Month) -> List<Case> {
   proved require every book in books { book.matches(db) }
-  claim every book in books { have_all_waiting(result, db, book.branch_id) }
-  claim every case in result {
-    any book in books { is_waiting(case, db, book.branch_id) }
+  proved require every book in books { access.may_see(db, user, book.branch_id) }
+  claim succeeds and every book in books { have_all_waiting(result, db, book.branch_id) }
+  claim if succeeds {
+    every case in result {
+      any book in books { is_waiting(case, db, book.branch_id) }
+    }
   }
 
   var waiting = books.flat_map(book => waiting_cases(db, user, book, this_month))
@@ -54,13 +57,15 @@ fn all_waiting(db: State, user: User, books: [Book], this_month: Month) -> List<
 }
 
 fn waiting_cases(db: State, user: User, book: Book, this_month: Month) -> List<Case> {
-  claim if book.matches(db) {
+  claim if access.may_see(db, user, book.branch_id) { succeeds }
+  claim if succeeds and book.matches(db) {
     have_all_waiting(result, db, book.branch_id)
       and every case in result { is_waiting(case, db, book.branch_id) }
   }
 
   undecided = book.explanations.filter(saved => saved.status is :waiting)
-  undecided.map(saved => case_for(db, user, book, saved, this_month))
+  corrected_away = corrections.corrected_away(db, user, book)
+  undecided.map(saved => case_for(db, user, book, corrected_away, saved, this_month))
 }
 
 fn all_corrected(db: State, books: [Book]) -> List<Correction> {

@@ -13,7 +13,7 @@ fn a_line(name: Name) -> Line {
 }
 
 // January's return, as the branch's manager would file it.
-fn january(branch_id: Str, wages: Amount) -> Filing {
+pub fn january(branch_id: Str, wages: Amount) -> Filing {
   Filing {
     branch_id,
     month: month("2027-01"),
@@ -29,7 +29,7 @@ fn a_filing(branch_id: Str, wages: Amount) -> Private<Filing> {
 }
 
 // Ann asks for wages of 30 to 40 at Leeds, in January and February.
-fn asked(number: Int) -> Explanation {
+pub fn asked(number: Int) -> Explanation {
   Explanation {
     branch_id: "leeds",
     number,
@@ -53,7 +53,7 @@ fn decided(number: Int, status: Status, decider_id: Str) -> Explanation {
   }
 }
 
-fn save(edit db: State, explanation: Explanation) {
+pub fn save(edit db: State, explanation: Explanation) {
   db.explanations.put(
     (explanation.branch_id, explanation.number),
     Private(explanation.branch_id, explanation),
@@ -61,7 +61,7 @@ fn save(edit db: State, explanation: Explanation) {
 }
 
 // Ann manages Leeds, whose first explanation is waiting and whose second is accepted.
-fn starting_state() -> State {
+pub fn starting_state() -> State {
   var db = State {}
   db.branches.insert("leeds", a_branch("Leeds"))
   db.branches.insert("york", a_branch("York"))
