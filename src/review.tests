@@ -2,9 +2,10 @@ import calls
 import tasks
 import server/scenarios { anonymous }
 import ../share/amounts { range }
-import ./firm { new_firm, proposal }
+import ./firm { Firm, file_as, new_firm, proposal }
 import ./main { play }
-import ./people { Job }
+import ./people { Job, invited }
+import ./roles { Role }
 import ./summaries
 
 test "a manager can't accept or return an explanation, and nor can a stranger" with scenarios {
@@ -24,13 +25,41 @@ test "a manager who is promoted can't accept what they wrote, but a colleague ca
   play(() => {
     firm = new_firm()
     firm.explain(firm.refit())
-    promotion =
-      calls.Edit.of(Job { role: :manager, branch_id: firm.leeds }, Job { role: :reviewer })
-    _ = firm.office.send(Server.people.set_job(firm.ann_id, promotion))
+    promote(firm, firm.ann_id, :reviewer)
     expect firm.ann.send(Server.review.accept(firm.leeds, 1)) fails e
       and e.message == "You wrote this explanation, so someone else has to review it."
     firm.office.send(Server.review.accept(firm.leeds, 1))
     expect firm.stages() == [:in_force]
+  })
+}
+
+fn promote(firm: Firm, id: Str, role: Role) {
+  promotion = calls.Edit.of(Job { role: :manager, branch_id: firm.leeds }, Job { role })
+  _ = firm.office.send(Server.people.set_job(id, promotion))
+}
+
+test "a promoted manager reviews nothing of their old branch's, though a colleague revised it"
+    with scenarios {
+  role: Role = each(:reviewer, :head_office)
+  play(() => {
+    firm = new_firm()
+    (cy, _) = invited("cy", :manager, firm.leeds)
+    firm.file("2026-11", 25_000, 900, [
+      proposal(firm.refunds, range(800, 1_000), "2026-11", "2026-11"),
+      firm.refit(),
+    ])
+    revised = proposal(firm.refunds, range(800, 1_001), "2026-11", "2026-11")
+    expect cy.send(Server.explanations.send(firm.leeds, 2, revised)) == 3
+    file_as(cy, firm.leeds, "2026-11", firm.sheet(20_000, 900), [])
+    firm.file_york("2026-11", 25_000, 0, [firm.refit()])
+    promote(firm, firm.ann_id, role)
+
+    expect firm.ann.post_call(Server.review.accept(firm.leeds, 3)).status() == 403
+    expect firm.ann.post_call(Server.review.send_back(firm.leeds, 3, "No")).status() == 403
+    expect firm.ann.post_call(Server.review.mark_seen(firm.leeds, 2, firm.wages)).status() == 403
+    firm.ann.send(Server.review.accept(firm.york, 1))
+    firm.accept(3)
+    firm.rae.send(Server.review.mark_seen(firm.leeds, 2, firm.wages))
   })
 }
 
