@@ -18,6 +18,7 @@ pub data Book {
   sightings: Map<(Int, Text), Sighting>,  // by filing number and line id
   explanations: List<Explanation>,
   covers: List<Cover>,
+  contributors: Set<Text>,  // the ids of all who have filed, corrected or explained anything
 }
 
 pub fn Book.load(db: State, reader: Reader) -> Book {
@@ -29,6 +30,9 @@ pub fn Book.load(db: State, reader: Reader) -> Book {
     branch_id: reader.owner,
     branch: db.branches.get(reader.owner) else panic("a reader is for a branch that exists"),
     lines: Map.of(lines.all(db), line => (line.id, line)),
+    contributors: Set.of(
+      filings.map(((_, it)) => it.filer_id) + explanations.map(it => it.author_id)
+    ),
     clearing: filings.filter(((_, filing)) => not filing.cleared_flags().is_empty()),
     returns: records.latest_of(filings),
     sightings: load_sightings(db, reader),
@@ -59,6 +63,9 @@ pub spec fn Book.matches(self, db: State) -> Bool {
     and are_latest(db.filings, @branch_id, @returns)
     and have_all_clearing(db.filings, @branch_id, @clearing)
     and are_seen(@sightings, db, @branch_id)
+    and (every id: Text {
+      @contributors.has(id) == facts.has_contributed(db, @branch_id, id)
+    })
     and are_all(db.explanations, @branch_id, @explanations)
     and identical(@covers, @explanations.map(explanation => explanation.cover()))
 }

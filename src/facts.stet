@@ -100,6 +100,15 @@ pub spec fn takes_over(other: Explanation, ended: Explanation, month: Month) -> 
     }
 }
 
+// Whether the account has ever filed or corrected one of the branch's returns, or sent one of its
+// explanations.
+pub spec fn has_contributed(db: State, branch_id: Text, user_id: Str) -> Bool {
+  (any number: Int { saved(db.filings, branch_id, number)?.filer_id == user_id })
+    or any number: Int {
+      saved(db.explanations, branch_id, number)?.author_id == user_id
+    }
+}
+
 // Whether a filing has the same lines as the one that it corrects, if there is one.
 pub spec fn keeps_lines(before: State, branch_id: Text, filing: Filing) -> Bool {
   opaque

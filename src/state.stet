@@ -227,6 +227,25 @@ pub State is saved_state.Stored {
     )
     proved require kept_marking
 
+    // Reviews of either kind.
+    decides_independently = explanations.all_changes(before.explanations, (_, _, new_row) => {
+      stored = new_row else return true
+      reader = read_as(stored.owner)
+      open(stored, reader).status is :waiting | :withdrawn
+        or not has_contributed(before, reader, tx.user_id)
+    })
+
+    marks_independently = sightings.all_changes(before.sightings, (_, _, new_row) => {
+      stored = new_row else return true
+      not has_contributed(before, read_as(stored.owner), tx.user_id)
+    })
+
+    kept_independence = tx.keeps_rule(
+      "nobody reviews for a branch where they've filed or explained anything",
+      decides_independently and marks_independently,
+    )
+    proved require kept_independence
+
     // Quotas. No mutation tests these, so a manager who reaches one is shown its message.
     tx.guard_rule(
       "a branch can't pile up filings",
@@ -287,6 +306,12 @@ fn awaits_sighting(db: State, sighting: Sighting, reader: Reader) -> Bool {
   claim result == facts.awaits_sighting(db, reader.owner, sighting.filing_number, sighting.line_id)
 
   Book.load(db, reader).awaits_sighting(sighting.filing_number, sighting.line_id)
+}
+
+fn has_contributed(db: State, reader: Reader, user_id: Str) -> Bool {
+  claim result == facts.has_contributed(db, reader.owner, user_id)
+
+  Book.load(db, reader).contributors.has(user_id)
 }
 
 // Whether all that has changed is that this user has decided on an explanation that was waiting.

@@ -316,6 +316,29 @@ test "marking a correction as seen is final" {
   })
 }
 
+test "nobody reviews for a branch where they've filed or explained anything" {
+  // Cy has filed a return that was later corrected, or has sent an explanation with any status.
+  (branch_id, has_filed) = (each("leeds", "york"), each(true, false))
+  var db = with_a_cleared_flag()
+  if has_filed {
+    db.filings.put((branch_id, 1), Private(branch_id, Filing {
+      ..january(branch_id, 15),
+      filer_id: "cy",
+    }))
+  } else {
+    status: Status = each(:waiting, :accepted, :returned, :withdrawn)
+    save(edit db, Explanation { ..asked(3), branch_id, author_id: "cy", status })
+  }
+
+  for role in [Role.reviewer, Role.head_office] {
+    expect may_mark(db, "cy", role, seen_by("cy")) == (branch_id == "york")
+    for verdict in [Status.accepted, Status.returned] {
+      expect is_allowed_from(db, "cy", role, after => save(edit after, decided(1, verdict, "cy")))
+        == (branch_id == "york")
+    }
+  }
+}
+
 // A branch's earlier rows are made by repeating a few of these.
 data Sent { status: Status, is_recent: Bool }
 type History = List<Sent> where 1 <= it.size <= 4
