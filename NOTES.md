@@ -3,14 +3,13 @@
 ## Open questions
 Each has the answer that the app gives today. They can let an odd figure pass with no independent review, and TICKET.md says what's to change.
 
-- **May someone review a figure that they had a hand in?** Yes, unless their own account wrote the explanation. So a promoted manager can accept a colleague's revision of their own, and head office can invite a second address of theirs as a manager. Barring a branch's former managers would stop the first, and barring head office from reviewing would make the second harder.
 - **Should disabling someone end the invitations that they sent?** It doesn't. Someone who is leaving head office could invite another address of theirs and come back by it, so whoever disables them has to check the list of people.
 
 ## Rules that must always hold
 1. A figure is flagged exactly when it's outside both the normal range and every accepted explanation for that branch, line and month. Both ends of a range count as inside, and so do an explanation's first and last months.
 2. Nobody files a flagged figure without a reason, a range that includes the figure, and the month that it will end. No withdrawal or revision leaves a filed figure with no reason.
 3. Nobody widens, extends, rewords or deletes an explanation once it's sent. Asking for other terms makes a new explanation, which covers nothing until it's accepted.
-4. Only a reviewer or head office accepts or returns an explanation, and never one that they wrote. A decision is final.
+4. Only a reviewer or head office accepts or returns an explanation, or marks a correction as seen, and never for a branch where their account has filed, corrected or explained anything. A decision is final.
 5. A manager sees only their own branch, and only its managers file its returns and explain its figures, each in their own name.
 6. A correction never erases what was filed before, and keeps its return's lines.
 7. Only head office changes lines, normal ranges, branches and people.
@@ -36,6 +35,7 @@ Each has the answer that the app gives today. They can let an odd figure pass wi
 - Head office chooses the month that a new normal range starts in, and earlier months keep the range that they had. It replaces any change that was set for a later month. If it flags a figure that's already filed, the branch owes a reason for that.
 - An explanation can be sent in advance, or for months that have passed. It's in the queue while it waits, even if it has no flagged figure.
 - An explanation lasts up to 24 months, and can then be extended by a new review. A reviewer can't take back an acceptance.
+- A reviewer who has filed or explained for a branch still sees its items, with a sentence in place of the buttons. Just having been its manager, or having withdrawn a colleague's explanation, doesn't bar anyone. Decisions that they've already made stand.
 - Head office may review, so that a small firm needs no separate reviewer. It can't file a return or write an explanation.
 - A branch can have 500 explanations that are waiting, or were sent in the past 30 days and withdrawn. It can file or correct 500 times in 30 days.
 - A figure that a waiting explanation includes can be filed with no second reason. It stays flagged until that's accepted.

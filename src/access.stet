@@ -5,6 +5,7 @@ import unicode
 import server/backend { User }
 import server/private_rows { Reader }
 import ./book { Book }
+import ./facts
 import ./records { Explanation, Filing }
 import ./roles { Role }
 import ./state { State }
@@ -93,14 +94,26 @@ pub fn check_may_review(user: User) {
   }
 }
 
-pub fn check_may_decide(db: State, user: User, branch_id: Str, number: Int) {
+// Gives the book to someone who is about to decide an explanation, or mark a correction as seen.
+pub fn book_to_review(db: State, user: User, branch_id: Str) -> Book {
+  claim succeeds
+    == (user.role >= Role.reviewer.rank()
+      and db.branches.row(branch_id) is not none
+      and not facts.has_contributed(db, branch_id, user.id))
+  claim if succeeds { result.branch_id == branch_id and result.matches(db) }
+
   check_may_review(user)
-  if not may_decide(user, explanation(db, user, branch_id, number)) {
-    fail calls.forbidden("You wrote this explanation, so someone else has to review it.")
+  found = book(db, user, branch_id)
+  if not may_decide(user, found) {
+    fail calls.forbidden(
+      "You've filed or explained figures for this branch, so a colleague has to review it."
+    )
   }
+
+  found
 }
 
-// A reviewer may have written one while they were still a manager.
-pub fn may_decide(user: User, saved: Explanation) -> Bool {
-  may_review(user) and saved.author_id != user.id
+// A reviewer may have been one of the branch's managers.
+pub fn may_decide(user: User, reviewed: Book) -> Bool {
+  may_review(user) and not reviewed.contributors.has(user.id)
 }

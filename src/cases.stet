@@ -23,6 +23,7 @@ pub data Case {
   earlier: Summary?,  // what was agreed before, or else the one that it revises
   later: List<Summary>,
   may_decide: Bool,
+  needs_colleague: Bool,  // It's waiting, and this reviewer has had a hand in the branch's figures.
   may_change: Bool,
 }
 
@@ -76,7 +77,8 @@ pub fn case_for(
     later: book.explanations
       .filter(it => it.follows == saved.number)
       .map(it => summarize(db, book, it, this_month)),
-    may_decide: is_waiting and access.may_decide(user, saved),
+    may_decide: is_waiting and access.may_decide(user, book),
+    needs_colleague: is_waiting and access.may_review(user) and not access.may_decide(user, book),
     may_change: saved.status is not :withdrawn and access.manages(db, user, book.branch_id),
   }
 }

@@ -21,10 +21,11 @@ pub data Correction {
   unit: Unit,
   corrector: Text,
   corrected_at: Moment,
+  may_mark: Bool,
 }
 
 // Gives those that nobody has marked as seen, oldest first.
-pub fn unseen(db: State, book: Book) -> List<Correction> {
+pub fn unseen(db: State, user: User, book: Book) -> List<Correction> {
   claim if book.matches(db) { have_all_unseen(result, db, book.branch_id) }
   claim if book.matches(db) {
     every it in result { it.branch_id == book.branch_id and it.is_unseen(db) }
@@ -42,6 +43,7 @@ pub fn unseen(db: State, book: Book) -> List<Correction> {
       flag,
       corrector: name_of(db, filing.filer_id),
       corrected_at: filing.filed_at,
+      may_mark: access.may_decide(user, book),
     })
   })
 }

@@ -220,5 +220,5 @@ test "a correction from before they were recorded isn't listed, but its explanat
 
   ann = backend.fake_user("ann")
   book = access.book(db, ann, "leeds")
-  expect unseen(db, book).is_empty() and corrected_away(db, ann, book) == Set.of([3])
+  expect unseen(db, ann, book).is_empty() and corrected_away(db, ann, book) == Set.of([3])
 }

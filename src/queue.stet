@@ -31,7 +31,7 @@ pub fn queue_for(db: State, user: User, this_month: Month) -> Queue {
   books = access.visible_books(db, user)
   queue = Queue {
     waiting: all_waiting(db, user, books, this_month),
-    corrected: all_corrected(db, books),
+    corrected: all_corrected(db, user, books),
     run_out: all_run_out(db, books, this_month),
     with_branches: all_unexplained(db, books, this_month),
     latest: tallies.across(books, plus(this_month, -1)),
@@ -68,7 +68,7 @@ fn waiting_cases(db: State, user: User, book: Book, this_month: Month) -> List<C
   undecided.map(saved => case_for(db, user, book, corrected_away, saved, this_month))
 }
 
-fn all_corrected(db: State, books: [Book]) -> List<Correction> {
+fn all_corrected(db: State, user: User, books: [Book]) -> List<Correction> {
   proved require every book in books { book.matches(db) }
   claim every book in books { corrections.have_all_unseen(result, db, book.branch_id) }
   claim every it in result {
@@ -77,7 +77,7 @@ fn all_corrected(db: State, books: [Book]) -> List<Correction> {
 
   claim every i in 1..result.size { result[i - 1].corrected_at <= result[i].corrected_at }
 
-  var corrected = books.flat_map(book => corrections.unseen(db, book))
+  var corrected = books.flat_map(book => corrections.unseen(db, user, book))
   corrected.sort_by(it => it.corrected_at)
   corrected
 }

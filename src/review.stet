@@ -14,7 +14,7 @@ import ./state { State }
 export mutation accept(user: User, edit db: State, edit tx: Tx, branch_id: Text, number: Int) {
   claim if succeeds { only_decides(old db, db, branch_id, number, :accepted) }
 
-  access.check_may_decide(db, user, branch_id, number)
+  _ = access.book_to_review(db, user, branch_id)
   explanations.close(user, edit db, tx.now, branch_id, number, :accepted)
 }
 
@@ -29,7 +29,7 @@ export mutation send_back(
 ) {
   claim if succeeds { only_decides(old db, db, branch_id, number, :returned) }
 
-  access.check_may_decide(db, user, branch_id, number)
+  _ = access.book_to_review(db, user, branch_id)
   explanations.close(user, edit db, tx.now, branch_id, number, :returned, note)
   notices.tell_managers(db, edit tx, branch_id, number)
 }
@@ -52,8 +52,7 @@ export mutation mark_seen(
     }
   }
 
-  access.check_may_review(user)
-  book = access.book(db, user, branch_id)
+  book = access.book_to_review(db, user, branch_id)
   if not book.awaits_sighting(filing_number, line_id) {
     earlier = book.sightings.get((filing_number, line_id))
       else fail calls.not_found("There's no such correction.")

@@ -1,5 +1,6 @@
 import calls
 import tasks
+import test_tabs { css }
 import server/scenarios { anonymous }
 import ../share/amounts { range }
 import ./firm { Firm, file_as, new_firm, proposal }
@@ -27,7 +28,8 @@ test "a manager who is promoted can't accept what they wrote, but a colleague ca
     firm.explain(firm.refit())
     promote(firm, firm.ann_id, :reviewer)
     expect firm.ann.send(Server.review.accept(firm.leeds, 1)) fails e
-      and e.message == "You wrote this explanation, so someone else has to review it."
+      and e.message
+        == "You've filed or explained figures for this branch, so a colleague has to review it."
     firm.office.send(Server.review.accept(firm.leeds, 1))
     expect firm.stages() == [:in_force]
   })
@@ -60,6 +62,66 @@ test "a promoted manager reviews nothing of their old branch's, though a colleag
     firm.ann.send(Server.review.accept(firm.york, 1))
     firm.accept(3)
     firm.rae.send(Server.review.mark_seen(firm.leeds, 2, firm.wages))
+  })
+}
+
+type Part = nothing | filed | corrected | explained | withdrew
+
+test "any filing or explanation bars its author, and just being the manager doesn't"
+    with scenarios, test_tabs {
+  part = Part.all[each(0..5)]
+  play(() => {
+    firm = new_firm()
+    (cy, cy_id) = invited("cy", :manager, firm.leeds)
+    firm.file("2026-11", 25_000, 0, [firm.refit()])
+    firm.file("2026-11", 20_000, 0)
+    planned = proposal(firm.refunds, range(0, 900), "2027-05", "2027-05")
+    match part {
+      :nothing => {}
+      :filed => file_as(cy, firm.leeds, "2026-12", firm.sheet(20_000, 0), [])
+      :corrected => file_as(cy, firm.leeds, "2026-11", firm.sheet(20_000, 1), [])
+      :explained => {
+        firm.ann.send(
+          Server.explanations.withdraw(
+            firm.leeds,
+            cy.send(Server.explanations.send(firm.leeds, none, planned)),
+          )
+        )
+      }
+      :withdrew => {
+        firm.explain(planned)
+        cy.send(Server.explanations.withdraw(firm.leeds, 2))
+      }
+    }
+
+    // Ann's filings then replace any of Cy's.
+    for in_month in ["2026-11", "2026-12"] { firm.file(in_month, 21_000, 0) }
+    promote(firm, cy_id, :reviewer)
+    is_barred = part is :filed | :corrected | :explained
+    sentence = "You've filed or explained figures for Leeds, so a colleague has to review this."
+    for (address, item_count) in [("/", 2), ("/branches/{firm.leeds}/explanations/1", 1)] {
+      tab = cy.open_tab(address)
+      expect tab.count(css("p", text: sentence)) == if is_barred { item_count } else { 0 }
+      expect tab.count(css("main button")) == if is_barred { 0 } else { item_count + 1 }
+    }
+
+    expect not firm.ann.open_tab("/branches/{firm.leeds}/explanations/1").is_visible(sentence)
+    status = if is_barred { 403 } else { 200 }
+    expect cy.post_call(Server.review.accept(firm.leeds, 1)).status() == status
+    expect cy.post_call(Server.review.mark_seen(firm.leeds, 2, firm.wages)).status() == status
+  })
+}
+
+test "a decision stands if its reviewer later files for that branch" with scenarios {
+  play(() => {
+    firm = new_firm()
+    (cy, cy_id) = invited("cy", :reviewer)
+    firm.explain(firm.refit())
+    cy.send(Server.review.accept(firm.leeds, 1))
+    move = calls.Edit.of(Job { role: :reviewer }, Job { role: :manager, branch_id: firm.leeds })
+    _ = firm.office.send(Server.people.set_job(cy_id, move))
+    file_as(cy, firm.leeds, "2026-11", firm.sheet(25_000, 0), [])
+    expect firm.standings("2026-11") == [:covered, :normal]
   })
 }
 

@@ -4,7 +4,7 @@ import ../../src/readings { Reading }
 import ../../src/summaries { Summary }
 import ./chart { Chart }
 import ./decision_buttons { DecisionButtons }
-import ./labels { Conversation, explanation_link, period, terms_text }
+import ./labels { Conversation, ForAColleague, explanation_link, period, terms_text }
 import ../../share/months
 
 pub table occasion_label(occasion: Occasion) -> Str {
@@ -24,6 +24,7 @@ pub view CaseBody(case: Case) {
       <Facts case={case}/>
       <Conversation summary={summary}/>
       if case.may_decide { <DecisionButtons summary={summary}/> }
+      if case.needs_colleague { <ForAColleague branch_name={summary.branch_name}/> }
     </div>
     <Chart trend={case.trend}/>
   </div>

@@ -5,6 +5,7 @@ import widgets/dialog
 import ../../share/months
 import ../../src/corrections { Correction }
 import ../../src/review
+import ./labels { ForAColleague }
 
 pub view CorrectedList(corrected: [Correction]) {
   <section class="corrected">
@@ -31,7 +32,11 @@ view Item(correction: Correction) {
         " by {corrector} on {locale.date_time(corrected_at)}"
       </small>
     </div>
-    <SeenButton correction={correction}/>
+    if correction.may_mark {
+      <SeenButton correction={correction}/>
+    } else {
+      <ForAColleague branch_name={correction.branch_name}/>
+    }
   </li>
 }
 

@@ -52,6 +52,13 @@ pub fn follow_up_link(summary: Summary) -> Href {
   "/branches/{summary.branch_id}/lines/{summary.line_id}/explain?follows={summary.number}"
 }
 
+// Takes the place of a reviewer's buttons.
+pub view ForAColleague(branch_name: Str) {
+  <p class="muted for-a-colleague">
+    "You've filed or explained figures for {branch_name}, so a colleague has to review this."
+  </p>
+}
+
 // What the manager said, and then what was decided.
 pub view Conversation(summary: Summary) {
   <Quote remark={summary.reason} verb="Sent"/>

@@ -63,9 +63,6 @@ view CaseCard(case: Case) {
       if case.occasion is some(occasion) {
         <span class="badge hue-{Int(occasion) + 1}">{occasion_label(occasion)}</span>
       }
-      if not case.may_decide {
-        <span class="muted end">"You wrote this, so a colleague has to review it."</span>
-      }
     </div>
     <CaseBody case={case}/>
   </article>
