@@ -133,3 +133,32 @@ test "only head office withdraws an invitation, and only until it's accepted" wi
     expect rae.send(Server.account.me()).name == "rae"
   })
 }
+
+// Invites someone to head office, and returns the code in their link.
+fn invitation(sender: TestClient, name: Str) -> Text {
+  since = checkpoint()
+  sender.send(Server.people.invite(name, "{name}@example.com", Job { role: :head_office }))
+  mailed_code(name, since)
+}
+
+fn joins(code: Str) -> Bool {
+  anonymous().post_call(Server.reset.set_password(code, "a-password")).status() == 200
+}
+
+test "a leaver can't come back by an invitation that they sent" with scenarios, test_tabs {
+  play(() => {
+    (office, (hal, hal_id)) = (signed_in("admin"), invited("hal", :head_office))
+    (for_al, for_bo, _) = (invitation(hal, "al"), invitation(hal, "bo"), invitation(hal, "cy"))
+    expect joins(for_al)
+    for_cy = invitation(office, "cy")
+    for is_disabled in [true, false] {
+      office.send(Server.people.set_disabled(hal_id, is_disabled))
+      expect not joins(for_bo)
+      expect office.send(Server.people.list()).map(it => it.name).sorted()
+        == ["Head office", "al", "cy", "hal"]
+    }
+
+    expect joins(for_cy)
+    expect signed_in("al").send(Server.account.me()).role == :head_office
+  })
+}
