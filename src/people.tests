@@ -162,3 +162,111 @@ test "a leaver can't come back by an invitation that they sent" with scenarios, 
     expect signed_in("al").send(Server.account.me()).role == :head_office
   })
 }
+
+// ## Random steps
+// Hal and Ivy start out at head office. The first admin makes every change but the invitations.
+
+type Who = hal | ivy | jo | kit
+
+type Step = invite(sender: Who, Who) | join(Who) | disable(Who) | enable(Who) | set_role(Who, Role)
+
+type Steps = List<Step> where 15 <= it.size <= 25
+
+// `sender` is none for the first admin, and `client` is none until they've joined.
+data Account {
+  role: Role = :head_office,
+  sender: Who? = none,
+  client: TestClient? = none,
+  is_disabled: Bool = false,
+  has_link: Bool = false,
+}
+
+fn Account.is_in_charge(self) -> Bool { @role is :head_office and not @is_disabled }
+
+data Office {
+  admin: TestClient,
+  accounts: Map<Who, Account> = Map(),
+  codes: Map<Who, Text> = Map(),  // the newest that each was mailed
+}
+
+fn Office.take_step(edit self, step: Step) {
+  match step {
+    :invite(sender, who) => @invite(sender, who)
+    :join(who) => @join(who)
+    :disable(who) => @set_disabled(who, true)
+    :enable(who) => @set_disabled(who, false)
+    :set_role(who, role) => @set_role(who, role)
+  }
+
+  // An invitation lasts only while its sender is in charge.
+  lapsed = @accounts.keys().filter(who => {
+    @accounts[who].client is none
+      and @accounts[who].sender is some(sender)
+      and not @accounts[sender].is_in_charge()
+  })
+
+  for who in lapsed { @accounts.swap_remove(who) }
+}
+
+fn Office.invite(edit self, sender: Who, who: Who) {
+  from = @accounts.get(sender) else return
+  client = from.client else return
+  is_taken = @accounts.get(who) is some(it) and (it.client is not none or it.is_disabled)
+  if is_taken or not from.is_in_charge() { return }
+  @codes[who] = invitation(client, who.name)
+  @accounts[who] = Account { sender, has_link: true }
+}
+
+fn Office.join(edit self, who: Who) {
+  code = @codes.get(who) else return
+  has_link = @accounts.get(who)?.has_link == true
+  expect joins(code) == has_link
+  if not has_link { return }
+  @accounts[who] = Account { ..@accounts[who], client: signed_in(who.name), has_link: false }
+  @codes.swap_remove(who)
+}
+
+fn Office.set_disabled(edit self, who: Who, is_disabled: Bool) {
+  edit it = @accounts.get(who) else return
+  @admin.send(Server.people.set_disabled(id_of(@admin, who.name), is_disabled))
+  if is_disabled { it.has_link = false }
+  if it.is_disabled and not is_disabled and it.client is not none {
+    it.client = signed_in(who.name)
+  }
+
+  it.is_disabled = is_disabled
+}
+
+fn Office.set_role(edit self, who: Who, role: Role) {
+  edit it = @accounts.get(who) else return
+  change = Edit.of(Job { role: it.role }, Job { role })
+  _ = @admin.send(Server.people.set_job(id_of(@admin, who.name), change))
+  it.role = role
+}
+
+fn Office.compare(self) {
+  everyone = @admin.send(Server.people.list())
+  for who in Who.all {
+    (shown, expected) = (everyone.first_where(it => it.name == who.name), @accounts.get(who))
+    expect shown.map(it => (it.job.role, it.is_invited, it.is_disabled))
+      == expected.map(it => (it.role, it.client is none, it.is_disabled))
+  }
+}
+
+test "whatever head office does, an invitation works just while its last sender is in charge" (
+  steps: Steps,
+) with scenarios {
+  set_time_limit(5m)
+  play(() => {
+    var office = Office { admin: signed_in("admin") }
+    for who in [Who.hal, Who.ivy] {
+      office.accounts[who] = Account { client: invited(who.name, :head_office).0 }
+    }
+
+    opening: List<Step> = [:invite(:hal, :jo), :invite(:ivy, :kit)]
+    for step in opening + steps + [:join(:jo), :join(:kit)] {
+      office.take_step(step)
+      office.compare()
+    }
+  })
+}
