@@ -3,7 +3,6 @@
 ## Open questions
 Each has the answer that the app gives today. They can let an odd figure pass with no independent review, and TICKET.md says what's to change.
 
-- **Should disabling someone end the invitations that they sent?** It doesn't. Someone who is leaving head office could invite another address of theirs and come back by it, so whoever disables them has to check the list of people.
 
 ## Rules that must always hold
 1. A figure is flagged exactly when it's outside both the normal range and every accepted explanation for that branch, line and month. Both ends of a range count as inside, and so do an explanation's first and last months.
@@ -15,6 +14,7 @@ Each has the answer that the app gives today. They can let an odd figure pass wi
 7. Only head office changes lines, normal ranges, branches and people.
 8. No line or branch is ever deleted, and a line keeps its unit.
 9. Every correction that clears a flag is in the queue until someone marks it as seen, and no other correction is.
+10. Nobody joins by an invitation whose known sender has since been disabled or left head office.
 
 | Who | Sees | Does |
 |-|-|-|
@@ -47,4 +47,5 @@ Each has the answer that the app gives today. They can let an odd figure pass wi
 - An accepted explanation has run out once its last month has ended, unless that month's return is still owed. Until that comes in it's shown as in force, though it covers no later month. Once it has run out, it's in the queue and on the branch's to-do list, until the next month's return is in or isn't owed, its line is retired, or another explanation takes over. That one has to be accepted or waiting, be on the same line, include the next month, and have all of its range, or some of it if it was sent later.
 - A flagged figure counts as "ran out" in the month after an explanation ends, and as a fresh surprise after that. If a line has several explanations, a figure or a request is compared with one whose range it meets, where there is one.
 - A manager has one branch, and a branch may have several managers. Someone who is moved loses sight of their old branch at once.
+- Disabling someone, or moving them out of head office, withdraws every unused invitation that they were the last to send. Undoing that restores none. The list of people shows who invited each. An invitation from before the app recorded senders has none, and isn't withdrawn.
 - No two branches or lines share a name, and a month that someone chooses has to be within ten years of today. A return that has grown older than that can still be filed, corrected and explained.

@@ -68,6 +68,9 @@ h3 > a:hover { text-decoration: underline }
 .corrected small, .history small { white-space: normal; overflow-wrap: anywhere }
 .corrected strong { color: var(--foreground) }
 
+/* People */
+.inviter small { display: block }
+
 /* The form for a return */
 .sheet { max-width: 56rem }
 .sheet-line { display: grid; grid-template-columns: 1fr 10rem 12rem; gap: .75rem 1.25rem; align-items: center; padding-block: .85rem; border-bottom: 1px solid var(--border) }

@@ -29,11 +29,15 @@ pub fn add_first_admin() {
 // Only a manager has a branch.
 pub data Job { role: Role, branch_id: Text? = none }
 
+// Names needn't be unique, so this has the address too.
+pub data Inviter { name: Text, email: Text }
+
 pub data Person {
   key id: Text,
   name: Text,
   email: Text,
   job: Job,
+  invited_by: Inviter?,
   is_invited: Bool,
   is_disabled: Bool,
   may_change: Bool,
@@ -45,10 +49,16 @@ export query list(staff: Staff) -> List<Person> {
     name: account.name_of(database.state(), member.id),
     email: member.name,
     job: job_of(database.state(), member.id, member.role),
+    invited_by: inviter_of(database.state(), member.id),
     is_invited: member.invited,
     is_disabled: member.disabled,
     may_change: member.id != staff.id,
   })
+}
+
+fn inviter_of(db: State, id: Str) -> Inviter? {
+  sender = try database.members().get(try db.inviters.get(id))
+  Inviter { name: account.name_of(db, sender.id), email: sender.name }
 }
 
 // Adds a member, and mails them a link. Until they've used it, inviting them again sends a new one.
@@ -66,14 +76,29 @@ Invitation is backend.Change {
     member = password_reset.invite(edit tx, @email, members.as_staff(staff), database)
     give_job(staff, edit db, edit tx, member.id, @job)
     db.names.put(member.id, @name)
+    db.inviters.put(member.id, tx.user_id)
   }
 }
 
 // Removes someone who hasn't accepted, which ends their link and frees their address.
 export mutation withdraw(staff: Staff, edit db: State, edit tx: Tx, id: Text) {
+  remove_invitee(staff, edit db, edit tx, id)
+}
+
+fn remove_invitee(staff: Staff, edit db: State, edit tx: Tx, id: Str) {
   members.withdraw_invitation(edit tx, id, members.as_staff(staff), database)
   db.names.remove(id)
   db.postings.remove(id)
+  db.inviters.remove(id)
+}
+
+// Otherwise someone who is leaving head office could come back under another address of theirs.
+fn withdraw_invitations_from(staff: Staff, edit db: State, edit tx: Tx, sender_id: Str) {
+  for id, inviter_id in db.inviters.all().to_map() {
+    if inviter_id == sender_id and tx.members.get(id)?.invited == true {
+      remove_invitee(staff, edit db, edit tx, id)
+    }
+  }
 }
 
 export mutation set_job(
@@ -86,6 +111,7 @@ export mutation set_job(
   member = tx.members.get(id) else fail calls.not_found("There's no such person.")
   job = change.over(job_of(db, id, member.role))
   give_job(staff, edit db, edit tx, id, job)
+  if job.role is not :head_office { withdraw_invitations_from(staff, edit db, edit tx, id) }
 
   // Otherwise, repeating an old request would show them their old branch's figures.
   tx.withhold_stored_responses(id)
@@ -109,13 +135,14 @@ fn give_job(staff: Staff, edit db: State, edit tx: Tx, id: Str, job: Job) {
 // For someone who has left. They're signed out and can't sign in, and their rows stay.
 export mutation set_disabled(
   staff: Staff,
-  edit _db: State,
+  edit db: State,
   edit tx: Tx,
   id: Text,
   is_disabled: Bool,
 ) {
   if is_disabled {
     members.disable(edit tx, id, members.as_staff(staff), database)
+    withdraw_invitations_from(staff, edit db, edit tx, id)
   } else {
     members.enable(edit tx, id, members.as_staff(staff), database)
   }

@@ -1,3 +1,4 @@
+import tasks
 import test_tabs { css, open_tab }
 import server/scenarios { TestClient, anonymous, checkpoint }
 import ../share/amounts { range }
@@ -160,7 +161,37 @@ test "a leaver can't come back by an invitation that they sent" with scenarios, 
 
     expect joins(for_cy)
     expect signed_in("al").send(Server.account.me()).role == :head_office
+    expect office.open_tab("/set-up/people").texts(css(".inviter")) == [
+      "hal hal@example.com",  // who invited Al
+      "Head office admin@example.com",
+      "Head office admin@example.com",
+      "Not recorded",
+    ]
   })
+}
+
+test "an invitation that races its sender's leaving is used first, or never works" with scenarios {
+  is_disabled = each(true, false)
+  simulate(only: [], () => play(() => {
+    (office, (hal, hal_id)) = (signed_in("admin"), invited("hal", :head_office))
+    code = invitation(hal, "al")
+    demotion = Edit.of(Job { role: :head_office }, Job { role: :reviewer })
+    attempts = [
+      anonymous().new_call(Server.reset.set_password(code, "a-password")),
+      hal.new_call(Server.people.invite("bo", "bo@example.com", Job { role: :head_office })),
+      if is_disabled {
+        office.new_call(Server.people.set_disabled(hal_id, true))
+      } else {
+        office.new_call(Server.people.set_job(hal_id, demotion))
+      },
+    ]
+
+    replies = tasks.map_index(attempts.size, i => attempts[i].send())
+    expect replies[2].status() == 200 and replies.all(reply => reply.status() < 500)
+    everyone = office.send(Server.people.list())
+    expect not everyone.any(it => it.is_invited)
+    expect everyone.any(it => it.name == "al") == (replies[0].status() == 200)
+  }))
 }
 
 // ## Random steps
@@ -250,6 +281,8 @@ fn Office.compare(self) {
     (shown, expected) = (everyone.first_where(it => it.name == who.name), @accounts.get(who))
     expect shown.map(it => (it.job.role, it.is_invited, it.is_disabled))
       == expected.map(it => (it.role, it.client is none, it.is_disabled))
+    expect shown?.invited_by?.email
+      == expected.map(it => "{it.sender?.name else "admin"}@example.com")
   }
 }
 

@@ -31,6 +31,8 @@ pub type State {
   // By user id. Others are shown these, and not email addresses.
   pub names: store.Table<Text, Name> = store.Table(),
   pub postings: store.Table<Text, Text> = store.Table(),  // a manager's branch id, by user id
+  // By user id, who sent their last invitation. An old one may have no row.
+  pub inviters: store.Table<Text, Text> = store.Table(),
   pub branches: store.Table<Text, Branch> = store.Table(),
   pub lines: store.Table<Text, Line> = store.Table(),
   pub filings: BranchTable<Filing> = store.Table(),
@@ -60,12 +62,13 @@ pub State is saved_state.Stored {
   // This runs after every change, and nothing is saved if a rule is broken. Each `proved require`
   // also has `stet prove` show that no mutation ever breaks that rule.
   fn rules(before: State, after: State, edit tx: saved_state.Tx) {
-    State { names, branches, postings, lines, filings, explanations, sightings } = after
+    State { names, branches, postings, inviters, lines, filings, explanations, sightings } = after
 
     // The set-up. A new account saves its own name.
     is_set_up_unchanged = names.all_changes(before.names, (id, _, _) => id == tx.user_id)
       and branches.all_changes(before.branches, (_, _, _) => false)
       and postings.all_changes(before.postings, (_, _, _) => false)
+      and inviters.all_changes(before.inviters, (_, _, _) => false)
       and lines.all_changes(before.lines, (_, _, _) => false)
     kept_set_up = tx.keeps_rule(
       "only head office changes the set-up",
@@ -92,6 +95,19 @@ pub State is saved_state.Stored {
       postings.all_new_values(before.postings, id => id, id => branches.has(id)),
     )
     proved require kept_postings
+
+    // Invitations.
+    kept_inviters = tx.keeps_rule(
+      "an invitation is saved in its sender's name",
+      inviters.all_new_values(before.inviters, id => id, id => id == tx.user_id),
+    )
+    proved require kept_inviters
+
+    // Only head office changes an account's standing, so nobody else's change has to read these.
+    tx.guard_rule(
+      "no unused invitation outlasts its sender's time at head office",
+      tx.role < Role.head_office.rank() or has_no_lapsed_invitation(after, tx.members),
+    )
 
     // Returns.
     kept_history = tx.keeps_rule(
@@ -267,6 +283,15 @@ pub State is saved_state.Stored {
       message: "A branch can have up to 500 explanations that are waiting or were lately withdrawn.",
     )
   }
+}
+
+fn has_no_lapsed_invitation(db: State, accounts: members.Members) -> Bool {
+  db.inviters.all().to_map().all((id, sender_id) => {
+    if accounts.get(id)?.invited != true { return true }
+    accounts.get(sender_id) is some(sender)
+      and not sender.disabled
+      and sender.role >= Role.head_office.rank()
+  })
 }
 
 fn keeps_its_lines(before: State, filing: Filing, reader: Reader) -> Bool {

@@ -94,6 +94,7 @@ test "only head office changes the set-up" {
     expect is_allowed("ann", role, db => db.branches.put("hull", a_branch("Hull"))) == may
     expect is_allowed("ann", role, db => db.branches.put("leeds", a_branch("Hull"))) == may
     expect is_allowed("ann", role, db => db.postings.put("ann", "york")) == may
+    expect is_allowed("ann", role, db => db.inviters.put("bo", "ann")) == may
     expect is_allowed("ann", role, db => db.lines.put("wages", a_line("Pay"))) == may
   }
 }
@@ -115,6 +116,28 @@ test "a line keeps its unit" {
 
 test "a manager is posted to a real branch" {
   expect not is_allowed("hal", :head_office, db => db.postings.put("ann", "hull"))
+}
+
+test "an invitation is saved in its sender's name" {
+  expect not is_allowed("hal", :head_office, db => db.inviters.put("bo", "ivy"))
+}
+
+test "no unused invitation outlasts its sender's time at head office" {
+  (role, is_disabled) = (Role.all[each(0..3)], each(false, true))
+  var db = starting_state()
+  var tx = saved_state.fake_tx("hal", Moment.epoch(), Role.head_office.rank())
+  [sender, invitee] = ["ivy@example.com", "jo@example.com"].map(address => {
+    members.add_account(edit tx, address, members.no_password(), database).to_member()
+  }) else panic("there are two")
+
+  db.inviters.insert(invitee.id, sender.id)
+  members.set_role(edit tx, sender.id, role.rank(), members.allowed_by_app(), database)
+  if is_disabled {
+    members.disable(edit tx, sender.id, members.allowed_by_app(), database)
+  }
+
+  saved_state.run_rules(db, db, edit tx)
+  expect (tx.broken_rule is none) == (role is :head_office and not is_disabled)
 }
 
 fn may_save(user_id: Str, role: Role, explanation: Explanation) -> Bool {

@@ -9,7 +9,17 @@ import ../../src/people { Person }
 import ./people_forms { Invitation, JobEditor }
 import ./set_up { SetUp }
 
-data Row { id: Text, name: Text, email: Text, role: Text, branch: Text, status: Text }
+data Row {
+  id: Text,
+  name: Text,
+  email: Text,
+  role: Text,
+  branch: Text,
+  status: Text,
+  inviter: Text,
+  inviter_email: Text,
+}
+
 Row is fields.Fields
 
 fn row_for(person: Person, choices: [ListedBranch]) -> Row {
@@ -24,7 +34,16 @@ fn row_for(person: Person, choices: [ListedBranch]) -> Row {
   role = person.job.role
   own_branch = choices.first_where(it => it.id == person.job.branch_id)
   branch = if role is :manager { own_branch?.details.name else "None yet" } else { "All" }
-  Row { id: person.id, name: person.name, email: person.email, role: role.label, branch, status }
+  Row {
+    id: person.id,
+    name: person.name,
+    email: person.email,
+    role: role.label,
+    branch,
+    status,
+    inviter: person.invited_by?.name else "Not recorded",
+    inviter_email: person.invited_by?.email else "",
+  }
 }
 
 view PeopleScreen() at "/set-up/people" in SetUp {
@@ -37,6 +56,7 @@ view PeopleScreen() at "/set-up/people" in SetUp {
     column("role", "Role", filter: true),
     column("branch", "Branch"),
     column("status", "Status"),
+    column("inviter", "Invited by", also_shows: ["inviter_email"]),
     data_table.actions_column("Changes"),
   ]
   live table = data_table.table(@rows, row => row.id, @columns, default_sort: "name")
@@ -45,13 +65,16 @@ view PeopleScreen() at "/set-up/people" in SetUp {
   <title>"People"</title>
   <div class="row">
     <p class="muted">
-      "Managers see only their own branch. Reviewers and head office see them all."
+      "Managers see only their own branch. Reviewers and head office see them all. "
+      "Disabling someone, or moving them out of head office, withdraws their unused invitations."
     </p>
     <button class="primary end" on.click={@is_inviting = true}>"Invite someone"</button>
   </div>
   <DataTable table={@table} label="People">
     view cell(row, field) {
-      if field != "actions" {
+      if field == "inviter" {
+        <div class="inviter">"{row.inviter} " <small class="muted">{row.inviter_email}</small></div>
+      } else if field != "actions" {
         {@table.cell_text(row, field)}
       } else if @everyone.first_where(it => it.id == row.id and it.may_change) is some(person) {
         <PersonMenu person={person} choices={@choices}/>
