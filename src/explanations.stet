@@ -1,6 +1,7 @@
 // A manager's explanations. There's no way to edit one: other terms make a new explanation, which
 // waits for a review of its own.
 import calls
+import extra/data_table
 import server/backend { Now, Tx, User }
 import server/private_rows { Private }
 import ../share/months { month_of }
@@ -19,6 +20,8 @@ pub data Request { proposal: Proposal, follows: Int? }
 
 // Gives all those that the user may see, newest first.
 export query list(user: User, db: State, now: Now) -> List<Summary> {
+  claim if succeeds { result.size <= data_table.max_server_page_size }
+
   found = access.visible_books(db, user).flat_map(book => {
     book.explanations.map(saved => summarize(db, book, saved, month_of(now)))
   })
