@@ -42,6 +42,7 @@ Each has the answer that the app gives today. They can let an odd figure pass wi
 - A waiting explanation is labelled "Figure corrected" if it has no flagged figure, and a correction has taken one from it or from one that it revises. That includes a correction to another flagged figure, outside its range. A correction from before the app recorded these is judged by today's ranges and explanations.
 - Revising a waiting explanation withdraws it.
 - An explanation is refused if one that's accepted or waiting already includes all of its range and months.
+- The list of explanations loads a page at a time. Its search, filters and sorting cover all that the person may see, and are kept in the address.
 - An explanation's chart shows it beside those that are accepted. A line's chart shows every waiting one too.
 - Returning an explanation takes a note, and the branch's managers are emailed a link to it.
 - An accepted explanation has run out once its last month has ended, unless that month's return is still owed. Until that comes in it's shown as in force, though it covers no later month. Once it has run out, it's in the queue and on the branch's to-do list, until the next month's return is in or isn't owed, its line is retired, or another explanation takes over. That one has to be accepted or waiting, be on the same line, include the next month, and have all of its range, or some of it if it was sent later.

@@ -45,8 +45,19 @@ def fill(office):
 
 
 def check(reviewer, leeds):
-    status, body = reviewer.post("explanations/list")
+    status, body = reviewer.post("explanations/list", query={})
     assert status == 200 and len(body) < 1_000_000, f"the list got {status}, with {len(body):,} bytes"
+
+    def page(person, **query):
+        return person.call("explanations/list", query=query)["page"]
+
+    assert (page(reviewer)["total"], page(leeds)["total"]) == (72_000, 480)
+    assert [row["branch_name"] for row in page(reviewer, search="zeppelin")["rows"]] == ["York"]
+    assert page(leeds, search="zeppelin")["total"] == 0
+
+    # This is the most work that the page can ask for.
+    last = page(reviewer, search="refitted", sort="branch,-line,last_month,stage", page=72, page_size=1000)
+    assert len(last["rows"]) == 1000 and last["rows"][-1]["branch_name"] == "York"
 
 
 if __name__ == "__main__":

@@ -11,22 +11,19 @@ import ./account { name_of }
 import ./book { Book }
 import ./facts
 import ./inputs
+import ./listing { Listing }
 import ./records { Decision, Explanation, Note, Reason }
 import ./state { State }
-import ./summaries { Summary, summarize }
 
 pub data Proposal { line_id: Text, reason: Reason, terms: Terms }
 pub data Request { proposal: Proposal, follows: Int? }
 
-// Gives all those that the user may see, newest first.
-export query list(user: User, db: State, now: Now) -> List<Summary> {
-  claim if succeeds { result.size <= data_table.max_server_page_size }
+// Gives one page of those that the user may see, newest first unless another order is asked for.
+export query list(user: User, db: State, now: Now, query: data_table.Query) -> Listing {
+  claim if succeeds { result.page.rows.size <= data_table.max_server_page_size }
 
-  found = access.visible_books(db, user).flat_map(book => {
-    book.explanations.map(saved => summarize(db, book, saved, month_of(now)))
-  })
-
-  found.sorted_by(summary => summary.reason.made_at).reversed()
+  books = access.visible_books(db, user)
+  listing.of(db, books, query, month_of(now), shows_branches: access.may_review(user))
 }
 
 // Returns the new explanation's number. If it follows one that's still waiting, it takes that one's

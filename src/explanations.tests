@@ -1,7 +1,7 @@
 import test_tabs { css }
 import server/scenarios { anonymous, kill, start, wait }
 import ../share/amounts { range }
-import ./firm { new_firm, proposal }
+import ./firm { first_page, new_firm, proposal }
 import ./main { play }
 
 test "only a branch's manager sends and withdraws its explanations" with scenarios {
@@ -20,7 +20,7 @@ test "only a branch's manager sends and withdraws its explanations" with scenari
       expect caller.post_call(withdrawing).status() == status
     }
 
-    expect firm.bo.send(Server.explanations.list()).is_empty()
+    expect first_page(firm.bo).is_empty()
     firm.ann.send(withdrawing)
     expect firm.stages() == [:withdrawn]
   })
@@ -92,6 +92,6 @@ test "an explanation is in force from its first month until its last has ended" 
     firm.accept(1)
     expect firm.stages() == [:in_force]
     scenarios.move_clock(24h * 31)
-    expect account.signed_in("ann").send(Server.explanations.list())[0].stage == :run_out
+    expect first_page(account.signed_in("ann"))[0].stage == :run_out
   })
 }

@@ -1,5 +1,6 @@
 // A small firm for scenes to start from. A scene begins on March 1, 2027.
 import calls { Edit, Seen }
+import extra/data_table { Query }
 import server/scenarios { TestClient }
 import ../share/amounts { Amount, Range, range }
 import ../share/flags { Standing }
@@ -12,7 +13,7 @@ import ./filing { Sheet, SheetRow }
 import ./lines { Line }
 import ./people { invited }
 import ./records { Reason }
-import ./summaries { Stage }
+import ./summaries { Stage, Summary }
 import ./review
 import ./returns
 
@@ -72,9 +73,14 @@ pub fn Firm.set_normal_refunds(self, start: Str, normal: Range) {
   @office.send(Server.lines.change_range(@seen_refunds(), month(start), normal))
 }
 
+// Gives the newest explanations that someone may see.
+pub fn first_page(reader: TestClient) -> List<Summary> {
+  reader.send(Server.explanations.list(Query {})).page.rows
+}
+
 // Gives the stages of Leeds's explanations, oldest first.
 pub fn Firm.stages(self) -> List<Stage> {
-  @ann.send(Server.explanations.list()).reversed().map(summary => summary.stage)
+  first_page(@ann).reversed().map(summary => summary.stage)
 }
 
 pub fn Firm.sheet(self, wages: Amount?, refunds: Amount?) -> Sheet {

@@ -1,5 +1,6 @@
 // Proves that what a manager is shown doesn't depend on what other branches have sent in. Nothing
 // calls this code.
+import extra/data_table { Query }
 import server/backend { Now, User }
 import server/private_rows { Reader, read_as }
 import ../share/months { Month }
@@ -54,14 +55,19 @@ pub fn first_screen(one: State, other: State, user: User, now: Now) -> ProofOnly
   proof_only(identical(seen, otherwise))
 }
 
-pub fn explanation_list(one: State, other: State, user: User, now: Now) -> ProofOnly<Bool>
-    fails nothing {
+pub fn explanation_list(
+  one: State,
+  other: State,
+  user: User,
+  now: Now,
+  query: Query,
+) -> ProofOnly<Bool> fails nothing {
   proved require differ_elsewhere(one, other, user)
   claim result
 
   proof same_books(one, other, user)
-  seen = outcome(() => explanations.list(user, one, now))
-  otherwise = outcome(() => explanations.list(user, other, now))
+  seen = outcome(() => explanations.list(user, one, now, query))
+  otherwise = outcome(() => explanations.list(user, other, now, query))
   proof_only(identical(seen, otherwise))
 }
 

@@ -2,8 +2,7 @@
 import test_tabs { css }
 import server/scenarios { wait }
 import ../share/amounts { range }
-import ./explanations
-import ./firm { new_firm, proposal }
+import ./firm { first_page, new_firm, proposal }
 import ./main { play }
 
 test "a manager is asked about an odd figure, and files it once though the reply is lost"
@@ -31,7 +30,7 @@ test "a manager is asked about an odd figure, and files it once though the reply
       "Refunds", "£499.50", "£0 to £500", "Normal", "",
     ]
     expect tab.is_visible("Leeds · 1 flagged · 0 covered")
-    expect firm.ann.send(Server.explanations.list()).map(it => it.terms) == [firm.refit().terms]
+    expect first_page(firm.ann).map(it => it.terms) == [firm.refit().terms]
 
     firm.accept(1)
     wait(5s)
@@ -136,7 +135,7 @@ test "an explanation's range and last month outlast retyping its figure" with sc
     }
 
     tab.click("File return")
-    expect firm.ann.send(Server.explanations.list()).map(it => it.terms) == [firm.refit().terms]
+    expect first_page(firm.ann).map(it => it.terms) == [firm.refit().terms]
   })
 }
 

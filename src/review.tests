@@ -3,7 +3,7 @@ import tasks
 import test_tabs { css }
 import server/scenarios { anonymous }
 import ../share/amounts { range }
-import ./firm { Firm, file_as, new_firm, proposal }
+import ./firm { Firm, file_as, first_page, new_firm, proposal }
 import ./main { play }
 import ./people { Job, invited }
 import ./roles { Role }
@@ -136,7 +136,7 @@ test "wider terms wait for a review of their own, and the agreed ones stand" wit
 
     firm.explain(proposal(firm.wages, range(24_000, 30_000), "2026-11", "2027-06"), follows: 1)
     expect firm.stages() == [:in_force, :waiting]
-    expect firm.ann.send(Server.explanations.list())[1].terms == firm.refit().terms
+    expect first_page(firm.ann)[1].terms == firm.refit().terms
   })
 }
 

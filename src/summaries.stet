@@ -10,7 +10,14 @@ import ./records { Explanation }
 import ./state { State }
 
 // An explanation's status, with an accepted one placed in time.
-pub type Stage = waiting | returned | upcoming | in_force | run_out | withdrawn
+pub table Stage | label: Str {
+  waiting       | "Waiting for review"
+  returned      | "Returned"
+  upcoming      | "Starts later"
+  in_force      | "In force"
+  run_out       | "Run out"
+  withdrawn     | "Withdrawn"
+}
 
 pub data Remark { person: Text, made_at: Moment, text: Text }
 
@@ -62,7 +69,7 @@ pub fn summarize(db: State, book: Book, saved: Explanation, this_month: Month) -
   }
 }
 
-fn stage_of(book: Book, saved: Explanation, this_month: Month) -> Stage {
+pub fn stage_of(book: Book, saved: Explanation, this_month: Month) -> Stage {
   // A month's return comes in after it ends, so an explanation has work to do until then.
   last_month = saved.terms.last_month
   has_run_out = last_month < this_month and not book.lacks_return(last_month)

@@ -2,8 +2,7 @@
 import test_tabs { BrowserTab }
 import server/scenarios { wait }
 import ./account { sign_in_by_form }
-import ./explanations
-import ./firm { Firm, new_firm }
+import ./firm { Firm, first_page, new_firm }
 import ./main { play }
 
 type Interruption = pause | reload | link_and_back | blank_figure | normal_figure
@@ -92,6 +91,6 @@ fn interrupt(tab: BrowserTab, interruption: Interruption) {
 }
 
 fn expect_refit_was_sent(firm: Firm) {
-  sent = firm.ann.send(Server.explanations.list())
+  sent = first_page(firm.ann)
   expect sent.map(it => (it.reason.text, it.terms)) == [("Refit", firm.refit().terms)]
 }

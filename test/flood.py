@@ -31,7 +31,7 @@ def flood(office):
         sent += 1
 
     assert len(office.call("home/show")["review"]["waiting"]) == sent
-    assert len(office.call("explanations/list")) == sent + 1
+    assert len(office.call("explanations/list", query={"page_size": 1000})["page"]["rows"]) == sent + 1
     assert len(office.call("board/show", month=None)["rows"]) == 1
     assert status == 409, f"after {sent} explanations, the next got {status}"
 

@@ -4,8 +4,9 @@ import ../../src/readings { Reading }
 import ../../src/summaries { Summary }
 import ./chart { Chart }
 import ./decision_buttons { DecisionButtons }
-import ./labels { Conversation, ForAColleague, explanation_link, period, terms_text }
+import ./labels { Conversation, ForAColleague, explanation_link, terms_text }
 import ../../share/months
+import ../../share/terms { period }
 
 pub table occasion_label(occasion: Occasion) -> Str {
   :fresh            => "Fresh surprise"

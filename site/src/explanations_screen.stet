@@ -1,11 +1,12 @@
-// Every explanation that the person may see.
+// Every explanation that the person may see. The server sends a page of them at a time.
 import fields
-import extra/data_table { DataTable, column }
-import ../../share/months { Month }
+import extra/data_table { DataTable, Query, column }
+import ../../share/terms { period }
 import ../../src/account
 import ../../src/explanations
+import ../../src/listing { Choices }
 import ../../src/summaries { Stage, Summary }
-import ./labels { StageBadge, period, stage_label }
+import ./labels { StageBadge }
 import ./layout { Shell }
 
 data Row {
@@ -16,7 +17,6 @@ data Row {
   reason: Text,
   range: Text,
   period: Text,
-  last_month: Month,
   stage: Stage,
 }
 
@@ -31,32 +31,62 @@ fn row_for(summary: Summary) -> Row {
     reason: summary.reason.text,
     range: summary.unit.show_range(summary.terms.range),
     period: period(summary.terms),
-    last_month: summary.terms.last_month,
     stage: summary.stage,
   }
 }
 
-fn columns_for(sees_all_branches: Bool) -> List<data_table.Column> {
-  stages =
-    Stage.all.map(stage => data_table.FilterOption { value: stage.name, label: stage_label(stage) })
+fn columns_for(choices: Choices, sees_all_branches: Bool) -> List<data_table.Column> {
+  stages = Stage.all.map(stage => data_table.FilterOption { value: stage.name, label: stage.label })
   var columns: List<data_table.Column> = [
-    column("line", "Line", filter: true),
+    column("line", "Line", options: choices.lines),
     column("reason", "Reason", sortable: false, cell_class: "wrap"),
     column("range", "Range", sortable: false),
-    column("last_month", "Months", also_shows: ["period"]),
+    column("last_month", "Months"),
     column("stage", "Status", options: stages),
   ]
 
-  if sees_all_branches { columns.insert(1, column("branch", "Branch", filter: true)) }
+  if sees_all_branches {
+    columns.insert(1, column("branch", "Branch", options: choices.branches))
+  }
+
   columns
 }
 
-view ExplanationsScreen() at "/explanations" in Shell {
+view ExplanationsScreen(
+  edit search: Text = "",
+  edit filter: Text = "",
+  edit sort: Text = "",
+  edit page: Int = 1,
+  edit page_size: Int = 25,
+) at "/explanations" in Shell {
   live me = await Server.account.me()
-  live listed = await Server.explanations.list()
-  live columns = columns_for(@me.may_review)
-  live table =
-    data_table.table(@listed.map(row_for), row => "{row.branch_id} {row.number}", @columns)
+  live listed = await Server.explanations.list(Query {
+    search: @search,
+    filter: @filter,
+    sort: @sort,
+    page: @page,
+    page_size: @page_size,
+  })
+
+  live query = Query {
+    search: @search,
+    filter: @filter,
+    sort: @sort,
+    page: @page,
+    page_size: @page_size,
+  }
+
+  live columns = columns_for(@listed.choices, @me.may_review)
+  live table = data_table.table(
+    @listed.page.rows.map(row_for),
+    row => "{row.branch_id} {row.number}",
+    @columns,
+    @query,
+    server_total: @listed.page.total,
+    is_loading: @listed.page.query != @query,
+    server_sorts: 4,
+    on.query: (@search, @filter, @sort, @page, @page_size) = value.parts(),
+  )
 
   <title>"Explanations"</title>
   <header><h1>"Explanations"</h1></header>

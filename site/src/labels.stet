@@ -3,8 +3,7 @@ import icons { Icon }
 import locale
 import ../../share/amounts { Unit }
 import ../../share/flags { Standing }
-import ../../share/months
-import ../../share/terms { Terms }
+import ../../share/terms { Terms, period }
 import ../../src/summaries { Remark, Stage, Summary }
 
 pub view StandingIcon(standing: Standing) {
@@ -22,22 +21,8 @@ pub view StandingBadge(standing: Standing) {
   </span>
 }
 
-pub table stage_label(stage: Stage) -> Str {
-  :waiting   => "Waiting for review"
-  :returned  => "Returned"
-  :upcoming  => "Starts later"
-  :in_force  => "In force"
-  :run_out   => "Run out"
-  :withdrawn => "Withdrawn"
-}
-
 pub view StageBadge(stage: Stage) {
-  <span class="badge tone is-{stage.name}">{stage_label(stage)}</span>
-}
-
-pub fn period(terms: Terms) -> Text {
-  (first, last) = (months.short(terms.first_month), months.short(terms.last_month))
-  if first == last { "{first} only" } else { "{first} to {last}" }
+  <span class="badge tone is-{stage.name}">{stage.label}</span>
 }
 
 pub fn terms_text(terms: Terms, unit: Unit) -> Text {
