@@ -111,6 +111,21 @@ test "the queue is oldest first, says why each is there, and tallies last month"
   })
 }
 
+test "the queue says that its counts are for one month, when an older figure is flagged"
+    with scenarios, test_tabs {
+  play(() => {
+    firm = new_firm()
+    firm.file("2026-11", 25_000, 0, [firm.refit()])
+    tab = firm.rae.open_tab("/")
+    expect tab.texts(css("article .badge")) == ["Fresh surprise"]
+    expect tab.texts(css(".one-month :is(h2, p)")) == [
+      "February 2027 only",
+      "These counts are for that one month. The lists below cover every month.",
+    ]
+    expect tab.texts(css(".one-month dd")) == ["0 of 2", "0", "0", "0"]
+  })
+}
+
 test "an acceptance doesn't carry over to a revision that overtakes it" with scenarios, test_tabs {
   play(() => {
     firm = new_firm()
