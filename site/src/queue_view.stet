@@ -20,7 +20,13 @@ pub view QueueView(queue: Queue) {
     <h1>"To review"</h1>
     <p>"Figures that are normal, or already explained, pass without you."</p>
   </hgroup>
-  <TallyStats tally={queue.latest}/>
+  <section class="one-month">
+    <hgroup>
+      <h2>"{months.long(queue.latest.month)} only"</h2>
+      <p>"These counts are for that one month. The lists below cover every month."</p>
+    </hgroup>
+    <TallyStats tally={queue.latest}/>
+  </section>
   if @count == 0 {
     <div class="empty"><Icon name={icons.circle_check}/><p>"Nothing is waiting for you."</p></div>
   }
