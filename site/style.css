@@ -64,7 +64,8 @@ h3 > a:hover { text-decoration: underline }
 
 /* Corrections that cleared a flag */
 .corrected li { flex-wrap: wrap; align-items: center }
-.corrected li > div { flex: 1 1 18rem }
+.corrected li > div { flex: 2 1 18rem }
+.corrected li > p { flex: 1 1 14rem }
 .corrected small, .history small { white-space: normal; overflow-wrap: anywhere }
 .corrected strong { color: var(--foreground) }
 

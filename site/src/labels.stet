@@ -39,7 +39,7 @@ pub fn follow_up_link(summary: Summary) -> Href {
 
 // Takes the place of a reviewer's buttons.
 pub view ForAColleague(branch_name: Str) {
-  <p class="muted for-a-colleague">
+  <p class="muted">
     "You've filed or explained figures for {branch_name}, so a colleague has to review this."
   </p>
 }
