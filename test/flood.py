@@ -1,5 +1,6 @@
 #!/usr/bin/env python3
-# One manager sends the built server the largest explanations that it takes, until it refuses them.
+# One manager sends the built server the largest explanations that it takes, until it refuses them,
+# and another clears as many flags as they can.
 # A reviewer's screens have to go on working, within the memory that a request is allowed.
 from driver import invited, months_ago, running_server
 
@@ -7,7 +8,7 @@ LONGEST_NAME = "\x01" * 100  # Each of these takes six bytes in JSON.
 LONGEST_REASON = "\x01" * 2000
 
 
-def flood(office):
+def flood_with_explanations(office):
     months = [months_ago(count) for count in range(24, 0, -1)]
     branch = office.call("branches/add", name=LONGEST_NAME, first_month=months[0])
     line = office.call("lines/add", name=LONGEST_NAME, unit="pounds", range={"low": 0, "high": 1})
@@ -36,5 +37,31 @@ def flood(office):
     assert status == 409, f"after {sent} explanations, the next got {status}"
 
 
+def flood_with_corrections(office):
+    month, normal = months_ago(1), {"low": 0, "high": 1}
+    branch = office.call("branches/add", name="\x02" * 100, first_month=month)
+    for i in range(29):
+        office.call("lines/add", name=f"{LONGEST_NAME[2:]}{i}", unit="pounds", range=normal)
+    lines = [line["id"] for line in office.call("lines/list")]
+    bo = invited(office, LONGEST_NAME, "bo@example.com", {"role": "manager", "branch_id": branch})
+    terms = {"range": {"low": 2, "high": 2}, "first_month": month, "last_month": month}
+    proposals = [{"line_id": line, "reason": "A refit", "terms": terms} for line in lines]
+
+    def correct(was, now):
+        sheets = [{"rows": [{"line_id": line, "amount": amount} for line in lines]} for amount in (was, now)]
+        change = {"was": sheets[0], "now": sheets[1]}
+        return bo.post("filing/file", branch_id=branch, month=month, change=change, proposals=proposals)[0]
+
+    # Every figure is odd on one filing, and normal on the next.
+    amounts = [None] + [2, 1] * 251
+    statuses = [correct(was, now) for was, now in zip(amounts, amounts[1:502])]
+    assert statuses == [200] * 500 + [409]
+
+    office.call("review/mark_seen", branch_id=branch, filing_number=500, line_id=lines[0])
+    assert len(office.call("home/show")["review"]["corrected"]) == 250 * 30 - 1
+    assert len(office.call("returns/show", branch_id=branch, month=month)["versions"]) == 500
+
+
 with running_server() as head_office:
-    flood(head_office)
+    flood_with_explanations(head_office)
+    flood_with_corrections(head_office)
