@@ -26,31 +26,33 @@ pub fn Book.load(db: State, reader: Reader) -> Book {
 
   filings = records.numbered(db.filings, reader)
   explanations = records.all_of(db.explanations, reader)
+  contributors = contributors_to(filings, explanations)
+  prove are_contributors(contributors, db, reader.owner)
   Book {
     branch_id: reader.owner,
     branch: db.branches.get(reader.owner) else panic("a reader is for a branch that exists"),
     lines: Map.of(lines.all(db), line => (line.id, line)),
-    contributors: Set.of(
-      filings.map(((_, it)) => it.filer_id) + explanations.map(it => it.author_id)
-    ),
     clearing: filings.filter(((_, filing)) => not filing.cleared_flags().is_empty()),
     returns: records.latest_of(filings),
-    sightings: load_sightings(db, reader),
+    sightings: by_correction(records.all_of(db.sightings, reader)),
     covers: explanations.map(explanation => explanation.cover()),
     explanations,
+    contributors,
   }
 }
 
-fn load_sightings(db: State, reader: Reader) -> Map<(Int, Text), Sighting> {
-  claim are_seen(result, db, reader.owner)
-
-  Map.of(records.all_of(db.sightings, reader), it => ((it.filing_number, it.line_id), it))
+fn by_correction(sightings: [Sighting]) -> Map<(Int, Text), Sighting> {
+  Map.of(sightings, it => ((it.filing_number, it.line_id), it))
 }
 
-spec fn are_seen(sightings: Map<(Int, Text), Sighting>, db: State, branch_id: Text) -> Bool {
-  every key: (Int, Text) {
-    sightings.has(key) == facts.is_seen(db, branch_id, key.0, key.1)
+fn contributors_to(filings: [(Int, Filing)], explanations: [Explanation]) -> Set<Text> {
+  claim every id: Text {
+    result.has(id)
+      == ((any it in filings { it.1.filer_id == id })
+        or any it in explanations { it.author_id == id })
   }
+
+  Set.of(filings.map(((_, it)) => it.filer_id) + explanations.map(it => it.author_id))
 }
 
 // Whether this has just what's saved: the lines, the branch, and the branch's rows.
@@ -63,11 +65,23 @@ pub spec fn Book.matches(self, db: State) -> Bool {
     and are_latest(db.filings, @branch_id, @returns)
     and have_all_clearing(db.filings, @branch_id, @clearing)
     and are_seen(@sightings, db, @branch_id)
-    and (every id: Text {
-      @contributors.has(id) == facts.has_contributed(db, @branch_id, id)
-    })
+    and are_contributors(@contributors, db, @branch_id)
     and are_all(db.explanations, @branch_id, @explanations)
     and identical(@covers, @explanations.map(explanation => explanation.cover()))
+}
+
+pub spec fn are_seen(sightings: Map<(Int, Text), Sighting>, db: State, branch_id: Text) -> Bool {
+  opaque
+
+  every key: (Int, Text) {
+    sightings.has(key) == facts.is_seen(db, branch_id, key.0, key.1)
+  }
+}
+
+pub spec fn are_contributors(ids: Set<Text>, db: State, branch_id: Text) -> Bool {
+  opaque
+
+  every id: Text { ids.has(id) == facts.has_contributed(db, branch_id, id) }
 }
 
 pub fn Book.line(self, id: Str) -> read Line {
@@ -119,6 +133,23 @@ pub fn Book.figures_on(self, line_id: Str) -> List<Figure> {
   }
 
   found
+}
+
+// Gives the figures that an explanation includes, and that are outside the normal range.
+pub fn Book.odd_figures_in(self, saved: Explanation) -> List<Figure> {
+  claim every db: State {
+    if @matches(db) {
+      every figure: Figure {
+        result.has(figure)
+          == (facts.is_filed(db, @branch_id, figure)
+            and facts.includes(saved, figure)
+            and not facts.is_normal(db, figure))
+      }
+    }
+  }
+
+  @figures_on(saved.line_id)
+    .filter(it => saved.cover().includes(it) and @standing(it) is not :normal)
 }
 
 // Gives the flagged figures that the branch still has to explain, earliest first.

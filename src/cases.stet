@@ -48,8 +48,7 @@ pub fn case_for(
   claim every it in result.trend.covers { it.status == :accepted or it.number == saved.number }
   claim every it in result.readings { it.explanation is none }
 
-  figures = book.figures_on(saved.line_id)
-    .filter(it => saved.cover().includes(it) and book.standing(it) is not :normal)
+  figures = book.odd_figures_in(saved)
   flagged = figures.first_where(figure => book.standing(figure).is_flagged())
   surprise = flagged?.surprise(book.covers)
     else flags.surprise(saved.line_id, saved.terms.first_month, saved.terms.range, book.covers)

@@ -31,20 +31,36 @@ pub fn unseen(db: State, user: User, book: Book) -> List<Correction> {
     every it in result { it.branch_id == book.branch_id and it.is_unseen(db) }
   }
 
-  book.clearing.flat_map(((filing_number, filing)) => {
-    flags = filing.cleared_flags().filter(it => not book.sightings.has((filing_number, it.line_id)))
-    flags.map(flag => Correction {
-      branch_id: book.branch_id,
-      branch_name: book.branch.name,
-      filing_number,
-      month: filing.month,
-      line_name: book.line(flag.line_id).name,
-      unit: book.line(flag.line_id).unit,
-      flag,
-      corrector: name_of(db, filing.filer_id),
-      corrected_at: filing.filed_at,
-      may_mark: access.may_decide(user, book),
-    })
+  book.clearing.flat_map(((number, filing)) => unseen_on(db, user, book, number, filing))
+}
+
+fn unseen_on(db: State, user: User, book: Book, number: Int, filing: Filing) -> List<Correction> {
+  spec is_saved =
+    book.matches(db) and identical(records.saved(db.filings, book.branch_id, number), some(filing))
+  claim if is_saved {
+    every it in result { it.branch_id == book.branch_id and it.is_unseen(db) }
+  }
+
+  claim every flag: CorrectedFlag {
+    if is_saved and facts.is_unseen(db, book.branch_id, number, flag) {
+      any it in result {
+        (it.branch_id, it.filing_number, it.flag) == (book.branch_id, number, flag)
+      }
+    }
+  }
+
+  unmarked = filing.cleared_flags().filter(it => not book.sightings.has((number, it.line_id)))
+  unmarked.map(flag => Correction {
+    branch_id: book.branch_id,
+    branch_name: book.branch.name,
+    filing_number: number,
+    month: filing.month,
+    line_name: book.line(flag.line_id).name,
+    unit: book.line(flag.line_id).unit,
+    flag,
+    corrector: name_of(db, filing.filer_id),
+    corrected_at: filing.filed_at,
+    may_mark: access.may_decide(user, book),
   })
 }
 
@@ -134,8 +150,7 @@ pub fn corrected_away(db: State, user: User, book: Book) -> Set<Int> {
 }
 
 fn has_flag(book: Book, saved: Explanation) -> Bool {
-  book.figures_on(saved.line_id)
-    .any(it => saved.cover().includes(it) and book.standing(it).is_flagged())
+  book.odd_figures_in(saved).any(figure => book.standing(figure).is_flagged())
 }
 
 data PastFlag { flag: CorrectedFlag, month: Month, corrected_at: Moment }

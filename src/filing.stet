@@ -58,7 +58,8 @@ export mutation file(
   change: Edit<Sheet>,
   proposals: List<Proposal>,
 ) -> Sheet {
-  // Any filing that this saves has that month, the result's figures, and their reasons.
+  // Any filing that this saves has that month, the result's figures and their reasons, and records
+  // the flagged figures that it changes.
   claim every number: Int {
     if succeeds
         and records.saved((old db).filings, branch_id, number) is none
@@ -66,6 +67,7 @@ export mutation file(
       filed.month == month
         and are_typed(filed.entries, result)
         and facts.has_reasons(db, branch_id, filed)
+        and facts.records_its_flags(old db, branch_id, filed)
     }
   }
 

@@ -207,6 +207,8 @@ pub spec fn have_all_clearing(
   branch_id: Text,
   filings: [(Int, Filing)],
 ) -> Bool {
+  opaque
+
   (every (number, filing) in filings { identical(saved(table, branch_id, number), some(filing)) })
     and every number: Int {
       every flag: CorrectedFlag {
