@@ -192,7 +192,6 @@ proof fn same_book(one: State, other: State, user: User, branch_id: Text) {
   }
 
   if one.postings.row(user.id) == branch_id {
-    maps_go_by_entries()
     same_rows(one.filings, other.filings, read_as(branch_id))
     same_rows(one.explanations, other.explanations, read_as(branch_id))
     same_rows(one.sightings, other.sightings, read_as(branch_id))
