@@ -1,8 +1,10 @@
 # Notes
 
 ## Open questions
-Each has the answer that the app gives today. They can let an odd figure pass with no independent review, and TICKET.md says what's to change.
+Each has the answer that the app gives today.
 
+- **May someone at head office clear their own old flag by widening the normal range?** Yes. A former manager there can't review their old branch, but can still change a range from a past month on, and the queue doesn't list that. It could list each figure that a new range clears.
+- **Should there be a limit on corrections that are waiting to be seen?** There's none but the 500 filings in 30 days. With 30 lines, a manager who corrects figures back and forth can add 7,500 items in that time, and each has to be marked by itself. A limit for each branch, or marking a whole return at once, would help.
 
 ## Rules that must always hold
 1. A figure is flagged exactly when it's outside both the normal range and every accepted explanation for that branch, line and month. Both ends of a range count as inside, and so do an explanation's first and last months.
