@@ -48,6 +48,19 @@ test "the list comes a page at a time, and its search, filters and sorting cover
   })
 }
 
+test "an empty list says so, and a link past the last page shows that page"
+    with scenarios, test_tabs {
+  play(() => {
+    firm = new_firm()
+    tab = firm.rae.open_tab("/explanations")
+    expect tab.is_visible("Nothing has needed explaining yet.")
+    firm.explain(firm.refit())
+    tab.visit("/explanations?page=9&sort=nonsense")
+    wait(5s)
+    expect tab.texts(css("tbody .excerpt")) == ["Refit"] and tab.count(css("[aria-busy=true]")) == 0
+  })
+}
+
 test "a manager's search, filters, choices and total are for their own branch alone"
     with scenarios {
   play(() => {
