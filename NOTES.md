@@ -3,11 +3,10 @@
 ## Open questions
 Each has the answer that the app gives today.
 
-- **May someone at head office clear their own old flag by widening the normal range?** Yes. A former manager there can't review their old branch, but can still change a range from a past month on, and the queue doesn't list that. It could list each figure that a new range clears.
-- **Should there be a limit on corrections that are waiting to be seen?** There's none but the 500 filings in 30 days. With 30 lines, a manager who corrects figures back and forth can add 7,500 items in that time, and each has to be marked by itself. A limit for each branch, or marking a whole return at once, would help.
+- **May a former manager at head office widen their old branch's range for a month that isn't filed yet?** Yes, since that clears no flag. A figure that's filed there later then passes as normal. The change is in the record, with both counts at 0.
 
 ## Rules that must always hold
-1. A figure is flagged exactly when it's outside both the normal range and every accepted explanation for that branch, line and month. Both ends of a range count as inside, and so do an explanation's first and last months.
+1. A figure is flagged exactly when it's outside both the normal range and every accepted explanation for that branch, line and month. The normal range is the branch's own for that month, or the firm's if it has none. Both ends of a range count as inside, and so do an explanation's first and last months.
 2. Nobody files a flagged figure without a reason, a range that includes the figure, and the month that it will end. No withdrawal or revision leaves a filed figure with no reason.
 3. Nobody widens, extends, rewords or deletes an explanation once it's sent. Asking for other terms makes a new explanation, which covers nothing until it's accepted.
 4. Only a reviewer or head office accepts or returns an explanation, or marks a correction as seen, and never for a branch where their account has filed, corrected or explained anything. A decision is final.
@@ -17,12 +16,15 @@ Each has the answer that the app gives today.
 8. No line or branch is ever deleted, and a line keeps its unit.
 9. Every correction that clears a flag is in the queue until someone marks it as seen, and no other correction is.
 10. Nobody joins by an invitation whose known sender has since been disabled or left head office.
+11. A branch's own ranges change no other branch's flags, and no other branch's manager learns anything of them.
+12. Nobody clears a flag by changing a range, at a branch where their account has filed, corrected or explained anything.
+13. Every change of range is recorded for good, and no manager can read that record.
 
 | Who | Sees | Does |
 |-|-|-|
-| A branch manager | Their own branch's returns and explanations, and the normal ranges | Files and corrects returns. Sends, revises and withdraws explanations |
-| A reviewer | Every branch | Accepts or returns explanations. Marks corrections as seen |
-| Head office | Every branch, and everyone's account | What a reviewer does. Sets up lines, ranges, branches and people |
+| A branch manager | Their own branch's returns and explanations, and the normal ranges that apply to it | Files and corrects returns. Sends, revises and withdraws explanations |
+| A reviewer | Every branch, and the record of range changes | Accepts or returns explanations. Marks corrections as seen |
+| Head office | What a reviewer sees, and everyone's account | What a reviewer does. Sets up lines, ranges, branches and people |
 | Anyone else | The sign-in form | Nothing. People join by invitation |
 
 ## Other rules
@@ -32,9 +34,15 @@ Each has the answer that the app gives today.
 - A return or an explanation that hasn't been sent is kept on that device, until its manager cancels it or signs out.
 - A filed return can be corrected at any time. Its history shows who changed what.
 - A correction *clears a flag* when it changes a figure that was flagged just before it into one that's normal or covered. That's judged once, as it's saved, so corrections from before the app recorded this aren't listed. The corrected figure isn't flagged, and needs no reason.
-- Each cleared flag is an item under "Corrected after a flag", oldest first, whatever happens later to the figure, its ranges, its line or its branch. Marking one as seen is final, and applies to that item alone. The return's history then shows who saw it and when.
-- Figures have up to two decimal places and may be negative. A line's normal range is the same for every branch.
-- Head office chooses the month that a new normal range starts in, and earlier months keep the range that they had. It replaces any change that was set for a later month. If it flags a figure that's already filed, the branch owes a reason for that.
+- Each cleared flag is an item under "Corrected after a flag", oldest first, whatever happens later to the figure, its ranges, its line or its branch. Marking one as seen is final, and applies to that item alone. The return's history then shows who saw it and when. There's no limit on how many may be unseen.
+- Figures have up to two decimal places and may be negative. An amount can be typed with its line's own unit sign, as £700, and no other. One that's filled in for you reads 24,000 or 24,000.50.
+- Head office chooses the month that a new range for the firm starts in, and earlier months keep the range that they had. It replaces any change to the firm's that was set for a later month, and leaves branches' own ranges alone.
+- Head office can give a branch its own range for a line, or put it back on the firm's, from a first month to an optional last one. That overwrites just those months, or all later ones if there's no last. An own range replaces the firm's even if it's narrower, and screens say when a range is the branch's own. Several lines can be changed for the same months at once, and all are saved or none.
+- "Suggest from history" fills in that form and saves nothing. For each line in use, it takes the median of the branch's latest six figures before the first month, flagged or not. The range is that, plus and minus 1 to 100 percent of its size, rounded outward to two decimals. A line gets none if it has under three figures, or the range would exceed the allowed amounts.
+- Before any range is changed, head office is told how many filed figures it would newly flag, and how many flags it would clear. If either count is different by the time that they confirm, nothing is saved and they're asked to try again. The same goes if a colleague has changed that line, or that branch's own ranges.
+- A change of range judges filed figures again, and the branch owes a reason for any that now needs one. Accepted explanations stay as agreed. The flags that it clears aren't queued.
+- If a change of range leaves a waiting explanation with no flagged figure, where it had one, that's closed as "No longer needed". It's then out of the queue, covers nothing, is nobody's reason, and can't be revised. One that runs past the change's last month stays waiting, as does one that includes a figure that the change newly flags.
+- The record of range changes has who, when, the branch or the whole firm, the lines, months and new ranges, and both counts, newest first. A new line's first range isn't in it, nor are changes from before the app kept it.
 - An explanation can be sent in advance, or for months that have passed. It's in the queue while it waits, even if it has no flagged figure.
 - An explanation lasts up to 24 months, and can then be extended by a new review. A reviewer can't take back an acceptance.
 - A reviewer who has filed or explained for a branch still sees its items, with a sentence in place of the buttons. Just having been its manager, or having withdrawn a colleague's explanation, doesn't bar anyone. Decisions that they've already made stand.
