@@ -22,8 +22,8 @@ pub spec fn may_see(db: State, user: User, branch_id: Text) -> Bool {
     and (user.role >= Role.reviewer.rank() or db.postings.row(user.id) == branch_id)
 }
 
-// This is the only way into a branch's returns and explanations, as main.stet claims. A manager
-// gets the same answer for another's branch as for one that doesn't exist.
+// This is the only way into a branch's returns, explanations and own ranges, as main.stet claims. A
+// manager gets the same answer for another's branch as for one that doesn't exist.
 pub fn reader(db: State, user: User, branch_id: Str) -> Reader {
   claim succeeds == may_see(db, user, branch_id)
   claim if succeeds { result.owner == branch_id }

@@ -15,10 +15,19 @@ import ./trends { Mark, is_true_mark, mark_at }
 import ./lines
 
 pub data Board { tally: Tally, columns: List<BoardColumn>, rows: List<BoardRow> }
+
+// `normal` is the firm's range.
 pub data BoardColumn { line_id: Text, name: Text, unit: Unit, normal: Range }
 
-// `marks` has an item for each column.
-pub data BoardRow { branch_id: Text, name: Text, progress: Progress, marks: List<Mark?> }
+// `marks` and `own_ranges` have an item for each column.
+pub data BoardRow {
+  branch_id: Text,
+  name: Text,
+  progress: Progress,
+  marks: List<Mark?>,
+  own_ranges: List<Range?>,
+}
+
 pub type Progress = filed | due | not_due | not_open
 
 // The month is the one that has just ended, unless another is asked for.
@@ -68,6 +77,7 @@ fn board_for(db: State, user: User, month: Month, this_month: Month) -> Board {
         has_ended: month < this_month,
       ),
       marks: shown.map(line => mark_at(book, line.id, month)),
+      own_ranges: shown.map(line => book.own_ranges.in_month(line.id, month)),
     }),
   }
 }
@@ -92,7 +102,7 @@ pub fn download(user: User, request: Request, now: Now, month: Month) -> http.Re
   for row in board.rows {
     for i, column in board.columns {
       mark = row.marks[i] else continue
-      Range { low, high } = column.normal
+      Range { low, high } = (row.own_ranges[i] else column.normal)
       sheet.write_row([
         row.name,
         column.name,

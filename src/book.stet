@@ -2,8 +2,10 @@
 // needed, and never saved, so they can't fall out of step with the ranges and explanations.
 import calls
 import server/private_rows { Reader }
+import ../share/amounts { Range }
 import ../share/flags { Cover, Figure, Standing }
 import ../share/months { Month }
+import ../share/own_ranges { OwnRanges }
 import ./facts
 import ./lines { Line }
 import ./records { Explanation, Filing, Sighting, are_all, are_latest, have_all_clearing }
@@ -12,7 +14,8 @@ import ./state { Branch, State }
 pub data Book {
   branch_id: Text,
   branch: Branch,
-  lines: Map<Text, Line>,                 // by id
+  lines: Map<Text, Line>,  // by id
+  own_ranges: OwnRanges,
   returns: Map<Month, Filing>,            // each month's latest filing, earliest month first
   clearing: List<(Int, Filing)>,          // the corrections that cleared a flag, with their numbers
   sightings: Map<(Int, Text), Sighting>,  // by filing number and line id
@@ -32,6 +35,7 @@ pub fn Book.load(db: State, reader: Reader) -> Book {
     branch_id: reader.owner,
     branch: db.branches.get(reader.owner) else panic("a reader is for a branch that exists"),
     lines: Map.of(lines.all(db), line => (line.id, line)),
+    own_ranges: records.own_ranges_of(db.own_ranges, reader),
     clearing: filings.filter(((_, filing)) => not filing.cleared_flags().is_empty()),
     returns: records.latest_of(filings),
     sightings: by_correction(records.all_of(db.sightings, reader)),
@@ -62,6 +66,7 @@ pub spec fn Book.matches(self, db: State) -> Bool {
   (every id: Text { identical(@lines.get(id)?.normal, db.lines.row(id)?.normal) })
     and (every id: Text { @lines.get(id)?.is_retired == db.lines.row(id)?.is_retired })
     and identical(db.branches.row(@branch_id), some(@branch))
+    and identical(@own_ranges, records.saved_ranges(db.own_ranges, @branch_id))
     and are_latest(db.filings, @branch_id, @returns)
     and have_all_clearing(db.filings, @branch_id, @clearing)
     and are_seen(@sightings, db, @branch_id)
@@ -97,12 +102,22 @@ pub fn Book.check_has_line(self, id: Str) {
   if not @lines.has(id) { fail calls.not_found("There's no such line.") }
 }
 
+// Gives the branch's own range for that month, or else the firm's.
+pub fn Book.normal(self, line_id: Str, month: Month) -> Range {
+  claim every db: State {
+    if @matches(db) { facts.normal_range(db, @branch_id, line_id, month) == result }
+  }
+
+  firms = @line(line_id).normal.in_month(month)
+  @own_ranges.in_month(line_id, month) else firms
+}
+
 pub fn Book.standing(self, figure: Figure) -> Standing {
   claim every db: State {
     if @matches(db) { result == facts.standing(db, @branch_id, figure) }
   }
 
-  flags.judge(figure, @line(figure.line_id).normal.in_month(figure.month), @covers)
+  flags.judge(figure, @normal(figure.line_id, figure.month), @covers)
 }
 
 // Names a figure in a message, as in "Wages of £25,000 in May 2027".
@@ -143,7 +158,7 @@ pub fn Book.odd_figures_in(self, saved: Explanation) -> List<Figure> {
         result.has(figure)
           == (facts.is_filed(db, @branch_id, figure)
             and facts.includes(saved, figure)
-            and not facts.is_normal(db, figure))
+            and not facts.is_normal(db, @branch_id, figure))
       }
     }
   }

@@ -97,7 +97,7 @@ pub spec fn Case.presents(self, db: State, branch_id: Text, saved: Explanation) 
     is_listed(figure, @readings)
       == (facts.is_filed(db, branch_id, figure)
         and facts.includes(saved, figure)
-        and not facts.is_normal(db, figure))
+        and not facts.is_normal(db, branch_id, figure))
   }
 }
 

@@ -1,9 +1,10 @@
 // The brief's words, defined on the saved rows. Only claims use these, and they spell out each
 // comparison, so that a slip in the code isn't in its claim too.
+import ../share/amounts { Range }
 import ../share/flags { Figure, Standing }
 import ../share/months { Month }
 import ../share/terms { Status }
-import ./records { CorrectedFlag, Explanation, Filing, is_latest, saved }
+import ./records { CorrectedFlag, Explanation, Filing, is_latest, saved, saved_ranges }
 import ./state { State }
 
 // Whether the figure is on the latest filing of one of the branch's returns.
@@ -23,19 +24,28 @@ pub spec fn is_on(filing: Filing, figure: Figure) -> Bool {
 
 // This is the brief's rule.
 pub spec fn is_flagged(db: State, branch_id: Text, figure: Figure) -> Bool {
-  not is_normal(db, figure) and not is_explained(db, branch_id, figure, :accepted)
+  not is_normal(db, branch_id, figure) and not is_explained(db, branch_id, figure, :accepted)
 }
 
 pub spec fn standing(db: State, branch_id: Text, figure: Figure) -> Standing {
-  if is_normal(db, figure) { return :normal }
+  if is_normal(db, branch_id, figure) { return :normal }
   if not is_flagged(db, branch_id, figure) { return :covered }
   if is_explained(db, branch_id, figure, :waiting) { :in_review } else { :needs_reason }
 }
 
-pub spec fn is_normal(db: State, figure: Figure) -> Bool {
-  line = db.lines.row(figure.line_id) else return false
-  range = line.normal.in_month(figure.month)
+pub spec fn is_normal(db: State, branch_id: Text, figure: Figure) -> Bool {
+  range = normal_range(db, branch_id, figure.line_id, figure.month) else return false
   range.low <= figure.amount <= range.high
+}
+
+// The branch's own range for that month, or the firm's if there's none.
+pub spec fn normal_range(db: State, branch_id: Text, line_id: Text, month: Month) -> Range? {
+  line = try db.lines.row(line_id)
+  own_range(db, branch_id, line_id, month) else line.normal.in_month(month)
+}
+
+pub spec fn own_range(db: State, branch_id: Text, line_id: Text, month: Month) -> Range? {
+  saved_ranges(db.own_ranges, branch_id).in_month(line_id, month)
 }
 
 // Whether the branch has an explanation with this status that includes the figure.

@@ -183,7 +183,7 @@ proof fn sending_gives_reasons(
   requests: [Request],
 ) {
   require explain(requests, before, filing.branch_id, filing)
-  require identical(after.lines, before.lines)
+  require identical(after.lines, before.lines) and identical(after.own_ranges, before.own_ranges)
   require explanations.only_sends(before, after, filing.branch_id, author_id)
   require every it in requests {
     explanations.is_waiting(after, filing.branch_id, it.proposal)

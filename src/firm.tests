@@ -5,6 +5,7 @@ import server/scenarios { TestClient }
 import ../share/amounts { Amount, Range, range }
 import ../share/flags { Standing }
 import ../share/months { month }
+import ../share/own_ranges { Setting, period }
 import ../share/terms { Terms }
 import ./account { signed_in }
 import ./branches
@@ -12,6 +13,7 @@ import ./explanations { Proposal }
 import ./filing { Sheet, SheetRow }
 import ./lines { Line }
 import ./people { invited }
+import ./ranges
 import ./records { Reason }
 import ./summaries { Stage, Summary }
 import ./review
@@ -29,11 +31,11 @@ pub data Firm {
   refunds: Text,  // normally up to £500
 }
 
-// Both branches owe returns from November 2026.
-pub fn new_firm() -> Firm {
+// Both branches owe returns from this month.
+pub fn new_firm(first_month: Str = "2026-11") -> Firm {
   office = signed_in("admin")
-  leeds = office.send(Server.branches.add("Leeds", month("2026-11")))
-  york = office.send(Server.branches.add("York", month("2026-11")))
+  leeds = office.send(Server.branches.add("Leeds", month(first_month)))
+  york = office.send(Server.branches.add("York", month(first_month)))
   wages = office.send(Server.lines.add("Wages", :pounds, range(18_000, 22_000)))
   refunds = office.send(Server.lines.add("Refunds", :pounds, range(0, 500)))
   (ann, ann_id) = invited("ann", :manager, leeds)
@@ -71,6 +73,27 @@ pub fn Firm.seen_refunds(self) -> Seen<Line> { Seen.of(@office.send(Server.lines
 
 pub fn Firm.set_normal_refunds(self, start: Str, normal: Range) {
   @office.send(Server.lines.change_range(@seen_refunds(), month(start), normal))
+}
+
+// Someone sets a branch's ranges for some months.
+pub fn set_ranges(
+  office: TestClient,
+  branch_id: Str,
+  first: Str,
+  last: Str?,
+  settings: List<Setting>,
+) {
+  office.send(Server.ranges.set(branch_id, period(first, last), settings))
+}
+
+// Head office gives Leeds its own range for wages, or with none puts it back on the firm's.
+pub fn Firm.set_own_wages(self, first: Str, last: Str?, own: Range?) {
+  set_ranges(@office, @leeds, first, last, [Setting { line_id: @wages, range: own }])
+}
+
+pub fn Firm.set_normal_wages(self, start: Str, normal: Range) {
+  wages = Seen.of(@office.send(Server.lines.list())[0])
+  @office.send(Server.lines.change_range(wages, month(start), normal))
 }
 
 // Gives the newest explanations that someone may see.

@@ -1,5 +1,5 @@
-// Proves that what a manager is shown doesn't depend on what other branches have sent in. Nothing
-// calls this code.
+// Proves that what a manager is shown doesn't depend on what other branches have sent in, or on
+// their own ranges. Nothing calls this code.
 import extra/data_table { Query }
 import server/backend { Now, User }
 import server/private_rows { Reader, read_as }
@@ -23,11 +23,13 @@ pub spec fn differ_elsewhere(one: State, other: State, user: User) -> Bool {
       filings: other.filings,
       explanations: other.explanations,
       sightings: other.sightings,
+      own_ranges: other.own_ranges,
     })
     and if one.postings.row(user.id) is some(own) {
       agree_on(one.filings, other.filings, own)
         and agree_on(one.explanations, other.explanations, own)
         and agree_on(one.sightings, other.sightings, own)
+        and identical(one.own_ranges.row(own), other.own_ranges.row(own))
     }
 }
 

@@ -39,7 +39,7 @@ pub fn bare_reading(book: Book, figure: Figure) -> Reading {
     branch_name: book.branch.name,
     line_name: line.name,
     unit: line.unit,
-    normal: line.normal.in_month(figure.month),
+    normal: book.normal(figure.line_id, figure.month),
     standing: book.standing(figure),
     explanation: none,
   }

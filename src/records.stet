@@ -5,6 +5,7 @@ import server/store
 import ../share/amounts { Amount }
 import ../share/flags { Cover, Figure }
 import ../share/months { Month }
+import ../share/own_ranges { OwnRanges }
 import ../share/terms { Status, Terms }
 import ./facts { clears, is_on }
 
@@ -116,6 +117,12 @@ pub fn all_of<T: Copy + Owned>(table: BranchTable<T>, reader: Reader) -> List<T>
   numbered(table, reader).map(((_, row)) => row)
 }
 
+pub fn own_ranges_of(table: store.Table<Text, Private<OwnRanges>>, reader: Reader) -> OwnRanges {
+  claim identical(result, saved_ranges(table, reader.owner))
+
+  open(table.get(reader.owner) else return OwnRanges {}, reader)
+}
+
 // Gives each month's latest filing, earliest month first.
 pub fn latest_filings(table: BranchTable<Filing>, reader: Reader) -> Map<Month, Filing> {
   claim are_latest(table, reader.owner, result)
@@ -164,6 +171,14 @@ pub fn latest_of(take filings: List<(Int, Filing)>) -> Map<Month, Filing> {
 pub spec fn saved<T: Copy + Owned>(table: BranchTable<T>, branch_id: Text, number: Int) -> T? {
   stored = try table.row((branch_id, number))
   stored.read(private_rows.read_as(stored.owner))
+}
+
+pub spec fn saved_ranges(
+  table: store.Table<Text, Private<OwnRanges>>,
+  branch_id: Text,
+) -> OwnRanges {
+  stored = table.row(branch_id) else return OwnRanges {}
+  stored.read(private_rows.read_as(stored.owner)) else OwnRanges {}
 }
 
 // Whether these are the branch's rows, with none left out.

@@ -118,7 +118,7 @@ fn prompt_for(book: Book, line_id: Str, month: Month) -> Prompt {
     line_id,
     name: line.name,
     unit: line.unit,
-    normal: line.normal.in_month(month),
+    normal: book.normal(line_id, month),
     month_before,
   }
 }

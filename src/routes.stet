@@ -14,6 +14,7 @@ import ./lines
 import ./notices
 import ./overview
 import ./people
+import ./ranges
 import ./reset
 import ./returns
 import ./review
@@ -39,6 +40,7 @@ pub fn add(edit router: backend.Router) {
   lines.add_routes(edit router)
   overview.add_routes(edit router)
   people.add_routes(edit router)
+  ranges.add_routes(edit router)
   reset.add_routes(edit router)
   returns.add_routes(edit router)
   review.add_routes(edit router)

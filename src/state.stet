@@ -1,13 +1,14 @@
 // What the server saves, and the rules that every change has to follow.
 import json { Json }
 import server/members
-import server/private_rows { Reader, read_as }
+import server/private_rows { Private, Reader, read_as }
 import server/saved_state
 import server/store
 import ../share/amounts { Unit }
 import ../share/flags
 import ../share/months { Month }
 import ../share/normal { Normal }
+import ../share/own_ranges { OwnRanges }
 import ./book { Book }
 import ./corrections
 import ./facts
@@ -38,6 +39,8 @@ pub type State {
   pub filings: BranchTable<Filing> = store.Table(),
   pub explanations: BranchTable<Explanation> = store.Table(),
   pub sightings: BranchTable<Sighting> = store.Table(),
+  // By branch id. A branch that has never had a range of its own has no row.
+  pub own_ranges: store.Table<Text, Private<OwnRanges>> = store.Table(),
 }
 
 pub State is store.Tables
@@ -62,7 +65,17 @@ pub State is saved_state.Stored {
   // This runs after every change, and nothing is saved if a rule is broken. Each `proved require`
   // also has `stet prove` show that no mutation ever breaks that rule.
   fn rules(before: State, after: State, edit tx: saved_state.Tx) {
-    State { names, branches, postings, inviters, lines, filings, explanations, sightings } = after
+    State {
+      names,
+      branches,
+      postings,
+      inviters,
+      lines,
+      filings,
+      explanations,
+      sightings,
+      own_ranges,
+    } = after
 
     // The set-up. A new account saves its own name.
     is_set_up_unchanged = names.all_changes(before.names, (id, _, _) => id == tx.user_id)
@@ -70,6 +83,7 @@ pub State is saved_state.Stored {
       and postings.all_changes(before.postings, (_, _, _) => false)
       and inviters.all_changes(before.inviters, (_, _, _) => false)
       and lines.all_changes(before.lines, (_, _, _) => false)
+      and own_ranges.all_changes(before.own_ranges, (_, _, _) => false)
     kept_set_up = tx.keeps_rule(
       "only head office changes the set-up",
       is_set_up_unchanged or tx.role >= Role.head_office.rank(),
@@ -306,9 +320,11 @@ fn gives_every_reason(db: State, filing: Filing, reader: Reader) -> Bool {
   claim result == facts.has_reasons(db, reader.owner, filing)
 
   covers = records.all_of(db.explanations, reader).map(explanation => explanation.cover())
+  own = records.own_ranges_of(db.own_ranges, reader)
   filing.figures().all(figure => {
     line = db.lines.get(figure.line_id) else return false
-    flags.judge(figure, line.normal.in_month(figure.month), covers) != :needs_reason
+    normal = own.in_month(figure.line_id, figure.month) else line.normal.in_month(figure.month)
+    flags.judge(figure, normal, covers) != :needs_reason
   })
 }
 

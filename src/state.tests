@@ -1,8 +1,9 @@
 // These tests break each rule in `State.rules` on purpose. The mutations never do, so nothing else
 // would notice if a rule were weakened or removed.
 import server/private_rows { Private }
-import ../share/amounts { Amount, range }
+import ../share/amounts { Amount, Number, Range, range }
 import ../share/months { month }
+import ../share/own_ranges { Setting, period }
 import ../share/terms { Status, Terms }
 import ./records { CorrectedFlag, Decision, Entry }
 
@@ -60,6 +61,12 @@ pub fn save(edit db: State, explanation: Explanation) {
   )
 }
 
+fn give_own_wages(edit db: State, branch_id: Str, wages: Range) {
+  var own = OwnRanges {}
+  own.set(period("2027-01"), Setting { line_id: "wages", range: wages })
+  db.own_ranges.put(branch_id, Private(branch_id, own))
+}
+
 // Ann manages Leeds, whose first explanation is waiting and whose second is accepted.
 pub fn starting_state() -> State {
   var db = State {}
@@ -96,6 +103,7 @@ test "only head office changes the set-up" {
     expect is_allowed("ann", role, db => db.postings.put("ann", "york")) == may
     expect is_allowed("ann", role, db => db.inviters.put("bo", "ann")) == may
     expect is_allowed("ann", role, db => db.lines.put("wages", a_line("Pay"))) == may
+    expect is_allowed("ann", role, db => give_own_wages(edit db, "york", range(1, 2))) == may
   }
 }
 
@@ -202,6 +210,17 @@ test "nobody files a flagged figure without a reason" {
 
   expect is_allowed("bo", :manager, db => db.filings.put(("york", 1), a_filing("york", 20)))
   expect not is_allowed("bo", :manager, db => db.filings.put(("york", 1), a_filing("york", 40)))
+}
+
+test "whether a figure needs a reason goes by its branch's own range" {
+  var db = starting_state()
+  give_own_wages(edit db, "leeds", range(50, 60))
+  for (wages, may) in [(15, false), (35, true), (55, true)] {
+    filing = Filing { ..january("leeds", Number(wages)), month: month("2027-02") }
+    expect may == is_allowed_from(db, "ann", :manager, after => {
+      after.filings.put(("leeds", 2), Private("leeds", filing))
+    })
+  }
 }
 
 fn wages_flag(was: Amount, now: Amount, is_cleared: Bool) -> CorrectedFlag {

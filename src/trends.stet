@@ -31,7 +31,7 @@ pub fn trend_of(book: Book, line_id: Str, first: Month, last: Month) -> Trend {
     unit: line.unit,
     points: first.through(last).map(month => Point {
       month,
-      normal: line.normal.in_month(month),
+      normal: book.normal(line_id, month),
       mark: mark_at(book, line_id, month),
     }),
     covers: book.covers.filter(cover => {
@@ -97,7 +97,7 @@ export query history(
   explanations = book.explanations.filter(saved => saved.line_id == line_id).reversed()
   LineHistory {
     branch_name: book.branch.name,
-    normal: book.line(line_id).normal.in_month(this_month),
+    normal: book.normal(line_id, this_month),
     trend: trend_of(book, line_id, plus(this_month, -13), plus(this_month, 6)),
     readings: book.figures_on(line_id).reversed().map(it => reading_of(db, book, it, this_month)),
     explanations: explanations.map(saved => summarize(db, book, saved, this_month)),

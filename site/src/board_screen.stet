@@ -2,6 +2,7 @@
 import fields
 import icons { Icon }
 import extra/data_table { DataTable, column }
+import ../../share/amounts { Range }
 import ../../share/months { Month }
 import ../../src/board { Board, BoardColumn, BoardRow, Progress }
 import ../../src/trends { Mark }
@@ -85,19 +86,24 @@ view Cell(board: Board, row: Row, field: Str) {
     else => {
       position = board.columns.find_where(it => it.line_id == field) else return
       mark = branch.marks[position] else return
-      <FigureCell branch_id={row.id} line={board.columns[position]} mark={mark}/>
+      <FigureCell
+        branch_id={row.id}
+        line={board.columns[position]}
+        mark={mark}
+        own_range={branch.own_ranges[position]}
+      />
     }
   }
 }
 
-view FigureCell(branch_id: Str, line: BoardColumn, mark: Mark) {
+view FigureCell(branch_id: Str, line: BoardColumn, mark: Mark, own_range: Range?) {
   if mark.standing is :normal {
     {line.unit.show(mark.amount)}
   } else {
     <a
       class="badge tone is-{mark.standing.name}"
       href="/branches/{branch_id}/lines/{line.line_id}"
-      data-tip="{mark.standing.label}. Normally {line.unit.show_range(line.normal)}"
+      data-tip="{mark.standing.label}. Normally {line.unit.show_range(own_range else line.normal)}"
     >
       <StandingIcon standing={mark.standing}/>
       {line.unit.show(mark.amount)}

@@ -1,0 +1,114 @@
+import server/scenarios { power_loss, start }
+import ../share/amounts { Amount, Number, Range, range }
+import ../share/months { month }
+import ../share/own_ranges { period }
+import ./firm { Firm, new_firm, proposal, set_ranges }
+import ./home
+import ./main { play }
+import ./returns
+
+// Gives the range that Leeds's form has for wages, in each month from October to January.
+fn normal_wages(firm: Firm) -> List<Range> {
+  month("2026-10").through(month("2027-01")).map(it => {
+    firm.ann.send(Server.returns.form_for(firm.leeds, it)).prompts[0].normal
+  })
+}
+
+test "a branch's own range replaces the firm's, at that branch and in those months" with scenarios {
+  play(() => {
+    firm = new_firm("2026-10")
+    firm.set_own_wages("2026-11", none, range(27_000, 33_000))
+    power_loss()
+    start([])
+    (normal, odd): (List<Amount>, List<Amount>) = ([27_000, 33_000], [33_000.01, 20_000])
+    for wages in normal {
+      firm.file("2026-11", wages, 0)
+      expect firm.standings("2026-11") == [:normal, :normal]
+    }
+
+    for wages in odd {
+      expect firm.file("2026-11", wages, 0) fails e and e.message.contains("reason for Wages")
+    }
+
+    expect firm.file("2026-10", 30_000, 0) fails e and e.message.contains("reason for Wages")
+    expect firm.file_york("2026-11", 30_000, 0) fails e and e.message.contains("reason for Wages")
+
+    firm.file_york("2026-11", 20_000, 0)
+    expect firm.rae.get("/downloads/2026-11").body.lines()[1..] == [
+      "Leeds,Wages,33000.00,27000.00,33000.00,Normal",
+      "Leeds,Refunds,0.00,0.00,500.00,Normal",
+      "York,Wages,20000.00,18000.00,22000.00,Normal",
+      "York,Refunds,0.00,0.00,500.00,Normal",
+    ]
+  })
+}
+
+test "a change overwrites just its months, and the firm's leaves own ranges alone" with scenarios {
+  play(() => {
+    firm = new_firm("2026-10")
+    (firms, own, christmas) = (range(18_000, 22_000), range(27_000, 33_000), range(35_000, 45_000))
+    (raised, latest) = (range(19_000, 23_000), range(28_000, 34_000))
+    firm.set_own_wages("2026-11", none, own)
+    firm.set_own_wages("2026-12", "2026-12", christmas)
+    firm.set_normal_wages("2026-11", raised)
+    expect normal_wages(firm) == [firms, own, christmas, own]
+    firm.set_own_wages("2027-01", none, none)
+    expect normal_wages(firm) == [firms, own, christmas, raised]
+    firm.set_own_wages("2026-11", none, latest)
+    expect normal_wages(firm) == [firms, latest, latest, latest]
+  })
+}
+
+test "a correction is judged by the branch's own range" with scenarios {
+  is_to_own_range = each(true, false)
+  play(() => {
+    firm = new_firm()
+    firm.set_own_wages("2026-11", none, range(27_000, 33_000))
+    reason_for = [36_000, 20_000].map(wages => {
+      proposal(firm.wages, range(Number(wages), Number(wages)), "2026-11", "2026-11")
+    })
+
+    firm.file("2026-11", 36_000, 0, [reason_for[0]])
+    if is_to_own_range {
+      firm.file("2026-11", 30_000, 0)
+    } else {
+      expect firm.file("2026-11", 20_000, 0) fails e and e.message.contains("reason for Wages")
+      firm.file("2026-11", 20_000, 0, [reason_for[1]])
+    }
+
+    :review(queue) = firm.rae.send(Server.home.show()) else panic("a reviewer gets the queue")
+    expect queue.corrected.size == if is_to_own_range { 1 } else { 0 }
+  })
+}
+
+test "only head office sets ranges, for real lines and months that are near and in order"
+    with scenarios {
+  play(() => {
+    firm = new_firm("2026-10")
+    wages = Setting { line_id: firm.wages, range: range(1, 2) }
+    for caller in [firm.ann, firm.bo, firm.rae] {
+      call = Server.ranges.set(firm.leeds, period("2026-11"), [copy wages])
+      expect caller.post_call(call).status() == 403
+    }
+
+    too_far = "Choose a month within ten years of this one."
+    for (first, last) in [("2017-02", "2026-11"), ("2026-11", "2037-04"), ("2026-11", "9999-12")] {
+      expect firm.set_own_wages(first, last, range(1, 2)) fails e and e.message == too_far
+    }
+
+    refused: List<(List<Setting>, Text)> = [
+      ([], "Choose a range for at least one line."),
+      ([copy wages, Setting { line_id: "tips", range: none }], "There's no such line."),
+      ([copy wages, copy wages], "Give each line only once."),
+    ]
+
+    for (settings, message) in refused {
+      expect set_ranges(firm.office, firm.leeds, "2026-11", none, settings) fails e
+        and e.message == message
+    }
+
+    expect normal_wages(firm) == List.filled(4, range(18_000, 22_000))
+    firm.set_own_wages("2017-03", "2037-03", range(1, 2))
+    expect normal_wages(firm) == List.filled(4, range(1, 2))
+  })
+}
