@@ -5,6 +5,7 @@ import server/scenarios { anonymous }
 import server/two_worlds
 import ../share/amounts { range }
 import ../share/months { month }
+import ../share/own_ranges { Setting, period }
 import ./account { signed_in }
 import ./filing { Sheet, SheetRow }
 import ./firm { file_as, new_firm, proposal }
@@ -13,6 +14,7 @@ import ./people { Job, invited }
 import ./branches
 import ./lines
 import ./explanations
+import ./ranges
 import ./returns
 import ./trends
 
@@ -62,6 +64,28 @@ test "a manager can't tell what another branch has filed or explained" with scen
     _ = firm.bo.post_call(Server.filing.file(firm.leeds, month("2026-11"), change, []))
     _ = firm.bo.post_call(Server.explanations.send(firm.leeds, 1, firm.refit()))
     _ = firm.bo.post_call(Server.explanations.withdraw(firm.leeds, 1))
+  })
+}
+
+test "a manager can't tell that another branch has its own ranges" with scenarios {
+  set_time_limit(10m)
+  two_worlds.run(play, worlds => {
+    firm = new_firm()
+    firm.file("2026-11", 25_000, 0, [firm.refit()])
+    firm.file_york("2026-11", 25_000, 0, [firm.refit()])
+    own = Setting { line_id: firm.wages, range: range(24_000, 33_000) }
+    call = Server.ranges.set(firm.leeds, period("2026-11"), [own])
+    _ = worlds.secretly(
+      owner: firm.office,
+      outsiders: [firm.bo, anonymous()],
+      () => firm.office.post_call(call),
+    )
+
+    for branch_id in [firm.york, firm.leeds] {
+      _ = firm.bo.post_call(Server.returns.show(branch_id, month("2026-11")))
+      _ = firm.bo.post_call(Server.returns.form_for(branch_id, month("2026-11")))
+      _ = firm.bo.post_call(Server.trends.history(branch_id, firm.wages))
+    }
   })
 }
 
