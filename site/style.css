@@ -29,6 +29,7 @@
 .is-in_review, .is-waiting { --tone: var(--warning); --tone-soft: var(--warning-soft) }
 .is-needs_reason, .is-returned { --tone: var(--destructive); --tone-soft: var(--destructive-soft) }
 a.tone { font-size: inherit; text-decoration: none }
+.own-range, a.own-range { text-decoration: underline dotted; text-underline-offset: .25em }
 .tone { color: var(--tone); background: var(--tone-soft) }
 
 /* What people have written */

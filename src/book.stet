@@ -112,6 +112,10 @@ pub fn Book.normal(self, line_id: Str, month: Month) -> Range {
   @own_ranges.in_month(line_id, month) else firms
 }
 
+pub fn Book.has_own_range(self, line_id: Str, month: Month) -> Bool {
+  @own_ranges.in_month(line_id, month) is not none
+}
+
 pub fn Book.standing(self, figure: Figure) -> Standing {
   claim every db: State {
     if @matches(db) { result == facts.standing(db, @branch_id, figure) }

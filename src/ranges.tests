@@ -1,3 +1,4 @@
+import test_tabs { css }
 import server/scenarios { power_loss, start }
 import ../share/amounts { Amount, Number, Range, range }
 import ../share/months { month }
@@ -6,6 +7,7 @@ import ./firm { Firm, new_firm, proposal, set_ranges }
 import ./home
 import ./main { play }
 import ./returns
+import ./trends { position }
 
 // Gives the range that Leeds's form has for wages, in each month from October to January.
 fn normal_wages(firm: Firm) -> List<Range> {
@@ -110,5 +112,46 @@ test "only head office sets ranges, for real lines and months that are near and 
     expect normal_wages(firm) == List.filled(4, range(18_000, 22_000))
     firm.set_own_wages("2017-03", "2037-03", range(1, 2))
     expect normal_wages(firm) == List.filled(4, range(1, 2))
+  })
+}
+
+test "every screen shows a branch's own range, and says that it is" with scenarios, test_tabs {
+  play(() => {
+    firm = new_firm()
+    firm.file("2027-02", 20_000, 700, [proposal(firm.refunds, range(0, 700), "2026-12", "2027-02")])
+    firm.file_york("2027-02", 20_000, 0)
+    set_ranges(firm.office, firm.leeds, "2027-01", "2027-03", [
+      Setting { line_id: firm.wages, range: range(21_000, 23_000) },
+      Setting { line_id: firm.refunds, range: range(0, 800) },
+    ])
+
+    for (screen, text) in [
+      ("", "The normal range is £21,000 to £23,000 (branch's own)."),
+      ("/returns/2027-02", "£0 to £800 (branch's own)"),
+      ("/returns/2027-01/file", "Normal: £0 to £800 (branch's own)"),
+      ("/explanations/1", "£0 to £500, then £0 to £800 (branch's own) from Jan 2027"),
+      ("/lines/{firm.refunds}", "Normally £0 to £800 (branch's own)"),
+    ] {
+      expect firm.ann.open_tab("/branches/{firm.leeds}{screen}").has_text(css("main"), text)
+    }
+
+    december = firm.ann.open_tab("/branches/{firm.leeds}/returns/2026-12/file")
+    expect december.texts(css(".sheet small"))
+      == ["Normal: £18,000 to £22,000", "Normal: £0 to £500"]
+    expect not firm.bo.open_tab("/").screen().contains("own")
+
+    // The chart goes up to £800. December, January and April start 50%, 55% and 70% across.
+    chart = firm.ann.open_tab("/branches/{firm.leeds}/lines/{firm.refunds}")
+    expect chart.is_visible("The branch's own range") and chart.count(css("rect.own")) == 3
+    for (band, height) in [("[x^='50']", 62.5), (".own[x^='55']", 100.0), ("[x^='70']", 62.5)] {
+      expect position(chart, "rect.band{band}", ["height"]) == [height]
+    }
+
+    board = firm.rae.open_tab("/branches")
+    expect board.texts(css(".own-range")) == ["£20,000", "£700"]
+    expect ["a", "span"].map(tag => board.attribute(css("{tag}.own-range"), "data-tip")) == [
+      "Flagged, needs a reason. Normally £21,000 to £23,000 (branch's own)",
+      "Normally £0 to £800 (branch's own)",
+    ]
   })
 }

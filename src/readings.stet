@@ -14,6 +14,7 @@ pub data Reading {
   line_name: Text,
   unit: Unit,
   normal: Range,
+  is_own_range: Bool,
   standing: Standing,
   explanation: Summary?,  // the one that covers it, is waiting to, or was returned
 }
@@ -40,6 +41,7 @@ pub fn bare_reading(book: Book, figure: Figure) -> Reading {
     line_name: line.name,
     unit: line.unit,
     normal: book.normal(figure.line_id, figure.month),
+    is_own_range: book.has_own_range(figure.line_id, figure.month),
     standing: book.standing(figure),
     explanation: none,
   }

@@ -89,7 +89,14 @@ pub data ReturnForm {
   covers: List<Cover>,
 }
 
-pub data Prompt { line_id: Text, name: Text, unit: Unit, normal: Range, month_before: Amount? }
+pub data Prompt {
+  line_id: Text,
+  name: Text,
+  unit: Unit,
+  normal: Range,
+  is_own_range: Bool,
+  month_before: Amount?,
+}
 
 export query form_for(
   user: User,
@@ -119,6 +126,7 @@ fn prompt_for(book: Book, line_id: Str, month: Month) -> Prompt {
     name: line.name,
     unit: line.unit,
     normal: book.normal(line_id, month),
+    is_own_range: book.has_own_range(line_id, month),
     month_before,
   }
 }

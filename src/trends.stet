@@ -20,7 +20,7 @@ pub data Trend {
   covers: List<Cover>,
 }
 
-pub data Point { month: Month, normal: Range, mark: Mark? }
+pub data Point { month: Month, normal: Range, is_own_range: Bool, mark: Mark? }
 pub data Mark { amount: Amount, standing: Standing }
 
 pub fn trend_of(book: Book, line_id: Str, first: Month, last: Month) -> Trend {
@@ -32,6 +32,7 @@ pub fn trend_of(book: Book, line_id: Str, first: Month, last: Month) -> Trend {
     points: first.through(last).map(month => Point {
       month,
       normal: book.normal(line_id, month),
+      is_own_range: book.has_own_range(line_id, month),
       mark: mark_at(book, line_id, month),
     }),
     covers: book.covers.filter(cover => {
@@ -79,6 +80,7 @@ pub spec fn is_true_mark(
 pub data LineHistory {
   branch_name: Text,
   normal: Range,
+  is_own_range: Bool,
   trend: Trend,
   readings: List<Reading>,
   explanations: List<Summary>,
@@ -98,6 +100,7 @@ export query history(
   LineHistory {
     branch_name: book.branch.name,
     normal: book.normal(line_id, this_month),
+    is_own_range: book.has_own_range(line_id, this_month),
     trend: trend_of(book, line_id, plus(this_month, -13), plus(this_month, 6)),
     readings: book.figures_on(line_id).reversed().map(it => reading_of(db, book, it, this_month)),
     explanations: explanations.map(saved => summarize(db, book, saved, this_month)),

@@ -6,7 +6,7 @@ import ../../share/amounts { Range }
 import ../../share/months { Month }
 import ../../src/board { Board, BoardColumn, BoardRow, Progress }
 import ../../src/trends { Mark }
-import ./labels { StandingIcon }
+import ./labels { StandingIcon, normal_text }
 import ./layout { Shell }
 import ./queue_view { TallyStats }
 
@@ -45,6 +45,9 @@ view BoardScreen(month: Month? = none) at "/branches" in Shell {
   <DataTable table={@table} label="Branches" class="pin-first" empty="There are no branches yet.">
     view cell(row, field) { <Cell board={@shown} row={row} field={field}/> }
   </DataTable>
+  if @shown.rows.any(row => row.own_ranges.any(range => range is not none)) {
+    <p class="muted">"An underlined figure is judged by its branch's own range."</p>
+  }
 }
 
 view Heading(month: Month) {
@@ -97,13 +100,18 @@ view Cell(board: Board, row: Row, field: Str) {
 }
 
 view FigureCell(branch_id: Str, line: BoardColumn, mark: Mark, own_range: Range?) {
-  if mark.standing is :normal {
+  normal = normal_text(own_range else line.normal, line.unit, is_own: own_range is not none)
+
+  if mark.standing is :normal and own_range is not none {
+    <span class="own-range" data-tip="Normally {normal}">{line.unit.show(mark.amount)}</span>
+  } else if mark.standing is :normal {
     {line.unit.show(mark.amount)}
   } else {
     <a
       class="badge tone is-{mark.standing.name}"
+      class.own-range={own_range is not none}
       href="/branches/{branch_id}/lines/{line.line_id}"
-      data-tip="{mark.standing.label}. Normally {line.unit.show_range(own_range else line.normal)}"
+      data-tip="{mark.standing.label}. Normally {normal}"
     >
       <StandingIcon standing={mark.standing}/>
       {line.unit.show(mark.amount)}

@@ -4,7 +4,7 @@ import ../../src/readings { Reading }
 import ../../src/summaries { Summary }
 import ./chart { Chart }
 import ./decision_buttons { DecisionButtons }
-import ./labels { Conversation, ForAColleague, explanation_link, terms_text }
+import ./labels { Conversation, ForAColleague, explanation_link, normal_text, terms_text }
 import ../../share/months
 import ../../share/terms { period }
 
@@ -45,7 +45,7 @@ view Facts(case: Case) {
       </dd>
     }
     <dt>"Normal"</dt>
-    <dd>{normal_text(case)}</dd>
+    <dd>{normal_throughout(case)}</dd>
     <dt>"Expect"</dt>
     <dd><strong>{unit.show_range(terms.range)}</strong></dd>
     <dt>"For"</dt>
@@ -60,13 +60,14 @@ view Facts(case: Case) {
 }
 
 // Head office may change the normal range partway through an explanation's months.
-fn normal_text(case: Case) -> Text {
+fn normal_throughout(case: Case) -> Text {
   Summary { terms, unit, .. } = case.summary
   points = case.trend.points.filter(point => terms.include_month(point.month))
-  var text = unit.show_range(points[0].normal)
+  normals = points.map(point => normal_text(point.normal, unit, point.is_own_range))
+  var text = copy normals[0]
   for i in 1..points.size {
-    if points[i].normal != points[i - 1].normal {
-      text.add(", then {unit.show_range(points[i].normal)} from {months.short(points[i].month)}")
+    if normals[i] != normals[i - 1] {
+      text.add(", then {normals[i]} from {months.short(points[i].month)}")
     }
   }
 

@@ -1,4 +1,5 @@
 .chart, .legend { --band: color-mix(in oklab, var(--muted-foreground) 16%, transparent) }
+.band.own { --band: color-mix(in oklab, var(--primary-text) 22%, transparent) }
 .chart { container-type: inline-size; padding: .6rem .25rem 2.25rem 3.9rem }
 .chart svg { display: block; width: 100%; height: 14rem; overflow: visible }
 .chart.compact svg { height: 6.5rem }
@@ -19,6 +20,7 @@ rect.band { fill: var(--band); shape-rendering: crispEdges }
 .is-in_review { --tone: var(--warning-mark) }
 
 .legend { display: flex; flex-wrap: wrap; gap: .25rem 1.1rem; font-size: .85em; color: var(--muted-foreground) }
+.chart > .legend { align-items: center; gap: .35rem; margin: 0 0 .6rem; color: var(--muted-foreground) }
 .legend li { display: flex; align-items: center; gap: .35rem; margin: 0 }
 .swatch { width: 1rem; height: .7rem; border-radius: 2px; border: 1px solid var(--tone); background: var(--tone-soft) }
 .swatch.band { border: 0; background: var(--band) }

@@ -1,11 +1,12 @@
-// Draws a line's figures over a gray band for the normal range, and a box for each explanation. So
-// a figure is flagged when its dot is in neither the band nor a green box.
+// Draws a line's figures over a band for the normal range, and a box for each explanation. So a
+// figure is flagged when its dot is in neither the band nor a green box. The band is gray for the
+// firm's range, and blue for the branch's own.
 import ../../share/amounts { Number, Unit }
 import ../../share/months { Month }
 import ../../share/terms { Status, Terms }
 import ../../src/trends { Mark, Point, Trend }
 import ./chart_scale { Area, Scale }
-import ./labels { terms_text }
+import ./labels { normal_text, terms_text }
 
 // `proposed` is what a manager is typing.
 pub view Chart(trend: Trend, proposed: Terms? = none, is_small: Bool = false) {
@@ -13,10 +14,13 @@ pub view Chart(trend: Trend, proposed: Terms? = none, is_small: Bool = false) {
   scale = Scale.fitting(first.month, trend.points.size, amounts_in(trend, proposed))
 
   <div class="chart" class.compact={is_small}>
+    if trend.points.any(point => point.is_own_range) {
+      <p class="legend"><span class="swatch band own"></span>"The branch's own range"</p>
+    }
     <svg role="img" aria-label="{trend.line_name} by month">
       <Grid scale={scale} unit={trend.unit}/>
       for point in trend.points key "{point.month}" {
-        <Rectangle class="band" area={scale.area(point.normal, point.month, point.month)}/>
+        <Band scale={scale} point={point} unit={trend.unit}/>
         <MonthLabel scale={scale} month={point.month}/>
       }
       for cover in trend.covers {
@@ -66,6 +70,16 @@ view MonthLabel(scale: Scale, month: Month) {
       <text x="{scale.x(month)}%" y="100%" dy="31">"{month.year}"</text>
     }
   </g>
+}
+
+view Band(scale: Scale, point: Point, unit: Unit) {
+  tip = "{months.short(point.month)}: {normal_text(point.normal, unit, point.is_own_range)}"
+
+  <Rectangle
+    class={if point.is_own_range { "band own" } else { "band" }}
+    area={scale.area(point.normal, point.month, point.month)}
+    data-tip={if point.is_own_range { tip }}
+  />
 }
 
 view TermsBox(scale: Scale, terms: Terms, status: Status, unit: Unit) {

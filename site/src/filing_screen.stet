@@ -9,7 +9,7 @@ import ../../share/months { Month }
 import ../../src/filing
 import ../../src/returns { Prompt }
 import ./form_parts { AmountInput }
-import ./labels { StandingBadge, terms_text }
+import ./labels { StandingBadge, normal_text, terms_text }
 import ./layout { Shell }
 import ./reason_fields { ReasonFields }
 
@@ -104,7 +104,7 @@ view SheetLine(
     <div>
       <strong>{prompt.name}</strong>
       <small>
-        "Normal: {prompt.unit.show_range(prompt.normal)}"
+        "Normal: {normal_text(prompt.normal, prompt.unit, prompt.is_own_range)}"
         if prompt.month_before is some(earlier) { " · Month before: {prompt.unit.show(earlier)}" }
       </small>
       for cover in @in_force {

@@ -1,7 +1,7 @@
 // The words and colors that every screen uses for a figure's standing and an explanation's stage.
 import icons { Icon }
 import locale
-import ../../share/amounts { Unit }
+import ../../share/amounts { Range, Unit }
 import ../../share/flags { Standing }
 import ../../share/terms { Terms, period }
 import ../../src/summaries { Remark, Stage, Summary }
@@ -23,6 +23,10 @@ pub view StandingBadge(standing: Standing) {
 
 pub view StageBadge(stage: Stage) {
   <span class="badge tone is-{stage.name}">{stage.label}</span>
+}
+
+pub fn normal_text(normal: Range, unit: Unit, is_own: Bool) -> Text {
+  if is_own { "{unit.show_range(normal)} (branch's own)" } else { unit.show_range(normal) }
 }
 
 pub fn terms_text(terms: Terms, unit: Unit) -> Text {

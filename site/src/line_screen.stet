@@ -2,7 +2,7 @@
 import ../../src/summaries { Summary }
 import ../../src/trends
 import ./chart { Chart, Legend }
-import ./labels { StageBadge, explanation_link, terms_text }
+import ./labels { StageBadge, explanation_link, normal_text, terms_text }
 import ./layout { Shell }
 import ./readings_table { ReadingsTable }
 
@@ -19,7 +19,7 @@ view LineScreen(
       <h1>{@trend.line_name}</h1>
       <p>
         <a href="/branches/{branch_id}">{@history.branch_name}</a>
-        " · Normally {@trend.unit.show_range(@history.normal)}"
+        " · Normally {normal_text(@history.normal, @trend.unit, @history.is_own_range)}"
       </p>
     </hgroup>
     if @history.may_explain {

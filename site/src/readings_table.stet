@@ -4,7 +4,7 @@ import extra/data_table { column }
 import ../../share/amounts { Number }
 import ../../share/months { Month }
 import ../../src/readings { Reading }
-import ./labels { StandingBadge, explanation_link }
+import ./labels { StandingBadge, explanation_link, normal_text }
 
 pub type Heading = line | month
 
@@ -43,7 +43,9 @@ view Cell(reading: Reading, field: Str) {
       {months.long(figure.month)}
     </a>
     "amount" => "{reading.unit.show(figure.amount)}"
-    "normal" => <span class="muted">{reading.unit.show_range(reading.normal)}</span>
+    "normal" => <span class="muted">
+      {normal_text(reading.normal, reading.unit, reading.is_own_range)}
+    </span>
     "standing" => <StandingBadge standing={reading.standing}/>
     else => {
       summary = reading.explanation else return

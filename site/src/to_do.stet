@@ -4,7 +4,7 @@ import ../../share/months { Month }
 import ../../src/overview { Overview }
 import ../../src/readings { Reading }
 import ../../src/summaries { Summary }
-import ./labels { follow_up_link }
+import ./labels { follow_up_link, normal_text }
 
 pub view ToDo(branch: Overview) {
   if branch.due.is_empty() and branch.unexplained.is_empty() and branch.run_out.is_empty() {
@@ -39,7 +39,7 @@ view ReasonOwed(reading: Reading, may_act: Bool) {
         if reading.explanation?.decision is some(decision) {
           "{decision.person} returned the last one: “{decision.text}”"
         } else {
-          "The normal range is {reading.unit.show_range(reading.normal)}."
+          "The normal range is {normal_text(reading.normal, reading.unit, reading.is_own_range)}."
         }
       </small>
     </div>
