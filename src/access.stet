@@ -117,3 +117,12 @@ pub fn book_to_review(db: State, user: User, branch_id: Str) -> Book {
 pub fn may_decide(user: User, reviewed: Book) -> Bool {
   may_review(user) and not reviewed.contributors.has(user.id)
 }
+
+// This is for someone whose change of range would clear a flag in the book.
+pub fn check_may_clear_flags(user: User, changed: Book) {
+  if not may_decide(user, changed) {
+    fail calls.forbidden(
+      "That would clear a flag at {changed.branch.name}, where you've filed or explained figures, so a colleague has to do it."
+    )
+  }
+}

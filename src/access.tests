@@ -15,6 +15,7 @@ import ./branches
 import ./lines
 import ./explanations
 import ./ranges
+import ./records { Effect }
 import ./returns
 import ./trends
 
@@ -74,7 +75,11 @@ test "a manager can't tell that another branch has its own ranges" with scenario
     firm.file("2026-11", 25_000, 0, [firm.refit()])
     firm.file_york("2026-11", 25_000, 0, [firm.refit()])
     own = Setting { line_id: firm.wages, range: range(24_000, 33_000) }
-    call = Server.ranges.set(firm.leeds, period("2026-11"), [own])
+    call = Server.ranges.set(firm.leeds, period("2026-11"), [own], Effect {
+      newly_flagged: 0,
+      cleared: 1,
+    })
+
     _ = worlds.secretly(
       owner: firm.office,
       outsiders: [firm.bo, anonymous()],

@@ -171,7 +171,32 @@ pub fn Book.odd_figures_in(self, saved: Explanation) -> List<Figure> {
     .filter(it => saved.cover().includes(it) and @standing(it) is not :normal)
 }
 
-// Gives the flagged figures that the branch still has to explain, earliest first.
+// Gives the flagged figures, earliest first.
+pub fn Book.flagged(self) -> List<Figure> {
+  claim every db: State {
+    if @matches(db) {
+      every figure: Figure {
+        result.has(figure)
+          == (facts.is_filed(db, @branch_id, figure) and facts.is_flagged(db, @branch_id, figure))
+      }
+    }
+  }
+
+  var found = List<Figure>()
+  for _, filing in @returns {
+    invariant every figure: Figure {
+      found.has(figure)
+        == (@standing(figure).is_flagged()
+          and any month, done in @returns { not _rest.has(month) and facts.is_on(done, figure) })
+    }
+
+    found.append(filing.figures().filter(figure => @standing(figure).is_flagged()))
+  }
+
+  found
+}
+
+// Gives those that the branch still has to explain.
 pub fn Book.unexplained(self) -> List<Figure> {
   claim every db: State {
     if @matches(db) {
@@ -181,18 +206,22 @@ pub fn Book.unexplained(self) -> List<Figure> {
     }
   }
 
-  var found = List<Figure>()
-  for _, filing in @returns {
-    invariant every figure: Figure {
-      found.has(figure)
-        == (@standing(figure) == :needs_reason
-          and any month, done in @returns { not _rest.has(month) and facts.is_on(done, figure) })
-    }
+  @flagged().filter(figure => @standing(figure) is :needs_reason)
+}
 
-    found.append(filing.figures().filter(figure => @standing(figure) is :needs_reason))
+// Gives the flagged figures that are normal in `other`, which is this book with other ranges.
+pub fn Book.flags_cleared_in(self, other: Book) -> List<Figure> {
+  claim every before: State {
+    every after: State {
+      if @matches(before) and other.matches(after) and other.branch_id == @branch_id {
+        every figure: Figure {
+          result.has(figure) == facts.is_cleared(before, after, @branch_id, figure)
+        }
+      }
+    }
   }
 
-  found
+  @flagged().filter(figure => other.standing(figure) is :normal)
 }
 
 // Whether that filing cleared a flag on that line, and nobody has marked it as seen.

@@ -10,7 +10,7 @@ import ./branches
 import ./corrections { Correction }
 import ./explanations { Proposal }
 import ./filing { Sheet, SheetRow }
-import ./firm { Firm, new_firm }
+import ./firm { Firm, change_range, new_firm }
 import ./home
 import ./main { play }
 import ./model {
@@ -241,9 +241,7 @@ fn Both.review(edit self, pick: Pick, is_accepted: Bool) {
 }
 
 fn Both.set_normal(edit self, item: Item, start: Int, levels: Span) {
-  @firm.office.send(
-    Server.lines.change_range(@seen_line(item), month_at(start), range_of(item, levels))
-  )
+  change_range(@firm.office, Int(item), "{month_at(start)}", range_of(item, levels))
   for when in start..=this_month { @model.ranges[(item, when)] = levels }
 }
 

@@ -1,11 +1,9 @@
 // An explanation's own screen, and the form that sends one.
-import calls { Seen }
 import test_tabs { css }
 import server/scenarios { wait }
 import ../share/amounts { Number, range }
 import ../share/months { month }
 import ./firm { new_firm, proposal }
-import ./lines
 import ./main { play }
 
 test "an explanation is returned, revised and accepted" with scenarios, test_tabs {
@@ -69,8 +67,7 @@ test "a manager explains a figure in advance, and then withdraws that" with scen
 test "a reviewer is shown the range that flagged the figure" with scenarios, test_tabs {
   play(() => {
     firm = new_firm()
-    refunds = Seen.of(firm.office.send(Server.lines.list())[1])
-    firm.office.send(Server.lines.change_range(refunds, month("2027-01"), range(0, 300)))
+    firm.set_normal_refunds("2027-01", range(0, 300))
     firm.file("2027-01", 20_000, 400, [proposal(firm.refunds, range(0, 600), "2026-11", "2027-02")])
     expect firm.rae.open_tab("/").has_text(css(".facts"), "£0 to £300")
   })
@@ -90,8 +87,7 @@ test "a case gives the normal range for each of its months" (changes: NewRanges)
     var highs = List.filled(6, 500)
     for change in changes {
       (start, high) = (plus(month("2026-10"), change.after), change.hundreds * 100)
-      refunds = Seen.of(firm.office.send(Server.lines.list())[1])
-      firm.office.send(Server.lines.change_range(refunds, start, range(0, Number(high))))
+      firm.set_normal_refunds("{start}", range(0, Number(high)))
       highs[change.after..].fill(high)
     }
 

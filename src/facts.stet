@@ -119,6 +119,19 @@ pub spec fn has_contributed(db: State, branch_id: Text, user_id: Str) -> Bool {
     }
 }
 
+// Whether a filed figure was flagged, and the ranges in `after` make it normal.
+pub spec fn is_cleared(before: State, after: State, branch_id: Text, figure: Figure) -> Bool {
+  is_filed(before, branch_id, figure)
+    and is_flagged(before, branch_id, figure)
+    and is_normal(after, branch_id, figure)
+}
+
+// Whether the ranges in `after` clear a flag at a branch that the account has had a hand in.
+pub spec fn clears_own_flag(before: State, after: State, branch_id: Text, user_id: Str) -> Bool {
+  has_contributed(before, branch_id, user_id)
+    and any figure: Figure { is_cleared(before, after, branch_id, figure) }
+}
+
 // Whether a filing has the same lines as the one that it corrects, if there is one.
 pub spec fn keeps_lines(before: State, branch_id: Text, filing: Filing) -> Bool {
   opaque

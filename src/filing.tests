@@ -77,8 +77,7 @@ test "a new normal range judges the returns from its month on, and leaves earlie
   play(() => {
     firm = new_firm()
     for filed in ["2026-11", "2026-12"] { firm.file(filed, 21_000, 0) }
-    wages = calls.Seen.of(firm.office.send(Server.lines.list())[0])
-    firm.office.send(Server.lines.change_range(wages, month("2026-12"), range(0, 20_000)))
+    firm.set_normal_wages("2026-12", range(0, 20_000))
     expect firm.standings("2026-11") == [:normal, :normal]
     expect firm.standings("2026-12") == [:needs_reason, :normal]
   })

@@ -14,7 +14,7 @@ import ./filing { Sheet, SheetRow }
 import ./lines { Line }
 import ./people { invited }
 import ./ranges
-import ./records { Reason }
+import ./records { Effect, Reason }
 import ./summaries { Stage, Summary }
 import ./review
 import ./returns
@@ -71,8 +71,21 @@ pub fn Firm.accept(self, number: Int) { @rae.send(Server.review.accept(@leeds, n
 
 pub fn Firm.seen_refunds(self) -> Seen<Line> { Seen.of(@office.send(Server.lines.list())[1]) }
 
+pub const no_effect = Effect { newly_flagged: 0, cleared: 0 }
+
+// Someone changes the firm's range for the line at this position, once they're told what it does.
+pub fn change_range(office: TestClient, position: Int, start: Str, normal: Range) {
+  line = office.send(Server.lines.list())[position]
+  told = office.send(Server.lines.preview_range(line.id, month(start), normal))
+  office.send(Server.lines.change_range(Seen.of(line), month(start), normal, told))
+}
+
+pub fn Firm.set_normal_wages(self, start: Str, normal: Range) {
+  change_range(@office, 0, start, normal)
+}
+
 pub fn Firm.set_normal_refunds(self, start: Str, normal: Range) {
-  @office.send(Server.lines.change_range(@seen_refunds(), month(start), normal))
+  change_range(@office, 1, start, normal)
 }
 
 // Someone sets a branch's ranges for some months.
@@ -83,17 +96,13 @@ pub fn set_ranges(
   last: Str?,
   settings: List<Setting>,
 ) {
-  office.send(Server.ranges.set(branch_id, period(first, last), settings))
+  told = office.send(Server.ranges.preview(branch_id, period(first, last), settings))
+  office.send(Server.ranges.set(branch_id, period(first, last), settings, told))
 }
 
 // Head office gives Leeds its own range for wages, or with none puts it back on the firm's.
 pub fn Firm.set_own_wages(self, first: Str, last: Str?, own: Range?) {
   set_ranges(@office, @leeds, first, last, [Setting { line_id: @wages, range: own }])
-}
-
-pub fn Firm.set_normal_wages(self, start: Str, normal: Range) {
-  wages = Seen.of(@office.send(Server.lines.list())[0])
-  @office.send(Server.lines.change_range(wages, month(start), normal))
 }
 
 // Gives the newest explanations that someone may see.

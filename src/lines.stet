@@ -1,10 +1,13 @@
 // The lines of the return, and their normal ranges, which head office sets.
 import calls { Edit, Seen }
-import server/backend { Staff, Tx }
+import server/backend { Now, Staff, Tx, User }
 import ../share/amounts { Range, Unit }
 import ../share/months { Month }
 import ../share/normal { Normal }
+import ../share/own_ranges { Period, Setting }
 import ./inputs
+import ./range_changes
+import ./records { Effect, RangeChange }
 import ./state { Name, State }
 
 pub data Line { key id: Text, name: Name, unit: Unit, normal: Normal, is_retired: Bool }
@@ -58,13 +61,30 @@ export mutation rename(_: Staff, edit db: State, id: Text, name: Edit<Name>) -> 
   line.name
 }
 
+// Says what `change_range` would do.
+export query preview_range(
+  staff: Staff,
+  db: State,
+  now: Now,
+  id: Text,
+  start: Month,
+  range: Range,
+) -> Effect {
+  var trial = copy db
+
+  // allow(lost-edit): A preview saves nothing.
+  change = write_range(edit trial, now, id, start, range)
+  range_changes.effect_of(User.of_staff(staff), db, trial, change)
+}
+
 export mutation change_range(
-  _: Staff,
+  staff: Staff,
   edit db: State,
   edit tx: Tx,
   seen: Seen<Line>,
   start: Month,
   range: Range,
+  told: Effect,
 ) {
   spec id = seen.value.id
   claim every month: Month {
@@ -75,11 +95,24 @@ export mutation change_range(
   }
 
   claim if succeeds { db.lines.differs_only_at((old db).lines, id) }
+  claim identical(db.own_ranges, (old db).own_ranges)
 
-  var line = unchanged(db, seen)
-  inputs.check_is_near(start, tx.now)
+  _ = unchanged(db, seen)
+  before = copy db
+  change = write_range(edit db, tx.now, seen.value.id, start, range)
+  range_changes.conclude(User.of_staff(staff), before, db, change, told)
+}
+
+fn write_range(edit db: State, now: Moment, id: Str, start: Month, range: Range) -> RangeChange {
+  var line = find(db, id)
+  inputs.check_is_near(start, now)
   line.normal = line.normal.changed_from(start, range)
-  db.lines.put(seen.value.id, line)
+  db.lines.put(id, line)
+  RangeChange {
+    branch_id: none,
+    period: Period { first_month: start },
+    settings: [Setting { line_id: id, range }],
+  }
 }
 
 // New returns leave out a retired line. Its figures stay on the returns that had it.

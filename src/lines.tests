@@ -3,7 +3,7 @@ import server/scenarios
 import ../share/amounts { range }
 import ../share/months { month }
 import ./account { signed_in }
-import ./firm { new_firm, proposal }
+import ./firm { new_firm, no_effect, proposal }
 import ./main { play }
 import ./trends { position }
 
@@ -26,6 +26,7 @@ test "head office adds a line, plans a new range, renames it and retires it"
     tab.type("Highest", "23000.50")
     tab.type("Starting with the return for", "April 2027")
     tab.click("Change range")
+    tab.click("Save the change")
     tab.click("Change Pay")
     tab.click("Rename")
     tab.type("Name", "Wages")
@@ -45,9 +46,10 @@ test "a range isn't changed from a screen that's out of date" with scenarios {
     office = signed_in("admin")
     _ = office.send(Server.lines.add("Wages", :pounds, range(1, 2)))
     seen = Seen.of(office.send(Server.lines.list())[0])
-    office.send(Server.lines.change_range(seen, month("2027-03"), range(1, 3)))
-    expect office.send(Server.lines.change_range(seen, month("2027-02"), range(1, 4))) fails e
-      and e.message.contains("changed since you saw it")
+    office.send(Server.lines.change_range(seen, month("2027-03"), range(1, 3), no_effect))
+    expect office.send(
+      Server.lines.change_range(seen, month("2027-02"), range(1, 4), no_effect)
+    ) fails e and e.message.contains("changed since you saw it")
   })
 }
 
@@ -69,8 +71,7 @@ test "every screen shows the range that's normal in the month that it's about"
   play(() => {
     firm = new_firm()
     for (start, normal) in [("2027-01", range(0, 600)), ("2027-02", range(0, 800))] {
-      refunds = Seen.of(firm.office.send(Server.lines.list())[1])
-      firm.office.send(Server.lines.change_range(refunds, month(start), normal))
+      firm.set_normal_refunds(start, normal)
     }
 
     firm.file("2027-01", 20_000, 700, [proposal(firm.refunds, range(0, 700), "2027-01", "2027-02")])

@@ -6,7 +6,6 @@ import ../share/months { month }
 import ./account { signed_in }
 import ./branches { Branch }
 import ./firm { new_firm, proposal }
-import ./lines
 import ./main { play }
 import ./people { invited }
 import ./review
@@ -47,8 +46,7 @@ test "a manager explains a figure that a new range has flagged" with scenarios, 
   play(() => {
     firm = new_firm()
     firm.file("2026-12", 21_000, 0)
-    wages = calls.Seen.of(firm.office.send(Server.lines.list())[0])
-    firm.office.send(Server.lines.change_range(wages, month("2026-12"), range(0, 20_000)))
+    firm.set_normal_wages("2026-12", range(0, 20_000))
     tab = firm.ann.open_tab("/")
     expect tab.is_visible("The normal range is £0 to £20,000.")
     tab.click("Explain")

@@ -3,7 +3,7 @@ import server/scenarios { power_loss, start }
 import ../share/amounts { Amount, Number, Range, range }
 import ../share/months { month }
 import ../share/own_ranges { period }
-import ./firm { Firm, new_firm, proposal, set_ranges }
+import ./firm { Firm, new_firm, no_effect, proposal, set_ranges }
 import ./home
 import ./main { play }
 import ./returns
@@ -89,7 +89,7 @@ test "only head office sets ranges, for real lines and months that are near and 
     firm = new_firm("2026-10")
     wages = Setting { line_id: firm.wages, range: range(1, 2) }
     for caller in [firm.ann, firm.bo, firm.rae] {
-      call = Server.ranges.set(firm.leeds, period("2026-11"), [copy wages])
+      call = Server.ranges.set(firm.leeds, period("2026-11"), [copy wages], no_effect)
       expect caller.post_call(call).status() == 403
     }
 

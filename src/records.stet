@@ -5,7 +5,7 @@ import server/store
 import ../share/amounts { Amount }
 import ../share/flags { Cover, Figure }
 import ../share/months { Month }
-import ../share/own_ranges { OwnRanges }
+import ../share/own_ranges { OwnRanges, Period, Setting }
 import ../share/terms { Status, Terms }
 import ./facts { clears, is_on }
 
@@ -91,6 +91,12 @@ pub fn Explanation.cover(self) -> Cover {
     status: @status,
   }
 }
+
+// With no branch, it's a change to the firm's range.
+pub data RangeChange { branch_id: Text?, period: Period, settings: List<Setting> }
+
+// How many filed figures a change of range newly flags, and how many flags it clears.
+pub data Effect { newly_flagged: Int, cleared: Int }
 
 pub fn open<T: Copy + Owned>(stored: Private<T>, reader: Reader) -> T {
   copy (stored.read(reader) else panic("a row is saved under its own branch"))

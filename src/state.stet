@@ -110,6 +110,34 @@ pub State is saved_state.Stored {
     )
     proved require kept_postings
 
+    // Ranges.
+    are_own_ranges_real = own_ranges.all_changes(before.own_ranges, (id, _, row) => {
+      before.branches.has(id) and row?.owner == id
+    })
+
+    kept_owners = tx.keeps_rule("own ranges are saved as a real branch's", are_own_ranges_real)
+    proved require kept_owners
+
+    has_same_firms_ranges = lines.all_changes(before.lines, (_, old_line, new_line) => {
+      old_line is none or new_line is none or new_line?.normal == old_line?.normal
+    })
+
+    clears_independently = if has_same_firms_ranges {
+      own_ranges.all_changes(before.own_ranges, (id, _, _) => {
+        not clears_own_flag(before, after, read_as(id), tx.user_id)
+      })
+    } else {
+      before.branches.all()
+        .keys()
+        .all(id => { not clears_own_flag(before, after, read_as(id), tx.user_id) })
+    }
+
+    kept_own_flags = tx.keeps_rule(
+      "nobody clears a flag by changing a range, where they've filed or explained anything",
+      clears_independently,
+    )
+    proved require kept_own_flags
+
     // Invitations.
     kept_inviters = tx.keeps_rule(
       "an invitation is saved in its sender's name",
@@ -306,6 +334,18 @@ fn has_no_lapsed_invitation(db: State, accounts: members.Members) -> Bool {
       and not sender.disabled
       and sender.role >= Role.head_office.rank()
   })
+}
+
+fn clears_own_flag(before: State, after: State, reader: Reader, user_id: Str) -> Bool {
+  claim if result { facts.clears_own_flag(before, after, reader.owner, user_id) }
+  claim if before.branches.row(reader.owner) is not none
+      and after.branches.row(reader.owner) is not none {
+    result == facts.clears_own_flag(before, after, reader.owner, user_id)
+  }
+
+  if not (before.branches.has(reader.owner) and after.branches.has(reader.owner)) { return false }
+  was = Book.load(before, reader)
+  was.contributors.has(user_id) and not was.flags_cleared_in(Book.load(after, reader)).is_empty()
 }
 
 fn keeps_its_lines(before: State, filing: Filing, reader: Reader) -> Bool {

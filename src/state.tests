@@ -126,6 +126,29 @@ test "a manager is posted to a real branch" {
   expect not is_allowed("hal", :head_office, db => db.postings.put("ann", "hull"))
 }
 
+test "own ranges are saved as a real branch's" {
+  expect not is_allowed("hal", :head_office, db => give_own_wages(edit db, "hull", range(1, 2)))
+  expect not is_allowed("hal", :head_office, db => {
+    db.own_ranges.put("york", Private("leeds", OwnRanges {}))
+  })
+}
+
+test "nobody clears a flag by changing a range, where they've filed or explained anything" {
+  (user_id, high, is_firms) = (each("ann", "bo"), each(49, 50), each(true, false))
+  var before = starting_state()
+  before.filings.insert(("leeds", 2), a_filing("leeds", 50))
+  wider = range(10, Number(high))
+  may = is_allowed_from(before, user_id, :head_office, db => {
+    if is_firms {
+      db.lines.put("wages", Line { ..a_line("Wages"), normal: Normal { first: wider } })
+    } else {
+      give_own_wages(edit db, "leeds", wider)
+    }
+  })
+
+  expect may == (user_id == "bo" or high == 49)
+}
+
 test "an invitation is saved in its sender's name" {
   expect not is_allowed("hal", :head_office, db => db.inviters.put("bo", "ivy"))
 }

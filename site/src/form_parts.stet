@@ -2,6 +2,7 @@
 import widgets/dialog
 import ../../share/amounts { Range, Unit }
 import ../../share/months { Month }
+import ../../src/records { Effect }
 
 // Not every browser has a month picker, so a month is chosen from a select.
 pub view MonthOptions(first: Month, last: Month) {
@@ -22,6 +23,14 @@ pub view FormButtons(submit: Str, on.cancel) {
     <button class="primary">{submit}</button>
     <button type="button" on.click={on.cancel()}>"Cancel"</button>
   </footer>
+}
+
+// Tells head office what a change of range would do, and asks whether to save it.
+pub fn confirm_range_change(effect: Effect) -> Bool {
+  figures = effect.newly_flagged.with_noun("filed figure", "filed figures")
+  flags = effect.cleared.with_noun("flag", "flags")
+  detail = "It would newly flag {figures}, and clear {flags}."
+  await dialog.confirm("Save this change?", detail, accept: "Save the change", decline: "Go back")
 }
 
 // A field for an amount, with its unit beside it. It has no `inputmode`, since some phones' number

@@ -1,10 +1,10 @@
 // The dialogs that add a line and change one.
 import calls
 import editing { Draft }
-import ../../share/amounts { Unit }
+import ../../share/amounts { Range, Unit }
 import ../../share/months { Month }
 import ../../src/lines { Line }
-import ./form_parts { FormButtons, FormDialog, MonthOptions, RangeFields }
+import ./form_parts { FormButtons, FormDialog, MonthOptions, RangeFields, confirm_range_change }
 import ./layout { Field }
 
 pub view NewLine(on.close) {
@@ -34,13 +34,17 @@ pub view NewLine(on.close) {
 pub view RangeEditor(line: Line, this_month: Month, on.close) {
   live decision = calls.deciding_on(line)
 
+  fn save(start: Month, range: Range) {
+    effect = await Server.lines.preview_range(line.id, start, range)
+    if await confirm_range_change(effect) {
+      await Server.lines.change_range(@decision.seen, start, range, effect)
+      await on.close()
+    }
+  }
+
   <FormDialog title="Change what's normal for {line.name}" on.close={on.close()}>
-    <form
-      on.submit={
-        await Server.lines.change_range(@decision.seen, form)
-        await on.close()
-      }
-    >
+    // allow(unchecked-edit): `save` passes the line as it was seen.
+    <form on.submit={await save(form)}>
       <RangeFields
         legend="Normal range"
         name="range"
@@ -54,7 +58,7 @@ pub view RangeEditor(line: Line, this_month: Month, on.close) {
         </select>
       </label>
       <p class="muted">
-        "This replaces any later change. Returns that are already in for those months are judged again, and earlier ones keep their range."
+        "This replaces any later change. Returns that are already in for those months are judged again, and earlier ones keep their range. A branch's own ranges stay as they are."
       </p>
       <FormButtons submit="Change range" on.cancel={on.close()}/>
     </form>

@@ -1,0 +1,140 @@
+import calls { Edit, Seen }
+import test_tabs { css }
+import server/scenarios { TestClient }
+import ../share/amounts { range }
+import ../share/months { month }
+import ../share/own_ranges { Setting, period }
+import ./firm { Firm, change_range, new_firm, proposal, set_ranges }
+import ./lines
+import ./main { play }
+import ./people { Job }
+import ./account { signed_in }
+import ./ranges
+import ../share/flags
+
+fn effect(newly_flagged: Int, cleared: Int) -> Effect { Effect { newly_flagged, cleared } }
+
+// At Leeds, November's wages are in review, December's are normal and January's are covered.
+fn three_months() -> Firm {
+  firm = new_firm()
+  firm.file("2026-11", 30_000, 0, [
+    proposal(firm.wages, range(29_000, 31_000), "2026-11", "2027-01"),
+  ])
+  firm.file("2026-12", 20_000, 0)
+  firm.file("2027-01", 25_000, 0, [
+    proposal(firm.wages, range(25_000, 25_000), "2027-01", "2027-01"),
+  ])
+  firm.accept(2)
+  firm
+}
+
+fn wages_standings(firm: Firm) -> List<flags.Standing> {
+  ["2026-11", "2026-12", "2027-01"].map(it => firm.standings(it)[0])
+}
+
+test "head office is told what a change would flag and clear, and figures are judged again"
+    with scenarios {
+  play(() => {
+    firm = three_months()
+    own: List<Setting> = [Setting { line_id: firm.wages, range: range(27_000, 33_000) }]
+    expect firm.office.send(Server.ranges.preview(firm.leeds, period("2026-11", "2026-11"), own))
+      == effect(0, 1)
+    expect firm.office.send(Server.ranges.preview(firm.leeds, period("2026-11"), own))
+      == effect(1, 1)
+    expect wages_standings(firm) == [:in_review, :normal, :covered]
+
+    firm.set_own_wages("2026-11", none, range(27_000, 33_000))
+    expect wages_standings(firm) == [:normal, :needs_reason, :covered]
+  })
+}
+
+test "a change to the firm's range counts every branch that's on it" with scenarios, test_tabs {
+  play(() => {
+    firm = three_months()
+    for filed in ["2026-11", "2026-12"] { firm.file_york(filed, 20_000, 0) }
+    firm.set_own_wages("2026-12", "2026-12", range(20_000, 20_000))
+
+    tab = firm.office.open_tab("/set-up/lines")
+    tab.click("Change Wages")
+    tab.click("Change the normal range")
+    tab.type("Lowest", "27000")
+    tab.type("Highest", "33000")
+    tab.type("Starting with the return for", "November 2026")
+    tab.click("Change range")
+    expect tab.has_text(css("dialog.confirm"), "newly flag 2 filed figures, and clear 1 flag.")
+    tab.click("Go back")
+    expect wages_standings(firm) == [:in_review, :normal, :covered]
+    tab.click("Change range")
+    tab.click("Save the change")
+    expect wages_standings(firm) == [:normal, :normal, :covered]
+  })
+}
+
+test "nothing is saved if the counts have changed since head office was told them" with scenarios {
+  play(() => {
+    firm = new_firm()
+    firm.file("2026-11", 20_000, 0)
+    own = Setting { line_id: firm.wages, range: range(27_000, 33_000) }
+    for call in [
+      firm.office.new_call(Server.ranges.set(firm.leeds, period("2026-11"), [own], effect(0, 0))),
+      firm.office.new_call(
+        Server.lines.change_range(firm.seen_refunds(), month("2026-11"), range(1, 2), effect(0, 0))
+      ),
+    ] {
+      expect call.send().contains("Those counts have changed since you saw them.")
+    }
+
+    expect firm.standings("2026-11") == [:normal, :normal]
+  })
+}
+
+// Ann files refunds of £900 at Leeds, and then joins head office.
+fn promote_ann(firm: Firm) -> TestClient {
+  firm.file("2026-11", 20_000, 900, [proposal(firm.refunds, range(0, 900), "2026-11", "2026-11")])
+  job = Edit.of(Job { role: :manager, branch_id: firm.leeds }, Job { role: :head_office })
+  _ = firm.office.send(Server.people.set_job(firm.ann_id, job))
+  signed_in("ann")
+}
+
+test "nobody clears a flag by changing a range, at a branch where they've filed" with scenarios {
+  play(() => {
+    firm = new_firm()
+    ann = promote_ann(firm)
+    refunds = Setting { line_id: firm.refunds, range: range(0, 1_000) }
+    both: List<Setting> = [Setting { line_id: firm.wages, range: range(1, 2) }, copy refunds]
+    refusal = "That would clear a flag at Leeds, where you've filed or explained figures, so a colleague has to do it."
+    expect set_ranges(ann, firm.leeds, "2026-11", none, both) fails e and e.message == refusal
+    expect change_range(ann, 1, "2026-11", range(0, 1_000)) fails e and e.message == refusal
+
+    // It's no different if she doesn't ask what it would do.
+    expect ann.send(Server.ranges.set(firm.leeds, period("2026-11"), both, effect(1, 1))) fails e
+      and e.message == refusal
+    wider = Server.lines.change_range(
+      firm.seen_refunds(),
+      month("2026-11"),
+      range(0, 1_000),
+      effect(0, 1),
+    )
+    expect ann.send(wider) fails e and e.message == refusal
+
+    set_ranges(ann, firm.leeds, "2026-12", none, [copy refunds])
+    set_ranges(ann, firm.york, "2026-11", none, [copy refunds])
+    expect firm.standings("2026-11") == [:normal, :in_review]
+    set_ranges(firm.office, firm.leeds, "2026-11", none, [refunds])
+    expect firm.standings("2026-11") == [:normal, :normal]
+  })
+}
+
+test "nor do they by going back to the firm's range, once they've widened that" with scenarios {
+  play(() => {
+    firm = new_firm()
+    ann = promote_ann(firm)
+    set_ranges(ann, firm.leeds, "2026-11", none, [
+      Setting { line_id: firm.refunds, range: range(0, 500) },
+    ])
+    change_range(ann, 1, "2026-11", range(0, 1_000))
+    back = Setting { line_id: firm.refunds, range: none }
+    expect set_ranges(ann, firm.leeds, "2026-11", none, [back]) fails e and e.kind is :forbidden
+    expect firm.standings("2026-11") == [:normal, :in_review]
+  })
+}
