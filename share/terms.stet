@@ -29,4 +29,4 @@ pub fn period(terms: Terms) -> Text {
 }
 
 // Every explanation starts out waiting, and then takes one of the other statuses for good.
-pub type Status = waiting | accepted | returned | withdrawn
+pub type Status = waiting | accepted | returned | withdrawn | no_longer_needed

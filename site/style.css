@@ -24,7 +24,7 @@
 .range-fields > .field-error { grid-column: 1 / -1 }
 
 /* A standing or a stage has the same color wherever it's shown. Flags are amber or red. */
-.is-normal, .is-run_out, .is-withdrawn { --tone: var(--muted-foreground); --tone-soft: var(--secondary) }
+.is-normal, .is-run_out, .is-withdrawn, .is-no_longer_needed { --tone: var(--muted-foreground); --tone-soft: var(--secondary) }
 .is-covered, .is-accepted, .is-in_force, .is-upcoming { --tone: var(--success); --tone-soft: var(--success-soft) }
 .is-in_review, .is-waiting { --tone: var(--warning); --tone-soft: var(--warning-soft) }
 .is-needs_reason, .is-returned { --tone: var(--destructive); --tone-soft: var(--destructive-soft) }

@@ -4,19 +4,22 @@ import calls { Edit, Seen }
 import server/scenarios { Reply, TestClient, wait }
 import ../share/amounts { Amount, Number, Range, range }
 import ../share/months { month }
+import ../share/own_ranges { Period, Setting }
 import ../share/terms { Terms }
 import ./board
 import ./branches
 import ./corrections { Correction }
 import ./explanations { Proposal }
 import ./filing { Sheet, SheetRow }
-import ./firm { Firm, change_range, new_firm }
+import ./firm { Firm, new_firm }
 import ./home
 import ./main { play }
 import ./model {
   Amended, Asked, Item, Level, Model, Place, Span, Spot, When, all_months, between, this_month,
 }
+import ./ranges
 import ./readings { Reading }
+import ./records { Effect }
 import ./returns
 import ./review
 import ./summaries { Summary }
@@ -25,6 +28,8 @@ import ./trends { Mark }
 
 // Picks an explanation, a filing or a correction by counting back from the newest.
 type Pick = Int where 0 <= it <= 3
+
+type Choice = leave | firms | own(Level, Level)
 
 type Step =
   | file(Place, When, wages: Level, refunds: Level, explained_until: When)
@@ -37,6 +42,7 @@ type Step =
   | accept(Pick)
   | send_back(Pick)
   | set_normal(Item, When, Level, Level)
+  | set_own(Place, first: When, last: When?, wages: Choice, refunds: Choice)
   | retire_or_restore(Item)
   | close(Place, last_month: When)
 
@@ -64,9 +70,17 @@ test "an explanation is labelled rightly after any correction, and whatever foll
     :revise(0, 1, 1, 3, 4),
     :explain(:leeds, :wages, 0, 1, 3, 4),
     :set_normal(:wages, 0, 0, 4),
+    :set_own(:leeds, 0, 0, :own(3, 3), :leave),
   )
 
   play_both([:file(:leeds, 0, 3, 1, 0), corrected, next])
+}
+
+test "a waiting explanation is closed or kept rightly, whichever months a change is for"
+    with scenarios {
+  set_time_limit(10m)
+  change: Step = :set_own(:leeds, each(0, 1), each(none, 0, 1, 2), :own(3, each(3, 4)), :leave)
+  play_both([:file(:leeds, 0, 3, 1, 1), :file(:leeds, 1, 3, 1, 1), change])
 }
 
 fn play_both(steps: [Step]) {
@@ -153,6 +167,7 @@ fn Both.take_step(edit self, step: Step) {
     :accept(pick) => @review(pick, is_accepted: true)
     :send_back(pick) => @review(pick, is_accepted: false)
     :set_normal(item, when, x, y) => @set_normal(item, when, between(x, y))
+    :set_own(place, first, last, wages, refunds) => @set_own(place, first, last, [wages, refunds])
     :retire_or_restore(item) => @retire_or_restore(item)
     :close(place, when) => @close(place, when)
   }
@@ -241,8 +256,42 @@ fn Both.review(edit self, pick: Pick, is_accepted: Bool) {
 }
 
 fn Both.set_normal(edit self, item: Item, start: Int, levels: Span) {
-  change_range(@firm.office, Int(item), "{month_at(start)}", range_of(item, levels))
-  for when in start..=this_month { @model.ranges[(item, when)] = levels }
+  next = @model.set_firms_range(item, start, levels)
+  (first, normal, told) = (month_at(start), range_of(item, levels), @effect_of(next))
+  expect @firm.office.send(Server.lines.preview_range(@line_id(item), first, normal)) == told
+  @firm.office.send(Server.lines.change_range(@seen_line(item), first, normal, told))
+  @model = next
+}
+
+fn Both.set_own(edit self, place: Place, first: Int, until: Int?, choices: [Choice]) {
+  var chosen = List<(Item, Span?)>()
+  for item in Item.all {
+    match choices[Int(item)] {
+      :leave => {}
+      :firms => chosen.push((item, none))
+      :own(x, y) => chosen.push((item, between(x, y)))
+    }
+  }
+
+  last = until.map(it => max(first, it))
+  next = @model.set_own_ranges(place, first, last, chosen)
+  period = Period { first_month: month_at(first), last_month: last.map(month_at) }
+  settings = chosen.map(((item, levels)) => Setting {
+    line_id: @line_id(item),
+    range: levels.map(it => range_of(item, it)),
+  })
+
+  // The server refuses the change unless its own counts are these.
+  call = Server.ranges.set(@branch_id(place), period, settings, @effect_of(next))
+  @follow(@firm.office.post_call(call), if chosen.is_empty() { none } else { next })
+}
+
+fn Both.effect_of(self, next: Model) -> Effect {
+  (was, now) = (@model.flagged(), next.flagged())
+  Effect {
+    newly_flagged: now.count(spot => not was.has(spot)),
+    cleared: was.count(spot => not now.has(spot)),
+  }
 }
 
 fn Both.retire_or_restore(edit self, item: Item) {
@@ -276,8 +325,8 @@ fn Both.compare_returns(self) {
 fn Both.compare_readings(self, shown: [Reading], spots: [Spot]) {
   expect shown.map(it => it.figure) == spots.map(it => @figure(it))
   expect shown.map(it => it.standing) == spots.map(it => @model.standing(it))
-  expect shown.map(it => it.normal)
-    == spots.map(it => range_of(it.item, @model.normal(it.item, it.when)))
+  expect shown.map(it => it.normal) == spots.map(it => range_of(it.item, @model.normal(it)))
+  expect shown.map(it => it.is_own_range) == spots.map(it => @model.own_ranges.has(it))
 }
 
 fn Both.compare_queue(self) {
@@ -331,11 +380,15 @@ fn Both.compare_board(self, when: Int) {
 
   expect shown.tally == @tally(Place.all, when)
   expect shown.columns.map(it => (it.line_id, it.normal))
-    == items.map(item => (@line_id(item), range_of(item, @model.normal(item, when))))
+    == items.map(item => (@line_id(item), range_of(item, @model.firms_range(item, when))))
   expect shown.rows.map(row => row.branch_id) == Place.all.map(place => @branch_id(place))
   for i, place in Place.all {
     row = shown.rows[i]
     expect row.marks == items.map(item => @mark(Spot { place, when, item }))
+    expect row.own_ranges == items.map(item => {
+      @model.own_ranges.get(Spot { place, when, item }).map(it => range_of(item, it))
+    })
+
     expect (row.progress is :filed) == (not @model.filed(place, when).is_empty())
     expect (row.progress is :due) == (@model.owes_return(place, when) and when < this_month)
     expect (row.progress is :not_due) == (@model.owes_return(place, when) and when == this_month)
@@ -344,7 +397,7 @@ fn Both.compare_board(self, when: Int) {
 
 fn Both.compare_download(self, when: Int) {
   rows = Place.all.flat_map(place => @model.filed(place, when)).map(spot => {
-    Range { low, high } = range_of(spot.item, @model.normal(spot.item, when))
+    Range { low, high } = range_of(spot.item, @model.normal(spot))
     status = @model.standing(spot).label.lower_ascii()
     "{spot.place.name},{spot.item.name},{@figure(spot).amount},{low},{high},{status}"
   })

@@ -78,7 +78,8 @@ pub fn case_for(
       .map(it => summarize(db, book, it, this_month)),
     may_decide: is_waiting and access.may_decide(user, book),
     needs_colleague: is_waiting and access.may_review(user) and not access.may_decide(user, book),
-    may_change: saved.status is not :withdrawn and access.manages(db, user, book.branch_id),
+    may_change: saved.status is :waiting | :accepted | :returned
+      and access.manages(db, user, book.branch_id),
   }
 }
 

@@ -64,7 +64,7 @@ export mutation send(
     }
 
     // Closing one that's already withdrawn is refused, so two people can't both replace it.
-    if earlier.status is :waiting | :withdrawn {
+    if earlier.status is :waiting | :withdrawn | :no_longer_needed {
       close(user, edit db, tx.now, branch_id, earlier_number, :withdrawn)
       prove is_just_withdrawn(old db, db, (branch_id, earlier_number), user.id)
     }
@@ -180,6 +180,10 @@ pub fn close(
   note: Note = "",
 ) {
   saved = access.explanation(db, user, branch_id, number)
+  if saved.status is :no_longer_needed {
+    fail calls.invalid("That explanation is no longer needed, since the normal range has changed.")
+  }
+
   if saved.status is not :waiting {
     decider = name_of(db, saved.decision?.decider_id else "")
     fail calls.invalid("{decider} has already {saved.status.name} that explanation.")

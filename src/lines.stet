@@ -100,7 +100,7 @@ export mutation change_range(
   _ = unchanged(db, seen)
   before = copy db
   change = write_range(edit db, tx.now, seen.value.id, start, range)
-  range_changes.conclude(User.of_staff(staff), before, db, change, told)
+  range_changes.conclude(User.of_staff(staff), before, edit db, tx.now, change, told)
 }
 
 fn write_range(edit db: State, now: Moment, id: Str, start: Month, range: Range) -> RangeChange {

@@ -55,6 +55,7 @@ pub data Amended {
 
 pub data Model {
   ranges: Map<(Item, Int), Span> = Map(),  // by month, where head office has changed them
+  own_ranges: Map<Spot, Span> = Map(),
   retired: Set<Item> = Set(),
   last_months: Map<Place, Int> = Map(),
   figures: Map<Spot, Int> = Map(),
@@ -65,8 +66,12 @@ pub data Model {
 
 // ## How things stand
 
-pub fn Model.normal(self, item: Item, when: Int) -> Span {
+pub fn Model.firms_range(self, item: Item, when: Int) -> Span {
   @ranges.get((item, when)) else between(1, 2)
+}
+
+pub fn Model.normal(self, spot: Spot) -> Span {
+  @own_ranges.get(spot) else @firms_range(spot.item, spot.when)
 }
 
 pub fn Model.is_open(self, place: Place, when: Int) -> Bool {
@@ -81,9 +86,13 @@ pub fn Model.filed(self, place: Place, when: Int) -> List<Spot> {
 pub fn Model.standing(self, spot: Spot) -> Standing {
   level = @figures[spot]
   statuses = @asked.filter(it => it.includes(spot, level)).map(it => it.status)
-  if @normal(spot.item, spot.when).has(level) { return :normal }
+  if @normal(spot).has(level) { return :normal }
   if statuses.has(:accepted) { return :covered }
   if statuses.has(:waiting) { :in_review } else { :needs_reason }
+}
+
+pub fn Model.flagged(self) -> List<Spot> {
+  @figures.keys().filter(spot => @standing(spot) is :in_review | :needs_reason)
 }
 
 // Each branch numbers its own explanations.
@@ -229,7 +238,7 @@ pub fn Model.revise(self, at: Int, new: Asked) -> Model? {
     :accepted => @explain(new)
     :returned => @ask(revision)
     :waiting => @unless_a_reason_is_lost(try (try @decide(at, :withdrawn)).ask(revision))
-    :withdrawn => none
+    :withdrawn | :no_longer_needed => none
   }
 }
 
@@ -248,6 +257,47 @@ pub fn Model.mark_seen(self, at: Int) -> Model? {
   if @amended[at].is_seen { return none }
   var next = copy self
   next.amended[at].is_seen = true
+  next
+}
+
+pub fn Model.set_firms_range(self, item: Item, first: Int, levels: Span) -> Model {
+  var next = copy self
+  for when in first..=this_month { next.ranges[(item, when)] = levels }
+  @close_needless(next, none)
+}
+
+// An item with no levels goes back on the firm's range.
+pub fn Model.set_own_ranges(
+  self,
+  place: Place,
+  first: Int,
+  last: Int?,
+  settings: [(Item, Span?)],
+) -> Model {
+  var next = copy self
+  for (item, levels) in settings {
+    for when in first..=(last else this_month) {
+      spot = Spot { place, when, item }
+      if levels is some(own) {
+        next.own_ranges[spot] = own
+      } else {
+        next.own_ranges.swap_remove(spot)
+      }
+    }
+  }
+
+  @close_needless(next, last)
+}
+
+fn Model.close_needless(self, take next: Model, last: Int?) -> Model {
+  for at in @with_status(:waiting) {
+    asked = @asked[at]
+    had_a_flag = @flagged().any(spot => asked.includes(spot, @figures[spot]))
+    has_a_flag = next.flagged().any(spot => asked.includes(spot, @figures[spot]))
+    runs_past = last is some(end) and asked.months.to > end
+    if had_a_flag and not has_a_flag and not runs_past { next.asked[at].status = :no_longer_needed }
+  }
+
   next
 }
 

@@ -1,15 +1,18 @@
 import calls { Edit, Seen }
+import tasks
 import test_tabs { css }
 import server/scenarios { TestClient }
-import ../share/amounts { range }
+import ../share/amounts { Amount, range }
 import ../share/months { month }
 import ../share/own_ranges { Setting, period }
 import ./firm { Firm, change_range, new_firm, proposal, set_ranges }
+import ./home
 import ./lines
 import ./main { play }
 import ./people { Job }
 import ./account { signed_in }
 import ./ranges
+import ./review
 import ../share/flags
 
 fn effect(newly_flagged: Int, cleared: Int) -> Effect { Effect { newly_flagged, cleared } }
@@ -48,6 +51,72 @@ test "head office is told what a change would flag and clear, and figures are ju
   })
 }
 
+test "a waiting explanation is closed for good when its last flag is cleared"
+    with scenarios, test_tabs {
+  play(() => {
+    firm = three_months()
+    firm.set_own_wages("2026-11", none, range(27_000, 33_000))
+    expect firm.stages() == [:no_longer_needed, :run_out]
+    :review(queue) = firm.rae.send(Server.home.show()) else panic("a reviewer gets the queue")
+    expect queue.waiting.is_empty() and queue.corrected.is_empty()
+
+    closed = "That explanation is no longer needed, since the normal range has changed."
+    expect firm.accept(1) fails e and e.message == closed
+    expect firm.explain(firm.refit(), follows: 1) fails e and e.message == closed
+    tab = firm.ann.open_tab("/branches/{firm.leeds}/explanations/1")
+    expect tab.texts(css("main header .badge")) == ["No longer needed"]
+    expect tab.texts(css("figcaption"))[1]
+      .starts_with("Closed after a change of range by Head office")
+    expect tab.count(css("main header .button")) == 0
+
+    firm.set_own_wages("2026-11", none, none)
+    expect wages_standings(firm) == [:needs_reason, :normal, :covered]
+    tab.visit("/")
+    expect tab.is_visible("Explain") and not tab.is_visible("Revise")
+  })
+}
+
+test "one that runs past the change's last month stays waiting" with scenarios {
+  last = each("2026-11", "2026-12", "2027-01")
+  play(() => {
+    firm = three_months()
+    firm.set_own_wages("2026-11", last, range(27_000, 33_000))
+    expect firm.stages()[0] == if last == "2027-01" { :no_longer_needed } else { :waiting }
+  })
+}
+
+test "one that has another flagged figure stays waiting, even if that's newly flagged"
+    with scenarios {
+  december: Amount = each(34_000, 22_000)
+  play(() => {
+    firm = new_firm()
+    low = min(december, 29_000)
+    firm.file("2026-11", 30_000, 0, [
+      proposal(firm.wages, range(low, 35_000), "2026-11", "2026-12"),
+    ])
+    firm.file("2026-12", december, 0)
+    firm.set_own_wages("2026-11", none, range(27_000, 33_000))
+    expect firm.stages() == [:waiting] and firm.standings("2026-12")[0] == :in_review
+  })
+}
+
+test "an explanation is either accepted or closed, if both are tried at once" with scenarios {
+  simulate(only: [], () => play(() => {
+    firm = three_months()
+    own = Setting { line_id: firm.wages, range: range(27_000, 33_000) }
+    attempts = [
+      firm.rae.new_call(Server.review.accept(firm.leeds, 1)),
+      firm.office.new_call(Server.ranges.set(firm.leeds, period("2026-11"), [own], effect(1, 1))),
+    ]
+
+    replies = tasks.map_index(attempts.size, i => attempts[i].send())
+    is_accepted = replies[0].status() == 200
+    expect replies[0].contains("no longer needed") == (not is_accepted)
+    expect replies[1].contains("Those counts have changed") == is_accepted
+    expect wages_standings(firm)[0] == if is_accepted { :covered } else { :normal }
+  }))
+}
+
 test "a change to the firm's range counts every branch that's on it" with scenarios, test_tabs {
   play(() => {
     firm = three_months()
@@ -67,6 +136,7 @@ test "a change to the firm's range counts every branch that's on it" with scenar
     tab.click("Change range")
     tab.click("Save the change")
     expect wages_standings(firm) == [:normal, :normal, :covered]
+    expect firm.stages()[0] == :no_longer_needed
   })
 }
 

@@ -37,7 +37,7 @@ export mutation set(
 ) {
   (user, before) = (User.of_staff(staff), copy db)
   change = write(user, edit db, tx.now, branch_id, period, settings)
-  range_changes.conclude(user, before, db, change, told)
+  range_changes.conclude(user, before, edit db, tx.now, change, told)
 }
 
 fn write(

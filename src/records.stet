@@ -66,7 +66,7 @@ fn Filing.figure_for(self, entry: Entry) -> Figure {
 // Says who marked a correction as seen. It's for the flag that one filing cleared on one line.
 pub data Sighting { filing_number: Int, line_id: Text, reviewer_id: Text, seen_at: Moment }
 
-// Who accepted, returned or withdrew an explanation.
+// Who accepted, returned or withdrew an explanation, or made the change of range that closed it.
 pub data Decision { decider_id: Text, decided_at: Moment, note: Note = "" }
 
 pub data Explanation {

@@ -262,6 +262,19 @@ pub State is saved_state.Stored {
     kept_reasons = tx.keeps_rule("a withdrawal never takes a figure's reason away", reasons_remain)
     proved require kept_reasons
 
+    has_same_ranges =
+      has_same_firms_ranges and own_ranges.all_changes(before.own_ranges, (_, _, _) => false)
+    closes_none = explanations.all_changes(before.explanations, (_, _, new_row) => {
+      stored = new_row else return true
+      open(stored, read_as(stored.owner)).status != :no_longer_needed
+    })
+
+    kept_closing = tx.keeps_rule(
+      "only a change of range closes an explanation as no longer needed",
+      closes_none or not has_same_ranges,
+    )
+    proved require kept_closing
+
     // Corrections that have been seen.
     kept_sightings = tx.keeps_rule(
       "marking a correction as seen is final",
@@ -289,7 +302,7 @@ pub State is saved_state.Stored {
     decides_independently = explanations.all_changes(before.explanations, (_, _, new_row) => {
       stored = new_row else return true
       reader = read_as(stored.owner)
-      open(stored, reader).status is :waiting | :withdrawn
+      open(stored, reader).status is :waiting | :withdrawn | :no_longer_needed
         or not has_contributed(before, reader, tx.user_id)
     })
 

@@ -300,6 +300,16 @@ test "only its branch withdraws an explanation, and a decision is final" {
   expect not may_save("rae", :reviewer, decided(2, :returned, "rae"))
 }
 
+test "only a change of range closes an explanation as no longer needed" {
+  (number, changes_range) = (each(1, 2), each(true, false))
+  may = is_allowed("hal", :head_office, db => {
+    if changes_range { give_own_wages(edit db, "leeds", range(10, 40)) }
+    save(edit db, decided(number, :no_longer_needed, "hal"))
+  })
+
+  expect may == (changes_range and number == 1)
+}
+
 test "a withdrawal never takes a figure's reason away, though a reviewer may return it" {
   // Only the third explanation includes January's wages, as they've been corrected.
   var before = starting_state()

@@ -10,13 +10,14 @@ import ./records { Explanation }
 import ./state { State }
 
 // An explanation's status, with an accepted one placed in time.
-pub table Stage | label: Str {
-  waiting       | "Waiting for review"
-  returned      | "Returned"
-  upcoming      | "Starts later"
-  in_force      | "In force"
-  run_out       | "Run out"
-  withdrawn     | "Withdrawn"
+pub table Stage    | label: Str {
+  waiting          | "Waiting for review"
+  returned         | "Returned"
+  upcoming         | "Starts later"
+  in_force         | "In force"
+  run_out          | "Run out"
+  withdrawn        | "Withdrawn"
+  no_longer_needed | "No longer needed"
 }
 
 pub data Remark { person: Text, made_at: Moment, text: Text }
@@ -77,6 +78,7 @@ pub fn stage_of(book: Book, saved: Explanation, this_month: Month) -> Stage {
     :waiting => :waiting
     :returned => :returned
     :withdrawn => :withdrawn
+    :no_longer_needed => :no_longer_needed
     :accepted if has_run_out => :run_out
     :accepted if saved.terms.first_month > this_month => :upcoming
     :accepted => :in_force

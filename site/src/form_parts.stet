@@ -29,7 +29,11 @@ pub view FormButtons(submit: Str, on.cancel) {
 pub fn confirm_range_change(effect: Effect) -> Bool {
   figures = effect.newly_flagged.with_noun("filed figure", "filed figures")
   flags = effect.cleared.with_noun("flag", "flags")
-  detail = "It would newly flag {figures}, and clear {flags}."
+  var detail = "It would newly flag {figures}, and clear {flags}."
+  if effect.cleared > 0 {
+    detail.add(" A waiting explanation that's no longer needed will be closed for good.")
+  }
+
   await dialog.confirm("Save this change?", detail, accept: "Save the change", decline: "Go back")
 }
 

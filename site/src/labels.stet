@@ -57,9 +57,10 @@ pub view Conversation(summary: Summary) {
 }
 
 table decision_verb(stage: Stage) -> Str {
-  :returned  => "Returned"
-  :withdrawn => "Withdrawn"
-  else       => "Accepted"
+  :returned         => "Returned"
+  :withdrawn        => "Withdrawn"
+  :no_longer_needed => "Closed after a change of range"
+  else              => "Accepted"
 }
 
 view Quote(remark: Remark, verb: Str) {
