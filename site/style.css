@@ -70,6 +70,9 @@ h3 > a:hover { text-decoration: underline }
 .corrected small, .history small { white-space: normal; overflow-wrap: anywhere }
 .corrected strong { color: var(--foreground) }
 
+/* Ranges */
+.changer small { display: block }
+
 /* People */
 .inviter small { display: block }
 

@@ -141,7 +141,8 @@ fn set_up_branch(name: Str) -> Customer {
   Customer {
     people: [manager],
     staff: [copy office, copy reviewer],  // They may see every branch's data.
-    staff_only: head_office_routes + ["/_calls/review/*", "/_calls/board/*", "/downloads/*"],
+    staff_only: head_office_routes
+      + ["/_calls/review/*", "/_calls/board/*", "/_calls/range_log/*", "/downloads/*"],
     refused: [(signed_out, "/_calls/account/me"), (reviewer, head_office_routes.join(" "))],
     leavers: [
       (leaver, office.new_call(Server.people.set_disabled(leaver_id, true))),

@@ -13,6 +13,7 @@ import ./explanations { Proposal }
 import ./filing { Sheet, SheetRow }
 import ./lines { Line }
 import ./people { invited }
+import ./range_log
 import ./ranges
 import ./records { Effect, Reason }
 import ./summaries { Stage, Summary }
@@ -104,6 +105,8 @@ pub fn set_ranges(
 pub fn Firm.set_own_wages(self, first: Str, last: Str?, own: Range?) {
   set_ranges(@office, @leeds, first, last, [Setting { line_id: @wages, range: own }])
 }
+
+pub fn Firm.changes_recorded(self) -> Int { @rae.send(Server.range_log.list(Query {})).total }
 
 // Gives the newest explanations that someone may see.
 pub fn first_page(reader: TestClient) -> List<Summary> {

@@ -1,5 +1,5 @@
-// Proves that what a manager is shown doesn't depend on what other branches have sent in, or on
-// their own ranges. Nothing calls this code.
+// Proves that what a manager is shown doesn't depend on what other branches have sent in, on
+// their own ranges, or on the record of changes. Nothing calls this code.
 import extra/data_table { Query }
 import server/backend { Now, User }
 import server/private_rows { Reader, read_as }
@@ -15,7 +15,7 @@ import ./roles { Role }
 import ./state { State }
 import ./trends
 
-// Whether the user is a manager, and all that differs is other branches' rows.
+// Whether the user is a manager, and all that differs is other branches' rows and that record.
 pub spec fn differ_elsewhere(one: State, other: State, user: User) -> Bool {
   user.role < Role.reviewer.rank()
     and identical(other, State {
@@ -24,6 +24,7 @@ pub spec fn differ_elsewhere(one: State, other: State, user: User) -> Bool {
       explanations: other.explanations,
       sightings: other.sightings,
       own_ranges: other.own_ranges,
+      range_log: other.range_log,
     })
     and if one.postings.row(user.id) is some(own) {
       agree_on(one.filings, other.filings, own)

@@ -6,7 +6,7 @@ import ../share/months { Month }
 import ./access
 import ./book { Book }
 import ./explanations
-import ./records { Effect, RangeChange }
+import ./records { Effect, LoggedChange, RangeChange }
 import ./state { State }
 
 // `after` differs from `before` only in its ranges. This fails if the user may not make the change.
@@ -29,6 +29,8 @@ pub fn conclude(
     fail calls.invalid("Those counts have changed since you saw them. Try again for the new ones.")
   }
 
+  logged = LoggedChange { change, effect: told, changer_id: user.id, changed_at: now }
+  db.range_log.insert(db.range_log.size() + 1, logged)
   for (branch_id, number) in verdicts.flat_map(it => it.needless) {
     explanations.close(user, edit db, now, branch_id, number, :no_longer_needed)
   }

@@ -187,6 +187,7 @@ test "nobody clears a flag by changing a range, at a branch where they've filed"
     )
     expect ann.send(wider) fails e and e.message == refusal
 
+    expect firm.changes_recorded() == 0
     set_ranges(ann, firm.leeds, "2026-12", none, [copy refunds])
     set_ranges(ann, firm.york, "2026-11", none, [copy refunds])
     expect firm.standings("2026-11") == [:normal, :in_review]

@@ -58,6 +58,7 @@ test "a change overwrites just its months, and the firm's leaves own ranges alon
     expect normal_wages(firm) == [firms, own, christmas, raised]
     firm.set_own_wages("2026-11", none, latest)
     expect normal_wages(firm) == [firms, latest, latest, latest]
+    expect firm.changes_recorded() == 5
   })
 }
 

@@ -92,11 +92,14 @@ pub fn Explanation.cover(self) -> Cover {
   }
 }
 
-// With no branch, it's a change to the firm's range.
+// The record of changes of range is the firm's, so these aren't private rows. With no branch,
+// it's a change to the firm's range.
 pub data RangeChange { branch_id: Text?, period: Period, settings: List<Setting> }
 
 // How many filed figures a change of range newly flags, and how many flags it clears.
 pub data Effect { newly_flagged: Int, cleared: Int }
+
+pub data LoggedChange { change: RangeChange, effect: Effect, changer_id: Text, changed_at: Moment }
 
 pub fn open<T: Copy + Owned>(stored: Private<T>, reader: Reader) -> T {
   copy (stored.read(reader) else panic("a row is saved under its own branch"))

@@ -14,6 +14,7 @@ import ./lines
 import ./notices
 import ./overview
 import ./people
+import ./range_log
 import ./ranges
 import ./reset
 import ./returns
@@ -40,6 +41,7 @@ pub fn add(edit router: backend.Router) {
   lines.add_routes(edit router)
   overview.add_routes(edit router)
   people.add_routes(edit router)
+  range_log.add_routes(edit router)
   ranges.add_routes(edit router)
   reset.add_routes(edit router)
   returns.add_routes(edit router)

@@ -13,7 +13,7 @@ import ./book { Book }
 import ./corrections
 import ./facts
 import ./quotas
-import ./records { BranchTable, Explanation, Filing, Sighting, open }
+import ./records { BranchTable, Explanation, Filing, LoggedChange, Sighting, open }
 import ./roles { Role }
 
 // A form shows the message that follows each `where`.
@@ -41,6 +41,7 @@ pub type State {
   pub sightings: BranchTable<Sighting> = store.Table(),
   // By branch id. A branch that has never had a range of its own has no row.
   pub own_ranges: store.Table<Text, Private<OwnRanges>> = store.Table(),
+  pub range_log: store.Table<Int, LoggedChange> = store.Table(),  // numbered from 1
 }
 
 pub State is store.Tables
@@ -75,6 +76,7 @@ pub State is saved_state.Stored {
       explanations,
       sightings,
       own_ranges,
+      range_log,
     } = after
 
     // The set-up. A new account saves its own name.
@@ -137,6 +139,28 @@ pub State is saved_state.Stored {
       clears_independently,
     )
     proved require kept_own_flags
+
+    has_same_ranges =
+      has_same_firms_ranges and own_ranges.all_changes(before.own_ranges, (_, _, _) => false)
+    next_entry = before.range_log.size() + 1
+    kept_recorded = tx.keeps_rule(
+      "every change of range is recorded",
+      has_same_ranges or range_log.has(next_entry),
+    )
+    proved require kept_recorded
+
+    is_logged_properly = range_log.all_changes(before.range_log, (number, old_row, new_row) => {
+      (none, some(logged)) = (old_row, new_row) else return false
+      tx.role >= Role.head_office.rank()
+        and number == next_entry
+        and (logged.changer_id, logged.changed_at) == (tx.user_id, tx.now)
+    })
+
+    kept_log = tx.keeps_rule(
+      "a change of range is recorded for good, in order and in its maker's name",
+      is_logged_properly,
+    )
+    proved require kept_log
 
     // Invitations.
     kept_inviters = tx.keeps_rule(
@@ -262,8 +286,6 @@ pub State is saved_state.Stored {
     kept_reasons = tx.keeps_rule("a withdrawal never takes a figure's reason away", reasons_remain)
     proved require kept_reasons
 
-    has_same_ranges =
-      has_same_firms_ranges and own_ranges.all_changes(before.own_ranges, (_, _, _) => false)
     closes_none = explanations.all_changes(before.explanations, (_, _, new_row) => {
       stored = new_row else return true
       open(stored, read_as(stored.owner)).status != :no_longer_needed

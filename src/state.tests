@@ -5,7 +5,7 @@ import ../share/amounts { Amount, Number, Range, range }
 import ../share/months { month }
 import ../share/own_ranges { Setting, period }
 import ../share/terms { Status, Terms }
-import ./records { CorrectedFlag, Decision, Entry }
+import ./records { CorrectedFlag, Decision, Effect, Entry, RangeChange }
 
 fn a_branch(name: Name) -> Branch { Branch { name, first_month: month("2026-01") } }
 
@@ -67,6 +67,23 @@ fn give_own_wages(edit db: State, branch_id: Str, wages: Range) {
   db.own_ranges.put(branch_id, Private(branch_id, own))
 }
 
+fn logged_by(changer_id: Str) -> LoggedChange {
+  LoggedChange {
+    change: RangeChange { branch_id: none, period: period("2027-01"), settings: [] },
+    effect: Effect { newly_flagged: 0, cleared: 0 },
+    changer_id,
+    changed_at: Moment.epoch(),
+  }
+}
+
+// The same as `is_allowed_from`, for an edit that's recorded as a change of range.
+fn may_change_range(before: State, user_id: Str, role: Role, make_edit: fn(edit State)) -> Bool {
+  is_allowed_from(before, user_id, role, db => {
+    make_edit(edit db)
+    db.range_log.insert(1, logged_by(user_id))
+  })
+}
+
 // Ann manages Leeds, whose first explanation is waiting and whose second is accepted.
 pub fn starting_state() -> State {
   var db = State {}
@@ -103,7 +120,9 @@ test "only head office changes the set-up" {
     expect is_allowed("ann", role, db => db.postings.put("ann", "york")) == may
     expect is_allowed("ann", role, db => db.inviters.put("bo", "ann")) == may
     expect is_allowed("ann", role, db => db.lines.put("wages", a_line("Pay"))) == may
-    expect is_allowed("ann", role, db => give_own_wages(edit db, "york", range(1, 2))) == may
+    expect may == may_change_range(starting_state(), "ann", role, db => {
+      give_own_wages(edit db, "york", range(1, 2))
+    })
   }
 }
 
@@ -127,10 +146,36 @@ test "a manager is posted to a real branch" {
 }
 
 test "own ranges are saved as a real branch's" {
-  expect not is_allowed("hal", :head_office, db => give_own_wages(edit db, "hull", range(1, 2)))
-  expect not is_allowed("hal", :head_office, db => {
-    db.own_ranges.put("york", Private("leeds", OwnRanges {}))
+  (key, owner) = (each("york", "hull"), each("york", "hull", "leeds"))
+  may = may_change_range(starting_state(), "hal", :head_office, db => {
+    db.own_ranges.put(key, Private(owner, OwnRanges {}))
   })
+
+  expect may == (key == "york" and owner == "york")
+}
+
+test "every change of range is recorded" {
+  wider = Line { ..a_line("Wages"), normal: Normal { first: range(0, 99) } }
+  expect not is_allowed("hal", :head_office, db => db.lines.put("wages", wider))
+  expect not is_allowed("hal", :head_office, db => give_own_wages(edit db, "york", range(1, 2)))
+}
+
+test "a change of range is recorded for good, in order and in its maker's name" {
+  var before = starting_state()
+  honest = logged_by("hal")
+  before.range_log.insert(1, logged_by("ivy"))
+  for (role, number, logged, may) in [
+    (Role.head_office, 2, copy honest, true),
+    (Role.reviewer, 2, copy honest, false),
+    (Role.head_office, 1, copy honest, false),
+    (Role.head_office, 3, copy honest, false),
+    (Role.head_office, 2, logged_by("ivy"), false),
+    (Role.head_office, 2, LoggedChange { ..honest, changed_at: Moment.epoch() + 1s }, false),
+  ] {
+    expect is_allowed_from(before, "hal", role, db => db.range_log.put(number, logged)) == may
+  }
+
+  expect not is_allowed_from(before, "hal", :head_office, db => db.range_log.remove(1))
 }
 
 test "nobody clears a flag by changing a range, where they've filed or explained anything" {
@@ -138,7 +183,7 @@ test "nobody clears a flag by changing a range, where they've filed or explained
   var before = starting_state()
   before.filings.insert(("leeds", 2), a_filing("leeds", 50))
   wider = range(10, Number(high))
-  may = is_allowed_from(before, user_id, :head_office, db => {
+  may = may_change_range(before, user_id, :head_office, db => {
     if is_firms {
       db.lines.put("wages", Line { ..a_line("Wages"), normal: Normal { first: wider } })
     } else {
@@ -302,7 +347,7 @@ test "only its branch withdraws an explanation, and a decision is final" {
 
 test "only a change of range closes an explanation as no longer needed" {
   (number, changes_range) = (each(1, 2), each(true, false))
-  may = is_allowed("hal", :head_office, db => {
+  may = may_change_range(starting_state(), "hal", :head_office, db => {
     if changes_range { give_own_wages(edit db, "leeds", range(10, 40)) }
     save(edit db, decided(number, :no_longer_needed, "hal"))
   })

@@ -15,6 +15,7 @@ import ./home_screen
 import ./line_screen
 import ./lines_screen
 import ./people_screen
+import ./range_log_screen
 import ./reset_screens
 import ./return_screen
 import ./sign_in { SignInForm }

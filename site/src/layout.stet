@@ -57,6 +57,11 @@ pub view Shell(children: view()) in Layout {
         <a href="/explanations" aria-current={current(["explanations"])}>
           <Icon name={icons.messages_square}/>"Explanations"
         </a>
+        if @me.may_review {
+          <a href="/range-changes" aria-current={current(["range-changes"])}>
+            <Icon name={icons.history}/>"Range changes"
+          </a>
+        }
         if @me.may_set_up {
           <a href="/set-up/lines" aria-current={current(["set-up"])}>
             <Icon name={icons.settings_2}/>"Set-up"
