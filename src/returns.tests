@@ -2,8 +2,11 @@
 import test_tabs { css }
 import server/scenarios { wait }
 import ../share/amounts { range }
+import ./account { sign_in_by_form }
 import ./firm { first_page, new_firm, proposal }
 import ./main { play }
+import ./returns
+import ../share/months { month }
 
 test "a manager is asked about an odd figure, and files it once though the reply is lost"
     with scenarios, test_tabs {
@@ -53,7 +56,7 @@ test "the form lets a covered figure through, and says why another isn't covered
     tab.type("Wages", "27000")
     wait(1s)
     expect tab.has_text(css("form"), "outside the £24,000 to £26,000 that was agreed")
-    expect (tab.value("Lowest"), tab.value("Highest")) == ("24000.00", "27000.00")
+    expect (tab.value("Lowest"), tab.value("Highest")) == ("24,000", "27,000")
 
     tab.type("Wages", "26000")
     tab.type("Refunds", "0")
@@ -83,7 +86,7 @@ test "a figure is compared with the explanation that used to cover it, and not w
     tab.type("Refunds", "0")
     wait(1s)
     expect tab.has_text(css("form"), "Your explanation ran out in January 2027")
-    expect (tab.value("Lowest"), tab.value("Highest")) == ("24000.00", "26000.00")
+    expect (tab.value("Lowest"), tab.value("Highest")) == ("24,000", "26,000")
     tab.type("Reason", "The refit is late")
     tab.click("File return")
 
@@ -108,7 +111,7 @@ test "each odd figure gets its own reason, which outlasts retyping the figure"
         wait(1s)
       }
 
-      for end in ["low", "high"] { tab.type(css("{group} [name$={end}]"), figure) }
+      for end in ["low", "high"] { tab.type(css("{group} [name$={end}] label input"), figure) }
     }
 
     tab.click("File return")
@@ -193,5 +196,95 @@ test "a reviewer sees what a correction changed, but can't make one" with scenar
     expect not raes.is_visible("Correct a figure")
     bos = firm.bo.open_tab("/branches/{firm.leeds}/returns/2026-11")
     expect bos.is_visible("That branch isn't one that you can see.")
+  })
+}
+
+test "an amount may be typed with its line's own sign, and no other" with scenarios, test_tabs {
+  is_reloaded = each(false, true)
+  play(() => {
+    firm = new_firm()
+    tab = firm.ann.open_tab("/branches/{firm.leeds}/returns/2026-11/file")
+    tab.type("Wages", "£20,000.50")
+    tab.type("Refunds", "€700")
+    wait(1s)
+    expect tab.texts(css(".sheet .badge")) == ["Normal"]
+    for (label, text) in [
+      ("Refunds", "£700"), ("Reason", "A recall"), ("Lowest", "-£5"), ("Highest", "£1,000"),
+    ] {
+      tab.type(label, text)
+      wait(1s)
+    }
+
+    if is_reloaded { tab.reload() }
+    wait(2s)
+    expect tab.texts(css(".sheet .badge")) == ["Normal", "Flagged, needs a reason"]
+    expect tab.value("Refunds") == "£700"
+    tab.click("File return")
+    filed = firm.ann.send(Server.returns.show(firm.leeds, month("2026-11"))).readings
+    expect filed.map(it => it.figure.amount) == [20_000.5, 700]
+    expect first_page(firm.ann).map(it => it.terms.range) == [range(-5, 1_000)]
+  })
+}
+
+test "a filed amount is filled in as people write it, and isn't taken for an edit"
+    with scenarios, test_tabs {
+  play(() => {
+    firm = new_firm()
+    firm.file("2026-11", 20_000, 0.5)
+    tab = firm.ann.open_tab("/branches/{firm.leeds}/returns/2026-11/file")
+    wait(2s)
+    expect (tab.value("Wages"), tab.value("Refunds")) == ("20,000", "0.50")
+    untouched = tab.screen()
+    tab.reload()
+    wait(2s)
+    expect tab.screen() == untouched
+
+    // A colleague's correction comes in beside this one.
+    tab.type("Refunds", "100.00")
+    firm.file("2026-11", 21_000, 0.5)
+    wait(5s)
+    expect (tab.value("Wages"), tab.value("Refunds")) == ("21,000", "100.00")
+    for _ in 0..2 { tab.click("Correct return") }
+    filed = firm.ann.send(Server.returns.show(firm.leeds, month("2026-11"))).readings
+    expect filed.map(it => it.figure.amount) == [21_000, 100]
+  })
+}
+
+test "a browser whose language has a decimal comma can use that, and what's filled in"
+    with scenarios, test_tabs {
+  play(() => {
+    firm = new_firm()
+    firm.explain(firm.refit())
+    firm.accept(1)
+    tab = test_tabs.open_blank_tab()
+    tab.set_language("de")
+    tab.visit("/branches/{firm.leeds}/returns/2026-11/file")
+    sign_in_by_form(tab, "ann", "a-password")
+    tab.type("Wages", "27000,5")
+    tab.type("Refunds", "0")
+    wait(1s)
+    expect (tab.value("Lowest"), tab.value("Highest")) == ("24,000", "27,000.50")
+    tab.type("Reason", "Overtime")
+    tab.click("File return")
+    expect first_page(firm.ann)[0].terms.range == range(24_000, 27_000.5)
+  })
+}
+
+test "text that isn't an amount stops the form" with scenarios, test_tabs {
+  play(() => {
+    firm = new_firm()
+    tab = firm.ann.open_tab("/branches/{firm.leeds}/returns/2026-11/file")
+    tab.type("Wages", "20.000")
+    tab.type("Refunds", "700")
+    wait(1s)
+    for (label, text) in [("Reason", "A recall"), ("Lowest", "$5")] { tab.type(label, text) }
+
+    tab.click("File return")
+    not_plain = "Enter a plain number such as 1.50, with at most 2 decimal places."
+    expect tab.texts(css(".field-error")) == [not_plain, not_plain, "This is required."]
+    tab.type("Wages", "20000")
+    tab.click("File return")
+    expect tab.is_focused("Lowest")
+    expect firm.standings("2026-11") fails e and e.kind is :not_found
   })
 }

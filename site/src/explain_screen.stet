@@ -11,8 +11,9 @@ import ../../src/account
 import ../../src/explanations { Proposal }
 import ../../src/summaries { Summary }
 import ../../src/trends
+import ./amount_fields { AmountField }
 import ./chart { Chart, Legend }
-import ./form_parts { AmountInput, MonthOptions }
+import ./form_parts { MonthOptions }
 import ./labels { Conversation }
 import ./layout { Shell }
 
@@ -105,8 +106,8 @@ view TermsFields(edit terms: Draft<Terms>, unit: Unit, this_month: Month) {
 
   <fieldset class="range-fields" form-part={edit @terms.range}>
     <legend>"Range to expect"</legend>
-    <div><label>"Lowest" <AmountInput unit={unit} value={edit @terms.range.low}/></label></div>
-    <div><label>"Highest" <AmountInput unit={unit} value={edit @terms.range.high}/></label></div>
+    <div><label>"Lowest" <AmountField unit={unit} amount={edit @terms.range.low}/></label></div>
+    <div><label>"Highest" <AmountField unit={unit} amount={edit @terms.range.high}/></label></div>
   </fieldset>
   <div class="range-fields">
     <label>

@@ -8,7 +8,7 @@ import ../../share/flags { Cover, Figure }
 import ../../share/months { Month }
 import ../../src/filing
 import ../../src/returns { Prompt }
-import ./form_parts { AmountInput }
+import ./amount_fields { AmountField }
 import ./labels { StandingBadge, normal_text, terms_text }
 import ./layout { Shell }
 import ./reason_fields { ReasonFields }
@@ -112,10 +112,10 @@ view SheetLine(
       }
     </div>
     <div>
-      <AmountInput
+      <AmountField
         unit={prompt.unit}
         aria-label={prompt.name}
-        value={edit @amount}
+        amount={edit @amount}
         on.keydown.enter={@settled = @amount.value()}
       />
     </div>

@@ -1,6 +1,5 @@
 // Pieces that several forms use.
 import widgets/dialog
-import ../../share/amounts { Range, Unit }
 import ../../share/months { Month }
 import ../../src/records { Effect }
 
@@ -35,26 +34,4 @@ pub fn confirm_range_change(effect: Effect) -> Bool {
   }
 
   await dialog.confirm("Save this change?", detail, accept: "Save the change", decline: "Go back")
-}
-
-// A field for an amount, with its unit beside it. It has no `inputmode`, since some phones' number
-// pads have no minus sign.
-pub view AmountInput(unit: Unit, ...input) {
-  <span class="input amount">
-    if not unit.prefix.is_empty() { <span aria-hidden="true">{unit.prefix}</span> }
-    <input required autocomplete="off" .../>
-    if not unit.suffix.is_empty() { <span aria-hidden="true">{unit.suffix}</span> }
-  </span>
-}
-
-pub view RangeFields(legend: Str, name: HtmlName, unit: Unit, initial: Range? = none) {
-  <fieldset name={name} class="range-fields">
-    <legend>{legend}</legend>
-    <div>
-      <label>"Lowest" <AmountInput unit={unit} name="{name}.low" value={initial?.low}/></label>
-    </div>
-    <div>
-      <label>"Highest" <AmountInput unit={unit} name="{name}.high" value={initial?.high}/></label>
-    </div>
-  </fieldset>
 }

@@ -4,7 +4,8 @@ import editing { Draft }
 import ../../share/amounts { Range, Unit }
 import ../../share/months { Month }
 import ../../src/lines { Line }
-import ./form_parts { FormButtons, FormDialog, MonthOptions, RangeFields, confirm_range_change }
+import ./amount_fields { RangeFields }
+import ./form_parts { FormButtons, FormDialog, MonthOptions, confirm_range_change }
 import ./layout { Field }
 
 pub view NewLine(on.close) {

@@ -4,7 +4,8 @@ import ../../share/flags { Cover, Figure, Surprise }
 import ../../share/months { Month }
 import ../../share/terms { max_months }
 import ../../src/returns { Prompt }
-import ./form_parts { MonthOptions, RangeFields }
+import ./amount_fields { RangeFields }
+import ./form_parts { MonthOptions }
 
 // With no flagged figure, the fields are hidden and aren't sent. They stay in the form, so that
 // what's in them outlasts retyping the figure.
