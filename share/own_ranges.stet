@@ -13,8 +13,10 @@ pub Period is Json
 pub data Setting { line_id: Text, range: Range? }
 pub data OwnChange { start: Month, range: Range? }
 
-// Each line's changes are listed latest first, under its id.
-pub data OwnRanges { by_line: Map<Text, List<OwnChange>> = Map() }
+pub data OwnRanges {
+  by_line: Map<Text, List<OwnChange>> = Map(),  // by line id, and latest first
+  revision: Int = 0,  // This goes up at each change, to show that a screen is out of date.
+}
 
 pub fn OwnRanges.in_month(self, line_id: Str, month: Month) -> Range? {
   range_in(try @by_line.get(line_id), month)
@@ -35,6 +37,7 @@ pub fn OwnRanges.set(edit self, period: Period, setting: Setting) {
 
   earlier = @by_line.get(setting.line_id) else []
   @by_line[setting.line_id] = overwritten(earlier, period, setting.range)
+  @revision += 1
 }
 
 pub spec fn is_during(period: Period, month: Month) -> Bool {

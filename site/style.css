@@ -72,6 +72,15 @@ h3 > a:hover { text-decoration: underline }
 
 /* Ranges */
 .changer small { display: block }
+.plan { max-width: 62rem }
+.plan > .range-fields { max-width: 30rem }
+.plan-line { display: grid; grid-template-columns: 1fr 11rem 19rem; gap: .5rem 1rem; align-items: start; padding-block: .85rem; border-bottom: 1px solid var(--border) }
+.plan-line > *, .plan-line li { margin-block: 0 }
+.plan-line ul { font-size: .9em }
+
+@media (max-width: 64rem) {
+  .plan-line { grid-template-columns: 1fr }
+}
 
 /* People */
 .inviter small { display: block }

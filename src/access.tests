@@ -1,4 +1,4 @@
-import calls { Edit }
+import calls { Edit, Seen }
 import server/access_test { Customer }
 import server/request_search
 import server/scenarios { anonymous }
@@ -75,7 +75,7 @@ test "a manager can't tell that another branch has its own ranges" with scenario
     firm.file("2026-11", 25_000, 0, [firm.refit()])
     firm.file_york("2026-11", 25_000, 0, [firm.refit()])
     own = Setting { line_id: firm.wages, range: range(24_000, 33_000) }
-    call = Server.ranges.set(firm.leeds, period("2026-11"), [own], Effect {
+    call = Server.ranges.set(firm.leeds, Seen.of(0), period("2026-11"), [own], Effect {
       newly_flagged: 0,
       cleared: 1,
     })

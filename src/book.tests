@@ -11,7 +11,7 @@ import ./branches
 import ./corrections { Correction }
 import ./explanations { Proposal }
 import ./filing { Sheet, SheetRow }
-import ./firm { Firm, new_firm }
+import ./firm { Firm, new_firm, revision_of }
 import ./home
 import ./main { play }
 import ./model {
@@ -90,7 +90,11 @@ fn play_both(steps: [Step]) {
       both.take_step(step)
       both.compare_returns()
       both.compare_queue()
-      for place in Place.all { both.compare_to_do_list(place) }
+      for place in Place.all {
+        both.compare_ranges(place)
+        both.compare_to_do_list(place)
+      }
+
       for when in all_months() {
         both.compare_board(when)
         both.compare_download(when)
@@ -282,7 +286,8 @@ fn Both.set_own(edit self, place: Place, first: Int, until: Int?, choices: [Choi
   })
 
   // The server refuses the change unless its own counts are these.
-  call = Server.ranges.set(@branch_id(place), period, settings, @effect_of(next))
+  revision = revision_of(@firm.office, @branch_id(place))
+  call = Server.ranges.set(@branch_id(place), revision, period, settings, @effect_of(next))
   @follow(@firm.office.post_call(call), if chosen.is_empty() { none } else { next })
 }
 
@@ -308,6 +313,20 @@ fn Both.close(edit self, place: Place, last: Int) {
 }
 
 // ## Comparisons
+
+fn Both.compare_ranges(self, place: Place) {
+  shown = @firm.office.send(Server.ranges.show(@branch_id(place)))
+  for item in Item.all {
+    for when in all_months() {
+      (spot, it) = (Spot { place, when, item }, month_at(when))
+      spans = shown.lines[Int(item)].spans.filter(
+        span => (span.first_month else it) <= it <= (span.last_month else it)
+      )
+      expect spans.map(span => (span.range, span.is_own))
+        == [(range_of(item, @model.normal(spot)), @model.own_ranges.has(spot))]
+    }
+  }
+}
 
 fn Both.compare_returns(self) {
   for place in Place.all {

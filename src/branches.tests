@@ -11,13 +11,13 @@ test "head office adds a branch, renames it and closes it" with scenarios, test_
     tab.type("Name", "Leds")
     tab.type("First return", "November 2026")
     tab.click("Add branch")
-    expect tab.texts(css("tbody td")) == ["Leds", "Nov 2026", "Still open", "Edit"]
+    expect tab.texts(css("tbody td")) == ["Leds", "Nov 2026", "Still open", "Ranges Edit"]
 
     tab.click("Edit Leds")
     tab.type("Name", "Leeds")
     tab.type("Last return", "February 2027")
     tab.click("Save")
-    expect tab.texts(css("tbody td")) == ["Leeds", "Nov 2026", "Feb 2027", "Edit"]
+    expect tab.texts(css("tbody td")) == ["Leeds", "Nov 2026", "Feb 2027", "Ranges Edit"]
   })
 }
 

@@ -89,6 +89,10 @@ pub fn Firm.set_normal_refunds(self, start: Str, normal: Range) {
   change_range(@office, 1, start, normal)
 }
 
+pub fn revision_of(office: TestClient, branch_id: Str) -> Seen<Int> {
+  Seen.of(office.send(Server.ranges.show(branch_id)).revision)
+}
+
 // Someone sets a branch's ranges for some months.
 pub fn set_ranges(
   office: TestClient,
@@ -98,7 +102,15 @@ pub fn set_ranges(
   settings: List<Setting>,
 ) {
   told = office.send(Server.ranges.preview(branch_id, period(first, last), settings))
-  office.send(Server.ranges.set(branch_id, period(first, last), settings, told))
+  office.send(
+    Server.ranges.set(
+      branch_id,
+      revision_of(office, branch_id),
+      period(first, last),
+      settings,
+      told,
+    )
+  )
 }
 
 // Head office gives Leeds its own range for wages, or with none puts it back on the firm's.

@@ -106,7 +106,9 @@ test "an explanation is either accepted or closed, if both are tried at once" wi
     own = Setting { line_id: firm.wages, range: range(27_000, 33_000) }
     attempts = [
       firm.rae.new_call(Server.review.accept(firm.leeds, 1)),
-      firm.office.new_call(Server.ranges.set(firm.leeds, period("2026-11"), [own], effect(1, 1))),
+      firm.office.new_call(
+        Server.ranges.set(firm.leeds, Seen.of(0), period("2026-11"), [own], effect(1, 1))
+      ),
     ]
 
     replies = tasks.map_index(attempts.size, i => attempts[i].send())
@@ -146,7 +148,9 @@ test "nothing is saved if the counts have changed since head office was told the
     firm.file("2026-11", 20_000, 0)
     own = Setting { line_id: firm.wages, range: range(27_000, 33_000) }
     for call in [
-      firm.office.new_call(Server.ranges.set(firm.leeds, period("2026-11"), [own], effect(0, 0))),
+      firm.office.new_call(
+        Server.ranges.set(firm.leeds, Seen.of(0), period("2026-11"), [own], effect(0, 0))
+      ),
       firm.office.new_call(
         Server.lines.change_range(firm.seen_refunds(), month("2026-11"), range(1, 2), effect(0, 0))
       ),
@@ -177,8 +181,9 @@ test "nobody clears a flag by changing a range, at a branch where they've filed"
     expect change_range(ann, 1, "2026-11", range(0, 1_000)) fails e and e.message == refusal
 
     // It's no different if she doesn't ask what it would do.
-    expect ann.send(Server.ranges.set(firm.leeds, period("2026-11"), both, effect(1, 1))) fails e
-      and e.message == refusal
+    expect ann.send(
+      Server.ranges.set(firm.leeds, Seen.of(0), period("2026-11"), both, effect(1, 1))
+    ) fails e and e.message == refusal
     wider = Server.lines.change_range(
       firm.seen_refunds(),
       month("2026-11"),

@@ -1,3 +1,4 @@
+import tasks
 import test_tabs { css }
 import server/scenarios { power_loss, start }
 import ../share/amounts { Amount, Number, Range, range }
@@ -90,9 +91,16 @@ test "only head office sets ranges, for real lines and months that are near and 
     firm = new_firm("2026-10")
     wages = Setting { line_id: firm.wages, range: range(1, 2) }
     for caller in [firm.ann, firm.bo, firm.rae] {
-      call = Server.ranges.set(firm.leeds, period("2026-11"), [copy wages], no_effect)
+      call = Server.ranges.set(firm.leeds, Seen.of(0), period("2026-11"), [copy wages], no_effect)
       expect caller.post_call(call).status() == 403
     }
+
+    backward = `{"first_month":"2026-12","last_month":"2026-11"}`
+    reply = firm.office.post(
+      "/_calls/ranges/preview",
+      "\{\"branch_id\":\"{firm.leeds}\",\"settings\":[],\"period\":{backward}\}",
+    )
+    expect reply.status() == 400 and reply.contains("The last month can't be before the first.")
 
     too_far = "Choose a month within ten years of this one."
     for (first, last) in [("2017-02", "2026-11"), ("2026-11", "2037-04"), ("2026-11", "9999-12")] {
@@ -155,4 +163,72 @@ test "every screen shows a branch's own range, and says that it is" with scenari
       "Normally £0 to £800 (branch's own)",
     ]
   })
+}
+
+test "one screen has all of a branch's ranges, and changes several lines at once"
+    with scenarios, test_tabs {
+  play(() => {
+    firm = new_firm()
+    firm.file("2026-12", 20_000, 0)
+    firm.set_own_wages("2026-11", none, range(19_000, 33_000))
+    firm.set_normal_refunds("2027-02", range(0, 600))
+    tab = firm.office.open_tab("/set-up/branches")
+    tab.click("Ranges for Leeds")
+    for (label, text) in [
+      ("First month", "December 2026"),
+      ("Last month", "November 2026"),
+      ("Change to Wages", "Its own range"),
+      ("Lowest for Wages", "£35,000"),
+      ("Highest for Wages", "45000"),
+      ("Change to Refunds", "Its own range"),
+      ("Lowest for Refunds", "900"),
+      ("Highest for Refunds", "0"),
+    ] {
+      tab.type(label, text)
+    }
+
+    tab.click("Change ranges")
+    expect tab.texts(css(".field-error")) == [
+      "The last month can't be before the first.",
+      "The lowest figure can't be above the highest.",
+    ]
+
+    tab.type("Last month", "December 2026")
+    tab.type("Highest for Refunds", "900")
+    tab.click("Change ranges")
+    expect tab.has_text(css("dialog.confirm"), "newly flag 2 filed figures, and clear 0 flags.")
+    tab.click("Save the change")
+
+    tab.type("Change to Wages", "The firm's range")
+    tab.click("Change ranges")
+    tab.click("Save the change")
+    expect tab.texts(css(".plan li")) == [
+      "Until Oct 2026: £18,000 to £22,000",
+      "Nov 2026 only: £19,000 to £33,000 (branch's own)",
+      "Dec 2026 only: £35,000 to £45,000 (branch's own)",
+      "Jan 2027 to Feb 2027: £19,000 to £33,000 (branch's own)",
+      "From Mar 2027: £18,000 to £22,000",
+      "Until Nov 2026: £0 to £500",
+      "Dec 2026 only: £900 to £900 (branch's own)",
+      "Jan 2027 only: £0 to £500",
+      "From Feb 2027: £0 to £600",
+    ]
+  })
+}
+
+test "if two people change a branch's ranges at once, neither overwrites the other unseen"
+    with scenarios {
+  simulate(only: [], () => play(() => {
+    firm = new_firm("2026-10")
+    offered = [range(1, 2), range(3, 4)]
+    replies = tasks.map_index(offered.size, i => {
+      own = Setting { line_id: firm.wages, range: offered[i] }
+      call = Server.ranges.set(firm.leeds, Seen.of(0), period("2026-10"), [own], no_effect)
+      firm.office.post_call(call)
+    })
+
+    expect replies.count(reply => reply.contains("changed since you saw it")) == 1
+    expect normal_wages(firm)[0] == offered[if replies[0].status() == 200 { 0 } else { 1 }]
+    expect firm.changes_recorded() == 1
+  }))
 }

@@ -16,6 +16,7 @@ import ./line_screen
 import ./lines_screen
 import ./people_screen
 import ./range_log_screen
+import ./ranges_screen
 import ./reset_screens
 import ./return_screen
 import ./sign_in { SignInForm }

@@ -29,7 +29,7 @@ view BranchesScreen() at "/set-up/branches" in SetUp {
     column("name", "Branch"),
     column("first_month", "Reports from"),
     column("last_month", "Until"),
-    data_table.actions_column("Changes", width: 90),
+    data_table.actions_column("Changes", width: 170),
   ]
   live table = data_table.table(@listed.map(row_for), row => row.id, @columns, default_sort: "name")
   var is_adding = false
@@ -46,9 +46,18 @@ view BranchesScreen() at "/set-up/branches" in SetUp {
         "name" => <strong>{row.name}</strong>
         "first_month" => { {months.short(row.first_month)} }
         "last_month" => { {row.last_month.map(months.short) else "Still open"} }
-        else => <button class="small" aria-label="Edit {row.name}" on.click={@editing_id = row.id}>
-          "Edit"
-        </button>
+        else => <div class="row">
+          <a
+            class="button small"
+            aria-label="Ranges for {row.name}"
+            href="/set-up/branches/{row.id}/ranges"
+          >
+            "Ranges"
+          </a>
+          <button class="small" aria-label="Edit {row.name}" on.click={@editing_id = row.id}>
+            "Edit"
+          </button>
+        </div>
       }
     }
   </data_table.Table>

@@ -29,7 +29,8 @@ view LinesScreen() at "/set-up/lines" in SetUp {
   <title>"Lines and ranges"</title>
   <div class="row">
     <p class="muted">
-      "Every branch reports these each month. A figure outside its range needs a reason."
+      "Every branch reports these each month. A figure outside its range needs a reason. These are the firm's ranges, and a branch can have "
+      <a href="/set-up/branches">"its own"</a>"."
     </p>
     <button class="primary end" on.click={@is_adding = true}>"Add a line"</button>
   </div>
