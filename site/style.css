@@ -74,6 +74,7 @@ h3 > a:hover { text-decoration: underline }
 .changer small { display: block }
 .plan { max-width: 62rem }
 .plan > .range-fields { max-width: 30rem }
+.suggest { align-items: end }
 .plan-line { display: grid; grid-template-columns: 1fr 11rem 19rem; gap: .5rem 1rem; align-items: start; padding-block: .85rem; border-bottom: 1px solid var(--border) }
 .plan-line > *, .plan-line li { margin-block: 0 }
 .plan-line ul { font-size: .9em }

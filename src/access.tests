@@ -153,4 +153,5 @@ fn set_up_branch(name: Str) -> Customer {
 
 const head_office_routes: List<Text> = [
   "/_calls/people/*", "/_calls/branches/*", "/_calls/lines/*", "/_calls/ranges/*",
+  "/_calls/suggestions/*",
 ]

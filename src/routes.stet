@@ -20,6 +20,7 @@ import ./reset
 import ./returns
 import ./review
 import ./state { database }
+import ./suggestions
 import ./trends
 
 // To keep one user from filling the server, add `calls_per_tenant` (`stet doc OVERLOAD`).
@@ -46,6 +47,7 @@ pub fn add(edit router: backend.Router) {
   reset.add_routes(edit router)
   returns.add_routes(edit router)
   review.add_routes(edit router)
+  suggestions.add_routes(edit router)
   trends.add_routes(edit router)
   router.read("GET /downloads/:month", board.download)
   backend.add_sign_out(edit router, database)

@@ -1,12 +1,14 @@
 // Where head office sees all of one branch's ranges, and gives it its own.
 import calls
 import editing { Draft }
+import locale
 import widgets/toasts
 import ../../share/amounts { Range }
 import ../../share/months { Month }
 import ../../share/own_ranges { Period, Setting }
 import ../../src/account
 import ../../src/ranges { LineRanges }
+import ../../src/suggestions { Percent, Suggestion }
 import ./amount_fields { AmountField }
 import ./form_parts { MonthOptions, confirm_range_change }
 import ./labels { months_text, normal_text }
@@ -33,12 +35,32 @@ view RangesScreen(branch_id: Text) at "/set-up/branches/{branch_id}/ranges" in S
     rows: @shown.lines.map(line => PlanRow { line_id: line.id }),
   }))
 
+  var percent: Percent = 10
+  var suggested: List<Suggestion> = []
+
+  fn suggest() {
+    first_month = @draft.period.first_month.value() else return
+    fresh = await Server.suggestions.for_branch(branch_id, first_month, @percent)
+    for Suggestion { line_id, range } in fresh {
+      at = @draft.rows.find_where(row => row.line_id.value() == line_id) else continue
+      earlier = @suggested.first_where(it => it.line_id == line_id)?.range
+      if range is some(own) {
+        @draft.rows[at].choice.set(:own(own))
+      } else if earlier is some(stale) and @draft.rows[at].choice.value() == some(:own(stale)) {
+        @draft.rows[at].choice.set(:leave)
+      }
+    }
+
+    @suggested = fresh
+  }
+
   // Returns whether it was saved.
   fn save(plan: Plan) -> Bool {
     settings = settings_in(plan)
     effect = await Server.ranges.preview(branch_id, plan.period, settings)
     if not await confirm_range_change(effect) { return false }
     await Server.ranges.set(branch_id, @decision.seen, plan.period, settings, effect)
+    @suggested = []
     toasts.show("The ranges for {@shown.branch_name} have been saved.", kind: :success)
     true
   }
@@ -57,6 +79,16 @@ view RangesScreen(branch_id: Text) at "/set-up/branches/{branch_id}/ranges" in S
     on.submit={if await save(form) { form.reset() }}
   >
     <PeriodFields period={edit @draft.period} this_month={@me.this_month}/>
+    <div class="row suggest">
+      <label>
+        "Plus and minus"
+        <select value={edit @percent}>
+          for choice in 1..=100 { <option value="{choice}">"{choice}%"</option> }
+        </select>
+      </label>
+      <button type="button" on.click={await suggest()}>"Suggest from history"</button>
+    </div>
+    <SuggestionNote suggested={@suggested} lines={@shown.lines}/>
     if @shown.lines.is_empty() { <p class="muted">"There are no lines yet."</p> }
     <div>
       for i, row in @draft.rows {
@@ -66,7 +98,15 @@ view RangesScreen(branch_id: Text) at "/set-up/branches/{branch_id}/ranges" in S
     </div>
     <footer>
       <button class="primary">"Change ranges"</button>
-      <button type="button" on.click={form.reset()}>"Clear"</button>
+      <button
+        type="button"
+        on.click={
+          form.reset()
+          @suggested = []
+        }
+      >
+        "Clear"
+      </button>
     </footer>
   </form>
 }
@@ -90,6 +130,21 @@ view PeriodFields(edit period: Draft<Period>, this_month: Month) {
       </select>
     </label>
   </fieldset>
+}
+
+view SuggestionNote(suggested: [Suggestion], lines: [LineRanges]) {
+  left_out = lines.filter(line => suggested.any(it => it.line_id == line.id and it.range is none))
+
+  <p class="muted suggested" role="status">
+    if suggested.is_empty() {
+      "This fills in a range around the median of each line's latest six figures before the first month."
+    } else {
+      "Nothing has been saved yet."
+    }
+    if not left_out.is_empty() {
+      " There's no suggestion for {locale.list(left_out.map(line => line.name))}. A line needs three earlier figures, and a range that isn't too large."
+    }
+  </p>
 }
 
 view PlanLine(line: LineRanges, edit choice: Draft<Choice>) {
