@@ -22,6 +22,7 @@
 .amount input { min-width: 0; text-align: end; font-variant-numeric: tabular-nums }
 .range-fields { display: grid; grid-template-columns: 1fr 1fr; gap: .25rem .75rem; align-items: start }
 .range-fields > .field-error { grid-column: 1 / -1 }
+.range-fields > fieldset:has(.field-error) .amount { border-color: var(--destructive) }
 
 /* A standing or a stage has the same color wherever it's shown. Flags are amber or red. */
 .is-normal, .is-run_out, .is-withdrawn, .is-no_longer_needed { --tone: var(--muted-foreground); --tone-soft: var(--secondary) }
@@ -76,6 +77,9 @@ h3 > a:hover { text-decoration: underline }
 .plan > .range-fields { max-width: 30rem }
 .suggest { align-items: end }
 .plan-line { display: grid; grid-template-columns: 1fr 11rem 19rem; gap: .5rem 1rem; align-items: start; padding-block: .85rem; border-bottom: 1px solid var(--border) }
+.plan-line:last-child { border-bottom: 0; padding-bottom: 0 }
+.plan-line > .range-fields { grid-template-columns: repeat(2, minmax(0, 1fr)) }
+.plan-line input { width: 100% }
 .plan-line > *, .plan-line li { margin-block: 0 }
 .plan-line ul { font-size: .9em }
 
