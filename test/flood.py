@@ -1,6 +1,7 @@
 #!/usr/bin/env python3
 # One manager sends the built server the largest explanations that it takes, until it refuses them,
-# and another clears as many flags as they can.
+# and another clears as many flags as they can. Head office gives a third branch a range of its own
+# for every line and month.
 # A reviewer's screens have to go on working, within the memory that a request is allowed.
 from driver import invited, months_ago, running_server
 
@@ -62,6 +63,35 @@ def flood_with_corrections(office):
     assert len(office.call("returns/show", branch_id=branch, month=month)["versions"]) == 500
 
 
+def flood_with_ranges(office):
+    month = months_ago(1)
+    branch = office.call("branches/add", name="\x03" * 100, first_month=month)
+    lines = [line["id"] for line in office.call("lines/list")]
+    cy = invited(office, LONGEST_NAME, "cy@example.com", {"role": "manager", "branch_id": branch})
+    for high in range(2, 502):
+        terms = {"range": {"low": 2, "high": high}, "first_month": month, "last_month": month}
+        proposal = {"line_id": lines[0], "reason": LONGEST_REASON, "terms": terms}
+        cy.call("explanations/send", branch_id=branch, follows=None, proposal=proposal)
+    blank = [{"line_id": line, "amount": None} for line in lines]
+    typed = [{"line_id": line, "amount": 2 if line == lines[0] else 1} for line in lines]
+    change = {"was": {"rows": blank}, "now": {"rows": typed}}
+    cy.call("filing/file", branch_id=branch, month=month, change=change, proposals=[])
+
+    # The change for the filed month clears its flag, and so closes all 500 explanations.
+    for done, count in enumerate(range(-120, 121)):
+        period = {"first_month": months_ago(count), "last_month": months_ago(count)}
+        settings = [{"line_id": line, "range": {"low": -10**12, "high": 10**12 - done}} for line in lines]
+        told = {"newly_flagged": 0, "cleared": 1 if count == 1 else 0}
+        revision = done * len(lines)
+        office.call("ranges/set", branch_id=branch, revision=revision, period=period, settings=settings, told=told)
+
+    assert [len(line["spans"]) for line in office.call("ranges/show", branch_id=branch)["lines"]] == [243] * 30
+    assert len(office.call("range_log/list", query={"page_size": 1000})["rows"]) == 241
+    listed = cy.call("explanations/list", query={"page_size": 1000})["page"]["rows"]
+    assert [row["stage"] for row in listed] == ["no_longer_needed"] * 500
+
+
 with running_server() as head_office:
     flood_with_explanations(head_office)
     flood_with_corrections(head_office)
+    flood_with_ranges(head_office)
