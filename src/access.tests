@@ -8,7 +8,7 @@ import ../share/months { month }
 import ../share/own_ranges { Setting, period }
 import ./account { signed_in }
 import ./filing { Sheet, SheetRow }
-import ./firm { file_as, new_firm, proposal }
+import ./firm { change_range, file_as, new_firm, proposal, set_ranges }
 import ./main { play }
 import ./people { Job, invited }
 import ./branches
@@ -74,12 +74,9 @@ test "a manager can't tell that another branch has its own ranges" with scenario
     firm = new_firm()
     firm.file("2026-11", 25_000, 0, [firm.refit()])
     firm.file_york("2026-11", 25_000, 0, [firm.refit()])
+    told = Effect { newly_flagged: 0, cleared: 1 }
     own = Setting { line_id: firm.wages, range: range(24_000, 33_000) }
-    call = Server.ranges.set(firm.leeds, Seen.of(0), period("2026-11"), [own], Effect {
-      newly_flagged: 0,
-      cleared: 1,
-    })
-
+    call = Server.ranges.set(firm.leeds, Seen.of(0), period("2026-11"), [copy own], told)
     _ = worlds.secretly(
       owner: firm.office,
       outsiders: [firm.bo, anonymous()],
@@ -90,6 +87,9 @@ test "a manager can't tell that another branch has its own ranges" with scenario
       _ = firm.bo.post_call(Server.returns.show(branch_id, month("2026-11")))
       _ = firm.bo.post_call(Server.returns.form_for(branch_id, month("2026-11")))
       _ = firm.bo.post_call(Server.trends.history(branch_id, firm.wages))
+      _ = firm.bo.post_call(
+        Server.ranges.set(branch_id, Seen.of(0), period("2026-11"), [copy own], told)
+      )
     }
   })
 }
@@ -101,7 +101,11 @@ test "no request breaks a rule or panics" (seed: request_search.Seed) with scena
 
 fn play_with_a_line(scene: fn()) {
   play(() => {
-    _ = signed_in("admin").send(Server.lines.add("Wages", :pounds, range(0, 100)))
+    office = signed_in("admin")
+    _ = office.send(Server.lines.add("Wages", :pounds, range(0, 100)))
+
+    // Each branch's set-up then sees the same line.
+    change_range(office, 0, "2027-07", range(0, 150))
     scene()
   })
 }
@@ -137,6 +141,8 @@ fn set_up_branch(name: Str) -> Customer {
   _ = manager.send(Server.explanations.send(branch_id, none, planned))
   revised = proposal(line_id, range(400, 600), "2027-05", "2027-06", "{name} will have a big sale")
   _ = manager.send(Server.explanations.send(branch_id, 2, revised))
+  set_ranges(office, branch_id, "2027-05", "2027-06", [Setting { line_id, range: range(0, 450) }])
+  change_range(office, 0, "2027-07", range(0, 150))
 
   Customer {
     people: [manager],
