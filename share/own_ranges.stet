@@ -56,5 +56,6 @@ fn overwritten(changes: [OwnChange], period: Period, range: Range?) -> List<OwnC
   // What was set for the month after the last one takes up again there.
   next = months.plus(last, 1)
   kept.insert(0, OwnChange { start: next, range: range_in(changes, next) })
-  changes.filter(change => change.start > next) + kept
+  later = changes.find_where(change => change.start <= next) else changes.size
+  changes[..later] + kept
 }

@@ -94,6 +94,11 @@ pub fn check_may_review(user: User) {
   }
 }
 
+// A change of range asks this in place of taking `Staff`, since its proofs need to know the user.
+pub fn check_may_set_up(user: User) {
+  if not may_set_up(user) { fail calls.forbidden("That's for head office.") }
+}
+
 // Gives the book to someone who is about to decide an explanation, or mark a correction as seen.
 pub fn book_to_review(db: State, user: User, branch_id: Str) -> Book {
   claim succeeds

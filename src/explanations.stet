@@ -50,6 +50,13 @@ export mutation send(
     }
   }
 
+  // Any that it adds is waiting.
+  claim every key: (Text, Int) {
+    if succeeds and (old db).explanations.row(key) is none {
+      db.explanations.row(key) is none or is_just_sent(db, key, user.id)
+    }
+  }
+
   book = access.own_book(db, user, branch_id)
   book.check_has_line(proposal.line_id)
 
@@ -118,7 +125,7 @@ pub spec fn only_sends(before: State, after: State, branch_id: Text, author_id: 
   }
 }
 
-spec fn is_just_sent(db: State, key: (Text, Int), author_id: Str) -> Bool {
+pub spec fn is_just_sent(db: State, key: (Text, Int), author_id: Str) -> Bool {
   db.explanations.row(key) is some(stored)
     and stored.owner == key.0
     and stored.read(private_rows.read_as(stored.owner)) is some(sent)

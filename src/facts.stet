@@ -40,6 +40,8 @@ pub spec fn is_normal(db: State, branch_id: Text, figure: Figure) -> Bool {
 
 // The branch's own range for that month, or the firm's if there's none.
 pub spec fn normal_range(db: State, branch_id: Text, line_id: Text, month: Month) -> Range? {
+  opaque
+
   line = try db.lines.row(line_id)
   own_range(db, branch_id, line_id, month) else line.normal.in_month(month)
 }
@@ -128,8 +130,31 @@ pub spec fn is_cleared(before: State, after: State, branch_id: Text, figure: Fig
 
 // Whether the ranges in `after` clear a flag at a branch that the account has had a hand in.
 pub spec fn clears_own_flag(before: State, after: State, branch_id: Text, user_id: Str) -> Bool {
+  opaque
+
   has_contributed(before, branch_id, user_id)
     and any figure: Figure { is_cleared(before, after, branch_id, figure) }
+}
+
+// Whether new ranges clear the last flagged figure that a waiting explanation includes, and it
+// doesn't run past the change's last month.
+pub spec fn is_needless(
+  before: State,
+  after: State,
+  branch_id: Text,
+  waiting: Explanation,
+  last_month: Month?,
+) -> Bool {
+  waiting.status == :waiting
+    and (if last_month is some(last) { waiting.terms.last_month <= last })
+    and (any it: Figure {
+      includes(waiting, it) and is_cleared(before, after, branch_id, it)
+    })
+    and every it: Figure {
+      if includes(waiting, it) and is_filed(after, branch_id, it) {
+        not is_flagged(after, branch_id, it)
+      }
+    }
 }
 
 // Whether a filing has the same lines as the one that it corrects, if there is one.

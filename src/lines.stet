@@ -2,9 +2,12 @@
 import calls { Edit, Seen }
 import server/backend { Now, Staff, Tx, User }
 import ../share/amounts { Range, Unit }
+import ../share/flags { Figure }
 import ../share/months { Month }
 import ../share/normal { Normal }
 import ../share/own_ranges { Period, Setting }
+import ./access
+import ./facts
 import ./inputs
 import ./range_changes
 import ./records { Effect, RangeChange }
@@ -78,7 +81,7 @@ export query preview_range(
 }
 
 export mutation change_range(
-  staff: Staff,
+  user: User,
   edit db: State,
   edit tx: Tx,
   seen: Seen<Line>,
@@ -96,11 +99,35 @@ export mutation change_range(
 
   claim if succeeds { db.lines.differs_only_at((old db).lines, id) }
   claim identical(db.own_ranges, (old db).own_ranges)
+  claim if succeeds {
+    db.range_log.row((old db).range_log.size() + 1) is some(logged)
+      and logged.effect == told
+      and logged.change.branch_id is none
+      and logged.change.period.first_month == start
+      and logged.change.period.last_month is none
+      and logged.change.settings.size == 1
+      and (logged.change.settings[0].line_id, logged.change.settings[0].range) == (id, some(range))
+  }
 
+  // It closes nothing unless the range is new.
+  claim every key: (Text, Int) {
+    if succeeds and db.lines.row(id)?.normal == (old db).lines.row(id)?.normal {
+      identical(db.explanations.row(key), (old db).explanations.row(key))
+    }
+  }
+
+  access.check_may_set_up(user)
   _ = unchanged(db, seen)
   before = copy db
   change = write_range(edit db, tx.now, seen.value.id, start, range)
-  range_changes.conclude(User.of_staff(staff), before, edit db, tx.now, change, told)
+  spec is_same = db.lines.row(id)?.normal == before.lines.row(id)?.normal
+  prove every branch_id: Text {
+    every it: Figure {
+      not (is_same and facts.is_cleared(before, db, branch_id, it))
+    }
+  }
+
+  range_changes.conclude(user, before, edit db, tx.now, change, told)
 }
 
 fn write_range(edit db: State, now: Moment, id: Str, start: Month, range: Range) -> RangeChange {

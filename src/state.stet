@@ -372,11 +372,10 @@ fn has_no_lapsed_invitation(db: State, accounts: members.Members) -> Bool {
 }
 
 fn clears_own_flag(before: State, after: State, reader: Reader, user_id: Str) -> Bool {
-  claim if result { facts.clears_own_flag(before, after, reader.owner, user_id) }
-  claim if before.branches.row(reader.owner) is not none
-      and after.branches.row(reader.owner) is not none {
-    result == facts.clears_own_flag(before, after, reader.owner, user_id)
-  }
+  claim result
+    == (before.branches.row(reader.owner) is not none
+      and after.branches.row(reader.owner) is not none
+      and facts.clears_own_flag(before, after, reader.owner, user_id))
 
   if not (before.branches.has(reader.owner) and after.branches.has(reader.owner)) { return false }
   was = Book.load(before, reader)
