@@ -201,6 +201,24 @@ test "nobody clears a flag by changing a range, at a branch where they've filed"
   })
 }
 
+test "the form shows that refusal, and keeps what was typed" with scenarios, test_tabs {
+  play(() => {
+    firm = new_firm()
+    tab = promote_ann(firm).open_tab("/set-up/branches/{firm.leeds}/ranges")
+    tab.type("First month", "November 2026")
+    tab.type("Change to Refunds", "Its own range")
+    tab.type("Lowest for Refunds", "0")
+    tab.type("Highest for Refunds", "1000")
+    tab.click("Change ranges")
+    expect tab.has_text(css("form"), "so a colleague has to do it.")
+
+    tab.type("First month", "December 2026")
+    tab.click("Change ranges")
+    tab.click("Save the change")
+    expect tab.is_visible("From Dec 2026: £0 to £1,000 (branch's own)")
+  })
+}
+
 test "nor do they by going back to the firm's range, once they've widened that" with scenarios {
   play(() => {
     firm = new_firm()

@@ -288,3 +288,20 @@ test "text that isn't an amount stops the form" with scenarios, test_tabs {
     expect firm.standings("2026-11") fails e and e.kind is :not_found
   })
 }
+
+test "a manager is asked before their figure replaces a colleague's" with scenarios, test_tabs {
+  play(() => {
+    firm = new_firm()
+    firm.file("2026-11", 20_000, 0)
+    tab = firm.ann.open_tab("/branches/{firm.leeds}/returns/2026-11/file")
+    tab.type("Wages", "£19,000")
+    firm.file("2026-11", 21_000, 0)
+    wait(5s)
+    tab.click("Correct return")
+    expect tab.value("Wages") == "£19,000" and tab.is_visible("Keep mine")
+    tab.click("Use theirs")
+    expect tab.value("Wages") == "21,000"
+    filed = firm.ann.send(Server.returns.show(firm.leeds, month("2026-11"))).readings
+    expect filed[0].figure.amount == 21_000
+  })
+}
