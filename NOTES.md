@@ -35,13 +35,14 @@ Each has the answer that the app gives today.
 - A filed return can be corrected at any time. Its history shows who changed what.
 - A correction *clears a flag* when it changes a figure that was flagged just before it into one that's normal or covered. That's judged once, as it's saved, so corrections from before the app recorded this aren't listed. The corrected figure isn't flagged, and needs no reason.
 - Each cleared flag is an item under "Corrected after a flag", oldest first, whatever happens later to the figure, its ranges, its line or its branch. Marking one as seen is final, and applies to that item alone. The return's history then shows who saw it and when. There's no limit on how many may be unseen.
-- Figures have up to two decimal places and may be negative. An amount can be typed with its line's own unit sign, as £700, and no other. One that's filled in for you reads 24,000 or 24,000.50.
+- Figures have up to two decimal places and may be negative. An amount can be typed with its line's own unit sign, as £700, and no other. One that's filled in for you reads 24,000 or 24,000.50. A decimal comma is accepted only from a browser whose language isn't English.
 - Head office chooses the month that a new range for the firm starts in, and earlier months keep the range that they had. It replaces any change to the firm's that was set for a later month, and leaves branches' own ranges alone.
 - Head office can give a branch its own range for a line, or put it back on the firm's, from a first month to an optional last one. That overwrites just those months, or all later ones if there's no last. An own range replaces the firm's even if it's narrower, and screens say when a range is the branch's own. Several lines can be changed for the same months at once, and all are saved or none.
-- "Suggest from history" fills in that form and saves nothing. For each line in use, it takes the median of the branch's latest six figures before the first month, flagged or not. The range is that, plus and minus 1 to 100 percent of its size, rounded outward to two decimals. A line gets none if it has under three figures, or the range would exceed the allowed amounts.
+- Only head office opens the screen of a branch's ranges, which has retired lines too. The download has the range that applies to each row, and doesn't say whose it is.
+- "Suggest from history" fills in that screen's form and saves nothing. For each line in use, it takes the median of the branch's latest six figures before the first month, flagged or not. The range is that, plus and minus 1 to 100 percent of its size, rounded outward to two decimals. A line gets none if it has under three figures, or the range would exceed the allowed amounts.
 - Before any range is changed, head office is told how many filed figures it would newly flag, and how many flags it would clear. If either count is different by the time that they confirm, nothing is saved and they're asked to try again. The same goes if a colleague has changed that line, or that branch's own ranges.
 - A change of range judges filed figures again, and the branch owes a reason for any that now needs one. Accepted explanations stay as agreed. The flags that it clears aren't queued.
-- If a change of range leaves a waiting explanation with no flagged figure, where it had one, that's closed as "No longer needed". It's then out of the queue, covers nothing, is nobody's reason, and can't be revised. One that runs past the change's last month stays waiting, as does one that includes a figure that the change newly flags.
+- If a change of range leaves a waiting explanation with no flagged figure, where it had one, that's closed as "No longer needed". It's then out of the queue, covers nothing, is nobody's reason, and can't be revised. One that runs past the change's last month stays waiting, as does one that includes a figure that the change newly flags. One that's left waiting with no flagged figure is labelled like one that was sent in advance.
 - The record of range changes has who, when, the branch or the whole firm, the lines, months and new ranges, and both counts, newest first. A new line's first range isn't in it, nor are changes from before the app kept it.
 - An explanation can be sent in advance, or for months that have passed. It's in the queue while it waits, even if it has no flagged figure.
 - An explanation lasts up to 24 months, and can then be extended by a new review. A reviewer can't take back an acceptance.

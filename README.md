@@ -1,6 +1,6 @@
 # Explain It Once
 
-Monthly branch returns, in which an accepted explanation keeps covering an odd figure for an agreed range and time. Head office sets each line's normal range. A manager is asked for a reason as soon as they type a figure that needs one. A reviewer sees only fresh surprises, explanations that have run out and corrections that cleared a flag, and decides on each explanation beside its chart. NOTES.md has the rules, and the questions that are still open.
+Monthly branch returns, in which an accepted explanation keeps covering an odd figure for an agreed range and time. Head office sets each line's normal range, and can give a branch its own for some months, under Set-up, Branches, Ranges. A manager is asked for a reason as soon as they type a figure that needs one. A reviewer sees only fresh surprises, explanations that have run out and corrections that cleared a flag, and decides on each explanation beside its chart. NOTES.md has the rules, and the questions that are still open.
 
     ADMIN_EMAIL=you@example.com ADMIN_PASSWORD=a-long-password stet run --watch
 
@@ -16,10 +16,14 @@ These are proved for every mutation, and the store also checks each change again
 - An explanation is about a real line, starts out waiting, is decided at most once, and is never widened, extended, reworded or deleted.
 - Only a reviewer or head office accepts or returns one, or marks a correction as seen, and never from an account that has filed, corrected or explained anything for that branch.
 - Only a correction that cleared a flag is marked as seen. That's done once, in the reviewer's own name, and never undone.
-- Only head office changes lines, ranges, branches, who manages which, and who is recorded as having invited whom. The same for roles and accounts is only tested.
+- Only head office changes lines, the firm's ranges, a branch's own ranges, branches, who manages which, and who is recorded as having invited whom. The same for roles and accounts is only tested.
+- Nobody clears a flag by changing a range, at a branch where their account has filed, corrected or explained anything.
+- Every change of range adds to the record of them, in its maker's name and with its time. An entry is never changed or removed. Only a change of range closes an explanation as "No longer needed".
 - No line or branch is deleted, a line keeps its unit, and a manager is only given a branch that exists.
 
-It's also proved that a saved filing has the month that was asked for and the figures that the server answers with, and that a new normal range is saved from its month on, leaving earlier months and other lines alone. An explanation that's sent by itself is saved with the line, terms and reason that were given, and accepting or returning one does just that, to just that one. So does marking a correction as seen. Merging two people's corrections is only tested. The limits on how much a branch can send in are checked on every change.
+It's also proved that a saved filing has the month that was asked for and the figures that the server answers with, and that a new range for the firm is saved from its month on, leaving earlier months, other lines and branches' own ranges alone. An explanation that's sent by itself is saved with the line, terms and reason that were given, and accepting or returning one does just that, to just that one. So does marking a correction as seen. Merging two people's corrections is only tested. The limits on how much a branch can send in are checked on every change.
+
+A change to a branch's own ranges is proved to overwrite just the lines and months that were given, and to leave every other branch's figures judged as they were. Either kind of change is recorded with its branch, lines, months and ranges. It closes just those waiting explanations whose last flagged figure it clears, apart from any that run past its last month. The two counts are checked on every call against what head office was told. That they're the right counts is only tested.
 
 It's only tested that an invitation's sender is recorded, and that a leaver's unused invitations are withdrawn. Each change by head office is also checked, and refused if it would leave one whose known sender is disabled or has left head office.
 
@@ -28,7 +32,7 @@ These are proved of the server's answers, from the saved rows on. A branch's fig
 
 | Proved | Only tested |
 |-|-|
-| A return lists just its figures. Each is flagged exactly when it's outside both that month's normal range and every accepted explanation for its branch, line and month | The range and the explanation that are shown beside a figure, the history of corrections and of who saw them, and the form's warnings as someone types |
+| A return lists just its figures. Each is flagged exactly when it's outside every accepted explanation for its branch, line and month, and outside its branch's own range for that month, or the firm's if there's none | The range and the explanation that are shown beside a figure, whether that range is marked as the branch's own, the history of corrections and of who saw them, and the form's warnings and its reading of amounts as someone types |
 | An explanation that isn't accepted hides no flag, and adding one never flags a figure that had passed | |
 | Once anything has been sent in, every reviewer gets the queue, and a manager never does. It has every waiting explanation, every one that has just run out, and every flagged figure | The order of those, the counts, and labels such as "Fresh surprise" and "Figure corrected" |
 | The queue's corrections are just those that were saved as clearing a flag and haven't been marked as seen, oldest first. Each has its branch, line, month, amounts and time | The names beside them, and who gets the buttons or a sentence in their place |
@@ -37,29 +41,31 @@ These are proved of the server's answers, from the saved rows on. A branch's fig
 | The figures that a branch is asked to explain are just its flagged ones that have no reason, and it's told of just the explanations that have just run out | The returns that are due |
 | The board is for just reviewers and head office, and has a row for every branch. Each cell has the filed figure and its flag, and is empty only if there's no such figure | Which lines get a column, the month that it opens on, its counts, who has filed, and the download |
 | The list of explanations sends at most 1,000 at a time | Which ones: its search, filters, order, pages and total |
+| The record of range changes is for just reviewers and head office | What it lists, and in what order |
+| A suggested range is the chosen percentage either side of the point midway between two figures, rounded outward by less than a penny. That's refused only if it would be too large | That those are the middle two of the latest six, and that there are at least three. The screen of a branch's ranges |
 | A branch's returns and explanations can be opened for its managers, reviewers and head office, and nobody else | |
-| No answer or refusal on a manager's screens depends on what other branches have filed or explained. This is for the seven queries that src/privacy.stet lists | The same for mutations, and for any query that isn't listed there. Nothing checks how long an answer takes |
+| No answer or refusal on a manager's screens depends on what other branches have filed or explained, on their own ranges or on the record of changes. This is for the seven queries that src/privacy.stet lists | The same for mutations, and for any query that isn't listed there. Nothing checks how long an answer takes |
 
 ### Where the proofs stop
-Everything else is only tested, including the page, the charts and the mail. So is that a proper call gets through, apart from those for the queue and the board, since a server that refused them all would keep the other rules too. Random runs of filing, correcting, explaining, revising, withdrawing, deciding, marking, retiring, closing and changing ranges are compared with a plain model. After each step, it has to agree on what's refused, and on the returns, the queue, the to-do lists, the board and the download. Its clock stays in one month, so only fixed scenes test time passing. Invitations have a model of their own, in src/people.tests.
+Everything else is only tested, including the page, the charts and the mail. So is that a proper call gets through, apart from those for the queue, the board and the record of changes, since a server that refused them all would keep the other rules too. Random runs of filing, correcting, explaining, revising, withdrawing, deciding, marking, retiring, closing and changing the firm's or a branch's ranges are compared with a plain model. After each step, it has to agree on what's refused, and on a change's counts, the ranges, the returns, the queue, the to-do lists, the board and the download. Its clock stays in one month, so only fixed scenes test time passing. Invitations have a model of their own, in src/people.tests.
 
 The proofs trust Stet's store and sign-in, and don't rule out a panic. The rules about what's saved cover this code's changes, so they say nothing of rows that another release saved.
 
 The rules go by accounts, and the app can't tell that two addresses are one person. So someone at head office can invite a second address of theirs as a manager, and accept what it sends, or join by one before they leave. The list of people shows who invited each account, so that this can be checked. Anyone at head office can also demote or disable anyone else there.
 
-A reviewer's screens read every branch's whole history. With 400 branches, 30 lines and ten years of returns, each query took under 0.3 s. With 72,000 explanations, the first page of their list was 30 KB and took 0.1 s, and a search took 0.2 s. The list, the queue and the board still hold all of that history while they answer, within a request's 256 MiB. They loaded with 72,000 reasons of 2,000 characters. slow/long_history.py checks the list at 72,000, and isn't part of the gate. test/flood.py checks that a manager who sends in all that they can in 30 days doesn't stop those screens.
+A reviewer's screens read every branch's whole history. With 400 branches, 30 lines and ten years of returns, each query took under 0.3 s. With 72,000 explanations, the first page of their list was 30 KB and took 0.1 s, and a search took 0.2 s. The list, the queue and the board still hold all of that history while they answer, within a request's 256 MiB. They loaded with 72,000 reasons of 2,000 characters. slow/long_history.py checks the list at 72,000, and isn't part of the gate. test/flood.py checks that a manager who sends in all that they can in 30 days doesn't stop those screens, and gives a branch its own range for every line and month. A change to the firm's range judges every branch again, while other changes wait. With 400 branches over ten years it took 0.3 s, or 0.6 s when it closed 48,000 explanations, which slow/wide_change.py checks. The queue couldn't open while that many were waiting.
 
 ## The code
-Start with share/flags.stet, which has the rule that flags a figure. Then read src/records.stet and src/state.stet for what's saved and how it may change, and src/access.stet for who may see it. src/facts.stet defines the brief's words for the claims, and src/privacy.stet is only a proof. The other files in src/ serve the screens in site/src/. Each .tests file tests its namesake, apart from src/firm.tests, the firm that most of them use, src/typing.tests, which interrupts the forms, and src/model.tests, the model that src/book.tests compares the server with.
+Start with share/flags.stet, which has the rule that flags a figure, and share/own_ranges.stet. Then read src/records.stet and src/state.stet for what's saved and how it may change, and src/access.stet for who may see it. src/facts.stet defines the brief's words for the claims, and src/privacy.stet is only a proof. src/range_changes.stet has what any change of range does. The other files in src/ serve the screens in site/src/. Each .tests file tests its namesake, apart from src/firm.tests, the firm that most of them use, src/typing.tests, which interrupts the forms, and src/model.tests, the model that src/book.tests compares the server with.
 
 The page uses Stet's look, data tables, dialogs, menus, tabs, toasts, tooltips and icons. It leaves out:
-- The data table's editable grid, since a return is sent whole, and a flagged figure opens a form under its line.
+- The data table's editable grid, since a return is sent whole, and a flagged figure opens a form under its line. A branch's ranges are sent whole too.
 - A data table for the queue's corrections, which are a to-do list in a fixed order, like the queue's other lists.
 - The range slider, since a range is exact to the penny and has no natural limits.
 - The combobox, since the lists to choose from are short, or in an order that a plain select can be typed through.
 - The diff view, since a correction changes a few numbers, which a sentence shows better.
 
-Stet has no part for charts, so site/src/chart.stet draws them.
+Stet has no part for charts, so site/src/chart.stet draws them. Its own fields refuse a unit's sign, so amounts use those in site/src/amount_fields.stet.
 
 ## Putting it online
 For a hosting service, run `stet release --verify --target x86_64-linux-gnu` and then `stet deploy docker`, which adds a Dockerfile and out/backup. Ship everything in out/, and give it these settings. `stet doc DEPLOY BACKUPS` has the rest.
