@@ -2,7 +2,7 @@
 // test the user themselves. Head office's own exports take `Staff` instead.
 import calls
 import unicode
-import server/backend { User }
+import server/backend { Staff, Tx, User }
 import server/private_rows { Reader }
 import ./book { Book }
 import ./facts
@@ -94,9 +94,11 @@ pub fn check_may_review(user: User) {
   }
 }
 
-// A change of range asks this in place of taking `Staff`, since its proofs need to know the user.
-pub fn check_may_set_up(user: User) {
-  if not may_set_up(user) { fail calls.forbidden("That's for head office.") }
+// Gives head office's caller as a user. A proof can't tell by itself that the change is theirs.
+pub fn author(staff: Staff, tx: Tx) -> User {
+  user = User.of_staff(staff)
+  if user.id != tx.user_id { panic("a change is made for its caller") }
+  user
 }
 
 // Gives the book to someone who is about to decide an explanation, or mark a correction as seen.

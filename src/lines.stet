@@ -81,7 +81,7 @@ export query preview_range(
 }
 
 export mutation change_range(
-  user: User,
+  staff: Staff,
   edit db: State,
   edit tx: Tx,
   seen: Seen<Line>,
@@ -116,7 +116,6 @@ export mutation change_range(
     }
   }
 
-  access.check_may_set_up(user)
   _ = unchanged(db, seen)
   before = copy db
   change = write_range(edit db, tx.now, seen.value.id, start, range)
@@ -127,7 +126,7 @@ export mutation change_range(
     }
   }
 
-  range_changes.conclude(user, before, edit db, tx.now, change, told)
+  range_changes.conclude(access.author(staff, tx), before, edit db, tx.now, change, told)
 }
 
 fn write_range(edit db: State, now: Moment, id: Str, start: Month, range: Range) -> RangeChange {

@@ -69,7 +69,7 @@ export query preview(
 }
 
 export mutation set(
-  user: User,
+  staff: Staff,
   edit db: State,
   edit tx: Tx,
   branch_id: Text,
@@ -93,12 +93,12 @@ export mutation set(
     range_changes.is_logged(old db, db, LoggedChange {
       change: RangeChange { branch_id, period, settings },
       effect: told,
-      changer_id: user.id,
+      changer_id: tx.user_id,
       changed_at: tx.now,
     })
   }
 
-  access.check_may_set_up(user)
+  user = access.author(staff, tx)
   revision.check_unchanged(saved_for(user, db, branch_id).revision)
   before = copy db
   change = write(user, edit db, tx.now, branch_id, period, settings)
