@@ -76,6 +76,16 @@ test "an explanation is labelled rightly after any correction, and whatever foll
   play_both([:file(:leeds, 0, 3, 1, 0), corrected, next])
 }
 
+test "a revision isn't labelled by the correction that its first version was sent with"
+    with scenarios {
+  play_both([
+    :file(:leeds, 1, 1, 0, 1),
+    :correct(0, 1, 3),
+    :correct(0, 1, 1),
+    :revise(0, 1, 2, 0, 0),
+  ])
+}
+
 test "a waiting explanation is closed or kept rightly, whichever months a change is for"
     with scenarios {
   set_time_limit(10m)

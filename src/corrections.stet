@@ -142,8 +142,9 @@ pub fn corrected_away(db: State, user: User, book: Book) -> Set<Int> {
 
   (past, asked_at) = (past_flags(book, access.filings(db, user, book.branch_id)), first_asked(book))
   left_behind = flagless.filter(saved => {
+    // One that was sent with a correction has that one's time, and lost nothing to it.
     since = asked_at[saved.number]
-    past.any(it => it.corrected_at >= since and it.has_left(saved))
+    past.any(it => it.corrected_at > since and it.has_left(saved))
   })
 
   Set.of(left_behind.map(saved => saved.number))

@@ -214,7 +214,12 @@ test "a correction from before they were recorded isn't listed, but its explanat
   wider = Terms { ..state.asked(3).terms, range: range(30, 50) }
   state.save(edit db, Explanation { ..state.asked(3), terms: wider })
   for (number, wages) in [(2, 50), (3, 15)] {
-    filing = Filing { ..state.january("leeds", Number(wages)), corrected_flags: none }
+    filing = Filing {
+      ..state.january("leeds", Number(wages)),
+      filed_at: Moment.epoch() + 1s * number,
+      corrected_flags: none,
+    }
+
     db.filings.insert(("leeds", number), Private("leeds", filing))
   }
 
