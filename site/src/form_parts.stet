@@ -30,7 +30,7 @@ pub fn confirm_range_change(effect: Effect) -> Bool {
   flags = effect.cleared.with_noun("flag", "flags")
   var detail = "It would newly flag {figures}, and clear {flags}."
   if effect.cleared > 0 {
-    detail.add(" A waiting explanation that's no longer needed will be closed for good.")
+    detail.add(" Any waiting explanation that's no longer needed will be closed for good.")
   }
 
   await dialog.confirm("Save this change?", detail, accept: "Save the change", decline: "Go back")
