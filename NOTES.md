@@ -3,7 +3,7 @@
 ## Open questions
 Each has the answer that the app gives today.
 
-- **May a former manager at head office widen their old branch's range for a month that isn't filed yet?** Yes, since that clears no flag. A figure that's filed there later then passes as normal. The change is in the record, with both counts at 0.
+- **Should a manager see how other branches compare, on their own explanation's screen?** No, only reviewers and head office do. The ticket asks for that line wherever an explanation lists its figures, but the counts would tell a manager who else has filed, whether those figures were odd, and when another branch got its own range. Rules 5 and 11 forbid that.
 
 ## Rules that must always hold
 1. A figure is flagged exactly when it's outside both the normal range and every accepted explanation for that branch, line and month. The normal range is the branch's own for that month, or the firm's if it has none. Both ends of a range count as inside, and so do an explanation's first and last months.
@@ -19,6 +19,8 @@ Each has the answer that the app gives today.
 11. A branch's own ranges change no other branch's flags, and no other branch's manager learns anything of them.
 12. Nobody clears a flag by changing a range, at a branch where their account has filed, corrected or explained anything.
 13. Every change of range is recorded for good, and no manager can read that record.
+14. Each count of other branches is just what someone would get by opening their returns for that month and counting. A branch is never compared with itself.
+15. That comparison changes no flag, no label and nothing about what's in the queue.
 
 | Who | Sees | Does |
 |-|-|-|
@@ -43,6 +45,7 @@ Each has the answer that the app gives today.
 - Before any range is changed, head office is told how many filed figures it would newly flag, and how many flags it would clear. If either count is different by the time that they confirm, nothing is saved and they're asked to try again. The same goes if a colleague has changed that line, or that branch's own ranges.
 - A change of range judges filed figures again, and the branch owes a reason for any that now needs one. Accepted explanations stay as agreed. The flags that it clears aren't queued.
 - If a change of range leaves a waiting explanation with no flagged figure, where it had one, that's closed as "No longer needed". It's then out of the queue, covers nothing, is nobody's reason, and can't be revised. One that runs past the change's last month stays waiting, as does one that includes a figure that the change newly flags. One that's left waiting with no flagged figure is labelled like one that was sent in advance.
+- A former manager at head office may change their old branch's range for a month that isn't filed yet, since that clears no flag. It's recorded like any other change.
 - The record of range changes has who, when, the branch or the whole firm, the lines, months and new ranges, and both counts, newest first. A new line's first range isn't in it, nor are changes from before the app kept it.
 - An explanation can be sent in advance, or for months that have passed. It's in the queue while it waits, even if it has no flagged figure.
 - An explanation lasts up to 24 months, and can then be extended by a new review. A reviewer can't take back an acceptance.
@@ -50,6 +53,7 @@ Each has the answer that the app gives today.
 - Head office may review, so that a small firm needs no separate reviewer. It can't file a return or write an explanation.
 - A branch can have 500 explanations that are waiting, or were sent in the past 30 days and withdrawn. It can file or correct 500 times in 30 days.
 - A figure that a waiting explanation includes can be filed with no second reason. It stays flagged until that's accepted.
+- Under each figure that an explanation lists, a reviewer or head office reads "Other branches above normal: 2 of 3", or "below" for a low figure. The second number is how many other branches have that line on their latest filing for that month, even if they're closed or the line is retired. The first is how many of those are outside their own branch's normal range on the same side, whether flagged or covered. With no such branch it reads "No other branch has this figure yet". The counts are as things stand now, whatever the explanation's status, and are never saved.
 - A waiting explanation is labelled "Figure corrected" if it has no flagged figure, and a correction has taken one from it or from one that it revises. That includes a correction to another flagged figure, outside its range. A correction from before the app recorded these is judged by today's ranges and explanations.
 - Revising a waiting explanation withdraws it.
 - An explanation is refused if one that's accepted or waiting already includes all of its range and months.
