@@ -63,6 +63,8 @@ h3 > a:hover { text-decoration: underline }
 .facts { display: grid; grid-template-columns: 6.5rem 1fr; gap: .35rem 1rem; margin: 0; color: var(--muted-foreground) }
 .facts dt, .facts dd { margin: 0; font: inherit }
 .facts strong { color: var(--foreground) }
+.comparison { display: block }
+.comparison + div { margin-top: .35rem }
 
 /* Corrections that cleared a flag */
 .corrected li { flex-wrap: wrap; align-items: center }

@@ -4,6 +4,7 @@ import ../share/flags { Figure, Surprise }
 import ../share/months { Month, month_of, plus }
 import ./access
 import ./book { Book }
+import ./comparisons { Comparison, Survey, topics_of }
 import ./corrections
 import ./facts
 import ./readings { Reading, bare_reading, is_listed }
@@ -17,8 +18,9 @@ pub type Occasion = fresh | beyond | ran_out | new_terms | in_advance | figure_c
 
 pub data Case {
   summary: Summary,
-  occasion: Occasion?,      // none once it has been decided
-  readings: List<Reading>,  // the odd figures that its terms include
+  occasion: Occasion?,             // none once it has been decided
+  readings: List<Reading>,         // the odd figures that its terms include
+  comparisons: List<Comparison>?,  // one for each reading, or none for a manager
   trend: Trend,
   earlier: Summary?,  // what was agreed before, or else the one that it revises
   later: List<Summary>,
@@ -30,7 +32,13 @@ pub data Case {
 export query show(user: User, db: State, now: Now, branch_id: Text, number: Int) -> Case {
   saved = access.explanation(db, user, branch_id, number)
   book = access.book(db, user, branch_id)
-  case_for(db, user, book, corrections.corrected_away(db, user, book), saved, month_of(now))
+  survey: Survey? = if access.may_review(user) {
+    Survey.of(access.visible_books(db, user), topics_of(book, saved))
+  } else {
+    none
+  }
+
+  case_for(db, user, book, corrections.corrected_away(db, user, book), survey, saved, month_of(now))
 }
 
 pub fn case_for(
@@ -38,6 +46,7 @@ pub fn case_for(
   user: User,
   book: Book,
   corrected_away: Set<Int>,
+  survey: Survey?,
   saved: Explanation,
   this_month: Month,
 ) -> Case {
@@ -69,6 +78,7 @@ pub fn case_for(
     summary: summarize(db, book, saved, this_month),
     occasion: if is_waiting { occasion } else { none },
     readings: figures.map(figure => bare_reading(book, figure)),
+    comparisons: survey.map(it => figures.map(figure => it.compare(book, figure))),
     trend: trend_around(book, saved),
     earlier: book.explanations
       .first_where(it => it.number == earlier)

@@ -6,10 +6,11 @@ import ../share/months { Month, plus }
 import ./access
 import ./book { Book }
 import ./cases { Case, case_for }
+import ./comparisons { Survey, topics_of }
 import ./corrections { Correction }
 import ./facts
 import ./readings { Reading, is_listed }
-import ./records
+import ./records { Explanation }
 import ./state { State }
 import ./summaries { Summary }
 import ./tallies { Tally }
@@ -51,21 +52,32 @@ fn all_waiting(db: State, user: User, books: [Book], this_month: Month) -> List<
     }
   }
 
-  var waiting = books.flat_map(book => waiting_cases(db, user, book, this_month))
+  topics = books.flat_map(book => undecided(book).flat_map(saved => topics_of(book, saved)))
+  survey = some(Survey.of(books, topics))
+  var waiting = books.flat_map(book => waiting_cases(db, user, book, survey, this_month))
   waiting.sort_by(case => case.summary.reason.made_at)
   waiting
 }
 
-fn waiting_cases(db: State, user: User, book: Book, this_month: Month) -> List<Case> {
+fn waiting_cases(
+  db: State,
+  user: User,
+  book: Book,
+  survey: Survey?,
+  this_month: Month,
+) -> List<Case> {
   claim if access.may_see(db, user, book.branch_id) { succeeds }
   claim if succeeds and book.matches(db) {
     have_all_waiting(result, db, book.branch_id)
       and every case in result { is_waiting(case, db, book.branch_id) }
   }
 
-  undecided = book.explanations.filter(saved => saved.status is :waiting)
   corrected_away = corrections.corrected_away(db, user, book)
-  undecided.map(saved => case_for(db, user, book, corrected_away, saved, this_month))
+  undecided(book).map(saved => case_for(db, user, book, corrected_away, survey, saved, this_month))
+}
+
+fn undecided(book: Book) -> List<Explanation> {
+  book.explanations.filter(saved => saved.status is :waiting)
 }
 
 fn all_corrected(db: State, user: User, books: [Book]) -> List<Correction> {

@@ -34,7 +34,7 @@ test "a reviewer sees a surprise once, and not again until its explanation runs 
     wait(5s)
     expect tab.texts(css("article .badge")) == ["Explanation ran out"]
     expect tab.texts(css(".facts dd")) == [
-      "£25,000 in Feb 2027, £3,000 above normal",
+      "£25,000 in Feb 2027, £3,000 above normal No other branch has this figure yet",
       "£18,000 to £22,000",
       "£24,000 to £25,500",
       "Feb 2027 to Mar 2027 (2 months)",

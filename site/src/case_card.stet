@@ -1,5 +1,6 @@
 // An explanation beside its chart. A reviewer decides on it here.
 import ../../src/cases { Case, Occasion }
+import ../../src/comparisons { Comparison }
 import ../../src/readings { Reading }
 import ../../src/summaries { Summary }
 import ./chart { Chart }
@@ -39,8 +40,8 @@ view Facts(case: Case) {
     if not case.readings.is_empty() {
       <dt>"Filed"</dt>
       <dd>
-        for reading in case.readings key "{reading.figure.month}" {
-          <FiledFigure reading={reading}/>
+        for i, reading in case.readings key "{reading.figure.month}" {
+          <FiledFigure reading={reading} comparison={case.comparisons?.get(i)}/>
         }
       </dd>
     }
@@ -74,15 +75,21 @@ fn normal_throughout(case: Case) -> Text {
   text
 }
 
-view FiledFigure(reading: Reading) {
+view FiledFigure(reading: Reading, comparison: Comparison?) {
   Reading { figure, normal, unit, .. } = reading
-  gap = if figure.amount > normal.high {
-    "{unit.show(figure.amount - normal.high)} above"
+  (gap, side) = if figure.amount > normal.high {
+    (figure.amount - normal.high, "above")
   } else {
-    "{unit.show(normal.low - figure.amount)} below"
+    (normal.low - figure.amount, "below")
   }
 
   <div>
-    <strong>{unit.show(figure.amount)}</strong>" in {months.short(figure.month)}, {gap} normal"
+    <strong>{unit.show(figure.amount)}</strong>" in {months.short(figure.month)}, {unit.show(gap)} {side} normal"
   </div>
+  if comparison is some(others) { <small class="comparison">{comparison_text(others, side)}</small> }
+}
+
+fn comparison_text(others: Comparison, side: Str) -> Text {
+  if others.filed == 0 { return "No other branch has this figure yet" }
+  "Other branches {side} normal: {others.same_side} of {others.filed}"
 }
