@@ -8,6 +8,7 @@ import ../share/own_ranges { Period, Setting }
 import ../share/terms { Terms }
 import ./board
 import ./branches
+import ./cases { Case }
 import ./corrections { Correction }
 import ./explanations { Proposal }
 import ./filing { Sheet, SheetRow }
@@ -100,6 +101,7 @@ fn play_both(steps: [Step]) {
       both.take_step(step)
       both.compare_returns()
       both.compare_queue()
+      both.compare_explanations()
       for place in Place.all {
         both.compare_ranges(place)
         both.compare_to_do_list(place)
@@ -364,7 +366,7 @@ fn Both.compare_queue(self) {
   @compare_summaries(queue.waiting.map(case => case.summary), waiting)
   for i, case in queue.waiting {
     asked = @model.asked[waiting[i]]
-    @compare_readings(case.readings, @model.odd_figures_in(asked))
+    @compare_figures(case, asked)
     expect case.occasion == @model.occasion(asked) and case.may_decide
   }
 
@@ -372,6 +374,20 @@ fn Both.compare_queue(self) {
   @compare_summaries(queue.run_out, Place.all.flat_map(place => @model.run_out(place)))
   @compare_readings(queue.with_branches, Place.all.flat_map(place => @model.unexplained(place)))
   expect queue.latest == @tally(Place.all, this_month - 1)
+}
+
+// The queue has only those that are waiting.
+fn Both.compare_explanations(self) {
+  for at, asked in @model.asked {
+    case = @firm.rae.send(Server.cases.show(@branch_id(asked.place), @model.number(at)))
+    @compare_figures(case, asked)
+  }
+}
+
+fn Both.compare_figures(self, shown: Case, asked: Asked) {
+  spots = @model.odd_figures_in(asked)
+  @compare_readings(shown.readings, spots)
+  expect shown.comparisons == spots.map(spot => @model.comparison(spot))
 }
 
 fn Both.compare_corrections(self, shown: [Correction], amended: [Amended]) {

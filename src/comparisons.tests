@@ -2,16 +2,19 @@
 import calls { Edit, Seen }
 import test_tabs { BrowserTab, css }
 import server/scenarios { TestClient, wait }
-import ../share/amounts { range }
+import ../share/amounts { Number, range }
 import ../share/months { month }
 import ../share/own_ranges { Setting }
 import ./branches { Branch }
 import ./cases
 import ./filing { Sheet, SheetRow }
-import ./firm { Firm, file_as, new_firm, proposal, set_ranges }
+import ./firm { Firm, file_as, first_page, new_firm, proposal, set_ranges }
+import ./home
 import ./lines
 import ./main { play }
 import ./people { invited }
+import ./readings { Reading }
+import ./returns
 import ./review
 import ./explanations
 
@@ -184,3 +187,54 @@ test "head office sees the comparison, and a manager isn't even sent it" with sc
     expect firm.ann.send(Server.cases.show(firm.leeds, 1)).comparisons is none
   })
 }
+
+// ## Counting by hand
+// The model in model.tests has just two branches, so its counts never get past 1.
+
+type Which = Int where 0 <= it <= 4
+type When = Int where 0 <= it <= 1   // November or December
+type Level = Int where 0 <= it <= 4  // an amount, of which 1 to 3 start out normal
+type Step = file(Which, When, Level) | set_own(Which, When, Level?) | set_firms(When, Level)
+type Steps = List<Step> where 10 <= it.size <= 20
+
+test "each count is what a reviewer gets by opening the other branches' returns" (steps: Steps)
+    with scenarios {
+  set_time_limit(10m)
+  play(() => {
+    chain = new_chain()
+    (rae, shops) = (chain.firm.rae, [chain.leeds, chain.york, chain.hull, chain.bath, chain.ely])
+    for step in steps {
+      match step {
+        :file(which, when, level) => chain.file(shops[which], month_at(when), wages_at(level))
+        :set_own(which, when, level) =>
+          chain.set_own_wages(shops[which], month_at(when), month_at(when), level.map(only))
+        :set_firms(when, level) => chain.firm.set_normal_wages(month_at(when), only(level))
+      }
+
+      :review(queue) = rae.send(Server.home.show()) else panic("a reviewer gets the queue")
+      opened = first_page(rae).map(it => rae.send(Server.cases.show(it.branch_id, it.number)))
+      for case in queue.waiting + opened {
+        expect case.comparisons == case.readings.map(it => count_by_hand(rae, shops, it))
+      }
+    }
+  })
+}
+
+fn month_at(when: When) -> Text { "2026-{11 + when}" }
+fn wages_at(level: Level) -> Amount { Number(16_000 + 2_000 * level) }
+fn only(level: Level) -> Range { range(wages_at(level), wages_at(level)) }
+
+fn count_by_hand(reviewer: TestClient, shops: [Shop], odd: Reading) -> Comparison {
+  var filed = 0, same_side = 0
+  for shop in shops {
+    call = Server.returns.show(shop.id, odd.figure.month)
+    if shop.id == odd.figure.branch_id or reviewer.post_call(call).status() == 404 { continue }
+    other = reviewer.send(call).readings[0]
+    filed += 1
+    if other.standing is not :normal and is_high(other) == is_high(odd) { same_side += 1 }
+  }
+
+  Comparison { filed, same_side }
+}
+
+fn is_high(reading: Reading) -> Bool { reading.figure.amount > reading.normal.high }

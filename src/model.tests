@@ -3,6 +3,7 @@
 import ../share/flags { Standing }
 import ../share/terms { Status }
 import ./cases { Occasion }
+import ./comparisons { Comparison }
 
 // Months count from November, and this one is March.
 pub const this_month = 4
@@ -148,6 +149,17 @@ pub fn Model.odd_figures_in(self, asked: Asked) -> List<Spot> {
   @spots(asked.place)
     .filter(it => asked.includes(it, @figures[it]) and @standing(it) is not :normal)
 }
+
+pub fn Model.comparison(self, odd: Spot) -> Comparison {
+  others = @figures.keys()
+    .filter(it => (it.when, it.item) == (odd.when, odd.item) and it.place != odd.place)
+  Comparison {
+    filed: others.size,
+    same_side: others.count(it => @standing(it) is not :normal and @is_high(it) == @is_high(odd)),
+  }
+}
+
+fn Model.is_high(self, spot: Spot) -> Bool { @figures[spot] > @normal(spot).to }
 
 pub fn Model.occasion(self, asked: Asked) -> Occasion {
   flagged = @odd_figures_in(asked).first_where(spot => @standing(spot) is :in_review)
