@@ -33,7 +33,7 @@ export query show(user: User, db: State, now: Now, branch_id: Text, number: Int)
   saved = access.explanation(db, user, branch_id, number)
   book = access.book(db, user, branch_id)
   survey: Survey? = if access.may_review(user) {
-    Survey.of(access.visible_books(db, user), topics_of(book, saved))
+    Survey.load(db, user, topics_of(book, saved))
   } else {
     none
   }

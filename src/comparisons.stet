@@ -1,10 +1,14 @@
 // Whether an odd figure was odd at other branches too. This reads their returns and their own
 // ranges, so it's never for a manager.
+import server/backend { User }
 import ../share/amounts { Amount, Range }
 import ../share/flags { Figure }
 import ../share/months { Month }
+import ../share/own_ranges { OwnRanges }
+import ./access
 import ./book { Book }
-import ./records { Explanation }
+import ./records { Explanation, Filing }
+import ./state { State }
 
 // How many other branches have a figure on the same line and month, and how many of those are
 // outside their normal range on the same side.
@@ -27,10 +31,29 @@ pub fn topics_of(book: Book, saved: Explanation) -> List<Topic> {
   filed.map(month => (copy saved.line_id, month))
 }
 
-// `books` has every branch's.
-pub fn Survey.of(books: [Book], topics: [Topic]) -> Survey {
+// This is for a caller that has already loaded every branch's book.
+pub fn Survey.of_books(db: State, books: [Book], topics: [Topic]) -> Survey {
+  peers = books.map(book => Peer { returns: book.returns, own_ranges: book.own_ranges })
+  Survey.of(db, peers, topics)
+}
+
+// This reads just the returns that it needs, which is far quicker than loading the books.
+pub fn Survey.load(db: State, user: User, topics: [Topic]) -> Survey {
+  wanted = Set.of(topics.map(topic => topic.1))
+  loaded = db.branches.all().keys().map(id => {
+    reader = access.reader(db, user, id)
+    (records.latest_in(db.filings, reader, wanted), records.own_ranges_of(db.own_ranges, reader))
+  })
+
+  Survey.of(db, loaded.map(it => Peer { returns: it.0, own_ranges: it.1 }), topics)
+}
+
+// What a survey needs of one branch. It's borrowed, since a copy could double the queue's memory.
+data Peer { returns: read Map<Month, Filing>, own_ranges: read OwnRanges }
+
+fn Survey.of(db: State, peers: [Peer], topics: [Topic]) -> Survey {
   distinct = Set.of(topics).keys()
-  Survey { spreads: Map.of(distinct, topic => (topic, spread_of(books, topic.0, topic.1))) }
+  Survey { spreads: Map.of(distinct, topic => (topic, spread_of(db, peers, topic.0, topic.1))) }
 }
 
 // The figure is one of the book's odd ones. It was counted with the rest, so it's taken off.
@@ -43,8 +66,9 @@ pub fn Survey.compare(self, book: Book, figure: Figure) -> Comparison {
   }
 }
 
-fn spread_of(books: [Book], line_id: Str, month: Month) -> Spread {
-  sides = books.map(book => side_at(book, line_id, month))
+fn spread_of(db: State, peers: [Peer], line_id: Str, month: Month) -> Spread {
+  firms = (db.lines.get(line_id) else panic("a line is never removed")).normal.in_month(month)
+  sides = peers.map(peer => peer.side(line_id, month, firms))
   Spread {
     filed: sides.count(side => side is not none),
     below: sides.count(side => side == :below),
@@ -52,9 +76,9 @@ fn spread_of(books: [Book], line_id: Str, month: Month) -> Spread {
   }
 }
 
-fn side_at(book: Book, line_id: Str, month: Month) -> Side? {
-  figure = try book.returns.get(month)?.figure_on(line_id)
-  side_of(figure.amount, book.normal(line_id, month))
+fn Peer.side(self, line_id: Str, month: Month, firms: Range) -> Side? {
+  figure = try @returns.get(month)?.figure_on(line_id)
+  side_of(figure.amount, @own_ranges.in_month(line_id, month) else firms)
 }
 
 fn side_of(amount: Amount, normal: Range) -> Side {

@@ -53,7 +53,7 @@ fn all_waiting(db: State, user: User, books: [Book], this_month: Month) -> List<
   }
 
   topics = books.flat_map(book => undecided(book).flat_map(saved => topics_of(book, saved)))
-  survey = some(Survey.of(books, topics))
+  survey = some(Survey.of_books(db, books, topics))
   var waiting = books.flat_map(book => waiting_cases(db, user, book, survey, this_month))
   waiting.sort_by(case => case.summary.reason.made_at)
   waiting

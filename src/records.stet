@@ -139,6 +139,19 @@ pub fn latest_filings(table: BranchTable<Filing>, reader: Reader) -> Map<Month, 
   latest_of(numbered(table, reader))
 }
 
+// The same, for just some months. It reads back from the newest filing, until it has them all.
+pub fn latest_in(table: BranchTable<Filing>, reader: Reader, wanted: Set<Month>) -> Map<Month, Filing> {
+  var latest = Map<Month, Filing>()
+  keys = table.all().under(reader.owner).keys()
+  for key in reverse keys {
+    if wanted.all(month => latest.has(month)) { break }
+    filing = open(table.get(key) else panic("that key was just listed"), reader)
+    if wanted.has(filing.month) and not latest.has(filing.month) { latest[filing.month] = filing }
+  }
+
+  latest
+}
+
 pub fn latest_of(take filings: List<(Int, Filing)>) -> Map<Month, Filing> {
   proved require every j in 0..filings.size {
     every i in 0..j { filings[i].0 < filings[j].0 }
