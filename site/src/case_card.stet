@@ -84,9 +84,12 @@ view FiledFigure(reading: Reading, comparison: Comparison?) {
   }
 
   <div>
-    <strong>{unit.show(figure.amount)}</strong>" in {months.short(figure.month)}, {unit.show(gap)} {side} normal"
+    <strong>{unit.show(figure.amount)}</strong>
+    " in {months.short(figure.month)}, {unit.show(gap)} {side} normal"
   </div>
-  if comparison is some(others) { <small class="comparison">{comparison_text(others, side)}</small> }
+  if comparison is some(others) {
+    <small class="comparison">{comparison_text(others, side)}</small>
+  }
 }
 
 fn comparison_text(others: Comparison, side: Str) -> Text {
