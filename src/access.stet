@@ -51,6 +51,10 @@ pub fn visible_books(db: State, user: User) -> List<Book> {
     }
   }
 
+  claim if succeeds and user.role >= Role.reviewer.rank() {
+    is_permutation(result.map(it => it.branch_id), facts.branch_ids(db))
+  }
+
   claim if succeeds and user.role < Role.reviewer.rank() {
     result.size <= 1 and every it in result { identical(it, book(db, user, it.branch_id)) }
   }
@@ -58,7 +62,11 @@ pub fn visible_books(db: State, user: User) -> List<Book> {
   ids = db.branches.all().keys().filter(id => may_review(user) or manages(db, user, id))
   prove if ids.size > 1 { ids[0] != ids[1] }
   var books = ids.map(id => book(db, user, id))
+  spec unsorted = books
+  prove identical(unsorted.map(it => it.branch_id), ids)
+  prove if may_review(user) { identical(ids, facts.branch_ids(db)) }
   books.sort_by(it => unicode.name_key(it.branch.name))
+  proof permutation_map(books, unsorted, it => it.branch_id)
   books
 }
 

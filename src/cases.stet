@@ -9,6 +9,7 @@ import ./corrections
 import ./facts
 import ./readings { Reading, bare_reading, is_listed }
 import ./records { Explanation }
+import ./roles { Role }
 import ./state { State }
 import ./summaries { Summary, summarize }
 import ./trends { Trend, trend_of }
@@ -30,6 +31,14 @@ pub data Case {
 }
 
 export query show(user: User, db: State, now: Now, branch_id: Text, number: Int) -> Case {
+  claim if succeeds {
+    if user.role >= Role.reviewer.rank() {
+      result.compares_truly(db, branch_id)
+    } else {
+      result.comparisons is none
+    }
+  }
+
   saved = access.explanation(db, user, branch_id, number)
   book = access.book(db, user, branch_id)
   survey: Survey? = if access.may_review(user) {
@@ -51,6 +60,11 @@ pub fn case_for(
   this_month: Month,
 ) -> Case {
   claim if book.matches(db) { result.presents(db, book.branch_id, saved) }
+  claim if survey is some(counted) {
+    if book.matches(db) and counted.matches(db) { result.compares_truly(db, book.branch_id) }
+  } else {
+    result.comparisons is none
+  }
 
   // The queue has a case for each waiting explanation. So a case mustn't grow with the others that
   // a manager sends, or repeat a reason for each figure.
@@ -109,6 +123,31 @@ pub spec fn Case.presents(self, db: State, branch_id: Text, saved: Explanation) 
       == (facts.is_filed(db, branch_id, figure)
         and facts.includes(saved, figure)
         and not facts.is_normal(db, branch_id, figure))
+  }
+}
+
+// Whether each figure that's listed has its comparison with the other branches.
+pub spec fn Case.compares_truly(self, db: State, branch_id: Text) -> Bool {
+  opaque
+
+  @comparisons is some(all)
+    and all.size == @readings.size
+    and every i, reading in @readings { all[i].is_of(db, branch_id, reading.figure) }
+}
+
+// A survey only adds the comparisons. Every flag and label is the same without one.
+pub proof fn comparing_changes_nothing_else(
+  db: State,
+  user: User,
+  book: Book,
+  corrected_away: Set<Int>,
+  survey: Survey?,
+  saved: Explanation,
+  this_month: Month,
+) {
+  claim if case_for(db, user, book, corrected_away, survey, saved, this_month) returns compared
+      and case_for(db, user, book, corrected_away, none, saved, this_month) returns plain {
+    identical(Case { ..compared, comparisons: none }, plain)
   }
 }
 

@@ -72,6 +72,38 @@ pub spec fn is_unexplained(db: State, branch_id: Text, figure: Figure) -> Bool {
   is_filed(db, branch_id, figure) and standing(db, branch_id, figure) == :needs_reason
 }
 
+// The id of every branch, once each, whether it's open or closed.
+pub spec fn branch_ids(db: State) -> [Text] { db.branches.entries().map(it => it.0) }
+
+pub spec fn has_figure(db: State, branch_id: Text, line_id: Text, month: Month) -> Bool {
+  opaque
+
+  any it: Figure {
+    is_filed(db, branch_id, it) and (it.line_id, it.month) == (line_id, month)
+  }
+}
+
+// Whether the branch has such a figure, and it's above the range that's normal for that branch.
+pub spec fn has_high_figure(db: State, branch_id: Text, line_id: Text, month: Month) -> Bool {
+  opaque
+
+  normal_range(db, branch_id, line_id, month) is some(range) and any it: Figure {
+    is_filed(db, branch_id, it)
+      and (it.line_id, it.month) == (line_id, month)
+      and it.amount > range.high
+  }
+}
+
+pub spec fn has_low_figure(db: State, branch_id: Text, line_id: Text, month: Month) -> Bool {
+  opaque
+
+  normal_range(db, branch_id, line_id, month) is some(range) and any it: Figure {
+    is_filed(db, branch_id, it)
+      and (it.line_id, it.month) == (line_id, month)
+      and it.amount < range.low
+  }
+}
+
 // Whether the branch is open in this month, and hasn't filed its return.
 pub spec fn owes_return(db: State, branch_id: Text, month: Month) -> Bool {
   db.branches.row(branch_id) is some(branch)

@@ -11,6 +11,7 @@ import ./corrections { Correction }
 import ./facts
 import ./readings { Reading, is_listed }
 import ./records { Explanation }
+import ./roles { Role }
 import ./state { State }
 import ./summaries { Summary }
 import ./tallies { Tally }
@@ -24,6 +25,7 @@ pub data Queue {
 }
 
 pub fn queue_for(db: State, user: User, this_month: Month) -> Queue {
+  proved require user.role >= Role.reviewer.rank()
   claim succeeds and result.misses_no_flag(db, user)
   claim if succeeds { result.misses_no_ending(db, user, this_month) }
   claim if succeeds { result.has_nothing_needless(db, user, this_month) }
@@ -45,6 +47,7 @@ pub fn queue_for(db: State, user: User, this_month: Month) -> Queue {
 fn all_waiting(db: State, user: User, books: [Book], this_month: Month) -> List<Case> {
   proved require every book in books { book.matches(db) }
   proved require every book in books { access.may_see(db, user, book.branch_id) }
+  proved require is_permutation(books.map(it => it.branch_id), facts.branch_ids(db))
   claim succeeds and every book in books { have_all_waiting(result, db, book.branch_id) }
   claim if succeeds {
     every case in result {
@@ -66,6 +69,7 @@ fn waiting_cases(
   survey: Survey?,
   this_month: Month,
 ) -> List<Case> {
+  proved require survey is some(counted) and counted.matches(db)
   claim if access.may_see(db, user, book.branch_id) { succeeds }
   claim if succeeds and book.matches(db) {
     have_all_waiting(result, db, book.branch_id)
@@ -176,8 +180,9 @@ pub spec fn have_all_waiting(listed: [Case], db: State, branch_id: Text) -> Bool
   }
 }
 
+// Whether this presents one of the branch's waiting explanations, with true comparisons.
 pub spec fn is_waiting(case: Case, db: State, branch_id: Text) -> Bool {
-  any number: Int {
+  case.compares_truly(db, branch_id) and any number: Int {
     records.saved(db.explanations, branch_id, number) is some(saved)
       and saved.status == :waiting
       and case.presents(db, branch_id, saved)

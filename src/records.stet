@@ -140,13 +140,45 @@ pub fn latest_filings(table: BranchTable<Filing>, reader: Reader) -> Map<Month, 
 }
 
 // The same, for just some months. It reads back from the newest filing, until it has them all.
-pub fn latest_in(table: BranchTable<Filing>, reader: Reader, wanted: Set<Month>) -> Map<Month, Filing> {
+pub fn latest_in(
+  table: BranchTable<Filing>,
+  reader: Reader,
+  wanted: Set<Month>,
+) -> Map<Month, Filing> {
+  claim are_latest_in(table, reader.owner, result, wanted.keys())
+
   var latest = Map<Month, Filing>()
   keys = table.all().under(reader.owner).keys()
-  for key in reverse keys {
+  prove every key in keys { key.0 == reader.owner }
+  prove every number: Int {
+    saved(table, reader.owner, number) is none or any key in keys { key.1 == number }
+  }
+
+  prove every j in 0..keys.size {
+    every i in 0..j { keys[i].1 < keys[j].1 }
+  }
+
+  for done, key in keys.reversed() {
+    invariant every month, kept in latest {
+      kept.month == month and is_latest(table, reader.owner, kept)
+    }
+
+    invariant every i in keys.size - done..keys.size {
+      if saved(table, reader.owner, keys[i].1) is some(it) and wanted.has(it.month) {
+        latest.has(it.month)
+      }
+    }
+
     if wanted.all(month => latest.has(month)) { break }
     filing = open(table.get(key) else panic("that key was just listed"), reader)
-    if wanted.has(filing.month) and not latest.has(filing.month) { latest[filing.month] = filing }
+    if wanted.has(filing.month) and not latest.has(filing.month) {
+      prove identical(saved(table, reader.owner, key.1), some(filing))
+      prove every later: Int {
+        later <= key.1 or saved(table, reader.owner, later)?.month != filing.month
+      }
+
+      latest[filing.month] = filing
+    }
   }
 
   latest
@@ -226,6 +258,23 @@ pub spec fn are_latest(
   })
     and every number: Int {
       if saved(table, branch_id, number) is some(filing) { latest.has(filing.month) }
+    }
+}
+
+// The same, for just these months.
+pub spec fn are_latest_in(
+  table: BranchTable<Filing>,
+  branch_id: Text,
+  latest: Map<Month, Filing>,
+  wanted: [Month],
+) -> Bool {
+  (every month, filing in latest {
+    filing.month == month and is_latest(table, branch_id, filing)
+  })
+    and every number: Int {
+      if saved(table, branch_id, number) is some(filing) and wanted.has(filing.month) {
+        latest.has(filing.month)
+      }
     }
 }
 
