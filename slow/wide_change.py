@@ -1,6 +1,7 @@
 #!/usr/bin/env python3
 # Head office widens one of the firm's ranges over ten years of returns from 400 branches, which
 # closes 48,000 waiting explanations. Sending those in takes minutes, so the gate leaves this out.
+# An explanation's screen has to compare it with the other 399 branches before that.
 # Run it with `stet build && slow/wide_change.py`.
 import concurrent.futures, os, pathlib, sys, tempfile
 
@@ -40,6 +41,10 @@ def fill(office):
 
 
 def check(office):
+    # The first explanation is for the oldest month, so every filing is read.
+    case = office.call("cases/show", branch_id=office.call("branches/list")[0]["id"], number=1)
+    assert case["comparisons"] == [{"filed": 399, "same_side": 399}]
+
     line, wider = office.call("lines/list")[0], {"low": 0, "high": 2}
     told = office.call("lines/preview_range", id=line["id"], start=MONTHS[0], range=wider)
     assert told == {"newly_flagged": 0, "cleared": 48_000}

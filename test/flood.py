@@ -32,7 +32,8 @@ def flood_with_explanations(office):
     while sent < 1000 and (status := explain(3 + sent)) == 200:
         sent += 1
 
-    assert len(office.call("home/show")["review"]["waiting"]) == sent
+    waiting = office.call("home/show")["review"]["waiting"]
+    assert [case["comparisons"] for case in waiting] == [[{"filed": 0, "same_side": 0}] * 24] * sent
     assert len(office.call("explanations/list", query={"page_size": 1000})["page"]["rows"]) == sent + 1
     assert len(office.call("board/show", month=None)["rows"]) == 1
     assert status == 409, f"after {sent} explanations, the next got {status}"
