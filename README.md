@@ -1,6 +1,6 @@
 # Explain It Once
 
-Monthly branch returns, in which an accepted explanation keeps covering an odd figure for an agreed range and time. Head office sets each line's normal range, and can give a branch its own for some months, under Set-up, Branches, Ranges. A manager is asked for a reason as soon as they type a figure that needs one. A reviewer sees only fresh surprises, explanations that have run out and corrections that cleared a flag, and decides on each explanation beside its chart. NOTES.md has the rules, and the questions that are still open.
+Monthly branch returns, in which an accepted explanation keeps covering an odd figure for an agreed range and time. Head office sets each line's normal range, and can give a branch its own for some months, under Set-up, Branches, Ranges. A manager is asked for a reason as soon as they type a figure that needs one. A reviewer sees only fresh surprises, explanations that have run out and corrections that cleared a flag, and decides on each explanation beside its chart, and a count of the other branches that were odd too. NOTES.md has the rules, and the questions that are still open.
 
     ADMIN_EMAIL=you@example.com ADMIN_PASSWORD=a-long-password stet run --watch
 
@@ -37,6 +37,7 @@ These are proved of the server's answers, from the saved rows on. A branch's fig
 | Once anything has been sent in, every reviewer gets the queue, and a manager never does. It has every waiting explanation, every one that has just run out, and every flagged figure | The order of those, the counts, and labels such as "Fresh surprise" and "Figure corrected" |
 | The queue's corrections are just those that were saved as clearing a flag and haven't been marked as seen, oldest first. Each has its branch, line, month, amounts and time | The names beside them, and who gets the buttons or a sentence in their place |
 | Each other item in the queue is a waiting explanation, one that has just run out, or a flagged figure with no reason. An explanation there has the terms and reason that were sent | The names, the normal range and the chart beside it |
+| In the queue and on an explanation's screen, a reviewer gets two counts for each listed figure: the other branches that have that line and month, and those of them that are outside their normal range on the same side. A branch never counts itself, and a manager gets no counts. Comparing changes nothing else about the explanation, such as its flags or label | The sentence that shows the counts, including whether it says "above" or "below" |
 | Of the explanations that are in force or have just ended, the rule that picks what was agreed before takes one whose range meets the figure or request, if any does | That the form and the queue show the one that it picked |
 | The figures that a branch is asked to explain are just its flagged ones that have no reason, and it's told of just the explanations that have just run out | The returns that are due |
 | The board is for just reviewers and head office, and has a row for every branch. Each cell has the filed figure and its flag, and is empty only if there's no such figure | Which lines get a column, the month that it opens on, its counts, who has filed, and the download |
@@ -47,7 +48,7 @@ These are proved of the server's answers, from the saved rows on. A branch's fig
 | No answer or refusal on a manager's screens depends on what other branches have filed or explained, on their own ranges or on the record of changes. This is for the seven queries that src/privacy.stet lists | The same for mutations, and for any query that isn't listed there. Nothing checks how long an answer takes |
 
 ### Where the proofs stop
-Everything else is only tested, including the page, the charts and the mail. So is that a proper call gets through, apart from those for the queue, the board and the record of changes, since a server that refused them all would keep the other rules too. Random runs of filing, correcting, explaining, revising, withdrawing, deciding, marking, retiring, closing and changing the firm's or a branch's ranges are compared with a plain model. After each step, it has to agree on what's refused, and on a change's counts, the ranges, the returns, the queue, the to-do lists, the board and the download. Its clock stays in one month, so only fixed scenes test time passing. Invitations have a model of their own, in src/people.tests.
+Everything else is only tested, including the page, the charts and the mail. So is that a proper call gets through, apart from those for the queue, the board and the record of changes, since a server that refused them all would keep the other rules too. Random runs of filing, correcting, explaining, revising, withdrawing, deciding, marking, retiring, closing and changing the firm's or a branch's ranges are compared with a plain model. After each step, it has to agree on what's refused, and on a change's counts, the ranges, the returns, the queue, each explanation's figures and comparisons, the to-do lists, the board and the download. Its clock stays in one month, so only fixed scenes test time passing. It has two branches, so other random runs check the comparisons among five, by opening their returns and counting. Invitations have a model of their own, in src/people.tests.
 
 The proofs trust Stet's store and sign-in, and don't rule out a panic. The rules about what's saved cover this code's changes, so they say nothing of rows that another release saved.
 
@@ -55,8 +56,10 @@ The rules go by accounts, and the app can't tell that two addresses are one pers
 
 A reviewer's screens read every branch's whole history. With 400 branches, 30 lines and ten years of returns, each query took under 0.3 s. With 72,000 explanations, the first page of their list was 30 KB and took 0.1 s, and a search took 0.2 s. The list, the queue and the board still hold all of that history while they answer, within a request's 256 MiB. They loaded with 72,000 reasons of 2,000 characters. slow/long_history.py checks the list at 72,000, and isn't part of the gate. test/flood.py checks that a manager who sends in all that they can in 30 days doesn't stop those screens, and gives a branch its own range for every line and month. A change to the firm's range judges every branch again, while other changes wait. With 400 branches over ten years it took 0.3 s, or 0.6 s when it closed 48,000 explanations, which slow/wide_change.py checks. The queue couldn't open while that many were waiting.
 
+At that size, comparing branches made no measurable difference to a queue of 800 explanations for one month. When waiting explanations spanned every line and month of the ten years, it took 1.4 s in place of 0.3 s. An explanation's screen took a reviewer 0.01 s for a recent month that every branch had filed, and up to 0.12 s otherwise.
+
 ## The code
-Start with share/flags.stet, which has the rule that flags a figure, and share/own_ranges.stet. Then read src/records.stet and src/state.stet for what's saved and how it may change, and src/access.stet for who may see it. src/facts.stet defines the brief's words for the claims, and src/privacy.stet is only a proof. src/range_changes.stet has what any change of range does. The other files in src/ serve the screens in site/src/. Each .tests file tests its namesake, apart from src/firm.tests, the firm that most of them use, src/typing.tests, which interrupts the forms, and src/model.tests, the model that src/book.tests compares the server with.
+Start with share/flags.stet, which has the rule that flags a figure, and share/own_ranges.stet. Then read src/records.stet and src/state.stet for what's saved and how it may change, and src/access.stet for who may see it. src/facts.stet defines the brief's words for the claims, and src/privacy.stet is only a proof. src/range_changes.stet has what any change of range does, and src/comparisons.stet counts the other branches. The other files in src/ serve the screens in site/src/. Each .tests file tests its namesake, apart from src/firm.tests, the firm that most of them use, src/typing.tests, which interrupts the forms, and src/model.tests, the model that src/book.tests compares the server with.
 
 The page uses Stet's look, data tables, dialogs, menus, tabs, toasts, tooltips and icons. It leaves out:
 - The data table's editable grid, since a return is sent whole, and a flagged figure opens a form under its line. A branch's ranges are sent whole too.
