@@ -63,7 +63,7 @@ h3 > a:hover { text-decoration: underline }
 .facts { display: grid; grid-template-columns: 6.5rem 1fr; gap: .35rem 1rem; margin: 0; color: var(--muted-foreground) }
 .facts dt, .facts dd { margin: 0; font: inherit }
 .facts strong { color: var(--foreground) }
-.comparison { display: block }
+.comparison { display: block; text-wrap: balance }
 .comparison + div { margin-top: .35rem }
 
 /* Corrections that cleared a flag */
