@@ -66,7 +66,6 @@ pub fn visible_books(db: State, user: User) -> List<Book> {
   prove identical(unsorted.map(it => it.branch_id), ids)
   prove if may_review(user) { identical(ids, facts.branch_ids(db)) }
   books.sort_by(it => unicode.name_key(it.branch.name))
-  proof permutation_map(books, unsorted, it => it.branch_id)
   books
 }
 

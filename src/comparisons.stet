@@ -231,7 +231,6 @@ pub proof fn stays_in_bounds(shown: Comparison, db: State, branch_id: Text, figu
 
   Figure { line_id, month, .. } = figure
   others = facts.branch_ids(db).filter(id => id != branch_id)
-  count_others(db, branch_id, _ => true)
   counts_fewer(
     others,
     id => facts.has_high_figure(db, id, line_id, month),
@@ -280,10 +279,7 @@ proof fn counts_agree<T: Exact>(
   require every i in 0..items.size { f(items[i]) == g(order[i]) }
   claim items.count(f) == ids.count(g)
 
-  prove identical(items.map(f), order.map(g))
-  prove items.count(f) == items.map(f).count(it => it)
   prove order.count(g) == order.map(g).count(it => it)
-  prove order.count(g) == ids.count(g)
 }
 
 proof fn counts_fewer(ids: [Text], f: fn(Text) -> Bool, g: fn(Text) -> Bool) {
@@ -306,6 +302,4 @@ proof fn count_others(db: State, branch_id: Text, f: fn(Text) -> Bool) {
   }
 
   prove ids.has(branch_id)
-  at = ids.find(branch_id) else 0
-  count_differs_at(ids, at, f, id => id != branch_id and f(id))
 }
