@@ -12,7 +12,7 @@ These are proved for every mutation, and the store also checks each change again
 - Nobody files a flagged figure without a reason whose range and months include it, and no withdrawal or revision takes a filed figure's reason away. A figure can still come to need one, when a reviewer returns its explanation or head office changes its range.
 - Only someone who has been given a branch files its returns, or sends or withdraws its explanations. Each is saved as that branch's, in that person's name. That only managers have a branch is tested.
 - A correction never erases what was filed before. It's saved after the filing that it corrects, and has the same lines.
-- A correction is saved with just the flagged figures that it changes, each with both amounts and whether the new one was then normal or covered. That record never changes.
+- A correction records which flagged figures it changes, each with both amounts and whether the new one was then normal or covered. That record never changes.
 - An explanation is about a real line, starts out waiting, is decided at most once, and is never widened, extended, reworded or deleted.
 - Only a reviewer or head office accepts or returns one, or marks a correction as seen, and never from an account that has filed, corrected or explained anything for that branch.
 - Only a correction that cleared a flag is marked as seen. That's done once, in the reviewer's own name, and never undone.
@@ -21,40 +21,55 @@ These are proved for every mutation, and the store also checks each change again
 - Every change of range adds to the record of them, in its maker's name and with its time. An entry is never changed or removed. Only a change of range closes an explanation as "No longer needed".
 - No line or branch is deleted, a line keeps its unit, and a manager is only given a branch that exists.
 
-It's also proved that a saved filing has the month that was asked for and the figures that the server answers with, and that a new range for the firm is saved from its month on, leaving earlier months, other lines and branches' own ranges alone. An explanation that's sent by itself is saved with the line, terms and reason that were given, and accepting or returning one does just that, to just that one. So does marking a correction as seen. Merging two people's corrections is only tested. The limits on how much a branch can send in are checked on every change.
+These are proved of particular actions.
 
-A change to a branch's own ranges is proved to overwrite just the lines and months that were given, and to leave every other branch's figures judged as they were. Either kind of change is recorded with its branch, lines, months and ranges. It closes just those waiting explanations whose last flagged figure it clears, apart from any that run past its last month. The two counts are checked on every call against what head office was told. That they're the right counts is only tested.
+| Proved | Only tested |
+|-|-|
+| If filing saves a return, it has the month that was asked for, and the figures that the server answers with | That the return is saved at all, with the figures, reasons and terms that were typed. Merging two people's corrections |
+| An explanation that's sent by itself is saved with the line, terms and reason that were given | |
+| Accepting or returning an explanation, or marking a correction as seen, changes that one and no other | That the reviewer's note is saved with a returned explanation |
+| A new range for the firm applies from its month on. It leaves earlier months, other lines and branches' own ranges alone | |
+| A change to a branch's own ranges overwrites just the lines and months that were given, and changes no other branch's flags | |
+| Either kind of change is recorded with its branch, lines, months and ranges | Its counts of the figures that it newly flags, and of the flags that it clears |
+| Either kind closes just the waiting explanations whose last flagged figure it clears, apart from any that run past its last month | |
 
-It's only tested that an invitation's sender is recorded, and that a leaver's unused invitations are withdrawn. Each change by head office is also checked, and refused if it would leave one whose known sender is disabled or has left head office.
+Three rules aren't proved, but are checked on every change, which is refused if it breaks one:
+- A branch stays within the limits on how much it can send in.
+- A change of range has the counts that head office was shown.
+- No unused invitation is left whose known sender is disabled or has left head office. Recording the sender, and withdrawing a leaver's invitations, are only tested.
 
 ### What's shown
-These are proved of the server's answers, from the saved rows on. A branch's figures are those on its latest filing for each month.
+These are proved of the server's answers, given what's saved. How the page shows them is only tested. A branch's figures are those on its latest filing for each month.
 
 | Proved | Only tested |
 |-|-|
 | A return lists just its figures. Each is flagged exactly when it's outside every accepted explanation for its branch, line and month, and outside its branch's own range for that month, or the firm's if there's none | The range and the explanation that are shown beside a figure, whether that range is marked as the branch's own, the history of corrections and of who saw them, and the form's warnings and its reading of amounts as someone types |
 | An explanation that isn't accepted hides no flag, and adding one never flags a figure that had passed | |
-| Once anything has been sent in, every reviewer gets the queue, and a manager never does. It has every waiting explanation, every one that has just run out, and every flagged figure | The order of those, the counts, and labels such as "Fresh surprise" and "Figure corrected" |
+| Once anything has been sent in, no reviewer is refused the queue, and a manager never gets it. It has every waiting explanation, every one that has just run out, and every flagged figure | The order of those, the month's counts at the top, and labels such as "Fresh surprise" and "Figure corrected" |
 | The queue's corrections are just those that were saved as clearing a flag and haven't been marked as seen, oldest first. Each has its branch, line, month, amounts and time | The names beside them, and who gets the buttons or a sentence in their place |
 | Each other item in the queue is a waiting explanation, one that has just run out, or a flagged figure with no reason. An explanation there has the terms and reason that were sent | The names, the normal range and the chart beside it |
-| In the queue and on an explanation's screen, a reviewer gets two counts for each listed figure: the other branches that have that line and month, and those of them that are outside their normal range on the same side. A branch never counts itself, and a manager gets no counts. Comparing changes nothing else about the explanation, such as its flags or label | The sentence that shows the counts, including whether it says "above" or "below" |
-| Of the explanations that are in force or have just ended, the rule that picks what was agreed before takes one whose range meets the figure or request, if any does | That the form and the queue show the one that it picked |
+| In the queue and on an explanation's screen, a reviewer gets two counts for each listed figure: the other branches that have that line and month, and those of them that are outside their normal range on the same side. A branch never counts itself, and a manager gets no counts. Comparing changes nothing else about the explanation, such as its flags or label | The sentence that shows the counts, including whether it says "above" or "below". That an explanation's own screen lists the right figures |
+| The explanation that's picked as "Agreed before" is in force or has just ended. If any such one overlaps the new figure or range, so does the one that's picked | That the form and the queue show the one that was picked |
 | The figures that a branch is asked to explain are just its flagged ones that have no reason, and it's told of just the explanations that have just run out | The returns that are due |
 | The board is for just reviewers and head office, and has a row for every branch. Each cell has the filed figure and its flag, and is empty only if there's no such figure | Which lines get a column, the month that it opens on, its counts, who has filed, and the download |
 | The list of explanations sends at most 1,000 at a time | Which ones: its search, filters, order, pages and total |
 | The record of range changes is for just reviewers and head office | What it lists, and in what order |
-| A suggested range is the chosen percentage either side of the point midway between two figures, rounded outward by less than a penny. That's refused only if it would be too large | That those are the middle two of the latest six, and that there are at least three. The screen of a branch's ranges |
-| A branch's returns and explanations can be opened for its managers, reviewers and head office, and nobody else | |
+| Given the middle figures, a suggested range is their average plus and minus the percentage, rounded outward by less than a penny. It's then left out only if it would be too large | Finding the middle of the latest six figures, and needing at least three. The screen of a branch's ranges |
+| A branch's returns and explanations can be read by its managers, reviewers and head office, and nobody else | |
 | No answer or refusal on a manager's screens depends on what other branches have filed or explained, on their own ranges or on the record of changes. This is for the seven queries that src/privacy.stet lists | The same for mutations, and for any query that isn't listed there. Nothing checks how long an answer takes |
 
 ### Where the proofs stop
-Everything else is only tested, including the page, the charts and the mail. So is that a proper call gets through, apart from those for the queue, the board and the record of changes, since a server that refused them all would keep the other rules too. Random runs of filing, correcting, explaining, revising, withdrawing, deciding, marking, retiring, closing and changing the firm's or a branch's ranges are compared with a plain model. After each step, it has to agree on what's refused, and on a change's counts, the ranges, the returns, the queue, each explanation's figures and comparisons, the to-do lists, the board and the download. Its clock stays in one month, so only fixed scenes test time passing. It has two branches, so other random runs check the comparisons among five, by opening their returns and counting. Invitations have a model of their own, in src/people.tests.
+Everything else is only tested, including the page, the charts and the mail. Most of the proofs would still hold if the server refused every call. So it's only tested that a proper call gets through, except for the queue, the board and the record of changes.
 
-The proofs trust Stet's store and sign-in, and don't rule out a panic. The rules about what's saved cover this code's changes, so they say nothing of rows that another release saved.
+Random runs of filing, correcting, explaining, revising, withdrawing, deciding, marking, retiring, closing and changing the firm's or a branch's ranges are compared with a plain model. After each step, it has to agree on what's refused, and on a change's counts, the ranges, the returns, the queue, each explanation's figures and comparisons, the to-do lists, the board and the download. Its clock stays in one month, so only fixed scenes test time passing. It has two branches, so other random runs check the comparisons among five, by opening their returns and counting. Invitations have a model of their own, in src/people.tests.
+
+The proofs trust Stet's store and sign-in. They don't rule out a panic, or a screen that fails to open because its answer needs too much memory, as the queue can (see below). The rules about what's saved cover this code's changes, so they say nothing of rows that another release saved.
 
 The rules go by accounts, and the app can't tell that two addresses are one person. So someone at head office can invite a second address of theirs as a manager, and accept what it sends, or join by one before they leave. The list of people shows who invited each account, so that this can be checked. Anyone at head office can also demote or disable anyone else there.
 
-A reviewer's screens read every branch's whole history. With 400 branches, 30 lines and ten years of returns, each query took under 0.3 s. With 72,000 explanations, the first page of their list was 30 KB and took 0.1 s, and a search took 0.2 s. The list, the queue and the board still hold all of that history while they answer, within a request's 256 MiB. They loaded with 72,000 reasons of 2,000 characters. slow/long_history.py checks the list at 72,000, and isn't part of the gate. test/flood.py checks that a manager who sends in all that they can in 30 days doesn't stop those screens, and gives a branch its own range for every line and month. A change to the firm's range judges every branch again, while other changes wait. With 400 branches over ten years it took 0.3 s, or 0.6 s when it closed 48,000 explanations, which slow/wide_change.py checks. The queue couldn't open while that many were waiting.
+A reviewer's screens read every branch's whole history. With 400 branches, 30 lines and ten years of returns, each query took under 0.3 s. With 72,000 explanations, the first page of their list was 30 KB and took 0.1 s, and a search took 0.2 s. The list, the queue and the board still hold all of that history while they answer, within a request's 256 MiB. They loaded with 72,000 reasons of 2,000 characters. slow/long_history.py checks the list at 72,000, and isn't part of the gate.
+
+test/flood.py checks that one manager who sends in all that they can in 30 days doesn't stop those screens. The script also gives a branch its own range for every line and month. In a trial by hand, ten such managers did stop the queue. A change to the firm's range judges every branch again, while other changes wait. With 400 branches over ten years it took 0.3 s, or 0.6 s when it closed 48,000 explanations, which slow/wide_change.py checks. The queue couldn't open while that many were waiting.
 
 At that size, comparing branches made no measurable difference to a queue of 800 explanations for one month. When waiting explanations spanned every line and month of the ten years, it took 1.4 s in place of 0.3 s. An explanation's screen took a reviewer 0.01 s for a recent month that every branch had filed, and up to 0.12 s otherwise.
 
