@@ -38,6 +38,36 @@ test "an unsent correction is whole when it's opened again" {
   })
 }
 
+test "discarding a return discards its reasons" {
+  play(() => {
+    firm = new_firm()
+    tab = begin_november(firm)
+    tab.click("My branch")
+    tab.click("File November 2026")
+    wait(2s)
+    tab.click("Discard")
+    fill(tab, [("Wages", "23000")])
+    expect reason_in(tab) == ["", "", "", "2026-11"]
+  })
+}
+
+test "discarded terms give way to the suggested ones" {
+  play(() => {
+    firm = new_firm()
+    firm.explain(firm.refit())
+    firm.accept(1)
+    tab = firm.ann.open_tab("/branches/{firm.leeds}/returns/2026-12/file")
+    fill(tab, [("Wages", "27000")])
+    fill_reason(tab, "Anything goes", "1000", "90000", "June 2027")
+    tab.click("My branch")
+    tab.click("File December 2026")
+    wait(2s)
+    tab.click("Discard")
+    fill(tab, [("Wages", "27000")])
+    expect reason_in(tab) == ["", "24,000", "27,000", "2027-01"]
+  })
+}
+
 pub fn november(firm: Firm) -> Text { "/branches/{firm.leeds}/returns/2026-11/file" }
 
 // Ann fills in November's return, with a reason for its wages, and doesn't file it.
