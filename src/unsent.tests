@@ -1,8 +1,9 @@
 // A return or an explanation that hasn't been sent comes back whole, until it's given up.
-import test_tabs { BrowserTab }
+import test_tabs { BrowserTab, css, open_tab }
 import server/scenarios { wait }
-import ./account { signed_in }
-import ./firm { Firm, first_page, new_firm }
+import ../share/amounts { range }
+import ./account { sign_in_by_form, signed_in }
+import ./firm { Firm, first_page, new_firm, proposal }
 import ./main { play }
 import ./returns
 import ../share/months { month }
@@ -98,11 +99,131 @@ fn expect_whole(firm: Firm, tab: BrowserTab) {
   wait(1s)
   expect (tab.value("Wages"), tab.value("Refunds")) == ("25000", "0")
   expect reason_in(tab) == ["Refit of the shop", "24000", "26000", "2027-01"]
-  tab.click(test_tabs.css("form .primary"))
+  tab.click(css("form .primary"))
 
   ann = signed_in("ann")
   filed = ann.send(Server.returns.show(firm.leeds, month("2026-11"))).readings
   expect filed.map(it => it.figure.amount) == [25_000, 0]
   expect first_page(ann).map(it => (it.reason.text, it.terms))
     == [("Refit of the shop", firm.refit().terms)]
+}
+
+// ## Every form, and every way of leaving it
+
+type Form = first_return | correction | explanation | revision
+
+type Absence =
+  | reload
+  | link_and_back
+  | closed_elsewhere
+  | closed_for_a_day
+  | second_tab
+  | colleague_files
+
+type Ending = discard | cancel | sign_out
+
+// This reads every field on the screen, so one that's added to a form has to be kept too.
+test "all that's typed comes back until it's given up, and then none of it does" {
+  set_time_limit(10m)
+  (form, ending) = (each(Form.all), each(Ending.all))
+  play(() => {
+    firm = new_firm()
+    var tab = firm.ann.open_tab(prepare(firm, form))
+    untouched = fields_once_begun(tab, form)
+    if form is :first_return | :correction {
+      fill(tab, [("Refunds", "5")])
+      fill_reason(tab, "Refit of the shop", "£24,000", "26k", "January 2027")
+    } else {
+      fill(tab, [("Reason", "Refit of the shop"), ("Lowest", "£24,000"), ("Highest", "26k")])
+      fill(tab, [("First month", "November 2026"), ("Last month", "January 2027")])
+    }
+
+    typed = fields(tab)
+    expect typed.all(it => it.starts_with("Wages:") or not untouched.has(it))
+    for absence in Absence.all {
+      tab = come_back(firm, tab, absence)
+      expect fields(tab) == typed
+    }
+
+    tab = give_up(firm, tab, ending)
+    other_device = signed_in("ann").open_tab(tab.address(), browser: "phone")
+    expect fields_once_begun(tab, form) == fields_once_begun(other_device, form)
+    expect not tab.screen().contains("Refit of the shop")
+  })
+}
+
+// Gives the form's address.
+fn prepare(firm: Firm, form: Form) -> Text {
+  if form is :correction { firm.file("2026-11", 20_000, 0) }
+  if form is :revision {
+    firm.explain(proposal(firm.wages, range(1, 2), "2026-12", "2026-12"))
+  }
+
+  match form {
+    :first_return | :correction => november(firm)
+    :explanation => "/branches/{firm.leeds}/lines/{firm.wages}/explain"
+    :revision => "/branches/{firm.leeds}/lines/{firm.wages}/explain?follows=1"
+  }
+}
+
+// Gives each field that shows, as in `Wages: "25000"`.
+fn fields(tab: BrowserTab) -> List<Text> {
+  tab.screen().split('<').list()[1..].map(rest => Text(rest.cut('>').0))
+}
+
+// A return only shows the fields for a reason once it has an odd figure.
+fn fields_once_begun(tab: BrowserTab, form: Form) -> List<Text> {
+  if form is :first_return | :correction { fill(tab, [("Wages", "25000")]) }
+  fields(tab)
+}
+
+// Gives the tab in which Ann then has the form open.
+fn come_back(firm: Firm, left: BrowserTab, absence: Absence) -> BrowserTab {
+  address = left.address()
+  var tab = copy left
+  match absence {
+    :reload => tab.reload()
+    :link_and_back => {
+      tab.click("Explanations")
+      tab.back()
+    }
+    :second_tab => tab = open_tab(address, browser: "ann")
+    else => {
+      if absence is :closed_elsewhere { tab.click("Explanations") }
+      tab.close()
+      if absence is :colleague_files { firm.file("2026-11", 21_000, 9) }
+      wait(if absence is :closed_for_a_day { 25h } else { 1m })
+      tab = open_tab(address, browser: "ann")
+    }
+  }
+
+  wait(2s)
+  if absence is :second_tab {
+    tab.click("Continue here")
+    wait(2s)
+    left.close()
+  }
+
+  tab
+}
+
+// Gives the tab in which Ann then has the form open again.
+fn give_up(firm: Firm, left: BrowserTab, ending: Ending) -> BrowserTab {
+  address = left.address()
+  match ending {
+    :discard => {
+      tab = come_back(firm, left, :link_and_back)
+      tab.click("Discard")
+      return tab
+    }
+    :cancel => left.click("Cancel")
+    :sign_out => {
+      left.click("Sign out")
+      sign_in_by_form(left, "ann", "a-password")
+    }
+  }
+
+  left.visit(address)
+  wait(2s)
+  copy left
 }
