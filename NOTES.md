@@ -21,6 +21,7 @@ Each has the answer that the app gives today.
 13. Every change of range is recorded for good, and no manager can read that record.
 14. Each count of other branches is just what someone would get by opening their returns for that month and counting. A branch is never compared with itself.
 15. That comparison changes no flag, no label and nothing about what's in the queue.
+16. While its lines stay the same, an unsent return or explanation comes back whole on that device, until its manager discards it, cancels it or signs out. After that, none of it comes back.
 
 | Who | Sees | Does |
 |-|-|-|
@@ -33,7 +34,6 @@ Each has the answer that the app gives today.
 - A return falls due when its month ends, at midnight UTC. It can be filed from the start of that month, and months can be filed in any order.
 - A branch owes a return for every month from its first to its last. A branch that's no longer needed is closed, and a line is retired.
 - A return needs a figure on every line that's in use when it's first filed.
-- A return or an explanation that hasn't been sent is kept on that device, until its manager cancels it or signs out.
 - A filed return can be corrected at any time. Its history shows who changed what.
 - A correction *clears a flag* when it changes a figure that was flagged just before it into one that's normal or covered. That's judged once, as it's saved, so corrections from before the app recorded this aren't listed. The corrected figure isn't flagged, and needs no reason.
 - Each cleared flag is an item under "Corrected after a flag", oldest first, whatever happens later to the figure, its ranges, its line or its branch. Marking one as seen is final, and applies to that item alone. The return's history then shows who saw it and when. There's no limit on how many may be unseen.

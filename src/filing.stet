@@ -1,5 +1,6 @@
 // Filing a month's return, or correcting it.
 import calls { Edit }
+import json { Json }
 import server/backend { Tx, User }
 import server/private_rows { Private }
 import ../share/amounts { Amount }
@@ -15,7 +16,19 @@ import ./state { State }
 
 // What a manager fills in. The amounts are blank until the return has been filed.
 pub data Sheet { rows: List<SheetRow> }
-pub data SheetRow { key line_id: Text, amount: Amount? }
+pub data SheetRow { key line_id: Text, amount: Amount?, unsent: UnsentReason = UnsentReason {} }
+
+// What has been typed about a figure, however unfinished. It's on the sheet so that the page keeps
+// it and discards it with the figures. The server never gets it, since a reason comes as a
+// Proposal. A term is none until it's typed in, and the form suggests one meanwhile.
+pub data UnsentReason {
+  reason: Text = "",
+  low: Text? = none,
+  high: Text? = none,
+  last_month: Month? = none,
+}
+
+pub SheetRow is Json { skip unsent }
 
 // A return keeps the lines that it was first filed with.
 pub fn sheet_for(book: Book, month: Month) -> Sheet {

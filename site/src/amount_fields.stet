@@ -46,19 +46,21 @@ pub view AmountField(unit: Unit, edit amount: Draft<Amount?>, ...input) {
 }
 
 // This is for a form of named fields. The name is on a hidden one, since the page wouldn't bring
-// back what's typed in a field that had a `form-value`. The fieldset places its message.
-view NamedAmount(label: Str, unit: Unit, name: HtmlName, initial: Amount?) {
-  var typed: Text? = none
-  live text = @typed else initial.map(it => unit.for_field(it)) else ""
+// back what's typed in a field that had a `form-value`. The fieldset places its message. The caller
+// keeps what's typed, and `initial` shows until there's some.
+pub view NamedAmount(
+  label: Str,
+  unit: Unit,
+  name: HtmlName?,
+  initial: Amount?,
+  typed: Text?,
+  ...input,
+) {
+  live text = typed else initial.map(it => unit.for_field(it)) else ""
 
   <fieldset name={name} role="none">
     <label>
-      {label} <AmountInput
-        unit={unit}
-        aria-required="true"
-        value={@text}
-        on.input={@typed = value}
-      />
+      {label} <AmountInput unit={unit} aria-required="true" value={@text} .../>
     </label>
     <input
       type="hidden"
@@ -83,9 +85,26 @@ view AmountInput(unit: Unit, ...input) {
 }
 
 pub view RangeFields(legend: Str, name: HtmlName, unit: Unit, initial: Range? = none) {
+  var low: Text? = none
+  var high: Text? = none
+
   <fieldset name={name} class="range-fields">
     <legend>{legend}</legend>
-    <NamedAmount label="Lowest" unit={unit} name="{name}.low" initial={initial?.low}/>
-    <NamedAmount label="Highest" unit={unit} name="{name}.high" initial={initial?.high}/>
+    <NamedAmount
+      label="Lowest"
+      unit={unit}
+      name="{name}.low"
+      initial={initial?.low}
+      typed={@low}
+      on.input={@low = value}
+    />
+    <NamedAmount
+      label="Highest"
+      unit={unit}
+      name="{name}.high"
+      initial={initial?.high}
+      typed={@high}
+      on.input={@high = value}
+    />
   </fieldset>
 }

@@ -6,7 +6,7 @@ import widgets/toasts
 import ../../share/amounts { Amount }
 import ../../share/flags { Cover, Figure }
 import ../../share/months { Month }
-import ../../src/filing
+import ../../src/filing { UnsentReason }
 import ../../src/returns { Prompt }
 import ./amount_fields { AmountField }
 import ./labels { StandingBadge, normal_text, terms_text }
@@ -55,6 +55,7 @@ view FilingScreen(
           prompt={prompt}
           covers={@wanted.covers}
           amount={edit @draft.rows[i].amount}
+          unsent={edit @draft.rows[i].unsent}
         />
       }
     </div>
@@ -81,10 +82,12 @@ view SheetLine(
   prompt: Prompt,
   covers: [Cover],
   edit amount: Draft<Amount?>,
+  edit unsent: Draft<UnsentReason>,
 ) {
   // The figure is judged once the typing pauses, or the first digit of 20,000 would be flagged.
-  // Judging it in `on.change` too would stop the page from bringing reasons back after a reload.
+  // One that a draft brings back is judged at once, so that its reason comes with it.
   var settled: Amount? = @amount.value()
+  var is_typing = false
   live figure = @settled.map(it => Figure { branch_id, line_id: prompt.line_id, month, amount: it })
   live standing = @figure.map(it => flags.judge(it, prompt.normal, covers))
   live in_force = covers.filter(cover => {
@@ -96,8 +99,8 @@ view SheetLine(
   task settle {
     restart on @amount.value()
 
-    await sleep(600ms)
-    @settled = @amount.value()
+    if @is_typing { await sleep(600ms) }
+    (@settled, @is_typing) = (@amount.value(), false)
   }
 
   <div class="sheet-line">
@@ -116,6 +119,7 @@ view SheetLine(
         unit={prompt.unit}
         aria-label={prompt.name}
         amount={edit @amount}
+        on.input={@is_typing = true}
         on.keydown.enter={@settled = @amount.value()}
       />
     </div>
@@ -128,6 +132,7 @@ view SheetLine(
       prompt={prompt}
       flagged={if @standing == :needs_reason { @figure } else { none }}
       covers={covers}
+      unsent={edit @unsent}
     />
   </div>
 }

@@ -1,46 +1,73 @@
-// What a return's form asks about a flagged figure. The fields' names spell out a Proposal.
+// What a return's form asks about a flagged figure. The fields that show keep their text in the
+// form's draft, and hidden ones spell that out as a Proposal.
+import editing { Draft }
 import ../../share/amounts { Amount, Range, Unit }
 import ../../share/flags { Cover, Figure, Surprise }
 import ../../share/months { Month }
 import ../../share/terms { max_months }
+import ../../src/filing { UnsentReason }
 import ../../src/returns { Prompt }
-import ./amount_fields { RangeFields }
+import ./amount_fields { NamedAmount }
 import ./form_parts { MonthOptions }
 
-// With no flagged figure, the fields are hidden and aren't sent. They stay in the form, so that
-// what's in them outlasts retyping the figure.
+// With no flagged figure, the fields are hidden, and have no names so that they aren't sent. They
+// mustn't be disabled, since the page won't put back a draft that changes a disabled field.
 pub view ReasonFields(
   name: HtmlName,
   month: Month,
   prompt: Prompt,
   flagged: Figure?,
   covers: [Cover],
+  edit unsent: Draft<UnsentReason>,
 ) {
   live surprise = flagged?.surprise(covers)
   live agreed = @surprise?.agreed()?.terms
-  live last_month = max(month, @agreed?.last_month else month)
+  live range = stretched(@agreed?.range, flagged?.amount)
+  live last_month = @unsent.last_month.value() else max(month, @agreed?.last_month else month)
 
-  <fieldset
-    class="reason-fields"
-    aria-label="Explain {prompt.name}"
-    hidden={flagged is none}
-    disabled={flagged is none}
-  >
+  fn named(part: Literal) -> HtmlName? {
+    if flagged is none { none } else { "{name}.{part}" }
+  }
+
+  <fieldset class="reason-fields" aria-label="Explain {prompt.name}" hidden={flagged is none}>
     if @surprise is some(surprise) { <p>{why_it_is_flagged(surprise, prompt.unit)}</p> }
-    <input type="hidden" name="{name}.line_id" value={prompt.line_id}/>
-    <input type="hidden" name="{name}.terms.first_month" value="{month}"/>
-    <div class="whole-row">
-      <label>"Reason" <textarea name="{name}.reason" required></textarea></label>
-    </div>
-    <RangeFields
-      legend="Range to expect"
-      name="{name}.terms.range"
-      unit={prompt.unit}
-      initial={stretched(@agreed?.range, flagged?.amount)}
-    />
+    <input type="hidden" name={named("line_id")} value={prompt.line_id}/>
+    <input type="hidden" name={named("terms.first_month")} value="{month}"/>
+    <input type="hidden" name={named("terms.last_month")} value="{@last_month}"/>
+    <fieldset name={named("reason")} class="whole-row" role="none">
+      <label>
+        "Reason" <textarea value={edit @unsent.reason} aria-required="true"></textarea>
+      </label>
+      <input type="hidden" name={named("reason")} value={@unsent.reason.text()}/>
+    </fieldset>
+    <fieldset name={named("terms.range")} class="range-fields">
+      <legend>"Range to expect"</legend>
+      <NamedAmount
+        label="Lowest"
+        unit={prompt.unit}
+        name={named("terms.range.low")}
+        initial={@range?.low}
+        typed={@unsent.low.value()}
+        form-part={edit @unsent.low}
+        on.input={@unsent.low.set(value)}
+      />
+      <NamedAmount
+        label="Highest"
+        unit={prompt.unit}
+        name={named("terms.range.high")}
+        initial={@range?.high}
+        typed={@unsent.high.value()}
+        form-part={edit @unsent.high}
+        on.input={@unsent.high.set(value)}
+      />
+    </fieldset>
     <label>
       "Last month that it applies"
-      <select name="{name}.terms.last_month" value="{@last_month}">
+      <select
+        value={@last_month}
+        form-part={edit @unsent.last_month}
+        on.change={@unsent.last_month.set(value)}
+      >
         <MonthOptions first={month} last={months.plus(month, max_months - 1)}/>
       </select>
     </label>
