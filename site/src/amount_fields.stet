@@ -12,8 +12,7 @@ task read_language {
 // This is for a form that edits a draft.
 pub view AmountField(unit: Unit, edit amount: Draft<Amount?>, ...input) {
   var typed = ""
-  var is_entered = true
-  live text = if not @is_entered or @amount.text() == @typed {
+  live text = if @amount.text() == @typed {
     @typed
   } else if @amount.value() is some(filled_in) and @amount.text() == "{filled_in}" {
     unit.for_field(filled_in)
@@ -21,18 +20,13 @@ pub view AmountField(unit: Unit, edit amount: Draft<Amount?>, ...input) {
     Text(@amount.text())
   }
 
-  // If the field's handler did this, the page wouldn't bring back the form's named fields after a
-  // reload.
-  task enter {
-    run while not @is_entered
-
-    if plain(@typed, unit, @may_have_decimal_comma) is some(number) {
-      editing.enter(edit @amount, number, shown: @typed)
+  fn enter(entry: Str) {
+    @typed = entry
+    if plain(entry, unit, @may_have_decimal_comma) is some(number) {
+      editing.enter(edit @amount, number, shown: entry)
     } else {
-      editing.enter_invalid(edit @amount, @typed)
+      editing.enter_invalid(edit @amount, entry)
     }
-
-    @is_entered = true
   }
 
   <AmountInput
@@ -40,7 +34,7 @@ pub view AmountField(unit: Unit, edit amount: Draft<Amount?>, ...input) {
     value={@text}
     required
     form-part={edit @amount}
-    on.input={(@typed, @is_entered) = (value, false)}
+    on.input={enter(value)}
     ...
   />
 }
