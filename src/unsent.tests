@@ -1,12 +1,13 @@
 // A return or an explanation that hasn't been sent comes back whole, until it's given up.
 import test_tabs { BrowserTab, css, open_tab }
-import server/scenarios { wait }
+import server/scenarios { move_clock, wait }
 import ../share/amounts { range }
+import ../share/months { month }
 import ./account { sign_in_by_form, signed_in }
 import ./firm { Firm, first_page, new_firm, proposal }
 import ./main { play }
+import ./people { invited }
 import ./returns
-import ../share/months { month }
 
 with scenarios, test_tabs
 
@@ -69,6 +70,47 @@ test "discarded terms give way to the suggested ones" {
   })
 }
 
+test "unsent work outlasts a sign-in that runs out, and is shown to nobody else" {
+  set_time_limit(5m)
+  is_cy_first = each(false, true)
+  play(() => {
+    firm = new_firm()
+    _ = invited("cy", :manager, firm.leeds)
+    move_clock(24h * 29 + 23h)
+    first = begin_november(firm)
+    begin_explaining_refunds(firm, first)
+    first.close()
+    wait(2h)
+
+    tab = open_tab(november(firm), browser: "ann")
+    expect tab.is_visible("Sign in") and not shows_typing(tab)
+    if is_cy_first {
+      sign_in_by_form(tab, "cy", "a-password")
+      expect_both_forms_empty(firm, tab)
+      tab.click("Sign out")
+      tab.visit(november(firm))
+    }
+
+    sign_in_by_form(tab, "ann", "a-password")
+    expect shows_typing(tab)
+    expect_whole(firm, tab)
+    tab.visit(explaining_refunds(firm))
+    expect tab.value("Reason") == "A recall"
+  })
+}
+
+test "signing out on another screen erases every form" {
+  play(() => {
+    firm = new_firm()
+    tab = begin_november(firm)
+    begin_explaining_refunds(firm, tab)
+    tab.click("Explanations")
+    tab.click("Sign out")
+    sign_in_by_form(tab, "ann", "a-password")
+    expect_both_forms_empty(firm, tab)
+  })
+}
+
 pub fn november(firm: Firm) -> Text { "/branches/{firm.leeds}/returns/2026-11/file" }
 
 // Ann fills in November's return, with a reason for its wages, and doesn't file it.
@@ -77,6 +119,13 @@ pub fn begin_november(firm: Firm) -> BrowserTab {
   fill(tab, [("Wages", "25000"), ("Refunds", "0")])
   fill_reason(tab, "Refit of the shop", "24000", "26000", "January 2027")
   tab
+}
+
+fn explaining_refunds(firm: Firm) -> Text { "/branches/{firm.leeds}/lines/{firm.refunds}/explain" }
+
+fn begin_explaining_refunds(firm: Firm, tab: BrowserTab) {
+  tab.visit(explaining_refunds(firm))
+  fill(tab, [("Reason", "A recall")])
 }
 
 fn fill_reason(tab: BrowserTab, reason: Str, low: Str, high: Str, last: Str) {
@@ -105,6 +154,21 @@ fn expect_whole(firm: Firm, tab: BrowserTab) {
   expect filed.map(it => it.figure.amount) == [25_000, 0]
   expect first_page(ann).map(it => (it.reason.text, it.terms))
     == [("Refit of the shop", firm.refit().terms)]
+}
+
+fn shows_typing(tab: BrowserTab) -> Bool {
+  ["Refit of the shop", "24000", "A recall"].any(typed => tab.screen().contains(typed))
+}
+
+fn expect_both_forms_empty(firm: Firm, tab: BrowserTab) {
+  tab.visit(explaining_refunds(firm))
+  wait(2s)
+  expect tab.value("Reason") == "" and not shows_typing(tab)
+  tab.visit(november(firm))
+  wait(2s)
+  expect (tab.value("Wages"), tab.value("Refunds")) == ("", "")
+  fill(tab, [("Wages", "25000")])
+  expect reason_in(tab) == ["", "", "", "2026-11"] and not shows_typing(tab)
 }
 
 // ## Every form, and every way of leaving it
