@@ -1,12 +1,13 @@
 // A return or an explanation that hasn't been sent comes back whole, until it's given up.
 import test_tabs { BrowserTab, css, open_tab }
-import server/scenarios { move_clock, wait }
+import server/scenarios { anonymous, becomes_true, checkpoint, move_clock, wait }
 import ../share/amounts { range }
 import ../share/months { month }
-import ./account { sign_in_by_form, signed_in }
+import ./account { mailed_code, sign_in_by_form, signed_in }
 import ./firm { Firm, first_page, new_firm, proposal }
 import ./main { play }
 import ./people { invited }
+import ./reset
 import ./returns
 
 with scenarios, test_tabs
@@ -111,6 +112,25 @@ test "signing out on another screen erases every form" {
   })
 }
 
+test "signing out erases a return that's still being sent" {
+  is_closed_at_once = each(false, true)
+  play(() => {
+    firm = new_firm()
+    first = begin_november(firm)
+    first.set_network(:offline)
+    first.click("File return")
+    first.click("Sign out")
+    wait(if is_closed_at_once { 1s } else { 1m })
+    first.close()
+
+    tab = test_tabs.open_blank_tab(browser: "ann")
+    tab.set_network(:ok)
+    tab.visit("/explanations")
+    sign_in_as_ann(tab)
+    expect_both_forms_empty(firm, tab)
+  })
+}
+
 pub fn november(firm: Firm) -> Text { "/branches/{firm.leeds}/returns/2026-11/file" }
 
 // Ann fills in November's return, with a reason for its wages, and doesn't file it.
@@ -182,37 +202,60 @@ type Absence =
   | closed_for_a_day
   | second_tab
   | colleague_files
+  | sign_in_runs_out_while_open
+  | sign_in_runs_out_while_closed
+  | colleague_uses_the_device
+  | password_reset
 
-type Ending = discard | cancel | sign_out
+type Ending = discard | cancel | sign_out | sign_out_offline | sign_out_in_another_tab
 
-// This reads every field on the screen, so one that's added to a form has to be kept too.
-test "all that's typed comes back until it's given up, and then none of it does" {
+test "all that's typed comes back, however the form is left" {
   set_time_limit(10m)
-  (form, ending) = (each(Form.all), each(Ending.all))
+  form = each(Form.all)
   play(() => {
     firm = new_firm()
-    var tab = firm.ann.open_tab(prepare(firm, form))
-    untouched = fields_once_begun(tab, form)
-    if form is :first_return | :correction {
-      fill(tab, [("Refunds", "5")])
-      fill_reason(tab, "Refit of the shop", "£24,000", "26k", "January 2027")
-    } else {
-      fill(tab, [("Reason", "Refit of the shop"), ("Lowest", "£24,000"), ("Highest", "26k")])
-      fill(tab, [("First month", "November 2026"), ("Last month", "January 2027")])
-    }
-
+    var tab = begin(firm, form)
     typed = fields(tab)
-    expect typed.all(it => it.starts_with("Wages:") or not untouched.has(it))
     for absence in Absence.all {
       tab = come_back(firm, tab, absence)
       expect fields(tab) == typed
     }
 
-    tab = give_up(firm, tab, ending)
-    other_device = signed_in("ann").open_tab(tab.address(), browser: "phone")
-    expect fields_once_begun(tab, form) == fields_once_begun(other_device, form)
-    expect not tab.screen().contains("Refit of the shop")
+    expect_as_new(give_up(firm, tab, :discard), form)
   })
+}
+
+test "nothing that's typed comes back, however the form is given up" {
+  set_time_limit(5m)
+  (form, ending) = (each(Form.all), each(Ending.all))
+  play(() => {
+    firm = new_firm()
+    tab = come_back(firm, begin(firm, form), :closed_elsewhere)
+    expect_as_new(give_up(firm, tab, ending), form)
+  })
+}
+
+// Ann types in every field that shows, so one that's added to a form has to be added here.
+fn begin(firm: Firm, form: Form) -> BrowserTab {
+  tab = firm.ann.open_tab(prepare(firm, form))
+  untouched = fields_once_begun(tab, form)
+  if form is :first_return | :correction {
+    fill(tab, [("Refunds", "5")])
+    fill_reason(tab, "Refit of the shop", "£24,000", "26k", "January 2027")
+  } else {
+    fill(tab, [("Reason", "Refit of the shop"), ("Lowest", "£24,000"), ("Highest", "26k")])
+    fill(tab, [("First month", "November 2026"), ("Last month", "January 2027")])
+  }
+
+  expect fields(tab).all(it => it.starts_with("Wages:") or not untouched.has(it))
+  tab
+}
+
+// The form is just as it is on a device where Ann has never typed in it.
+fn expect_as_new(tab: BrowserTab, form: Form) {
+  other_device = signed_in("ann").open_tab(tab.address(), browser: "phone")
+  expect fields_once_begun(tab, form) == fields_once_begun(other_device, form)
+  expect not shows_typing(tab)
 }
 
 // Gives the form's address.
@@ -250,24 +293,67 @@ fn come_back(firm: Firm, left: BrowserTab, absence: Absence) -> BrowserTab {
       tab.click("Explanations")
       tab.back()
     }
-    :second_tab => tab = open_tab(address, browser: "ann")
-    else => {
-      if absence is :closed_elsewhere { tab.click("Explanations") }
-      tab.close()
-      if absence is :colleague_files { firm.file("2026-11", 21_000, 9) }
-      wait(if absence is :closed_for_a_day { 25h } else { 1m })
+    :closed_elsewhere => {
+      tab.click("Explanations")
+      tab = reopen(tab, address, () => wait(1m))
+    }
+    :closed_for_a_day => tab = reopen(tab, address, () => wait(25h))
+    :second_tab => {
       tab = open_tab(address, browser: "ann")
+      tab.click("Continue here")
+      wait(2s)
+      left.close()
+    }
+    :colleague_files => tab = reopen(tab, address, () => firm.file("2026-11", 21_000, 9))
+    :sign_in_runs_out_while_open => {
+      move_clock(24h * 31)
+      expect becomes_true(1m, () => tab.is_visible("Your session has ended."))
+      sign_in_as_ann(tab)
+    }
+    :sign_in_runs_out_while_closed => {
+      tab = reopen(tab, address, () => move_clock(24h * 31))
+      sign_in_as_ann(tab)
+    }
+    :colleague_uses_the_device => {
+      tab = reopen(tab, address, () => move_clock(24h * 31))
+      _ = invited("cy", :manager, firm.leeds)
+      sign_in_by_form(tab, "cy", "a-password")
+      wait(2s)
+      expect not shows_typing(tab)
+      tab.click("Sign out")
+      tab.visit(address)
+      sign_in_as_ann(tab)
+    }
+    :password_reset => {
+      since = checkpoint()
+      anonymous().send(Server.reset.send_link("ann@example.com"))
+      tab.visit("/reset#{mailed_code("ann", since)}")
+      tab.type("Password", "a-password")
+      tab.click("Set password")
+      tab.click("Sign in with it")
+      tab.visit(address)
+      sign_in_as_ann(tab)
     }
   }
 
+  // A new explanation's form suggests this month, so a draft from an earlier one waits to be taken.
   wait(2s)
-  if absence is :second_tab {
+  if address.ends_with("/explain") and tab.is_visible("Continue here") {
     tab.click("Continue here")
-    wait(2s)
-    left.close()
   }
 
   tab
+}
+
+fn reopen(tab: BrowserTab, address: Str, meanwhile: fn()) -> BrowserTab {
+  tab.close()
+  meanwhile()
+  open_tab(address, browser: "ann")
+}
+
+fn sign_in_as_ann(tab: BrowserTab) {
+  expect not shows_typing(tab)
+  sign_in_by_form(tab, "ann", "a-password")
 }
 
 // Gives the tab in which Ann then has the form open again.
@@ -280,13 +366,18 @@ fn give_up(firm: Firm, left: BrowserTab, ending: Ending) -> BrowserTab {
       return tab
     }
     :cancel => left.click("Cancel")
-    :sign_out => {
+    :sign_out => left.click("Sign out")
+    :sign_out_offline => {
+      left.set_network(:offline)
       left.click("Sign out")
-      sign_in_by_form(left, "ann", "a-password")
+      wait(1m)
+      left.set_network(:ok)
     }
+    :sign_out_in_another_tab => open_tab("/explanations", browser: "ann").click("Sign out")
   }
 
   left.visit(address)
+  if ending is not :cancel { sign_in_as_ann(left) }
   wait(2s)
   copy left
 }
