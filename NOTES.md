@@ -34,6 +34,8 @@ Each has the answer that the app gives today.
 - A return falls due when its month ends, at midnight UTC. It can be filed from the start of that month, and months can be filed in any order.
 - A branch owes a return for every month from its first to its last. A branch that's no longer needed is closed, and a line is retired.
 - A return needs a figure on every line that's in use when it's first filed.
+- A sign-in lasts 30 days. When it runs out, or a password is reset, unsent work waits on the device for that account, and nobody else who signs in there is shown it. Only "Sign out" erases it all.
+- Unsent work waits behind "Continue here" if another tab has it, or if an explanation's form would now start differently, as in a new month. Work that nobody has opened for six months is erased.
 - A filed return can be corrected at any time. Its history shows who changed what.
 - A correction *clears a flag* when it changes a figure that was flagged just before it into one that's normal or covered. That's judged once, as it's saved, so corrections from before the app recorded this aren't listed. The corrected figure isn't flagged, and needs no reason.
 - Each cleared flag is an item under "Corrected after a flag", oldest first, whatever happens later to the figure, its ranges, its line or its branch. Marking one as seen is final, and applies to that item alone. The return's history then shows who saw it and when. There's no limit on how many may be unseen.

@@ -113,14 +113,15 @@ test "signing out on another screen erases every form" {
 }
 
 test "signing out erases a return that's still being sent" {
-  is_closed_at_once = each(false, true)
+  fate = each("never arrives", "tab is closed", "is refused")
   play(() => {
     firm = new_firm()
     first = begin_november(firm)
-    first.set_network(:offline)
+    fill(first, [("Highest", "24500")])  // The server won't take that for wages of £25,000.
+    first.set_network(if fate == "is refused" { :late_request(5s) } else { :offline })
     first.click("File return")
     first.click("Sign out")
-    wait(if is_closed_at_once { 1s } else { 1m })
+    wait(if fate == "tab is closed" { 1s } else { 1m })
     first.close()
 
     tab = test_tabs.open_blank_tab(browser: "ann")

@@ -21,9 +21,6 @@ import ./reset_screens
 import ./return_screen
 import ./sign_in { SignInForm }
 
-// A branch's computer may be shared, so its unsent figures don't stay there after a sign-out.
-const config = site.Config { erase_unsent_at_sign_out: true }
-
 // This takes a screen's place if there's no such address, or if a query that the screen awaits is
 // refused.
 view ErrorPage(error: CallError) at else in Layout {

@@ -8,6 +8,7 @@ import widgets/toasts
 import widgets/tooltips
 import ../../src/account
 import ./sign_in { SignInAgain }
+import ./sign_out { sign_out }
 
 // Goes around every screen.
 pub view Layout(children: view()) {
@@ -73,7 +74,7 @@ pub view Shell(children: view()) in Layout {
           <Avatar name={@me.name}/>
           <span class="wide-only">{@me.name}<small>{@me.role.label}</small></span>
         </a>
-        <button class="ghost icon end" aria-label="Sign out" on.click={Server.sign_out("/")}>
+        <button class="ghost icon end" aria-label="Sign out" on.click={sign_out()}>
           <Icon name={icons.log_out}/>
         </button>
       </div>
