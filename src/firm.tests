@@ -72,6 +72,12 @@ pub fn Firm.accept(self, number: Int) { @rae.send(Server.review.accept(@leeds, n
 
 pub fn Firm.seen_refunds(self) -> Seen<Line> { Seen.of(@office.send(Server.lines.list())[1]) }
 
+// Head office retires the line at this position, or puts it back.
+pub fn Firm.set_retired(self, position: Int, is_retired: Bool) {
+  line = @office.send(Server.lines.list())[position]
+  @office.send(Server.lines.set_retired(Seen.of(line), is_retired))
+}
+
 pub const no_effect = Effect { newly_flagged: 0, cleared: 0 }
 
 // Someone changes the firm's range for the line at this position, once they're told what it does.
