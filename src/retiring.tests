@@ -1,11 +1,14 @@
 // A return can be filed whenever its form shows nothing to put right, whatever became of its lines.
 import test_tabs { BrowserTab, css }
 import server/scenarios { wait }
+import ../share/amounts { range }
 import ../share/months { month }
-import ./firm { Firm, first_page, new_firm }
+import ./filing { Sheet, SheetRow }
+import ./firm { Firm, file_as, first_page, new_firm }
+import ./lines
 import ./main { play }
-import ./returns
-import ./unsent { begin_november }
+import ./returns { Prompt }
+import ./unsent { begin_november, fill }
 
 with scenarios, test_tabs
 
@@ -27,14 +30,111 @@ test "a return is filed without a line that's retired while its form is open" {
   })
 }
 
+type Line = wages | refunds
+type Entry = normal | blank | not_a_number | odd_with_half_a_reason
+
+type Step =
+  | retire(Line)
+  | put_back(Line)
+  | add_line
+  | colleague_files
+  | enter_refunds(Entry)
+  | press
+  | reload
+
+type Steps = List<Step> where 3 <= it.size <= 7
+
+test "a form that shows nothing to put right is filed as it shows" (steps: Steps, is_mine: Bool) {
+  set_time_limit(10m)
+  play(() => {
+    firm = new_firm()
+    answer = if is_mine { "Keep mine" } else { "Use theirs" }
+    add_line(firm)
+    tab = begin_november(firm)
+    for step in steps {
+      take_step(firm, tab, step, answer)
+      wait(2s)
+      if not is_open(tab) { tab.click("Correct a figure") }
+    }
+
+    // The first press may be stopped, to point out what someone else has changed.
+    var shown = put_right(firm, tab)
+    press_and_answer(tab, answer)
+    if is_open(tab) {
+      shown = put_right(firm, tab)
+      press_and_answer(tab, answer)
+    }
+
+    expect not is_open(tab) and filed(firm) == shown
+  })
+}
+
+fn take_step(firm: Firm, tab: BrowserTab, step: Step, answer: Str) {
+  match step {
+    :retire(line) => firm.set_retired(Int(line), true)
+    :put_back(line) => firm.set_retired(Int(line), false)
+    :add_line => add_line(firm)
+    :colleague_files => {
+      rows = prompts(firm).map(it => SheetRow { line_id: it.line_id, amount: it.normal.high })
+      file_as(firm.ann, firm.leeds, "2026-11", Sheet { rows }, [])
+    }
+    :enter_refunds(entry) => if prompts(firm).any(it => it.name == "Refunds") {
+      fill(tab, [("Refunds", typed_for(entry))])
+      if entry is :odd_with_half_a_reason {
+        tab.type(css("[aria-label='Explain Refunds'] [name$=low] label input"), "about")
+      }
+    }
+    :press => press_and_answer(tab, answer)
+    :reload => tab.reload()
+  }
+}
+
+table typed_for(entry: Entry) -> Str {
+  :normal                 => "7"
+  :blank                  => ""
+  :not_a_number           => "seven"
+  :odd_with_half_a_reason => "700"
+}
+
+fn add_line(firm: Firm) {
+  number = firm.office.send(Server.lines.list()).size + 1
+  _ = firm.office.send(Server.lines.add("Line {number}", :pounds, range(0, 500)))
+}
+
+fn prompts(firm: Firm) -> List<Prompt> {
+  firm.ann.send(Server.returns.form_for(firm.leeds, month("2026-11"))).prompts
+}
+
+// Ann retypes each figure that's missing, unreadable or unexplained. Gives what the form then
+// shows.
+fn put_right(firm: Firm, tab: BrowserTab) -> List<(Text, Text)> {
+  var shown: List<(Text, Text)> = []
+  for Prompt { name, unit, normal, .. } in prompts(firm) {
+    is_explained =
+      tab.count(css("[aria-label='Explain {name}']:not([hidden])")) == 0 or name == "Wages"
+    if unit.read(tab.value(name)) is none or not is_explained {
+      fill(tab, [(name, "{normal.low}")])
+    }
+
+    shown.push((copy name, "{unit.read(tab.value(name)) else panic("it's been put right")}"))
+  }
+
+  shown
+}
+
 fn is_open(tab: BrowserTab) -> Bool { tab.address().ends_with("/file") }
 
 // Presses the form's button, and gives the same answer to each question about someone's change.
 fn press_and_answer(tab: BrowserTab, answer: Str) {
   tab.click(css("form .primary"))
   wait(2s)
-  if tab.is_visible(answer) { tab.click(answer) }
-  wait(2s)
+  for _ in 0..tab.count(css("button", text: answer)) {
+    // A click needs a target that matches just one button.
+    targets = List.filled_by(12, i => css("form :nth-child({i + 1}) > button", text: answer))
+      + List.filled_by(12, i => css(".sheet-line:nth-child({i + 1}) button", text: answer))
+    tab.click(targets.first_where(it => tab.count(it) == 1) else panic("no question stands alone"))
+    wait(1s)
+  }
 }
 
 fn filed(firm: Firm) -> List<(Text, Text)> {
