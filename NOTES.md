@@ -22,6 +22,7 @@ Each has the answer that the app gives today.
 14. Each count of other branches is just what someone would get by opening their returns for that month and counting. A branch is never compared with itself.
 15. That comparison changes no flag, no label and nothing about what's in the queue.
 16. While its lines stay the same, an unsent return or explanation comes back whole on that device, until its manager discards it, cancels it or signs out. After that, none of it comes back.
+17. A return can be filed whenever its form shows nothing to put right.
 
 | Who | Sees | Does |
 |-|-|-|
@@ -36,6 +37,7 @@ Each has the answer that the app gives today.
 - A return needs a figure on every line that's in use when it's first filed.
 - A sign-in lasts 30 days. When it runs out, or a password is reset, unsent work waits on the device for that account, and nobody else who signs in there is shown it. Only "Sign out" erases it all.
 - Unsent work waits behind "Continue here" if another tab has it, or if an explanation's form would now start differently, as in a new month. Work that nobody has opened for six months is erased.
+- If a line is retired while an unsent return is open, it leaves the form, and a notice quotes what was typed on it. The rest stays. The line is blank if it's put back. After anyone else's change to an open return, the first press only says that it has changed.
 - A filed return can be corrected at any time. Its history shows who changed what.
 - A correction *clears a flag* when it changes a figure that was flagged just before it into one that's normal or covered. That's judged once, as it's saved, so corrections from before the app recorded this aren't listed. The corrected figure isn't flagged, and needs no reason.
 - Each cleared flag is an item under "Corrected after a flag", oldest first, whatever happens later to the figure, its ranges, its line or its branch. Marking one as seen is final, and applies to that item alone. The return's history then shows who saw it and when. There's no limit on how many may be unseen.

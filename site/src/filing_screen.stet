@@ -20,6 +20,15 @@ view FilingScreen(
   live wanted = await Server.returns.form_for(branch_id, month)
   live verb = if @wanted.is_filed { "Correct" } else { "File" }
   var draft = Draft.of(@wanted.sheet)
+  live line_ids = @wanted.prompts.map(it => it.line_id)
+
+  // A draft keeps a row that was typed in after its line has gone. With no field, nobody could
+  // mend it or remove it, and it would stop the return from being filed.
+  task drop_retired_lines {
+    run while @draft.rows.any(row => not @line_ids.has(row.line_id.text()))
+
+    @draft.rows.retain(row => @line_ids.has(row.line_id.text()))
+  }
 
   <title>"{@verb} {months.long(month)}"</title>
   <header>
