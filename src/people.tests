@@ -20,10 +20,19 @@ pub fn invited(name: Str, role: Role = :manager, branch_id: Text? = none) -> (Te
   (signed_in(name), id_of(admin, name))
 }
 
-fn id_of(staff: TestClient, name: Str) -> Text {
-  everyone = staff.send(Server.people.list())
-  copy (everyone.first_where(it => it.email == "{name}@example.com") else panic("not listed")).id
+// The admin changes someone's role or branch.
+pub fn move(name: Str, job: Job) {
+  admin = signed_in("admin")
+  person = listed(admin, name)
+  _ = admin.send(Server.people.set_job(person.id, Edit.of(person.job, job)))
 }
+
+fn listed(staff: TestClient, name: Str) -> Person {
+  everyone = staff.send(Server.people.list())
+  copy (everyone.first_where(it => it.email == "{name}@example.com") else panic("not listed"))
+}
+
+fn id_of(staff: TestClient, name: Str) -> Text { listed(staff, name).id }
 
 test "head office invites a colleague, demotes them, and disables them" with scenarios, test_tabs {
   play(() => {
