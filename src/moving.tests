@@ -1,9 +1,12 @@
 // Once a tab learns that its person has been moved, it shows nothing that they may no longer see.
 import test_tabs { BrowserTab, css }
 import server/scenarios { becomes_true, wait }
-import ./firm { Firm, new_firm }
+import ./account { signed_in }
+import ./firm { new_firm }
 import ./main { play }
-import ./people { Job, move }
+import ./people { Job, invited, move }
+import ./roles { Role }
+import ./unsent { fill }
 
 with scenarios, test_tabs
 
@@ -19,7 +22,7 @@ test "a manager who is moved isn't shown her old branch's return by going back" 
 
     tab.set_network(:offline)
     tab.back()
-    expect_never_shown(tab, ["Leeds", "£25,000", "Refit", "ann filed it"])
+    expect_never_shown(tab, ["Leeds", "£25,000", "Refit", "ann filed it"], 20s)
   })
 }
 
@@ -35,8 +38,66 @@ test "a reviewer who is made a manager isn't shown another branch's return by go
 
     tab.set_network(:offline)
     tab.back()
-    expect_never_shown(tab, ["York", "£25,000", "Refit", "bo filed it"])
+    expect_never_shown(tab, ["York", "£25,000", "Refit", "bo filed it"], 20s)
   })
+}
+
+table Move              | who: Str | role: Role | is_to_york: Bool {
+  to_another_branch     | "ann"    | :manager   | true
+  to_no_branch          | "ann"    | :manager   | false
+  reviewer_to_branch    | "rae"    | :manager   | true
+  head_office_to_branch | "hal"    | :manager   | true
+  head_office_to_review | "hal"    | :reviewer  | false
+}
+
+// They go through every screen that has something of Leeds's, or of head office's.
+test "no screen in a tab's history shows what its person has lost, wherever they were" {
+  set_time_limit(10m)
+  change = each(Move.all)
+  links = tour(change.who)
+  steps_back = each(0..=links.size)
+  play(() => {
+    firm = new_firm()
+    firm.file("2026-11", 25_000, 0, [firm.refit()])
+    _ = invited("hal", :head_office)
+    secrets: List<Str> = if change.role is :reviewer {
+      ["ann@example.com"]
+    } else {
+      ["ann@example.com", "Leeds", "25,000", "Refit", "31000", "Unsent"]
+    }
+
+    tab = signed_in(change.who).open_tab("/")
+    for link in links {
+      tab.click(link)
+      if link == "Correct a figure" { fill(tab, [("Wages", "31000")]) }
+      if tab.count(css("textarea")) > 0 { fill(tab, [("Reason", "Unsent")]) }
+    }
+
+    expect not shown_of(tab, secrets).is_empty()
+    for _ in 0..steps_back { tab.back() }
+    branch_id: Text? = if change.is_to_york { firm.york } else { none }
+    move(change.who, Job { role: change.role, branch_id })
+    wait(5s)
+    expect shown_of(tab, secrets) == []
+
+    tab.set_network(:offline)
+    for step in 0..steps_back + links.size {
+      if step < steps_back { tab.forward() } else { tab.back() }
+      expect_never_shown(tab, secrets, 5s)
+    }
+  })
+}
+
+fn tour(who: Str) -> List<Text> {
+  to_return: List<Text> = ["Branches", "Leeds", "November 2026"]
+  match who {
+    "ann" => [
+      "November 2026", "Correct a figure", "Explanations", "Wages", css("main a.primary"),
+      "My branch", "Wages",
+    ]
+    "rae" => to_return + ["Wages", "Explanations", "Wages"]
+    else => to_return + ["Set-up", "People"]
+  }
 }
 
 fn shown_of(tab: BrowserTab, secrets: [Str]) -> List<Text> {
@@ -44,8 +105,8 @@ fn shown_of(tab: BrowserTab, secrets: [Str]) -> List<Text> {
   secrets.filter(it => screen.contains(it)).map(it => Text(it))
 }
 
-fn expect_never_shown(tab: BrowserTab, secrets: [Str]) {
-  for pause in [0s, 1s, 20s] {
+fn expect_never_shown(tab: BrowserTab, secrets: [Str], time: Duration) {
+  for pause in [0s, 1s, time] {
     wait(pause)
     expect shown_of(tab, secrets) == []
   }
