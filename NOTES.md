@@ -23,6 +23,7 @@ Each has the answer that the app gives today.
 15. That comparison changes no flag, no label and nothing about what's in the queue.
 16. While its lines stay the same, an unsent return or explanation comes back whole on that device, until its manager discards it, cancels it or signs out. After that, none of it comes back.
 17. A return can be filed whenever its form shows nothing to put right.
+18. Someone who is moved loses sight of their old branch at once. Once a tab learns that its person's branch or role has changed, it shows nothing that they may no longer see.
 
 | Who | Sees | Does |
 |-|-|-|
@@ -66,6 +67,6 @@ Each has the answer that the app gives today.
 - Returning an explanation takes a note, and the branch's managers are emailed a link to it.
 - An accepted explanation has run out once its last month has ended, unless that month's return is still owed. Until that comes in it's shown as in force, though it covers no later month. Once it has run out, it's in the queue and on the branch's to-do list, until the next month's return is in or isn't owed, its line is retired, or another explanation takes over. That one has to be accepted or waiting, be on the same line, include the next month, and have all of its range, or some of it if it was sent later.
 - A flagged figure counts as "ran out" in the month after an explanation ends, and as a fresh surprise after that. If a line has several explanations, a figure or a request is compared with one whose range it meets, where there is one.
-- A manager has one branch, and a branch may have several managers. Someone who is moved loses sight of their old branch at once.
+- A manager has one branch, and a branch may have several managers. A tab reloads when it learns that its person's role or branch has changed. Their unsent work for the old branch is hidden, and comes back if they're moved back.
 - Disabling someone, or moving them out of head office, withdraws every unused invitation that they were the last to send. Undoing that restores none. The list of people shows who invited each. An invitation from before the app recorded senders has none, and isn't withdrawn.
 - No two branches or lines share a name, and a month that someone chooses has to be within ten years of today. A return that has grown older than that can still be filed, corrected and explained.

@@ -13,12 +13,13 @@ pub type UserName = state.Name
 pub fn name_of(db: State, user_id: Str) -> Text { db.names.get(user_id) else "" }
 
 // What every screen needs to know about the person who is using it.
-pub data Me { name: Text, role: Role, may_review: Bool, may_set_up: Bool, this_month: Month }
+pub data Me { name: Text, role: Role, branch_id: Text?, may_review: Bool, may_set_up: Bool, this_month: Month }
 
 export query me(user: User, db: State, now: Now) -> Me {
   Me {
     name: name_of(db, user.id),
     role: roles.with_rank(user.role),
+    branch_id: access.own_branch(db, user),
     may_review: access.may_review(user),
     may_set_up: access.may_set_up(user),
     this_month: month_of(now),

@@ -6,7 +6,7 @@ import ./firm { new_firm }
 import ./main { play }
 import ./people { Job, invited, move }
 import ./roles { Role }
-import ./unsent { fill }
+import ./unsent { begin_november, expect_whole, fill }
 
 with scenarios, test_tabs
 
@@ -39,6 +39,21 @@ test "a reviewer who is made a manager isn't shown another branch's return by go
     tab.set_network(:offline)
     tab.back()
     expect_never_shown(tab, ["York", "£25,000", "Refit", "bo filed it"], 20s)
+  })
+}
+
+test "unsent work for an old branch is hidden, until its manager is moved back" {
+  play(() => {
+    firm = new_firm()
+    tab = begin_november(firm)
+    move("ann", Job { role: :manager, branch_id: firm.york })
+    wait(5s)
+    expect tab.texts(css("h1")) == ["That branch isn't one that you can see."]
+    expect shown_of(tab, ["25000", "Refit"]) == []
+
+    move("ann", Job { role: :manager, branch_id: firm.leeds })
+    wait(5s)
+    expect_whole(firm, tab)
   })
 }
 

@@ -165,7 +165,7 @@ fn reason_in(tab: BrowserTab) -> List<Text> {
 }
 
 // All that `begin_november` typed is in its field, and filing sends just that.
-fn expect_whole(firm: Firm, tab: BrowserTab) {
+pub fn expect_whole(firm: Firm, tab: BrowserTab) {
   expect (tab.value("Wages"), tab.value("Refunds")) == ("25000", "0")
   expect reason_in(tab) == ["Refit of the shop", "24000", "26000", "2027-01"]
   tab.click(css("form .primary"))

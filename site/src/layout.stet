@@ -6,7 +6,7 @@ import router
 import widgets/dialog
 import widgets/toasts
 import widgets/tooltips
-import ../../src/account
+import ../../src/account { Me }
 import ./sign_in { SignInAgain }
 import ./sign_out { sign_out }
 
@@ -38,8 +38,24 @@ pub view Centered(children: view()) {
 // Goes around the screens of someone who has signed in.
 pub view Shell(children: view()) in Layout {
   live me = await Server.account.me()
+  var first_job = (@me.role, @me.branch_id)
+  live is_moved = (@me.role, @me.branch_id) != @first_job
 
   task live { await Server.follow_changes() }
+
+  // Back and Forward show a screen's last results, which only a reload makes the tab forget. Going
+  // back can cancel a slow reload, so it's asked for again.
+  task forget_old_screens {
+    run while @is_moved
+    restart on router.url
+
+    Nav.reload()
+  }
+
+  if @is_moved {
+    <Centered><p role="status">"Your role or branch has changed. Reload the page to go on."</p></Centered>
+    return
+  }
 
   <div class="shell side">
     <header>
@@ -79,11 +95,21 @@ pub view Shell(children: view()) in Layout {
         </button>
       </div>
     </header>
-    <main class="flow">children()<drafts.UnsavedDrafts/></main>
+    <main class="flow">
+      children()
+
+      // What they typed for their old branch is kept, in case they're moved back.
+      <div hidden={is_for_another_branch(router.shown_url(), @me)}><drafts.UnsavedDrafts/></div>
+    </main>
   </div>
   <dialog.ConfirmDialog/>
   <toasts.ToastList/>
   <tooltips.Tooltips/>
+}
+
+fn is_for_another_branch(address: Str, me: Me) -> Bool {
+  rest = address.strip_prefix("/branches/") else return false
+  not me.may_review and me.branch_id != rest.cut('/').0
 }
 
 view Brand() {
