@@ -8,7 +8,7 @@ import ./firm { Firm, file_as, first_page, new_firm }
 import ./lines
 import ./main { play }
 import ./returns { Prompt }
-import ./unsent { begin_november, fill }
+import ./unsent { begin_november, fill, november }
 
 with scenarios, test_tabs
 
@@ -27,6 +27,21 @@ test "a return is filed without a line that's retired while its form is open" {
     expect firm.standings("2026-11") == [:in_review]
     expect first_page(firm.ann).map(it => (it.stage, it.reason.text, it.terms))
       == [(:waiting, "Refit of the shop", firm.refit().terms)]
+  })
+}
+
+test "if a line is retired while a return is closed, all that was typed is listed" {
+  play(() => {
+    firm = new_firm()
+    begin_november(firm).close()
+    firm.set_retired(1, true)
+    tab = firm.ann.open_tab(november(firm))
+    expect tab.texts(css("form dd")).sorted()
+      == ["0", "24000", "25000", "26000", "January 2027", "Refit of the shop"]
+
+    fill(tab, [("Wages", "20000")])
+    press_and_answer(tab, "Keep mine")
+    expect filed(firm) == [("Wages", "20000.00")]
   })
 }
 

@@ -41,6 +41,25 @@ test "an unsent correction is whole when it's opened again" {
   })
 }
 
+test "a correction that only gives a reason is kept until it's sent, and no longer" {
+  play(() => {
+    firm = new_firm()
+    firm.file("2026-11", 21_000, 0)
+    firm.set_normal_wages("2026-11", range(18_000, 20_000))
+    first = firm.ann.open_tab(november(firm))
+    fill_reason(first, "Overtime", "20000", "21000", "January 2027")
+    tab = come_back(firm, first, :closed_elsewhere)
+    expect reason_in(tab) == ["Overtime", "20000", "21000", "2027-01"]
+
+    tab.click("Correct return")
+    expect firm.standings("2026-11") == [:in_review, :normal]
+    expect tab.texts(css(".history div")) == ["ann filed it."]
+    tab.click("Correct a figure")
+    fill(tab, [("Wages", "25000")])
+    expect reason_in(tab) == ["", "", "", "2026-11"]
+  })
+}
+
 test "discarding a return discards its reasons" {
   play(() => {
     firm = new_firm()
