@@ -1,6 +1,6 @@
 # Explain It Once
 
-Monthly branch returns, in which an accepted explanation keeps covering an odd figure for an agreed range and time. Head office sets each line's normal range, and can give a branch its own for some months, under Set-up, Branches, Ranges. A manager is asked for a reason as soon as they type a figure that needs one. A reviewer sees only fresh surprises, explanations that have run out and corrections that cleared a flag, and decides on each explanation beside its chart, and a count of the other branches that were odd too. NOTES.md has the rules, and the questions that are still open.
+Monthly branch returns, in which an accepted explanation keeps covering an odd figure for an agreed range and time. Head office sets each line's normal range, and can give a branch its own for some months, under Set-up, Branches, Ranges. A manager is asked for a reason as soon as they type a figure that needs one. A reviewer sees only fresh surprises, explanations that have run out and corrections that cleared a flag, and decides on each explanation beside its chart, and a count of the other branches that were odd too. NOTES.md has the rules.
 
     ADMIN_EMAIL=you@example.com ADMIN_PASSWORD=a-long-password stet run --watch
 
@@ -63,6 +63,11 @@ Everything else is only tested, including the page, the charts and the mail. Mos
 
 Random runs of filing, correcting, explaining, revising, withdrawing, deciding, marking, retiring, closing and changing the firm's or a branch's ranges are compared with a plain model. After each step, it has to agree on what's refused, and on a change's counts, the ranges, the returns, the queue, each explanation's figures and comparisons, the to-do lists, the board and the download. Its clock stays in one month, so only fixed scenes test time passing. It has two branches, so other random runs check the comparisons among five, by opening their returns and counting. Invitations have a model of their own, in src/people.tests.
 
+These rules are the page's, so they're only tested.
+- **Unsent work comes back whole, until it's given up.** Each form is left in ten ways and given up in five, and every field on the screen is compared. The work is kept in the browser's storage. If a sign-in just runs out, the app shows it to nobody else, but someone who inspects that browser's storage could read it. So sign out of a shared computer.
+- **A return can be filed whenever its form shows nothing to put right.** Random runs change its lines and figures while the form is open.
+- **Someone who is moved loses sight of their old branch,** even by going back. A tab that's offline can't learn of the move, so it can still show what it had already loaded, until it's online again.
+
 The proofs trust Stet's store and sign-in. They don't rule out a panic, or a screen that fails to open because its answer needs too much memory, as the queue can (see below). The rules about what's saved cover this code's changes, so they say nothing of rows that another release saved.
 
 The rules go by accounts, and the app can't tell that two addresses are one person. So someone at head office can invite a second address of theirs as a manager, and accept what it sends, or join by one before they leave. The list of people shows who invited each account, so that this can be checked. Anyone at head office can also demote or disable anyone else there.
@@ -74,7 +79,7 @@ test/flood.py checks that one manager who sends in all that they can in 30 days 
 At that size, comparing branches made no measurable difference to a queue of 800 explanations for one month. When waiting explanations spanned every line and month of the ten years, it took 1.4 s in place of 0.3 s. An explanation's screen took a reviewer 0.01 s for a recent month that every branch had filed, and up to 0.12 s otherwise.
 
 ## The code
-Start with share/flags.stet, which has the rule that flags a figure, and share/own_ranges.stet. Then read src/records.stet and src/state.stet for what's saved and how it may change, and src/access.stet for who may see it. src/facts.stet defines the brief's words for the claims, and src/privacy.stet is only a proof. src/range_changes.stet has what any change of range does, and src/comparisons.stet counts the other branches. The other files in src/ serve the screens in site/src/. Each .tests file tests its namesake, apart from src/firm.tests, the firm that most of them use, src/typing.tests, which interrupts the forms, and src/model.tests, the model that src/book.tests compares the server with.
+Start with share/flags.stet, which has the rule that flags a figure, and share/own_ranges.stet. Then read src/records.stet and src/state.stet for what's saved and how it may change, and src/access.stet for who may see it. src/facts.stet defines the brief's words for the claims, and src/privacy.stet is only a proof. src/range_changes.stet has what any change of range does, and src/comparisons.stet counts the other branches. The other files in src/ serve the screens in site/src/. Each .tests file tests its namesake, apart from src/firm.tests, the firm that most of them use, and src/model.tests, the model that src/book.tests compares the server with. Four more test the page: src/typing.tests interrupts the forms, src/unsent.tests leaves them, src/retiring.tests changes a return's lines under its form, and src/moving.tests moves people who have a tab open.
 
 The page uses Stet's look, data tables, dialogs, menus, tabs, toasts, tooltips and icons. It leaves out:
 - The data table's editable grid, since a return is sent whole, and a flagged figure opens a form under its line. A branch's ranges are sent whole too.
