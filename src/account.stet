@@ -13,7 +13,14 @@ pub type UserName = state.Name
 pub fn name_of(db: State, user_id: Str) -> Text { db.names.get(user_id) else "" }
 
 // What every screen needs to know about the person who is using it.
-pub data Me { name: Text, role: Role, branch_id: Text?, may_review: Bool, may_set_up: Bool, this_month: Month }
+pub data Me {
+  name: Text,
+  role: Role,
+  branch_id: Text?,
+  may_review: Bool,
+  may_set_up: Bool,
+  this_month: Month,
+}
 
 export query me(user: User, db: State, now: Now) -> Me {
   Me {

@@ -53,7 +53,9 @@ pub view Shell(children: view()) in Layout {
   }
 
   if @is_moved {
-    <Centered><p role="status">"Your role or branch has changed. Reload the page to go on."</p></Centered>
+    <Centered>
+      <p role="status">"Your role or branch has changed. Reload the page to go on."</p>
+    </Centered>
     return
   }
 

@@ -1,5 +1,6 @@
-// A branch's computer may be shared, so its unsent figures don't stay there after a sign-out. Stet's
-// `erase_unsent_at_sign_out` would also erase them when a sign-in runs out, so it's done here.
+// A branch's computer may be shared, so its unsent figures don't stay there after a sign-out.
+// Stet's `erase_unsent_at_sign_out` would also erase them when a sign-in runs out, so it's done
+// here.
 import calls
 
 // The screen for choosing a password also signs the browser out, and that erases nothing.
