@@ -78,6 +78,8 @@ test/flood.py checks that one manager who sends in all that they can in 30 days 
 
 At that size, comparing branches made no measurable difference to a queue of 800 explanations for one month. When waiting explanations spanned every line and month of the ten years, it took 1.4 s in place of 0.3 s. An explanation's screen took a reviewer 0.01 s for a recent month that every branch had filed, and up to 0.12 s otherwise.
 
+A return's whole draft is stored as it's typed. With 30 lines that took about 15 ms a key in Chromium, or 34 ms when every line had a long reason. With 100 lines it took 60 ms, or 360 ms.
+
 ## The code
 Start with share/flags.stet, which has the rule that flags a figure, and share/own_ranges.stet. Then read src/records.stet and src/state.stet for what's saved and how it may change, and src/access.stet for who may see it. src/facts.stet defines the brief's words for the claims, and src/privacy.stet is only a proof. src/range_changes.stet has what any change of range does, and src/comparisons.stet counts the other branches. The other files in src/ serve the screens in site/src/. Each .tests file tests its namesake, apart from src/firm.tests, the firm that most of them use, and src/model.tests, the model that src/book.tests compares the server with. Four more test the page: src/typing.tests interrupts the forms, src/unsent.tests leaves them, src/retiring.tests changes a return's lines under its form, and src/moving.tests moves people who have a tab open.
 
