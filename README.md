@@ -2,6 +2,13 @@
 
 Monthly branch returns, in which an accepted explanation keeps covering an odd figure for an agreed range and time. Head office sets each line's normal range, and can give a branch its own for some months, under Set-up, Branches, Ranges. A manager is asked for a reason as soon as they type a figure that needs one. A reviewer sees only fresh surprises, explanations that have run out and corrections that cleared a flag, and decides on each explanation beside its chart, and a count of the other branches that were odd too. NOTES.md has the rules.
 
+| Who | Sees | Does |
+|-|-|-|
+| A branch manager | Their own branch's returns and explanations, and the normal ranges that apply to it | Files and corrects returns. Sends, revises and withdraws explanations |
+| A reviewer | Every branch, and the record of range changes | Accepts or returns explanations. Marks corrections as seen |
+| Head office | What a reviewer sees, and everyone's account | What a reviewer does. Sets up lines, ranges, branches and people. Can't file a return or write an explanation |
+| Anyone else | The sign-in form | Nothing. People join by invitation |
+
     ADMIN_EMAIL=you@example.com ADMIN_PASSWORD=a-long-password stet run --watch
 
 Open http://127.0.0.1:8081 and sign in with those, as head office. The first screen leads you through adding lines, branches and people. Everyone else joins by an emailed link, which `stet run` prints. That command and `stet test` need Node 22.15 or later.
