@@ -102,10 +102,10 @@ test "no request breaks a rule or panics" (seed: request_search.Seed) with scena
 fn play_with_a_line(scene: fn()) {
   play(() => {
     office = signed_in("admin")
-    _ = office.send(Server.lines.add("Wages", :pounds, range(0, 100)))
+    wages = office.send(Server.lines.add("Wages", :pounds, range(0, 100)))
 
     // Each branch's set-up then sees the same line.
-    change_range(office, 0, "2027-07", range(0, 150))
+    change_range(office, wages, "2027-07", range(0, 150))
     scene()
   })
 }
@@ -142,7 +142,7 @@ fn set_up_branch(name: Str) -> Customer {
   revised = proposal(line_id, range(400, 600), "2027-05", "2027-06", "{name} will have a big sale")
   _ = manager.send(Server.explanations.send(branch_id, 2, revised))
   set_ranges(office, branch_id, "2027-05", "2027-06", [Setting { line_id, range: range(0, 450) }])
-  change_range(office, 0, "2027-07", range(0, 150))
+  change_range(office, office.send(Server.lines.list())[0].id, "2027-07", range(0, 150))
 
   Customer {
     people: [manager],

@@ -7,12 +7,11 @@ import ../share/months { month }
 import ../share/own_ranges { Period, Setting }
 import ../share/terms { Terms }
 import ./board
-import ./branches
 import ./cases { Case }
 import ./corrections { Correction }
 import ./explanations { Proposal }
 import ./filing { Sheet, SheetRow }
-import ./firm { Firm, new_firm, revision_of }
+import ./firm { Firm, new_firm, revision_of, seen_line }
 import ./home
 import ./main { play }
 import ./model {
@@ -164,10 +163,6 @@ fn Both.proposal(self, asked: Asked) -> Proposal {
   }
 }
 
-fn Both.seen_line(self, item: Item) -> Seen<Line> {
-  Seen.of(@firm.office.send(Server.lines.list())[Int(item)])
-}
-
 // ## Steps
 
 fn Both.take_step(edit self, step: Step) {
@@ -275,7 +270,8 @@ fn Both.set_normal(edit self, item: Item, start: Int, levels: Span) {
   next = @model.set_firms_range(item, start, levels)
   (first, normal, told) = (month_at(start), range_of(item, levels), @effect_of(next))
   expect @firm.office.send(Server.lines.preview_range(@line_id(item), first, normal)) == told
-  @firm.office.send(Server.lines.change_range(@seen_line(item), first, normal, told))
+  seen = seen_line(@firm.office, @line_id(item))
+  @firm.office.send(Server.lines.change_range(seen, first, normal, told))
   @model = next
 }
 
@@ -312,15 +308,17 @@ fn Both.effect_of(self, next: Model) -> Effect {
 }
 
 fn Both.retire_or_restore(edit self, item: Item) {
-  is_retired = not @model.retired.has(item)
-  @firm.office.send(Server.lines.set_retired(@seen_line(item), is_retired))
-  if is_retired { @model.retired.add(item) } else { @model.retired.swap_remove(item) }
+  if @model.retired.has(item) {
+    @firm.put_back(@line_id(item))
+    @model.retired.swap_remove(item)
+  } else {
+    @firm.retire(@line_id(item))
+    @model.retired.add(item)
+  }
 }
 
 fn Both.close(edit self, place: Place, last: Int) {
-  was = @firm.office.send(Server.branches.list())[Int(place)].details
-  change = Edit.of(was, Branch { ..was, last_month: month_at(last) })
-  _ = @firm.office.send(Server.branches.update(@branch_id(place), change))
+  @firm.close(@branch_id(place), month_at(last))
   @model.last_months[place] = last
 }
 

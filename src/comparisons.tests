@@ -159,10 +159,8 @@ test "a return that doesn't have the line isn't counted" with scenarios, test_ta
 test "closed branches and retired lines still count" with scenarios, test_tabs {
   play(() => {
     chain = new_chain()
-    (office, hull) = (chain.firm.office, Branch { name: "Hull", first_month: month("2026-11") })
-    closing = Edit.of(hull, Branch { ..hull, last_month: month("2026-11") })
-    _ = office.send(Server.branches.update(chain.hull.id, closing))
-    office.send(Server.lines.set_retired(Seen.of(office.send(Server.lines.list())[0]), true))
+    chain.firm.close(chain.hull.id, month("2026-11"))
+    chain.firm.retire(chain.firm.wages)
     expect chain.card("Wages at Leeds") == ["Other branches above normal: 2 of 3"]
   })
 }

@@ -7,12 +7,10 @@ import server/scenarios { anonymous, kill, start, wait }
 import ../share/amounts { Number, range }
 import ../share/months { month }
 import ../share/terms { Terms }
-import ./branches
 import ./explanations
 import ./filing
 import ./firm { Firm, new_firm, proposal }
 import ./home
-import ./lines
 import ./main { play }
 import ./returns
 import ./review
@@ -96,10 +94,8 @@ test "each correction stays listed, whatever happens to its figure, range, line 
     expect changes_listed(firm) == ["£900 to £400", "£900 to £450"]
 
     firm.set_normal_refunds("2026-11", range(0, 1_000))
-    firm.office.send(Server.lines.set_retired(firm.seen_refunds(), true))
-    was = firm.office.send(Server.branches.list())[0].details
-    closing = Edit.of(was, Branch { ..was, last_month: was.first_month })
-    _ = firm.office.send(Server.branches.update(firm.leeds, closing))
+    firm.retire(firm.refunds)
+    firm.close(firm.leeds, month("2026-11"))
     kill()
     start([])
     expect changes_listed(firm) == ["£900 to £400", "£900 to £450"]

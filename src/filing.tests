@@ -7,7 +7,6 @@ import ./firm { file_as, new_firm, proposal }
 import ./main { play }
 import ./people { invited }
 import ./returns
-import ./lines
 
 test "a figure that's explained once passes quietly, until the explanation runs out"
     with scenarios {
@@ -87,9 +86,7 @@ test "a retired line stays on the returns that had it" with scenarios {
   play(() => {
     firm = new_firm()
     firm.file("2026-11", 21_000, 0)
-    firm.office.send(
-      Server.lines.set_retired(calls.Seen.of(firm.office.send(Server.lines.list())[1]), true)
-    )
+    firm.retire(firm.refunds)
     expect firm.ann.send(Server.returns.form_for(firm.leeds, month("2026-11"))).prompts.size == 2
     expect firm.ann.send(Server.returns.form_for(firm.leeds, month("2026-12"))).prompts.size == 1
   })

@@ -4,7 +4,7 @@ import extra/data_table { Query }
 import server/scenarios { TestClient }
 import ../share/amounts { Amount, Range, range }
 import ../share/flags { Standing }
-import ../share/months { month }
+import ../share/months { Month, month }
 import ../share/own_ranges { Setting, period }
 import ../share/terms { Terms }
 import ./account { signed_in }
@@ -16,6 +16,7 @@ import ./people { invited }
 import ./range_log
 import ./ranges
 import ./records { Effect, Reason }
+import ./state { Branch }
 import ./summaries { Stage, Summary }
 import ./review
 import ./returns
@@ -25,7 +26,6 @@ pub data Firm {
   rae: TestClient,  // a reviewer
   ann: TestClient,  // the manager of Leeds
   bo: TestClient,   // the manager of York
-  ann_id: Text,
   leeds: Text,
   york: Text,
   wages: Text,    // normally from £18,000 to £22,000
@@ -39,9 +39,9 @@ pub fn new_firm(first_month: Str = "2026-11") -> Firm {
   york = office.send(Server.branches.add("York", month(first_month)))
   wages = office.send(Server.lines.add("Wages", :pounds, range(18_000, 22_000)))
   refunds = office.send(Server.lines.add("Refunds", :pounds, range(0, 500)))
-  (ann, ann_id) = invited("ann", :manager, leeds)
+  ann = invited("ann", :manager, leeds).0
   (bo, rae) = (invited("bo", :manager, york).0, invited("rae", :reviewer).0)
-  Firm { office, rae, ann, bo, ann_id, leeds, york, wages, refunds }
+  Firm { office, rae, ann, bo, leeds, york, wages, refunds }
 }
 
 pub fn proposal(
@@ -70,29 +70,41 @@ pub fn Firm.explain(self, asked: Proposal, follows: Int? = none) {
 
 pub fn Firm.accept(self, number: Int) { @rae.send(Server.review.accept(@leeds, number)) }
 
-pub fn Firm.seen_refunds(self) -> Seen<Line> { Seen.of(@office.send(Server.lines.list())[1]) }
+pub fn seen_line(office: TestClient, line_id: Str) -> Seen<Line> {
+  all = office.send(Server.lines.list())
+  Seen.of(all.first_where(line => line.id == line_id) else panic("there's no such line"))
+}
 
-// Head office retires the line at this position, or puts it back.
-pub fn Firm.set_retired(self, position: Int, is_retired: Bool) {
-  line = @office.send(Server.lines.list())[position]
-  @office.send(Server.lines.set_retired(Seen.of(line), is_retired))
+pub fn Firm.retire(self, line_id: Str) {
+  @office.send(Server.lines.set_retired(seen_line(@office, line_id), true))
+}
+
+pub fn Firm.put_back(self, line_id: Str) {
+  @office.send(Server.lines.set_retired(seen_line(@office, line_id), false))
+}
+
+pub fn Firm.close(self, branch_id: Str, last_return: Month) {
+  all = @office.send(Server.branches.list())
+  was = all.first_where(it => it.id == branch_id)?.details else panic("there's no such branch")
+  closing = Edit.of(was, Branch { ..was, last_month: last_return })
+  _ = @office.send(Server.branches.update(branch_id, closing))
 }
 
 pub const no_effect = Effect { newly_flagged: 0, cleared: 0 }
 
-// Someone changes the firm's range for the line at this position, once they're told what it does.
-pub fn change_range(office: TestClient, position: Int, start: Str, normal: Range) {
-  line = office.send(Server.lines.list())[position]
-  told = office.send(Server.lines.preview_range(line.id, month(start), normal))
-  office.send(Server.lines.change_range(Seen.of(line), month(start), normal, told))
+// Someone changes the firm's range for a line, once they're told what that does.
+pub fn change_range(office: TestClient, line_id: Str, start: Str, normal: Range) {
+  seen = seen_line(office, line_id)
+  told = office.send(Server.lines.preview_range(line_id, month(start), normal))
+  office.send(Server.lines.change_range(seen, month(start), normal, told))
 }
 
 pub fn Firm.set_normal_wages(self, start: Str, normal: Range) {
-  change_range(@office, 0, start, normal)
+  change_range(@office, @wages, start, normal)
 }
 
 pub fn Firm.set_normal_refunds(self, start: Str, normal: Range) {
-  change_range(@office, 1, start, normal)
+  change_range(@office, @refunds, start, normal)
 }
 
 pub fn revision_of(office: TestClient, branch_id: Str) -> Seen<Int> {

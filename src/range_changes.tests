@@ -5,11 +5,11 @@ import server/scenarios { TestClient }
 import ../share/amounts { Amount, range }
 import ../share/months { month }
 import ../share/own_ranges { Setting, period }
-import ./firm { Firm, change_range, new_firm, proposal, set_ranges }
+import ./firm { Firm, change_range, new_firm, proposal, seen_line, set_ranges }
 import ./home
 import ./lines
 import ./main { play }
-import ./people { Job }
+import ./people { Job, move }
 import ./account { signed_in }
 import ./ranges
 import ./review
@@ -147,12 +147,13 @@ test "nothing is saved if the counts have changed since head office was told the
     firm = new_firm()
     firm.file("2026-11", 20_000, 0)
     own = Setting { line_id: firm.wages, range: range(27_000, 33_000) }
+    refunds = seen_line(firm.office, firm.refunds)
     for call in [
       firm.office.new_call(
         Server.ranges.set(firm.leeds, Seen.of(0), period("2026-11"), [own], effect(0, 0))
       ),
       firm.office.new_call(
-        Server.lines.change_range(firm.seen_refunds(), month("2026-11"), range(1, 2), effect(0, 0))
+        Server.lines.change_range(refunds, month("2026-11"), range(1, 2), effect(0, 0))
       ),
     ] {
       expect call.send().contains("Those counts have changed since you saw them.")
@@ -162,30 +163,30 @@ test "nothing is saved if the counts have changed since head office was told the
   })
 }
 
-// Ann files refunds of £900 at Leeds, and then joins head office.
-fn promote_ann(firm: Firm) -> TestClient {
+// Ann has filed refunds of £900 at Leeds, and has since joined head office.
+fn former_manager(firm: Firm) -> TestClient {
   firm.file("2026-11", 20_000, 900, [proposal(firm.refunds, range(0, 900), "2026-11", "2026-11")])
-  job = Edit.of(Job { role: :manager, branch_id: firm.leeds }, Job { role: :head_office })
-  _ = firm.office.send(Server.people.set_job(firm.ann_id, job))
+  move("ann", Job { role: :head_office })
   signed_in("ann")
 }
 
 test "nobody clears a flag by changing a range, at a branch where they've filed" with scenarios {
   play(() => {
     firm = new_firm()
-    ann = promote_ann(firm)
+    ann = former_manager(firm)
     refunds = Setting { line_id: firm.refunds, range: range(0, 1_000) }
     both: List<Setting> = [Setting { line_id: firm.wages, range: range(1, 2) }, copy refunds]
     refusal = "That would clear a flag at Leeds, where you've filed or explained figures, so a colleague has to do it."
     expect set_ranges(ann, firm.leeds, "2026-11", none, both) fails e and e.message == refusal
-    expect change_range(ann, 1, "2026-11", range(0, 1_000)) fails e and e.message == refusal
+    expect change_range(ann, firm.refunds, "2026-11", range(0, 1_000)) fails e
+      and e.message == refusal
 
     // It's no different if she doesn't ask what it would do.
     expect ann.send(
       Server.ranges.set(firm.leeds, Seen.of(0), period("2026-11"), both, effect(1, 1))
     ) fails e and e.message == refusal
     wider = Server.lines.change_range(
-      firm.seen_refunds(),
+      seen_line(ann, firm.refunds),
       month("2026-11"),
       range(0, 1_000),
       effect(0, 1),
@@ -204,7 +205,7 @@ test "nobody clears a flag by changing a range, at a branch where they've filed"
 test "the form shows that refusal, and keeps what was typed" with scenarios, test_tabs {
   play(() => {
     firm = new_firm()
-    tab = promote_ann(firm).open_tab("/set-up/branches/{firm.leeds}/ranges")
+    tab = former_manager(firm).open_tab("/set-up/branches/{firm.leeds}/ranges")
     tab.type("First month", "November 2026")
     tab.type("Change to Refunds", "Its own range")
     tab.type("Lowest for Refunds", "0")
@@ -222,11 +223,11 @@ test "the form shows that refusal, and keeps what was typed" with scenarios, tes
 test "nor do they by going back to the firm's range, once they've widened that" with scenarios {
   play(() => {
     firm = new_firm()
-    ann = promote_ann(firm)
+    ann = former_manager(firm)
     set_ranges(ann, firm.leeds, "2026-11", none, [
       Setting { line_id: firm.refunds, range: range(0, 500) },
     ])
-    change_range(ann, 1, "2026-11", range(0, 1_000))
+    change_range(ann, firm.refunds, "2026-11", range(0, 1_000))
     back = Setting { line_id: firm.refunds, range: none }
     expect set_ranges(ann, firm.leeds, "2026-11", none, [back]) fails e and e.kind is :forbidden
     expect firm.standings("2026-11") == [:normal, :in_review]

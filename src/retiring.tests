@@ -17,7 +17,7 @@ test "a return is filed without a line that's retired while its form is open" {
   play(() => {
     firm = new_firm()
     tab = begin_november(firm)
-    firm.set_retired(1, true)
+    firm.retire(firm.refunds)
     wait(2s)
     press_and_answer(tab, answer)
     if is_open(tab) and is_reloaded { tab.reload() }
@@ -34,7 +34,7 @@ test "if a line is retired while a return is closed, all that was typed is liste
   play(() => {
     firm = new_firm()
     begin_november(firm).close()
-    firm.set_retired(1, true)
+    firm.retire(firm.refunds)
     tab = firm.ann.open_tab(november(firm))
     expect tab.texts(css("form dd")).sorted()
       == ["0", "24000", "25000", "26000", "January 2027", "Refit of the shop"]
@@ -86,8 +86,8 @@ test "a form that shows nothing to put right is filed as it shows" (steps: Steps
 
 fn take_step(firm: Firm, tab: BrowserTab, step: Step, answer: Str) {
   match step {
-    :retire(line) => firm.set_retired(Int(line), true)
-    :put_back(line) => firm.set_retired(Int(line), false)
+    :retire(line) => firm.retire(id_of(firm, line))
+    :put_back(line) => firm.put_back(id_of(firm, line))
     :add_line => add_line(firm)
     :colleague_files => {
       rows = prompts(firm).map(it => SheetRow { line_id: it.line_id, amount: it.normal.high })
@@ -102,6 +102,10 @@ fn take_step(firm: Firm, tab: BrowserTab, step: Step, answer: Str) {
     :press => press_and_answer(tab, answer)
     :reload => tab.reload()
   }
+}
+
+fn id_of(firm: Firm, line: Line) -> Text {
+  if line is :wages { firm.wages } else { firm.refunds }
 }
 
 table typed_for(entry: Entry) -> Str {

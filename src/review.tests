@@ -5,7 +5,7 @@ import server/scenarios { anonymous }
 import ../share/amounts { range }
 import ./firm { Firm, file_as, first_page, new_firm, proposal }
 import ./main { play }
-import ./people { Job, invited }
+import ./people { Job, invited, move }
 import ./roles { Role }
 import ./summaries
 
@@ -26,18 +26,13 @@ test "a manager who is promoted can't accept what they wrote, but a colleague ca
   play(() => {
     firm = new_firm()
     firm.explain(firm.refit())
-    promote(firm, firm.ann_id, :reviewer)
+    move("ann", Job { role: :reviewer })
     expect firm.ann.send(Server.review.accept(firm.leeds, 1)) fails e
       and e.message
         == "You've filed or explained figures for this branch, so a colleague has to review it."
     firm.office.send(Server.review.accept(firm.leeds, 1))
     expect firm.stages() == [:in_force]
   })
-}
-
-fn promote(firm: Firm, id: Str, role: Role) {
-  promotion = calls.Edit.of(Job { role: :manager, branch_id: firm.leeds }, Job { role })
-  _ = firm.office.send(Server.people.set_job(id, promotion))
 }
 
 test "a promoted manager reviews nothing of their old branch's, though a colleague revised it"
@@ -54,7 +49,7 @@ test "a promoted manager reviews nothing of their old branch's, though a colleag
     expect cy.send(Server.explanations.send(firm.leeds, 2, revised)) == 3
     file_as(cy, firm.leeds, "2026-11", firm.sheet(20_000, 900), [])
     firm.file_york("2026-11", 25_000, 0, [firm.refit()])
-    promote(firm, firm.ann_id, role)
+    move("ann", Job { role })
 
     expect firm.ann.post_call(Server.review.accept(firm.leeds, 3)).status() == 403
     expect firm.ann.post_call(Server.review.send_back(firm.leeds, 3, "No")).status() == 403
@@ -72,7 +67,7 @@ test "any filing or explanation bars its author, and just being the manager does
   part = Part.all[each(0..5)]
   play(() => {
     firm = new_firm()
-    (cy, cy_id) = invited("cy", :manager, firm.leeds)
+    (cy, _) = invited("cy", :manager, firm.leeds)
     firm.file("2026-11", 25_000, 0, [firm.refit()])
     firm.file("2026-11", 20_000, 0)
     planned = proposal(firm.refunds, range(0, 900), "2027-05", "2027-05")
@@ -96,7 +91,7 @@ test "any filing or explanation bars its author, and just being the manager does
 
     // Ann's filings then replace any of Cy's.
     for in_month in ["2026-11", "2026-12"] { firm.file(in_month, 21_000, 0) }
-    promote(firm, cy_id, :reviewer)
+    move("cy", Job { role: :reviewer })
     is_barred = part is :filed | :corrected | :explained
     sentence = "You've filed or explained figures for Leeds, so a colleague has to review this."
     for (address, item_count) in [("/", 2), ("/branches/{firm.leeds}/explanations/1", 1)] {
@@ -115,11 +110,10 @@ test "any filing or explanation bars its author, and just being the manager does
 test "a decision stands if its reviewer later files for that branch" with scenarios {
   play(() => {
     firm = new_firm()
-    (cy, cy_id) = invited("cy", :reviewer)
+    (cy, _) = invited("cy", :reviewer)
     firm.explain(firm.refit())
     cy.send(Server.review.accept(firm.leeds, 1))
-    move = calls.Edit.of(Job { role: :reviewer }, Job { role: :manager, branch_id: firm.leeds })
-    _ = firm.office.send(Server.people.set_job(cy_id, move))
+    move("cy", Job { role: :manager, branch_id: firm.leeds })
     file_as(cy, firm.leeds, "2026-11", firm.sheet(25_000, 0), [])
     expect firm.standings("2026-11") == [:covered, :normal]
   })

@@ -63,7 +63,7 @@ test "a suggestion fills in the form, to be edited, and saves nothing" with scen
 test "a retired line gets no suggestion, and only head office may ask" with scenarios {
   play(() => {
     firm = firm_with_history()
-    firm.office.send(Server.lines.set_retired(firm.seen_refunds(), true))
+    firm.retire(firm.refunds)
     call = Server.suggestions.for_branch(firm.leeds, month("2026-11"), 10)
     expect firm.office.send(call).map(it => it.line_id) == [firm.wages]
     for caller in [firm.ann, firm.bo, firm.rae] {
