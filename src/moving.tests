@@ -3,10 +3,10 @@ import test_tabs { BrowserTab, css }
 import server/scenarios { becomes_true, wait }
 import ./account { signed_in }
 import ./firm { new_firm }
+import ./forms { begin_november, expect_whole, fill }
 import ./main { play }
 import ./people { Job, invited, move }
 import ./roles { Role }
-import ./unsent { begin_november, expect_whole, fill }
 
 with scenarios, test_tabs
 

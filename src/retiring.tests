@@ -5,10 +5,10 @@ import ../share/amounts { range }
 import ../share/months { month }
 import ./filing { Sheet, SheetRow }
 import ./firm { Firm, file_as, first_page, new_firm }
+import ./forms { begin_november, fill, november }
 import ./lines
 import ./main { play }
 import ./returns { Prompt }
-import ./unsent { begin_november, fill, november }
 
 with scenarios, test_tabs
 

@@ -1,18 +1,17 @@
 // A return or an explanation that hasn't been sent comes back whole, until it's given up.
 import test_tabs { BrowserTab, css, open_tab }
-import server/scenarios { anonymous, becomes_true, checkpoint, move_clock, wait }
+import server/scenarios { move_clock, wait }
 import ../share/amounts { range }
-import ../share/months { month }
-import ./account { mailed_code, sign_in_by_form, signed_in }
-import ./firm { Firm, first_page, new_firm, proposal }
+import ./account { sign_in_by_form, signed_in }
+import ./firm { Firm, new_firm, proposal }
+import ./forms {
+  Absence, begin_november, come_back, expect_whole, explaining, fill, fill_reason, november,
+  reason_in, shows_typing, sign_in_as_ann,
+}
 import ./main { play }
 import ./people { invited }
-import ./reset
-import ./returns
 
 with scenarios, test_tabs
-
-const last_month = "Last month that it applies"
 
 test "an unsent return is whole after its tab is closed, or in a second tab" {
   way = each("closed elsewhere", "closed for 25 hours", "left open")
@@ -114,7 +113,7 @@ test "unsent work outlasts a sign-in that runs out, and is shown to nobody else"
     sign_in_by_form(tab, "ann", "a-password")
     expect shows_typing(tab)
     expect_whole(firm, tab)
-    tab.visit(explaining_refunds(firm))
+    tab.visit(explaining(firm, firm.refunds))
     expect tab.value("Reason") == "A recall"
   })
 }
@@ -132,6 +131,7 @@ test "signing out on another screen erases every form" {
 }
 
 test "signing out erases a return that's still being sent" {
+  set_time_limit(5m)
   fate = each("never arrives", "tab is closed", "is refused")
   play(() => {
     firm = new_firm()
@@ -151,57 +151,13 @@ test "signing out erases a return that's still being sent" {
   })
 }
 
-pub fn november(firm: Firm) -> Text { "/branches/{firm.leeds}/returns/2026-11/file" }
-
-// Ann fills in November's return, with a reason for its wages, and doesn't file it.
-pub fn begin_november(firm: Firm) -> BrowserTab {
-  tab = firm.ann.open_tab(november(firm))
-  fill(tab, [("Wages", "25000"), ("Refunds", "0")])
-  fill_reason(tab, "Refit of the shop", "24000", "26000", "January 2027")
-  tab
-}
-
-fn explaining_refunds(firm: Firm) -> Text { "/branches/{firm.leeds}/lines/{firm.refunds}/explain" }
-
 fn begin_explaining_refunds(firm: Firm, tab: BrowserTab) {
-  tab.visit(explaining_refunds(firm))
+  tab.visit(explaining(firm, firm.refunds))
   fill(tab, [("Reason", "A recall")])
 }
 
-fn fill_reason(tab: BrowserTab, reason: Str, low: Str, high: Str, last: Str) {
-  fill(tab, [("Reason", reason), ("Lowest", low), ("Highest", high), (last_month, last)])
-}
-
-pub fn fill(tab: BrowserTab, entries: [(Str, Str)]) {
-  for (label, text) in entries {
-    tab.type(label, text)
-    wait(1s)
-  }
-}
-
-fn reason_in(tab: BrowserTab) -> List<Text> {
-  ["Reason", "Lowest", "Highest", last_month].map(label => tab.value(label))
-}
-
-// All that `begin_november` typed is in its field, and filing sends just that.
-pub fn expect_whole(firm: Firm, tab: BrowserTab) {
-  expect (tab.value("Wages"), tab.value("Refunds")) == ("25000", "0")
-  expect reason_in(tab) == ["Refit of the shop", "24000", "26000", "2027-01"]
-  tab.click(css("form .primary"))
-
-  ann = signed_in("ann")
-  filed = ann.send(Server.returns.show(firm.leeds, month("2026-11"))).readings
-  expect filed.map(it => it.figure.amount) == [25_000, 0]
-  expect first_page(ann).map(it => (it.reason.text, it.terms))
-    == [("Refit of the shop", firm.refit().terms)]
-}
-
-fn shows_typing(tab: BrowserTab) -> Bool {
-  ["Refit of the shop", "24000", "A recall"].any(typed => tab.screen().contains(typed))
-}
-
 fn expect_both_forms_empty(firm: Firm, tab: BrowserTab) {
-  tab.visit(explaining_refunds(firm))
+  tab.visit(explaining(firm, firm.refunds))
   wait(2s)
   expect tab.value("Reason") == "" and not shows_typing(tab)
   tab.visit(november(firm))
@@ -214,18 +170,6 @@ fn expect_both_forms_empty(firm: Firm, tab: BrowserTab) {
 // ## Every form, and every way of leaving it
 
 type Form = first_return | correction | explanation | revision
-
-type Absence =
-  | reload
-  | link_and_back
-  | closed_elsewhere
-  | closed_for_a_day
-  | second_tab
-  | colleague_files
-  | sign_in_runs_out_while_open
-  | sign_in_runs_out_while_closed
-  | colleague_uses_the_device
-  | password_reset
 
 type Ending = discard | cancel | sign_out | sign_out_offline | sign_out_in_another_tab
 
@@ -287,8 +231,8 @@ fn prepare(firm: Firm, form: Form) -> Text {
 
   match form {
     :first_return | :correction => november(firm)
-    :explanation => "/branches/{firm.leeds}/lines/{firm.wages}/explain"
-    :revision => "/branches/{firm.leeds}/lines/{firm.wages}/explain?follows=1"
+    :explanation => explaining(firm, firm.wages)
+    :revision => "{explaining(firm, firm.wages)}?follows=1"
   }
 }
 
@@ -301,79 +245,6 @@ fn fields(tab: BrowserTab) -> List<Text> {
 fn fields_once_begun(tab: BrowserTab, form: Form) -> List<Text> {
   if form is :first_return | :correction { fill(tab, [("Wages", "25000")]) }
   fields(tab)
-}
-
-// Gives the tab in which Ann then has the form open.
-fn come_back(firm: Firm, left: BrowserTab, absence: Absence) -> BrowserTab {
-  address = left.address()
-  var tab = copy left
-  match absence {
-    :reload => tab.reload()
-    :link_and_back => {
-      tab.click("Explanations")
-      tab.back()
-    }
-    :closed_elsewhere => {
-      tab.click("Explanations")
-      tab = reopen(tab, address, () => wait(1m))
-    }
-    :closed_for_a_day => tab = reopen(tab, address, () => wait(25h))
-    :second_tab => {
-      tab = open_tab(address, browser: "ann")
-      tab.click("Continue here")
-      wait(2s)
-      left.close()
-    }
-    :colleague_files => tab = reopen(tab, address, () => firm.file("2026-11", 21_000, 9))
-    :sign_in_runs_out_while_open => {
-      move_clock(24h * 31)
-      expect becomes_true(1m, () => tab.is_visible("Your session has ended."))
-      sign_in_as_ann(tab)
-    }
-    :sign_in_runs_out_while_closed => {
-      tab = reopen(tab, address, () => move_clock(24h * 31))
-      sign_in_as_ann(tab)
-    }
-    :colleague_uses_the_device => {
-      tab = reopen(tab, address, () => move_clock(24h * 31))
-      _ = invited("cy", :manager, firm.leeds)
-      sign_in_by_form(tab, "cy", "a-password")
-      wait(2s)
-      expect not shows_typing(tab)
-      tab.click("Sign out")
-      tab.visit(address)
-      sign_in_as_ann(tab)
-    }
-    :password_reset => {
-      since = checkpoint()
-      anonymous().send(Server.reset.send_link("ann@example.com"))
-      tab.visit("/reset#{mailed_code("ann", since)}")
-      tab.type("Password", "a-password")
-      tab.click("Set password")
-      tab.click("Sign in with it")
-      tab.visit(address)
-      sign_in_as_ann(tab)
-    }
-  }
-
-  // A new explanation's form suggests this month, so a draft from an earlier one waits to be taken.
-  wait(2s)
-  if address.ends_with("/explain") and tab.is_visible("Continue here") {
-    tab.click("Continue here")
-  }
-
-  tab
-}
-
-fn reopen(tab: BrowserTab, address: Str, meanwhile: fn()) -> BrowserTab {
-  tab.close()
-  meanwhile()
-  open_tab(address, browser: "ann")
-}
-
-fn sign_in_as_ann(tab: BrowserTab) {
-  expect not shows_typing(tab)
-  sign_in_by_form(tab, "ann", "a-password")
 }
 
 // Gives the tab in which Ann then has the form open again.
