@@ -4,6 +4,7 @@ import server/scenarios { wait }
 import ../share/amounts { range }
 import ./account { sign_in_by_form }
 import ./firm { first_page, new_firm, proposal }
+import ./forms { fill, november }
 import ./main { play }
 import ./returns
 import ../share/months { month }
@@ -12,7 +13,7 @@ test "a manager is asked about an odd figure, and files it once though the reply
     with scenarios, test_tabs {
   play(() => {
     firm = new_firm()
-    tab = firm.ann.open_tab("/branches/{firm.leeds}/returns/2026-11/file")
+    tab = firm.ann.open_tab(november(firm))
     tab.type("Wages", "25,000")
     tab.type("Refunds", "499.5")
     wait(1s)
@@ -96,68 +97,10 @@ test "a figure is compared with the explanation that used to cover it, and not w
   })
 }
 
-test "each odd figure gets its own reason, which outlasts retyping the figure"
-    with scenarios, test_tabs {
-  play(() => {
-    firm = new_firm()
-    tab = firm.ann.open_tab("/branches/{firm.leeds}/returns/2026-11/file")
-    for (line, figure, reason) in [("Refunds", "700", "Recall"), ("Wages", "25000", "Refit")] {
-      group = "[aria-label='Explain {line}']"
-      tab.type(line, "99999")
-      wait(1s)
-      tab.type(css("{group} textarea"), reason)
-      for typed in ["", figure] {
-        tab.type(line, typed)
-        wait(1s)
-      }
-
-      for end in ["low", "high"] { tab.type(css("{group} [name$={end}] label input"), figure) }
-    }
-
-    tab.click("File return")
-    expect tab.texts(css(".excerpt")) == ["Refit", "Recall"]
-  })
-}
-
-test "an explanation's range and last month outlast retyping its figure" with scenarios, test_tabs {
-  play(() => {
-    firm = new_firm()
-    tab = firm.ann.open_tab("/branches/{firm.leeds}/returns/2026-11/file")
-    for (label, text) in [
-      ("Refunds", "0"),
-      ("Wages", "2500"),
-      ("Reason", "Refit"),
-      ("Lowest", "24000"),
-      ("Highest", "26000"),
-      ("Last month that it applies", "January 2027"),
-      ("Wages", ""),
-      ("Wages", "25000"),
-    ] {
-      tab.type(label, text)
-      wait(1s)
-    }
-
-    tab.click("File return")
-    expect first_page(firm.ann).map(it => it.terms) == [firm.refit().terms]
-  })
-}
-
-test "a return's figures outlast a reload" with scenarios, test_tabs {
-  play(() => {
-    firm = new_firm()
-    tab = firm.ann.open_tab("/branches/{firm.leeds}/returns/2026-11/file")
-    tab.type("Wages", "20000")
-    wait(1s)
-    tab.reload()
-    wait(1s)
-    expect tab.value("Wages") == "20000"
-  })
-}
-
 test "Enter files a figure that has only just been put back to normal" with scenarios, test_tabs {
   play(() => {
     firm = new_firm()
-    tab = firm.ann.open_tab("/branches/{firm.leeds}/returns/2026-11/file")
+    tab = firm.ann.open_tab(november(firm))
     tab.type("Refunds", "0")
     tab.type("Wages", "2000")
     wait(1s)
@@ -170,7 +113,7 @@ test "Enter files a figure that has only just been put back to normal" with scen
 test "a form stops asking for a reason that's accepted while it's open" with scenarios, test_tabs {
   play(() => {
     firm = new_firm()
-    tab = firm.ann.open_tab("/branches/{firm.leeds}/returns/2026-11/file")
+    tab = firm.ann.open_tab(november(firm))
     tab.type("Refunds", "700")
     wait(1s)
     expect tab.is_visible("Reason")
@@ -203,18 +146,14 @@ test "an amount may be typed with its line's own sign, and no other" with scenar
   is_reloaded = each(false, true)
   play(() => {
     firm = new_firm()
-    tab = firm.ann.open_tab("/branches/{firm.leeds}/returns/2026-11/file")
+    tab = firm.ann.open_tab(november(firm))
     tab.type("Wages", "£20,000.50")
     tab.type("Refunds", "€700")
     wait(1s)
     expect tab.texts(css(".sheet .badge")) == ["Normal"]
-    for (label, text) in [
+    fill(tab, [
       ("Refunds", "£700"), ("Reason", "A recall"), ("Lowest", "-£5"), ("Highest", "£1,000"),
-    ] {
-      tab.type(label, text)
-      wait(1s)
-    }
-
+    ])
     if is_reloaded { tab.reload() }
     wait(2s)
     expect tab.texts(css(".sheet .badge")) == ["Normal", "Flagged, needs a reason"]
@@ -231,7 +170,7 @@ test "a filed amount is filled in as people write it, and isn't taken for an edi
   play(() => {
     firm = new_firm()
     firm.file("2026-11", 20_000, 0.5)
-    tab = firm.ann.open_tab("/branches/{firm.leeds}/returns/2026-11/file")
+    tab = firm.ann.open_tab(november(firm))
     wait(2s)
     expect (tab.value("Wages"), tab.value("Refunds")) == ("20,000", "0.50")
     untouched = tab.screen()
@@ -258,7 +197,7 @@ test "a browser whose language has a decimal comma can use that, and what's fill
     firm.accept(1)
     tab = test_tabs.open_blank_tab()
     tab.set_language("de")
-    tab.visit("/branches/{firm.leeds}/returns/2026-11/file")
+    tab.visit(november(firm))
     sign_in_by_form(tab, "ann", "a-password")
     tab.type("Wages", "27000,5")
     tab.type("Refunds", "0")
@@ -273,7 +212,7 @@ test "a browser whose language has a decimal comma can use that, and what's fill
 test "text that isn't an amount stops the form" with scenarios, test_tabs {
   play(() => {
     firm = new_firm()
-    tab = firm.ann.open_tab("/branches/{firm.leeds}/returns/2026-11/file")
+    tab = firm.ann.open_tab(november(firm))
     tab.type("Wages", "20.000")
     tab.type("Refunds", "700")
     wait(1s)
@@ -293,7 +232,7 @@ test "a manager is asked before their figure replaces a colleague's" with scenar
   play(() => {
     firm = new_firm()
     firm.file("2026-11", 20_000, 0)
-    tab = firm.ann.open_tab("/branches/{firm.leeds}/returns/2026-11/file")
+    tab = firm.ann.open_tab(november(firm))
     tab.type("Wages", "£19,000")
     firm.file("2026-11", 21_000, 0)
     wait(5s)

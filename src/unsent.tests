@@ -5,8 +5,8 @@ import ../share/amounts { range }
 import ./account { sign_in_by_form, signed_in }
 import ./firm { Firm, new_firm, proposal }
 import ./forms {
-  Absence, begin_november, come_back, expect_whole, explaining, fill, fill_reason, november,
-  reason_in, shows_typing, sign_in_as_ann,
+  Absence, begin_november, come_back, expect_refit_was_sent, expect_whole, explaining, fill,
+  fill_reason, november, reason_in, shows_typing, sign_in_as_ann,
 }
 import ./main { play }
 import ./people { invited }
@@ -192,10 +192,15 @@ test "all that's typed comes back, however the form is left" {
 test "nothing that's typed comes back, however the form is given up" {
   set_time_limit(5m)
   (form, ending) = (each(Form.all), each(Ending.all))
+  is_reopened = if ending is :cancel | :sign_out { each(true, false) } else { true }
   play(() => {
     firm = new_firm()
-    tab = come_back(firm, begin(firm, form), :closed_elsewhere)
-    expect_as_new(give_up(firm, tab, ending), form)
+    var tab = begin(firm, form)
+    if is_reopened { tab = come_back(firm, tab, :closed_elsewhere) }
+    tab = give_up(firm, tab, ending)
+    if form is :first_return { expect tab.value("Wages") == "" }
+    if form is :explanation { expect tab.value("Lowest") == "" }
+    expect_as_new(tab, form)
   })
 }
 
@@ -218,6 +223,7 @@ fn begin(firm: Firm, form: Form) -> BrowserTab {
 // The form is just as it is on a device where Ann has never typed in it.
 fn expect_as_new(tab: BrowserTab, form: Form) {
   other_device = signed_in("ann").open_tab(tab.address(), browser: "phone")
+  expect fields(tab) == fields(other_device)
   expect fields_once_begun(tab, form) == fields_once_begun(other_device, form)
   expect not shows_typing(tab)
 }
@@ -271,4 +277,87 @@ fn give_up(firm: Firm, left: BrowserTab, ending: Ending) -> BrowserTab {
   if ending is not :cancel { sign_in_as_ann(left) }
   wait(2s)
   copy left
+}
+
+// ## Interruptions while it's being typed
+
+type Interruption = pause | reload | link_and_back | blank_figure | normal_figure
+type Interruptions = List<Interruption> where it.size == 5
+
+const refit: List<(Text, Text)> = [
+  ("Reason", "Refit of the shop"), ("Lowest", "24000"), ("Highest", "26000"),
+]
+
+test "a return is filed as it was typed, however that's interrupted" (
+  interruptions: Interruptions,
+) {
+  set_time_limit(5m)
+  play(() => {
+    firm = new_firm()
+    tab = firm.ann.open_tab(november(firm))
+    fill(tab, [("Wages", "25000")])
+    entries = refit + [("Last month that it applies", "January 2027"), ("Refunds", "0")]
+    for i, (label, text) in entries {
+      fill(tab, [(label, text)])
+      match interruptions[i] {
+        :pause => {}
+        :reload => _ = come_back(firm, tab, :reload)
+        :link_and_back => _ = come_back(firm, tab, :link_and_back)
+        :blank_figure => fill(tab, [("Wages", ""), ("Wages", "25000")])
+        :normal_figure => fill(tab, [("Wages", "20000"), ("Wages", "25000")])
+      }
+
+      wait(2s)
+    }
+
+    tab.click("File return")
+    expect_refit_was_sent(firm)
+    expect firm.standings("2026-11") == [:in_review, :normal]
+  })
+}
+
+test "an explanation is sent as it was typed, however that's interrupted" {
+  absence: Absence = each(:reload, :link_and_back)
+  after = each(0..5)
+  play(() => {
+    firm = new_firm()
+    var tab = firm.ann.open_tab(explaining(firm, firm.wages))
+    entries = refit + [("First month", "November 2026"), ("Last month", "January 2027")]
+    for i, (label, text) in entries {
+      fill(tab, [(label, text)])
+      if i == after { tab = come_back(firm, tab, absence) }
+    }
+
+    tab.click("Send for review")
+    expect_refit_was_sent(firm)
+  })
+}
+
+test "each odd figure gets its own reason, which outlasts retyping the figure" {
+  play(() => {
+    firm = new_firm()
+    tab = firm.ann.open_tab(november(firm))
+    for (line, figure, reason) in [("Refunds", "700", "Recall"), ("Wages", "25000", "Refit")] {
+      group = "[aria-label='Explain {line}']"
+      fill(tab, [(line, "99999")])
+      tab.type(css("{group} textarea"), reason)
+      fill(tab, [(line, ""), (line, figure)])
+      for end in ["low", "high"] { tab.type(css("{group} [name$={end}] label input"), figure) }
+    }
+
+    tab.click("File return")
+    expect tab.texts(css(".excerpt")) == ["Refit", "Recall"]
+  })
+}
+
+test "an explanation's range and last month outlast retyping its figure" {
+  play(() => {
+    firm = new_firm()
+    tab = firm.ann.open_tab(november(firm))
+    fill(tab, [("Refunds", "0"), ("Wages", "2500")])
+    fill_reason(tab, "Refit of the shop", "24000", "26000", "January 2027")
+    fill(tab, [("Wages", ""), ("Wages", "25000")])
+    tab.click("File return")
+    expect_refit_was_sent(firm)
+  })
 }
