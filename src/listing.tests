@@ -3,6 +3,7 @@ import server/scenarios { wait }
 import ../share/amounts { Number, range }
 import ./explanations
 import ./firm { Firm, new_firm, proposal }
+import ./forms { fill }
 import ./main { play }
 import ./review
 
@@ -45,6 +46,18 @@ test "the list comes a page at a time, and its search, filters and sorting cover
     tab.visit("/explanations")
     tab.click(css("th button", text: "Months"))
     expect tab.texts(reasons)[..2] == ["The café flooded", "Recall 30"]
+  })
+}
+
+test "a search finds an amount as the list shows it" with scenarios, test_tabs {
+  play(() => {
+    firm = new_firm()
+    firm.explain(firm.refit())
+    tab = firm.rae.open_tab("/explanations")
+    for (typed, count) in [("24,000", 1), ("24000", 0)] {
+      fill(tab, [("Search", typed)])
+      expect tab.count(css("tbody .excerpt")) == count
+    }
   })
 }
 

@@ -57,6 +57,17 @@ test "unsent work for an old branch is hidden, until its manager is moved back" 
   })
 }
 
+test "a reviewer who is moved to head office stays on her screen, and gains its link" {
+  play(() => {
+    tab = new_firm().rae.open_tab("/explanations")
+    expect not tab.is_visible("Set-up")
+    move("rae", Job { role: :head_office })
+    wait(5s)
+    expect tab.address() == "/explanations" and tab.texts(css("h1")) == ["Explanations"]
+    expect tab.is_visible("Set-up")
+  })
+}
+
 table Move              | who: Str | role: Role | is_to_york: Bool {
   to_another_branch     | "ann"    | :manager   | true
   to_no_branch          | "ann"    | :manager   | false

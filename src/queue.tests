@@ -1,6 +1,7 @@
 import test_tabs { css }
 import server/scenarios { wait }
 import ../share/amounts { range }
+import ../share/months { month }
 import ./account { signed_in }
 import ./firm { new_firm, proposal }
 import ./home
@@ -143,6 +144,17 @@ test "an acceptance doesn't carry over to a revision that overtakes it" with sce
     wait(7s)
     expect tab.has_text(css("body"), "ann has already withdrawn that explanation.")
     expect firm.stages() == [:withdrawn, :withdrawn, :waiting]
+  })
+}
+
+test "a closed branch's flag stays in the queue" with scenarios, test_tabs {
+  play(() => {
+    firm = new_firm()
+    firm.file("2026-11", 21_000, 0)
+    firm.set_normal_wages("2026-11", range(18_000, 20_000))
+    firm.close(firm.leeds, month("2026-11"))
+    expect firm.rae.open_tab("/").texts(css(".with-branches :is(h2, a, small)"))
+      == ["With the branches", "Wages at Leeds", "£21,000 in November 2026"]
   })
 }
 

@@ -163,6 +163,30 @@ test "nothing is saved if the counts have changed since head office was told the
   })
 }
 
+test "a change to the firm's range stops a change to a branch's only if it moves a count"
+    with scenarios {
+  firms_high: Amount = each(23_000, 20_000)
+  play(() => {
+    firm = new_firm()
+    firm.file("2026-11", 21_000, 0)
+    november = period("2026-11", "2026-11")
+    own: List<Setting> = [Setting { line_id: firm.wages, range: range(10_000, 15_000) }]
+    told = firm.office.send(Server.ranges.preview(firm.leeds, november, own))
+    expect told == effect(1, 0)
+
+    firm.set_normal_wages("2026-11", range(18_000, firms_high))
+    confirming = Server.ranges.set(firm.leeds, Seen.of(0), november, own, told)
+    if firms_high == 23_000 {
+      firm.office.send(confirming)
+      expect firm.changes_recorded() == 2
+    } else {
+      expect firm.office.send(confirming) fails e
+        and e.message == "Those counts have changed since you saw them. Try again for the new ones."
+      expect firm.changes_recorded() == 1
+    }
+  })
+}
+
 // Ann has filed refunds of £900 at Leeds, and has since joined head office.
 fn former_manager(firm: Firm) -> TestClient {
   firm.file("2026-11", 20_000, 900, [proposal(firm.refunds, range(0, 900), "2026-11", "2026-11")])

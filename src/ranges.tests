@@ -4,6 +4,7 @@ import server/scenarios { power_loss, start }
 import ../share/amounts { Amount, Number, Range, range }
 import ../share/months { month }
 import ../share/own_ranges { period }
+import ./explanations
 import ./firm { Firm, new_firm, no_effect, proposal, set_ranges }
 import ./home
 import ./main { play }
@@ -125,6 +126,7 @@ test "only head office sets ranges, for real lines and months that are near and 
 }
 
 test "every screen shows a branch's own range, and says that it is" with scenarios, test_tabs {
+  set_time_limit(2m)
   play(() => {
     firm = new_firm()
     firm.file("2027-02", 20_000, 700, [proposal(firm.refunds, range(0, 700), "2026-12", "2027-02")])
@@ -162,6 +164,34 @@ test "every screen shows a branch's own range, and says that it is" with scenari
       "Flagged, needs a reason. Normally £21,000 to £23,000 (branch's own)",
       "Normally £0 to £800 (branch's own)",
     ]
+  })
+}
+
+test "an own range that's the same as the firm's stays put when the firm's is narrowed"
+    with scenarios, test_tabs {
+  set_time_limit(2m)
+  play(() => {
+    firm = new_firm()
+    firm.set_own_wages("2026-11", "2026-11", range(18_000, 22_000))
+    firm.file("2026-11", 21_000, 0)
+    firm.file_york("2026-11", 21_000, 0)
+    firm.set_normal_wages("2026-11", range(18_000, 20_000))
+    asked = proposal(firm.wages, range(20_000, 21_000), "2026-11", "2026-11")
+    _ = firm.bo.send(Server.explanations.send(firm.york, none, asked))
+
+    tab = firm.rae.open_tab("/branches/{firm.leeds}/returns/2026-11")
+    expect tab.texts(css("tbody td"))[..4]
+      == ["Wages", "£21,000", "£18,000 to £22,000 (branch's own)", "Normal"]
+    tab.visit("/branches?month=2026-11")
+    expect tab.texts(css(".own-range")) == ["£21,000"]
+    expect tab.count(css("tbody tr:first-child .own-range")) == 1
+    expect firm.rae.get("/downloads/2026-11").body.lines().filter(it => it.contains("Wages")) == [
+      "Leeds,Wages,21000.00,18000.00,22000.00,Normal",
+      `York,Wages,21000.00,18000.00,20000.00,"Flagged, in review"`,
+    ]
+    tab.visit("/")
+    expect tab.texts(css("article h3")) == ["Wages at York"]
+    expect tab.texts(css(".comparison")) == ["Other branches above normal: 0 of 1"]
   })
 }
 

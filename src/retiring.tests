@@ -5,7 +5,7 @@ import ../share/amounts { range }
 import ../share/months { month }
 import ./filing { Sheet, SheetRow }
 import ./firm { Firm, file_as, first_page, new_firm }
-import ./forms { begin_november, fill, november }
+import ./forms { begin_november, fill, november, reason_in }
 import ./lines
 import ./main { play }
 import ./returns { Prompt }
@@ -27,6 +27,24 @@ test "a return is filed without a line that's retired while its form is open" {
     expect firm.standings("2026-11") == [:in_review]
     expect first_page(firm.ann).map(it => (it.stage, it.reason.text, it.terms))
       == [(:waiting, "Refit of the shop", firm.refit().terms)]
+  })
+}
+
+test "a retired line's figure is quoted, and the line is blank when it's put back" {
+  play(() => {
+    firm = new_firm()
+    tab = firm.ann.open_tab(november(firm))
+    fill(tab, [("Wages", "25000"), ("Reason", "Refit"), ("Lowest", "24000"), ("Highest", "26000")])
+    fill(tab, [("Refunds", "123")])
+    firm.retire(firm.refunds)
+    wait(5s)
+    expect tab.texts(css(".sheet-line strong")) == ["Wages"]
+    expect tab.has_text(css("#notices"), "You had typed: “123”")
+
+    firm.put_back(firm.refunds)
+    wait(5s)
+    expect (tab.value("Wages"), tab.value("Refunds")) == ("25000", "")
+    expect reason_in(tab) == ["Refit", "24000", "26000", "2026-11"]
   })
 }
 
