@@ -46,7 +46,9 @@ export mutation send(
   claim every key: (Text, Int) {
     if succeeds and (old db).explanations.row(key) is not none {
       identical(db.explanations.row(key), (old db).explanations.row(key))
-        or (key.0 == branch_id and follows == key.1 and is_just_withdrawn(old db, db, key, user.id))
+        or (key.0 == branch_id
+          and follows == key.1
+          and is_just_decided(old db, db, key, :withdrawn, user.id))
     }
   }
 
@@ -73,7 +75,7 @@ export mutation send(
     // Closing one that's already withdrawn is refused, so two people can't both replace it.
     if earlier.status is :waiting | :withdrawn | :no_longer_needed {
       close(user, edit db, tx.now, branch_id, earlier_number, :withdrawn)
-      prove is_just_withdrawn(old db, db, (branch_id, earlier_number), user.id)
+      prove is_just_decided(old db, db, (branch_id, earlier_number), :withdrawn, user.id)
     }
   }
 
@@ -136,10 +138,12 @@ pub spec fn is_just_sent(db: State, key: (Text, Int), author_id: Str) -> Bool {
     and sent.decision is none
 }
 
-pub spec fn is_just_withdrawn(
+// Whether all that has changed in a waiting explanation is that this user has given it this status.
+pub spec fn is_just_decided(
   before: State,
   after: State,
   key: (Text, Int),
+  status: Status,
   user_id: Text,
 ) -> Bool {
   records.saved(before.explanations, key.0, key.1) is some(was)
@@ -147,7 +151,7 @@ pub spec fn is_just_withdrawn(
     and after.explanations.row(key)?.owner == before.explanations.row(key)?.owner
     and was.status == :waiting
     and now.decision?.decider_id == user_id
-    and identical(now, Explanation { ..was, status: :withdrawn, decision: now.decision })
+    and identical(now, Explanation { ..was, status, decision: now.decision })
 }
 
 fn add(
@@ -186,6 +190,10 @@ pub fn close(
   status: Status,
   note: Note = "",
 ) {
+  claim if succeeds {
+    is_just_decided(old db, db, (branch_id, number), status, user.id)
+  }
+
   saved = access.explanation(db, user, branch_id, number)
   if saved.status is :no_longer_needed {
     fail calls.invalid("That explanation is no longer needed, since the normal range has changed.")

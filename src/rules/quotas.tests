@@ -1,17 +1,17 @@
 // state.tests has each limit's edge, and test/flood.py has the largest explanations.
 import server/scenarios
-import ../share/amounts { range }
-import ../share/months { month }
-import ./account { signed_in }
-import ./branches
-import ./explanations
-import ./filing { Sheet, SheetRow }
-import ./firm { file_as, proposal }
-import ./home
-import ./lines
-import ./main { play }
-import ./people { invited }
-import ./review
+import ../../share/amounts { range }
+import ../../share/months { month }
+import ../account { signed_in }
+import ../branches
+import ../explanations
+import ../filing { Sheet, SheetRow }
+import ../firm { file_as, proposal }
+import ../home
+import ../lines
+import ../main { play }
+import ../people { invited }
+import ../review
 
 test "a new branch can catch up with every figure odd, and a review makes room for more"
     with scenarios {
