@@ -18,6 +18,9 @@ pub data OwnRanges {
   revision: Int = 0,  // This goes up at each change, to show that a screen is out of date.
 }
 
+// What's normal for a branch, on one line in one month, is its own range, or else the firm's.
+pub fn normal_range(own: Range?, firms: Range) -> Range { own else firms }
+
 pub fn OwnRanges.in_month(self, line_id: Str, month: Month) -> Range? {
   range_in(try @by_line.get(line_id), month)
 }

@@ -6,6 +6,7 @@ import server/http { Request }
 import server/sheets
 import ../share/amounts { Range, Unit }
 import ../share/months { Month, month_of }
+import ../share/own_ranges { normal_range }
 import ./access
 import ./inputs
 import ./roles { Role }
@@ -102,7 +103,7 @@ pub fn download(user: User, request: Request, now: Now, month: Month) -> http.Re
   for row in board.rows {
     for i, column in board.columns {
       mark = row.marks[i] else continue
-      Range { low, high } = (row.own_ranges[i] else column.normal)
+      Range { low, high } = normal_range(row.own_ranges[i], column.normal)
       sheet.write_row([
         row.name,
         column.name,

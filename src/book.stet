@@ -5,7 +5,7 @@ import server/private_rows { Reader }
 import ../share/amounts { Range }
 import ../share/flags { Cover, Figure, Standing }
 import ../share/months { Month }
-import ../share/own_ranges { OwnRanges }
+import ../share/own_ranges { OwnRanges, normal_range }
 import ./facts
 import ./lines { Line }
 import ./records { Explanation, Filing, Sighting, are_all, are_latest, have_all_clearing }
@@ -102,14 +102,12 @@ pub fn Book.check_has_line(self, id: Str) {
   if not @lines.has(id) { fail calls.not_found("There's no such line.") }
 }
 
-// Gives the branch's own range for that month, or else the firm's.
 pub fn Book.normal(self, line_id: Str, month: Month) -> Range {
   claim every db: State {
     if @matches(db) { facts.normal_range(db, @branch_id, line_id, month) == result }
   }
 
-  firms = @line(line_id).normal.in_month(month)
-  @own_ranges.in_month(line_id, month) else firms
+  normal_range(@own_ranges.in_month(line_id, month), @line(line_id).normal.in_month(month))
 }
 
 pub fn Book.has_own_range(self, line_id: Str, month: Month) -> Bool {

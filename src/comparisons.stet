@@ -4,7 +4,7 @@ import server/backend { User }
 import ../share/amounts { Amount, Range }
 import ../share/flags { Figure }
 import ../share/months { Month }
-import ../share/own_ranges { OwnRanges }
+import ../share/own_ranges { OwnRanges, normal_range }
 import ./access
 import ./book { Book }
 import ./facts
@@ -171,7 +171,7 @@ fn Peer.sides(self, line_id: Text, month: Month, firms: Range) -> List<Side> {
   }
 
   filing = @returns.get(month) else return []
-  normal = @own_ranges.in_month(line_id, month) else firms
+  normal = normal_range(@own_ranges.in_month(line_id, month), firms)
   filing.figures_on(line_id).map(figure => side_of(figure.amount, normal))
 }
 

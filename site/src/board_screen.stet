@@ -4,6 +4,7 @@ import icons { Icon }
 import extra/data_table { DataTable, column }
 import ../../share/amounts { Range }
 import ../../share/months { Month }
+import ../../share/own_ranges { normal_range }
 import ../../src/board { Board, BoardColumn, BoardRow, Progress }
 import ../../src/trends { Mark }
 import ./labels { StandingIcon, normal_text }
@@ -100,16 +101,17 @@ view Cell(board: Board, row: Row, field: Str) {
 }
 
 view FigureCell(branch_id: Str, line: BoardColumn, mark: Mark, own_range: Range?) {
-  normal = normal_text(own_range else line.normal, line.unit, is_own: own_range is not none)
+  is_own = own_range is not none
+  normal = normal_text(normal_range(own_range, line.normal), line.unit, is_own)
 
-  if mark.standing is :normal and own_range is not none {
+  if mark.standing is :normal and is_own {
     <span class="own-range" data-tip="Normally {normal}">{line.unit.show(mark.amount)}</span>
   } else if mark.standing is :normal {
     {line.unit.show(mark.amount)}
   } else {
     <a
       class="badge tone is-{mark.standing.name}"
-      class.own-range={own_range is not none}
+      class.own-range={is_own}
       href="/branches/{branch_id}/lines/{line.line_id}"
       data-tip="{mark.standing.label}. Normally {normal}"
     >

@@ -2,6 +2,7 @@
 import server/private_rows { Reader }
 import server/saved_state { Tx }
 import ../../share/flags
+import ../../share/own_ranges { normal_range }
 import ../book { Book }
 import ../corrections
 import ../facts
@@ -77,7 +78,8 @@ fn gives_every_reason(db: State, filing: Filing, reader: Reader) -> Bool {
   own = records.own_ranges_of(db.own_ranges, reader)
   filing.figures().all(figure => {
     line = db.lines.get(figure.line_id) else return false
-    normal = own.in_month(figure.line_id, figure.month) else line.normal.in_month(figure.month)
+    normal =
+      normal_range(own.in_month(figure.line_id, figure.month), line.normal.in_month(figure.month))
     flags.judge(figure, normal, covers) != :needs_reason
   })
 }
