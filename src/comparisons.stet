@@ -17,11 +17,12 @@ pub data Comparison { filed: Int, same_side: Int }
 
 type Side = below | inside | above
 
-// How many branches have a figure on one line in one month, and how many are on each side.
-data Spread { filed: Int, below: Int, above: Int }
+// Of the branches counted so far, how many have a figure on one line in one month, and how many of
+// those are on each side of what's normal for them.
+data Spread { firms_range: Range, filed: Int = 0, below: Int = 0, above: Int = 0 }
 
 // Many explanations are about the same line and month, so each of those is counted just once.
-pub type Survey { spreads: Map<(Text, Month), Spread> }
+pub type Survey { spreads: Map<Topic, Spread> }
 
 // A line's id and a month.
 pub type Topic = (Text, Month)
@@ -38,63 +39,77 @@ pub fn Survey.of_books(db: State, books: [Book], topics: [Topic]) -> Survey {
   proved require is_permutation(books.map(it => it.branch_id), facts.branch_ids(db))
   claim result.matches(db)
 
-  peers = books.map(book => Peer {
-    branch_id: book.branch_id,
-    returns: book.returns,
-    own_ranges: book.own_ranges,
-  })
+  var survey = Survey.blank(db, topics)
+  spec ids = books.map(it => it.branch_id)
+  for done, book in books {
+    invariant survey.has_counted(db, ids[..done])
 
-  Survey.of(db, peers, topics)
+    survey.count(book.branch_id, book.returns, book.own_ranges)
+    prove identical(ids[..done] + [book.branch_id], ids[..done + 1])
+  }
+
+  proof counts_in_any_order(survey, db, ids)
+  survey
 }
 
 // This reads just the returns that it needs, which is far quicker than loading the books.
 pub fn Survey.load(db: State, user: User, topics: [Topic]) -> Survey {
   claim if succeeds { result.matches(db) }
 
-  wanted = Set.of(topics.map(topic => topic.1))
-  loaded = db.branches.all().keys().map(id => Extract.load(db, user, id, wanted))
-  peers = loaded.map(it => Peer {
-    branch_id: it.branch_id,
-    returns: it.returns,
-    own_ranges: it.own_ranges,
-  })
+  var survey = Survey.blank(db, topics)
+  (ids, wanted) = (db.branches.all().keys(), Set.of(topics.map(topic => topic.1)))
+  for done, id in ids {
+    invariant survey.has_counted(db, ids[..done])
+    invariant every topic, _ in survey.spreads { wanted.has(topic.1) }
 
-  prove identical(peers.map(it => it.branch_id), facts.branch_ids(db))
-  prove every topic in topics { wanted.has(topic.1) }
-  Survey.of(db, peers, topics)
+    reader = access.reader(db, user, id)
+    latest = records.latest_in(db.filings, reader, wanted)
+    own = records.own_ranges_of(db.own_ranges, reader)
+    prove every topic, _ in survey.spreads { are_saved(db, id, latest, own, topic.1) }
+    survey.count(id, latest, own)
+    prove survey.has_counted(db, ids[..done] + [id])
+    prove identical(ids[..done] + [id], ids[..done + 1])
+  }
+
+  prove identical(ids, facts.branch_ids(db))
+  survey
 }
 
-// The part of a branch's book that's about some months.
-data Extract { branch_id: Text, returns: Map<Month, Filing>, own_ranges: OwnRanges }
+fn Survey.blank(db: State, topics: [Topic]) -> Survey {
+  claim result.has_counted(db, [])
+  claim every topic, _ in result.spreads { topics.has(topic) }
 
-fn Extract.load(db: State, user: User, branch_id: Str, wanted: Set<Month>) -> Extract {
-  claim if succeeds {
-    result.branch_id == branch_id
-      and identical(result.own_ranges, records.saved_ranges(db.own_ranges, branch_id))
-      and records.are_latest_in(db.filings, branch_id, result.returns, wanted.keys())
-  }
-
-  reader = access.reader(db, user, branch_id)
-  Extract {
-    branch_id,
-    returns: records.latest_in(db.filings, reader, wanted),
-    own_ranges: records.own_ranges_of(db.own_ranges, reader),
+  Survey {
+    spreads: Map.of(Set.of(topics).keys(), topic => {
+      line = db.lines.get(topic.0) else panic("a line is never removed")
+      (topic, Spread { firms_range: line.normal.in_month(topic.1) })
+    }),
   }
 }
 
-// What a survey needs of one branch. It's borrowed, since a copy could double the queue's memory.
-data Peer { branch_id: read Text, returns: read Map<Month, Filing>, own_ranges: read OwnRanges }
-
-fn Survey.of(db: State, peers: [Peer], topics: [Topic]) -> Survey {
-  proved require is_permutation(peers.map(it => it.branch_id), facts.branch_ids(db))
-  proved require every topic in topics {
-    every peer in peers { peer.matches(db, topic.1) }
+// Adds one branch to every spread, given its latest filing for each month and its own ranges.
+fn Survey.count(edit self, branch_id: Text, latest: Map<Month, Filing>, own: OwnRanges) {
+  claim every topic, _ in @spreads { (old @spreads).has(topic) }
+  claim every db: State {
+    every ids: List<Text> {
+      if (old self).has_counted(db, ids)
+          and every topic, _ in old @spreads { are_saved(db, branch_id, latest, own, topic.1) } {
+        @has_counted(db, ids + [branch_id])
+      }
+    }
   }
 
-  claim result.matches(db)
+  for topic, edit spread in @spreads {
+    invariant every it: Topic {
+      identical(
+        @spreads.get(it),
+        (old @spreads).get(it)
+          .map(was => if _rest.has(it) { was } else { was.plus(it, latest, own) }),
+      )
+    }
 
-  distinct = Set.of(topics).keys()
-  Survey { spreads: Map.of(distinct, topic => (topic, spread_of(db, peers, topic.0, topic.1))) }
+    spread = spread.plus(topic, latest, own)
+  }
 }
 
 // The figure is one of the book's odd ones. It was counted with the rest, so it's taken off.
@@ -123,55 +138,43 @@ pub fn Survey.compare(self, book: Book, figure: Figure) -> Comparison {
   others
 }
 
-fn spread_of(db: State, peers: [Peer], line_id: Text, month: Month) -> Spread {
-  proved require is_permutation(peers.map(it => it.branch_id), facts.branch_ids(db))
-  proved require every peer in peers { peer.matches(db, month) }
-  claim result.is_of(db, line_id, month)
-
-  firms = (db.lines.get(line_id) else panic("a line is never removed")).normal.in_month(month)
-  sides = peers.map(peer => peer.sides(line_id, month, firms))
-  spec order = peers.map(it => it.branch_id)
-  spec ids = facts.branch_ids(db)
-  proof counts_agree(
-    sides,
-    it => not it.is_empty(),
-    order,
-    ids,
-    id => facts.has_figure(db, id, line_id, month),
-  )
-  proof counts_agree(
-    sides,
-    it => it.has(:below),
-    order,
-    ids,
-    id => facts.has_low_figure(db, id, line_id, month),
-  )
-  proof counts_agree(
-    sides,
-    it => it.has(:above),
-    order,
-    ids,
-    id => facts.has_high_figure(db, id, line_id, month),
-  )
-  Spread {
-    filed: sides.count(it => not it.is_empty()),
-    below: sides.count(it => it.has(:below)),
-    above: sides.count(it => it.has(:above)),
-  }
-}
-
-// Gives the side of each of its figures on that line in that month, of which there's one or none.
-fn Peer.sides(self, line_id: Text, month: Month, firms: Range) -> List<Side> {
+// Gives the spread with one more branch counted.
+fn Spread.plus(self, topic: Topic, latest: Map<Month, Filing>, own: OwnRanges) -> Spread {
   claim every db: State {
-    if @matches(db, month) and db.lines.row(line_id)?.normal.in_month(month) == firms {
-      result.is_empty() == (not facts.has_figure(db, @branch_id, line_id, month))
-        and result.has(:below) == facts.has_low_figure(db, @branch_id, line_id, month)
-        and result.has(:above) == facts.has_high_figure(db, @branch_id, line_id, month)
+    every branch_id: Text {
+      every ids: List<Text> {
+        if @is_of(db, ids, topic.0, topic.1) and are_saved(db, branch_id, latest, own, topic.1) {
+          result.is_of(db, ids + [branch_id], topic.0, topic.1)
+        }
+      }
     }
   }
 
-  filing = @returns.get(month) else return []
-  normal = normal_range(@own_ranges.in_month(line_id, month), firms)
+  sides = sides_of(topic, @firms_range, latest, own)
+  Spread {
+    ..self,
+    filed: @filed + Int(not sides.is_empty()),
+    below: @below + Int(sides.has(:below)),
+    above: @above + Int(sides.has(:above)),
+  }
+}
+
+// Gives the side of each of a branch's figures on that topic, of which there's one or none.
+fn sides_of(topic: Topic, firms: Range, latest: Map<Month, Filing>, own: OwnRanges) -> List<Side> {
+  claim every db: State {
+    every id: Text {
+      if are_saved(db, id, latest, own, topic.1)
+          and db.lines.row(topic.0)?.normal.in_month(topic.1) == firms {
+        result.is_empty() == (not facts.has_figure(db, id, topic.0, topic.1))
+          and result.has(:below) == facts.has_low_figure(db, id, topic.0, topic.1)
+          and result.has(:above) == facts.has_high_figure(db, id, topic.0, topic.1)
+      }
+    }
+  }
+
+  (line_id, month) = topic
+  filing = latest.get(month) else return []
+  normal = normal_range(own.in_month(line_id, month), firms)
   filing.figures_on(line_id).map(figure => side_of(figure.amount, normal))
 }
 
@@ -200,24 +203,37 @@ pub spec fn Comparison.is_of(self, db: State, branch_id: Text, figure: Figure) -
 pub spec fn Survey.matches(self, db: State) -> Bool {
   opaque
 
-  every topic, spread in @spreads { spread.is_of(db, topic.0, topic.1) }
+  @has_counted(db, facts.branch_ids(db))
 }
 
-spec fn Spread.is_of(self, db: State, line_id: Text, month: Month) -> Bool {
+// Whether it has counted just these branches.
+spec fn Survey.has_counted(self, db: State, ids: [Text]) -> Bool {
   opaque
 
-  ids = facts.branch_ids(db)
-  @filed == ids.count(id => facts.has_figure(db, id, line_id, month))
+  every topic, spread in @spreads { spread.is_of(db, ids, topic.0, topic.1) }
+}
+
+spec fn Spread.is_of(self, db: State, ids: [Text], line_id: Text, month: Month) -> Bool {
+  opaque
+
+  db.lines.row(line_id)?.normal.in_month(month) == @firms_range
+    and @filed == ids.count(id => facts.has_figure(db, id, line_id, month))
     and @below == ids.count(id => facts.has_low_figure(db, id, line_id, month))
     and @above == ids.count(id => facts.has_high_figure(db, id, line_id, month))
 }
 
-// Whether this has the branch's own ranges, and its latest filing for the month if there is one.
-spec fn Peer.matches(self, db: State, month: Month) -> Bool {
+// Whether these have the branch's own ranges, and its latest filing for the month if there is one.
+spec fn are_saved(
+  db: State,
+  branch_id: Text,
+  latest: Map<Month, Filing>,
+  own: OwnRanges,
+  month: Month,
+) -> Bool {
   opaque
 
-  identical(@own_ranges, records.saved_ranges(db.own_ranges, @branch_id))
-    and records.are_latest_in(db.filings, @branch_id, @returns, [month])
+  identical(own, records.saved_ranges(db.own_ranges, branch_id))
+    and records.are_latest_in(db.filings, branch_id, latest, [month])
 }
 
 pub spec fn is_odd(db: State, branch_id: Text, figure: Figure) -> Bool {
@@ -253,7 +269,8 @@ proof fn takes_itself_off(
   others: Comparison,
 ) {
   require db.branches.row(branch_id) is not none and is_odd(db, branch_id, figure)
-  require all.is_of(db, figure.line_id, figure.month) and others.filed == all.filed - 1
+  require all.is_of(db, facts.branch_ids(db), figure.line_id, figure.month)
+    and others.filed == all.filed - 1
   require facts.normal_range(db, branch_id, figure.line_id, figure.month) is some(normal)
     and others.same_side == (if figure.amount > normal.high { all.above } else { all.below }) - 1
   claim others.is_of(db, branch_id, figure)
@@ -268,18 +285,9 @@ proof fn takes_itself_off(
   }
 }
 
-proof fn counts_agree<T: Exact>(
-  items: [T],
-  f: fn(T) -> Bool,
-  order: [Text],
-  ids: [Text],
-  g: fn(Text) -> Bool,
-) {
-  require is_permutation(order, ids) and items.size == order.size
-  require every i in 0..items.size { f(items[i]) == g(order[i]) }
-  claim items.count(f) == ids.count(g)
-
-  prove order.count(g) == order.map(g).count(it => it)
+proof fn counts_in_any_order(survey: Survey, db: State, order: [Text]) {
+  require survey.has_counted(db, order) and is_permutation(order, facts.branch_ids(db))
+  claim survey.matches(db)
 }
 
 proof fn counts_fewer(ids: [Text], f: fn(Text) -> Bool, g: fn(Text) -> Bool) {
