@@ -88,7 +88,7 @@ At that size, comparing branches made no measurable difference to a queue of 800
 A return's whole draft is stored as it's typed. With 30 lines that took about 15 ms a key in Chromium, or 34 ms when every line had a long reason. With 100 lines it took 60 ms, or 360 ms.
 
 ## The code
-Start with share/flags.stet, which has the rule that flags a figure, and share/own_ranges.stet. Then read src/records.stet and src/state.stet for what's saved and how it may change, and src/access.stet for who may see it. src/facts.stet defines the brief's words for the claims, and src/privacy.stet is only a proof. src/range_changes.stet has what any change of range does, and src/comparisons.stet counts the other branches. The other files in src/ serve the screens in site/src/. Each .tests file tests its namesake, apart from src/firm.tests, the firm that most of them use, and src/model.tests, the model that src/book.tests compares the server with. Four more test the page: src/forms.tests has their helpers, src/unsent.tests interrupts and leaves the forms, src/retiring.tests changes a return's lines under its form, and src/moving.tests moves people who have a tab open.
+Start with share/flags.stet, which has the rule that flags a figure, and share/own_ranges.stet. Then read src/records.stet and src/state.stet for what's saved and how it may change, and src/access.stet for who may see it. src/facts.stet defines the brief's words for the claims, and src/privacy.stet is only a proof. src/range_changes.stet has what any change of range does, and src/comparisons.stet counts the other branches. The other files in src/ serve the screens in site/src/. Each .tests file tests its namesake, apart from src/firm.tests, the firm that most of them use, and src/model.tests, the model that src/random_runs.tests compares the server with. Four more test the page: src/forms.tests has their helpers, src/unsent.tests interrupts and leaves the forms, src/retiring.tests changes a return's lines under its form, and src/moving.tests moves people who have a tab open.
 
 The page uses Stet's look, data tables, dialogs, menus, tabs, toasts, tooltips and icons. It leaves out:
 - The data table's editable grid, since a return is sent whole, and a flagged figure opens a form under its line. A branch's ranges are sent whole too.

@@ -19,3 +19,13 @@ const names: List<Text> = [
 pub fn long(month: Month) -> Text { "{names[month.month - 1]} {month.year}" }
 pub fn short(month: Month) -> Text { "{abbreviation(month)} {month.year}" }
 pub fn abbreviation(month: Month) -> Text { names[month.month - 1].first_bytes(3) }
+
+// Describes a run of months. With no first month or no last, there's no limit on that side.
+pub fn span_text(first: Month?, last: Month?) -> Text {
+  match (first.map(short), last.map(short)) {
+    (none, none) => "Every month"
+    (none, some(end)) => "Until {end}"
+    (some(start), none) => "From {start}"
+    (some(start), some(end)) => if start == end { "{start} only" } else { "{start} to {end}" }
+  }
+}

@@ -23,10 +23,7 @@ pub fn Terms.contain(self, other: Terms) -> Bool {
   @include(other.first_month, other.range.low) and @include(other.last_month, other.range.high)
 }
 
-pub fn period(terms: Terms) -> Text {
-  (first, last) = (months.short(terms.first_month), months.short(terms.last_month))
-  if first == last { "{first} only" } else { "{first} to {last}" }
-}
+pub fn Terms.months_text(self) -> Text { months.span_text(@first_month, @last_month) }
 
 // Every explanation starts out waiting, and then takes one of the other statuses for good.
 pub type Status = waiting | accepted | returned | withdrawn | no_longer_needed

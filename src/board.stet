@@ -24,12 +24,13 @@ pub data BoardColumn { line_id: Text, name: Text, unit: Unit, normal: Range }
 pub data BoardRow {
   branch_id: Text,
   name: Text,
-  progress: Progress,
+  progress: ReturnStatus,
   marks: List<Mark?>,
   own_ranges: List<Range?>,
 }
 
-pub type Progress = filed | due | not_due | not_open
+// How far a branch has got with the month's return.
+pub type ReturnStatus = filed | due | not_due | not_open
 
 // The month is the one that has just ended, unless another is asked for.
 export query show(user: User, db: State, now: Now, month: Month?) -> Board {
@@ -72,7 +73,7 @@ fn board_for(db: State, user: User, month: Month, this_month: Month) -> Board {
     rows: books.map(book => BoardRow {
       branch_id: book.branch_id,
       name: book.branch.name,
-      progress: progress(
+      progress: return_status(
         book.returns.has(month),
         book.is_open_in(month),
         has_ended: month < this_month,
@@ -83,7 +84,7 @@ fn board_for(db: State, user: User, month: Month, this_month: Month) -> Board {
   }
 }
 
-table progress(is_filed: Bool, is_open: Bool, has_ended: Bool) -> Progress {
+table return_status(is_filed: Bool, is_open: Bool, has_ended: Bool) -> ReturnStatus {
   true | _     | _     => :filed
   _    | false | _     => :not_open
   _    | _     | true  => :due

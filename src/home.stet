@@ -9,8 +9,9 @@ import ./roles { Role }
 import ./state { State }
 import ./summaries
 
-pub data Progress { has_lines: Bool, has_branches: Bool, has_managers: Bool }
-pub type Home = setting_up(Progress) | review(Queue) | branch(Overview) | no_branch
+// Which of the first steps head office has taken.
+pub data SetUpSteps { has_lines: Bool, has_branches: Bool, has_managers: Bool }
+pub type Home = setting_up(SetUpSteps) | review(Queue) | branch(Overview) | no_branch
 
 export query show(user: User, db: State, now: Now) -> Home {
   // Once anything has been sent in, every reviewer gets the queue, and nobody else ever does.
@@ -30,15 +31,15 @@ export query show(user: User, db: State, now: Now) -> Home {
       and summaries.are_run_out(shown.run_out, db, id, month_of(now))
   }
 
-  progress = Progress {
+  done = SetUpSteps {
     has_lines: db.lines.size() > 0,
     has_branches: db.branches.size() > 0,
     has_managers: db.postings.size() > 0,
   }
 
   is_in_use =
-    (progress.has_lines and progress.has_managers) or db.filings.size() + db.explanations.size() > 0
-  if access.may_set_up(user) and not is_in_use { return :setting_up(progress) }
+    (done.has_lines and done.has_managers) or db.filings.size() + db.explanations.size() > 0
+  if access.may_set_up(user) and not is_in_use { return :setting_up(done) }
   if access.may_review(user) { return :review(queue_for(db, user, month_of(now))) }
   branch_id = access.own_branch(db, user) else return :no_branch
   :branch(overview_for(db, user, branch_id, month_of(now)))

@@ -5,7 +5,6 @@ import extra/data_table { FilterOption, Query, ServerPage }
 import extra/data_table/showing { Order, SortKey }
 import extra/text_order
 import ../share/months { Month }
-import ../share/terms { period }
 import ./book { Book }
 import ./records { Explanation }
 import ./state { State }
@@ -80,7 +79,7 @@ fn passes(checked: [Text], value: Str) -> Bool { checked.is_empty() or checked.h
 fn searched_text(book: Book, saved: Explanation, stage: Stage, shows_branches: Bool) -> Text {
   (line, asked) = (book.line(saved.line_id), saved.terms)
   branch = if shows_branches { book.branch.name[..] } else { "" }
-  expected = "{line.unit.show_range(asked.range)} {period(asked)} {asked.last_month}"
+  expected = "{line.unit.show_range(asked.range)} {asked.months_text()} {asked.last_month}"
   text_search.fold("{line.name} {branch} {saved.reason} {expected} {stage.label}")
 }
 

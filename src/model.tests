@@ -1,4 +1,4 @@
-// A plain model of SPEC.md and NOTES.md, which book.tests compares with the running server. It
+// A plain model of SPEC.md and NOTES.md, which random_runs.tests compares with the server. It
 // calls none of the server's code. Its world is tiny, so that random steps often meet.
 import ../share/flags { Standing }
 import ../share/terms { Status }

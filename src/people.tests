@@ -119,7 +119,7 @@ test "withdrawing an invitation ends its link, and frees its address and its pos
     tab.click("Change ann@example.com")
     tab.click("Withdraw the invitation")
     expect office.send(Server.people.list()).map(person => person.email) == ["admin@example.com"]
-    expect office.send(Server.home.show()) is :setting_up(progress) and not progress.has_managers
+    expect office.send(Server.home.show()) is :setting_up(done) and not done.has_managers
     expect anonymous().send(Server.reset.set_password(code, "a-password")) fails e
       and e.kind is :invalid
 

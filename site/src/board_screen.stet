@@ -5,7 +5,7 @@ import extra/data_table { DataTable, column }
 import ../../share/amounts { Range }
 import ../../share/months { Month }
 import ../../share/own_ranges { normal_range }
-import ../../src/board { Board, BoardColumn, BoardRow, Progress }
+import ../../src/board { Board, BoardColumn, BoardRow, ReturnStatus }
 import ../../src/trends { Mark }
 import ./labels { StandingIcon, normal_text }
 import ./layout { Shell }
@@ -19,12 +19,12 @@ fn row_for(branch: BoardRow) -> Row {
   Row {
     id: branch.branch_id,
     name: branch.name,
-    progress: progress_label(branch.progress),
+    progress: status_label(branch.progress),
     flags: if branch.progress is :filed { flags } else { none },
   }
 }
 
-table progress_label(progress: Progress) -> Str {
+table status_label(status: ReturnStatus) -> Str {
   :filed    => "Filed"
   :due      => "Due"
   :not_due  => "Not due yet"

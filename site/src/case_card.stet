@@ -7,7 +7,6 @@ import ./chart { Chart }
 import ./decision_buttons { DecisionButtons }
 import ./labels { Conversation, ForAColleague, explanation_link, normal_text, terms_text }
 import ../../share/months
-import ../../share/terms { period }
 
 pub table occasion_label(occasion: Occasion) -> Str {
   :fresh            => "Fresh surprise"
@@ -50,7 +49,7 @@ view Facts(case: Case) {
     <dt>"Expect"</dt>
     <dd><strong>{unit.show_range(terms.range)}</strong></dd>
     <dt>"For"</dt>
-    <dd><strong>{period(terms)}</strong>" ({month_count.with_noun("month", "months")})"</dd>
+    <dd><strong>{terms.months_text()}</strong>" ({month_count.with_noun("month", "months")})"</dd>
     if case.earlier is some(earlier) {
       <dt>
         if earlier.stage is :returned | :withdrawn { "Revises" } else { "Agreed before" }

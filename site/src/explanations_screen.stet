@@ -1,7 +1,6 @@
 // Every explanation that the person may see. The server sends a page of them at a time.
 import fields
 import extra/data_table { DataTable, Query, column }
-import ../../share/terms { period }
 import ../../src/account
 import ../../src/explanations
 import ../../src/listing { Choices }
@@ -16,7 +15,7 @@ data Row {
   line: Text,
   reason: Text,
   range: Text,
-  period: Text,
+  months: Text,
   stage: Stage,
 }
 
@@ -30,7 +29,7 @@ fn row_for(summary: Summary) -> Row {
     line: summary.line_name,
     reason: summary.reason.text,
     range: summary.unit.show_range(summary.terms.range),
-    period: period(summary.terms),
+    months: summary.terms.months_text(),
     stage: summary.stage,
   }
 }
@@ -97,7 +96,7 @@ view ExplanationsScreen(
           {row.line}
         </a>
         "reason" => <span class="excerpt">{row.reason}</span>
-        "last_month" => "{row.period}"
+        "last_month" => "{row.months}"
         "stage" => <StageBadge stage={row.stage}/>
         else => "{@table.cell_text(row, field)}"
       }

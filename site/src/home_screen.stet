@@ -1,6 +1,6 @@
 // The first screen.
 import icons { Icon }
-import ../../src/home { Progress }
+import ../../src/home { SetUpSteps }
 import ./branch_screen { BranchView }
 import ./layout { Shell }
 import ./queue_view { QueueView }
@@ -9,7 +9,7 @@ view HomeScreen() at "/" in Shell {
   live shown = await Server.home.show()
 
   match @shown {
-    :setting_up(progress) => <FirstSteps progress={progress}/>
+    :setting_up(done) => <FirstSteps done={done}/>
     :review(queue) => <QueueView queue={queue}/>
     :branch(branch) => <BranchView branch={branch}/>
     :no_branch => {
@@ -21,19 +21,19 @@ view HomeScreen() at "/" in Shell {
   }
 }
 
-view FirstSteps(progress: Progress) {
+view FirstSteps(done: SetUpSteps) {
   <hgroup>
     <h1>"Three steps to your first return"</h1>
     <p>"Managers explain an odd figure once. After that, you only hear about what's new."</p>
   </hgroup>
   <ol class="list card to-do steps">
-    <Step is_done={progress.has_lines} link="/set-up/lines" title="Choose the return's lines">
+    <Step is_done={done.has_lines} link="/set-up/lines" title="Choose the return's lines">
       "Wages or refunds, for instance, each with its normal range."
     </Step>
-    <Step is_done={progress.has_branches} link="/set-up/branches" title="Add your branches">
+    <Step is_done={done.has_branches} link="/set-up/branches" title="Add your branches">
       "Each one files a return every month."
     </Step>
-    <Step is_done={progress.has_managers} link="/set-up/people" title="Invite their managers">
+    <Step is_done={done.has_managers} link="/set-up/people" title="Invite their managers">
       "You can review explanations yourself, or invite reviewers too."
     </Step>
   </ol>

@@ -3,8 +3,7 @@ import icons { Icon }
 import locale
 import ../../share/amounts { Range, Unit }
 import ../../share/flags { Standing }
-import ../../share/months { Month }
-import ../../share/terms { Terms, period }
+import ../../share/terms { Terms }
 import ../../src/summaries { Remark, Stage, Summary }
 
 pub view StandingIcon(standing: Standing) {
@@ -30,18 +29,8 @@ pub fn normal_text(normal: Range, unit: Unit, is_own: Bool) -> Text {
   if is_own { "{unit.show_range(normal)} (branch's own)" } else { unit.show_range(normal) }
 }
 
-// With no first month or no last, there's no limit on that side.
-pub fn months_text(first: Month?, last: Month?) -> Text {
-  match (first.map(months.short), last.map(months.short)) {
-    (none, none) => "Every month"
-    (none, some(end)) => "Until {end}"
-    (some(start), none) => "From {start}"
-    (some(start), some(end)) => if start == end { "{start} only" } else { "{start} to {end}" }
-  }
-}
-
 pub fn terms_text(terms: Terms, unit: Unit) -> Text {
-  "{unit.show_range(terms.range)}, {period(terms)}"
+  "{unit.show_range(terms.range)}, {terms.months_text()}"
 }
 
 pub fn explanation_link(summary: Summary) -> Href {

@@ -2,8 +2,8 @@
 import fields
 import locale
 import extra/data_table { Query, column }
+import ../../share/months
 import ../../src/range_log { LogEntry }
-import ./labels { months_text }
 import ./layout { Shell }
 
 data Row { number: Int }
@@ -50,7 +50,7 @@ view Cell(entry: LogEntry, field: Str) {
       {entry.changer}<small class="muted">{locale.date_time(entry.changed_at)}</small>
     </div>
     "branch" => if entry.branch_name is some(name) { {name} } else { <em>"The whole firm"</em> }
-    "months" => "{months_text(entry.period.first_month, entry.period.last_month)}"
+    "months" => "{months.span_text(entry.period.first_month, entry.period.last_month)}"
     "ranges" => <ul class="bare">
       for i, line in entry.lines key i {
         range = line.range.map(it => line.unit.show_range(it)) else "back on the firm's range"

@@ -11,7 +11,7 @@ import ../../src/ranges { LineRanges }
 import ../../src/suggestions { Percent, Suggestion }
 import ./amount_fields { AmountField }
 import ./form_parts { MonthOptions, confirm_range_change }
-import ./labels { months_text, normal_text }
+import ./labels { normal_text }
 import ./set_up { SetUp }
 
 type Choice = leave | own(Range) | firms
@@ -154,7 +154,7 @@ view PlanLine(line: LineRanges, edit choice: Draft<Choice>) {
       if line.is_retired { " " <span class="badge">"Retired"</span> }
       <ul class="bare">
         for i, span in line.spans key i {
-          when = months_text(span.first_month, span.last_month)
+          when = months.span_text(span.first_month, span.last_month)
           <li class.muted={not span.is_own}>
             "{when}: {normal_text(span.range, line.unit, span.is_own)}"
           </li>

@@ -3,7 +3,7 @@
 import calls { Edit, Seen }
 import server/scenarios { Reply, TestClient, wait }
 import ../share/amounts { Amount, Number, Range, range }
-import ../share/months { month }
+import ../share/months { Month, month }
 import ../share/own_ranges { Period, Setting }
 import ../share/terms { Terms }
 import ./board
@@ -25,6 +25,8 @@ import ./review
 import ./summaries { Summary }
 import ./tallies { Tally }
 import ./trends { Mark }
+import ../share/flags { Figure }
+import ./lines
 
 // Picks an explanation, a filing or a correction by counting back from the newest.
 type Pick = Int where 0 <= it <= 3
