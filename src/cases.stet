@@ -5,7 +5,7 @@ import ../share/months { Month, month_of, plus }
 import ./access
 import ./book { Book }
 import ./comparisons { Comparison, Survey, topics_of }
-import ./corrections
+import ./corrected_away
 import ./facts
 import ./readings { Reading, bare_reading, is_listed }
 import ./records { Explanation }
@@ -47,14 +47,14 @@ export query show(user: User, db: State, now: Now, branch_id: Text, number: Int)
     none
   }
 
-  case_for(db, user, book, corrections.corrected_away(db, user, book), survey, saved, month_of(now))
+  case_for(db, user, book, corrected_away.numbers_in(db, user, book), survey, saved, month_of(now))
 }
 
 pub fn case_for(
   db: State,
   user: User,
   book: Book,
-  corrected_away: Set<Int>,
+  left_behind: Set<Int>,
   survey: Survey?,
   saved: Explanation,
   this_month: Month,
@@ -82,7 +82,7 @@ pub fn case_for(
     saved.follows
   }
 
-  occasion: Occasion = if corrected_away.has(saved.number) {
+  occasion: Occasion = if left_behind.has(saved.number) {
     :figure_corrected
   } else {
     occasion_of(surprise, has_flag: flagged is not none)
@@ -140,13 +140,13 @@ pub proof fn comparing_changes_nothing_else(
   db: State,
   user: User,
   book: Book,
-  corrected_away: Set<Int>,
+  left_behind: Set<Int>,
   survey: Survey?,
   saved: Explanation,
   this_month: Month,
 ) {
-  claim if case_for(db, user, book, corrected_away, survey, saved, this_month) returns compared
-      and case_for(db, user, book, corrected_away, none, saved, this_month) returns plain {
+  claim if case_for(db, user, book, left_behind, survey, saved, this_month) returns compared
+      and case_for(db, user, book, left_behind, none, saved, this_month) returns plain {
     identical(Case { ..compared, comparisons: none }, plain)
   }
 }

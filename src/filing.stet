@@ -8,7 +8,7 @@ import ../share/flags { Figure }
 import ../share/months { Month, month_of }
 import ./access
 import ./book { Book }
-import ./corrections
+import ./corrected_flags { flags_corrected_by }
 import ./explanations { Proposal, Request }
 import ./facts
 import ./records { Entry, Filing }
@@ -97,7 +97,7 @@ export mutation file(
     filed_at: tx.now,
   }
 
-  filing.corrected_flags = corrections.flags_corrected_by(book, filing)
+  filing.corrected_flags = flags_corrected_by(book, filing)
   prove facts.keeps_lines(db, branch_id, filing)
   prove facts.records_its_flags(db, branch_id, filing)
   if sheet != saved {

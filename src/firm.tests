@@ -168,6 +168,11 @@ pub fn Firm.file(
   file_as(@ann, @leeds, in_month, @sheet(wages, refunds), reasons)
 }
 
+// Ann files refunds of £900 for November, and gives a reason for £800 to £1,000.
+pub fn Firm.file_900(self) {
+  @file("2026-11", 20_000, 900, [proposal(@refunds, range(800, 1_000), "2026-11", "2026-11")])
+}
+
 pub fn Firm.file_york(
   self,
   in_month: Str,

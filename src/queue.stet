@@ -7,7 +7,7 @@ import ./access
 import ./book { Book }
 import ./cases { Case, case_for }
 import ./comparisons { Survey, topics_of }
-import ./corrections { Correction }
+import ./corrected_away
 import ./facts
 import ./readings { Reading, is_listed }
 import ./records { Explanation }
@@ -15,6 +15,7 @@ import ./roles { Role }
 import ./state { State }
 import ./summaries { Summary }
 import ./tallies { Tally }
+import ./unseen_corrections { Correction }
 
 pub data Queue {
   waiting: List<Case>,          // oldest first
@@ -76,8 +77,8 @@ fn waiting_cases(
       and every case in result { is_waiting(case, db, book.branch_id) }
   }
 
-  corrected_away = corrections.corrected_away(db, user, book)
-  undecided(book).map(saved => case_for(db, user, book, corrected_away, survey, saved, this_month))
+  left_behind = corrected_away.numbers_in(db, user, book)
+  undecided(book).map(saved => case_for(db, user, book, left_behind, survey, saved, this_month))
 }
 
 fn undecided(book: Book) -> List<Explanation> {
@@ -86,14 +87,17 @@ fn undecided(book: Book) -> List<Explanation> {
 
 fn all_corrected(db: State, user: User, books: [Book]) -> List<Correction> {
   proved require every book in books { book.matches(db) }
-  claim every book in books { corrections.have_all_unseen(result, db, book.branch_id) }
+  claim every book in books {
+    unseen_corrections.have_all_unseen(result, db, book.branch_id)
+  }
+
   claim every it in result {
     it.is_unseen(db) and any book in books { book.branch_id == it.branch_id }
   }
 
   claim every i in 1..result.size { result[i - 1].corrected_at <= result[i].corrected_at }
 
-  var corrected = books.flat_map(book => corrections.unseen(db, user, book))
+  var corrected = books.flat_map(book => unseen_corrections.list(db, user, book))
   corrected.sort_by(it => it.corrected_at)
   corrected
 }
@@ -165,7 +169,7 @@ pub spec fn Queue.has_nothing_needless(self, db: State, user: User, this_month: 
 // Whether these are just the corrections that cleared a flag and haven't been seen, oldest first.
 pub spec fn are_unseen(listed: [Correction], db: State, user: User) -> Bool {
   (every id: Text {
-    if access.may_see(db, user, id) { corrections.have_all_unseen(listed, db, id) }
+    if access.may_see(db, user, id) { unseen_corrections.have_all_unseen(listed, db, id) }
   })
     and (every it in listed { access.may_see(db, user, it.branch_id) and it.is_unseen(db) })
     and every i in 1..listed.size { listed[i - 1].corrected_at <= listed[i].corrected_at }

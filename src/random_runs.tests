@@ -3,16 +3,17 @@
 import calls { Edit, Seen }
 import server/scenarios { Reply, TestClient, wait }
 import ../share/amounts { Amount, Number, Range, range }
+import ../share/flags { Figure }
 import ../share/months { Month, month }
 import ../share/own_ranges { Period, Setting }
 import ../share/terms { Terms }
 import ./board
 import ./cases { Case }
-import ./corrections { Correction }
 import ./explanations { Proposal }
 import ./filing { Sheet, SheetRow }
 import ./firm { Firm, new_firm, revision_of, seen_line }
 import ./home
+import ./lines
 import ./main { play }
 import ./model {
   Amended, Asked, Item, Level, Model, Place, Span, Spot, When, all_months, between, this_month,
@@ -25,8 +26,7 @@ import ./review
 import ./summaries { Summary }
 import ./tallies { Tally }
 import ./trends { Mark }
-import ../share/flags { Figure }
-import ./lines
+import ./unseen_corrections { Correction }
 
 // Picks an explanation, a filing or a correction by counting back from the newest.
 type Pick = Int where 0 <= it <= 3

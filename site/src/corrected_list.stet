@@ -3,7 +3,7 @@ import icons { Icon }
 import locale
 import widgets/dialog
 import ../../share/months
-import ../../src/corrections { Correction }
+import ../../src/unseen_corrections { Correction }
 import ../../src/review
 import ./labels { ForAColleague }
 

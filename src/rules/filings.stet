@@ -4,7 +4,7 @@ import server/saved_state { Tx }
 import ../../share/flags
 import ../../share/own_ranges { normal_range }
 import ../book { Book }
-import ../corrections
+import ../corrected_flags { flags_corrected_by }
 import ../facts
 import ../records { Filing }
 import ../state { State }
@@ -88,6 +88,6 @@ fn records_its_flags(before: State, filing: Filing, reader: Reader) -> Bool {
   claim result == facts.records_its_flags(before, reader.owner, filing)
 
   recorded = filing.corrected_flags else return false
-  changed = corrections.flags_corrected_by(Book.load(before, reader), filing)
+  changed = flags_corrected_by(Book.load(before, reader), filing)
   recorded.all(it => changed.has(it)) and changed.all(it => recorded.has(it))
 }

@@ -1,12 +1,9 @@
 import calls { Edit }
 import tasks
 import test_tabs { css }
-import server/backend
-import server/private_rows { Private }
 import server/scenarios { anonymous, kill, start, wait }
 import ../share/amounts { Number, range }
 import ../share/months { month }
-import ../share/terms { Terms }
 import ./explanations
 import ./filing
 import ./firm { Firm, new_firm, proposal }
@@ -14,16 +11,8 @@ import ./home
 import ./main { play }
 import ./returns
 import ./review
-import ./state { Branch }
 
-// Ann files refunds of £900 for November, and gives a reason for £800 to £1,000.
-fn file_900(firm: Firm) {
-  firm.file("2026-11", 20_000, 900, [
-    proposal(firm.refunds, range(800, 1_000), "2026-11", "2026-11"),
-  ])
-}
-
-pub fn listed(firm: Firm) -> List<Correction> {
+fn listed(firm: Firm) -> List<Correction> {
   :review(queue) = firm.rae.send(Server.home.show()) else panic("a reviewer gets the queue")
   queue.corrected
 }
@@ -36,7 +25,7 @@ test "a reviewer is told when a flagged figure is corrected to a normal one"
     with scenarios, test_tabs {
   play(() => {
     firm = new_firm()
-    file_900(firm)
+    firm.file_900()
     firm.rae.send(Server.review.send_back(firm.leeds, 1, "Why?"))
     wait(1h)
     firm.file("2026-11", 20_000, 499)
@@ -59,7 +48,7 @@ test "a correction to a covered figure is listed, even once its explanation is w
     firm = new_firm()
     firm.explain(proposal(firm.refunds, range(600, 700), "2026-11", "2026-11"))
     firm.accept(1)
-    file_900(firm)
+    firm.file_900()
     firm.file("2026-11", 20_000, 700)
     expect firm.standings("2026-11") == [:normal, :covered]
     expect changes_listed(firm) == ["£900 to £700"]
@@ -76,7 +65,7 @@ test "a correction that clears no flag isn't listed, even if its figure passes l
     firm.accept(1)
     for refunds in [100, 200] { firm.file("2026-12", 20_000, Number(refunds)) }
     for refunds in [650, 400] { firm.file("2027-01", 20_000, Number(refunds)) }
-    file_900(firm)
+    firm.file_900()
     firm.file("2026-11", 20_000, 950)
     firm.file("2026-11", 21_000, 950)
     expect listed(firm).is_empty()
@@ -89,7 +78,7 @@ test "each correction stays listed, whatever happens to its figure, range, line 
     with scenarios {
   play(() => {
     firm = new_firm()
-    file_900(firm)
+    firm.file_900()
     for refunds in [400, 900, 450] { firm.file("2026-11", 20_000, Number(refunds)) }
     expect changes_listed(firm) == ["£900 to £400", "£900 to £450"]
 
@@ -128,7 +117,7 @@ test "only a reviewer or head office marks a correction, and only one that's lis
     with scenarios {
   play(() => {
     firm = new_firm()
-    file_900(firm)
+    firm.file_900()
     for refunds in [950, 499] { firm.file("2026-11", 20_000, Number(refunds)) }
     for (caller, branch_id, number, line_id, status) in [
       (anonymous(), firm.leeds, 3, firm.refunds, 401),
@@ -151,7 +140,7 @@ test "when two people mark a correction at once, one mark stands, and a newer co
     with scenarios {
   simulate(only: [], () => play(() => {
     firm = new_firm()
-    file_900(firm)
+    firm.file_900()
     for refunds in [400, 900] { firm.file("2026-11", 20_000, Number(refunds)) }
     marking = Server.review.mark_seen(firm.leeds, 2, firm.refunds)
     change = Edit.of(firm.sheet(20_000, 900), firm.sheet(20_000, 450))
@@ -169,57 +158,4 @@ test "when two people mark a correction at once, one mark stands, and a newer co
     expect versions[1].seen[0].reviewer
       == if replies[0].status() == 200 { "rae" } else { "Head office" }
   }))
-}
-
-fn labels(firm: Firm) -> List<Text> { firm.rae.open_tab("/").texts(css("article .badge")) }
-
-test "a waiting explanation whose figure has been corrected away says so"
-    with scenarios, test_tabs {
-  // The new figure is normal, is covered, or is flagged and has a reason of its own.
-  corrected = each(400, 700, 1_200)
-  play(() => {
-    firm = new_firm()
-    if corrected == 700 {
-      firm.explain(proposal(firm.refunds, range(600, 700), "2026-11", "2026-11"))
-      firm.accept(1)
-    }
-
-    file_900(firm)
-    higher = proposal(firm.refunds, range(1_100, 1_300), "2026-11", "2026-11")
-    firm.file("2026-11", 20_000, Number(corrected), [higher])
-    expect labels(firm)[0] == "Figure corrected"
-    firm.set_normal_refunds("2026-11", range(0, 1_000))
-    expect labels(firm)[0] == "Figure corrected"
-  })
-}
-
-test "one that never had a flagged figure is still explained in advance" with scenarios, test_tabs {
-  play(() => {
-    firm = new_firm()
-    firm.explain(proposal(firm.refunds, range(400, 900), "2026-12", "2026-12"))
-    for refunds in [450, 300] { firm.file("2026-12", 20_000, Number(refunds)) }
-    file_900(firm)
-    firm.file("2026-11", 20_000, 400)
-    firm.explain(proposal(firm.refunds, range(800, 2_000), "2026-11", "2026-11"))
-    expect labels(firm) == ["Explained in advance", "Figure corrected", "Explained in advance"]
-  })
-}
-
-test "a correction from before they were recorded isn't listed, but its explanation is labelled" {
-  var db = state.starting_state()
-  wider = Terms { ..state.asked(3).terms, range: range(30, 50) }
-  state.save(edit db, Explanation { ..state.asked(3), terms: wider })
-  for (number, wages) in [(2, 50), (3, 15)] {
-    filing = Filing {
-      ..state.january("leeds", Number(wages)),
-      filed_at: Moment.epoch() + 1s * number,
-      corrected_flags: none,
-    }
-
-    db.filings.insert(("leeds", number), Private("leeds", filing))
-  }
-
-  ann = backend.fake_user("ann")
-  book = access.book(db, ann, "leeds")
-  expect unseen(db, ann, book).is_empty() and corrected_away(db, ann, book) == Set.of([3])
 }
