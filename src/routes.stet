@@ -51,7 +51,6 @@ pub fn add(edit router: backend.Router) {
   trends.add_routes(edit router)
   router.read("GET /downloads/:month", board.download)
   backend.add_sign_out(edit router, database)
-  router.background(() => account_mail.send_codes(database))
   router.background(() => account_mail.send_links(database))
   router.background(() => notices.send_queued())
 }
