@@ -1,7 +1,12 @@
-// Fields for amounts. A plain field would refuse £700, and would fill in 24,000 as 24000.00.
+// Fields for amounts. Stet's own would refuse £700, and would fill in 24,000 as 24000.00.
+//
+// There are two kinds, because a Stet form reads what it sends from one of two places.
+// - An AmountField is part of the form's draft, and the form sends the draft. Use this if you can.
+// - A NamedAmount is read by its name. That's for a form that sends no draft, or for an amount
+//   that's sent beside it, as the range in a return's reason is.
 import browser { navigator }
 import editing { Draft }
-import ../../share/amounts { Amount, Range, Unit }
+import ../../share/amounts { Amount, Unit }
 
 var may_have_decimal_comma = false
 
@@ -9,7 +14,6 @@ task read_language {
   @may_have_decimal_comma = not navigator.language.starts_with("en")
 }
 
-// This is for a form that edits a draft.
 pub view AmountField(unit: Unit, edit amount: Draft<Amount?>, ...input) {
   var typed = ""
   live text = if @amount.text() == @typed {
@@ -39,22 +43,28 @@ pub view AmountField(unit: Unit, edit amount: Draft<Amount?>, ...input) {
   />
 }
 
-// This is for a form of named fields. The name is on a hidden one, since the page wouldn't bring
-// back what's typed in a field that had a `form-value`. The fieldset places its message. The caller
-// keeps what's typed, and `initial` shows until there's some.
+// The field that shows has the amount as it was typed, so that the page can bring that back. The
+// hidden one has it as a plain number, and is the one that's sent. With no name, nothing is.
 pub view NamedAmount(
   label: Str,
   unit: Unit,
   name: HtmlName?,
-  initial: Amount?,
-  typed: Text?,
-  ...input,
+  suggested: Amount?,
+  edit typed: Draft<Text?>,
 ) {
-  live text = typed else initial.map(it => unit.for_field(it)) else ""
+  live text = @typed.value() else suggested.map(it => unit.for_field(it)) else ""
 
+  // A message about the hidden field is shown in the fieldset that shares its name.
   <fieldset name={name} role="none">
     <label>
-      {label} <AmountInput unit={unit} aria-required="true" value={@text} .../>
+      {label}
+      <AmountInput
+        unit={unit}
+        aria-required="true"
+        value={@text}
+        form-part={edit @typed}
+        on.input={@typed.set(value)}
+      />
     </label>
     <input
       type="hidden"
@@ -76,29 +86,4 @@ view AmountInput(unit: Unit, ...input) {
     <input autocomplete="off" .../>
     if not unit.suffix.is_empty() { <span aria-hidden="true">{unit.suffix}</span> }
   </span>
-}
-
-pub view RangeFields(legend: Str, name: HtmlName, unit: Unit, initial: Range? = none) {
-  var low: Text? = none
-  var high: Text? = none
-
-  <fieldset name={name} class="range-fields">
-    <legend>{legend}</legend>
-    <NamedAmount
-      label="Lowest"
-      unit={unit}
-      name="{name}.low"
-      initial={initial?.low}
-      typed={@low}
-      on.input={@low = value}
-    />
-    <NamedAmount
-      label="Highest"
-      unit={unit}
-      name="{name}.high"
-      initial={initial?.high}
-      typed={@high}
-      on.input={@high = value}
-    />
-  </fieldset>
 }

@@ -11,11 +11,11 @@ import ../../src/account
 import ../../src/explanations { Proposal }
 import ../../src/summaries { Summary }
 import ../../src/trends
-import ./amount_fields { AmountField }
 import ./chart { Chart, Legend }
 import ./form_parts { MonthOptions }
 import ./labels { Conversation }
 import ./layout { Shell }
+import ./range_fields { DraftRange }
 
 view ExplainScreen(
   branch_id: Text,
@@ -104,11 +104,7 @@ view TermsFields(edit terms: Draft<Terms>, unit: Unit, this_month: Month) {
     @terms.last_month.set(min(last, months.plus(start, max_months - 1)))
   }
 
-  <fieldset class="range-fields" form-part={edit @terms.range}>
-    <legend>"Range to expect"</legend>
-    <div><label>"Lowest" <AmountField unit={unit} amount={edit @terms.range.low}/></label></div>
-    <div><label>"Highest" <AmountField unit={unit} amount={edit @terms.range.high}/></label></div>
-  </fieldset>
+  <DraftRange caption={:legend("Range to expect")} unit={unit} range={edit @terms.range}/>
   <div class="range-fields">
     <label>
       "First month"

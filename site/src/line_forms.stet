@@ -4,9 +4,9 @@ import editing { Draft }
 import ../../share/amounts { Range, Unit }
 import ../../share/months { Month }
 import ../../src/lines { Line }
-import ./amount_fields { RangeFields }
 import ./form_parts { FormButtons, FormDialog, MonthOptions, confirm_range_change }
 import ./layout { Field }
+import ./range_fields { NamedRange }
 
 pub view NewLine(on.close) {
   var unit = Unit.pounds
@@ -26,7 +26,7 @@ pub view NewLine(on.close) {
           for choice in Unit.all key choice { <option value={choice}>{choice.label}</option> }
         </select>
       </label>
-      <RangeFields legend="Normal range" name="range" unit={@unit}/>
+      <NormalRange unit={@unit}/>
       <FormButtons submit="Add line" on.cancel={on.close()}/>
     </form>
   </FormDialog>
@@ -46,12 +46,7 @@ pub view RangeEditor(line: Line, this_month: Month, on.close) {
   <FormDialog title="Change what's normal for {line.name}" on.close={on.close()}>
     // allow(unchecked-edit): `save` passes the line as it was seen.
     <form on.submit={await save(form)}>
-      <RangeFields
-        legend="Normal range"
-        name="range"
-        unit={line.unit}
-        initial={line.normal.in_month(this_month)}
-      />
+      <NormalRange unit={line.unit} current={line.normal.in_month(this_month)}/>
       <label>
         "Starting with the return for"
         <select name="start" value="{this_month}">
@@ -64,6 +59,20 @@ pub view RangeEditor(line: Line, this_month: Month, on.close) {
       <FormButtons submit="Change range" on.cancel={on.close()}/>
     </form>
   </FormDialog>
+}
+
+view NormalRange(unit: Unit, current: Range? = none) {
+  var low = Draft<Text?>.blank()
+  var high = Draft<Text?>.blank()
+
+  <NamedRange
+    legend="Normal range"
+    unit={unit}
+    name="range"
+    suggested={current}
+    low={edit @low}
+    high={edit @high}
+  />
 }
 
 pub view Renamer(line: Line, on.close) {

@@ -9,9 +9,9 @@ import ../../share/own_ranges { Period, Setting }
 import ../../src/account
 import ../../src/ranges { LineRanges }
 import ../../src/suggestions { Percent, Suggestion }
-import ./amount_fields { AmountField }
 import ./form_parts { MonthOptions, confirm_range_change }
 import ./labels { normal_text }
+import ./range_fields { DraftRange }
 import ./set_up { SetUp }
 
 type Choice = leave | own(Range) | firms
@@ -167,24 +167,7 @@ view PlanLine(line: LineRanges, edit choice: Draft<Choice>) {
       <option value="firms">"The firm's range"</option>
     </select>
     if @choice.own.is_on() {
-      <fieldset class="range-fields" form-part={edit @choice.own}>
-        <div>
-          <AmountField
-            unit={line.unit}
-            aria-label="Lowest for {line.name}"
-            placeholder="Lowest"
-            amount={edit @choice.own.low}
-          />
-        </div>
-        <div>
-          <AmountField
-            unit={line.unit}
-            aria-label="Highest for {line.name}"
-            placeholder="Highest"
-            amount={edit @choice.own.high}
-          />
-        </div>
-      </fieldset>
+      <DraftRange caption={:row(line.name)} unit={line.unit} range={edit @choice.own}/>
     }
   </div>
 }

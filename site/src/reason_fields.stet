@@ -1,5 +1,8 @@
-// What a return's form asks about a flagged figure. The fields that show keep their text in the
-// form's draft, and hidden ones spell that out as a Proposal.
+// What a return's form asks about a flagged figure.
+//
+// Each answer is in two places, which have different jobs. The form's draft has it as it was typed,
+// however unfinished, so that it's kept and discarded with the figures. A hidden named field has
+// what's sent, as part of a Proposal, and that's the suggested term until another is typed.
 import editing { Draft }
 import ../../share/amounts { Amount, Range, Unit }
 import ../../share/flags { Cover, Figure, Surprise }
@@ -7,11 +10,11 @@ import ../../share/months { Month }
 import ../../share/terms { max_months }
 import ../../src/filing { UnsentReason }
 import ../../src/returns { Prompt }
-import ./amount_fields { NamedAmount }
 import ./form_parts { MonthOptions }
+import ./range_fields { NamedRange }
 
-// With no flagged figure, the fields are hidden, and have no names so that they aren't sent. They
-// mustn't be disabled, since the page won't put back a draft that changes a disabled field.
+// While the figure needs no reason, these are hidden and have no names, so nothing is sent. They're
+// still drawn and enabled, or the page wouldn't bring back a draft that has something in them.
 pub view ReasonFields(
   name: HtmlName,
   month: Month,
@@ -40,27 +43,14 @@ pub view ReasonFields(
       </label>
       <input type="hidden" name={named("reason")} value={@unsent.reason.text()}/>
     </fieldset>
-    <fieldset name={named("terms.range")} class="range-fields">
-      <legend>"Range to expect"</legend>
-      <NamedAmount
-        label="Lowest"
-        unit={prompt.unit}
-        name={named("terms.range.low")}
-        initial={@range?.low}
-        typed={@unsent.low.value()}
-        form-part={edit @unsent.low}
-        on.input={@unsent.low.set(value)}
-      />
-      <NamedAmount
-        label="Highest"
-        unit={prompt.unit}
-        name={named("terms.range.high")}
-        initial={@range?.high}
-        typed={@unsent.high.value()}
-        form-part={edit @unsent.high}
-        on.input={@unsent.high.set(value)}
-      />
-    </fieldset>
+    <NamedRange
+      legend="Range to expect"
+      unit={prompt.unit}
+      name={named("terms.range")}
+      suggested={@range}
+      low={edit @unsent.low}
+      high={edit @unsent.high}
+    />
     <label>
       "Last month that it applies"
       <select
