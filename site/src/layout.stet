@@ -1,12 +1,12 @@
 // What the screens share.
 import avatar { Avatar }
-import drafts
 import icons { Icon }
 import router
 import widgets/dialog
 import widgets/toasts
 import widgets/tooltips
 import ../../src/account { Me }
+import ./moves { PermittedDrafts, UntilMoved }
 import ./sign_in { SignInAgain }
 import ./sign_out { sign_out }
 
@@ -38,80 +38,61 @@ pub view Centered(children: view()) {
 // Goes around the screens of someone who has signed in.
 pub view Shell(children: view()) in Layout {
   live me = await Server.account.me()
-  var first_job = (@me.role, @me.branch_id)
-  live is_moved = (@me.role, @me.branch_id) != @first_job
 
   task live { await Server.follow_changes() }
 
-  // Back and Forward show a screen's last results, which only a reload makes the tab forget. Going
-  // back can cancel a slow reload, so it's asked for again.
-  task forget_old_screens {
-    run while @is_moved
-    restart on router.url
-
-    Nav.reload()
-  }
-
-  if @is_moved {
-    <Centered>
-      <p role="status">"Your role or branch has changed. Reload the page to go on."</p>
-    </Centered>
-    return
-  }
-
-  <div class="shell side">
-    <header>
-      <Brand/>
-      <nav>
-        if @me.may_review {
-          <a href="/" aria-current={current([""])}><Icon name={icons.inbox}/>"To review"</a>
-          <a href="/branches" aria-current={current(["branches"])}>
-            <Icon name={icons.store}/>"Branches"
-          </a>
-        } else {
-          <a href="/" aria-current={current(["", "branches"])}>
-            <Icon name={icons.store}/>"My branch"
-          </a>
-        }
-        <a href="/explanations" aria-current={current(["explanations"])}>
-          <Icon name={icons.messages_square}/>"Explanations"
-        </a>
-        if @me.may_review {
-          <a href="/range-changes" aria-current={current(["range-changes"])}>
-            <Icon name={icons.history}/>"Range changes"
-          </a>
-        }
-        if @me.may_set_up {
-          <a href="/set-up/lines" aria-current={current(["set-up"])}>
-            <Icon name={icons.settings_2}/>"Set-up"
-          </a>
-        }
-      </nav>
-      <div class="row account">
-        <a href="/account" aria-label="Your account">
-          <Avatar name={@me.name}/>
-          <span class="wide-only">{@me.name}<small>{@me.role.label}</small></span>
-        </a>
-        <button class="ghost icon end" aria-label="Sign out" on.click={sign_out()}>
-          <Icon name={icons.log_out}/>
-        </button>
-      </div>
-    </header>
-    <main class="flow">
-      children()
-
-      // What they typed for their old branch is kept, in case they're moved back.
-      <div hidden={is_for_another_branch(router.shown_url(), @me)}><drafts.UnsavedDrafts/></div>
-    </main>
-  </div>
-  <dialog.ConfirmDialog/>
-  <toasts.ToastList/>
-  <tooltips.Tooltips/>
+  <UntilMoved me={@me}>
+    <div class="shell side">
+      <header><Brand/><Navigation me={@me}/><AccountButtons me={@me}/></header>
+      <main class="flow">
+        children()
+        <PermittedDrafts me={@me}/>
+      </main>
+    </div>
+    <dialog.ConfirmDialog/>
+    <toasts.ToastList/>
+    <tooltips.Tooltips/>
+  </UntilMoved>
 }
 
-fn is_for_another_branch(address: Str, me: Me) -> Bool {
-  rest = address.strip_prefix("/branches/") else return false
-  not me.may_review and me.branch_id != rest.cut('/').0
+view Navigation(me: Me) {
+  <nav>
+    if me.may_review {
+      <a href="/" aria-current={current([""])}><Icon name={icons.inbox}/>"To review"</a>
+      <a href="/branches" aria-current={current(["branches"])}>
+        <Icon name={icons.store}/>"Branches"
+      </a>
+    } else {
+      <a href="/" aria-current={current(["", "branches"])}>
+        <Icon name={icons.store}/>"My branch"
+      </a>
+    }
+    <a href="/explanations" aria-current={current(["explanations"])}>
+      <Icon name={icons.messages_square}/>"Explanations"
+    </a>
+    if me.may_review {
+      <a href="/range-changes" aria-current={current(["range-changes"])}>
+        <Icon name={icons.history}/>"Range changes"
+      </a>
+    }
+    if me.may_set_up {
+      <a href="/set-up/lines" aria-current={current(["set-up"])}>
+        <Icon name={icons.settings_2}/>"Set-up"
+      </a>
+    }
+  </nav>
+}
+
+view AccountButtons(me: Me) {
+  <div class="row account">
+    <a href="/account" aria-label="Your account">
+      <Avatar name={me.name}/>
+      <span class="wide-only">{me.name}<small>{me.role.label}</small></span>
+    </a>
+    <button class="ghost icon end" aria-label="Sign out" on.click={sign_out()}>
+      <Icon name={icons.log_out}/>
+    </button>
+  </div>
 }
 
 view Brand() {
