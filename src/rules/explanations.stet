@@ -56,10 +56,9 @@ pub fn enforce(before: State, after: State, edit tx: Tx) {
 
   kept = tx.keeps_rule(
     "only a change of range closes an explanation as no longer needed",
-    not ranges.are_unchanged(before, after)
-      or all_saved(before.explanations, after.explanations, (_, explanation, _) => {
-        explanation.status != :no_longer_needed
-      }),
+    all_saved(before.explanations, after.explanations, (_, explanation, _) => {
+      explanation.status != :no_longer_needed
+    }) or not ranges.are_unchanged(before, after),
   )
   proved require kept
 }
