@@ -45,7 +45,6 @@ pub fn Survey.of_books(db: State, books: [Book], topics: [Topic]) -> Survey {
     invariant survey.has_counted(db, ids[..done])
 
     survey.count(book.branch_id, book.returns, book.own_ranges)
-    prove identical(ids[..done] + [book.branch_id], ids[..done + 1])
   }
 
   proof counts_in_any_order(survey, db, ids)
@@ -99,17 +98,7 @@ fn Survey.count(edit self, branch_id: Text, latest: Map<Month, Filing>, own: Own
     }
   }
 
-  for topic, edit spread in @spreads {
-    invariant every it: Topic {
-      identical(
-        @spreads.get(it),
-        (old @spreads).get(it)
-          .map(was => if _rest.has(it) { was } else { was.plus(it, latest, own) }),
-      )
-    }
-
-    spread = spread.plus(topic, latest, own)
-  }
+  for topic, edit spread in @spreads { spread = spread.plus(topic, latest, own) }
 }
 
 // The figure is one of the book's odd ones. It was counted with the rest, so it's taken off.

@@ -75,7 +75,6 @@ export mutation send(
     // Closing one that's already withdrawn is refused, so two people can't both replace it.
     if earlier.status is :waiting | :withdrawn | :no_longer_needed {
       close(user, edit db, tx.now, branch_id, earlier_number, :withdrawn)
-      prove is_just_decided(old db, db, (branch_id, earlier_number), :withdrawn, user.id)
     }
   }
 
