@@ -11,7 +11,7 @@ None.
 5. A manager sees only their own branch, and only its managers file its returns and explain its figures, each in their own name.
 6. Someone who is moved loses sight of their old branch at once. A tab reloads when it learns that its person's role or branch has changed, and shows nothing that they may no longer see. That includes their unsent work for the old branch, which comes back if they're moved back.
 7. Only head office changes lines, normal ranges, branches and people. No line or branch is ever deleted, and a line keeps its unit.
-8. Nobody joins by an invitation whose known sender has since been disabled or left head office, even if that's undone. The sender is whoever sent it last. An invitation from before the app recorded senders has none.
+8. Nobody joins by an invitation whose known sender has since been disabled or left head office. Either of those withdraws every unused one that they were the last to send, and undoing it restores none. An invitation from before the app recorded senders has none, and isn't withdrawn.
 9. A correction never erases what was filed before, and keeps its return's lines. It *clears a flag* if it changes a flagged figure into one that's normal or covered, which is judged once, as it's saved. Each flag that it clears is in the queue until someone marks that one as seen, whatever becomes of the figure, its ranges, its line or its branch. No other correction is in the queue, and nor is one from before the app recorded this.
 10. A branch's own ranges change no other branch's flags, and no other branch's manager learns anything of them.
 11. Every change of range is recorded for good, and no manager can read that record. A new line's first range isn't a change, and the record has none from before the app kept it.
