@@ -25,7 +25,7 @@ It saves in data/, and prints its mail in the terminal instead of sending it.
 src/readme.tests takes the same steps.
 
 ## What's proved, and what's only tested
-A proof covers every input, and a test covers the cases that it tries. `stet prove --thorough` checks the proofs, and `stet test --thorough --scripts` runs the tests, which takes about 20 minutes.
+A proof covers every input, and a test covers the cases that it tries. `stet prove --thorough` checks the proofs, and `stet test --thorough --scripts` runs the tests, which takes 10 to 20 minutes.
 
 ### The brief's rules
 - **A figure is flagged exactly when it's outside both the normal range and every accepted explanation** for its branch, line and month. That's proved of the server's answers for a return, the board of all branches, the queue and a branch's to-do list. The form's warning as someone types, and the download, are only tested.
